@@ -1,0 +1,85 @@
+// A run of bits in a settings block, which stores one unsigned number, lowest bit first.
+//
+// The block's bits are numbered from the lowest bit of its first byte, so a field of whole bytes is
+// a little-endian number.
+
+pub const max_width = 64
+
+pub type Width = Int where 1 <= it <= max_width
+pub data Field { first_bit: Size, width: Width }
+
+pub fn Field.end_bit(self) -> Int { @first_bit + @width }
+
+pub fn Field.overlaps(self, other: Field) -> Bool {
+  @first_bit < other.end_bit() and other.first_bit < @end_bit()
+}
+
+pub fn Field.max_value(self) -> u64 { u64.max_value() >> (max_width - @width) }
+
+pub fn Field.load(self, block: [u8]) -> u64 {
+  require @end_bit() <= 8 * block.size
+  claim @stores(block, result)
+
+  var value = u64(0)
+  for place in 0..@width {
+    invariant every done in 0..max_width {
+      has_bit(value, done) == (done < place and bit_at(block, @first_bit + done))
+    }
+
+    bit = @first_bit + place
+    if (block[bit / 8] >> (bit % 8)) & 1 == 1 { value = with_bit(value, place) }
+  }
+
+  value
+}
+
+pub fn Field.store(self, edit block: [u8], value: u64) {
+  require @end_bit() <= 8 * block.size, value <= @max_value()
+  claim @stores(block, value)
+  claim every bit in 0..8 * block.size {
+    @covers(bit) or bit_at(block, bit) == bit_at(old block, bit)
+  }
+
+  for place in 0..@width {
+    invariant every done in 0..place { bit_at(block, @first_bit + done) == has_bit(value, done) }
+    invariant every bit in 0..8 * block.size {
+      @covers(bit) or bit_at(block, bit) == bit_at(old block, bit)
+    }
+
+    put_bit(edit block, @first_bit + place, (value >> place) & 1 == 1)
+  }
+}
+
+fn with_bit(value: u64, place: Int) -> u64 {
+  require 0 <= place < max_width
+  claim every other in 0..64 {
+    has_bit(result, other) == (other == place or has_bit(value, other))
+  }
+
+  value | (u64(1) << place)
+}
+
+fn put_bit(edit block: [u8], bit: Size, is_set: Bool) {
+  require bit < 8 * block.size
+  claim every other in 0..8 * block.size {
+    bit_at(block, other) == if other == bit { is_set } else { bit_at(old block, other) }
+  }
+
+  mask = u8(1) << (bit % 8)
+  block[bit / 8] = if is_set { block[bit / 8] | mask } else { block[bit / 8] & ~mask }
+}
+
+pub spec fn Field.covers(self, bit: Int) -> Bool { @first_bit <= bit < @first_bit + @width }
+
+// Whether the field's bits in this block spell the value.
+pub spec fn Field.stores(self, block: [u8], value: u64) -> Bool {
+  every place in 0..max_width {
+    has_bit(value, place) == (place < @width and bit_at(block, @first_bit + place))
+  }
+}
+
+pub spec fn bit_at(block: [u8], bit: Int) -> Bool {
+  0 <= bit < 8 * block.size and (block[bit / 8] >> (bit % 8)) & 1 == 1
+}
+
+spec fn has_bit(value: u64, place: Int) -> Bool { 0 <= place < 64 and (value >> place) & 1 == 1 }
