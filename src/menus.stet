@@ -1,0 +1,84 @@
+// The menu definitions: where each question stores its answer, which answers it allows, and when
+// it's available.
+import ./field { Field }
+
+pub data Menus { block_size: Size, questions: List<Question>, gates: List<Gate> }
+
+pub data Question {
+  name: Text,
+  field: Field,
+  allowed: Allowed,
+  is_locked: Bool = false,
+  gates: List<Size> = [],  // its own and those of the menus around it, as indexes in Menus.gates
+}
+
+pub type Allowed = options(List<Option>) | range(Range)
+pub data Option { name: Text, value: u64 }
+pub data Range { low: u64, high: u64, step: u64 } where low <= high and step > 0
+
+// A value for the question at an index of Menus.questions. It's a request in a profile, and an edit
+// in a plan.
+pub data Answer { question: Size, value: u64 }
+
+// The condition on a menu or a question, and how the file spelled it.
+pub data Gate { condition: Condition, text: Text }
+
+pub type Condition =
+  | compare(Field, Relation, u64)
+  | opposite(Condition)
+  | all_of(List<Condition>)
+  | any_of(List<Condition>)
+
+pub table Relation | symbol: Str {
+  equal            | "=="
+  unequal          | "!="
+  less             | "<"
+  at_most          | "<="
+  greater          | ">"
+  at_least         | ">="
+}
+
+pub fn Relation.holds(self, left: u64, right: u64) -> Bool {
+  match self {
+    :equal => left == right
+    :unequal => left != right
+    :less => left < right
+    :at_most => left <= right
+    :greater => left > right
+    :at_least => left >= right
+  }
+}
+
+// As in firmware, a condition reads the stored bits, even those of a question that's hidden.
+pub fn Condition.holds(self, block: [u8]) -> Bool {
+  match self {
+    :compare(field, relation, value) => relation.holds(field.load(block), value)
+    :opposite(inner) => not inner.holds(block)
+    :all_of(parts) => parts.all(part => part.holds(block))
+    :any_of(parts) => parts.any(part => part.holds(block))
+  }
+}
+
+pub fn Range.has(self, value: u64) -> Bool {
+  @low <= value <= @high and (value - @low) % @step == 0
+}
+
+pub fn Question.allows(self, value: u64) -> Bool {
+  match @allowed {
+    :options(options) => options.any(option => option.value == value)
+    :range(range) => range.has(value)
+  }
+}
+
+// Returns the name of the option that has this value, or else the number.
+pub fn Question.value_text(self, value: u64) -> Text {
+  if @allowed is :options(options) and options.first_where(it => it.value == value) is some(found) {
+    return found.name
+  }
+
+  "{value}"
+}
+
+pub fn Menus.is_available(self, question: Question, block: [u8]) -> Bool {
+  question.gates.all(gate => @gates[gate].condition.holds(block))
+}
