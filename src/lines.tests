@@ -1,0 +1,39 @@
+fn texts(text: Str) -> List<Text> {
+  split(text).map(line => line.tokens.map(token => token.text).join("|"))
+}
+
+test "words, symbols and quoted names need no blanks between them" {
+  expect texts(`a<=1..2 (b-c!="Wi-Fi #2")`) == ["a|<=|1|..|2|(|b-c|!=|Wi-Fi #2|)"]
+}
+
+test "comments, blank lines, CR LF and a byte-order mark are skipped" {
+  lines = split("\u{feff}# top\r\n\r\n a = 1 # why\r\n")
+  expect lines.size == 1 and lines[0].number == 3 and lines[0].rest() == "a = 1"
+}
+
+test "a name in quotes isn't a keyword" {
+  var line = copy split(`"end" end`)[0]
+  expect not line.eat("end")
+  expect line.read_name("a name") == "end"
+  expect line.eat("end")
+}
+
+test "a bad token is refused, with its line" {
+  bad = each(`"open`, `""`, "\"a\u{1b}b\"", "é", "a ! b", "1.5")
+  expect split("fine\n{bad}") fails Mistake { line_number: 2, .. }
+}
+
+test "numbers are decimal or hexadecimal, and have up to 64 bits" {
+  expect parse_number("010") == 10 and parse_number("0x1F") == 31
+  expect parse_number("0xffffffffffffffff") == u64.max_value()
+  expect parse_number(each("", "0x", "-1", "+1", "1f", "18446744073709551616")) is none
+  expect parse_number("0x10000000000000000") is none
+}
+
+test "a number outside its range is refused" {
+  var line = copy split("8")[0]
+  expect line.read_number("a bit", 0, 7) fails Mistake {
+    message: "expected a bit from 0 to 7, but found 8",
+    ..,
+  }
+}
