@@ -1,0 +1,94 @@
+// Reads a menu file. README.md describes the format.
+import ./field { Field, max_width }
+import ./lines { Line, Mistake }
+import ./menus { Allowed, Menus, Option, Question, Range }
+
+// No list of bytes can be longer than this.
+const max_block_size = 1 << 48
+
+pub fn parse(text: Str) -> Menus {
+  var declarations = lines.split(text)
+  if declarations.is_empty() { fail Mistake { line_number: 1, message: "expected `size`" } }
+  block_size = read_size(edit declarations[0])
+
+  var questions = List<Question>(), names = Set<Text>()
+  for edit line in declarations[1..] {
+    var question = read_question(edit line, block_size)
+    if not names.add(question.name) {
+      fail line.mistake("there's already a question named {question.name}")
+    }
+
+    question.is_locked = line.eat("locked")
+    line.demand_end()
+    questions.push(question)
+  }
+
+  Menus { block_size, questions, gates: [] }
+}
+
+fn read_size(edit line: Line) -> Size {
+  line.demand("size")
+  size = line.read_number("a size in bytes", 1, max_block_size)
+  line.demand_end()
+  Int(size)
+}
+
+type Kind = toggle | choice | number
+
+fn read_question(edit line: Line, block_size: Size) -> Question {
+  kind = Kind.all.first_where(kind => line.eat(kind.name))
+    else fail line.expected("`toggle`, `choice` or `number`")
+  name = line.read_name("the question's name")
+  field = read_field(edit line, block_size)
+  allowed: Allowed = match kind {
+    :toggle => :options([Option { name: "off", value: 0 }, Option { name: "on", value: 1 }])
+    :choice => :options(read_options(edit line, field))
+    :number => :range(read_range(edit line, field))
+  }
+
+  Question { name, field, allowed }
+}
+
+fn read_field(edit line: Line, block_size: Size) -> Field {
+  line.demand("at")
+  offset = line.read_number("an offset", 0, u64(block_size - 1))
+  var first_bit = 8 * Int(offset), width = 8
+  if line.eat("bit") {
+    first_bit += Int(line.read_number("a bit", 0, 7))
+    width = 1
+  }
+
+  if line.eat("width") {
+    width = Int(line.read_number("a width in bits", 1, max_width))
+  }
+
+  if first_bit + width > 8 * block_size { fail line.mistake("it runs past the end of the block") }
+  Field { first_bit, width }
+}
+
+fn read_options(edit line: Line, field: Field) -> List<Option> {
+  line.demand("options")
+  var options = List<Option>(), names = Set<Text>(), values = Set<u64>()
+  while options.is_empty() or line.has_second("=") {
+    name = line.read_name("an option's name")
+    line.demand("=")
+    value = line.read_number("a value", 0, field.max_value())
+    if not names.add(name) { fail line.mistake("two options are named {name}") }
+    if not values.add(value) { fail line.mistake("two options have the value {value}") }
+    options.push(Option { name, value })
+  }
+
+  options
+}
+
+fn read_range(edit line: Line, field: Field) -> Range {
+  var low = u64(0), high = field.max_value(), step = u64(1)
+  if line.eat("range") {
+    low = line.read_number("a lowest value", 0, high)
+    line.demand("..")
+    high = line.read_number("a highest value", low, high)
+  }
+
+  if line.eat("step") { step = line.read_number("a step", 1, field.max_value()) }
+  Range { low, high, step }
+}

@@ -1,0 +1,58 @@
+fn only_question(line: Str) -> Question { parse("size 16\n{line}").questions[0] }
+
+fn message_for(text: Str) -> Text {
+  _ = parse(text) catch e { return "{e.line_number}: {e.message}" }
+  "accepted"
+}
+
+test "a field is a byte, or a bit if one is named, unless it has a width" {
+  expect only_question("toggle A at 2").field == Field { first_bit: 16, width: 8 }
+  expect only_question("toggle A at 2 bit 3").field == Field { first_bit: 19, width: 1 }
+  expect only_question("number A at 0xe bit 7 width 9").field == Field { first_bit: 119, width: 9 }
+}
+
+test "each kind of question has its allowed values" {
+  expect only_question("toggle A at 0").value_text(1) == "on"
+  expect only_question("number A at 0 width 64").allowed
+    == :range(Range { low: 0, high: u64.max_value(), step: 1 })
+  expect only_question("number A at 0 range 5..60 step 5").allowed
+    == :range(Range { low: 5, high: 60, step: 5 })
+  expect only_question(`choice A at 0 options 1600=3 "very fast"=0xff`).allowed
+    == :options([Option { name: "1600", value: 3 }, Option { name: "very fast", value: 255 }])
+}
+
+test "an option may be named like the keyword that follows the options" {
+  expect not only_question("choice A at 0 options open=0 locked=1").is_locked
+  expect only_question("choice A at 0 options open=0 locked=1 locked").is_locked
+}
+
+test "the size comes first" {
+  expect message_for("") == "1: expected `size`"
+  expect message_for("toggle A at 0") == "1: expected `size`, but found toggle"
+  expect message_for("size 0").starts_with("1: expected a size in bytes from 1 to")
+}
+
+test "a question that doesn't fit its block or its bits is refused" {
+  for (line, message) in [
+    ("toggle A at 2", "expected an offset from 0 to 1, but found 2"),
+    ("number A at 1 bit 1 width 8", "it runs past the end of the block"),
+    ("number A at 0 width 0", "expected a width in bits from 1 to 64, but found 0"),
+    ("choice A at 0 width 2 options a=4", "expected a value from 0 to 3, but found 4"),
+    ("number A at 0 range 9..8", "expected a highest value from 9 to 255, but found 8"),
+    ("number A at 0 step 0", "expected a step from 1 to 255, but found 0"),
+  ] {
+    expect message_for("size 2\n{line}") == "2: {message}"
+  }
+}
+
+test "what's repeated, missing or misspelled is refused" {
+  for (text, message) in [
+    ("toggle A at 0\ntoggle A at 1", "3: there's already a question named A"),
+    ("choice A at 0 options a=0 a=1", "2: two options are named a"),
+    ("choice A at 0 options a=0 b=0", "2: two options have the value 0"),
+    ("choice A at 0 options", "2: expected an option's name at the end of the line"),
+    ("toggle A at 0 lockd", "2: expected the end of the line, but found lockd"),
+  ] {
+    expect message_for("size 2\n{text}") == message
+  }
+}
