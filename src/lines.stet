@@ -13,7 +13,7 @@ type Kind = word | quoted | symbol
 type Token { kind: Kind, text: Str, start: Size, end: Size }
 
 // A line's tokens, which are consumed from left to right.
-pub type Line { number: Int, text: Str, tokens: List<Token>, next: Size = 0 }
+pub type Line { pub readonly number: Int, text: Str, tokens: List<Token>, next: Size = 0 }
 
 // Returns the lines that have more than blanks and a comment.
 pub fn split(text: Str) -> List<Line> {

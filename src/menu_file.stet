@@ -1,29 +1,69 @@
 // Reads a menu file. README.md describes the format.
+import ./conditions
 import ./field { Field, max_width }
 import ./lines { Line, Mistake }
-import ./menus { Allowed, Menus, Option, Question, Range }
+import ./menus { Allowed, Gate, Menus, Option, Question, Range }
 
 // No list of bytes can be longer than this.
 const max_block_size = 1 << 48
 
+// What a menu passes on to everything inside it.
+type Scope { line_number: Int = 0, is_locked: Bool = false, gates: List<Size> = [] }
+
 pub fn parse(text: Str) -> Menus {
   var declarations = lines.split(text)
   if declarations.is_empty() { fail Mistake { line_number: 1, message: "expected `size`" } }
-  block_size = read_size(edit declarations[0])
+  var menus = Menus { block_size: read_size(edit declarations[0]) }
 
-  var questions = List<Question>(), names = Set<Text>()
+  // A condition may name a later question, so the conditions are read last.
+  var scope = Scope {}, outer_scopes = List<Scope>(), condition_lines = List<Line>()
   for edit line in declarations[1..] {
-    var question = read_question(edit line, block_size)
-    if not names.add(question.name) {
-      fail line.mistake("there's already a question named {question.name}")
-    }
+    if line.eat("end") {
+      scope = outer_scopes.pop() else fail line.mistake("there's no menu to end")
+      line.demand_end()
+    } else if line.eat("menu") {
+      _ = line.read_name("the menu's name")
+      outer_scopes.push(scope)
+      scope = read_access(edit line, scope, edit condition_lines)
+    } else {
+      question = read_question(edit line, menus.block_size)
+      if menus.by_name.put(question.name, menus.questions.size) is not none {
+        fail line.mistake("there's already a question named {question.name}")
+      }
 
-    question.is_locked = line.eat("locked")
-    line.demand_end()
-    questions.push(question)
+      access = read_access(edit line, scope, edit condition_lines)
+      menus.questions.push(Question {
+        ..question,
+        is_locked: access.is_locked,
+        gates: access.gates,
+      })
+    }
   }
 
-  Menus { block_size, questions, gates: [] }
+  if not outer_scopes.is_empty() {
+    fail Mistake { line_number: scope.line_number, message: "this menu has no `end`" }
+  }
+
+  for edit line in condition_lines {
+    spelling = line.rest()
+    menus.gates.push(Gate { condition: conditions.parse(edit line, menus), text: spelling })
+  }
+
+  menus
+}
+
+// Reads the `locked` and `when` that may end a line, and adds them to those of the outer menus.
+fn read_access(edit line: Line, outer: Scope, edit condition_lines: List<Line>) -> Scope {
+  var scope = Scope { ..outer, line_number: line.number }
+  if line.eat("locked") { scope.is_locked = true }
+  if line.eat("when") {
+    scope.gates.push(condition_lines.size)
+    condition_lines.push(line)
+  } else {
+    line.demand_end()
+  }
+
+  scope
 }
 
 fn read_size(edit line: Line) -> Size {
@@ -37,7 +77,7 @@ type Kind = toggle | choice | number
 
 fn read_question(edit line: Line, block_size: Size) -> Question {
   kind = Kind.all.first_where(kind => line.eat(kind.name))
-    else fail line.expected("`toggle`, `choice` or `number`")
+    else fail line.expected("`toggle`, `choice`, `number`, `menu` or `end`")
   name = line.read_name("the question's name")
   field = read_field(edit line, block_size)
   allowed: Allowed = match kind {

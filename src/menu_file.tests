@@ -56,3 +56,63 @@ test "what's repeated, missing or misspelled is refused" {
     expect message_for("size 2\n{text}") == message
   }
 }
+
+test "a menu's condition and lock cover all that's inside it, and nothing after it" {
+  menus = parse("""
+    size 1
+    menu Outer when D == on  # a later question
+      toggle A at 0
+      menu Inner locked
+        toggle B at 0 when A == off
+      end
+      toggle C at 0
+    end
+    toggle D at 0
+    """)
+  expect menus.gates.map(gate => gate.text) == ["D == on", "A == off"]
+  expect menus.questions.map(question => question.gates) == [[0], [0, 1], [0], []]
+  expect menus.questions.map(question => question.is_locked) == [false, true, false, false]
+}
+
+test "menus and ends have to match" {
+  expect message_for("size 1\nend") == "2: there's no menu to end"
+  expect message_for("size 1\nmenu A\nmenu B\nend") == "2: this menu has no `end`"
+}
+
+fn with_condition(condition: Str) -> Text {
+  "size 1\nchoice N at 0 options zero=0 1=2 when {condition}"
+}
+
+// Returns the values of N, up to 3, for which the condition holds.
+fn passing(condition: Str) -> List<Int> {
+  gate = parse(with_condition(condition)).gates[0]
+  [0, 1, 2, 3].filter(n => gate.condition.holds([u8(n)]))
+}
+
+test "`not` binds tighter than `and`, and that tighter than `or`" {
+  expect passing("N == zero or N > 0 and N >= 3") == [0, 3]
+  expect passing("(N == zero or N > 0) and N >= 3") == [3]
+  expect passing("not N == zero and N < 3") == [1, 2]
+  expect passing("never") == []
+}
+
+test "an option's name wins over the number that it looks like" {
+  expect passing("N == 1") == [2]
+  expect passing("N == 0x1") == [1]
+}
+
+test "a bad condition is refused" {
+  for (condition, message) in [
+    ("", "expected a question's name at the end of the line"),
+    ("M == 0", "there's no question named M"),
+    ("N = 0", "expected ==, !=, <, <=, > or >=, but found ="),
+    ("N == one", "N can't hold one"),
+    ("N < 256", "N can't hold 256"),
+    ("(N == 0", "expected `)` at the end of the line"),
+    ("N == 0 locked", "expected the end of the line, but found locked"),
+  ] {
+    expect message_for(with_condition(condition)) == "2: {message}"
+  }
+
+  expect message_for(with_condition("(".repeat(100_000))) == "2: the condition is nested too deeply"
+}

@@ -2,7 +2,12 @@
 // it's available.
 import ./field { Field }
 
-pub data Menus { block_size: Size, questions: List<Question>, gates: List<Gate> }
+pub data Menus {
+  block_size: Size,
+  questions: List<Question> = [],
+  by_name: Map<Text, Size> = Map(),  // each question's index
+  gates: List<Gate> = [],
+}
 
 pub data Question {
   name: Text,
@@ -68,6 +73,11 @@ pub fn Question.allows(self, value: u64) -> Bool {
     :options(options) => options.any(option => option.value == value)
     :range(range) => range.has(value)
   }
+}
+
+pub fn Question.option_named(self, name: Str) -> u64? {
+  :options(options) = @allowed else return none
+  options.first_where(option => option.name == name)?.value
 }
 
 // Returns the name of the option that has this value, or else the number.
