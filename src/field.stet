@@ -26,8 +26,7 @@ pub fn Field.load(self, block: [u8]) -> u64 {
       has_bit(value, done) == (done < place and bit_at(block, @first_bit + done))
     }
 
-    bit = @first_bit + place
-    if (block[bit / 8] >> (bit % 8)) & 1 == 1 { value = with_bit(value, place) }
+    if read_bit(block, @first_bit + place) { value = with_bit(value, place) }
   }
 
   value
@@ -49,6 +48,19 @@ pub fn Field.store(self, edit block: [u8], value: u64) {
     put_bit(edit block, @first_bit + place, (value >> place) & 1 == 1)
   }
 }
+
+pub fn Field.is_same_in(self, first: [u8], second: [u8]) -> Bool {
+  require @end_bit() <= 8 * first.size, first.size == second.size
+  claim result == every bit in @first_bit..@end_bit() { bit_at(first, bit) == bit_at(second, bit) }
+
+  for bit in @first_bit..@end_bit() {
+    if read_bit(first, bit) != read_bit(second, bit) { return false }
+  }
+
+  true
+}
+
+fn read_bit(block: [u8], bit: Size) -> Bool { (block[bit / 8] >> (bit % 8)) & 1 == 1 }
 
 fn with_bit(value: u64, place: Int) -> u64 {
   require 0 <= place < max_width
