@@ -64,6 +64,15 @@ pub fn Condition.holds(self, block: [u8]) -> Bool {
   }
 }
 
+// Returns the fields that the condition reads.
+pub fn Condition.fields(self) -> List<Field> {
+  match self {
+    :compare(field, _, _) => [field]
+    :opposite(inner) => inner.fields()
+    :all_of(parts) | :any_of(parts) => parts.flat_map(part => part.fields())
+  }
+}
+
 pub fn Range.has(self, value: u64) -> Bool {
   @low <= value <= @high and (value - @low) % @step == 0
 }
