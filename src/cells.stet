@@ -1,0 +1,126 @@
+// Cuts overlapping fields into cells, so that each field is a run of whole cells.
+//
+// This is how the search copes with shared bytes. An edit either replaces a cell or leaves it
+// alone, and any condition can be restated as facts about single cells.
+import ./field { Field, max_width }
+import ./menus { Condition, Relation }
+
+// The cells are in the block's order, and are known by their indexes.
+pub type Cells { pub readonly fields: List<Field> }
+
+pub fn Cells.new(fields: [Field]) -> Cells {
+  // Each edge has the change in how many fields cover the bits from there on.
+  var edges = fields.flat_map(field => [(Int(field.first_bit), 1), (field.end_bit(), -1)])
+  edges.sort_by_int(edge => edge.0)
+  var cells = List<Field>(), previous = 0, covering = 0
+  for (bit, change) in edges {
+    if covering > 0 and bit > previous {
+      cells.push(Field { first_bit: previous, width: bit - previous })
+    }
+
+    covering += change
+    previous = bit
+  }
+
+  Cells { fields: cells }
+}
+
+// One cell of a field, and where it starts in the field's value.
+pub data Part { cell: Size, shift: Shift, max_value: u64 }
+type Shift = Int where 0 <= it < max_width
+
+pub fn Part.of_value(self, value: u64) -> u64 { (value >> @shift) & @max_value }
+
+pub fn Part.replace_in(self, value: u64, piece: u64) -> u64 {
+  (value & ~(@max_value << @shift)) | (piece << @shift)
+}
+
+// Returns the parts of one of the fields that the cells were cut from, lowest first.
+pub fn Cells.parts(self, field: Field) -> List<Part> {
+  first = @fields.partition_point(cell => cell.first_bit < field.first_bit)
+  end = @fields.partition_point(cell => cell.first_bit < field.end_bit())
+  List.filled_by(end - first, at => {
+    cell = @fields[first + at]
+    Part { cell: first + at, shift: cell.first_bit - field.first_bit, max_value: cell.max_value() }
+  })
+}
+
+// That a cell's value is between two limits, inclusive.
+pub data Fact { cell: Size, low: u64, high: u64 }
+
+pub fn Fact.admits(self, value: u64) -> Bool { @low <= value <= @high }
+
+// A condition with no negations, so that making a fact true never makes it false.
+pub type Need = fact(Size) | all_of(List<Need>) | any_of(List<Need>)
+
+pub fn Need.facts(self) -> List<Size> {
+  match self {
+    :fact(fact) => [fact]
+    :all_of(parts) | :any_of(parts) => parts.flat_map(part => part.facts())
+  }
+}
+
+// Numbers the different facts, in the order that they're first mentioned.
+pub type Facts { numbers: Map<Fact, Size> = Map() }
+
+pub fn Facts.new() -> Facts { Facts {} }
+pub fn Facts.list(self) -> List<Fact> { @numbers.keys() }
+pub fn Facts.number(edit self, fact: Fact) -> Size { @numbers.get_or_insert(fact, @numbers.size) }
+
+// Returns what's needed for the condition to have this outcome.
+pub fn Facts.need(edit self, cells: Cells, condition: Condition, outcome: Bool) -> Need {
+  match condition {
+    :compare(field, relation, value) => {
+      @comparison(cells.parts(field), if outcome { relation } else { opposite(relation) }, value)
+    }
+    :opposite(inner) => @need(cells, inner, not outcome)
+    :all_of(parts) | :any_of(parts) => {
+      needs = parts.map(part => @need(cells, part, outcome))
+      if (condition is :all_of(_)) == outcome { :all_of(needs) } else { :any_of(needs) }
+    }
+  }
+}
+
+table opposite(relation: Relation) -> Relation {
+  :equal    => :unequal
+  :unequal  => :equal
+  :less     => :at_least
+  :at_least => :less
+  :greater  => :at_most
+  :at_most  => :greater
+}
+
+fn Facts.comparison(edit self, parts: [Part], relation: Relation, value: u64) -> Need {
+  if relation == :equal {
+    return :all_of(parts.map(part => @on_part(part, :equal, value)))
+  }
+
+  if relation == :unequal {
+    return :any_of(parts.map(part => @on_part(part, :unequal, value)))
+  }
+
+  // As with digits, the highest part decides, unless it's a tie.
+  strict: Relation = if relation is :less | :at_most { :less } else { :greater }
+  var need = @on_part(parts[0], relation, value)
+  for part in parts[1..] {
+    tie = Need.all_of([@on_part(part, :equal, value), need])
+    need = :any_of([@on_part(part, strict, value), tie])
+  }
+
+  need
+}
+
+fn Facts.on_part(edit self, part: Part, relation: Relation, value: u64) -> Need {
+  limit = part.of_value(value)
+  (low, high) = match relation {
+    :equal => (limit, limit)
+    :at_most => (u64(0), limit)
+    :at_least => (limit, part.max_value)
+    :less if limit > 0 => (u64(0), limit - 1)
+    :greater if limit < part.max_value => (limit + 1, part.max_value)
+    :less | :greater => return :any_of([])
+    :unequal => return :any_of([@on_part(part, :less, value), @on_part(part, :greater, value)])
+  }
+
+  :fact(@number(Fact { cell: part.cell, low, high }))
+}
