@@ -122,5 +122,6 @@ fn Facts.on_part(edit self, part: Part, relation: Relation, value: u64) -> Need 
     :unequal => return :any_of([@on_part(part, :less, value), @on_part(part, :greater, value)])
   }
 
+  if low == 0 and high == part.max_value { return :all_of([]) }
   :fact(@number(Fact { cell: part.cell, low, high }))
 }

@@ -16,6 +16,14 @@ pub fn Field.overlaps(self, other: Field) -> Bool {
 
 pub fn Field.max_value(self) -> u64 { u64.max_value() >> (max_width - @width) }
 
+// Returns a mask of the bits in this field's value that the other field uses too.
+pub fn Field.shared_mask(self, other: Field) -> u64 {
+  first_bit = max(@first_bit, other.first_bit)
+  end_bit = min(@end_bit(), other.end_bit())
+  if end_bit <= first_bit { return 0 }
+  Field { first_bit, width: end_bit - first_bit }.max_value() << (first_bit - @first_bit)
+}
+
 pub fn Field.load(self, block: [u8]) -> u64 {
   require @end_bit() <= 8 * block.size
   claim @stores(block, result)

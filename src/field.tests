@@ -26,3 +26,10 @@ test "neighbors don't overlap" {
   expect not field.overlaps(Field { first_bit: 16, width: 1 })
   expect field.overlaps(Field { first_bit: 15, width: 2 })
 }
+
+test "a mask has just the bits that two fields share" {
+  field = Field { first_bit: 8, width: 8 }
+  expect field.shared_mask(Field { first_bit: 14, width: 8 }) == 0b1100_0000
+  expect field.shared_mask(Field { first_bit: 0, width: 64 }) == 0xff
+  expect field.shared_mask(Field { first_bit: 16, width: 1 }) == 0
+}

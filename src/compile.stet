@@ -1,0 +1,123 @@
+// Turns the menus, a block and the requested answers into a Puzzle.
+import ./candidates { Subject }
+import ./cells { Cells, Fact, Facts, Need }
+import ./field { Field }
+import ./layout { Layout }
+import ./menus { Answer, Menus }
+import ./prerequisites
+import ./puzzle { Action, Puzzle }
+import ./sharing { Sharing }
+
+pub fn compile(menus: Menus, sharing: Sharing, block: [u8], requests: [Answer]) -> Puzzle {
+  editable = prerequisites.editable_questions(menus, sharing, requests)
+  cells = Cells.new(relevant_fields(menus, sharing, editable, requests))
+
+  var facts = Facts.new(), gates = Map<Size, Need>()
+  for index in editable {
+    for gate in menus.questions[index].gates {
+      if not gates.has(gate) {
+        gates[gate] = facts.need(cells, menus.gates[gate].condition, true)
+      }
+    }
+  }
+
+  gate_facts = facts.list()
+  requested = Map.of(requests, request => (request.question, request.value))
+  var goals = List<Size>()
+  for index in editable + requested.keys().filter(index => menus.questions[index].is_locked) {
+    value = requested.get(index) else continue
+    for part in cells.parts(menus.questions[index].field) {
+      piece = part.of_value(value)
+      goals.push(facts.number(Fact { cell: part.cell, low: piece, high: piece }))
+    }
+  }
+
+  all_facts = facts.list()
+  layout = Layout.new(cells, gate_facts, goals.map(goal => all_facts[goal]))
+  var puzzle = Puzzle {
+    start: layout.pack(cells.fields.map(cell => cell.load(block))),
+    facts: all_facts.map(fact => layout.fact(fact)),
+    gates: gates.values(),
+    actions: [],
+    goals,
+    has_every_value: true,
+  }
+
+  var facts_on = List.filled(cells.fields.size, List<Size>())
+  for number, fact in all_facts { facts_on[fact.cell].push(number) }
+
+  // Of equally good plans, the search tends to keep the one with earlier actions, and a narrow
+  // question disturbs less than a wide one.
+  for index in editable.sorted_by(index => (menus.questions[index].field.width, index)) {
+    question = menus.questions[index]
+    subject = Subject {
+      parts: cells.parts(question.field),
+      bands: layout.bands,
+      start: question.field.load(block),
+      locked_bits: locked_bits(menus, sharing, question.field),
+    }
+
+    found = subject.candidates(question.allowed, requested.get(index))
+    if not found.is_complete { puzzle.has_every_value = false }
+    for value in found.values {
+      action = Action {
+        answer: Answer { question: index, value },
+        is_extra: requested.get(index) != value,
+        gates: question.gates.map(gate => gates.position(gate) else panic("it was added above")),
+        writes: subject.parts.map(part => layout.write(part.cell, part.of_value(value))),
+      }
+
+      add_if_useful(edit puzzle, action, facts_on)
+    }
+  }
+
+  puzzle
+}
+
+// Returns the fields that a plan can write, has to read, or must not change.
+fn relevant_fields(
+  menus: Menus,
+  sharing: Sharing,
+  editable: [Size],
+  requests: [Answer],
+) -> List<Field> {
+  var fields = Set.of(requests.map(request => menus.questions[request.question].field))
+  var gates = Set<Size>()
+  for index in editable {
+    question = menus.questions[index]
+    fields.add(question.field)
+    gates.extend(question.gates)
+    for other in sharing.questions_on(question.field) {
+      if menus.questions[other].is_locked { fields.add(menus.questions[other].field) }
+    }
+  }
+
+  for gate in gates { fields.extend(menus.gates[gate].condition.fields()) }
+  fields.keys()
+}
+
+// Returns a mask of the bits in the field's value that belong to locked questions.
+fn locked_bits(menus: Menus, sharing: Sharing, field: Field) -> u64 {
+  var mask = u64(0)
+  for other in sharing.questions_on(field) {
+    if menus.questions[other].is_locked { mask |= field.shared_mask(menus.questions[other].field) }
+  }
+
+  mask
+}
+
+// An action that makes no fact true can't bring any goal closer.
+fn add_if_useful(edit puzzle: Puzzle, take action: Action, facts_on: [List<Size>]) {
+  var is_useful = false
+  for write in action.writes {
+    for number in facts_on[write.cell] {
+      edit fact = puzzle.facts[number]
+      if fact.low <= write.bits <= fact.high {
+        fact.makers.push(puzzle.actions.size)
+        is_useful = true
+      }
+    }
+  }
+
+  if is_useful { puzzle.actions.push(action) }
+}
