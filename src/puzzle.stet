@@ -26,6 +26,17 @@ pub data Action {
   writes: List<Write>,
 }
 
+// Fewer extra edits is cheaper, however many requested ones that takes.
+pub data Cost { extra_edits: Int = 0, edits: Int = 0 }
+
+pub Cost is Ordered
+
+pub fn Cost.plus(self, other: Cost) -> Cost {
+  Cost { extra_edits: @extra_edits + other.extra_edits, edits: @edits + other.edits }
+}
+
+pub fn Action.cost(self) -> Cost { Cost { extra_edits: Int(@is_extra), edits: 1 } }
+
 pub data Puzzle {
   start: State,
   facts: List<PackedFact>,

@@ -1,0 +1,77 @@
+// Finds the plan with the fewest extra edits, and of those, the one with the fewest edits in all.
+import ./menus { Answer }
+import ./puzzle { Cost, Puzzle, State }
+
+// What a search may still use. It takes from `states` as it goes.
+pub data Budget { extra_edits: Size, states: Size }
+
+pub type Limit = extra_edits | states | values
+pub type Outcome = found(List<Answer>) | impossible | stopped(Limit)
+
+// A way to reach a state: the parent's actions, and then its own.
+type Node { parent: Size?, actions: List<Size>, state: Size, cost: Cost }
+
+// A node that's waiting to be expanded.
+type Waiting { cost: Cost, node: Size }
+
+fn comes_first(a: Waiting, b: Waiting) -> Bool { (a.cost, a.node) < (b.cost, b.node) }
+
+type Search {
+  puzzle: read Puzzle,
+  max_extra_edits: Size,
+  nodes: List<Node> = [],
+  cheapest: Map<State, Cost> = Map(),  // a Node's state is a position in this
+  queue: Heap<Waiting> = Heap(),
+  was_cut_short: Bool = false,  // whether a node was dropped for its extra edits
+}
+
+pub fn solve(puzzle: Puzzle, edit budget: Budget) -> Outcome {
+  var search = Search { puzzle, max_extra_edits: budget.extra_edits }
+  search.reach(none, [], puzzle.start)
+  while search.queue.pop(comes_first) is some(next) {
+    node = search.nodes[next.node]
+    if search.cheapest.value_at(node.state) < node.cost { continue }
+    state = copy search.cheapest.key_at(node.state)
+    if puzzle.first_unmet_goal(state) is none { return :found(search.edits_to(next.node)) }
+    for number, action in puzzle.actions {
+      if not action.would_change(state) or puzzle.closed_gate(action, state) is not none {
+        continue
+      }
+
+      if budget.states == 0 { return :stopped(:states) }
+      budget.states -= 1
+      var successor = copy state
+      action.apply(edit successor)
+      search.reach(next.node, [number], successor)
+    }
+  }
+
+  if search.was_cut_short { return :stopped(:extra_edits) }
+  if puzzle.has_every_value { :impossible } else { :stopped(:values) }
+}
+
+// Queues the state that the actions led to, unless it has been reached as cheaply before.
+fn Search.reach(edit self, parent: Size?, take actions: List<Size>, take state: State) {
+  var cost = if parent is some(node) { @nodes[node].cost } else { Cost {} }
+  for action in actions { cost = cost.plus(@puzzle.actions[action].cost()) }
+  if @cheapest.get(state) is some(known) and known <= cost { return }
+  if cost.extra_edits > @max_extra_edits {
+    @was_cut_short = true
+    return
+  }
+
+  position = @cheapest.position_or_insert(state, cost)
+  @cheapest.value_at(position) = cost
+  @queue.push(Waiting { cost, node: @nodes.size }, comes_first)
+  @nodes.push(Node { parent, actions, state: position, cost })
+}
+
+fn Search.edits_to(self, last: Size) -> List<Answer> {
+  var edits = List<Answer>(), at: Size? = last
+  while at is some(node) {
+    for action in reverse @nodes[node].actions { edits.push(@puzzle.actions[action].answer) }
+    at = @nodes[node].parent
+  }
+
+  edits.reversed()
+}

@@ -1,0 +1,57 @@
+import ./compile
+import ./menu_file
+import ./profile
+import ./sharing { Sharing }
+
+const roomy = Budget { extra_edits: 1000, states: 10_000 }
+
+// Returns the edits that take a block of zeros to the profile, or why there are none.
+fn plan(questions: Str, answers: Str, budget: Budget = roomy) -> Text {
+  menus = menu_file.parse("size 256\n{questions}")
+  puzzle = compile.compile(menus, Sharing.new(menus), [0; 256], profile.parse(answers, menus))
+  var left = copy budget
+  match solve(puzzle, edit left) {
+    :found(edits) =>
+      edits.map(change => "{menus.questions[change.question].name}={change.value}").join(" ")
+    :impossible => "impossible"
+    :stopped(limit) => "out of {limit.name}"
+  }
+}
+
+const chain = "toggle A at 0\ntoggle B at 1 when A == on\ntoggle C at 2 when B == on"
+
+test "prerequisites come first, and are put back only if the profile says so" {
+  expect plan(chain, "C = on") == "A=1 B=1 C=1"
+  expect plan(chain, "B = off\nC = on") == "A=1 B=1 C=1 B=0"
+  expect plan(chain, "C = off") == ""
+}
+
+test "the route with fewer extra edits wins" {
+  expect plan("{chain}\ntoggle D at 3\ntoggle E at 4 when C == on or D == on", "E = on")
+    == "D=1 E=1"
+}
+
+test "an answer is entered after the prerequisite that borrows its byte" {
+  questions = "number Fan at 0\nnumber Code at 0\ntoggle Boost at 1 when Code == 42"
+  expect plan(questions, "Fan = 3\nBoost = on") == "Fan=42 Boost=1 Fan=3"
+}
+
+test "a hidden prerequisite can be pieced together from two other questions" {
+  questions = """
+    number Key at 0 width 16 when never
+    number Low at 0
+    number Whole at 0 width 16 step 256
+    toggle Door at 2 when Key == 0x1234
+    """
+  expect plan(questions, "Door = on") == "Whole=4608 Low=52 Door=1"
+}
+
+test "questions that each wait for the other can't be set" {
+  expect plan("toggle A at 0 when B == on\ntoggle B at 1 when A == on", "A = on") == "impossible"
+}
+
+test "a limit that's reached isn't reported as an impossible profile" {
+  expect plan(chain, "C = on", Budget { ..roomy, extra_edits: 2 }) == "A=1 B=1 C=1"
+  expect plan(chain, "C = on", Budget { ..roomy, extra_edits: 1 }) == "out of extra_edits"
+  expect plan(chain, "C = on", Budget { ..roomy, states: 1 }) == "out of states"
+}
