@@ -4,12 +4,17 @@ import ./cells { Cells, Fact, Facts, Need }
 import ./field { Field }
 import ./layout { Layout }
 import ./menus { Answer, Menus }
-import ./prerequisites
 import ./puzzle { Action, Puzzle }
 import ./sharing { Sharing }
 
-pub fn compile(menus: Menus, sharing: Sharing, block: [u8], requests: [Answer]) -> Puzzle {
-  editable = prerequisites.editable_questions(menus, sharing, requests)
+// `editable` has the questions that may be edited, among them each requested one that isn't locked.
+pub fn compile(
+  menus: Menus,
+  sharing: Sharing,
+  block: [u8],
+  requests: [Answer],
+  editable: [Size],
+) -> Puzzle {
   cells = Cells.new(relevant_fields(menus, sharing, editable, requests))
 
   var facts = Facts.new(), gates = Map<Size, Need>()

@@ -1,9 +1,18 @@
 import ./menu_file
+import ./prerequisites
 import ./profile
 
 fn puzzle_for(menu_text: Str, block: [u8], profile_text: Str) -> Puzzle {
   menus = menu_file.parse(menu_text)
-  compile(menus, Sharing.new(menus), block, profile.parse(profile_text, menus))
+  sharing = Sharing.new(menus)
+  requests = profile.parse(profile_text, menus)
+  compile(
+    menus,
+    sharing,
+    block,
+    requests,
+    prerequisites.editable_questions(menus, sharing, requests),
+  )
 }
 
 test "only the edits that can help become actions, and they open gates and meet goals" {

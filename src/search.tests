@@ -1,21 +1,18 @@
-import ./compile
 import ./menu_file
+import ./planner
 import ./profile
-import ./sharing { Sharing }
 
 const roomy = Budget { extra_edits: 1000, states: 10_000 }
 
 // Returns the edits that take a block of zeros to the profile, or why there are none.
 fn plan(questions: Str, answers: Str, budget: Budget = roomy) -> Text {
   menus = menu_file.parse("size 256\n{questions}")
-  puzzle = compile.compile(menus, Sharing.new(menus), [0; 256], profile.parse(answers, menus))
-  var left = copy budget
-  match solve(puzzle, edit left) {
-    :found(edits) =>
-      edits.map(change => "{menus.questions[change.question].name}={change.value}").join(" ")
-    :impossible => "impossible"
-    :stopped(limit) => "out of {limit.name}"
+  requests = profile.parse(answers, menus)
+  edits = planner.plan(menus, [0; 256], requests, budget) catch refusal {
+    return if refusal is :gave_up(limit) { "out of {limit.name}" } else { "impossible" }
   }
+
+  edits.map(change => "{menus.questions[change.question].name}={change.value}").join(" ")
 }
 
 const chain = "toggle A at 0\ntoggle B at 1 when A == on\ntoggle C at 2 when B == on"
