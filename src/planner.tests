@@ -1,4 +1,5 @@
 import ./menu_file
+import ./model { World }
 import ./profile
 
 fn plan_for(answers: Str) -> List<Answer> {
@@ -34,4 +35,47 @@ test "only the answers that are in the way are blamed" {
     answer(5, 0),
     answer(6, 1),
   ])
+}
+
+// Returns the number of extra edits, or none if the profile is impossible.
+fn check_against_model(world: World) -> Int? {
+  menus = menu_file.parse(world.menu_text())
+  requests = profile.parse(world.profile_text(), menus)
+  start = model.bytes_of(world.start)
+  best = world.least_cost(world.editable())
+  edits = plan(menus, start, requests, Budget {
+    extra_edits: 99,
+    states: 1_000_000,
+  }) catch refusal {
+    expect best is none and refusal is not :gave_up(_)
+    if refusal is :unreachable(culprits) {
+      blamed = culprits.map(culprit => (Int(culprit.question), Int(culprit.value)))
+      expect World { ..world, requests: blamed }.least_cost(world.editable()) is none
+    }
+
+    return none
+  }
+
+  var block = world.start
+  for change in edits {
+    block = world.edited(block, change.question, Int(change.value)) else panic("an illegal edit")
+  }
+
+  extra_edits = edits.count(change => not requests.has(change))
+  expect world.is_done(block) and best == (extra_edits, edits.size)
+
+  // The limit on extra edits is exact.
+  expect plan(menus, start, requests, Budget { extra_edits, states: 1_000_000 }).size == edits.size
+  extra_edits
+}
+
+test "a plan is as short as the model's, and is refused only if the model has none" (seed: u64) {
+  _ = check_against_model(model.random_world(seed))
+}
+
+test "a fixed run of worlds agrees with the model, and has both hard and impossible ones" {
+  set_time_limit(120s)
+  outcomes = List.filled_by(3000, seed => check_against_model(model.random_world(u64(seed))))
+  expect outcomes.count(outcome => outcome is none) > 300
+  expect outcomes.count(outcome => outcome is some(extra_edits) and extra_edits >= 2) > 200
 }
