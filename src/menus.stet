@@ -101,3 +101,9 @@ pub fn Question.value_text(self, value: u64) -> Text {
 pub fn Menus.is_available(self, question: Question, block: [u8]) -> Bool {
   question.gates.all(gate => @gates[gate].condition.holds(block))
 }
+
+// Spells out the conditions that hide the question in this block.
+pub fn Menus.closed_gates_text(self, question: Question, block: [u8]) -> Text {
+  closed = question.gates.filter(gate => not @gates[gate].condition.holds(block))
+  closed.map(gate => @gates[gate].text).join("; ")
+}

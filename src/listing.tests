@@ -1,0 +1,46 @@
+import ./editor
+import ./menu_file
+import ./planner
+import ./profile
+import ./search { Budget }
+
+fn listing_for(start: [u8], answers: Str) -> List<Text> {
+  menus = menu_file.parse("""
+    size 3
+    toggle Expert at 0
+    choice Mode at 1 options AHCI=0 RAID=1 when Expert == on
+    choice Speed at 2 options auto=0 slow=1 fast=3 when Mode == AHCI
+    choice Level at 2 options stripe=0 mirror=1 when Mode == RAID
+    """)
+  requests = profile.parse(answers, menus)
+  edits = planner.plan(menus, start, requests, Budget { extra_edits: 9, states: 1000 })
+  end = editor.apply(menus, start, requests, edits)
+  Run { menus, start, end, requests, edits }.listing().lines().map(line => "{line}")
+}
+
+test "edits are in order, and each extra one says what needed it" {
+  expect listing_for([0, 0, 0], "Level = mirror\nExpert = off") == [
+    "extra     Expert: off -> on (needed for Mode)",
+    "extra     Mode: AHCI -> RAID (needed for Level)",
+    "requested Expert: on -> off",
+    "requested Level: stripe -> mirror",
+    "shared    Speed: auto -> slow",
+    "byte      0x0001: 00 -> 01",
+    "byte      0x0002: 00 -> 01",
+    "edits     2 requested and 2 extra, with 2 bytes changed",
+  ]
+}
+
+test "an answer that already holds needs no edit, even if it's hidden" {
+  expect listing_for([0, 0, 0], "Level = stripe") == [
+    "kept      Level: stripe",
+    "warning   Level has its answer but is hidden (shown when: Mode == RAID)",
+    "edits     0 requested and 0 extra, with 0 bytes changed",
+  ]
+}
+
+test "a question that appears with another's leftover value gets a warning" {
+  expect listing_for([1, 0, 3], "Mode = RAID")
+    .has("warning   Level now shows 3, which it doesn't allow")
+  expect not listing_for([1, 1, 3], "Expert = off").any(line => line.starts_with("warning"))
+}
