@@ -54,7 +54,7 @@ pub fn parse(text: Str) -> Menus {
 
 // Reads the `locked` and `when` that may end a line, and adds them to those of the outer menus.
 fn read_access(edit line: Line, outer: Scope, edit condition_lines: List<Line>) -> Scope {
-  var scope = Scope { ..outer, line_number: line.number }
+  var scope = Scope { ..copy outer, line_number: line.number }
   if line.eat("locked") { scope.is_locked = true }
   if line.eat("when") {
     scope.gates.push(condition_lines.size)

@@ -107,3 +107,9 @@ pub fn Menus.closed_gates_text(self, question: Question, block: [u8]) -> Text {
   closed = question.gates.filter(gate => not @gates[gate].condition.holds(block))
   closed.map(gate => @gates[gate].text).join("; ")
 }
+
+// Spells out an answer as a profile would.
+pub fn Menus.answer_text(self, answer: Answer) -> Text {
+  question = @questions[answer.question]
+  "{question.name} = {question.value_text(answer.value)}"
+}
