@@ -4,7 +4,7 @@ import ./cells { Cells, Fact, Facts, Need }
 import ./field { Field }
 import ./layout { Layout }
 import ./menus { Answer, Menus }
-import ./puzzle { Action, Puzzle }
+import ./puzzle { Action, Cell, Puzzle }
 import ./sharing { Sharing }
 
 // `editable` has the questions that may be edited, among them each requested one that isn't locked.
@@ -41,6 +41,7 @@ pub fn compile(
   layout = Layout.new(cells, gate_facts, goals.map(goal => all_facts[goal]))
   var puzzle = Puzzle {
     start: layout.pack(cells.fields.map(cell => cell.load(block))),
+    cells: layout.slots.map(slot => Cell { slot }),
     facts: all_facts.map(fact => layout.fact(fact)),
     gates: gates.values(),
     actions: [],
@@ -48,8 +49,7 @@ pub fn compile(
     has_every_value: true,
   }
 
-  var facts_on = List.filled(cells.fields.size, List<Size>())
-  for number, fact in all_facts { facts_on[fact.cell].push(number) }
+  for number, fact in all_facts { puzzle.cells[fact.cell].facts.push(number) }
 
   // Of equally good plans, the search tends to keep the one with earlier actions, and a narrow
   // question disturbs less than a wide one.
@@ -72,7 +72,7 @@ pub fn compile(
         writes: subject.parts.map(part => layout.write(part.cell, part.of_value(value))),
       }
 
-      add_if_useful(edit puzzle, action, facts_on)
+      puzzle.add_action(action)
     }
   }
 
@@ -109,20 +109,4 @@ fn locked_bits(menus: Menus, sharing: Sharing, field: Field) -> u64 {
   }
 
   mask
-}
-
-// An action that makes no fact true can't bring any goal closer.
-fn add_if_useful(edit puzzle: Puzzle, take action: Action, facts_on: [List<Size>]) {
-  var is_useful = false
-  for write in action.writes {
-    for number in facts_on[write.cell] {
-      edit fact = puzzle.facts[number]
-      if fact.low <= write.bits <= fact.high {
-        fact.makers.push(puzzle.actions.size)
-        is_useful = true
-      }
-    }
-  }
-
-  if is_useful { puzzle.actions.push(action) }
 }

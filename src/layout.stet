@@ -3,7 +3,11 @@ import ./bands { Bands }
 import ./cells { Cells, Fact }
 import ./puzzle { PackedFact, Slot, Write }
 
-pub type Layout { pub readonly bands: List<Bands>, slots: List<Slot>, word_count: Size }
+pub type Layout {
+  pub readonly bands: List<Bands>,
+  pub readonly slots: List<Slot>,
+  word_count: Size,
+}
 
 pub fn Layout.new(cells: Cells, gate_facts: [Fact], goals: [Fact]) -> Layout {
   var asked = List.filled(cells.fields.size, List<Fact>())

@@ -22,8 +22,8 @@ test "edits are in order, and each extra one says what needed it" {
   expect listing_for([0, 0, 0], "Level = mirror\nExpert = off") == [
     "extra     Expert: off -> on (needed for Mode)",
     "extra     Mode: AHCI -> RAID (needed for Level)",
-    "requested Expert: on -> off",
     "requested Level: stripe -> mirror",
+    "requested Expert: on -> off",
     "shared    Speed: auto -> slow",
     "byte      0x0001: 00 -> 01",
     "byte      0x0002: 00 -> 01",

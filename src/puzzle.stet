@@ -15,6 +15,15 @@ pub data PackedFact {
   low: u64,
   high: u64,
   makers: List<Size> = [],  // the actions that leave it true
+  users: List<Size> = [],   // the actions whose gates mention it
+}
+
+pub fn PackedFact.admits(self, bits: u64) -> Bool { @low <= bits <= @high }
+
+pub data Cell {
+  slot: Slot,
+  facts: List<Size> = [],
+  writers: List<(Size, u64)> = [],  // each action that writes it, and the bits that it writes
 }
 
 pub data Write { cell: Size, slot: Slot, bits: u64 }
@@ -39,6 +48,7 @@ pub fn Action.cost(self) -> Cost { Cost { extra_edits: Int(@is_extra), edits: 1 
 
 pub data Puzzle {
   start: State,
+  cells: List<Cell>,
   facts: List<PackedFact>,
   gates: List<Need>,
   actions: List<Action>,
@@ -46,9 +56,26 @@ pub data Puzzle {
   has_every_value: Bool,  // false if some values of a number were left out
 }
 
+// Adds an action, unless it makes no fact true and so can't bring any goal closer.
+pub fn Puzzle.add_action(edit self, take action: Action) {
+  made = action.writes.flat_map(write => {
+    @cells[write.cell].facts.filter(fact => @facts[fact].admits(write.bits))
+  })
+
+  if made.is_empty() { return }
+  number = @actions.size
+  for fact in made { @facts[fact].makers.push(number) }
+  for fact in action.gates.flat_map(gate => @gates[gate].facts()) {
+    @facts[fact].users.push(number)
+  }
+
+  for write in action.writes { @cells[write.cell].writers.push((number, write.bits)) }
+  @actions.push(action)
+}
+
 pub inline fn Puzzle.holds(self, fact: Size, state: [u64]) -> Bool {
   limits = @facts[fact]
-  limits.low <= (state[limits.slot.word] & limits.slot.mask) <= limits.high
+  limits.admits(state[limits.slot.word] & limits.slot.mask)
 }
 
 pub fn Puzzle.is_met(self, need: Need, state: [u64]) -> Bool {
@@ -56,6 +83,18 @@ pub fn Puzzle.is_met(self, need: Need, state: [u64]) -> Bool {
     :fact(fact) => @holds(fact, state)
     :all_of(parts) => parts.all(part => @is_met(part, state))
     :any_of(parts) => parts.any(part => @is_met(part, state))
+  }
+}
+
+// Adds actions of which at least one has to be taken before an unmet need can be met.
+pub fn Puzzle.add_openers(self, need: Need, state: [u64], edit actions: List<Size>) {
+  match need {
+    :fact(fact) => actions.extend(@facts[fact].makers)
+    :any_of(parts) => for part in parts { @add_openers(part, state, edit actions) }
+    :all_of(parts) => {
+      unmet = parts.first_where(part => not @is_met(part, state)) else panic("the need is unmet")
+      @add_openers(unmet, state, edit actions)
+    }
   }
 }
 

@@ -1,4 +1,5 @@
 // Finds the plan with the fewest extra edits, and of those, the one with the fewest edits in all.
+import ./focus
 import ./menus { Answer }
 import ./puzzle { Cost, Puzzle, State }
 
@@ -32,16 +33,12 @@ pub fn solve(puzzle: Puzzle, edit budget: Budget) -> Outcome {
     node = search.nodes[next.node]
     if search.cheapest.value_at(node.state) < node.cost { continue }
     state = copy search.cheapest.key_at(node.state)
-    if puzzle.first_unmet_goal(state) is none { return :found(search.edits_to(next.node)) }
-    for number, action in puzzle.actions {
-      if not action.would_change(state) or puzzle.closed_gate(action, state) is not none {
-        continue
-      }
-
+    goal = puzzle.first_unmet_goal(state) else return :found(search.edits_to(next.node))
+    for number in focus.next_actions(puzzle, state, goal) {
       if budget.states == 0 { return :stopped(:states) }
       budget.states -= 1
       var successor = copy state
-      action.apply(edit successor)
+      puzzle.actions[number].apply(edit successor)
       search.reach(next.node, [number], successor)
     }
   }

@@ -52,3 +52,18 @@ test "a limit that's reached isn't reported as an impossible profile" {
   expect plan(chain, "C = on", Budget { ..roomy, extra_edits: 1 }) == "out of extra_edits"
   expect plan(chain, "C = on", Budget { ..roomy, states: 1 }) == "out of states"
 }
+
+// Repeats some lines, with a different number in place of each # every time.
+fn repeated(count: Size, template: Str) -> Text {
+  List.filled_by(count, at => template.replace("#", "{at}")).join("\n")
+}
+
+fn edit_count(plan_text: Str) -> Int { plan_text.count("=") }
+
+// Forty submenus inside one menu. Trying every order would take 3^40 states.
+test "unrelated edits are tried in only one order" {
+  submenus = repeated(40, "toggle G# at 1# bit 0\ntoggle R# at 1# bit 1 when G# == on")
+  questions = "toggle Top at 0\nmenu M when Top == on\n{submenus}\nend"
+  answers = "Top = off\n{repeated(40, "R# = on")}"
+  expect edit_count(plan(questions, answers, Budget { ..roomy, states: 200 })) == 82
+}

@@ -1,0 +1,44 @@
+// Chooses which actions to try next, so that edits whose order can't matter are tried in only one
+// order. This is a *stubborn set*, from the literature on planning.
+//
+// The set starts with the actions that can meet one unmet goal. For each member that's hidden, it
+// gains the actions that could begin to reveal it. For each that's available, it gains those that
+// it would hide, or whose writes it would disagree with. Any plan then has a first action from the
+// set, which is available now and can be moved to the front, so no shortest plan is lost.
+import bitset { BitSet }
+import ./puzzle { Puzzle, Write }
+
+// Returns the actions to try, in order.
+pub fn next_actions(puzzle: Puzzle, state: [u64], goal: Size) -> List<Size> {
+  var pending = copy puzzle.facts[goal].makers, members = BitSet.new(), chosen = List<Size>()
+  var seen_gates = BitSet.new(), seen_writes = Set<(Size, u64)>()
+  while pending.pop() is some(number) {
+    if not members.add(number) { continue }
+    action = puzzle.actions[number]
+    if puzzle.closed_gate(action, state) is some(gate) {
+      if seen_gates.add(gate) { puzzle.add_openers(puzzle.gates[gate], state, edit pending) }
+      continue
+    }
+
+    if action.would_change(state) { chosen.push(number) }
+    for write in action.writes {
+      if seen_writes.add((write.cell, write.bits)) {
+        add_disturbed(puzzle, state, write, edit pending)
+      }
+    }
+  }
+
+  chosen.sorted()
+}
+
+fn add_disturbed(puzzle: Puzzle, state: [u64], write: Write, edit actions: List<Size>) {
+  cell = puzzle.cells[write.cell]
+  for (action, bits) in cell.writers {
+    if bits != write.bits { actions.push(action) }
+  }
+
+  for number in cell.facts {
+    fact = puzzle.facts[number]
+    if puzzle.holds(number, state) and not fact.admits(write.bits) { actions.extend(fact.users) }
+  }
+}
