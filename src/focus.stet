@@ -42,3 +42,20 @@ fn add_disturbed(puzzle: Puzzle, state: [u64], write: Write, edit actions: List<
     if puzzle.holds(number, state) and not fact.admits(write.bits) { actions.extend(fact.users) }
   }
 }
+
+// Returns the requested edits that are best made as soon as they're available: each is the only way
+// to write its cells, and can't hide a question or undo an answer. Most of a real profile is these.
+// They're in the menus' order.
+pub fn harmless_actions(puzzle: Puzzle) -> List<Size> {
+  var harmless = List<Size>()
+  for number, action in puzzle.actions {
+    is_harmless = action.writes.all(write => {
+      cell = puzzle.cells[write.cell]
+      cell.writers.size == 1 and cell.facts.all(fact => puzzle.facts[fact].admits(write.bits))
+    })
+
+    if is_harmless and not action.is_extra { harmless.push(number) }
+  }
+
+  harmless.sorted_by(number => puzzle.actions[number].answer.question)
+}

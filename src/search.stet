@@ -20,6 +20,7 @@ fn comes_first(a: Waiting, b: Waiting) -> Bool { (a.cost, a.node) < (b.cost, b.n
 type Search {
   puzzle: read Puzzle,
   max_extra_edits: Size,
+  harmless: List<Size>,
   nodes: List<Node> = [],
   cheapest: Map<State, Cost> = Map(),  // a Node's state is a position in this
   queue: Heap<Waiting> = Heap(),
@@ -27,7 +28,12 @@ type Search {
 }
 
 pub fn solve(puzzle: Puzzle, edit budget: Budget) -> Outcome {
-  var search = Search { puzzle, max_extra_edits: budget.extra_edits }
+  var search = Search {
+    puzzle,
+    max_extra_edits: budget.extra_edits,
+    harmless: focus.harmless_actions(puzzle),
+  }
+
   search.reach(none, [], puzzle.start)
   while search.queue.pop(comes_first) is some(next) {
     node = search.nodes[next.node]
@@ -47,8 +53,10 @@ pub fn solve(puzzle: Puzzle, edit budget: Budget) -> Outcome {
   if puzzle.has_every_value { :impossible } else { :stopped(:values) }
 }
 
-// Queues the state that the actions led to, unless it has been reached as cheaply before.
+// Follows the actions with any harmless ones, and queues the state that this leads to, unless it
+// has been reached as cheaply before.
 fn Search.reach(edit self, parent: Size?, take actions: List<Size>, take state: State) {
+  @take_harmless(edit state, edit actions)
   var cost = if parent is some(node) { @nodes[node].cost } else { Cost {} }
   for action in actions { cost = cost.plus(@puzzle.actions[action].cost()) }
   if @cheapest.get(state) is some(known) and known <= cost { return }
@@ -61,6 +69,22 @@ fn Search.reach(edit self, parent: Size?, take actions: List<Size>, take state: 
   @cheapest.value_at(position) = cost
   @queue.push(Waiting { cost, node: @nodes.size }, comes_first)
   @nodes.push(Node { parent, actions, state: position, cost })
+}
+
+fn Search.take_harmless(self, edit state: [u64], edit taken: List<Size>) {
+  // Prerequisites are usually earlier in the menus, so the second pass usually finds nothing.
+  loop {
+    count_before = taken.size
+    for number in @harmless {
+      action = @puzzle.actions[number]
+      if action.would_change(state) and @puzzle.closed_gate(action, state) is none {
+        action.apply(edit state)
+        taken.push(number)
+      }
+    }
+
+    if taken.size == count_before { return }
+  }
 }
 
 fn Search.edits_to(self, last: Size) -> List<Answer> {

@@ -67,3 +67,10 @@ test "unrelated edits are tried in only one order" {
   answers = "Top = off\n{repeated(40, "R# = on")}"
   expect edit_count(plan(questions, answers, Budget { ..roomy, states: 200 })) == 82
 }
+
+test "answers that disturb nothing take no states of their own, and are in the menus' order" {
+  questions = "toggle Top at 0\n{repeated(40, "number N# at 1# when Top == on")}"
+  answers = repeated(40, "N# = 7").lines().reversed().join("\n")
+  expect plan(questions, answers, Budget { ..roomy, states: 1 })
+    == "Top=1 {repeated(40, "N#=7").replace("\n", " ")}"
+}
