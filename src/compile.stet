@@ -50,6 +50,7 @@ pub fn compile(
   }
 
   for number, fact in all_facts { puzzle.cells[fact.cell].facts.push(number) }
+  for goal in goals { puzzle.cells[all_facts[goal].cell].goal = goal }
 
   // Of equally good plans, the search tends to keep the one with earlier actions, and a narrow
   // question disturbs less than a wide one.

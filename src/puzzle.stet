@@ -22,6 +22,7 @@ pub fn PackedFact.admits(self, bits: u64) -> Bool { @low <= bits <= @high }
 
 pub data Cell {
   slot: Slot,
+  goal: Size? = none,
   facts: List<Size> = [],
   writers: List<(Size, u64)> = [],  // each action that writes it, and the bits that it writes
 }
@@ -33,6 +34,7 @@ pub data Action {
   is_extra: Bool,
   gates: List<Size>,  // outermost first
   writes: List<Write>,
+  undoes: List<Size> = [],  // the goals that it leaves unmet
 }
 
 // Fewer extra edits is cheaper, however many requested ones that takes.
@@ -68,6 +70,11 @@ pub fn Puzzle.add_action(edit self, take action: Action) {
   for fact in action.gates.flat_map(gate => @gates[gate].facts()) {
     @facts[fact].users.push(number)
   }
+
+  action.undoes = action.writes.filter_map(write => {
+    goal = try @cells[write.cell].goal
+    if @facts[goal].admits(write.bits) { none } else { goal }
+  })
 
   for write in action.writes { @cells[write.cell].writers.push((number, write.bits)) }
   @actions.push(action)

@@ -1,4 +1,6 @@
 // Finds the plan with the fewest extra edits, and of those, the one with the fewest edits in all.
+// It's an A* search over states of the block.
+import ./estimate
 import ./focus
 import ./menus { Answer }
 import ./puzzle { Cost, Puzzle, State }
@@ -12,10 +14,14 @@ pub type Outcome = found(List<Answer>) | impossible | stopped(Limit)
 // A way to reach a state: the parent's actions, and then its own.
 type Node { parent: Size?, actions: List<Size>, state: Size, cost: Cost }
 
-// A node that's waiting to be expanded.
-type Waiting { cost: Cost, node: Size }
+// A node that's waiting to be expanded, with the least that a plan through it can cost.
+type Waiting { bound: Cost, remaining: Cost, node: Size }
 
-fn comes_first(a: Waiting, b: Waiting) -> Bool { (a.cost, a.node) < (b.cost, b.node) }
+// Of equal bounds, the one that's closer to the goal comes first, so the search follows one good
+// plan to its end instead of starting them all.
+fn comes_first(a: Waiting, b: Waiting) -> Bool {
+  (a.bound, a.remaining, a.node) < (b.bound, b.remaining, b.node)
+}
 
 type Search {
   puzzle: read Puzzle,
@@ -60,14 +66,16 @@ fn Search.reach(edit self, parent: Size?, take actions: List<Size>, take state: 
   var cost = if parent is some(node) { @nodes[node].cost } else { Cost {} }
   for action in actions { cost = cost.plus(@puzzle.actions[action].cost()) }
   if @cheapest.get(state) is some(known) and known <= cost { return }
-  if cost.extra_edits > @max_extra_edits {
+  remaining = estimate.remaining_cost(@puzzle, state) else return
+  bound = cost.plus(remaining)
+  if bound.extra_edits > @max_extra_edits {
     @was_cut_short = true
     return
   }
 
   position = @cheapest.position_or_insert(state, cost)
   @cheapest.value_at(position) = cost
-  @queue.push(Waiting { cost, node: @nodes.size }, comes_first)
+  @queue.push(Waiting { bound, remaining, node: @nodes.size }, comes_first)
   @nodes.push(Node { parent, actions, state: position, cost })
 }
 

@@ -74,3 +74,9 @@ test "answers that disturb nothing take no states of their own, and are in the m
   expect plan(questions, answers, Budget { ..roomy, states: 1 })
     == "Top=1 {repeated(40, "N#=7").replace("\n", " ")}"
 }
+
+// The pages can be visited in any order, and there are 2^40 sets of them to have visited.
+test "a selector is turned through its pages without trying every order" {
+  questions = "number Page at 0\n{repeated(40, "toggle R# at 1# when Page == 1#")}"
+  expect edit_count(plan(questions, "Page = 0\n{repeated(40, "R# = on")}")) == 81
+}

@@ -1,0 +1,81 @@
+// Works out a cost that the rest of any plan must reach, to steer the search.
+//
+// It looks for *landmarks*: groups of actions of which every plan has to take one. If a landmark's
+// actions all need the same closed gate, or all undo the same goal, that leads to another. Only
+// landmarks with no action in common are added up, so the estimate is never too high.
+import bitset { BitSet }
+import ./cells { Need }
+import ./puzzle { Cost, Puzzle }
+
+type Tally {
+  puzzle: read Puzzle,
+  state: [u64],
+  total: Cost = Cost {},
+  is_dead_end: Bool = false,
+  counted_actions: BitSet = BitSet.new(),
+  seen_gates: BitSet = BitSet.new(),
+  seen_facts: BitSet = BitSet.new(),
+  gates_to_open: List<Size> = [],
+  facts_to_make: List<Size> = [],
+}
+
+// Returns none if there's plainly no plan from this state.
+pub fn remaining_cost(puzzle: Puzzle, state: [u64]) -> Cost? {
+  var tally = Tally { puzzle, state }
+  for goal in puzzle.goals {
+    if not puzzle.holds(goal, state) { tally.must_make(goal) }
+  }
+
+  while not tally.is_dead_end {
+    if tally.facts_to_make.pop() is some(fact) {
+      tally.add_landmark(puzzle.facts[fact].makers)
+    } else {
+      gate = tally.gates_to_open.pop() else return tally.total
+      tally.must_meet(puzzle.gates[gate])
+    }
+  }
+
+  none
+}
+
+fn Tally.must_make(edit self, fact: Size) {
+  if @seen_facts.add(fact) { @facts_to_make.push(fact) }
+}
+
+fn Tally.must_meet(edit self, need: Need) {
+  if @puzzle.is_met(need, @state) { return }
+  match need {
+    :fact(fact) => @must_make(fact)
+    :all_of(parts) => for part in parts { @must_meet(part) }
+    :any_of(_) => {
+      var openers = List<Size>()
+      @puzzle.add_openers(need, @state, edit openers)
+      @add_landmark(openers)
+    }
+  }
+}
+
+fn Tally.add_landmark(edit self, members: [Size]) {
+  if members.is_empty() {
+    @is_dead_end = true
+    return
+  }
+
+  actions = @puzzle.actions
+  if not members.any(member => @counted_actions.has(member)) {
+    is_extra = members.all(member => actions[member].is_extra)
+    @total = @total.plus(Cost { extra_edits: Int(is_extra), edits: 1 })
+    for member in members { @counted_actions.add(member) }
+  }
+
+  // A menu's gate is at the same depth for every question inside it.
+  first = actions[members[0]]
+  for depth, gate in first.gates {
+    if not members[1..].all(member => actions[member].gates.get(depth) == gate) { break }
+    if @seen_gates.add(gate) { @gates_to_open.push(gate) }
+  }
+
+  for goal in first.undoes {
+    if members[1..].all(member => actions[member].undoes.has(goal)) { @must_make(goal) }
+  }
+}
