@@ -53,10 +53,10 @@ pub fn Fact.admits(self, value: u64) -> Bool { @low <= value <= @high }
 // A condition with no negations, so that making a fact true never makes it false.
 pub type Need = fact(Size) | all_of(List<Need>) | any_of(List<Need>)
 
-pub fn Need.facts(self) -> List<Size> {
+pub fn Need.each_fact(self, visit: fn(Size)) {
   match self {
-    :fact(fact) => [fact]
-    :all_of(parts) | :any_of(parts) => parts.flat_map(part => part.facts())
+    :fact(fact) => visit(fact)
+    :all_of(parts) | :any_of(parts) => for part in parts { part.each_fact(visit) }
   }
 }
 

@@ -7,13 +7,17 @@
 // set, which is available now and can be moved to the front, so no shortest plan is lost.
 import bitset { BitSet }
 import ./puzzle { Puzzle, Write }
+import ./relevance { Relevance }
 
 // Returns the actions to try, in order.
 pub fn next_actions(puzzle: Puzzle, state: [u64], goal: Size) -> List<Size> {
   var pending = copy puzzle.facts[goal].makers, members = BitSet.new(), chosen = List<Size>()
   var seen_gates = BitSet.new(), seen_writes = Set<(Size, u64)>()
+
+  // The gates of any other action may read cells that the state has forgotten.
+  relevant = Relevance.new(puzzle, state).actions
   while pending.pop() is some(number) {
-    if not members.add(number) { continue }
+    if not relevant.has(number) or not members.add(number) { continue }
     action = puzzle.actions[number]
     if puzzle.closed_gate(action, state) is some(gate) {
       if seen_gates.add(gate) { puzzle.add_openers(puzzle.gates[gate], state, edit pending) }

@@ -67,8 +67,8 @@ pub fn Puzzle.add_action(edit self, take action: Action) {
   if made.is_empty() { return }
   number = @actions.size
   for fact in made { @facts[fact].makers.push(number) }
-  for fact in action.gates.flat_map(gate => @gates[gate].facts()) {
-    @facts[fact].users.push(number)
+  for gate in action.gates {
+    @gates[gate].each_fact(fact => @facts[fact].users.push(number))
   }
 
   action.undoes = action.writes.filter_map(write => {

@@ -4,6 +4,7 @@ import ./estimate
 import ./focus
 import ./menus { Answer }
 import ./puzzle { Cost, Puzzle, State }
+import ./relevance { Relevance }
 
 // What a search may still use. It takes from `states` as it goes.
 pub data Budget { extra_edits: Size, states: Size }
@@ -63,6 +64,7 @@ pub fn solve(puzzle: Puzzle, edit budget: Budget) -> Outcome {
 // has been reached as cheaply before.
 fn Search.reach(edit self, parent: Size?, take actions: List<Size>, take state: State) {
   @take_harmless(edit state, edit actions)
+  Relevance.new(@puzzle, state).forget_the_rest(edit state)
   var cost = if parent is some(node) { @nodes[node].cost } else { Cost {} }
   for action in actions { cost = cost.plus(@puzzle.actions[action].cost()) }
   if @cheapest.get(state) is some(known) and known <= cost { return }

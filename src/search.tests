@@ -80,3 +80,15 @@ test "a selector is turned through its pages without trying every order" {
   questions = "number Page at 0\n{repeated(40, "toggle R# at 1# when Page == 1#")}"
   expect edit_count(plan(questions, "Page = 0\n{repeated(40, "R# = on")}")) == 81
 }
+
+// Each answer has two equally long routes, which differ only in prerequisites that are done with.
+test "routes that met a goal in different ways are merged" {
+  questions = repeated(40, """
+    toggle A# at 1# bit 0
+    toggle B# at 1# bit 1
+    toggle C# at 1# bit 2 when A# == on
+    toggle D# at 1# bit 3 when B# == on
+    toggle R# at 1# bit 4 when C# == on or D# == on
+    """)
+  expect edit_count(plan(questions, repeated(40, "R# = on"))) == 120
+}
