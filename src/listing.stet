@@ -1,16 +1,17 @@
 // Describes what a plan did to a block.
 import ./menus { Answer, Menus, Question }
+import ./planner { Plan }
 
-// `end` is the block that the edits make of `start`.
-pub data Run { menus: read Menus, start: [u8], end: [u8], requests: [Answer], edits: [Answer] }
+// `end` is the block that the plan makes of `start`.
+pub data Run { menus: read Menus, start: [u8], end: [u8], requests: [Answer], plan: read Plan }
 
 pub fn Run.listing(self) -> Text {
   requested = Set.of(@requests)
-  extra_count = @edits.count(change => not requested.has(change))
+  extra_count = @plan.edits.count(change => not requested.has(change))
   changed_bytes = @changed_bytes()
-  summary = "{@edits.size - extra_count} requested and {extra_count} extra, with "
+  summary = "{@plan.edits.size - extra_count} requested and {extra_count} extra, with "
     + "{changed_bytes.size.with_noun("byte", "bytes")} changed"
-  rows = @edit_rows(requested) + @other_answers(requested) + changed_bytes + @warnings()
+  rows = @edit_rows(requested) + @other_answers(requested) + changed_bytes + @warnings(requested)
   rows.join("") + row("edits", summary)
 }
 
@@ -22,14 +23,14 @@ fn change_text(question: Question, from: u64, to: u64) -> Text {
 
 fn Run.edit_rows(self, requested: Set<Answer>) -> List<Text> {
   var block = copy @start, rows = List<Text>()
-  for at, change in @edits {
+  for at, change in @plan.edits {
     question = @menus.questions[change.question]
     text = change_text(question, question.field.load(block), change.value)
     if requested.has(change) {
       rows.push(row("requested", text))
     } else {
-      dependent = @first_to_fail(block, @edits[at + 1..])
-        else panic("a shortest plan needs each of its extra edits")
+      dependent = @first_to_fail(block, @plan.edits[at + 1..])
+        else panic("a plan needs each of its extra edits")
       rows.push(row("extra", "{text} (needed for {@menus.questions[dependent].name})"))
     }
 
@@ -57,7 +58,7 @@ fn Run.first_to_fail(self, before: [u8], edits: [Answer]) -> Size? {
 // Lists the answers that another question's edit changed, and the requests that needed no edit.
 fn Run.other_answers(self, requested: Set<Answer>) -> List<Text> {
   var last_entered = Map<Size, u64>(), rows = List<Text>()
-  for change in @edits { last_entered[change.question] = change.value }
+  for change in @plan.edits { last_entered[change.question] = change.value }
   for index, question in @menus.questions {
     listed = last_entered.get(index) else question.field.load(@start)
     value = question.field.load(@end)
@@ -84,7 +85,7 @@ fn Run.changed_bytes(self) -> List<Text> {
   rows
 }
 
-fn Run.warnings(self) -> List<Text> {
+fn Run.warnings(self, requested: Set<Answer>) -> List<Text> {
   var rows = List<Text>()
   for request in @requests {
     question = @menus.questions[request.question]
@@ -102,6 +103,10 @@ fn Run.warnings(self) -> List<Text> {
     if is_new and not question.allows(value) and @menus.is_available(question, @end) {
       rows.push(row("warning", "{question.name} now shows {value}, which it doesn't allow"))
     }
+  }
+
+  if not @plan.is_shortest and @plan.edits.any(change => not requested.has(change)) {
+    rows.push(row("warning", "each extra edit is needed here, but another plan may have fewer"))
   }
 
   rows

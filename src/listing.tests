@@ -4,7 +4,7 @@ import ./planner
 import ./profile
 import ./search { Budget }
 
-fn listing_for(start: [u8], answers: Str) -> List<Text> {
+fn listing_for(start: [u8], answers: Str, states: Size = 1000) -> List<Text> {
   menus = menu_file.parse("""
     size 3
     toggle Expert at 0
@@ -13,9 +13,9 @@ fn listing_for(start: [u8], answers: Str) -> List<Text> {
     choice Level at 2 options stripe=0 mirror=1 when Mode == RAID
     """)
   requests = profile.parse(answers, menus)
-  edits = planner.plan(menus, start, requests, Budget { extra_edits: 9, states: 1000 })
-  end = editor.apply(menus, start, requests, edits)
-  Run { menus, start, end, requests, edits }.listing().lines().map(line => "{line}")
+  plan = planner.plan(menus, start, requests, Budget { extra_edits: 9, states })
+  end = editor.apply(menus, start, requests, plan.edits)
+  Run { menus, start, end, requests, plan }.listing().lines().map(line => "{line}")
 }
 
 test "edits are in order, and each extra one says what needed it" {
@@ -43,4 +43,9 @@ test "a question that appears with another's leftover value gets a warning" {
   expect listing_for([1, 0, 3], "Mode = RAID")
     .has("warning   Level now shows 3, which it doesn't allow")
   expect not listing_for([1, 1, 3], "Expert = off").any(line => line.starts_with("warning"))
+}
+
+test "a plan that may not be the shortest says so" {
+  expect listing_for([0, 0, 0], "Level = mirror", states: 9)
+    .has("warning   each extra edit is needed here, but another plan may have fewer")
 }

@@ -27,12 +27,12 @@ claim never uses files except [files.read, io.save]
 
 // Applies a profile of setup answers to a firmware settings block.
 data Options {
-  menus: cli.File,               // the menu definitions
-  block: cli.File,               // the settings block to start from
-  profile: cli.File,             // the answers that you want
-  out: cli.File,                 // where to write the new block
-  max_extra: Size = 64,          // the most extra edits to allow
-  max_states: Size = 1_000_000,  // the most combinations of settings to try
+  menus: cli.File,             // the menu definitions
+  block: cli.File,             // the settings block to start from
+  profile: cli.File,           // the answers that you want
+  out: cli.File,               // where to write the new block
+  max_extra: Size = 100,       // the most extra edits to allow
+  max_states: Size = 200_000,  // the most combinations of settings to try
 }
 
 Options is cli.Cli {
@@ -76,16 +76,16 @@ fn run(options: Options) fails Failure {
   start = read_block(options.block, menus.block_size)
 
   limits = Budget { extra_edits: options.max_extra, states: options.max_states }
-  edits = planner.plan(menus, start, requests, limits) catch refusal {
+  plan = planner.plan(menus, start, requests, limits) catch refusal {
     exit: Exit = if refusal is :gave_up(_) { :gave_up } else { :impossible }
     fail Failure { exit, message: explain(refusal, menus, start, limits) }
   }
 
-  end = editor.apply(menus, start, requests, edits) catch violation {
+  end = editor.apply(menus, start, requests, plan.edits) catch violation {
     panic("the planner made a plan that breaks a rule: {violation}")
   }
 
-  text = Run { menus, start, end, requests, edits }.listing()
+  text = Run { menus, start, end, requests, plan }.listing()
   io.save(options.out.path(), end) catch e { fail Failure { exit: :write_failed, message: "{e}" } }
   io.write_stdout(text) catch e {
     fail Failure { exit: :write_failed, message: "the block was written, but not the listing: {e}" }
@@ -128,7 +128,7 @@ fn explain(refusal: Refusal, menus: Menus, block: [u8], limits: Budget) -> Text 
       answers = requests.map(request => menus.answer_text(request)).join(", ")
       "no order of edits leaves all of these in place: {answers}"
     }
-    :gave_up(:extra_edits) => "gave up: there's no plan within --max-extra {limits.extra_edits}"
+    :gave_up(:extra_edits) => "gave up: no plan was found within --max-extra {limits.extra_edits}"
     :gave_up(:states) => "gave up: the search didn't finish within --max-states {limits.states}"
     :gave_up(:values) =>
       "gave up: a number that shares its bits has too many values to try them all"

@@ -63,7 +63,7 @@ test "an impossible profile is explained, and nothing is written" with scenarios
 
 test "a search that reaches a limit says which" with scenarios {
   with_profile("Mode = RAID", () => {
-    expect_refusal("{command} --max-extra 0", 3, "gave up: there's no plan within --max-extra 0")
+    expect_refusal("{command} --max-extra 0", 3, "gave up: no plan was found within --max-extra 0")
     expect_refusal(
       "{command} --max-states 0",
       3,

@@ -3,8 +3,15 @@ import ./compile
 import ./field { Field }
 import ./menus { Answer, Menus }
 import ./prerequisites
-import ./search { Budget, Limit, Outcome }
+import ./puzzle { Puzzle }
+import ./search { Budget, Limit }
 import ./sharing { Sharing }
+
+// The search for a shortest plan may use one part in this many of the states.
+const shortest_share = 10
+
+// If `is_shortest` is false, there may be a plan with fewer extra edits.
+pub data Plan { edits: List<Answer>, is_shortest: Bool }
 
 pub type Refusal =
   | locked(request: Answer, lock: Size)  // it would change the locked question at this index
@@ -14,22 +21,28 @@ pub type Refusal =
 
 type Planner { menus: read Menus, block: [u8], sharing: Sharing, editable: List<Size> }
 
-pub fn plan(menus: Menus, block: [u8], requests: [Answer], limits: Budget) -> List<Answer> {
+pub fn plan(menus: Menus, block: [u8], requests: [Answer], limits: Budget) -> Plan {
   sharing = Sharing.new(menus)
   editable = prerequisites.editable_questions(menus, sharing, requests)
   planner = Planner { menus, block, sharing, editable }
   planner.check_shared_bits(requests)
 
-  var budget = copy limits
-  match planner.solve(requests, edit budget) {
-    :found(edits) => edits
+  puzzle = planner.puzzle(requests)
+  share = limits.states.ceil_div(shortest_share)
+  var budget = Budget { ..limits, states: share }
+  var outcome = search.solve(puzzle, :shortest, edit budget)
+  budget.states += limits.states - share
+  is_too_hard = outcome is :stopped(:states)
+  if is_too_hard { outcome = search.solve(puzzle, :greedy, edit budget) }
+  match outcome {
+    :found(edits) => Plan { edits, is_shortest: puzzle.has_every_value and not is_too_hard }
     :impossible => fail Refusal.unreachable(planner.culprits(requests, budget.states))
     :stopped(limit) => fail Refusal.gave_up(limit)
   }
 }
 
-fn Planner.solve(self, requests: [Answer], edit budget: Budget) -> Outcome {
-  search.solve(compile.compile(@menus, @sharing, @block, requests, @editable), edit budget)
+fn Planner.puzzle(self, requests: [Answer]) -> Puzzle {
+  compile.compile(@menus, @sharing, @block, requests, @editable)
 }
 
 // Refuses a request that disagrees with a locked setting or an earlier request.
@@ -74,7 +87,11 @@ fn Planner.culprits(self, requests: [Answer], states: Size) -> List<Answer> {
     var at = 0
     while at < culprits.size and budget.states > 0 {
       rest = culprits[..at] + culprits[min(at + run, culprits.size)..]
-      if @solve(rest, edit budget) is :impossible { culprits = rest } else { at += run }
+      if search.solve(@puzzle(rest), :greedy, edit budget) is :impossible {
+        culprits = rest
+      } else {
+        at += run
+      }
     }
   }
 

@@ -13,7 +13,7 @@ fn plan_for(answers: Str) -> List<Answer> {
     toggle Latch at 4 when Latch == off
     toggle Behind at 5 when Latch == on
     """)
-  plan(menus, [0; 6], profile.parse(answers, menus), Budget { extra_edits: 8, states: 1000 })
+  plan(menus, [0; 6], profile.parse(answers, menus), Budget { extra_edits: 8, states: 1000 }).edits
 }
 
 fn answer(question: Size, value: u64) -> Answer { Answer { question, value } }
@@ -37,16 +37,24 @@ test "only the answers that are in the way are blamed" {
   ])
 }
 
+// Makes the edits by the model's rules, and returns whether they're legal and meet the requests.
+fn works(world: World, edits: [Answer]) -> Bool {
+  var block = world.start
+  for change in edits {
+    block = world.edited(block, change.question, Int(change.value)) else return false
+  }
+
+  world.is_done(block)
+}
+
 // Returns the number of extra edits, or none if the profile is impossible.
 fn check_against_model(world: World) -> Int? {
   menus = menu_file.parse(world.menu_text())
   requests = profile.parse(world.profile_text(), menus)
   start = model.bytes_of(world.start)
   best = world.least_cost(world.editable())
-  edits = plan(menus, start, requests, Budget {
-    extra_edits: 99,
-    states: 1_000_000,
-  }) catch refusal {
+  roomy = Budget { extra_edits: 99, states: 1_000_000 }
+  shortest = plan(menus, start, requests, roomy) catch refusal {
     expect best is none and refusal is not :gave_up(_)
     if refusal is :unreachable(culprits) {
       blamed = culprits.map(culprit => (Int(culprit.question), Int(culprit.value)))
@@ -56,16 +64,27 @@ fn check_against_model(world: World) -> Int? {
     return none
   }
 
-  var block = world.start
-  for change in edits {
-    block = world.edited(block, change.question, Int(change.value)) else panic("an illegal edit")
-  }
-
-  extra_edits = edits.count(change => not requests.has(change))
-  expect world.is_done(block) and best == (extra_edits, edits.size)
+  extra_edits = shortest.edits.count(change => not requests.has(change))
+  expect shortest.is_shortest and works(world, shortest.edits)
+  expect best == (extra_edits, shortest.edits.size)
 
   // The limit on extra edits is exact.
-  expect plan(menus, start, requests, Budget { extra_edits, states: 1_000_000 }).size == edits.size
+  expect plan(menus, start, requests, Budget { ..roomy, extra_edits }).edits.size
+    == shortest.edits.size
+
+  // The greedy search finds a plan too, and needs each of its extra edits.
+  sharing = Sharing.new(menus)
+  editable = prerequisites.editable_questions(menus, sharing, requests)
+  puzzle = compile.compile(menus, sharing, start, requests, editable)
+  for limit in [extra_edits, 99] {
+    var budget = Budget { ..roomy, extra_edits: limit }
+    :found(edits) = search.solve(puzzle, :greedy, edit budget) else panic("no greedy plan")
+    expect works(world, edits) and edits.count(change => not requests.has(change)) <= limit
+    for at, change in edits {
+      expect requests.has(change) or not works(world, edits[..at] + edits[at + 1..])
+    }
+  }
+
   extra_edits
 }
 

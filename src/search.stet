@@ -1,13 +1,18 @@
-// Finds the plan with the fewest extra edits, and of those, the one with the fewest edits in all.
-// It's an A* search over states of the block.
+// A best-first search for a plan, over states of the block.
 import ./estimate
 import ./focus
 import ./menus { Answer }
 import ./puzzle { Cost, Puzzle, State }
 import ./relevance { Relevance }
+import ./trim
 
 // What a search may still use. It takes from `states` as it goes.
 pub data Budget { extra_edits: Size, states: Size }
+
+// Either finds a plan if there is one and the budget lasts. They differ in what they try first.
+pub type Strategy =
+  | shortest  // A*, which finds the fewest extra edits, and then the fewest edits in all
+  | greedy  // whatever seems closest to the goals, which takes far fewer states on a large profile
 
 pub type Limit = extra_edits | states | values
 pub type Outcome = found(List<Answer>) | impossible | stopped(Limit)
@@ -15,17 +20,24 @@ pub type Outcome = found(List<Answer>) | impossible | stopped(Limit)
 // A way to reach a state: the parent's actions, and then its own.
 type Node { parent: Size?, actions: List<Size>, state: Size, cost: Cost }
 
-// A node that's waiting to be expanded, with the least that a plan through it can cost.
-type Waiting { bound: Cost, remaining: Cost, node: Size }
+// A node that's waiting to be expanded. The lowest rank comes first.
+type Waiting { rank: (Cost, Cost), node: Size }
 
-// Of equal bounds, the one that's closer to the goal comes first, so the search follows one good
-// plan to its end instead of starting them all.
-fn comes_first(a: Waiting, b: Waiting) -> Bool {
-  (a.bound, a.remaining, a.node) < (b.bound, b.remaining, b.node)
+fn comes_first(a: Waiting, b: Waiting) -> Bool { (a.rank, a.node) < (b.rank, b.node) }
+
+// `bound` is the least that a plan through the node can cost, and `remaining` is the part of that
+// which is still to come.
+fn Strategy.rank(self, bound: Cost, remaining: Cost) -> (Cost, Cost) {
+  match self {
+    // Breaking ties this way follows one good plan to its end, instead of starting them all.
+    :shortest => (bound, remaining)
+    :greedy => (Cost { edits: remaining.edits }, bound)
+  }
 }
 
 type Search {
   puzzle: read Puzzle,
+  strategy: Strategy,
   max_extra_edits: Size,
   harmless: List<Size>,
   nodes: List<Node> = [],
@@ -34,9 +46,10 @@ type Search {
   was_cut_short: Bool = false,  // whether a node was dropped for its extra edits
 }
 
-pub fn solve(puzzle: Puzzle, edit budget: Budget) -> Outcome {
+pub fn solve(puzzle: Puzzle, strategy: Strategy, edit budget: Budget) -> Outcome {
   var search = Search {
     puzzle,
+    strategy,
     max_extra_edits: budget.extra_edits,
     harmless: focus.harmless_actions(puzzle),
   }
@@ -77,7 +90,7 @@ fn Search.reach(edit self, parent: Size?, take actions: List<Size>, take state: 
 
   position = @cheapest.position_or_insert(state, cost)
   @cheapest.value_at(position) = cost
-  @queue.push(Waiting { bound, remaining, node: @nodes.size }, comes_first)
+  @queue.push(Waiting { rank: @strategy.rank(bound, remaining), node: @nodes.size }, comes_first)
   @nodes.push(Node { parent, actions, state: position, cost })
 }
 
@@ -98,11 +111,13 @@ fn Search.take_harmless(self, edit state: [u64], edit taken: List<Size>) {
 }
 
 fn Search.edits_to(self, last: Size) -> List<Answer> {
-  var edits = List<Answer>(), at: Size? = last
+  var plan = List<Size>(), at: Size? = last
   while at is some(node) {
-    for action in reverse @nodes[node].actions { edits.push(@puzzle.actions[action].answer) }
+    plan.extend(@nodes[node].actions.reversed())
     at = @nodes[node].parent
   }
 
-  edits.reversed()
+  plan.reverse()
+  if @strategy == :greedy { plan = trim.trim(@puzzle, plan) }
+  plan.map(action => @puzzle.actions[action].answer)
 }

@@ -2,17 +2,18 @@ import ./menu_file
 import ./planner
 import ./profile
 
-const roomy = Budget { extra_edits: 1000, states: 10_000 }
+const roomy = Budget { extra_edits: 1000, states: 100_000 }
 
 // Returns the edits that take a block of zeros to the profile, or why there are none.
 fn plan(questions: Str, answers: Str, budget: Budget = roomy) -> Text {
   menus = menu_file.parse("size 256\n{questions}")
   requests = profile.parse(answers, menus)
-  edits = planner.plan(menus, [0; 256], requests, budget) catch refusal {
+  found = planner.plan(menus, [0; 256], requests, budget) catch refusal {
     return if refusal is :gave_up(limit) { "out of {limit.name}" } else { "impossible" }
   }
 
-  edits.map(change => "{menus.questions[change.question].name}={change.value}").join(" ")
+  expect found.is_shortest
+  found.edits.map(change => "{menus.questions[change.question].name}={change.value}").join(" ")
 }
 
 const chain = "toggle A at 0\ntoggle B at 1 when A == on\ntoggle C at 2 when B == on"
@@ -65,7 +66,7 @@ test "unrelated edits are tried in only one order" {
   submenus = repeated(40, "toggle G# at 1# bit 0\ntoggle R# at 1# bit 1 when G# == on")
   questions = "toggle Top at 0\nmenu M when Top == on\n{submenus}\nend"
   answers = "Top = off\n{repeated(40, "R# = on")}"
-  expect edit_count(plan(questions, answers, Budget { ..roomy, states: 200 })) == 82
+  expect edit_count(plan(questions, answers, Budget { ..roomy, states: 2000 })) == 82
 }
 
 test "answers that disturb nothing take no states of their own, and are in the menus' order" {

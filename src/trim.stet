@@ -1,0 +1,34 @@
+// Removes the detours from a plan that was found in a hurry.
+import ./puzzle { Puzzle }
+
+// Returns a part of the plan that still meets the goals, and wouldn't without any one extra edit.
+pub fn trim(puzzle: Puzzle, take plan: List<Size>) -> List<Size> {
+  loop {
+    size_before = plan.size
+    var at = 0
+    while at < plan.size {
+      if puzzle.actions[plan[at]].is_extra and without(puzzle, plan, at) is some(shorter) {
+        plan = shorter
+      } else {
+        at += 1
+      }
+    }
+
+    if plan.size == size_before { return plan }
+  }
+}
+
+// Leaves out one action, and then any that's hidden or changes nothing. Returns none if what's left
+// misses a goal.
+fn without(puzzle: Puzzle, plan: [Size], skipped: Int) -> List<Size>? {
+  var state = copy puzzle.start, kept = List<Size>()
+  for at, number in plan {
+    action = puzzle.actions[number]
+    if at != skipped and action.would_change(state) and puzzle.closed_gate(action, state) is none {
+      action.apply(edit state)
+      kept.push(number)
+    }
+  }
+
+  if puzzle.first_unmet_goal(state) is none { kept } else { none }
+}

@@ -1,0 +1,20 @@
+import ./compile
+import ./menu_file
+import ./profile
+import ./sharing { Sharing }
+
+test "a detour goes, along with the edits that undid it" {
+  menus = menu_file.parse("""
+    size 4
+    toggle A at 0
+    toggle B at 1 when A == on
+    toggle C at 2
+    toggle D at 3 when B == on or C == on
+    """)
+  requests = profile.parse("A = off\nD = on", menus)
+  puzzle = compile.compile(menus, Sharing.new(menus), [0; 4], requests, [3, 2, 1, 0])
+  edits = puzzle.actions.map(action => menus.answer_text(action.answer))
+  detour = ["A = on", "B = on", "A = off", "C = on", "D = on"]
+  plan = detour.map(text => Size(edits.find(text) else panic("no such action")))
+  expect trim(puzzle, plan).map(number => edits[number]) == ["C = on", "D = on"]
+}
