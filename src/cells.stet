@@ -53,6 +53,14 @@ pub fn Fact.admits(self, value: u64) -> Bool { @low <= value <= @high }
 // A condition with no negations, so that making a fact true never makes it false.
 pub type Need = fact(Size) | all_of(List<Need>) | any_of(List<Need>)
 
+pub fn Need.is_met(self, is_true: fn(Size) -> Bool) -> Bool {
+  match self {
+    :fact(fact) => is_true(fact)
+    :all_of(parts) => parts.all(part => part.is_met(is_true))
+    :any_of(parts) => parts.any(part => part.is_met(is_true))
+  }
+}
+
 pub fn Need.each_fact(self, visit: fn(Size)) {
   match self {
     :fact(fact) => visit(fact)

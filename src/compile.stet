@@ -54,6 +54,7 @@ pub fn compile(
 
   // Of equally good plans, the search tends to keep the one with earlier actions, and a narrow
   // question disturbs less than a wide one.
+  var actions = List<Action>()
   for index in editable.sorted_by(index => (menus.questions[index].field.width, index)) {
     question = menus.questions[index]
     subject = Subject {
@@ -66,17 +67,16 @@ pub fn compile(
     found = subject.candidates(question.allowed, requested.get(index))
     if not found.is_complete { puzzle.has_every_value = false }
     for value in found.values {
-      action = Action {
+      actions.push(Action {
         answer: Answer { question: index, value },
         is_extra: requested.get(index) != value,
         gates: question.gates.map(gate => gates.position(gate) else panic("it was added above")),
         writes: subject.parts.map(part => layout.write(part.cell, part.of_value(value))),
-      }
-
-      puzzle.add_action(action)
+      })
     }
   }
 
+  puzzle.add_actions(actions)
   puzzle
 }
 

@@ -58,12 +58,41 @@ pub data Puzzle {
   has_every_value: Bool,  // false if some values of a number were left out
 }
 
-// Adds an action, unless it makes no fact true and so can't bring any goal closer.
-pub fn Puzzle.add_action(edit self, take action: Action) {
-  made = action.writes.flat_map(write => {
+// Adds the actions, in order, apart from those that are hidden for good: their gates would stay
+// closed even if no fact ever became false again.
+pub fn Puzzle.add_actions(edit self, take actions: List<Action>) {
+  var is_possible = List.filled_by(@facts.size, fact => @holds(fact, @start))
+  var hidden = List.filled_by(actions.size, number => number)
+  loop {
+    count_before = hidden.size
+    hidden.retain(number => {
+      action = actions[number]
+      if not action.gates.all(gate => @gates[gate].is_met(fact => is_possible[fact])) {
+        return true
+      }
+
+      for fact in @facts_made(action) { is_possible[fact] = true }
+      false
+    })
+
+    if hidden.size == count_before { break }
+  }
+
+  hidden_for_good = Set.of(hidden)
+  for number, action in take actions {
+    if not hidden_for_good.has(number) { @add_action(action) }
+  }
+}
+
+fn Puzzle.facts_made(self, action: Action) -> List<Size> {
+  action.writes.flat_map(write => {
     @cells[write.cell].facts.filter(fact => @facts[fact].admits(write.bits))
   })
+}
 
+// Adds an action, unless it makes no fact true and so can't bring any goal closer.
+fn Puzzle.add_action(edit self, take action: Action) {
+  made = @facts_made(action)
   if made.is_empty() { return }
   number = @actions.size
   for fact in made { @facts[fact].makers.push(number) }
@@ -86,11 +115,7 @@ pub inline fn Puzzle.holds(self, fact: Size, state: [u64]) -> Bool {
 }
 
 pub fn Puzzle.is_met(self, need: Need, state: [u64]) -> Bool {
-  match need {
-    :fact(fact) => @holds(fact, state)
-    :all_of(parts) => parts.all(part => @is_met(part, state))
-    :any_of(parts) => parts.any(part => @is_met(part, state))
-  }
+  need.is_met(fact => @holds(fact, state))
 }
 
 // Adds actions of which at least one has to be taken before an unmet need can be met.

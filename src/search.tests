@@ -48,6 +48,11 @@ test "questions that each wait for the other can't be set" {
   expect plan("toggle A at 0 when B == on\ntoggle B at 1 when A == on", "A = on") == "impossible"
 }
 
+test "a question that's hidden for good is refused without a search" {
+  questions = "{chain}\ntoggle D at 3 when E == on\ntoggle E at 4 when C == on and D == on"
+  expect plan(questions, "C = on\nD = on", Budget { ..roomy, states: 0 }) == "impossible"
+}
+
 test "a limit that's reached isn't reported as an impossible profile" {
   expect plan(chain, "C = on", Budget { ..roomy, extra_edits: 2 }) == "A=1 B=1 C=1"
   expect plan(chain, "C = on", Budget { ..roomy, extra_edits: 1 }) == "out of extra_edits"
