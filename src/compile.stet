@@ -52,10 +52,8 @@ pub fn compile(
   for number, fact in all_facts { puzzle.cells[fact.cell].facts.push(number) }
   for goal in goals { puzzle.cells[all_facts[goal].cell].goal = goal }
 
-  // Of equally good plans, the search tends to keep the one with earlier actions, and a narrow
-  // question disturbs less than a wide one.
   var actions = List<Action>()
-  for index in editable.sorted_by(index => (menus.questions[index].field.width, index)) {
+  for index in in_order_of_preference(menus, editable, gates.keys()) {
     question = menus.questions[index]
     subject = Subject {
       parts: cells.parts(question.field),
@@ -80,6 +78,13 @@ pub fn compile(
   puzzle
 }
 
+// Of equally good plans, the search tends to keep the one with earlier actions. A question that a
+// condition names is the natural way to meet it, and a narrow one disturbs less than a wide one.
+fn in_order_of_preference(menus: Menus, editable: [Size], gates: [Size]) -> List<Size> {
+  named = Set.of(gates.flat_map(gate => menus.gates[gate].named))
+  editable.sorted_by(index => (not named.has(index), menus.questions[index].field.width, index))
+}
+
 // Returns the fields that a plan can write, has to read, or must not change.
 fn relevant_fields(
   menus: Menus,
@@ -98,7 +103,10 @@ fn relevant_fields(
     }
   }
 
-  for gate in gates { fields.extend(menus.gates[gate].condition.fields()) }
+  for gate in gates {
+    fields.extend(menus.gates[gate].named.map(index => menus.questions[index].field))
+  }
+
   fields.keys()
 }
 

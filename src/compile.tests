@@ -21,7 +21,7 @@ test "only the edits that can help become actions, and they open gates and meet 
     [0; 6],
     "Volts = 7",
   )
-  [volts, ratio] = puzzle.actions else panic("expected two actions")
+  [ratio, volts] = puzzle.actions else panic("expected two actions")
   expect volts.answer == Answer { question: 1, value: 7 } and not volts.is_extra
   expect ratio.answer == Answer { question: 0, value: 41 } and ratio.is_extra
 

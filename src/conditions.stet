@@ -1,40 +1,47 @@
 // Reads the condition that follows `when` in a menu file. `not` binds tightest, and then `and`.
 import ./lines { Line }
-import ./menus { Condition, Menus, Question, Relation }
+import ./menus { Condition, Gate, Menus, Question, Relation }
 
-pub fn parse(edit line: Line, menus: Menus) -> Condition {
-  condition = read_alternatives(edit line, menus) catch TooDeep {} {
+pub fn parse(edit line: Line, menus: Menus) -> Gate {
+  text = line.rest()
+  var named = List<Size>()
+  condition = read_alternatives(edit line, menus, edit named) catch TooDeep {} {
     fail line.mistake("the condition is nested too deeply")
   }
 
   line.demand_end()
-  condition
+  Gate { condition, text, named }
 }
 
-fn read_alternatives(edit line: Line, menus: Menus) -> Condition {
+fn read_alternatives(edit line: Line, menus: Menus, edit named: List<Size>) -> Condition {
   var parts = List<Condition>()
-  while parts.is_empty() or line.eat("or") { parts.push(read_requirements(edit line, menus)) }
+  while parts.is_empty() or line.eat("or") {
+    parts.push(read_requirements(edit line, menus, edit named))
+  }
+
   if parts.size == 1 { parts.remove(0) } else { :any_of(parts) }
 }
 
-fn read_requirements(edit line: Line, menus: Menus) -> Condition {
+fn read_requirements(edit line: Line, menus: Menus, edit named: List<Size>) -> Condition {
   var parts = List<Condition>()
-  while parts.is_empty() or line.eat("and") { parts.push(read_term(edit line, menus)) }
+  while parts.is_empty() or line.eat("and") { parts.push(read_term(edit line, menus, edit named)) }
   if parts.size == 1 { parts.remove(0) } else { :all_of(parts) }
 }
 
-fn read_term(edit line: Line, menus: Menus) -> Condition {
+fn read_term(edit line: Line, menus: Menus, edit named: List<Size>) -> Condition {
   max_depth 200
 
   if line.eat("never") { return :any_of([]) }
-  if line.eat("not") { return :opposite(read_term(edit line, menus)) }
+  if line.eat("not") { return :opposite(read_term(edit line, menus, edit named)) }
   if line.eat("(") {
-    inner = read_alternatives(edit line, menus)
+    inner = read_alternatives(edit line, menus, edit named)
     line.demand(")")
     return inner
   }
 
-  question = menus.questions[read_question(edit line, menus)]
+  index = read_question(edit line, menus)
+  named.push(index)
+  question = menus.questions[index]
   relation = Relation.all.first_where(relation => line.eat(relation.symbol))
     else fail line.expected("==, !=, <, <=, > or >=")
   :compare(question.field, relation, read_operand(edit line, question))

@@ -2,7 +2,7 @@
 import ./conditions
 import ./field { Field, max_width }
 import ./lines { Line, Mistake }
-import ./menus { Allowed, Gate, Menus, Option, Question, Range }
+import ./menus { Allowed, Menus, Option, Question, Range }
 
 // No list of bytes can be longer than this.
 const max_block_size = 1 << 48
@@ -44,11 +44,7 @@ pub fn parse(text: Str) -> Menus {
     fail Mistake { line_number: scope.line_number, message: "this menu has no `end`" }
   }
 
-  for edit line in condition_lines {
-    spelling = line.rest()
-    menus.gates.push(Gate { condition: conditions.parse(edit line, menus), text: spelling })
-  }
-
+  for edit line in condition_lines { menus.gates.push(conditions.parse(edit line, menus)) }
   menus
 }
 

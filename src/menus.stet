@@ -25,8 +25,8 @@ pub data Range { low: u64, high: u64, step: u64 } where low <= high and step > 0
 // in a plan.
 pub data Answer { question: Size, value: u64 }
 
-// The condition on a menu or a question, and how the file spelled it.
-pub data Gate { condition: Condition, text: Text }
+// The condition on a menu or a question, how the file spelled it, and the questions that it names.
+pub data Gate { condition: Condition, text: Text, named: List<Size> = [] }
 
 pub type Condition =
   | compare(Field, Relation, u64)
@@ -61,15 +61,6 @@ pub fn Condition.holds(self, block: [u8]) -> Bool {
     :opposite(inner) => not inner.holds(block)
     :all_of(parts) => parts.all(part => part.holds(block))
     :any_of(parts) => parts.any(part => part.holds(block))
-  }
-}
-
-// Returns the fields that the condition reads.
-pub fn Condition.fields(self) -> List<Field> {
-  match self {
-    :compare(field, _, _) => [field]
-    :opposite(inner) => inner.fields()
-    :all_of(parts) | :any_of(parts) => parts.flat_map(part => part.fields())
   }
 }
 

@@ -21,7 +21,8 @@ pub fn editable_questions(menus: Menus, sharing: Sharing, requests: [Answer]) ->
         is_seen[index] = true
         visits.push(:leave(index))
         for gate in menus.questions[index].gates {
-          for field in menus.gates[gate].condition.fields() {
+          for named in menus.gates[gate].named {
+            field = menus.questions[named].field
             for other in sharing.questions_on(field) { visits.push(:enter(other)) }
           }
         }

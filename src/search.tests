@@ -31,7 +31,7 @@ test "the route with fewer extra edits wins" {
 
 test "an answer is entered after the prerequisite that borrows its byte" {
   questions = "number Fan at 0\nnumber Code at 0\ntoggle Boost at 1 when Code == 42"
-  expect plan(questions, "Fan = 3\nBoost = on") == "Fan=42 Boost=1 Fan=3"
+  expect plan(questions, "Fan = 3\nBoost = on") == "Code=42 Boost=1 Fan=3"
 }
 
 test "a hidden prerequisite can be pieced together from two other questions" {
