@@ -7,8 +7,11 @@ import ./puzzle { Puzzle }
 import ./search { Budget, Limit }
 import ./sharing { Sharing }
 
-// The search for a shortest plan may use one part in this many of the states.
-const shortest_share = 10
+// The states are divided into this many shares. The search for a shortest plan gets one, one is
+// kept for explaining a failure, and the greedy search gets the rest.
+const shares = 10
+
+const unlimited = 1 << 48  // more edits than a list can hold
 
 // If `is_shortest` is false, there may be a plan with fewer extra edits.
 pub data Plan { edits: List<Answer>, is_shortest: Bool }
@@ -28,17 +31,24 @@ pub fn plan(menus: Menus, block: [u8], requests: [Answer], limits: Budget) -> Pl
   planner.check_shared_bits(requests)
 
   puzzle = planner.puzzle(requests)
-  share = limits.states.ceil_div(shortest_share)
-  var budget = Budget { ..limits, states: share }
+  first_share = limits.states.ceil_div(shares)
+  last_share = limits.states / shares
+  var budget = Budget { ..limits, states: first_share }
   var outcome = search.solve(puzzle, :shortest, edit budget)
-  budget.states += limits.states - share
+  budget.states += limits.states - first_share - last_share
   is_too_hard = outcome is :stopped(:states)
   if is_too_hard { outcome = search.solve(puzzle, :greedy, edit budget) }
-  match outcome {
-    :found(edits) => Plan { edits, is_shortest: puzzle.has_every_value and not is_too_hard }
-    :impossible => fail Refusal.unreachable(planner.culprits(requests, budget.states))
-    :stopped(limit) => fail Refusal.gave_up(limit)
+
+  // Whether some answers are impossible doesn't depend on the limit on extra edits.
+  budget = Budget { extra_edits: unlimited, states: budget.states + last_share }
+  suspects = match outcome {
+    :found(edits) => return Plan { edits, is_shortest: puzzle.has_every_value and not is_too_hard }
+    :impossible => copy requests
+    :stopped(limit) =>
+      planner.local_conflict(requests, edit budget) else fail Refusal.gave_up(limit)
   }
+
+  fail Refusal.unreachable(planner.culprits(suspects, edit budget))
 }
 
 fn Planner.puzzle(self, requests: [Answer]) -> Puzzle {
@@ -77,23 +87,41 @@ fn shared_bits(field: Field, value: u64, other: Field) -> u64 {
   (value & mask) >> mask.trailing_zeros()
 }
 
-// Narrows impossible requests down, by dropping ever shorter runs of them wherever the rest are
-// still impossible. If the states run out, more are left than need be.
-fn Planner.culprits(self, requests: [Answer], states: Size) -> List<Answer> {
-  var culprits = copy requests, run = requests.size
-  var budget = Budget { extra_edits: states, states }  // Each extra edit takes a state.
-  while run > 1 {
-    run = run.ceil_div(2)
-    var at = 0
-    while at < culprits.size and budget.states > 0 {
-      rest = culprits[..at] + culprits[min(at + run, culprits.size)..]
-      if search.solve(@puzzle(rest), :greedy, edit budget) is :impossible {
-        culprits = rest
-      } else {
-        at += run
-      }
+// Looks for a request that's impossible along with just its requested prerequisites. In a large
+// profile, the search can run out of states on all the other answers before it shows that.
+fn Planner.local_conflict(self, requests: [Answer], edit budget: Budget) -> List<Answer>? {
+  by_question = Map.of(requests, request => (request.question, request))
+  for request in requests {
+    if budget.states == 0 { break }
+    nearby = prerequisites.editable_questions(@menus, @sharing, [request])
+    group = nearby.filter_map(index => by_question.get(index))
+
+    // The small puzzle is quick to make, but leaves out questions that the other requests bring in.
+    small = compile.compile(@menus, @sharing, @block, group, nearby)
+    if is_impossible(small, edit budget) and is_impossible(@puzzle(group), edit budget) {
+      return group
     }
   }
 
-  culprits
+  none
+}
+
+// Narrows impossible requests down, by dropping ever shorter runs of them wherever the rest are
+// still impossible. If the states run out, more are left than need be.
+fn Planner.culprits(self, take suspects: List<Answer>, edit budget: Budget) -> List<Answer> {
+  var run = suspects.size
+  while run > 1 {
+    run = run.ceil_div(2)
+    var at = 0
+    while at < suspects.size and budget.states > 0 {
+      rest = suspects[..at] + suspects[min(at + run, suspects.size)..]
+      if is_impossible(@puzzle(rest), edit budget) { suspects = rest } else { at += run }
+    }
+  }
+
+  suspects
+}
+
+fn is_impossible(puzzle: Puzzle, edit budget: Budget) -> Bool {
+  search.solve(puzzle, :greedy, edit budget) is :impossible
 }

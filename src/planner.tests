@@ -2,7 +2,7 @@ import ./menu_file
 import ./model { World }
 import ./profile
 
-fn plan_for(answers: Str) -> List<Answer> {
+fn plan_for(answers: Str, extra_edits: Size = 8) -> List<Answer> {
   menus = menu_file.parse("""
     size 6
     number Word at 0 width 12
@@ -13,7 +13,7 @@ fn plan_for(answers: Str) -> List<Answer> {
     toggle Latch at 4 when Latch == off
     toggle Behind at 5 when Latch == on
     """)
-  plan(menus, [0; 6], profile.parse(answers, menus), Budget { extra_edits: 8, states: 1000 }).edits
+  plan(menus, [0; 6], profile.parse(answers, menus), Budget { extra_edits, states: 1000 }).edits
 }
 
 fn answer(question: Size, value: u64) -> Answer { Answer { question, value } }
@@ -35,6 +35,14 @@ test "only the answers that are in the way are blamed" {
     answer(5, 0),
     answer(6, 1),
   ])
+}
+
+test "a conflict is still found when the search stops at a limit" {
+  expect plan_for("Latch = off\nFree = on\nBehind = on", extra_edits: 0) fails Refusal.unreachable([
+    answer(6, 1),
+    answer(5, 0),
+  ])
+  expect plan_for("Behind = on", extra_edits: 0) fails Refusal.gave_up(:extra_edits)
 }
 
 // Makes the edits by the model's rules, and returns whether they're legal and meet the requests.
@@ -71,6 +79,18 @@ fn check_against_model(world: World) -> Int? {
   // The limit on extra edits is exact.
   expect plan(menus, start, requests, Budget { ..roomy, extra_edits }).edits.size
     == shortest.edits.size
+
+  // However tight the limits are, a possible profile is never called impossible.
+  for states in [0, 1, 3, 10, 30] {
+    for limit in [max(extra_edits - 1, 0), 99] {
+      found = plan(menus, start, requests, Budget { extra_edits: limit, states }) catch refusal {
+        expect refusal is :gave_up(_)
+        continue
+      }
+
+      expect works(world, found.edits) and extra_edits <= limit
+    }
+  }
 
   // The greedy search finds a plan too, and needs each of its extra edits.
   sharing = Sharing.new(menus)
