@@ -1,0 +1,144 @@
+#!/usr/bin/env python3
+"""Runs the built program on menus that are larger than a real laptop's, and replays its listing.
+
+Arguments: the number of questions, and of seeds to try.
+"""
+import os
+import random
+import re
+import subprocess
+import sys
+import time
+from dataclasses import dataclass
+
+# These are in the block's last byte, which starts as zero.
+TRAPS = """
+toggle Hen at {offset} bit 0 when Egg == on
+toggle Egg at {offset} bit 1 when Hen == on
+toggle Latch at {offset} bit 2 when Latch == off
+toggle Behind at {offset} bit 3 when Latch == on
+"""
+
+
+@dataclass
+class Question:
+    name: str
+    first_bit: int
+    width: int
+    top: int
+    gates: list  # Each gate is a list of alternatives, each (question, value, is_equal).
+    is_locked: bool
+
+    def read(self, block):
+        return block >> self.first_bit & (1 << self.width) - 1
+
+    def written(self, block, value):
+        return block ^ (self.read(block) ^ value) << self.first_bit
+
+    def is_available(self, block):
+        return all(any((q.read(block) == v) == eq for q, v, eq in gate) for gate in self.gates)
+
+
+def when(gate):
+    return " when " + " or ".join(f"{q.name} {'==' if eq else '!='} {v}" for q, v, eq in gate)
+
+
+def make_menus(rng, count):
+    """Menus nest six deep. Conditions name a nearby question, or one of the first few."""
+    questions, lines, open_gates = [], [], []
+
+    def make_gate():
+        switches = [q for q in questions[:8] + questions[-12:] * 3 if q.top <= 3]
+        return [(q, rng.randint(0, q.top), rng.random() < 0.6)
+                for q in rng.sample(switches, rng.choice([1, 1, 1, 2]))]
+
+    for index in range(count):
+        if open_gates and rng.random() < 0.06:
+            open_gates.pop()
+            lines.append("end")
+        elif index > 8 and len(open_gates) < 6 and rng.random() < 0.04:
+            open_gates.append(make_gate())
+            lines.append(f"menu M{index}{when(open_gates[-1])}")
+        width, top = rng.choice([(1, 1), (8, 1), (8, 1), (8, 3), (8, 200), (16, 60000)])
+        first_bit = 16 * index
+        if index < 8:
+            width, top = 8, 1
+        elif rng.random() < 0.05:
+            first_bit = rng.choice(questions[-8:]).first_bit
+        own = [make_gate()] if index > 8 and rng.random() < 0.3 else []
+        is_locked = index >= 8 and rng.random() < 0.02
+        questions.append(Question(f"Q{index}", first_bit, width, top, open_gates + own, is_locked))
+        lines.append(f"number Q{index} at {first_bit // 8} width {width} range 0..{top}"
+                     + " locked" * is_locked + "".join(map(when, own)))
+    return questions, "\n".join([f"size {2 * count + 1}"] + lines + ["end"] * len(open_gates))
+
+
+def run(name, profile_lines, *options):
+    with open("profile", "w") as file:
+        file.write("\n".join(profile_lines))
+    began = time.monotonic()
+    result = subprocess.run([os.environ["PROGRAM"], "menus", "block", "profile", "-o", "new", *options],
+                            capture_output=True, text=True)
+    last_line = (result.stdout + result.stderr).splitlines()[-1]
+    print(f"{name}: {len(profile_lines)} answers, {time.monotonic() - began:.2f} s: {last_line}")
+    return result
+
+
+def profile_for(wanted):
+    return [f"{q.name} = {value}" for q, value in wanted]
+
+
+def check_applied(name, questions, start, wanted, locked_bits):
+    result = run(name, profile_for(wanted), "--max-extra", str(len(questions)))
+    assert result.returncode == 0
+
+    block = start
+    for index, value in re.findall(r"^(?:extra|requested) +Q(\d+): \d+ -> (\d+)", result.stdout, re.M):
+        question = questions[int(index)]
+        assert question.is_available(block) and int(value) <= question.top
+        block = question.written(block, int(value))
+        assert (block ^ start) & locked_bits == 0
+    assert all(q.read(block) == value for q, value in wanted)
+    with open("new", "rb") as file:
+        assert file.read() == block.to_bytes(2 * len(questions) + 1, "little")
+    os.remove("new")
+
+
+def try_seed(count, seed):
+    rng = random.Random(seed)
+    questions, text = make_menus(rng, count)
+    start, locked_bits = rng.getrandbits(16 * count), 0
+    for q in questions:
+        start = q.written(start, rng.randint(0, q.top))
+        if q.is_locked:
+            locked_bits |= (1 << q.width) - 1 << q.first_bit
+    with open("menus", "w") as file:
+        file.write(text + TRAPS.format(offset=2 * count))
+    with open("block", "wb") as file:
+        file.write(start.to_bytes(2 * count + 1, "little"))
+
+    # Someone wanders through the menus, so the answers that they leave are known to be possible.
+    end, edited = start, {}
+    for _ in range(3 * count):
+        q = rng.choice(questions)
+        after = q.written(end, rng.randint(0, q.top))
+        if q.is_available(end) and (after ^ start) & locked_bits == 0:
+            end, edited[q.name] = after, q
+    answers = [(q, q.read(end)) for q in edited.values() if q.read(end) <= q.top]
+    for size in [20, 200, len(answers) // 2, len(answers)]:
+        check_applied(f"seed {seed}", questions, start, rng.sample(answers, size), locked_bits)
+
+    # An impossible answer is picked out from among the others.
+    for trap, message in [
+        (["Hen = on"], "Hen = on can't be entered, as no edits reveal it (shown when: Egg == on)"),
+        (["Behind = on", "Latch = off"],
+         "no order of edits leaves all of these in place: Behind = on, Latch = off"),
+    ]:
+        result = run(f"seed {seed}", profile_for(answers) + trap)
+        assert (result.returncode, result.stderr) == (1, f"setup-bytes: {message}\n")
+        assert not os.path.exists("new")
+
+
+question_count, seed_count = map(int, sys.argv[1:] or [5000, 1])
+for each_seed in range(seed_count):
+    try_seed(question_count, each_seed)
