@@ -52,7 +52,7 @@ pub fn compile(
   for number, fact in all_facts { puzzle.cells[fact.cell].facts.push(number) }
   for goal in goals { puzzle.cells[all_facts[goal].cell].goal = goal }
 
-  var actions = List<Action>()
+  var actions = List<Action>(), seen = Set<(Field, u64, Bool, List<Size>)>()
   for index in in_order_of_preference(menus, editable, gates.keys()) {
     question = menus.questions[index]
     subject = Subject {
@@ -65,9 +65,12 @@ pub fn compile(
     found = subject.candidates(question.allowed, requested.get(index))
     if not found.is_complete { puzzle.has_every_value = false }
     for value in found.values {
+      // Questions that have the same field and gates would only repeat each other's actions.
+      is_extra = requested.get(index) != value
+      if not seen.add((question.field, value, is_extra, question.gates)) { continue }
       actions.push(Action {
         answer: Answer { question: index, value },
-        is_extra: requested.get(index) != value,
+        is_extra,
         gates: question.gates.map(gate => gates.position(gate) else panic("it was added above")),
         writes: subject.parts.map(part => layout.write(part.cell, part.of_value(value))),
       })

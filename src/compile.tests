@@ -58,3 +58,12 @@ test "cells go on into a second word when the first is full" {
 
   expect puzzle.first_unmet_goal(state) is none
 }
+
+test "copies of a question share its actions" {
+  puzzle = puzzle_for(
+    "size 2\ntoggle Copy at 0\ntoggle Gate at 0\ntoggle A at 1 when Gate == on",
+    [0, 0],
+    "A = on",
+  )
+  expect puzzle.actions.map(action => action.answer.question) == [1, 2]
+}
