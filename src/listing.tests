@@ -1,5 +1,6 @@
 import ./editor
 import ./menu_file
+import ./model
 import ./planner
 import ./profile
 import ./search { Budget }
@@ -48,4 +49,33 @@ test "a question that appears with another's leftover value gets a warning" {
 test "a plan that may not be the shortest says so" {
   expect listing_for([0, 0, 0], "Level = mirror", states: 9)
     .has("warning   each extra edit is needed here, but another plan may have fewer")
+}
+
+// Follows the listing's rows as a reader would, noting the last value given for each question.
+fn check_listing(world: model.World, states: Size) {
+  menus = menu_file.parse(world.menu_text())
+  requests = profile.parse(world.profile_text(), menus)
+  start = model.bytes_of(world.start)
+  plan = planner.plan(menus, start, requests, Budget { extra_edits: 99, states }) catch _ { return }
+  end = editor.apply(menus, start, requests, plan.edits)
+
+  var block = world.start, told = world.settings.map(setting => setting.value_in(world.start))
+  for line in Run { menus, start, end, requests, plan }.listing().lines() {
+    [label, name, _, "->", value_text, ..] = line.words().list() else continue
+    if label == "byte" { continue }
+    index = name.trim_prefix("Q").trim_suffix(":").to_int() else panic("not a question's name")
+    told[index] = value_text.to_int() else panic("not a value")
+    if label == "shared" { continue }
+    expect label == if world.requests.has((index, told[index])) { "requested" } else { "extra" }
+    block = world.edited(block, index, told[index]) else panic("an illegal edit was listed")
+  }
+
+  expect end == model.bytes_of(block) and world.is_done(block)
+  expect told == world.settings.map(setting => setting.value_in(block))
+}
+
+test "the listed edits make the new block, and every answer that changed is listed" {
+  set_time_limit(120s)
+  states = each(10, 100_000)  // With 10, most plans come from the greedy search.
+  for seed in 0..1000 { check_listing(model.random_world(u64(seed)), states) }
 }

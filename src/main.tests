@@ -115,3 +115,44 @@ test "two runs with one output act as if one came after the other" with scenario
     check_concurrent(command, "menus block other -o out")
   })
 }
+
+test "a number with too many values to try isn't called impossible" with scenarios {
+  with_profile("Door = on", () => {
+    write_file(
+      "menus",
+      """
+        size 6
+        number Wide at 0 width 32 step 6
+        toggle Odd at 0 bit 0 when never
+        toggle Door at 4 when Odd == on
+        """,
+    )
+    expect_refusal(
+      command,
+      3,
+      "gave up: a number that shares its bits has too many values to try them all",
+    )
+  })
+}
+
+// The bytes that mean most to the parsers.
+table Damage | text: Str {
+  removed    | ""
+  digit      | "9"
+  zero       | "0"
+  blank      | " "
+  newline    | "\n"
+  quote      | "\""
+  comment    | "#"
+  bracket    | "("
+}
+
+test "damaged menus are applied or refused, and never crash it" (position: u16, damage: Damage)
+    with scenarios {
+  at = Int(position) % menu_text.size
+  with_profile("Mode = RAID\nRaw = 2\nBehind = on", () => {
+    write_file("menus", "{menu_text[..at]}{damage.text}{menu_text[at + 1..]}")
+    exit_code = run_command(command).exit_code
+    expect exit_code <= 2 and (exit_code == 0) == (read_file_bytes("out") is not none)
+  })
+}
