@@ -35,3 +35,9 @@ code=0
 "$PROGRAM" menus block profile -o unlisted > /dev/full 2> stderr || code=$?
 [ "$code" = 4 ]
 grep -qF 'the block was written, but not the listing' stderr
+
+# The example prints what README.md says that it does.
+project=$(dirname "$0")/..
+head -c 16 /dev/zero > zeros
+expect_exit 0 "$project/example/laptop.menus" zeros "$project/example/workstation.profile" -o new
+sed -n '/^That prints:/,/^The /s/^    //p' "$project/README.md" | diff - stdout

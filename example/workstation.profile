@@ -1,0 +1,3 @@
+RaidLevel = mirror
+Turbo = on
+"Expert Mode" = off  # Close the expert menus again afterwards.
