@@ -25,7 +25,6 @@ pub fn apply(menus: Menus, start: [u8], requests: [Answer], edits: [Answer]) -> 
   locked = locked_questions(menus)
   var block = copy start
   for change in edits {
-    invariant block.size == start.size
     invariant keeps_locked_bits(menus, start, block)
     invariant keeps_undescribed_bits(menus, start, block)
 

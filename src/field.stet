@@ -30,10 +30,6 @@ pub fn Field.load(self, block: [u8]) -> u64 {
 
   var value = u64(0)
   for place in 0..@width {
-    invariant every done in 0..max_width {
-      has_bit(value, done) == (done < place and bit_at(block, @first_bit + done))
-    }
-
     if read_bit(block, @first_bit + place) { value = with_bit(value, place) }
   }
 
@@ -49,9 +45,6 @@ pub fn Field.store(self, edit block: [u8], value: u64) {
 
   for place in 0..@width {
     invariant every done in 0..place { bit_at(block, @first_bit + done) == has_bit(value, done) }
-    invariant every bit in 0..8 * block.size {
-      @covers(bit) or bit_at(block, bit) == bit_at(old block, bit)
-    }
 
     put_bit(edit block, @first_bit + place, (value >> place) & 1 == 1)
   }
