@@ -4,6 +4,7 @@
 // menus, so a mistake in the search can't break one of the rules that are claimed below.
 import ./field { Field, bit_at }
 import ./menus { Answer, Menus }
+import ./rules
 
 // Each case has the index of the question that the plan wronged.
 pub type Violation = unavailable(Size) | not_allowed(Size) | changes_locked(Size) | unmet(Size)
@@ -15,8 +16,8 @@ pub fn apply(menus: Menus, start: [u8], requests: [Answer], edits: [Answer]) -> 
       change.question < menus.questions.size
         and field == menus.questions[change.question].field
         and value == change.value
-        and menus.is_available(menus.questions[change.question], block)
-        and menus.questions[change.question].allows(value)
+        and rules.is_shown(menus, menus.questions[change.question], block)
+        and rules.is_allowed(menus.questions[change.question], value)
     }
   }
 

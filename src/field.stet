@@ -27,9 +27,12 @@ pub fn Field.shared_mask(self, other: Field) -> u64 {
 pub fn Field.load(self, block: [u8]) -> u64 {
   require @end_bit() <= 8 * block.size
   claim @stores(block, result)
+  claim result == @number_in(block)
 
   var value = u64(0)
   for place in 0..@width {
+    invariant value == number_at(block, @first_bit, place) and value < 1 << place
+
     if read_bit(block, @first_bit + place) { value = with_bit(value, place) }
   }
 
@@ -65,6 +68,7 @@ fn read_bit(block: [u8], bit: Size) -> Bool { (block[bit / 8] >> (bit % 8)) & 1 
 
 fn with_bit(value: u64, place: Int) -> u64 {
   require 0 <= place < max_width
+  claim if value < 1 << place { result == value + (1 << place) }
   claim every other in 0..64 {
     has_bit(result, other) == (other == place or has_bit(value, other))
   }
@@ -89,6 +93,15 @@ pub spec fn Field.stores(self, block: [u8], value: u64) -> Bool {
   every place in 0..max_width {
     has_bit(value, place) == (place < @width and bit_at(block, @first_bit + place))
   }
+}
+
+pub spec fn Field.number_in(self, block: [u8]) -> Int { number_at(block, @first_bit, @width) }
+
+// Each bit is worth twice as much as the one before it.
+spec fn number_at(block: [u8], first_bit: Int, width: Int) -> Int {
+  if width <= 0 { return 0 }
+  top = width - 1
+  number_at(block, first_bit, top) + if bit_at(block, first_bit + top) { 1 << top } else { 0 }
 }
 
 pub spec fn bit_at(block: [u8], bit: Int) -> Bool {

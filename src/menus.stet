@@ -1,6 +1,7 @@
 // The menu definitions: where each question stores its answer, which answers it allows, and when
 // it's available.
 import ./field { Field }
+import ./rules
 
 pub data Menus {
   block_size: Size,
@@ -44,6 +45,8 @@ pub table Relation | symbol: Str {
 }
 
 pub fn Relation.holds(self, left: u64, right: u64) -> Bool {
+  claim result == rules.compares(left, @symbol, right)
+
   match self {
     :equal => left == right
     :unequal => left != right
@@ -56,6 +59,8 @@ pub fn Relation.holds(self, left: u64, right: u64) -> Bool {
 
 // As in firmware, a condition reads the stored bits, even those of a question that's hidden.
 pub fn Condition.holds(self, block: [u8]) -> Bool {
+  claim result == rules.is_true(self, block)
+
   match self {
     :compare(field, relation, value) => relation.holds(field.load(block), value)
     :opposite(inner) => not inner.holds(block)
@@ -65,10 +70,14 @@ pub fn Condition.holds(self, block: [u8]) -> Bool {
 }
 
 pub fn Range.has(self, value: u64) -> Bool {
+  claim result == rules.is_on_a_step(self, value)
+
   @low <= value <= @high and (value - @low) % @step == 0
 }
 
 pub fn Question.allows(self, value: u64) -> Bool {
+  claim result == rules.is_allowed(self, value)
+
   match @allowed {
     :options(options) => options.any(option => option.value == value)
     :range(range) => range.has(value)
@@ -90,6 +99,8 @@ pub fn Question.value_text(self, value: u64) -> Text {
 }
 
 pub fn Menus.is_available(self, question: Question, block: [u8]) -> Bool {
+  claim result == rules.is_shown(self, question, block)
+
   question.gates.all(gate => @gates[gate].condition.holds(block))
 }
 
