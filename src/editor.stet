@@ -2,7 +2,7 @@
 //
 // Every block that's written comes from here. This shares nothing with the search's picture of the
 // menus, so a mistake in the search can't break one of the rules that are claimed below.
-import ./field { Field, bit_at }
+import ./field { Field }
 import ./menus { Answer, Menus }
 import ./rules
 
@@ -21,13 +21,19 @@ pub fn apply(menus: Menus, start: [u8], requests: [Answer], edits: [Answer]) -> 
     }
   }
 
-  claim if succeeds { is_safe_result(menus, start, requests, result) }
+  claim if succeeds { rules.is_safe_result(menus, start, requests, result) }
+
+  // It accepts just the edits that keep the rules, and returns what they make of the block.
+  claim succeeds == rules.is_plan(menus, start, requests, edits)
+  claim if succeeds { result == rules.after(menus, start, edits) }
 
   locked = locked_questions(menus)
   var block = copy start
-  for change in edits {
-    invariant keeps_locked_bits(menus, start, block)
-    invariant keeps_undescribed_bits(menus, start, block)
+  for done, change in edits {
+    invariant block == rules.after(menus, start, edits[..done])
+    invariant every at in 0..done { rules.can_make(menus, start, edits, at) }
+    invariant rules.keeps_locked_bits(menus, start, block)
+    invariant rules.keeps_undescribed_bits(menus, start, block)
 
     question = menus.questions[change.question]
     if not menus.is_available(question, block) { fail Violation.unavailable(change.question) }
@@ -36,7 +42,7 @@ pub fn apply(menus: Menus, start: [u8], requests: [Answer], edits: [Answer]) -> 
     question.field.store(edit block, change.value)
     for at, index in locked {
       invariant every checked in locked[..at] {
-        is_kept(menus.questions[checked].field, start, block)
+        rules.is_kept(menus.questions[checked].field, start, block)
       }
 
       field = menus.questions[index].field
@@ -60,43 +66,14 @@ fn locked_questions(menus: Menus) -> List<Size> {
     if question.is_locked { result.has(index) }
   }
 
+  claim every index in result {
+    index < menus.questions.size and menus.questions[index].is_locked
+  }
+
   var locked = List<Size>()
   for index, question in menus.questions {
     if question.is_locked { locked.push(index) }
   }
 
   locked
-}
-
-pub spec fn is_safe_result(menus: Menus, start: [u8], requests: [Answer], block: [u8]) -> Bool {
-  block.size == start.size
-    and holds_every_answer(menus, requests, block)
-    and keeps_locked_bits(menus, start, block)
-    and keeps_undescribed_bits(menus, start, block)
-}
-
-spec fn holds_every_answer(menus: Menus, requests: [Answer], block: [u8]) -> Bool {
-  every request in requests {
-    request.question < menus.questions.size
-      and menus.questions[request.question].field.stores(block, request.value)
-  }
-}
-
-spec fn keeps_locked_bits(menus: Menus, start: [u8], block: [u8]) -> Bool {
-  every question in menus.questions {
-    if question.is_locked { is_kept(question.field, start, block) }
-  }
-}
-
-spec fn is_kept(field: Field, start: [u8], block: [u8]) -> Bool {
-  every bit in field.first_bit..field.first_bit + field.width {
-    bit_at(block, bit) == bit_at(start, bit)
-  }
-}
-
-spec fn keeps_undescribed_bits(menus: Menus, start: [u8], block: [u8]) -> Bool {
-  every bit in 0..8 * start.size {
-    bit_at(block, bit) == bit_at(start, bit)
-      or any question in menus.questions { question.field.covers(bit) }
-  }
 }

@@ -46,8 +46,11 @@ pub fn Field.store(self, edit block: [u8], value: u64) {
     @covers(bit) or bit_at(block, bit) == bit_at(old block, bit)
   }
 
+  claim block == @written(old block, value)
+
   for place in 0..@width {
     invariant every done in 0..place { bit_at(block, @first_bit + done) == has_bit(value, done) }
+    invariant block == with_number(old block, @first_bit, place, value)
 
     put_bit(edit block, @first_bit + place, (value >> place) & 1 == 1)
   }
@@ -78,6 +81,7 @@ fn with_bit(value: u64, place: Int) -> u64 {
 
 fn put_bit(edit block: [u8], bit: Size, is_set: Bool) {
   require bit < 8 * block.size
+  claim block == with_bit_at(old block, bit, is_set)
   claim every other in 0..8 * block.size {
     bit_at(block, other) == if other == bit { is_set } else { bit_at(old block, other) }
   }
@@ -102,6 +106,25 @@ spec fn number_at(block: [u8], first_bit: Int, width: Int) -> Int {
   if width <= 0 { return 0 }
   top = width - 1
   number_at(block, first_bit, top) + if bit_at(block, first_bit + top) { 1 << top } else { 0 }
+}
+
+// The block that `store` leaves. Its other claims say what's in it.
+pub spec fn Field.written(self, block: [u8], value: u64) -> [u8] {
+  with_number(block, @first_bit, @width, value)
+}
+
+spec fn with_number(block: [u8], first_bit: Int, width: Int, value: u64) -> [u8] {
+  claim result.size == block.size
+
+  if width <= 0 { return block }
+  top = width - 1
+  with_bit_at(with_number(block, first_bit, top, value), first_bit + top, has_bit(value, top))
+}
+
+spec fn with_bit_at(block: [u8], bit: Int, is_set: Bool) -> [u8] {
+  if not 0 <= bit < 8 * block.size { return block }
+  mask = u8(1) << (bit % 8)
+  block.with_item_at(bit / 8, if is_set { block[bit / 8] | mask } else { block[bit / 8] & ~mask })
 }
 
 pub spec fn bit_at(block: [u8], bit: Int) -> Bool {

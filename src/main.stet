@@ -11,6 +11,7 @@ import ./menu_file
 import ./menus { Menus }
 import ./planner { Refusal }
 import ./profile
+import ./rules
 import ./search { Budget }
 
 // The only thing that's ever written is a block that keeps the rules, for the inputs that were
@@ -19,7 +20,7 @@ claim before io.save(_, bytes, _) {
   last menu_file.parse returned menus
     and last profile.parse returned requests
     and last read_block returned start
-    and editor.is_safe_result(menus, start, requests, bytes)
+    and rules.is_safe_result(menus, start, requests, bytes)
 }
 
 claim before io.save(_, bytes, _) { last editor.apply returned block and bytes == block }

@@ -2,7 +2,8 @@
 //
 // Nothing here runs, and nothing here calls the code that it judges. Keep it that way, or one slip
 // would change both.
-import ./menus { Condition, Menus, Question, Range }
+import ./field { Field, bit_at }
+import ./menus { Answer, Condition, Menus, Question, Range }
 
 // Whether `left SYMBOL right` is true, for a symbol as it's written in a menu file.
 pub spec fn compares(left: Int, symbol: Str, right: Int) -> Bool {
@@ -36,5 +37,63 @@ pub spec fn is_allowed(question: Question, value: u64) -> Bool {
   match question.allowed {
     :options(options) => any option in options { option.value == value }
     :range(range) => is_on_a_step(range, value)
+  }
+}
+
+// The block after these edits, whether or not they could be made.
+pub spec fn after(menus: Menus, start: [u8], edits: [Answer]) -> [u8] {
+  claim result.size == start.size
+
+  change = edits.last() else return start
+  block = after(menus, start, edits[..edits.size - 1])
+  question = menus.questions.get(change.question) else return block
+  question.field.written(block, change.value)
+}
+
+// Whether someone in the menus could make the edit at this position, after those before it.
+pub spec fn can_make(menus: Menus, start: [u8], edits: [Answer], at: Int) -> Bool {
+  change = edits.get(at) else return false
+  question = menus.questions.get(change.question) else return false
+  is_shown(menus, question, after(menus, start, edits[..at]))
+    and is_allowed(question, change.value)
+    and not question.is_locked
+    and keeps_locked_bits(menus, start, after(menus, start, edits[..at + 1]))
+}
+
+pub spec fn is_plan(menus: Menus, start: [u8], requests: [Answer], edits: [Answer]) -> Bool {
+  (every at in 0..edits.size { can_make(menus, start, edits, at) })
+    and holds_every_answer(menus, requests, after(menus, start, edits))
+}
+
+pub spec fn is_safe_result(menus: Menus, start: [u8], requests: [Answer], block: [u8]) -> Bool {
+  block.size == start.size
+    and holds_every_answer(menus, requests, block)
+    and keeps_locked_bits(menus, start, block)
+    and keeps_undescribed_bits(menus, start, block)
+}
+
+pub spec fn holds_every_answer(menus: Menus, requests: [Answer], block: [u8]) -> Bool {
+  every request in requests {
+    request.question < menus.questions.size
+      and menus.questions[request.question].field.stores(block, request.value)
+  }
+}
+
+pub spec fn keeps_locked_bits(menus: Menus, start: [u8], block: [u8]) -> Bool {
+  every question in menus.questions {
+    if question.is_locked { is_kept(question.field, start, block) }
+  }
+}
+
+pub spec fn is_kept(field: Field, start: [u8], block: [u8]) -> Bool {
+  every bit in field.first_bit..field.first_bit + field.width {
+    bit_at(block, bit) == bit_at(start, bit)
+  }
+}
+
+pub spec fn keeps_undescribed_bits(menus: Menus, start: [u8], block: [u8]) -> Bool {
+  every bit in 0..8 * start.size {
+    bit_at(block, bit) == bit_at(start, bit)
+      or any question in menus.questions { question.field.covers(bit) }
   }
 }
