@@ -24,6 +24,27 @@ claim before io.save(_, bytes, _) {
 }
 
 claim before io.save(_, bytes, _) { last editor.apply returned block and bytes == block }
+
+// It goes to OUT, which is none of the inputs.
+claim before io.save(path, _, _) {
+  last cli.read<Options> returned options
+    and path == options.out.path()
+    and every input in [options.menus, options.block, options.profile] {
+      io.is_same_file(input.path(), path) returned false
+    }
+}
+
+// The menus, the profile and the block come from the files that were named for them.
+claim before io.save(_, _, _) {
+  last cli.read<Options> returned options
+    and last menu_file.parse(menu_text) returned _
+    and last profile.parse(profile_text, _) returned _
+    and last read_block returned start
+    and io.read_text(options.menus.path()) returned menu_text
+    and io.read_text(options.profile.path()) returned profile_text
+    and io.read(options.block.path()) returned start
+}
+
 claim never uses files except [files.read, io.save]
 
 // Applies a profile of setup answers to a firmware settings block.
@@ -50,6 +71,19 @@ table Exit     | code: u8 {
 data Failure { exit: Exit, message: Text }
 
 fn main() -> u8 {
+  // A refusal leaves OUT alone.
+  claim if 1 <= result <= 3 { io.save never called }
+  claim io.save.calls.size <= 1
+
+  // The codes are README.md's, and are written out so that a slip in the table would be caught.
+  claim if cli.read<Options> returned _ {
+    result <= 4
+      and (result == 0) == (io.save returned _ and io.write_stdout returned _)
+      and (result == 1) == (any planner.plan failed refusal { refusal is not :gave_up(_) })
+      and (result == 3) == planner.plan failed :gave_up(_)
+      and (result == 2) == planner.plan never called
+  }
+
   options = cli.read<Options>("setup-bytes") catch e { return cli.report(e) }
   run(options) catch failure {
     return io.report(failure.exit.code, "setup-bytes: {system.unquoted_line(failure.message)}")

@@ -61,6 +61,21 @@ test "an impossible profile is explained, and nothing is written" with scenarios
   with_profile("Mode = RAID\n{answers}", () => expect_refusal(command, 1, message))
 }
 
+test "a refusal leaves an earlier output as it was" with scenarios {
+  (answers, options, exit_code) = each(
+    ("Debug = on", "", 1),
+    ("Mode = IDE", "", 2),
+    ("Mode = RAID", " --max-extra many", 2),
+    ("Mode = RAID", " --max-extra 0", 3),
+  )
+  with_profile(answers, () => {
+    write_file("out", "old")
+    refusal = run_command("{command}{options}")
+    expect refusal.exit_code == u8(exit_code) and refusal.stdout == ""
+    expect read_file_bytes("out") == "old".bytes
+  })
+}
+
 test "a search that reaches a limit says which" with scenarios {
   with_profile("Mode = RAID", () => {
     expect_refusal("{command} --max-extra 0", 3, "gave up: no plan was found within --max-extra 0")
