@@ -1,40 +1,56 @@
 // Describes what a plan did to a block.
-import ./menus { Answer, Menus, Question }
+import ./menus { Answer, Menus }
 import ./planner { Plan }
+import ./rules
 
 // `end` is the block that the plan makes of `start`.
 pub data Run { menus: read Menus, start: [u8], end: [u8], requests: [Answer], plan: read Plan }
 
-pub fn Run.listing(self) -> Text {
+// What the user is told, before it's spelled out.
+pub data Listing { edits: List<Edit>, others: List<Other>, bytes: List<Byte>, warnings: List<Text> }
+
+// An extra edit has the question that it's needed for, and a requested one doesn't.
+pub data Edit { answer: Answer, from: u64, needed_for: Size? }
+
+// An answer that another question's edit changed or, if it equals `from`, a request that was kept.
+pub data Other { answer: Answer, from: u64 }
+
+pub data Byte { offset: Size, from: u8, to: u8 }
+
+pub fn Run.listing(self) -> Listing {
+  claim result.edits.map(row => row.answer) == @plan.edits
+  claim rules.describes_edits(@menus, @start, @requests, @plan.edits, result.edits)
+
   requested = Set.of(@requests)
-  extra_count = @plan.edits.count(change => not requested.has(change))
-  changed_bytes = @changed_bytes()
-  summary = "{@plan.edits.size - extra_count} requested and {extra_count} extra, with "
-    + "{changed_bytes.size.with_noun("byte", "bytes")} changed"
-  rows = @edit_rows(requested) + @other_answers(requested) + changed_bytes + @warnings(requested)
-  rows.join("") + row("edits", summary)
+  Listing {
+    edits: @edit_rows(requested),
+    others: @other_answers(requested),
+    bytes: @changed_bytes(),
+    warnings: @warnings(requested),
+  }
 }
 
-fn row(label: Str, text: Str) -> Text { "{label.pad_end(9)} {text}\n" }
+fn Run.edit_rows(self, requested: Set<Answer>) -> List<Edit> {
+  proved require every answer: Answer { requested.has(answer) == @requests.has(answer) }
+  claim rules.describes_edits(@menus, @start, @requests, @plan.edits, result)
 
-fn change_text(question: Question, from: u64, to: u64) -> Text {
-  "{question.name}: {question.value_text(from)} -> {question.value_text(to)}"
-}
-
-fn Run.edit_rows(self, requested: Set<Answer>) -> List<Text> {
-  var block = copy @start, rows = List<Text>()
+  var block = copy @start, rows = List<Edit>()
   for at, change in @plan.edits {
-    question = @menus.questions[change.question]
-    text = change_text(question, question.field.load(block), change.value)
-    if requested.has(change) {
-      rows.push(row("requested", text))
-    } else {
-      dependent = @first_to_fail(block, @plan.edits[at + 1..])
-        else panic("a plan needs each of its extra edits")
-      rows.push(row("extra", "{text} (needed for {@menus.questions[dependent].name})"))
+    invariant block == rules.after(@menus, @start, @plan.edits[..at]) and rows.size == at
+    invariant every done, row in rows {
+      rules.describes_edit(@menus, @start, @requests, @plan.edits, done, row)
     }
 
-    question.field.store(edit block, change.value)
+    field = @menus.questions[change.question].field
+    needed_for: Size? = if requested.has(change) {
+      none
+    } else {
+      @first_to_fail(block, @plan.edits[at + 1..])
+        else panic("a plan needs each of its extra edits")
+    }
+
+    rows.push(Edit { answer: change, from: field.load(block), needed_for })
+    field.store(edit block, change.value)
   }
 
   rows
@@ -56,30 +72,24 @@ fn Run.first_to_fail(self, before: [u8], edits: [Answer]) -> Size? {
 }
 
 // Lists the answers that another question's edit changed, and the requests that needed no edit.
-fn Run.other_answers(self, requested: Set<Answer>) -> List<Text> {
-  var last_entered = Map<Size, u64>(), rows = List<Text>()
+fn Run.other_answers(self, requested: Set<Answer>) -> List<Other> {
+  var last_entered = Map<Size, u64>(), rows = List<Other>()
   for change in @plan.edits { last_entered[change.question] = change.value }
   for index, question in @menus.questions {
     listed = last_entered.get(index) else question.field.load(@start)
-    value = question.field.load(@end)
-    if value != listed {
-      rows.push(row("shared", change_text(question, listed, value)))
-    } else if not last_entered.has(index) and requested.has(Answer { question: index, value }) {
-      rows.push(row("kept", "{question.name}: {question.value_text(value)}"))
+    answer = Answer { question: index, value: question.field.load(@end) }
+    if answer.value != listed or (not last_entered.has(index) and requested.has(answer)) {
+      rows.push(Other { answer, from: listed })
     }
   }
 
   rows
 }
 
-fn Run.changed_bytes(self) -> List<Text> {
-  var rows = List<Text>()
-  for offset, byte in @end {
-    if byte != @start[offset] {
-      rows.push(
-        row("byte", "0x{offset.hex(4)}: {Int(@start[offset]).hex(2)} -> {Int(byte).hex(2)}")
-      )
-    }
+fn Run.changed_bytes(self) -> List<Byte> {
+  var rows = List<Byte>()
+  for offset, to in @end {
+    if to != @start[offset] { rows.push(Byte { offset, from: @start[offset], to }) }
   }
 
   rows
@@ -91,9 +101,7 @@ fn Run.warnings(self, requested: Set<Answer>) -> List<Text> {
     question = @menus.questions[request.question]
     if not @menus.is_available(question, @end) {
       needs = @menus.closed_gates_text(question, @end)
-      rows.push(
-        row("warning", "{question.name} has its answer but is hidden (shown when: {needs})")
-      )
+      rows.push("{question.name} has its answer but is hidden (shown when: {needs})")
     }
   }
 
@@ -101,13 +109,49 @@ fn Run.warnings(self, requested: Set<Answer>) -> List<Text> {
     value = question.field.load(@end)
     is_new = value != question.field.load(@start) or not @menus.is_available(question, @start)
     if is_new and not question.allows(value) and @menus.is_available(question, @end) {
-      rows.push(row("warning", "{question.name} now shows {value}, which it doesn't allow"))
+      rows.push("{question.name} now shows {value}, which it doesn't allow")
     }
   }
 
   if not @plan.is_shortest and @plan.edits.any(change => not requested.has(change)) {
-    rows.push(row("warning", "each extra edit is needed here, but another plan may have fewer"))
+    rows.push("each extra edit is needed here, but another plan may have fewer")
   }
 
   rows
+}
+
+pub fn Listing.text(self, menus: Menus) -> Text {
+  var text = ""
+  for row in @edits { text.add(row.line(menus)) }
+  for row in @others { text.add(row.line(menus)) }
+  for row in @bytes { text.add(row.line()) }
+  for warning in @warnings { text.add("warning   {warning}\n") }
+  text + @summary()
+}
+
+fn Edit.line(self, menus: Menus) -> Text {
+  change = change_text(menus, @answer, @from)
+  dependent = @needed_for else return "requested {change}\n"
+  "extra     {change} (needed for {menus.questions[dependent].name})\n"
+}
+
+fn Other.line(self, menus: Menus) -> Text {
+  if @from != @answer.value { return "shared    {change_text(menus, @answer, @from)}\n" }
+  question = menus.questions[@answer.question]
+  "kept      {question.name}: {question.value_text(@from)}\n"
+}
+
+fn Byte.line(self) -> Text {
+  "byte      0x{@offset.hex(4)}: {Int(@from).hex(2)} -> {Int(@to).hex(2)}\n"
+}
+
+fn Listing.summary(self) -> Text {
+  extra_count = @edits.count(row => row.needed_for is not none)
+  "edits     {@edits.size - extra_count} requested and {extra_count} extra, with "
+    + "{@bytes.size.with_noun("byte", "bytes")} changed\n"
+}
+
+fn change_text(menus: Menus, answer: Answer, from: u64) -> Text {
+  question = menus.questions[answer.question]
+  "{question.name}: {question.value_text(from)} -> {question.value_text(answer.value)}"
 }

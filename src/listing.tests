@@ -16,7 +16,7 @@ fn listing_for(start: [u8], answers: Str, states: Size = 1000) -> List<Text> {
   requests = profile.parse(answers, menus)
   plan = planner.plan(menus, start, requests, Budget { extra_edits: 9, states })
   end = editor.apply(menus, start, requests, plan.edits)
-  Run { menus, start, end, requests, plan }.listing().lines().map(line => "{line}")
+  Run { menus, start, end, requests, plan }.listing().text(menus).lines().map(line => "{line}")
 }
 
 test "edits are in order, and each extra one says what needed it" {
@@ -60,7 +60,7 @@ fn check_listing(world: model.World, states: Size) {
   end = editor.apply(menus, start, requests, plan.edits)
 
   var block = world.start, told = world.settings.map(setting => setting.value_in(world.start))
-  for line in Run { menus, start, end, requests, plan }.listing().lines() {
+  for line in Run { menus, start, end, requests, plan }.listing().text(menus).lines() {
     [label, name, _, "->", value_text, ..] = line.words().list() else continue
     if label == "byte" { continue }
     index = name.trim_prefix("Q").trim_suffix(":").to_int() else panic("not a question's name")

@@ -45,7 +45,25 @@ claim before io.save(_, _, _) {
     and io.read(options.block.path()) returned start
 }
 
+// The listing is true of the block that's saved.
+claim before io.save(_, bytes, _) {
+  last menu_file.parse returned menus
+    and last profile.parse returned requests
+    and last read_block returned start
+    and last Run.listing returned listed
+    and rules.is_true_listing(menus, start, requests, listed, bytes)
+}
+
+// That listing is what's printed, and only once the block has been saved.
+claim before io.write_stdout(bytes) {
+  io.save returned _
+    and last menu_file.parse returned menus
+    and last Run.listing returned listed
+    and bytes == listed.text(menus).bytes
+}
+
 claim never uses files except [files.read, io.save]
+claim never uses Stdout except [cli.read, cli.report, io.write_stdout]
 
 // Applies a profile of setup answers to a firmware settings block.
 data Options {
@@ -73,7 +91,8 @@ data Failure { exit: Exit, message: Text }
 fn main() -> u8 {
   // A refusal leaves OUT alone.
   claim if 1 <= result <= 3 { io.save never called }
-  claim io.save.calls.size <= 1
+  claim io.save.calls.size <= 1 and io.write_stdout.calls.size <= 1
+  claim Run.listing.calls.size <= 1
 
   // The codes are README.md's, and are written out so that a slip in the table would be caught.
   claim if cli.read<Options> returned _ {
@@ -120,7 +139,7 @@ fn run(options: Options) fails Failure {
     panic("the planner made a plan that breaks a rule: {violation}")
   }
 
-  text = Run { menus, start, end, requests, plan }.listing()
+  text = Run { menus, start, end, requests, plan }.listing().text(menus)
   io.save(options.out.path(), end) catch e { fail Failure { exit: :write_failed, message: "{e}" } }
   io.write_stdout(text) catch e {
     fail Failure { exit: :write_failed, message: "the block was written, but not the listing: {e}" }

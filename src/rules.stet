@@ -3,6 +3,7 @@
 // Nothing here runs, and nothing here calls the code that it judges. Keep it that way, or one slip
 // would change both.
 import ./field { Field, bit_at }
+import ./listing { Edit, Listing }
 import ./menus { Answer, Condition, Menus, Question, Range }
 
 // Whether `left SYMBOL right` is true, for a symbol as it's written in a menu file.
@@ -96,4 +97,45 @@ pub spec fn keeps_undescribed_bits(menus: Menus, start: [u8], block: [u8]) -> Bo
     bit_at(block, bit) == bit_at(start, bit)
       or any question in menus.questions { question.field.covers(bit) }
   }
+}
+
+pub spec fn describes_edits(
+  menus: Menus,
+  start: [u8],
+  requests: [Answer],
+  edits: [Answer],
+  rows: [Edit],
+) -> Bool {
+  rows.size == edits.size
+    and every at, row in rows { describes_edit(menus, start, requests, edits, at, row) }
+}
+
+// The row has the edit, the value that it replaces, and whether the profile asked for it.
+pub spec fn describes_edit(
+  menus: Menus,
+  start: [u8],
+  requests: [Answer],
+  edits: [Answer],
+  at: Int,
+  row: Edit,
+) -> Bool {
+  change = edits.get(at) else return false
+  question = menus.questions.get(change.question) else return false
+  row.answer == change
+    and row.from == question.field.number_in(after(menus, start, edits[..at]))
+    and (row.needed_for is none) == requests.has(change)
+}
+
+// Someone who made the listed edits by hand could make each of them, and would end with this block.
+pub spec fn is_true_listing(
+  menus: Menus,
+  start: [u8],
+  requests: [Answer],
+  listing: Listing,
+  block: [u8],
+) -> Bool {
+  edits = listing.edits.map(row => row.answer)
+  is_plan(menus, start, requests, edits)
+    and block == after(menus, start, edits)
+    and describes_edits(menus, start, requests, edits, listing.edits)
 }
