@@ -20,6 +20,8 @@ pub data Byte { offset: Size, from: u8, to: u8 }
 pub fn Run.listing(self) -> Listing {
   claim result.edits.map(row => row.answer) == @plan.edits
   claim rules.describes_edits(@menus, @start, @requests, @plan.edits, result.edits)
+  claim rules.lists_every_answer(@menus, @start, @plan.edits, result.others, @end)
+  claim rules.lists_every_byte(@start, result.bytes, @end)
 
   requested = Set.of(@requests)
   Listing {
@@ -73,8 +75,17 @@ fn Run.first_to_fail(self, before: [u8], edits: [Answer]) -> Size? {
 
 // Lists the answers that another question's edit changed, and the requests that needed no edit.
 fn Run.other_answers(self, requested: Set<Answer>) -> List<Other> {
+  claim rules.lists_every_answer(@menus, @start, @plan.edits, result, @end)
+
   var last_entered = Map<Size, u64>(), rows = List<Other>()
-  for change in @plan.edits { last_entered[change.question] = change.value }
+  for at, change in @plan.edits {
+    invariant every index: Size {
+      last_entered.get(index) == rules.last_entered(@plan.edits[..at], index)
+    }
+
+    last_entered[change.question] = change.value
+  }
+
   for index, question in @menus.questions {
     listed = last_entered.get(index) else question.field.load(@start)
     answer = Answer { question: index, value: question.field.load(@end) }
@@ -87,6 +98,8 @@ fn Run.other_answers(self, requested: Set<Answer>) -> List<Other> {
 }
 
 fn Run.changed_bytes(self) -> List<Byte> {
+  claim rules.lists_every_byte(@start, result, @end)
+
   var rows = List<Byte>()
   for offset, to in @end {
     if to != @start[offset] { rows.push(Byte { offset, from: @start[offset], to }) }

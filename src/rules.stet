@@ -3,7 +3,7 @@
 // Nothing here runs, and nothing here calls the code that it judges. Keep it that way, or one slip
 // would change both.
 import ./field { Field, bit_at }
-import ./listing { Edit, Listing }
+import ./listing { Byte, Edit, Listing, Other }
 import ./menus { Answer, Condition, Menus, Question, Range }
 
 // Whether `left SYMBOL right` is true, for a symbol as it's written in a menu file.
@@ -126,6 +126,48 @@ pub spec fn describes_edit(
     and (row.needed_for is none) == requests.has(change)
 }
 
+pub spec fn last_entered(edits: [Answer], question: Int) -> u64? {
+  change = edits.last() else return none
+  if change.question == question { return change.value }
+  last_entered(edits[..edits.size - 1], question)
+}
+
+// What a reader of just the edits would take a question's answer to be.
+pub spec fn apparent_answer(menus: Menus, start: [u8], edits: [Answer], index: Int) -> Int {
+  question = menus.questions.get(index) else return 0
+  if last_entered(edits, index) is some(value) { value } else { question.field.number_in(start) }
+}
+
+// Wherever the edits alone would mislead a reader, another row has the answer. Those rows are true.
+pub spec fn lists_every_answer(
+  menus: Menus,
+  start: [u8],
+  edits: [Answer],
+  rows: [Other],
+  end: [u8],
+) -> Bool {
+  is_complete = every index, question in menus.questions {
+    question.field.number_in(end) == apparent_answer(menus, start, edits, index)
+      or any row in rows { row.answer.question == index }
+  }
+
+  is_complete and every row in rows {
+    row.answer.question < menus.questions.size
+      and row.answer.value == menus.questions[row.answer.question].field.number_in(end)
+      and row.from == apparent_answer(menus, start, edits, row.answer.question)
+  }
+}
+
+pub spec fn lists_every_byte(start: [u8], rows: [Byte], end: [u8]) -> Bool {
+  is_complete = every offset, byte in end {
+    start.get(offset) == byte or any row in rows { row.offset == offset }
+  }
+
+  is_complete and every row in rows {
+    start.get(row.offset) == row.from and end.get(row.offset) == row.to and row.from != row.to
+  }
+}
+
 // Someone who made the listed edits by hand could make each of them, and would end with this block.
 pub spec fn is_true_listing(
   menus: Menus,
@@ -138,4 +180,6 @@ pub spec fn is_true_listing(
   is_plan(menus, start, requests, edits)
     and block == after(menus, start, edits)
     and describes_edits(menus, start, requests, edits, listing.edits)
+    and lists_every_answer(menus, start, edits, listing.others, block)
+    and lists_every_byte(start, listing.bytes, block)
 }
