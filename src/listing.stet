@@ -20,6 +20,10 @@ pub data Byte { offset: Size, from: u8, to: u8 }
 pub fn Run.listing(self) -> Listing {
   claim result.edits.map(row => row.answer) == @plan.edits
   claim rules.describes_edits(@menus, @start, @requests, @plan.edits, result.edits)
+  claim rules.has_no_spare_edit(@menus, @start, @requests, @plan.edits) by {
+    rules.listed_edits_are_needed(@menus, @start, @requests, @plan.edits, result.edits)
+  }
+
   claim rules.lists_every_answer(@menus, @start, @plan.edits, result.others, @end)
   claim rules.lists_every_byte(@start, result.bytes, @end)
 
@@ -61,8 +65,12 @@ fn Run.edit_rows(self, requested: Set<Answer>) -> List<Edit> {
 // Returns the first question that can't be edited, or else ends up wrong, if only these edits
 // follow.
 fn Run.first_to_fail(self, before: [u8], edits: [Answer]) -> Size? {
+  claim if result is some(index) { rules.goes_wrong(@menus, before, @requests, edits, index) }
+
   var block = copy before
-  for change in edits {
+  for at, change in edits {
+    invariant block == rules.after(@menus, before, edits[..at])
+
     question = @menus.questions[change.question]
     if not @menus.is_available(question, block) { return change.question }
     question.field.store(edit block, change.value)

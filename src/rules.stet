@@ -110,7 +110,8 @@ pub spec fn describes_edits(
     and every at, row in rows { describes_edit(menus, start, requests, edits, at, row) }
 }
 
-// The row has the edit, the value that it replaces, and whether the profile asked for it.
+// The row has the edit and the value that it replaces. Unless the profile asked for the edit, the
+// row names a question that would go wrong without it.
 pub spec fn describes_edit(
   menus: Menus,
   start: [u8],
@@ -124,6 +125,40 @@ pub spec fn describes_edit(
   row.answer == change
     and row.from == question.field.number_in(after(menus, start, edits[..at]))
     and (row.needed_for is none) == requests.has(change)
+    and if row.needed_for is some(index) {
+      goes_wrong(menus, after(menus, start, edits[..at]), requests, edits[at + 1..], index)
+    }
+}
+
+// Whether these edits would find the question hidden, or leave it without its requested answer.
+pub spec fn goes_wrong(
+  menus: Menus,
+  start: [u8],
+  requests: [Answer],
+  edits: [Answer],
+  index: Int,
+) -> Bool {
+  question = menus.questions.get(index) else return false
+  is_hidden = any at, change in edits {
+    change.question == index and not is_shown(menus, question, after(menus, start, edits[..at]))
+  }
+
+  is_hidden or any request in requests {
+    request.question == index
+      and not question.field.stores(after(menus, start, edits), request.value)
+  }
+}
+
+// No extra edit could just be left out.
+pub spec fn has_no_spare_edit(
+  menus: Menus,
+  start: [u8],
+  requests: [Answer],
+  edits: [Answer],
+) -> Bool {
+  every at, change in edits {
+    requests.has(change) or not is_plan(menus, start, requests, edits.without(at))
+  }
 }
 
 pub spec fn last_entered(edits: [Answer], question: Int) -> u64? {
@@ -180,6 +215,60 @@ pub spec fn is_true_listing(
   is_plan(menus, start, requests, edits)
     and block == after(menus, start, edits)
     and describes_edits(menus, start, requests, edits, listing.edits)
+    and has_no_spare_edit(menus, start, requests, edits)
     and lists_every_answer(menus, start, edits, listing.others, block)
     and lists_every_byte(start, listing.bytes, block)
+}
+
+pub proof fn listed_edits_are_needed(
+  menus: Menus,
+  start: [u8],
+  requests: [Answer],
+  edits: [Answer],
+  rows: [Edit],
+) {
+  require describes_edits(menus, start, requests, edits, rows)
+  claim has_no_spare_edit(menus, start, requests, edits)
+
+  prove every at, change in edits {
+    requests.has(change) or not is_plan(menus, start, requests, edits.without(at))
+  } by {
+    prove describes_edit(menus, start, requests, edits, at, rows[at])
+    if rows[at].needed_for is some(index) {
+      wrong_ending_is_no_plan(menus, start, requests, edits[..at], edits[at + 1..], index)
+    }
+  }
+}
+
+proof fn wrong_ending_is_no_plan(
+  menus: Menus,
+  start: [u8],
+  requests: [Answer],
+  first: [Answer],
+  rest: [Answer],
+  index: Int,
+) {
+  require goes_wrong(menus, after(menus, start, first), requests, rest, index)
+  claim not is_plan(menus, start, requests, first + rest)
+
+  edits_can_pause(menus, start, first, rest)
+  prove every at, change in rest {
+    if can_make(menus, start, first + rest, first.size + at) {
+      change.question < menus.questions.size
+        and is_shown(
+          menus,
+          menus.questions[change.question],
+          after(menus, after(menus, start, first), rest[..at]),
+        )
+    }
+  } by {
+    prove (first + rest)[..first.size + at] == first + rest[..at]
+    edits_can_pause(menus, start, first, rest[..at])
+  }
+}
+
+proof fn edits_can_pause(menus: Menus, start: [u8], first: [Answer], rest: [Answer]) {
+  claim after(menus, start, first + rest) == after(menus, after(menus, start, first), rest)
+
+  if rest.size > 0 { edits_can_pause(menus, start, first, rest[..rest.size - 1]) }
 }
