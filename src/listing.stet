@@ -2,6 +2,7 @@
 import ./menus { Answer, Menus }
 import ./planner { Plan }
 import ./rules
+import ./wording
 
 // `end` is the block that the plan makes of `start`.
 pub data Run { menus: read Menus, start: [u8], end: [u8], requests: [Answer], plan: read Plan }
@@ -142,21 +143,37 @@ fn Run.warnings(self, requested: Set<Answer>) -> List<Text> {
 }
 
 pub fn Listing.text(self, menus: Menus) -> Text {
+  claim wording.spells_out(menus, self, result)
+
   var text = ""
-  for row in @edits { text.add(row.line(menus)) }
-  for row in @others { text.add(row.line(menus)) }
+  for at, row in @edits {
+    invariant text == wording.edit_lines(menus, @edits[..at])
+
+    text.add(row.line(menus))
+  }
+
+  for at, row in @others {
+    invariant text == wording.edit_lines(menus, @edits) + wording.other_lines(menus, @others[..at])
+
+    text.add(row.line(menus))
+  }
+
   for row in @bytes { text.add(row.line()) }
   for warning in @warnings { text.add("warning   {warning}\n") }
   text + @summary()
 }
 
 fn Edit.line(self, menus: Menus) -> Text {
+  claim result == wording.edit_line(menus, self)
+
   change = change_text(menus, @answer, @from)
   dependent = @needed_for else return "requested {change}\n"
   "extra     {change} (needed for {menus.questions[dependent].name})\n"
 }
 
 fn Other.line(self, menus: Menus) -> Text {
+  claim result == wording.other_line(menus, self)
+
   if @from != @answer.value { return "shared    {change_text(menus, @answer, @from)}\n" }
   question = menus.questions[@answer.question]
   "kept      {question.name}: {question.value_text(@from)}\n"

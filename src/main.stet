@@ -6,13 +6,14 @@ import io
 import system
 import ./editor
 import ./lines { Mistake }
-import ./listing { Run }
+import ./listing { Listing, Run }
 import ./menu_file
 import ./menus { Menus }
 import ./planner { Refusal }
 import ./profile
 import ./rules
 import ./search { Budget }
+import ./wording
 
 // The only thing that's ever written is a block that keeps the rules, for the inputs that were
 // read.
@@ -59,7 +60,9 @@ claim before io.write_stdout(bytes) {
   io.save returned _
     and last menu_file.parse returned menus
     and last Run.listing returned listed
-    and bytes == listed.text(menus).bytes
+    and last Listing.text(listed, _) returned text
+    and bytes == text.bytes
+    and wording.spells_out(menus, listed, bytes)
 }
 
 claim never uses files except [files.read, io.save]

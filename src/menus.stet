@@ -2,6 +2,7 @@
 // it's available.
 import ./field { Field }
 import ./rules
+import ./wording
 
 pub data Menus {
   block_size: Size,
@@ -91,6 +92,8 @@ pub fn Question.option_named(self, name: Str) -> u64? {
 
 // Returns the name of the option that has this value, or else the number.
 pub fn Question.value_text(self, value: u64) -> Text {
+  claim result == wording.word_for(self, value)
+
   if @allowed is :options(options) and options.first_where(it => it.value == value) is some(found) {
     return found.name
   }

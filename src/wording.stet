@@ -1,0 +1,45 @@
+// How the listing spells its edits and answers, for claims to use.
+//
+// As in rules.stet, nothing here runs or calls the code that it judges.
+import ./listing { Edit, Listing, Other }
+import ./menus { Menus, Question }
+
+// Whether the text begins with a line for each edit, in order, and then one for each other answer.
+pub spec fn spells_out(menus: Menus, listing: Listing, text: [u8]) -> Bool {
+  (edit_lines(menus, listing.edits) + other_lines(menus, listing.others)).is_prefix_of(text)
+}
+
+pub spec fn edit_lines(menus: Menus, rows: [Edit]) -> [u8] {
+  rows.flat_map(row => edit_line(menus, row))
+}
+
+pub spec fn other_lines(menus: Menus, rows: [Other]) -> [u8] {
+  rows.flat_map(row => other_line(menus, row))
+}
+
+pub spec fn edit_line(menus: Menus, row: Edit) -> [u8] {
+  question = menus.questions.get(row.answer.question) else return []
+  words = change(question, row.from, row.answer.value)
+  index = row.needed_for else return "requested ".bytes + words + "\n"
+  dependent = menus.questions.get(index) else return []
+  "extra     ".bytes + words + " (needed for " + dependent.name + ")\n"
+}
+
+pub spec fn other_line(menus: Menus, row: Other) -> [u8] {
+  question = menus.questions.get(row.answer.question) else return []
+  if row.from == row.answer.value {
+    "kept      ".bytes + question.name + ": " + word_for(question, row.answer.value) + "\n"
+  } else {
+    "shared    ".bytes + change(question, row.from, row.answer.value) + "\n"
+  }
+}
+
+pub spec fn change(question: Question, from: u64, to: u64) -> [u8] {
+  question.name.bytes + ": " + word_for(question, from) + " -> " + word_for(question, to)
+}
+
+pub spec fn word_for(question: Question, value: u64) -> [u8] {
+  :options(options) = question.allowed else return signed_decimal(value)
+  at = options.find_where(option => option.value == value) else return signed_decimal(value)
+  options[at].name.bytes
+}
