@@ -3,6 +3,7 @@ import ./menu_file
 import ./model
 import ./planner
 import ./profile
+import ./worlds
 import ./search { Budget }
 
 fn listing_for(start: [u8], answers: Str, states: Size = 1000) -> List<Text> {
@@ -55,7 +56,7 @@ test "a plan that may not be the shortest says so" {
 fn check_listing(world: model.World, states: Size) {
   menus = menu_file.parse(world.menu_text())
   requests = profile.parse(world.profile_text(), menus)
-  start = model.bytes_of(world.start)
+  start = world.bytes_of(world.start)
   plan = planner.plan(menus, start, requests, Budget { extra_edits: 99, states }) catch _ { return }
   end = editor.apply(menus, start, requests, plan.edits)
 
@@ -70,12 +71,12 @@ fn check_listing(world: model.World, states: Size) {
     block = world.edited(block, index, told[index]) else panic("an illegal edit was listed")
   }
 
-  expect end == model.bytes_of(block) and world.is_done(block)
+  expect end == world.bytes_of(block) and world.is_done(block)
   expect told == world.settings.map(setting => setting.value_in(block))
 }
 
 test "the listed edits make the new block, and every answer that changed is listed" {
   set_time_limit(120s)
   states = each(10, 100_000)  // With 10, most plans come from the greedy search.
-  for seed in 0..1000 { check_listing(model.random_world(u64(seed)), states) }
+  for seed in 0..1000 { check_listing(worlds.narrow(u64(seed)), states) }
 }

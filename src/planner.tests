@@ -1,6 +1,7 @@
 import ./menu_file
 import ./model { World }
 import ./profile
+import ./worlds
 
 fn plan_for(answers: Str, extra_edits: Size = 8) -> List<Answer> {
   menus = menu_file.parse("""
@@ -49,7 +50,7 @@ test "a conflict is still found when the search stops at a limit" {
 fn works(world: World, edits: [Answer]) -> Bool {
   var block = world.start
   for change in edits {
-    block = world.edited(block, change.question, Int(change.value)) else return false
+    block = world.edited(block, change.question, change.value) else return false
   }
 
   world.is_done(block)
@@ -59,13 +60,13 @@ fn works(world: World, edits: [Answer]) -> Bool {
 fn check_against_model(world: World) -> Int? {
   menus = menu_file.parse(world.menu_text())
   requests = profile.parse(world.profile_text(), menus)
-  start = model.bytes_of(world.start)
+  start = world.bytes_of(world.start)
   best = world.least_cost(world.editable())
   roomy = Budget { extra_edits: 99, states: 1_000_000 }
   shortest = plan(menus, start, requests, roomy) catch refusal {
     expect best is none and refusal is not :gave_up(_)
     if refusal is :unreachable(culprits) {
-      blamed = culprits.map(culprit => (Int(culprit.question), Int(culprit.value)))
+      blamed = culprits.map(culprit => (Int(culprit.question), i128(culprit.value)))
       expect World { ..world, requests: blamed }.least_cost(world.editable()) is none
     }
 
@@ -109,12 +110,12 @@ fn check_against_model(world: World) -> Int? {
 }
 
 test "a plan is as short as the model's, and is refused only if the model has none" (seed: u64) {
-  _ = check_against_model(model.random_world(seed))
+  _ = check_against_model(worlds.narrow(seed))
 }
 
 test "a fixed run of worlds agrees with the model, and has both hard and impossible ones" {
   set_time_limit(120s)
-  outcomes = List.filled_by(3000, seed => check_against_model(model.random_world(u64(seed))))
+  outcomes = List.filled_by(3000, seed => check_against_model(worlds.narrow(u64(seed))))
   expect outcomes.count(outcome => outcome is none) > 300
   expect outcomes.count(outcome => outcome is some(extra_edits) and extra_edits >= 2) > 200
 }
