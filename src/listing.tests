@@ -3,7 +3,7 @@ import ./menu_file
 import ./model
 import ./planner
 import ./profile
-import ./worlds
+import ./worlds { Family }
 import ./search { Budget }
 
 fn listing_for(start: [u8], answers: Str, states: Size = 1000) -> List<Text> {
@@ -52,6 +52,11 @@ test "a plan that may not be the shortest says so" {
     .has("warning   each extra edit is needed here, but another plan may have fewer")
 }
 
+fn value_of(word: Str) -> i128 {
+  if word == "off" or word == "on" { return i128(Int(word == "on")) }
+  word.trim_prefix("v").to_u64() else panic("not a value")
+}
+
 // Follows the listing's rows as a reader would, noting the last value given for each question.
 fn check_listing(world: model.World, states: Size) {
   menus = menu_file.parse(world.menu_text())
@@ -65,7 +70,7 @@ fn check_listing(world: model.World, states: Size) {
     [label, name, _, "->", value_text, ..] = line.words().list() else continue
     if label == "byte" { continue }
     index = name.trim_prefix("Q").trim_suffix(":").to_int() else panic("not a question's name")
-    told[index] = value_text.to_int() else panic("not a value")
+    told[index] = value_of(value_text)
     if label == "shared" { continue }
     expect label == if world.requests.has((index, told[index])) { "requested" } else { "extra" }
     block = world.edited(block, index, told[index]) else panic("an illegal edit was listed")
@@ -78,5 +83,6 @@ fn check_listing(world: model.World, states: Size) {
 test "the listed edits make the new block, and every answer that changed is listed" {
   set_time_limit(120s)
   states = each(10, 100_000)  // With 10, most plans come from the greedy search.
-  for seed in 0..1000 { check_listing(worlds.narrow(u64(seed)), states) }
+  family = each(Family.all)
+  for seed in 0..1000 { check_listing(family.draw(u64(seed)), states) }
 }

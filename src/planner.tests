@@ -1,7 +1,7 @@
 import ./menu_file
 import ./model { World }
 import ./profile
-import ./worlds
+import ./worlds { Family }
 
 fn plan_for(answers: Str, extra_edits: Size = 8) -> List<Answer> {
   menus = menu_file.parse("""
@@ -110,12 +110,13 @@ fn check_against_model(world: World) -> Int? {
 }
 
 test "a plan is as short as the model's, and is refused only if the model has none" (seed: u64) {
-  _ = check_against_model(worlds.narrow(seed))
+  _ = check_against_model(each(Family.all).draw(seed))
 }
 
 test "a fixed run of worlds agrees with the model, and has both hard and impossible ones" {
   set_time_limit(120s)
-  outcomes = List.filled_by(3000, seed => check_against_model(worlds.narrow(u64(seed))))
+  family = each(Family.all)
+  outcomes = List.filled_by(3000, seed => check_against_model(family.draw(u64(seed))))
   expect outcomes.count(outcome => outcome is none) > 300
   expect outcomes.count(outcome => outcome is some(extra_edits) and extra_edits >= 2) > 200
 }

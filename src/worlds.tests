@@ -1,9 +1,18 @@
 // Draws menus, a block and a profile for the model.
 import random
-import ./model { Menu, Rule, Setting, World }
+import ./model { Kind, Menu, Rule, Setting, World, all_ones }
+
+pub type Family = narrow | nested
+
+pub fn Family.draw(self, seed: u64) -> World {
+  match self {
+    :narrow => narrow(seed)
+    :nested => nested(seed)
+  }
+}
 
 // Two bytes of numbers, with one condition for any menus.
-pub fn narrow(seed: u64) -> World {
+fn narrow(seed: u64) -> World {
   var rng = random.new(seed), settings = List<Setting>(), next_bit = 3
   count = 3 + rng.below(6)
   for _ in 0..count {
@@ -70,4 +79,125 @@ fn narrow_rule(edit rng: random.Rng, settings: [Setting], depth: Int) -> Rule {
       :compare(index, symbol, rng.below(1 << settings[index].width))
     }
   }
+}
+
+// Small questions of every kind, in menus that nest and may be locked.
+fn nested(seed: u64) -> World {
+  var rng = random.new(seed), settings = List<Setting>(), next_bit = 0
+  for _ in 0..4 + rng.below(6) {
+    width = [1, 1, 1, 2, 3, 4, 8][rng.below(7)]
+    first_bit = if rng.below(4) == 0 { rng.below(next_bit + 1) } else { next_bit }
+    next_bit = max(next_bit, first_bit + width + rng.below(2))
+    settings.push(Setting { first_bit, width, kind: few_values(edit rng, width) })
+  }
+
+  furnish(edit rng, settings)
+}
+
+fn random_bits(edit rng: random.Rng, width: Int) -> i128 { i128(rng.next()) & all_ones(width) }
+
+// Returns a kind that allows at most four values.
+fn few_values(edit rng: random.Rng, width: Int) -> Kind {
+  if width == 1 or rng.below(5) == 0 { return :toggle }
+  if rng.below(2) == 0 {
+    values = List.filled_by(1 + rng.below(4), _ => random_bits(edit rng, width))
+    return :choice(Set.of(values).keys())
+  }
+
+  // The high end needn't be on a step.
+  low = random_bits(edit rng, width - 1)
+  step = 1 + if rng.below(2) == 0 { 0 } else { random_bits(edit rng, width - 1) }
+  :number(low, min(low + step * (1 + rng.below(3)) + rng.below(2) % step, all_ones(width)), step)
+}
+
+// Puts the questions in menus, and gives them locks, conditions, a block and a profile.
+fn furnish(edit rng: random.Rng, take settings: List<Setting>) -> World {
+  end_bit = settings.map(setting => setting.first_bit + setting.width).max() else 1
+  size = end_bit.ceil_div(8)
+  start = (random_bits(edit rng, 56) << 64 | random_bits(edit rng, 64)) & all_ones(8 * size)
+  var world = World { size, start, settings }, open = List<Int>()
+  if rng.below(2) == 0 { world.start = scrambled(edit rng, world) }
+
+  // Most rules look at earlier questions, so that long chains are common and cycles are possible.
+  count = world.settings.size
+  for index in 0..count {
+    reach = if rng.below(8) == 0 { count } else { index }
+    while not open.is_empty() and rng.below(4) == 0 { open.pop() }
+    while index > 0 and rng.below(4) == 0 {
+      open.push(world.menus.size)
+      is_locked = rng.below(12) == 0
+      world.menus.push(Menu { is_locked, rule: condition(edit rng, world, reach) })
+    }
+
+    world.settings[index].menus = open
+    world.settings[index].is_locked = rng.below(20) == 0
+    world.settings[index].rule = condition(edit rng, world, reach)
+  }
+
+  // Answers that come from one block agree on the bits that they share.
+  wished = scrambled(edit rng, world)
+  for index, setting in world.settings {
+    if rng.below(3) > 0 and index < count - 1 { continue }
+    value = setting.value_in(if world.is_locked(setting) { world.start } else { wished })
+    if setting.allows(value) {
+      world.requests.push((index, value))
+    } else if rng.below(4) == 0 {
+      world.requests.push((index, some_value(edit rng, setting)))
+    }
+  }
+
+  rng.shuffle(edit world.requests)
+  world
+}
+
+fn some_value(edit rng: random.Rng, setting: Setting) -> i128 {
+  rng.choice(setting.values()) else panic("a question allows some value")
+}
+
+// Returns the block after some allowed values are entered, with no regard for conditions or locks.
+fn scrambled(edit rng: random.Rng, world: World) -> i128 {
+  var block = world.start
+  for _ in 0..2 * world.settings.size {
+    setting = world.settings[rng.below(world.settings.size)]
+    block = setting.written(block, some_value(edit rng, setting))
+  }
+
+  block
+}
+
+// Returns a condition on the first `reach` questions, or none. Most start out false, but could be
+// met.
+fn condition(edit rng: random.Rng, world: World, reach: Int) -> Rule? {
+  if reach == 0 or rng.below(3) == 0 { return none }
+  for _ in 0..8 {
+    rule = likely_rule(edit rng, world, reach, 2)
+    can_be_met = world.is_true(rule, scrambled(edit rng, world))
+    if can_be_met and not world.is_true(rule, world.start) { return rule }
+  }
+
+  likely_rule(edit rng, world, reach, 2)
+}
+
+// Its comparisons are with values that edits could leave, or with their neighbors.
+fn likely_rule(edit rng: random.Rng, world: World, reach: Int, depth: Int) -> Rule {
+  if rng.below(25) == 0 { return :nothing }
+  if depth > 0 and rng.below(5) < 2 {
+    first = likely_rule(edit rng, world, reach, depth - 1)
+    second = likely_rule(edit rng, world, reach, depth - 1)
+    return match rng.below(5) {
+      0 => :negate(:both(first, second))
+      1 | 2 => :both(first, second)
+      else => :either(first, second)
+    }
+  }
+
+  index = rng.below(reach)
+  setting = world.settings[index]
+  value = setting.value_in(scrambled(edit rng, world))
+  if setting.width == 1 or rng.below(2) == 0 {
+    return :compare(index, ["==", "==", "!="][rng.below(3)], value)
+  }
+
+  neighbor = (value + rng.between(-1, 1)).clamp(0, all_ones(setting.width))
+  :compare(index, ["<", "<=", ">", ">="][rng.below(4)], neighbor)
 }
