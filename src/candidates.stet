@@ -53,10 +53,7 @@ fn Subject.in_range(self, range: Range) -> Candidates {
   }
 
   steps = (range.high - range.low) / range.step
-  if range.step > 1 and steps < max_steps_listed {
-    values = List.filled_by(Int(steps) + 1, at => range.low + u64(at) * range.step)
-    return Candidates { values, is_complete: true }
-  }
+  if range.step > 1 and steps < max_steps_listed { return whole(range) }
 
   // Rounding to a step can carry a combination into other bands.
   var combinations: List<u64> = [@start], is_complete = range.step == 1
@@ -67,6 +64,8 @@ fn Subject.in_range(self, range: Range) -> Candidates {
     combinations =
       combinations.flat_map(value => pieces.map(piece => part.replace_in(value, piece)))
     if combinations.size > max_combinations {
+      // A short range has fewer values than its pieces have combinations.
+      if steps < max_combinations { return whole(range) }
       combinations.sort_by(value => @change(value))
       combinations.truncate(max_combinations)
       is_complete = false
@@ -74,6 +73,12 @@ fn Subject.in_range(self, range: Range) -> Candidates {
   }
 
   Candidates { values: nearest_allowed(range, combinations + [most_helpful]), is_complete }
+}
+
+fn whole(range: Range) -> Candidates {
+  steps = Int((range.high - range.low) / range.step)
+  values = List.filled_by(steps + 1, at => range.low + u64(at) * range.step)
+  Candidates { values, is_complete: true }
 }
 
 // Returns a value of the part for each way that it can matter: by its band, and by how it compares

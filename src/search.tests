@@ -66,6 +66,17 @@ fn repeated(count: Size, template: Str) -> Text {
 
 fn edit_count(plan_text: Str) -> Int { plan_text.count("=") }
 
+test "a number with few values has them all tried, however many pieces it's cut into" {
+  bits = repeated(8, "toggle L# at 0 bit # when never\ntoggle H# at 1 bit # when never")
+  questions = """
+    number Code at 0 width 16 range 32766..32769
+    toggle Left at 2 when Code == 32767
+    toggle Right at 3 when Code == 32768
+    """
+  expect plan("{bits}\n{questions}", "Left = on\nRight = on")
+    == "Code=32768 Right=1 Code=32767 Left=1"
+}
+
 // Forty submenus inside one menu. Trying every order would take 3^40 states.
 test "unrelated edits are tried in only one order" {
   submenus = repeated(40, "toggle G# at 1# bit 0\ntoggle R# at 1# bit 1 when G# == on")

@@ -2,12 +2,13 @@
 import random
 import ./model { Kind, Menu, Rule, Setting, World, all_ones }
 
-pub type Family = narrow | nested
+pub type Family = narrow | nested | wide
 
 pub fn Family.draw(self, seed: u64) -> World {
   match self {
     :narrow => narrow(seed)
     :nested => nested(seed)
+    :wide => wide(seed)
   }
 }
 
@@ -94,6 +95,25 @@ fn nested(seed: u64) -> World {
   furnish(edit rng, settings)
 }
 
+// Fields of up to 64 bits that overlap anyhow. They allow few values, so the model can try them
+// all.
+fn wide(seed: u64) -> World {
+  var rng = random.new(seed)
+  settings = wide_places(edit rng).map(((first_bit, width)) => {
+    Setting { first_bit, width, kind: few_values(edit rng, width) }
+  })
+
+  furnish(edit rng, settings)
+}
+
+fn wide_places(edit rng: random.Rng) -> List<(Int, Int)> {
+  List.filled_by(4 + rng.below(4), _ => {
+    width = [1, 1, 8, 16, 32, 63, 64, 2 + rng.below(62)][rng.below(8)]
+    first_bit = rng.below(121 - width)
+    (if rng.below(2) == 0 { first_bit - first_bit % 8 } else { first_bit }, width)
+  })
+}
+
 fn random_bits(edit rng: random.Rng, width: Int) -> i128 { i128(rng.next()) & all_ones(width) }
 
 // Returns a kind that allows at most four values.
@@ -104,8 +124,9 @@ fn few_values(edit rng: random.Rng, width: Int) -> Kind {
     return :choice(Set.of(values).keys())
   }
 
-  // The high end needn't be on a step.
-  low = random_bits(edit rng, width - 1)
+  // The range may carry into a higher bit or reach the top, and needn't end on a step.
+  before_carry = all_ones(1 + rng.below(width)) - rng.below(2)
+  low = if rng.below(2) == 0 { before_carry } else { random_bits(edit rng, width - 1) }
   step = 1 + if rng.below(2) == 0 { 0 } else { random_bits(edit rng, width - 1) }
   :number(low, min(low + step * (1 + rng.below(3)) + rng.below(2) % step, all_ones(width)), step)
 }
