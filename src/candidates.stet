@@ -7,11 +7,17 @@ import ./cells { Part }
 import ./menus { Allowed, Range }
 
 // A number that's shared among several cells can have too many combinations of bands to try.
-const max_combinations = 256
-const max_steps_listed = 4096
+// Tests lower these limits, so that small numbers reach them.
+pub data Cutoff { combinations: Size = 256, steps: Size = 4096 }
 
 // A question's field, as the search sees it.
-pub data Subject { parts: List<Part>, bands: [Bands], start: u64, locked_bits: u64 }
+pub data Subject {
+  parts: List<Part>,
+  bands: [Bands],
+  start: u64,
+  locked_bits: u64,
+  cutoff: Cutoff = Cutoff {},
+}
 
 // If `is_complete`, no allowed value that keeps the locked bits is more use than all of `values`.
 pub data Candidates { values: List<u64>, is_complete: Bool }
@@ -53,7 +59,7 @@ fn Subject.in_range(self, range: Range) -> Candidates {
   }
 
   steps = (range.high - range.low) / range.step
-  if range.step > 1 and steps < max_steps_listed { return whole(range) }
+  if range.step > 1 and steps < @cutoff.steps { return whole(range) }
 
   // Rounding to a step can carry a combination into other bands.
   var combinations: List<u64> = [@start], is_complete = range.step == 1
@@ -63,11 +69,11 @@ fn Subject.in_range(self, range: Range) -> Candidates {
     most_helpful = part.replace_in(most_helpful, most_helpful_piece(@bands[part.cell], pieces))
     combinations =
       combinations.flat_map(value => pieces.map(piece => part.replace_in(value, piece)))
-    if combinations.size > max_combinations {
+    if combinations.size > @cutoff.combinations {
       // A short range has fewer values than its pieces have combinations.
-      if steps < max_combinations { return whole(range) }
+      if steps < @cutoff.combinations { return whole(range) }
       combinations.sort_by(value => @change(value))
-      combinations.truncate(max_combinations)
+      combinations.truncate(@cutoff.combinations)
       is_complete = false
     }
   }

@@ -37,7 +37,7 @@ test "too many combinations are cut short, but the request and the most helpful 
   bands = parts.map(part => bands_for(part, 1, 1))
   subject = Subject { parts, bands, start: 0, locked_bits: 0 }
   found = subject.candidates(whole_range(0xffff_ffff), 0x1234_5678)
-  expect not found.is_complete and found.values.size == max_combinations + 2
+  expect not found.is_complete and found.values.size == subject.cutoff.combinations + 2
   expect [1 << 31, 0x1234_5678, 0xffff_ffff].all(value => found.values.has(u64(value)))
 }
 

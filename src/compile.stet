@@ -1,5 +1,5 @@
 // Turns the menus, a block and the requested answers into a Puzzle.
-import ./candidates { Subject }
+import ./candidates { Cutoff, Subject }
 import ./cells { Cells, Fact, Facts, Need }
 import ./field { Field }
 import ./layout { Layout }
@@ -14,6 +14,7 @@ pub fn compile(
   block: [u8],
   requests: [Answer],
   editable: [Size],
+  cutoff: Cutoff = Cutoff {},
 ) -> Puzzle {
   cells = Cells.new(relevant_fields(menus, sharing, editable, requests))
 
@@ -60,6 +61,7 @@ pub fn compile(
       bands: layout.bands,
       start: question.field.load(block),
       locked_bits: locked_bits(menus, sharing, question.field),
+      cutoff,
     }
 
     found = subject.candidates(question.allowed, requested.get(index))

@@ -1,4 +1,5 @@
 // Plans the edits for a profile, or says which of its answers are in the way.
+import ./candidates { Cutoff }
 import ./compile
 import ./field { Field }
 import ./menus { Answer, Menus }
@@ -22,12 +23,24 @@ pub type Refusal =
   | unreachable(List<Answer>)            // no order of edits leaves all of these in place
   | gave_up(Limit)
 
-type Planner { menus: read Menus, block: [u8], sharing: Sharing, editable: List<Size> }
+type Planner {
+  menus: read Menus,
+  block: [u8],
+  sharing: Sharing,
+  editable: List<Size>,
+  cutoff: Cutoff,
+}
 
-pub fn plan(menus: Menus, block: [u8], requests: [Answer], limits: Budget) -> Plan {
+pub fn plan(
+  menus: Menus,
+  block: [u8],
+  requests: [Answer],
+  limits: Budget,
+  cutoff: Cutoff = Cutoff {},
+) -> Plan {
   sharing = Sharing.new(menus)
   editable = prerequisites.editable_questions(menus, sharing, requests)
-  planner = Planner { menus, block, sharing, editable }
+  planner = Planner { menus, block, sharing, editable, cutoff }
   planner.check_shared_bits(requests)
 
   puzzle = planner.puzzle(requests)
@@ -52,7 +65,7 @@ pub fn plan(menus: Menus, block: [u8], requests: [Answer], limits: Budget) -> Pl
 }
 
 fn Planner.puzzle(self, requests: [Answer]) -> Puzzle {
-  compile.compile(@menus, @sharing, @block, requests, @editable)
+  compile.compile(@menus, @sharing, @block, requests, @editable, @cutoff)
 }
 
 // Refuses a request that disagrees with a locked setting or an earlier request.
@@ -97,7 +110,7 @@ fn Planner.local_conflict(self, requests: [Answer], edit budget: Budget) -> List
     group = nearby.filter_map(index => by_question.get(index))
 
     // The small puzzle is quick to make, but leaves out questions that the other requests bring in.
-    small = compile.compile(@menus, @sharing, @block, group, nearby)
+    small = compile.compile(@menus, @sharing, @block, group, nearby, @cutoff)
     if is_impossible(small, edit budget) and is_impossible(@puzzle(group), edit budget) {
       return group
     }

@@ -120,3 +120,64 @@ test "a fixed run of worlds agrees with the model, and has both hard and impossi
   expect outcomes.count(outcome => outcome is none) > 300
   expect outcomes.count(outcome => outcome is some(extra_edits) and extra_edits >= 2) > 200
 }
+
+type Verdict =
+  | impossible
+  | shortest
+  | unsure       // a plan that isn't called the shortest, though the model has none shorter
+  | longer       // one that the model beats
+  | missed       // it gave up, and the model has a plan
+  | out_of_luck  // it gave up, and the model has none
+
+// With some values left out, the planner may miss a plan or find a longer one. But it mustn't then
+// say that there's none, or that its own is the shortest.
+fn check_past_cutoff(world: World, cutoff: Cutoff, states: Size = 1_000_000) -> Verdict {
+  menus = menu_file.parse(world.menu_text())
+  requests = profile.parse(world.profile_text(), menus)
+  best = world.least_cost(world.editable())
+  limits = Budget { extra_edits: 99, states }
+  found = plan(menus, world.bytes_of(world.start), requests, limits, cutoff) catch refusal {
+    if refusal is :gave_up(limit) {
+      expect limit == :values or (limit == :states and states < 1_000_000)
+      return if best is none { :out_of_luck } else { :missed }
+    }
+
+    expect best is none
+    if refusal is :unreachable(culprits) {
+      blamed = culprits.map(culprit => (Int(culprit.question), i128(culprit.value)))
+      expect World { ..world, requests: blamed }.least_cost(world.editable()) is none
+    }
+
+    return :impossible
+  }
+
+  edits = found.edits
+  expect works(world, edits)
+  for at, change in edits {
+    expect requests.has(change) or not works(world, edits[..at] + edits[at + 1..])
+  }
+
+  cost = (edits.count(change => not requests.has(change)), edits.size)
+  is_beaten = best is some(least) and least < cost
+  expect not (found.is_shortest and is_beaten)
+  if found.is_shortest { :shortest } else if is_beaten { :longer } else { :unsure }
+}
+
+const low_cutoff = Cutoff { combinations: 1, steps: 0 }
+
+test "a cut-off on values never makes a profile impossible, or a longer plan the shortest" (
+  seed: u64,
+  combinations: u8,
+  states: u8,
+) {
+  world = each(Family.all).draw(seed)
+  _ = check_past_cutoff(world, Cutoff { combinations: 1 + combinations % 4, steps: 2 })
+  _ = check_past_cutoff(world, low_cutoff, states)
+}
+
+test "a fixed run of worlds loses plans to a low cut-off, and says so each time" {
+  set_time_limit(120s)
+  family = each(Family.all)
+  verdicts = List.filled_by(3000, seed => check_past_cutoff(family.draw(u64(seed)), low_cutoff))
+  expect Verdict.all.all(verdict => verdicts.count(it => it == verdict) >= 5)
+}
