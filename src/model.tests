@@ -19,6 +19,7 @@ pub data Setting {
   is_locked: Bool = false,
   menus: List<Int> = [],  // the indexes of those around it, outermost first
   rule: Rule? = none,
+  samples: List<i128>? = none,  // the values to try, if it allows too many
 }
 
 // Each request is a question's index and a value.
@@ -48,6 +49,7 @@ pub fn Setting.allows(self, value: i128) -> Bool {
 }
 
 pub fn Setting.values(self) -> List<i128> {
+  if @samples is some(samples) { return samples }
   match @kind {
     :toggle => [0, 1]
     :choice(values) => values
@@ -193,12 +195,19 @@ pub fn World.editable(self) -> List<Int> {
 }
 
 // Returns the fewest extra edits that meet the requests, and then the fewest edits in all, by
-// trying every allowed value of these questions in every block that can be reached.
+// trying every allowed value of these questions in every block that can be reached. Where a
+// question has samples, the plan is real, but one that's better may be missed.
 pub fn World.least_cost(self, editable: [Int]) -> (Int, Int)? {
   var costs = Map.of_pairs([(@start, (0, 0))]), pending = Deque<i128>()
+  var tried = Map<(Int, i128), (Int, Int)>()
   pending.push_back(@start)
   while pending.pop_front() is some(block) {
     for index in editable {
+      // What an edit leads to doesn't depend on the value that it replaces.
+      if not @is_shown(@settings[index], block) { continue }
+      others = (index, block & ~@settings[index].mask())
+      if tried.get(others) is some(known) and known <= costs[block] { continue }
+      tried[others] = costs[block]
       for value in @settings[index].values() {
         next = @edited(block, index, value) else continue
         cost = (costs[block].0 + Int(not @requests.has((index, value))), costs[block].1 + 1)

@@ -181,3 +181,16 @@ test "a fixed run of worlds loses plans to a low cut-off, and says so each time"
   verdicts = List.filled_by(3000, seed => check_past_cutoff(family.draw(u64(seed)), low_cutoff))
   expect Verdict.all.all(verdict => verdicts.count(it => it == verdict) >= 5)
 }
+
+test "numbers that are past the real cut-off lose plans too, and it says so each time" {
+  set_time_limit(120s)
+  verdicts = List.filled_by(100, seed => check_past_cutoff(worlds.crowded(u64(seed)), Cutoff {}))
+  expect [Verdict.unsure, :longer, :missed].all(verdict => verdicts.count(it => it == verdict) >= 5)
+}
+
+test "with vast ranges, no plan of the model's is denied, or beats one that's called the shortest" {
+  set_time_limit(120s)
+  (cutoff, count) = each((Cutoff { combinations: 16 }, 1000), (Cutoff {}, 100))
+  verdicts = List.filled_by(count, seed => check_past_cutoff(worlds.vast(u64(seed)), cutoff, 1000))
+  expect [Verdict.impossible, :shortest, :unsure].all(verdict => verdicts.has(verdict))
+}

@@ -106,6 +106,67 @@ fn wide(seed: u64) -> World {
   furnish(edit rng, settings)
 }
 
+// The same fields, but most are numbers with a vast range, of which the model tries three values.
+pub fn vast(seed: u64) -> World {
+  var rng = random.new(seed)
+  settings = wide_places(edit rng).map(((first_bit, width)) => {
+    if width < 8 {
+      return Setting { first_bit, width, kind: few_values(edit rng, width) }
+    }
+
+    (low, high, step) = long_range(edit rng, width, [1, 1, 1, 2, 3, 10][rng.below(6)])
+    samples = List.filled_by(3, _ => {
+      low + step * (random_bits(edit rng, width) % ((high - low) / step + 1))
+    })
+
+    Setting { first_bit, width, kind: :number(low, high, step), samples }
+  })
+
+  var world = furnish(edit rng, settings)
+  for (index, value) in copy world.requests {
+    if edit world.settings[index].samples is some(samples) { samples.push_unique(value) }
+  }
+
+  world
+}
+
+// A number that's past the program's own cut-off, though the model can still try all its values. It
+// has either nine or ten pieces, or over 4,096 steps. A door waits for a pattern in those pieces.
+pub fn crowded(seed: u64) -> World {
+  var rng = random.new(seed)
+  has_steps = rng.below(4) == 0
+  width = if has_steps { 14 } else { 9 + rng.below(2) }
+  (low, high, step) = long_range(edit rng, width, if has_steps { 3 } else { 1 })
+  start = random_bits(edit rng, 16)
+
+  // It's hidden once it has changed, which keeps the search short.
+  is_unchanged = Rule.compare(0, "==", start & all_ones(width))
+  code = Setting { first_bit: 0, width, kind: :number(low, high, step), rule: is_unchanged }
+  var settings: List<Setting> = [code]
+  for first_bit in 0..width by if has_steps { 2 } else { 1 } {
+    rule: Rule? = if rng.below(8) == 0 { none } else { :nothing }
+    settings.push(Setting { first_bit, width: 1, kind: :toggle, rule })
+  }
+
+  // The opposite pattern opens nothing, but leaves no piece with an obviously better value.
+  key = random_bits(edit rng, width)
+  var pattern = Rule.compare(0, ["==", "<=", ">="][rng.below(3)], key), decoy = Rule.nothing
+  for index in 1..settings.size {
+    bit = settings[index].value_in(key)
+    if rng.below(8) > 0 { pattern = :both(pattern, :compare(index, "==", bit)) }
+    decoy = :both(decoy, :compare(index, "!=", bit))
+  }
+
+  settings.push(Setting { first_bit: 16, width: 1, kind: :toggle, rule: :either(pattern, decoy) })
+  World { size: 3, start, requests: [(settings.size - 1, 1)], settings }
+}
+
+// Returns the limits and step of a range that has at least three quarters of a field's span.
+fn long_range(edit rng: random.Rng, width: Int, step: Int) -> (i128, i128, i128) {
+  if rng.below(2) == 0 { return (0, all_ones(width), step) }
+  (random_bits(edit rng, width - 3), all_ones(width) - random_bits(edit rng, width - 3), step)
+}
+
 fn wide_places(edit rng: random.Rng) -> List<(Int, Int)> {
   List.filled_by(4 + rng.below(4), _ => {
     width = [1, 1, 8, 16, 32, 63, 64, 2 + rng.below(62)][rng.below(8)]
