@@ -16,6 +16,10 @@ pub fn compile(
   editable: [Size],
   cutoff: Cutoff = Cutoff {},
 ) -> Puzzle {
+  claim if result.has_every_value {
+    every Subject.candidates returned found { found.is_complete }
+  }
+
   cells = Cells.new(relevant_fields(menus, sharing, editable, requests))
 
   var facts = Facts.new(), gates = Map<Size, Need>()

@@ -38,6 +38,17 @@ pub fn plan(
   limits: Budget,
   cutoff: Cutoff = Cutoff {},
 ) -> Plan {
+  // A search that stopped at a limit is never the reason for calling a profile impossible.
+  claim if fails :unreachable(_) { search.solve returned :impossible }
+
+  // Nor is a plan called the shortest after the greedy search, or if any values were left out.
+  claim if succeeds and result.is_shortest {
+    last search.solve(searched, strategy, _) returned :found(edits)
+      and edits == result.edits
+      and strategy == :shortest
+      and searched.has_every_value
+  }
+
   sharing = Sharing.new(menus)
   editable = prerequisites.editable_questions(menus, sharing, requests)
   planner = Planner { menus, block, sharing, editable, cutoff }

@@ -2,10 +2,16 @@
 import ./conditions
 import ./lines { Line }
 import ./menus { Answer, Menus, Question }
+import ./rules
 
 pub fn parse(text: Str, menus: Menus) -> List<Answer> {
+  claim if succeeds { rules.is_profile(menus, result) }
+
   var requests = List<Answer>(), answered = Set<Size>(), answer_lines = lines.split(text)
   for edit line in answer_lines {
+    invariant rules.is_profile(menus, requests)
+    invariant every request in requests { answered.has(request.question) }
+
     index = conditions.read_question(edit line, menus)
     question = menus.questions[index]
     line.demand("=")
@@ -20,6 +26,8 @@ pub fn parse(text: Str, menus: Menus) -> List<Answer> {
 
 // An option is only chosen by its name, so that a mistyped 1600 can't pick the one stored as 160.
 fn read_value(edit line: Line, question: Question) -> u64 {
+  claim if succeeds { rules.is_allowed(question, result) }
+
   word = line.read_name("an answer")
   match question.allowed {
     :options(options) => question.option_named(word) else {

@@ -41,6 +41,15 @@ pub spec fn is_allowed(question: Question, value: u64) -> Bool {
   }
 }
 
+// Each request is for a value that its question allows, and no question has two.
+pub spec fn is_profile(menus: Menus, requests: [Answer]) -> Bool {
+  every at, request in requests {
+    request.question < menus.questions.size
+      and is_allowed(menus.questions[request.question], request.value)
+      and every earlier in 0..at { requests[earlier].question != request.question }
+  }
+}
+
 // The block after these edits, whether or not they could be made.
 pub spec fn after(menus: Menus, start: [u8], edits: [Answer]) -> [u8] {
   claim result.size == start.size

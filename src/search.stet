@@ -47,6 +47,8 @@ type Search {
 }
 
 pub fn solve(puzzle: Puzzle, strategy: Strategy, edit budget: Budget) -> Outcome {
+  claim if result is :impossible { puzzle.has_every_value }
+
   var search = Search {
     puzzle,
     strategy,
