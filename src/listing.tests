@@ -1,3 +1,5 @@
+import codec
+import ./candidates { Cutoff }
 import ./editor
 import ./menu_file
 import ./model
@@ -58,15 +60,17 @@ fn value_of(word: Str) -> i128 {
 }
 
 // Follows the listing's rows as a reader would, noting the last value given for each question.
-fn check_listing(world: model.World, states: Size) {
+fn check_listing(world: model.World, states: Size, cutoff: Cutoff) {
   menus = menu_file.parse(world.menu_text())
   requests = profile.parse(world.profile_text(), menus)
   start = world.bytes_of(world.start)
-  plan = planner.plan(menus, start, requests, Budget { extra_edits: 99, states }) catch _ { return }
+  limits = Budget { extra_edits: 99, states }
+  plan = planner.plan(menus, start, requests, limits, cutoff) catch _ { return }
   end = editor.apply(menus, start, requests, plan.edits)
 
   var block = world.start, told = world.settings.map(setting => setting.value_in(world.start))
-  for line in Run { menus, start, end, requests, plan }.listing().text(menus).lines() {
+  text = Run { menus, start, end, requests, plan }.listing().text(menus)
+  for line in text.lines() {
     [label, name, _, "->", value_text, ..] = line.words().list() else continue
     if label == "byte" { continue }
     index = name.trim_prefix("Q").trim_suffix(":").to_int() else panic("not a question's name")
@@ -78,11 +82,65 @@ fn check_listing(world: model.World, states: Size) {
 
   expect end == world.bytes_of(block) and world.is_done(block)
   expect told == world.settings.map(setting => setting.value_in(block))
+
+  remarks = text.lines().filter(line => not is_change(line))
+  expect remarks.map(line => "{line.cut_text(" (shown when: ").0}")
+    == expected_remarks(world, plan, block)
+}
+
+fn is_change(line: Str) -> Bool {
+  ["requested", "extra", "shared"].any(label => line.starts_with(label))
+}
+
+// Returns the rows that aren't a changed answer, without the conditions that they quote.
+fn expected_remarks(world: model.World, plan: Plan, end: i128) -> List<Text> {
+  var rows = List<Text>()
+  for index, setting in world.settings {
+    value = setting.value_in(world.start)
+    is_edited = plan.edits.any(change => change.question == index)
+    if world.requests.has((index, value)) and not is_edited {
+      rows.push("kept      Q{index}: {setting.word(value)}")
+    }
+  }
+
+  var byte_count = 0
+  for offset, from in world.bytes_of(world.start) {
+    to = world.bytes_of(end)[offset]
+    if from == to { continue }
+    byte_count += 1
+    rows.push("byte      0x000{offset.to_radix(16, 1)}: {codec.hex([from])} -> {codec.hex([to])}")
+  }
+
+  for (index, _) in world.requests {
+    if not world.is_shown(world.settings[index], end) {
+      rows.push("warning   Q{index} has its answer but is hidden")
+    }
+  }
+
+  for index, setting in world.settings {
+    value = setting.value_in(end)
+    was_shown = world.is_shown(setting, world.start) and value == setting.value_in(world.start)
+    if world.is_shown(setting, end) and not setting.allows(value) and not was_shown {
+      rows.push("warning   Q{index} now shows {value}, which it doesn't allow")
+    }
+  }
+
+  requested = plan.edits.count(change => world.requests.has((change.question, change.value)))
+  extra = plan.edits.size - requested
+  if extra > 0 and not plan.is_shortest {
+    rows.push("warning   each extra edit is needed here, but another plan may have fewer")
+  }
+
+  bytes = if byte_count == 1 { "1 byte" } else { "{byte_count} bytes" }
+  rows + ["edits     {requested} requested and {extra} extra, with {bytes} changed"]
 }
 
 test "the listed edits make the new block, and every answer that changed is listed" {
   set_time_limit(120s)
-  states = each(10, 100_000)  // With 10, most plans come from the greedy search.
+
+  // With 10 states, most plans come from the greedy search.
+  (states, cutoff) =
+    each((10, Cutoff {}), (100_000, Cutoff {}), (100_000, Cutoff { combinations: 1, steps: 0 }))
   family = each(Family.all)
-  for seed in 0..1000 { check_listing(family.draw(u64(seed)), states) }
+  for seed in 0..1000 { check_listing(family.draw(u64(seed)), states, cutoff) }
 }

@@ -2,6 +2,7 @@
 import server/scenarios {
   CommandResult, check_all_or_nothing, check_concurrent, read_file_bytes, run_command, write_file,
 }
+import ./worlds { Family }
 
 const menu_text = """
   size 6
@@ -147,6 +148,32 @@ test "a number with too many values to try isn't called impossible" with scenari
       3,
       "gave up: a number that shares its bits has too many values to try them all",
     )
+  })
+}
+
+test "the command writes a block just when the model has a plan, and keeps the rules" (seed: u64)
+    with scenarios {
+  world = each(Family.all).draw(seed)
+  with_profile(world.profile_text(), () => {
+    write_file("menus", world.menu_text())
+    write_file("block", world.bytes_of(world.start))
+    write_file("out", "old")
+    outcome = run_command(command)
+    saved = read_file_bytes("out") else panic("the output is gone")
+    if world.least_cost(world.editable()) is some((extra, total)) {
+      expect outcome.exit_code == 0 and saved.size == world.size
+      expect outcome.stdout.contains("edits     {total - extra} requested and {extra} extra,")
+      var end = i128(0), may_change = i128(0)
+      for offset, byte in saved { end |= i128(byte) << (8 * offset) }
+      for setting in world.settings { may_change |= setting.mask() }
+      for setting in world.settings {
+        if world.is_locked(setting) { may_change &= ~setting.mask() }
+      }
+
+      expect world.is_done(end) and (end ^ world.start) & ~may_change == 0
+    } else {
+      expect outcome.exit_code == 1 and outcome.stdout == "" and saved == "old".bytes
+    }
   })
 }
 

@@ -1,3 +1,5 @@
+import ./worlds { Family }
+
 fn only_question(line: Str) -> Question { parse("size 16\n{line}").questions[0] }
 
 fn message_for(text: Str) -> Text {
@@ -115,4 +117,25 @@ test "a bad condition is refused" {
   }
 
   expect message_for(with_condition("(".repeat(100_000))) == "2: the condition is nested too deeply"
+}
+
+// The proofs start from the parsed menus, so this is what ties them to the file.
+test "drawn menus are read as the model means them" (seed: u64, noise: u64) {
+  world = each(Family.all).draw(seed)
+  menus = parse(world.menu_text())
+  expect menus.block_size == world.size and menus.questions.size == world.settings.size
+  for index, setting in world.settings {
+    question = menus.questions[index]
+    expect question.field == Field { first_bit: setting.first_bit, width: setting.width }
+    expect question.is_locked == world.is_locked(setting)
+    for allowed in setting.values() {
+      for value in [allowed - 1, allowed, allowed + 1, i128(noise)].filter_map(n => u64.of(n)) {
+        expect question.allows(value) == setting.allows(value)
+      }
+
+      block = setting.written(world.start ^ i128(noise), allowed)
+      expect menus.questions.map(other => menus.is_available(other, world.bytes_of(block)))
+        == world.settings.map(other => world.is_shown(other, block))
+    }
+  }
 }
