@@ -1,3 +1,4 @@
+import random
 import ./cells { Cells, Fact }
 import ./field { Field }
 
@@ -68,4 +69,59 @@ test "the candidates reach the same bands as all the allowed values do" (
   expect found.is_complete and found.values.all(value => legal.has(value))
   expect Set.of(found.values.map(n => subject.bands_of(n)))
     == Set.of(legal.map(n => subject.bands_of(n)))
+}
+
+// Cuts six bits into pieces, and gives them facts, goals and locks. Returns whether the candidates
+// are called complete.
+fn check_six_bits(seed: u64) -> Bool {
+  var rng = random.new(seed), widths: List<Int> = [1]
+  for _ in 0..5 {
+    if rng.below(3) == 0 { widths.push(1) } else { widths[widths.size - 1] += 1 }
+  }
+
+  parts = parts_of(widths)
+  var bands = List<Bands>(), wanted = List<Fact>(), locked_bits = u64(0)
+  for part in parts {
+    ends = List.filled_by(5, _ => rng.next() & part.max_value)
+    facts = List.filled_by(rng.below(3), at => {
+      Fact { cell: part.cell, low: min(ends[at], ends[at + 2]), high: max(ends[at], ends[at + 2]) }
+    })
+
+    goal: u64? = if rng.below(3) == 0 { ends[4] } else { none }
+    if goal is some(value) {
+      wanted.push(Fact { cell: part.cell, low: value, high: value })
+    }
+
+    wanted.extend(facts)
+    bands.push(Bands.new(part.max_value, goal, facts))
+    if rng.below(8) == 0 { locked_bits |= part.max_value << part.shift }
+  }
+
+  low = if rng.below(3) == 0 { 0 } else { rng.below(64) }
+  high = if rng.below(3) == 0 { 63 } else { rng.between(low, 63) }
+  step = [1, 1, 1, 2, 3, 7][rng.below(6)]
+  start = rng.next() & 63
+  cutoff = Cutoff { combinations: [2, 8, 256][rng.below(3)], steps: [0, 8][rng.below(2)] }
+  range = Range { low: u64(low), high: u64(high), step: u64(step) }
+  found = Subject { parts, bands, start, locked_bits, cutoff }.candidates(:range(range), none)
+
+  legal = List
+    .filled_by((high - low) / step + 1, at => u64(low + at * step))
+    .filter(value => (value ^ start) & locked_bits == 0)
+  expect found.values.all(value => legal.has(value))
+  if not found.is_complete { return false }
+  for value in legal {
+    made = wanted.filter(fact => fact.admits(parts[fact.cell].of_value(value)))
+    expect found.values.any(other => {
+      made.all(fact => fact.admits(parts[fact.cell].of_value(other)))
+    })
+  }
+
+  true
+}
+
+test "candidates are only called complete if one of them does all that any allowed value does" {
+  set_time_limit(120s)
+  complete_count = List.filled_by(30_000, seed => check_six_bits(u64(seed))).count(it => it)
+  expect 15_000 < complete_count < 28_000
 }

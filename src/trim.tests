@@ -18,3 +18,18 @@ test "a detour goes, along with the edits that undid it" {
   plan = detour.map(text => Size(edits.find(text) else panic("no such action")))
   expect trim(puzzle, plan).map(number => edits[number]) == ["C = on", "D = on"]
 }
+
+test "an edit goes if it only made up for a later detour" {
+  menus = menu_file.parse("""
+    size 3
+    toggle A at 0
+    toggle B at 1
+    toggle C at 2 when B == off or (B == on and A == on)
+    """)
+  requests = profile.parse("C = on", menus)
+  puzzle = compile.compile(menus, Sharing.new(menus), [0; 3], requests, [2, 1, 0])
+  edits = puzzle.actions.map(action => menus.answer_text(action.answer))
+  detour = ["A = on", "B = on", "C = on"]
+  plan = detour.map(text => Size(edits.find(text) else panic("no such action")))
+  expect trim(puzzle, plan).map(number => edits[number]) == ["C = on"]
+}
