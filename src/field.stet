@@ -50,7 +50,6 @@ pub fn Field.store(self, edit block: [u8], value: u64) {
 
   for place in 0..@width {
     invariant every done in 0..place { bit_at(block, @first_bit + done) == has_bit(value, done) }
-    invariant block == with_number(old block, @first_bit, place, value)
 
     put_bit(edit block, @first_bit + place, (value >> place) & 1 == 1)
   }

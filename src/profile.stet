@@ -9,7 +9,6 @@ pub fn parse(text: Str, menus: Menus) -> List<Answer> {
 
   var requests = List<Answer>(), answered = Set<Size>(), answer_lines = lines.split(text)
   for edit line in answer_lines {
-    invariant rules.is_profile(menus, requests)
     invariant every request in requests { answered.has(request.question) }
 
     index = conditions.read_question(edit line, menus)

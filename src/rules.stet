@@ -242,7 +242,6 @@ pub proof fn listed_edits_are_needed(
   prove every at, change in edits {
     requests.has(change) or not is_plan(menus, start, requests, edits.without(at))
   } by {
-    prove describes_edit(menus, start, requests, edits, at, rows[at])
     if rows[at].needed_for is some(index) {
       wrong_ending_is_no_plan(menus, start, requests, edits[..at], edits[at + 1..], index)
     }
@@ -261,19 +260,6 @@ proof fn wrong_ending_is_no_plan(
   claim not is_plan(menus, start, requests, first + rest)
 
   edits_can_pause(menus, start, first, rest)
-  prove every at, change in rest {
-    if can_make(menus, start, first + rest, first.size + at) {
-      change.question < menus.questions.size
-        and is_shown(
-          menus,
-          menus.questions[change.question],
-          after(menus, after(menus, start, first), rest[..at]),
-        )
-    }
-  } by {
-    prove (first + rest)[..first.size + at] == first + rest[..at]
-    edits_can_pause(menus, start, first, rest[..at])
-  }
 }
 
 proof fn edits_can_pause(menus: Menus, start: [u8], first: [Answer], rest: [Answer]) {
