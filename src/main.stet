@@ -94,8 +94,10 @@ data Failure { exit: Exit, message: Text }
 fn main() -> u8 {
   // A refusal leaves OUT alone.
   claim if 1 <= result <= 3 { io.save never called }
+
+  // A run has one set of arguments, and at most one block and one listing.
+  claim cli.read<Options>.calls.size == 1 and Run.listing.calls.size <= 1
   claim io.save.calls.size <= 1 and io.write_stdout.calls.size <= 1
-  claim Run.listing.calls.size <= 1
 
   // The codes are README.md's, and are written out so that a slip in the table would be caught.
   claim if cli.read<Options> returned _ {
