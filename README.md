@@ -62,16 +62,37 @@ It may edit the requested questions and their prerequisites: the questions on bi
 With 5,000 questions, a profile of 200 answers takes about 10 ms, and one of 3,000 about a second. Refusing one that large can take ten seconds.
 
 ## What's proved
-- Writing an answer stores exactly that value in the question's bits, and changes no other bit.
-- The program writes only a block that has the input's size, holds every requested answer, and has every locked bit and every undescribed bit as it was.
-- Each edit that goes into that block is made while its question is available and allows the value.
+The proofs start from the menus and the profile as they were parsed. Their terms are defined in src/rules.stet and src/wording.stet, down to the block's bits, without calling the code that they judge.
 
-The last two are checked on every run: src/editor.stet replays the search's plan, and the proof shows that no block gets past it otherwise. They're about the menus and the profile as they were parsed.
+**Reading and writing answers**
+- An answer is read as the little-endian number in its question's bits. Writing one stores exactly that value, and changes no other bit.
+- A question counts as available just when all of its conditions are true of the block. A value counts as allowed just when it's one of the options, or is in the range and on a step.
+- A profile that's accepted asks only for allowed values, and answers no question twice.
+
+**Any block that's written**
+- It's what the listed edits make of BLOCK, in their order. Each is made while its question is available and allows the value, and none changes a locked bit, even for a moment.
+- It holds every requested answer, and has BLOCK's size and its undescribed bits.
+- No single extra edit could be left out. The question that it's "needed for" would then be hidden at its turn, or end with the wrong answer.
+
+These three are checked on every run, before anything is written. The proofs show that no bad plan gets past the checks, and that src/editor.stet refuses no good one. They don't show that the search's plan passes. If one didn't, the program would panic, with exit code 101 and OUT as it was.
+
+**The listing**
+- It's printed only after the block is saved, and begins with a line for each edit, with the right name, old value and new value. An edit is `requested` just when it enters an answer from the profile.
+- Any answer that ends up other than those edits suggest has a `shared` line with its final value.
+- It has a row for each byte that changed, and for no other. Printing those rows is only tested.
+
+**Files and exit codes**
+- No file is saved but OUT, at most once, and only after a check that it's none of the inputs. Exit codes 1, 2 and 3 leave it alone.
+- Once the arguments are accepted, 0 means that the block was saved and the listing printed, 2 that planning never began, 3 that the planner gave up, and 1 that it refused for another reason.
+- The planner only says that no edits lead to some answers after a search that reported no limit, and had no values marked as left out. It only takes a plan for the shortest if the search for a shortest plan found it, again with none marked. That the search is right, reports each limit that it reaches and marks what it leaves out is only tested.
 
 ## What's only tested
-- Parsing the files, evaluating a condition, and deciding whether a value is allowed.
-- That a plan is found if there is one, that it's the shortest, and that no possible profile is called impossible. These are compared with a brute-force model on thousands of small random menus.
-- That the listing has every answer that changed. That each extra edit is needed is also checked on every run.
+Most of these are compared with a brute-force model on thousands of random menus. Those have every kind of question, nested and locked menus, `never`, and overlapping fields of up to 64 bits.
+
+- That the files are parsed as this page says, including which locks and conditions a menu passes on.
+- That a plan is found if there is one, that it passes the checks above, that it's the shortest, and that no possible profile is called impossible.
+- That a plan which is lost to the cut-off on a number's values leads to exit code 3, or to the warning that another plan may have fewer edits. The model tries every value of numbers of up to 14 bits, at the real cut-off and at much lower ones. For larger ranges it tries a few values, so there it can miss a plan too.
+- Which rows are `kept`, the warnings, the last line of the listing, and the wording of refusals.
 - That a crash or a failing disk leaves OUT as the old file or the whole new block.
 
 ## The code
@@ -82,3 +103,5 @@ The last two are checked on every run: src/editor.stet replays the search's plan
 | The menus' rules, and making the edits | field, menus, editor |
 | Reducing the menus to a small puzzle | sharing, prerequisites, cells, bands, candidates, layout, compile, puzzle |
 | Solving it | planner, search, focus, relevance, estimate, trim |
+| What the claims mean | rules, wording |
+| The tests' model, and its random menus | model.tests, worlds.tests |
