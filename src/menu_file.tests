@@ -76,6 +76,12 @@ test "a menu's condition and lock cover all that's inside it, and nothing after 
   expect menus.questions.map(question => question.is_locked) == [false, true, false, false]
 }
 
+test "a menu whose name was left out isn't taken for an open one that's called locked" {
+  expect message_for("size 1\nmenu locked\nnumber Serial at 0\nend")
+    == "2: expected the menu's name before `locked`"
+  expect not only_question("menu \"locked\"\nnumber Serial at 0\nend").is_locked
+}
+
 test "menus and ends have to match" {
   expect message_for("size 1\nend") == "2: there's no menu to end"
   expect message_for("size 1\nmenu A\nmenu B\nend") == "2: this menu has no `end`"
