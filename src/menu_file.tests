@@ -145,3 +145,19 @@ test "drawn menus are read as the model means them" (seed: u64, noise: u64) {
     }
   }
 }
+
+test "a missing word never unlocks a question or drops a condition, unless it's the lock itself" {
+  for seed in 0..100 {
+    text = Family.nested.draw(u64(seed)).menu_text()
+    words = text.replace("\n", " \n ").split(' ').list()
+    for at, word in words {
+      if word == "locked" { continue }
+      damaged = parse((words[..at] + words[at + 1..]).join(" ")) catch _ { continue }
+      expect protections(damaged) == protections(parse(text))
+    }
+  }
+}
+
+fn protections(menus: Menus) -> List<(Bool, List<Size>)> {
+  menus.questions.map(question => (question.is_locked, question.gates))
+}
