@@ -22,6 +22,10 @@ pub fn parse(text: Str) -> Menus {
       scope = outer_scopes.pop() else fail line.mistake("there's no menu to end")
       line.demand_end()
     } else if line.eat("menu") {
+      if line.eat("locked") {
+        fail line.mistake("expected the menu's name before `locked`")
+      }
+
       _ = line.read_name("the menu's name")
       outer_scopes.push(scope)
       scope = read_access(edit line, scope, edit condition_lines)
