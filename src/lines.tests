@@ -11,6 +11,13 @@ test "comments, blank lines, CR LF and a byte-order mark are skipped" {
   expect lines.size == 1 and lines[0].number == 3 and lines[0].rest() == "a = 1"
 }
 
+test "a comment that ends in a lone CR doesn't swallow the next line" {
+  expect split("size 1\n# fuses\rtoggle Fuse at 0 locked") fails Mistake {
+    line_number: 2,
+    message: "a line has to end in LF or CR LF",
+  }
+}
+
 test "a name in quotes isn't a keyword" {
   var line = copy split(`"end" end`)[0]
   expect not line.eat("end")
