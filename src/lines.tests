@@ -18,6 +18,15 @@ test "a comment that ends in a lone CR doesn't swallow the next line" {
   }
 }
 
+test "however its lines end, a file is refused or read in full" {
+  // These are all of Unicode's line breaks.
+  endings = ["\n", "\r\n", "\r", "\u{b}", "\u{c}", "\u{85}", "\u{2028}", "\u{2029}"]
+  contents = ["", "# note", "a = 1", "a = 1 # note", `"a#" = 1`]
+  lines = [each(contents), each(contents), "b = 2"]
+  found = texts("{lines[0]}{each(endings)}{lines[1]}{each(endings)}{lines[2]}") catch _ { return }
+  expect found == texts(lines.join("\n"))
+}
+
 test "a name in quotes isn't a keyword" {
   var line = copy split(`"end" end`)[0]
   expect not line.eat("end")
