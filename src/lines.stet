@@ -4,6 +4,9 @@ import scan
 const blanks = ascii_set(" \t")
 const word_bytes = ascii_set_where(c => c is 'a'..='z' | 'A'..='Z' | '0'..='9' | '_' | '-' | '+')
 
+// An editor may start a new line at any of these, so a comment mustn't run on past one.
+const other_line_breaks: List<Text> = ["\r", "\u{b}", "\u{c}", "\u{85}", "\u{2028}", "\u{2029}"]
+
 // A symbol comes before any shorter one that it starts with.
 const symbols: List<Text> = ["==", "!=", "<=", ">=", "..", "=", "<", ">", "(", ")"]
 
@@ -29,6 +32,10 @@ pub fn split(text: Str) -> List<Line> {
 }
 
 fn tokenize(text: Str, line_number: Int) -> List<Token> {
+  if other_line_breaks.any(line_break => text.contains(line_break)) {
+    fail Mistake { line_number, message: "a line has to end in LF or CR LF" }
+  }
+
   var input = scan.new(text), tokens = List<Token>()
   loop {
     input.skip_while(blanks)
