@@ -8,14 +8,21 @@ import ./profile
 import ./worlds { Family }
 import ./search { Budget }
 
-fn listing_for(start: [u8], answers: Str, states: Size = 1000) -> List<Text> {
-  menus = menu_file.parse("""
-    size 3
-    toggle Expert at 0
-    choice Mode at 1 options AHCI=0 RAID=1 when Expert == on
-    choice Speed at 2 options auto=0 slow=1 fast=3 when Mode == AHCI
-    choice Level at 2 options stripe=0 mirror=1 when Mode == RAID
-    """)
+const storage_menus = """
+  size 3
+  toggle Expert at 0
+  choice Mode at 1 options AHCI=0 RAID=1 when Expert == on
+  choice Speed at 2 options auto=0 slow=1 fast=3 when Mode == AHCI
+  choice Level at 2 options stripe=0 mirror=1 when Mode == RAID
+  """
+
+fn listing_for(
+  start: [u8],
+  answers: Str,
+  states: Size = 1000,
+  menu_text: Str = storage_menus,
+) -> List<Text> {
+  menus = menu_file.parse(menu_text)
   requests = profile.parse(answers, menus)
   plan = planner.plan(menus, start, requests, Budget { extra_edits: 9, states })
   end = editor.apply(menus, start, requests, plan.edits)
@@ -47,6 +54,16 @@ test "a question that appears with another's leftover value gets a warning" {
   expect listing_for([1, 0, 3], "Mode = RAID")
     .has("warning   Level now shows 3, which it doesn't allow")
   expect not listing_for([1, 1, 3], "Expert = off").any(line => line.starts_with("warning"))
+}
+
+test "a stored value that's no option isn't listed as the option that's named like it" {
+  menu_text = "size 1\nchoice Lanes at 0 options 1=0 2=1 4=2 8=3\nnumber Delay at 0"
+  expect listing_for([4], "Lanes = 4", menu_text: menu_text)[0] == "requested Lanes: raw(4) -> 4"
+  expect listing_for([0], "Delay = 8", menu_text: menu_text)[1..4] == [
+    "shared    Lanes: 1 -> raw(8)",
+    "byte      0x0000: 00 -> 08",
+    "warning   Lanes now shows raw(8), which it doesn't allow",
+  ]
 }
 
 test "a plan that may not be the shortest says so" {
