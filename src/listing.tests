@@ -1,6 +1,7 @@
 import codec
 import ./candidates { Cutoff }
 import ./editor
+import ./lines
 import ./menu_file
 import ./model
 import ./planner
@@ -64,6 +65,27 @@ test "a stored value that's no option isn't listed as the option that's named li
     "byte      0x0000: 00 -> 08",
     "warning   Lanes now shows raw(8), which it doesn't allow",
   ]
+}
+
+type Nibble = u8 where it < 16
+
+// Another question's edit can leave any value in a choice's bits.
+test "a listed answer reads as an option just when that option is stored" (
+  names: [Nibble; 6],
+  prefix: Bool,
+  stored: Nibble,
+) {
+  words =
+    Set.of(names.map(name => if prefix { "0x{name.to_radix(16, 1)}" } else { "{name}" })).keys()
+  options = List.filled_by(words.size, value => "{words[value]}={value}").join(" ")
+  menu_text = "size 1\nchoice Lanes at 0 options {options}\nnumber Raw at 0"
+  row = listing_for([255], "Raw = {stored}", menu_text: menu_text)[1]
+  ["shared", "Lanes:", _, "->", word] = row.words().list() else panic("Lanes isn't listed")
+  expect words.find_where(name => name == word)
+    == if stored < words.size { Int(stored) } else { none }
+
+  // Nor does a stray value look like an option that the reader hasn't heard of.
+  expect stored < words.size or lines.parse_number(word) is none
 }
 
 test "a plan that may not be the shortest says so" {
