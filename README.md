@@ -27,7 +27,7 @@ That prints:
     warning   Turbo has its answer but is hidden (shown when: "Expert Mode" == on and "Anti-Theft" == off)
     edits     3 requested and 3 extra, with 5 bytes changed
 
-The `requested` and `extra` rows are the edits, in order. A `shared` row is an answer that changed because another question has its bits, and a `kept` row is a request that already held. To see the listing without keeping the block, use `-o /dev/null`.
+The `requested` and `extra` rows are the edits, in order. A `shared` row is an answer that changed because another question has its bits, and a `kept` row is a request that already held. A stored value that is none of a question's options is shown as `raw(8)`. To see the listing without keeping the block, use `-o /dev/null`.
 
 | Exit code | Meaning |
 |-|-|

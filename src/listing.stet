@@ -131,7 +131,7 @@ fn Run.warnings(self, requested: Set<Answer>) -> List<Text> {
     value = question.field.load(@end)
     is_new = value != question.field.load(@start) or not @menus.is_available(question, @start)
     if is_new and not question.allows(value) and @menus.is_available(question, @end) {
-      rows.push("{question.name} now shows {value}, which it doesn't allow")
+      rows.push("{question.name} now shows {question.value_text(value)}, which it doesn't allow")
     }
   }
 

@@ -53,7 +53,7 @@ test "an answer that already holds needs no edit, even if it's hidden" {
 
 test "a question that appears with another's leftover value gets a warning" {
   expect listing_for([1, 0, 3], "Mode = RAID")
-    .has("warning   Level now shows 3, which it doesn't allow")
+    .has("warning   Level now shows raw(3), which it doesn't allow")
   expect not listing_for([1, 1, 3], "Expert = off").any(line => line.starts_with("warning"))
 }
 
@@ -95,7 +95,7 @@ test "a plan that may not be the shortest says so" {
 
 fn value_of(word: Str) -> i128 {
   if word == "off" or word == "on" { return i128(Int(word == "on")) }
-  word.trim_prefix("v").to_u64() else panic("not a value")
+  word.trim_prefix("v").trim_prefix("raw(").trim_suffix(")").to_u64() else panic("not a value")
 }
 
 // Follows the listing's rows as a reader would, noting the last value given for each question.
@@ -160,7 +160,8 @@ fn expected_remarks(world: model.World, plan: Plan, end: i128) -> List<Text> {
     value = setting.value_in(end)
     was_shown = world.is_shown(setting, world.start) and value == setting.value_in(world.start)
     if world.is_shown(setting, end) and not setting.allows(value) and not was_shown {
-      rows.push("warning   Q{index} now shows {value}, which it doesn't allow")
+      word = if setting.kind is :number(_, _, _) { "{value}" } else { "raw({value})" }
+      rows.push("warning   Q{index} now shows {word}, which it doesn't allow")
     }
   }
 

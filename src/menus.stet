@@ -90,15 +90,14 @@ pub fn Question.option_named(self, name: Str) -> u64? {
   options.first_where(option => option.name == name)?.value
 }
 
-// Returns the name of the option that has this value, or else the number.
+// Returns a number, or an option's name. Options may be named by numbers, so a value that none of
+// them has is marked as raw.
 pub fn Question.value_text(self, value: u64) -> Text {
   claim result == wording.word_for(self, value)
 
-  if @allowed is :options(options) and options.first_where(it => it.value == value) is some(found) {
-    return found.name
-  }
-
-  "{value}"
+  :options(options) = @allowed else return "{value}"
+  found = options.first_where(option => option.value == value) else return "raw({value})"
+  found.name
 }
 
 pub fn Menus.is_available(self, question: Question, block: [u8]) -> Bool {

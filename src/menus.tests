@@ -12,7 +12,7 @@ test "a range's steps count from its low end" {
 test "a choice allows only its options, and names them" {
   question = question_allowing(:options([Option { name: "fast", value: 5 }]))
   expect question.allows(5) and not question.allows(0)
-  expect question.value_text(5) == "fast" and question.value_text(6) == "6"
+  expect question.value_text(5) == "fast" and question.value_text(6) == "raw(6)"
 }
 
 test "each relation, below, at and above its value" {

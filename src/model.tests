@@ -57,7 +57,7 @@ pub fn Setting.values(self) -> List<i128> {
   }
 }
 
-// Returns what the files and the listing call a value.
+// Returns what the files call a value. The listing has the same word for one that's allowed.
 pub fn Setting.word(self, value: i128) -> Text {
   if @kind is :number(_, _, _) or not @allows(value) { return "{value}" }
   if @kind is :choice(_) { "v{value}" } else if value == 0 { "off" } else { "on" }

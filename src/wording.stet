@@ -40,6 +40,7 @@ pub spec fn change(question: Question, from: u64, to: u64) -> [u8] {
 
 pub spec fn word_for(question: Question, value: u64) -> [u8] {
   :options(options) = question.allowed else return signed_decimal(value)
-  at = options.find_where(option => option.value == value) else return signed_decimal(value)
+  at = options.find_where(option => option.value == value)
+    else return "raw(".bytes + signed_decimal(value) + ")"
   options[at].name.bytes
 }
