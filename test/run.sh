@@ -28,6 +28,11 @@ ln -s block link
 expect_exit 2 menus block profile -o link
 printf '\000\000Z' | cmp - block
 
+# The listing can't end up in the block.
+expect_exit 2 menus block profile -o /dev/stdout
+grep -qF 'the listing goes to standard output, so the block has to go elsewhere' stderr
+[ ! -s stdout ]
+
 expect_exit 0 menus block profile -o /dev/null
 expect_exit 2 menus /dev/zero profile -o new
 
