@@ -33,7 +33,7 @@ The `requested` and `extra` rows are the edits, in order. A `shared` row is an a
 |-|-|
 | 0 | The block was written. |
 | 1 | The profile is impossible. |
-| 2 | An argument or an input is wrong, or OUT is one of the inputs. |
+| 2 | An argument or an input is wrong, or OUT is one of the inputs or standard output. |
 | 3 | The search reached a limit, so the profile may or may not be possible. |
 | 4 | The block or the listing couldn't be written. |
 

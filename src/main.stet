@@ -117,12 +117,7 @@ fn main() -> u8 {
 }
 
 fn run(options: Options) fails Failure {
-  for input in [options.menus, options.block, options.profile] {
-    is_input = io.is_same_file(input.path(), options.out.path()) catch e { fail bad_input("{e}") }
-    if is_input {
-      fail bad_input("the output would replace {input.text()}, which is an input")
-    }
-  }
+  check_output(options) catch io.Error(e) { fail bad_input("{e}") }
 
   menus = menu_file.parse(read_text(options.menus)) catch Mistake(e) {
     fail located(options.menus, e)
@@ -148,6 +143,19 @@ fn run(options: Options) fails Failure {
   io.save(options.out.path(), end) catch e { fail Failure { exit: :write_failed, message: "{e}" } }
   io.write_stdout(text) catch e {
     fail Failure { exit: :write_failed, message: "the block was written, but not the listing: {e}" }
+  }
+}
+
+fn check_output(options: Options) {
+  out = options.out.path()
+  for input in [options.menus, options.block, options.profile] {
+    if io.is_same_file(input.path(), out) {
+      fail bad_input("the output would replace {input.text()}, which is an input")
+    }
+  }
+
+  if io.is_same_file("/dev/stdout", out) and not io.is_same_file("/dev/null", out) {
+    fail bad_input("the listing goes to standard output, so the block has to go elsewhere")
   }
 }
 
