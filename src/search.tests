@@ -5,14 +5,14 @@ import ./profile
 const roomy = Budget { extra_edits: 1000, states: 100_000 }
 
 // Returns the edits that take a block of zeros to the profile, or why there are none.
-fn plan(questions: Str, answers: Str, budget: Budget = roomy) -> Text {
+fn plan(questions: Str, answers: Str, budget: Budget = roomy, is_shortest: Bool = true) -> Text {
   menus = menu_file.parse("size 256\n{questions}")
   requests = profile.parse(answers, menus)
   found = planner.plan(menus, [0; 256], requests, budget) catch refusal {
     return if refusal is :gave_up(limit) { "out of {limit.name}" } else { "impossible" }
   }
 
-  expect found.is_shortest
+  expect found.is_shortest == is_shortest
   found.edits.map(change => "{menus.questions[change.question].name}={change.value}").join(" ")
 }
 
@@ -75,6 +75,17 @@ test "a number with few values has them all tried, however many pieces it's cut 
     """
   expect plan("{bits}\n{questions}", "Left = on\nRight = on")
     == "Code=32768 Right=1 Code=32767 Left=1"
+}
+
+test "a number with too many values to try can still take those that conditions name" {
+  bits = repeated(8, "toggle L# at 0 bit # when never\ntoggle H# at 1 bit # when never")
+  questions = """
+    number Code at 0 width 16
+    toggle Left at 2 when Code == 0x1234
+    toggle Right at 3 when Code == 0xedcb
+    """
+  expect plan("{bits}\n{questions}", "Left = on\nRight = on", is_shortest: false)
+    == "Code=60875 Right=1 Code=4660 Left=1"
 }
 
 // Forty submenus inside one menu. Trying every order would take 3^40 states.
