@@ -194,3 +194,15 @@ test "with vast ranges, no plan of the model's is denied, or beats one that's ca
   verdicts = List.filled_by(count, seed => check_past_cutoff(worlds.vast(u64(seed)), cutoff, 1000))
   expect [Verdict.impossible, :shortest, :unsure].all(verdict => verdicts.has(verdict))
 }
+
+test "however a number is cut up, each door that compares it with a value is opened in one edit" {
+  set_time_limit(120s)
+  (cutoff, count) = each((low_cutoff, 1000), (Cutoff {}, 50))
+  for seed in 0..count {
+    world = worlds.keypad(u64(seed))
+    menus = menu_file.parse(world.menu_text())
+    requests = profile.parse(world.profile_text(), menus)
+    limits = Budget { extra_edits: requests.size, states: 100_000 }
+    expect works(world, plan(menus, world.bytes_of(world.start), requests, limits, cutoff).edits)
+  }
+}

@@ -161,6 +161,45 @@ pub fn crowded(seed: u64) -> World {
   World { size: 3, start, requests: [(settings.size - 1, 1)], settings }
 }
 
+// A long number that's cut up by hidden flags, and doors that each wait for some value that it
+// allows. A door may read it through a hidden question that has only some of its bits.
+pub fn keypad(seed: u64) -> World {
+  var rng = random.new(seed)
+  width = [16, 32, 64][rng.below(3)]
+  has_view = rng.below(2) == 0
+  step = if has_view { 1 } else { [1, 1, 3, 10][rng.below(4)] }
+  (low, high, _) = if has_view {
+    (i128(0), all_ones(width), i128(1))
+  } else {
+    long_range(edit rng, width, step)
+  }
+
+  code = Setting { first_bit: 0, width, kind: :number(low, high, step) }
+  view = Setting { first_bit: 3, width: width - 5, kind: :number(0, 0, 1), rule: :nothing }
+  var settings: List<Setting> = [code, view], requests = List<(Int, i128)>()
+  for first_bit in 0..width by 1 + rng.below(2) {
+    settings.push(Setting { first_bit, width: 1, kind: :toggle, rule: :nothing })
+  }
+
+  index = Int(has_view)
+  for door in 0..2 + rng.below(3) {
+    key = low + step * (random_bits(edit rng, width) % ((high - low) / step + 1))
+    value = settings[index].value_in(key)
+    below = value - 1 - rng.below(step)
+    above = value + 1 + rng.below(step)
+    rule: Rule = if rng.below(2) == 0 or below < 0 or above > all_ones(settings[index].width) {
+      :compare(index, "==", value)
+    } else {
+      :both(:compare(index, ">", below), :compare(index, "<", above))
+    }
+
+    requests.push((settings.size, 1))
+    settings.push(Setting { first_bit: 64 + door, width: 1, kind: :toggle, rule })
+  }
+
+  World { size: 9, start: random_bits(edit rng, 64), settings, requests }
+}
+
 // Returns the limits and step of a range that has at least three quarters of a field's span.
 fn long_range(edit rng: random.Rng, width: Int, step: Int) -> (i128, i128, i128) {
   if rng.below(2) == 0 { return (0, all_ones(width), step) }
