@@ -20,7 +20,7 @@
 - A locked question may be requested with the answer that it already has. A question that overlaps a locked one may take any allowed value that keeps the locked bits.
 - An edit is `requested` if it enters the profile's answer at that question. Any other is `extra`, even a temporary change to a requested question.
 - Where several values would do for an extra edit, it usually takes the one closest to the block's. Where several questions would, it prefers one that a condition names, and then the narrowest.
-- When other questions cut a number's bits into pieces, only about 256 combinations of the pieces are tried, and they're rounded to its step. A number that allows at most 256 values, or 4,096 with a step above 1, loses none that way. If that may have missed a plan, a failure has exit code 3 and not 1.
+- When other questions cut a number's bits into pieces, only about 256 combinations of the pieces are tried, along with each value that a condition compares its bits with and those on either side. All are rounded to its step. A number that allows at most 256 values, or 4,096 with a step above 1, loses none that way. If that may have missed a plan, a failure has exit code 3 and not 1.
 - Lines end in LF or CR LF. Any other line break is refused, even in a comment, where it could hide the next line.
 - Names are case-sensitive. A question's name is unique in the whole file, a choice's options have different names and values, and a profile answers a question at most once.
 - A profile chooses an option only by its name. In a condition, a word is an option's name if there is one, and otherwise a number. A question called `not` or `never` needs quotes there.

@@ -8,7 +8,7 @@ import ./menus { Allowed, Range }
 
 // A number that's shared among several cells can have too many combinations of bands to try.
 // Tests lower these limits, so that small numbers reach them.
-pub data Cutoff { combinations: Size = 256, steps: Size = 4096 }
+pub data Cutoff { combinations: Size = 256, steps: Size = 4096, takes_hints: Bool = true }
 
 // A question's field, as the search sees it.
 pub data Subject {
@@ -17,6 +17,7 @@ pub data Subject {
   start: u64,
   locked_bits: u64,
   cutoff: Cutoff = Cutoff {},
+  hints: List<u64> = [],  // values that conditions suggest, to try besides the combinations
 }
 
 // If `is_complete`, no allowed value that keeps the locked bits is more use than all of `values`.
@@ -78,7 +79,9 @@ fn Subject.in_range(self, range: Range) -> Candidates {
     }
   }
 
-  Candidates { values: nearest_allowed(range, combinations + [most_helpful]), is_complete }
+  combinations.push(most_helpful)
+  if @cutoff.takes_hints { combinations.extend(@hints) }
+  Candidates { values: nearest_allowed(range, combinations), is_complete }
 }
 
 fn whole(range: Range) -> Candidates {

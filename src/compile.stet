@@ -57,15 +57,20 @@ pub fn compile(
   for number, fact in all_facts { puzzle.cells[fact.cell].facts.push(number) }
   for goal in goals { puzzle.cells[all_facts[goal].cell].goal = goal }
 
+  thresholds = thresholds_by_question(menus, sharing, gates.keys())
   var actions = List<Action>(), seen = Set<(Field, u64, Bool, List<Size>)>()
   for index in in_order_of_preference(menus, editable, gates.keys()) {
     question = menus.questions[index]
+    start = question.field.load(block)
     subject = Subject {
       parts: cells.parts(question.field),
       bands: layout.bands,
-      start: question.field.load(block),
+      start,
       locked_bits: locked_bits(menus, sharing, question.field),
       cutoff,
+      hints: thresholds[index].map(
+        ((field, value)) => question.field.overwritten(start, field, value)
+      ),
     }
 
     found = subject.candidates(question.allowed, requested.get(index))
@@ -92,6 +97,30 @@ pub fn compile(
 fn in_order_of_preference(menus: Menus, editable: [Size], gates: [Size]) -> List<Size> {
   named = Set.of(gates.flat_map(gate => menus.gates[gate].named))
   editable.sorted_by(index => (not named.has(index), menus.questions[index].field.width, index))
+}
+
+// Returns, for each question, the fields on its bits that these gates read, with each value that
+// one is compared with and the values on either side.
+fn thresholds_by_question(
+  menus: Menus,
+  sharing: Sharing,
+  gates: [Size],
+) -> List<List<(Field, u64)>> {
+  var thresholds = Set<(Field, u64)>()
+  for gate in gates {
+    menus.gates[gate].condition.each_comparison((field, value) => {
+      thresholds.add((field, value))
+      if value > 0 { thresholds.add((field, value - 1)) }
+      if value < field.max_value() { thresholds.add((field, value + 1)) }
+    })
+  }
+
+  var by_question = List.filled(menus.questions.size, List<(Field, u64)>())
+  for (field, value) in thresholds {
+    for index in sharing.questions_on(field) { by_question[index].push((field, value)) }
+  }
+
+  by_question
 }
 
 // Returns the fields that a plan can write, has to read, or must not change.

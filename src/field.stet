@@ -24,6 +24,18 @@ pub fn Field.shared_mask(self, other: Field) -> u64 {
   Field { first_bit, width: end_bit - first_bit }.max_value() << (first_bit - @first_bit)
 }
 
+// Returns what this field's value becomes when the other field, which overlaps it, is given one.
+pub fn Field.overwritten(self, value: u64, other: Field, other_value: u64) -> u64 {
+  mask = @shared_mask(other)
+  (value & ~mask) | (other.shared_bits(other_value, self) << mask.trailing_zeros())
+}
+
+// Returns the part of this field's value that the other field, which overlaps it, uses too.
+pub fn Field.shared_bits(self, value: u64, other: Field) -> u64 {
+  mask = @shared_mask(other)
+  (value & mask) >> mask.trailing_zeros()
+}
+
 pub fn Field.load(self, block: [u8]) -> u64 {
   require @end_bit() <= 8 * block.size
   claim @stores(block, result)

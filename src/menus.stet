@@ -70,6 +70,14 @@ pub fn Condition.holds(self, block: [u8]) -> Bool {
   }
 }
 
+pub fn Condition.each_comparison(self, visit: fn(Field, u64)) {
+  match self {
+    :compare(field, _, value) => visit(field, value)
+    :opposite(inner) => inner.each_comparison(visit)
+    :all_of(parts) | :any_of(parts) => for part in parts { part.each_comparison(visit) }
+  }
+}
+
 pub fn Range.has(self, value: u64) -> Bool {
   claim result == rules.is_on_a_step(self, value)
 

@@ -103,12 +103,7 @@ fn Planner.check_shared_bits(self, requests: [Answer]) {
 
 // The fields have to overlap.
 fn disagree(field: Field, value: u64, other: Field, other_value: u64) -> Bool {
-  shared_bits(field, value, other) != shared_bits(other, other_value, field)
-}
-
-fn shared_bits(field: Field, value: u64, other: Field) -> u64 {
-  mask = field.shared_mask(other)
-  (value & mask) >> mask.trailing_zeros()
+  field.shared_bits(value, other) != other.shared_bits(other_value, field)
 }
 
 // Looks for a request that's impossible along with just its requested prerequisites. In a large

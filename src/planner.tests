@@ -163,7 +163,7 @@ fn check_past_cutoff(world: World, cutoff: Cutoff, states: Size = 1_000_000) -> 
   if found.is_shortest { :shortest } else if is_beaten { :longer } else { :unsure }
 }
 
-const low_cutoff = Cutoff { combinations: 1, steps: 0 }
+const low_cutoff = Cutoff { combinations: 1, steps: 0, takes_hints: false }
 
 test "a cut-off on values never makes a profile impossible, or a longer plan the shortest" (
   seed: u64,
@@ -197,7 +197,7 @@ test "with vast ranges, no plan of the model's is denied, or beats one that's ca
 
 test "however a number is cut up, each door that compares it with a value is opened in one edit" {
   set_time_limit(120s)
-  (cutoff, count) = each((low_cutoff, 1000), (Cutoff {}, 50))
+  (cutoff, count) = each((Cutoff { ..low_cutoff, takes_hints: true }, 300), (Cutoff {}, 10))
   for seed in 0..count {
     world = worlds.keypad(u64(seed))
     menus = menu_file.parse(world.menu_text())

@@ -85,7 +85,7 @@ test "a number with too many values to try can still take those that conditions 
     toggle Right at 3 when Code == 0xedcb
     """
   expect plan("{bits}\n{questions}", "Left = on\nRight = on", is_shortest: false)
-    == "Code=60875 Right=1 Code=4660 Left=1"
+    == "Code=4660 Left=1 Code=60875 Right=1"
 }
 
 // Forty submenus inside one menu. Trying every order would take 3^40 states.

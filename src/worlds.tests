@@ -148,9 +148,14 @@ pub fn crowded(seed: u64) -> World {
     settings.push(Setting { first_bit, width: 1, kind: :toggle, rule })
   }
 
-  // The opposite pattern opens nothing, but leaves no piece with an obviously better value.
+  // The opposite pattern opens nothing, but leaves no piece with an obviously better value. The
+  // key is seldom a value that the number is compared with, since those are always tried.
   key = random_bits(edit rng, width)
-  var pattern = Rule.compare(0, ["==", "<=", ">="][rng.below(3)], key), decoy = Rule.nothing
+  var pattern = Rule.compare(0, "<=", key | random_bits(edit rng, width)), decoy = Rule.nothing
+  if rng.below(2) == 0 {
+    pattern = :compare(0, ">=", key & random_bits(edit rng, width))
+  }
+
   for index in 1..settings.size {
     bit = settings[index].value_in(key)
     if rng.below(8) > 0 { pattern = :both(pattern, :compare(index, "==", bit)) }
