@@ -151,6 +151,27 @@ test "a number with too many values to try isn't called impossible" with scenari
   })
 }
 
+test "an answer that's hidden for good is named, though another involves a long number"
+    with scenarios {
+  with_profile("Map = on\nDebug = on", () => {
+    write_file(
+      "menus",
+      """
+        size 6
+        number Base at 0 width 32 step 16
+        toggle High at 3 bit 7
+        toggle Map at 4 when High == on
+        toggle Debug at 5 when never
+        """,
+    )
+    expect_refusal(
+      command,
+      1,
+      "Debug = on can't be entered, as no edits reveal it (shown when: never)",
+    )
+  })
+}
+
 test "the command writes a block just when the model has a plan, and keeps the rules" (seed: u64)
     with scenarios {
   world = each(Family.all).draw(seed)
