@@ -206,3 +206,31 @@ test "however a number is cut up, each door that compares it with a value is ope
     expect works(world, plan(menus, world.bytes_of(world.start), requests, limits, cutoff).edits)
   }
 }
+
+test "a cut-off elsewhere in the menus doesn't hide that an answer is impossible" {
+  set_time_limit(120s)
+  family = each(Family.all)
+  elsewhere = """
+    number Base at 16 width 32 step 16
+    toggle High at 19 bit 7
+    toggle Map at 20 when High == on
+    """
+  var impossible_count = 0
+  for seed in 0..300 {
+    world = World { ..family.draw(u64(seed)), size: 21 }
+    start = List.filled_by(21, at => if at < 15 { u8((world.start >> (8 * at)) & 0xff) } else { 0 })
+    menus = menu_file.parse(world.menu_text() + elsewhere)
+    for request in world.requests {
+      alone = World { ..world, requests: [request] }
+      if alone.least_cost(alone.editable()) is not none { continue }
+      impossible_count += 1
+      requests = profile.parse("Map = on\n{alone.profile_text()}", menus)
+      expect plan(menus, start, requests, Budget {
+        extra_edits: 99,
+        states: 100_000,
+      }) fails Refusal.unreachable([_]) | Refusal.locked(_, _)
+    }
+  }
+
+  expect impossible_count > 50
+}
