@@ -27,7 +27,7 @@ type Planner {
   menus: read Menus,
   block: [u8],
   sharing: Sharing,
-  editable: List<Size>,
+  editable: Set<Size>,
   cutoff: Cutoff,
 }
 
@@ -51,10 +51,10 @@ pub fn plan(
 
   sharing = Sharing.new(menus)
   editable = prerequisites.editable_questions(menus, sharing, requests)
-  planner = Planner { menus, block, sharing, editable, cutoff }
+  planner = Planner { menus, block, sharing, editable: Set.of(editable), cutoff }
   planner.check_shared_bits(requests)
 
-  puzzle = planner.puzzle(requests)
+  puzzle = compile.compile(menus, planner.sharing, block, requests, editable, cutoff)
   first_share = limits.states.ceil_div(shares)
   last_share = limits.states / shares
   var budget = Budget { ..limits, states: first_share }
@@ -75,8 +75,14 @@ pub fn plan(
   fail Refusal.unreachable(planner.culprits(suspects, edit budget))
 }
 
+// Returns the puzzle for a part of the profile. Only the questions that can write its bits matter,
+// with their prerequisites, and a cut-off on any other mustn't put its outcome in doubt.
 fn Planner.puzzle(self, requests: [Answer]) -> Puzzle {
-  compile.compile(@menus, @sharing, @block, requests, @editable, @cutoff)
+  writers = requests
+    .flat_map(request => @sharing.questions_on(@menus.questions[request.question].field))
+    .filter(index => @editable.has(index))
+  editable = prerequisites.with_prerequisites(@menus, @sharing, writers)
+  compile.compile(@menus, @sharing, @block, requests, editable, @cutoff)
 }
 
 // Refuses a request that disagrees with a locked setting or an earlier request.
@@ -114,12 +120,7 @@ fn Planner.local_conflict(self, requests: [Answer], edit budget: Budget) -> List
     if budget.states == 0 { break }
     nearby = prerequisites.editable_questions(@menus, @sharing, [request])
     group = nearby.filter_map(index => by_question.get(index))
-
-    // The small puzzle is quick to make, but leaves out questions that the other requests bring in.
-    small = compile.compile(@menus, @sharing, @block, group, nearby, @cutoff)
-    if is_impossible(small, edit budget) and is_impossible(@puzzle(group), edit budget) {
-      return group
-    }
+    if is_impossible(@puzzle(group), edit budget) { return group }
   }
 
   none
