@@ -139,6 +139,38 @@ def try_seed(count, seed):
         assert not os.path.exists("new")
 
 
+def try_flag_words(name, words):
+    """Each word is a number, and also a flag for each bit. Each flag reveals one more question.
+
+    A word is given as its width and three values: at the start, to reveal all, and at the end.
+    """
+    questions, lines, wanted, start = [], [], [], 0
+
+    def add(first_bit, width, gates):
+        q = Question(f"Q{len(questions)}", first_bit, width, (1 << width) - 1, gates, False)
+        questions.append(q)
+        lines.append(f"number {q.name} at {first_bit // 8} bit {first_bit % 8} width {width}"
+                     + "".join(map(when, gates)))
+        return q
+
+    for width, first, key, last in words:
+        word = add(16 * len(questions), width, [])
+        start = word.written(start, first)
+        for bit in range(width):
+            flag = add(word.first_bit + bit, 1, [])
+            behind = add(word.first_bit + width + 8 * bit, 8, [[(flag, key >> bit & 1, True)]])
+            wanted += [(behind, 5), (flag, last >> bit & 1)]
+
+    size = 2 * len(questions) + 1
+    with open("menus", "w") as file:
+        file.write("\n".join([f"size {size}"] + lines))
+    with open("block", "wb") as file:
+        file.write(start.to_bytes(size, "little"))
+    check_applied(name, questions, start, wanted, 0)
+
+
+try_flag_words("alternate flags", [(32, 0, 0xffffffff, 0xaaaaaaaa)])
+
 question_count, seed_count = map(int, sys.argv[1:] or [5000, 1])
 for each_seed in range(seed_count):
     try_seed(question_count, each_seed)
