@@ -170,6 +170,10 @@ def try_flag_words(name, words):
 
 
 try_flag_words("alternate flags", [(32, 0, 0xffffffff, 0xaaaaaaaa)])
+word_rng = random.Random(0)
+for widths in [[12], [24], [64], [8, 8, 8], [16, 16, 16], [8, 20, 32]]:
+    try_flag_words(f"words of {widths} flags",
+                   [(width, *(word_rng.getrandbits(width) for _ in range(3))) for width in widths])
 
 question_count, seed_count = map(int, sys.argv[1:] or [5000, 1])
 for each_seed in range(seed_count):
