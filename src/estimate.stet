@@ -7,10 +7,14 @@ import bitset { BitSet }
 import ./cells { Need }
 import ./puzzle { Cost, Puzzle }
 
+// `cost` is never too high. `landmarks` counts even those that one action might serve, so it can
+// be, but it falls with each step forward where `cost` would stand still.
+pub data Estimate { cost: Cost = Cost {}, landmarks: Int = 0 }
+
 type Tally {
   puzzle: read Puzzle,
   state: [u64],
-  total: Cost = Cost {},
+  total: Estimate = Estimate {},
   is_dead_end: Bool = false,
   counted_actions: BitSet = BitSet.new(),
   seen_gates: BitSet = BitSet.new(),
@@ -20,7 +24,7 @@ type Tally {
 }
 
 // Returns none if there's plainly no plan from this state.
-pub fn remaining_cost(puzzle: Puzzle, state: [u64]) -> Cost? {
+pub fn remaining(puzzle: Puzzle, state: [u64]) -> Estimate? {
   var tally = Tally { puzzle, state }
   for goal in puzzle.goals {
     if not puzzle.holds(goal, state) { tally.must_make(goal) }
@@ -61,10 +65,11 @@ fn Tally.add_landmark(edit self, members: [Size]) {
     return
   }
 
+  @total.landmarks += 1
   actions = @puzzle.actions
   if not members.any(member => @counted_actions.has(member)) {
     is_extra = members.all(member => actions[member].is_extra)
-    @total = @total.plus(Cost { extra_edits: Int(is_extra), edits: 1 })
+    @total.cost = @total.cost.plus(Cost { extra_edits: Int(is_extra), edits: 1 })
     for member in members { @counted_actions.add(member) }
   }
 

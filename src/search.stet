@@ -1,5 +1,5 @@
 // A best-first search for a plan, over states of the block.
-import ./estimate
+import ./estimate { Estimate }
 import ./focus
 import ./menus { Answer }
 import ./puzzle { Cost, Puzzle, State }
@@ -27,11 +27,11 @@ fn comes_first(a: Waiting, b: Waiting) -> Bool { (a.rank, a.node) < (b.rank, b.n
 
 // `bound` is the least that a plan through the node can cost, and `remaining` is the part of that
 // which is still to come.
-fn Strategy.rank(self, bound: Cost, remaining: Cost) -> (Cost, Cost) {
+fn Strategy.rank(self, bound: Cost, remaining: Estimate) -> (Cost, Cost) {
   match self {
     // Breaking ties this way follows one good plan to its end, instead of starting them all.
-    :shortest => (bound, remaining)
-    :greedy => (Cost { edits: remaining.edits }, bound)
+    :shortest => (bound, remaining.cost)
+    :greedy => (Cost { edits: remaining.landmarks }, bound)
   }
 }
 
@@ -83,8 +83,8 @@ fn Search.reach(edit self, parent: Size?, take actions: List<Size>, take state: 
   var cost = if parent is some(node) { @nodes[node].cost } else { Cost {} }
   for action in actions { cost = cost.plus(@puzzle.actions[action].cost()) }
   if @cheapest.get(state) is some(known) and known <= cost { return }
-  remaining = estimate.remaining_cost(@puzzle, state) else return
-  bound = cost.plus(remaining)
+  remaining = estimate.remaining(@puzzle, state) else return
+  bound = cost.plus(remaining.cost)
   if bound.extra_edits > @max_extra_edits {
     @was_cut_short = true
     return
