@@ -4,7 +4,7 @@ import ./cells { Cells, Fact, Facts, Need }
 import ./field { Field }
 import ./layout { Layout }
 import ./menus { Answer, Menus }
-import ./puzzle { Action, Cell, Puzzle }
+import ./puzzle { Action, Cell, Footprint, Puzzle }
 import ./sharing { Sharing }
 
 // `editable` has the questions that may be edited, among them each requested one that isn't locked.
@@ -48,6 +48,7 @@ pub fn compile(
     start: layout.pack(cells.fields.map(cell => cell.load(block))),
     cells: layout.slots.map(slot => Cell { slot }),
     facts: all_facts.map(fact => layout.fact(fact)),
+    footprints: List.filled(all_facts.size, Footprint {}),
     gates: gates.values(),
     actions: [],
     goals,

@@ -15,7 +15,7 @@ pub fn next_actions(puzzle: Puzzle, state: [u64], goal: Size) -> List<Size> {
   var seen_gates = BitSet.new(), seen_writes = Set<(Size, u64)>()
 
   // The gates of any other action may read cells that the state has forgotten.
-  relevant = Relevance.new(puzzle, state).actions
+  relevant = Relevance.new(puzzle, state).actions()
   while pending.pop() is some(number) {
     if not relevant.has(number) or not members.add(number) { continue }
     action = puzzle.actions[number]

@@ -45,6 +45,7 @@ pub fn Layout.write(self, cell: Size, value: u64) -> Write {
 
 pub fn Layout.fact(self, fact: Fact) -> PackedFact {
   PackedFact {
+    cell: fact.cell,
     slot: @slots[fact.cell],
     low: @bits(fact.cell, fact.low),
     high: @bits(fact.cell, fact.high),

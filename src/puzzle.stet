@@ -9,8 +9,18 @@ pub type State = List<u64>
 // Where a cell's band is kept in a State.
 pub data Slot { word: Size, mask: u64 }
 
+// The lowest and the highest of some of a cell's bands, shifted to line up with its slot.
+pub data Span { low: u64, high: u64 }
+
+pub fn Span.of(bits: u64) -> Span { Span { low: bits, high: bits } }
+
+pub fn Span.joined(self, other: Span) -> Span {
+  Span { low: min(@low, other.low), high: max(@high, other.high) }
+}
+
 // A fact, as limits on a cell's band that are shifted to line up with the slot.
 pub data PackedFact {
+  cell: Size,
   slot: Slot,
   low: u64,
   high: u64,
@@ -19,6 +29,17 @@ pub data PackedFact {
 }
 
 pub fn PackedFact.admits(self, bits: u64) -> Bool { @low <= bits <= @high }
+
+// What all the makers of a fact, taken together, need open and write to each cell.
+pub data Footprint { gates: Set<Size> = Set(), writes: Map<Size, Span> = Map() }
+
+fn Footprint.add(edit self, action: Action) {
+  @gates.extend(action.gates)
+  for write in action.writes {
+    edit span = @writes.get_or_insert(write.cell, Span.of(write.bits))
+    span = span.joined(Span.of(write.bits))
+  }
+}
 
 pub data Cell {
   slot: Slot,
@@ -52,6 +73,7 @@ pub data Puzzle {
   start: State,
   cells: List<Cell>,
   facts: List<PackedFact>,
+  footprints: List<Footprint>,  // one for each fact
   gates: List<Need>,
   actions: List<Action>,
   goals: List<Size>,      // facts, with each before those of the questions that reveal its question
@@ -95,7 +117,11 @@ fn Puzzle.add_action(edit self, take action: Action) {
   made = @facts_made(action)
   if made.is_empty() { return }
   number = @actions.size
-  for fact in made { @facts[fact].makers.push(number) }
+  for fact in made {
+    @facts[fact].makers.push(number)
+    @footprints[fact].add(action)
+  }
+
   for gate in action.gates {
     @gates[gate].each_fact(fact => @facts[fact].users.push(number))
   }

@@ -5,27 +5,42 @@
 // if it makes a needed fact that's false now, or that a relevant action could make false. Any plan
 // still works without its other actions, and taking a relevant one never makes more things matter.
 import bitset { BitSet }
-import ./puzzle { Puzzle }
+import ./puzzle { Puzzle, Span }
 
 pub type Relevance {
   puzzle: read Puzzle,
-  pub readonly actions: BitSet = BitSet.new(),
+  spans: List<Span>,  // for each cell, what it holds now or a relevant action writes
   needed: BitSet = BitSet.new(),
-  at_risk: BitSet = BitSet.new(),  // facts that are false, or that a relevant action makes false
+  in_doubt: BitSet = BitSet.new(),  // needed facts that are false somewhere in their cell's span
   seen_gates: BitSet = BitSet.new(),
-  to_make: List<Size> = [],  // facts that have just become both needed and at risk
+  to_follow: List<Size> = [],  // facts that have just come into doubt
+  widened: Set<Size> = Set(),  // cells whose facts have yet to be checked against their spans
 }
 
 pub fn Relevance.new(puzzle: Puzzle, state: [u64]) -> Relevance {
-  var relevance = Relevance { puzzle }
-  for goal in puzzle.goals { relevance.need(goal, state) }
-  while relevance.to_make.pop() is some(fact) {
-    for action in puzzle.facts[fact].makers {
-      if relevance.actions.add(action) { relevance.follow(action, state) }
+  spans = puzzle.cells.map(cell => Span.of(state[cell.slot.word] & cell.slot.mask))
+  var relevance = Relevance { puzzle, spans }
+  for goal in puzzle.goals { relevance.need(goal) }
+  while not relevance.to_follow.is_empty() {
+    while relevance.to_follow.pop() is some(fact) { relevance.follow(fact) }
+    for cell in replace(edit relevance.widened, Set()) {
+      for fact in puzzle.cells[cell].facts {
+        if relevance.needed.has(fact) { relevance.check(fact) }
+      }
     }
   }
 
   relevance
+}
+
+pub fn Relevance.actions(self) -> BitSet {
+  var actions = BitSet.new()
+  for number, fact in @puzzle.facts {
+    if not @in_doubt.has(number) { continue }
+    for action in fact.makers { actions.add(action) }
+  }
+
+  actions
 }
 
 // Resets each cell that no needed fact is about.
@@ -37,25 +52,29 @@ pub fn Relevance.forget_the_rest(self, edit state: [u64]) {
   }
 }
 
-fn Relevance.follow(edit self, number: Size, state: [u64]) {
+// Takes in all of the fact's makers at once, since a number may have hundreds.
+fn Relevance.follow(edit self, fact: Size) {
   puzzle = @puzzle
-  action = puzzle.actions[number]
-  for gate in action.gates {
-    if not @seen_gates.add(gate) { continue }
-    puzzle.gates[gate].each_fact(fact => @need(fact, state))
+  footprint = puzzle.footprints[fact]
+  for gate in footprint.gates {
+    if @seen_gates.add(gate) { puzzle.gates[gate].each_fact(other => @need(other)) }
   }
 
-  for write in action.writes {
-    for fact in puzzle.cells[write.cell].facts {
-      if not puzzle.facts[fact].admits(write.bits) and @at_risk.add(fact) and @needed.has(fact) {
-        @to_make.push(fact)
-      }
-    }
+  for cell, written in footprint.writes {
+    span = @spans[cell].joined(written)
+    if span == @spans[cell] { continue }
+    @spans[cell] = span
+    @widened.add(cell)
   }
 }
 
-fn Relevance.need(edit self, fact: Size, state: [u64]) {
-  if not @needed.add(fact) { return }
-  if not @puzzle.holds(fact, state) { @at_risk.add(fact) }
-  if @at_risk.has(fact) { @to_make.push(fact) }
+inline fn Relevance.need(edit self, fact: Size) {
+  if @needed.add(fact) { @check(fact) }
+}
+
+inline fn Relevance.check(edit self, number: Size) {
+  fact = @puzzle.facts[number]
+  span = @spans[fact.cell]
+  is_safe = fact.admits(span.low) and fact.admits(span.high)
+  if not is_safe and @in_doubt.add(number) { @to_follow.push(number) }
 }
