@@ -25,4 +25,4 @@
 - Names are case-sensitive. A question's name is unique in the whole file, a choice's options have different names and values, and a profile answers a question at most once.
 - A profile chooses an option only by its name. In a condition, a word is an option's name if there is one, and otherwise a number. A question called `not` or `never` needs quotes there.
 - A menu called `locked` needs quotes, so that leaving out a name can't lose a lock.
-- A condition can nest 200 deep.
+- A condition can nest 200 deep, counting the comparison itself.

@@ -2,13 +2,13 @@
 //
 // It looks for *landmarks*: groups of actions of which every plan has to take one. If a landmark's
 // actions all need the same closed gate, or all undo the same goal, that leads to another. Only
-// landmarks with no action in common are added up, so the estimate is never too high.
+// landmarks with no action in common are added up, so the cost is never too high.
 import bitset { BitSet }
 import ./cells { Need }
 import ./puzzle { Cost, Puzzle }
 
-// `cost` is never too high. `landmarks` counts even those that one action might serve, so it can
-// be, but it falls with each step forward where `cost` would stand still.
+// `landmarks` counts even those that have an action in common. So it can overstate the edits that
+// are left, but it shows progress where `cost` stands still, as it does on a word of flags.
 pub data Estimate { cost: Cost = Cost {}, landmarks: Int = 0 }
 
 type Tally {

@@ -125,6 +125,12 @@ test "a bad condition is refused" {
   expect message_for(with_condition("(".repeat(100_000))) == "2: the condition is nested too deeply"
 }
 
+test "a condition nests 200 deep, counting the comparison" {
+  (open, close) = each(("(", ")"), ("not ", ""))
+  (depth, message) = each((199, "accepted"), (200, "2: the condition is nested too deeply"))
+  expect message_for(with_condition("{open.repeat(depth)}N == 0{close.repeat(depth)}")) == message
+}
+
 // The proofs start from the parsed menus, so this is what ties them to the file.
 test "drawn menus are read as the model means them" (seed: u64, noise: u64) {
   world = each(Family.all).draw(seed)
