@@ -2,9 +2,9 @@
 
 ## Open questions
 - **Does a requested question have to be available in the final block?** We say no. An answer holds when its bits have that value, so a profile can open a menu, change something in it and close it again. The listing warns of each requested question that ends up hidden. To keep one shown, put its prerequisites in the profile.
-- **May an answer be entered through another question that has the same bytes?** Only if that question is requested, or is a prerequisite. Otherwise a request for a RAID level could be "met" by changing the AHCI link speed, with RAID still off.
+- **May an answer be entered through another question that has the same bytes?** Only if that question is requested, or is a prerequisite. That mostly stops a request for a RAID level from being "met" by changing the AHCI link speed, with RAID still off, but not always. Add `toggle Rebuild at 7 when RaidLevel == mirror` to the example, and ask for `RaidLevel = mirror` and `Rebuild = on`. LinkSpeed is now a prerequisite, so the plan sets it to gen1 and leaves RAID off, with exit code 0 and a warning that RaidLevel is hidden. Adding `SataMode = RAID` to the profile avoids that. The alternative is to enter every changed answer at its own question, which takes more extra edits, and refuses an answer whose question can never be shown.
 - **Are prerequisites put back afterwards?** No, since the answer that needed one may do nothing without it. To have one put back, give its old answer in the profile.
-- **What about a checksum in the block?** No question describes it, so it's left as it was.
+- **What about a checksum in the block?** No question describes it, so it's left as it was. If the firmware checks one, it has to be mended before the block is used.
 
 ## Rules that must always hold
 1. Every edit is one that I could have made in the menus: its question is available at that moment, and allows the value.
@@ -17,10 +17,11 @@
 ## Other rules
 - A condition reads the stored bits of the question that it names, even if that one is hidden, or holds a value that it doesn't allow.
 - The starting block may hold values that aren't allowed. They're left alone. If the plan reveals such a value, or puts one into a shown question through shared bits, the listing warns of it.
+- "Shown when", in a warning or a refusal, quotes only the conditions that are false: in the new block for a warning, and in the starting block for a refusal.
 - A locked question may be requested with the answer that it already has. A question that overlaps a locked one may take any allowed value that keeps the locked bits.
 - An edit is `requested` if it enters the profile's answer at that question. Any other is `extra`, even a temporary change to a requested question.
 - Where several values would do for an extra edit, it usually takes the one closest to the block's. Where several questions would, it prefers one that a condition names, and then the narrowest.
-- When other questions cut a number's bits into pieces, only about 256 combinations of the pieces are tried, along with each value that a condition compares its bits with and those on either side. All are rounded to its step. A number that allows at most 256 values, or 4,096 with a step above 1, loses none that way. If that may have missed a plan, a failure has exit code 3 and not 1.
+- When other questions cut a number's bits into pieces, only about 256 combinations of the pieces are tried, along with each value that a condition compares its bits with and those on either side. All are rounded to its step. A number that allows at most 256 values, or 4,096 with a step above 1, loses none that way. If that may have missed a plan, a failure has exit code 3 and not 1. That's assumed of any such number that bears on the answers, even one that's never shown.
 - Lines end in LF or CR LF. Any other line break is refused, even in a comment, where it could hide the next line.
 - Names are case-sensitive. A question's name is unique in the whole file, a choice's options have different names and values, and a profile answers a question at most once.
 - A profile chooses an option only by its name. In a condition, a word is an option's name if there is one, and otherwise a number. A question called `not` or `never` needs quotes there.

@@ -59,10 +59,10 @@ In both files, `#` starts a comment, and numbers are decimal or start with `0x`.
 ## The search
 It may edit the requested questions and their prerequisites: the questions on bits that their conditions read, and so on. It looks for the plan with the fewest extra edits, and allows at most `--max-extra` of them (100). If that takes over a tenth of `--max-states` (200,000), it settles for any plan in which every extra edit is needed, and warns that another may have fewer.
 
-With 5,000 questions, a profile of 200 answers takes about 10 ms, and one of 3,000 about a second. Refusing one that large can take ten seconds.
+With 5,000 questions, a profile of 200 answers takes about 10 ms, and one of 3,000 about a second. Refusing one that large can take ten seconds. Numbers that are also cut into flags cost more: ten 32-bit ones, with a setting behind every flag, take 3 seconds, and several times as many can use up the states.
 
 ## What's proved
-The proofs start from the menus and the profile as they were parsed. Their terms are defined in src/rules.stet and src/wording.stet, down to the block's bits, without calling the code that they judge.
+The proofs start from the menus and the profile as they were parsed. Their terms are defined in src/rules.stet, src/wording.stet and the end of src/field.stet, down to the block's bits, without calling the code that they judge.
 
 **Reading and writing answers**
 - An answer is read as the little-endian number in its question's bits. Writing one stores exactly that value, and changes no other bit.
@@ -93,7 +93,9 @@ Most of these are compared with a brute-force model on thousands of random menus
 - That a plan is found if there is one, that it passes the checks above, that it's the shortest, and that no possible profile is called impossible.
 - That a plan which is lost to the cut-off on a number's values leads to exit code 3, or to the warning that another plan may have fewer edits. The model tries every value of numbers of up to 14 bits, at the real cut-off and at much lower ones. For larger ranges it tries a few values, so there it can miss a plan too.
 - Which rows are `kept`, the warnings, the last line of the listing, and the wording of refusals.
-- That a crash or a failing disk leaves OUT as the old file or the whole new block.
+- That the answers which a refusal names can't hold together.
+- That OUT is refused if it's standard output.
+- That a crash or a failing disk leaves OUT as the old file or the whole new block. That isn't so of a path in /dev or /sys, which is written in place.
 
 ## The code
 | Part | Files in src/ |
