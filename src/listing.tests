@@ -107,7 +107,8 @@ fn check_listing(world: model.World, states: Size, cutoff: Cutoff) {
   plan = planner.plan(menus, start, requests, limits, cutoff) catch _ { return }
   end = editor.apply(menus, start, requests, plan.edits)
 
-  var block = world.start, told = world.settings.map(setting => setting.value_in(world.start))
+  var now = model.Progress { block: world.start }
+  var told = world.settings.map(setting => setting.value_in(world.start))
   text = Run { menus, start, end, requests, plan }.listing().text(menus)
   for line in text.lines() {
     [label, name, _, "->", value_text, ..] = line.words().list() else continue
@@ -116,15 +117,15 @@ fn check_listing(world: model.World, states: Size, cutoff: Cutoff) {
     told[index] = value_of(value_text)
     if label == "shared" { continue }
     expect label == if world.requests.has((index, told[index])) { "requested" } else { "extra" }
-    block = world.edited(block, index, told[index]) else panic("an illegal edit was listed")
+    now = world.edited(now, index, told[index]) else panic("an illegal edit was listed")
   }
 
-  expect end == world.bytes_of(block) and world.is_done(block)
-  expect told == world.settings.map(setting => setting.value_in(block))
+  expect end == world.bytes_of(now.block) and world.is_done(now)
+  expect told == world.settings.map(setting => setting.value_in(now.block))
 
   remarks = text.lines().filter(line => not is_change(line))
   expect remarks.map(line => "{line.cut_text(" (shown when: ").0}")
-    == expected_remarks(world, plan, block)
+    == expected_remarks(world, plan, now.block)
 }
 
 fn is_change(line: Str) -> Bool {

@@ -304,7 +304,7 @@ test "the command writes a block just when the model has a plan, and keeps the r
         if world.is_locked(setting) { may_change &= ~setting.mask() }
       }
 
-      expect world.is_done(end) and (end ^ world.start) & ~may_change == 0
+      expect world.holds_answers(end) and (end ^ world.start) & ~may_change == 0
     } else {
       expect outcome.exit_code == 1 and outcome.stdout == "" and saved == "old".bytes
     }

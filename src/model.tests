@@ -149,8 +149,19 @@ pub fn World.is_locked(self, setting: Setting) -> Bool {
   setting.is_locked or setting.menus.any(menu => @menus[menu].is_locked)
 }
 
-// Returns the block after an edit, or none if the edit breaks a rule.
-pub fn World.edited(self, block: i128, index: Int, value: i128) -> i128? {
+// `owed` has the requested bits that an extra edit changed, and no requested edit has entered
+// since.
+pub data Progress { block: i128, owed: i128 = 0 }
+
+fn World.requested_bits(self) -> i128 {
+  var bits = i128(0)
+  for (index, _) in @requests { bits |= @settings[index].mask() }
+  bits
+}
+
+// Returns where an edit leads, or none if it breaks a rule.
+pub fn World.edited(self, before: Progress, index: Int, value: i128) -> Progress? {
+  block = before.block
   setting = @settings[index]
   if @is_locked(setting) or not setting.allows(value) { return none }
   if not @is_shown(setting, block) { return none }
@@ -159,12 +170,20 @@ pub fn World.edited(self, block: i128, index: Int, value: i128) -> i128? {
     return none
   }
 
-  changed
+  owed = if @requests.has((index, value)) {
+    before.owed & ~setting.mask()
+  } else {
+    before.owed | ((changed ^ block) & @requested_bits())
+  }
+
+  Progress { block: changed, owed }
 }
 
-pub fn World.is_done(self, block: i128) -> Bool {
+pub fn World.holds_answers(self, block: i128) -> Bool {
   @requests.all(((index, value)) => @settings[index].value_in(block) == value)
 }
+
+pub fn World.is_done(self, end: Progress) -> Bool { @holds_answers(end.block) and end.owed == 0 }
 
 fn World.bits_read(self, rule: Rule) -> i128 {
   match rule {
@@ -198,25 +217,44 @@ pub fn World.editable(self) -> List<Int> {
 // trying every allowed value of these questions in every block that can be reached. Where a
 // question has samples, the plan is real, but one that's better may be missed.
 pub fn World.least_cost(self, editable: [Int]) -> (Int, Int)? {
-  var costs = Map.of_pairs([(@start, (0, 0))]), pending = Deque<i128>()
-  var tried = Map<(Int, i128), (Int, Int)>()
-  pending.push_back(@start)
-  while pending.pop_front() is some(block) {
+  var ways = Map<i128, List<Way>>(), pending = Deque<(Progress, (Int, Int))>()
+  var tried = Set<(Int, i128, Way)>()
+  _ = add_way(edit ways, Progress { block: @start }, (0, 0))
+  pending.push_back((Progress { block: @start }, (0, 0)))
+  while pending.pop_front() is some((now, spent)) {
+    way = Way { owed: now.owed, cost: spent }
+    if not ways[now.block].has(way) { continue }
     for index in editable {
-      // What an edit leads to doesn't depend on the value that it replaces.
-      if not @is_shown(@settings[index], block) { continue }
-      others = (index, block & ~@settings[index].mask())
-      if tried.get(others) is some(known) and known <= costs[block] { continue }
-      tried[others] = costs[block]
+      // Of the value that an edit replaces, only the requested bits affect where it leads.
+      if not @is_shown(@settings[index], now.block) { continue }
+      others = now.block & (~@settings[index].mask() | @requested_bits())
+      if not tried.add((index, others, way)) { continue }
       for value in @settings[index].values() {
-        next = @edited(block, index, value) else continue
-        cost = (costs[block].0 + Int(not @requests.has((index, value))), costs[block].1 + 1)
-        if costs.get(next) is some(known) and known <= cost { continue }
-        costs[next] = cost
-        pending.push_back(next)
+        next = @edited(now, index, value) else continue
+        cost = (spent.0 + Int(not @requests.has((index, value))), spent.1 + 1)
+        if add_way(edit ways, next, cost) { pending.push_back((next, cost)) }
       }
     }
   }
 
-  costs.filter((block, _) => @is_done(block)).values().min()
+  ways
+    .filter((block, _) => @holds_answers(block))
+    .values()
+    .flat_map(found => found.filter(way => way.owed == 0).map(way => way.cost))
+    .min()
+}
+
+// One way to reach a block.
+data Way { owed: i128, cost: (Int, Int) }
+
+fn Way.is_as_good_as(self, other: Way) -> Bool { @cost <= other.cost and @owed & ~other.owed == 0 }
+
+// Keeps just the best ways to each block, and returns whether this is one.
+fn add_way(edit ways: Map<i128, List<Way>>, reached: Progress, cost: (Int, Int)) -> Bool {
+  way = Way { owed: reached.owed, cost }
+  edit known = ways.get_or_insert(reached.block, [])
+  if known.any(other => other.is_as_good_as(way)) { return false }
+  known.retain(other => not way.is_as_good_as(other))
+  known.push(way)
+  true
 }

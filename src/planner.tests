@@ -1,5 +1,5 @@
 import ./menu_file
-import ./model { World }
+import ./model { Progress, World }
 import ./profile
 import ./worlds { Family }
 
@@ -48,12 +48,12 @@ test "a conflict is still found when the search stops at a limit" {
 
 // Makes the edits by the model's rules, and returns whether they're legal and meet the requests.
 fn works(world: World, edits: [Answer]) -> Bool {
-  var block = world.start
+  var now = Progress { block: world.start }
   for change in edits {
-    block = world.edited(block, change.question, change.value) else return false
+    now = world.edited(now, change.question, change.value) else return false
   }
 
-  world.is_done(block)
+  world.is_done(now)
 }
 
 // Returns the number of extra edits, or none if the profile is impossible.

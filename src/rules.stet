@@ -73,6 +73,44 @@ pub spec fn can_make(menus: Menus, start: [u8], edits: [Answer], at: Int) -> Boo
 pub spec fn is_plan(menus: Menus, start: [u8], requests: [Answer], edits: [Answer]) -> Bool {
   (every at in 0..edits.size { can_make(menus, start, edits, at) })
     and holds_every_answer(menus, requests, after(menus, start, edits))
+    and enters_every_answer(menus, start, requests, edits)
+}
+
+// No extra edit has the last word on a bit of a requested question.
+pub spec fn enters_every_answer(
+  menus: Menus,
+  start: [u8],
+  requests: [Answer],
+  edits: [Answer],
+) -> Bool {
+  every request in requests {
+    every bit: Int {
+      if is_place_of(menus, request, bit) { not is_owed(menus, start, requests, edits, bit) }
+    }
+  }
+}
+
+// Whether an extra edit changes the bit, and no later requested edit enters it.
+pub spec fn is_owed(
+  menus: Menus,
+  start: [u8],
+  requests: [Answer],
+  edits: [Answer],
+  bit: Int,
+) -> Bool {
+  any at, change in edits {
+    not requests.has(change)
+      and bit_at(after(menus, start, edits[..at]), bit)
+        != bit_at(after(menus, start, edits[..at + 1]), bit)
+      and not any later in at + 1..edits.size {
+        requests.has(edits[later]) and is_place_of(menus, edits[later], bit)
+      }
+  }
+}
+
+// Whether the place of the answer's question includes the bit.
+pub spec fn is_place_of(menus: Menus, answer: Answer, bit: Int) -> Bool {
+  answer.question < menus.questions.size and menus.questions[answer.question].field.covers(bit)
 }
 
 pub spec fn is_safe_result(menus: Menus, start: [u8], requests: [Answer], block: [u8]) -> Bool {

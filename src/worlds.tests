@@ -2,13 +2,14 @@
 import random
 import ./model { Kind, Menu, Rule, Setting, World, all_ones }
 
-pub type Family = narrow | nested | wide
+pub type Family = narrow | nested | wide | stacked
 
 pub fn Family.draw(self, seed: u64) -> World {
   match self {
     :narrow => narrow(seed)
     :nested => nested(seed)
     :wide => wide(seed)
+    :stacked => stacked(seed)
   }
 }
 
@@ -106,7 +107,21 @@ fn wide(seed: u64) -> World {
   furnish(edit rng, settings)
 }
 
-// The same fields, but most are numbers with a vast range, of which the model tries three values.
+// Small questions that are piled on the same few bits, so that extra edits often change answers.
+fn stacked(seed: u64) -> World {
+  var rng = random.new(seed)
+  settings = List.filled_by(5 + rng.below(4), _ => {
+    width = [1, 1, 2, 2, 3][rng.below(5)]
+    is_whole = rng.below(2) == 0
+    kind: Kind = if is_whole { :number(0, all_ones(width), 1) } else { few_values(edit rng, width) }
+    Setting { first_bit: rng.below(8 - width), width, kind }
+  })
+
+  furnish(edit rng, settings)
+}
+
+// The same fields as `wide`, but most are numbers with a vast range, of which the model tries three
+// values.
 pub fn vast(seed: u64) -> World {
   var rng = random.new(seed)
   settings = wide_places(edit rng).map(((first_bit, width)) => {
