@@ -7,7 +7,12 @@ import ./menus { Answer, Menus }
 import ./rules
 
 // Each case has the index of the question that the plan wronged.
-pub type Violation = unavailable(Size) | not_allowed(Size) | changes_locked(Size) | unmet(Size)
+pub type Violation =
+  | unavailable(Size)
+  | not_allowed(Size)
+  | changes_locked(Size)
+  | unmet(Size)
+  | not_entered(Size)  // an extra edit had the last word on one of its bits
 
 pub fn apply(menus: Menus, start: [u8], requests: [Answer], edits: [Answer]) -> List<u8> {
   // Whatever is stored is one of the edits, and its question is available and allows it.
@@ -52,13 +57,59 @@ pub fn apply(menus: Menus, start: [u8], requests: [Answer], edits: [Answer]) -> 
     }
   }
 
-  for request in requests {
-    if menus.questions[request.question].field.load(block) != request.value {
-      fail Violation.unmet(request.question)
+  owed = owed_bits(menus, start, requests, edits)
+  for at, request in requests {
+    invariant every checked in requests[..at] {
+      every bit: Int {
+        not (rules.is_place_of(menus, checked, bit) and owed.has(bit))
+      }
+    }
+
+    field = menus.questions[request.question].field
+    if field.load(block) != request.value { fail Violation.unmet(request.question) }
+    for bit in field.first_bit..field.end_bit() {
+      invariant every checked in field.first_bit..bit { not owed.has(checked) }
+
+      if owed.has(bit) { fail Violation.not_entered(request.question) }
     }
   }
 
   block
+}
+
+// Returns the bits that an extra edit changes, and no later requested edit enters.
+fn owed_bits(menus: Menus, start: [u8], requests: [Answer], edits: [Answer]) -> Set<Int> {
+  claim every bit: Int {
+    result.has(bit) == rules.is_owed(menus, start, requests, edits, bit)
+  }
+
+  requested = Set.of(requests)
+  var block = copy start, owed = Set<Int>()
+  for done, change in edits {
+    invariant block == rules.after(menus, start, edits[..done])
+    invariant every bit: Int {
+      owed.has(bit) == rules.is_owed(menus, start, requests, edits[..done], bit)
+    }
+
+    field = menus.questions[change.question].field
+    if requested.has(change) {
+      spec was_owed = owed
+      for entered in field.first_bit..field.end_bit() {
+        invariant every bit: Int {
+          owed.has(bit) == (was_owed.has(bit) and not field.first_bit <= bit < entered)
+        }
+
+        owed.swap_remove(entered)
+      }
+    } else {
+      owed.extend(field.changed_bits(block, change.value))
+    }
+
+    field.store(edit block, change.value)
+    proof rules.one_more_edit(menus, start, requests, edits[..done + 1])
+  }
+
+  owed
 }
 
 fn locked_questions(menus: Menus) -> List<Size> {

@@ -40,3 +40,20 @@ test "a locked bit can't change, even through another question or for a moment" 
 test "an answer that a later edit undoes is caught" {
   expect apply(sample(), start, [raw(0x81)], [raw(0x81), raw(0x82)]) fails :unmet(2)
 }
+
+test "a requested bit that an extra edit changes has to be entered afterwards" {
+  menus = menu_file.parse("size 3\nnumber Raw at 2\ntoggle Low at 2 bit 0\ntoggle Top at 2 bit 7")
+  (low, top) = (Answer { question: 1, value: 1 }, Answer { question: 2, value: 1 })
+  whole = [0x00, 0x81, 0x83].map(value => Answer { question: 0, value: u64(value) })
+  expect apply(menus, start, [low], [whole[1]]) fails :not_entered(1)
+  expect apply(menus, start, [low], [whole[1], low]) == [0xfe, 0xa0, 0x81]
+
+  // Putting it back isn't enough, and nor is entering it beforehand, or entering another bit.
+  expect apply(menus, start, [top], [whole[0], whole[1]]) fails :not_entered(2)
+  expect apply(menus, start, [low], [low, whole[0], whole[1]]) fails :not_entered(1)
+  expect apply(menus, start, [low, top], [whole[1], top]) fails :not_entered(1)
+
+  // Any requested question on the bit will do, and an extra edit may leave the bit as it is.
+  expect apply(menus, start, [low, whole[1]], [whole[2], whole[1]]) == [0xfe, 0xa0, 0x81]
+  expect apply(menus, start, [low, top], [low, whole[2]]) == [0xfe, 0xa0, 0x83]
+}

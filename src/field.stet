@@ -67,6 +67,22 @@ pub fn Field.store(self, edit block: [u8], value: u64) {
   }
 }
 
+// Returns the bits of the block that storing this value would change.
+pub fn Field.changed_bits(self, block: [u8], value: u64) -> List<Int> {
+  require @end_bit() <= 8 * block.size
+  claim every bit: Int {
+    result.has(bit) == (@covers(bit) and bit_at(block, bit) != has_bit(value, bit - @first_bit))
+  }
+
+  var bits = List<Int>()
+  for place in 0..@width {
+    bit = @first_bit + place
+    if read_bit(block, bit) != ((value >> place) & 1 == 1) { bits.push(bit) }
+  }
+
+  bits
+}
+
 pub fn Field.is_same_in(self, first: [u8], second: [u8]) -> Bool {
   require @end_bit() <= 8 * first.size, first.size == second.size
   claim result == every bit in @first_bit..@end_bit() { bit_at(first, bit) == bit_at(second, bit) }

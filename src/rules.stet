@@ -267,6 +267,24 @@ pub spec fn is_true_listing(
     and lists_every_byte(start, listing.bytes, block)
 }
 
+// What's owed after some edits follows from what was owed before the last of them.
+pub proof fn one_more_edit(menus: Menus, start: [u8], requests: [Answer], edits: [Answer]) {
+  require edits.size > 0
+
+  spec earlier = edits[..edits.size - 1]
+  spec change = edits[edits.size - 1]
+  claim every bit: Int {
+    was_owed = is_owed(menus, start, requests, earlier, bit)
+    is_owed(menus, start, requests, edits, bit)
+      == if requests.has(change) {
+        was_owed and not is_place_of(menus, change, bit)
+      } else {
+        was_owed
+          or bit_at(after(menus, start, earlier), bit) != bit_at(after(menus, start, edits), bit)
+      }
+  }
+}
+
 pub proof fn listed_edits_are_needed(
   menus: Menus,
   start: [u8],
