@@ -1,10 +1,7 @@
 # Notes
 
 ## Open questions
-- **Does a requested question have to be available in the final block?** We say no. An answer holds when its bits have that value, so a profile can open a menu, change something in it and close it again. The listing warns of each requested question that ends up hidden. To keep one shown, put its prerequisites in the profile.
-- **May an answer be entered through another question that has the same bytes?** Only if that question is requested, or is a prerequisite. That mostly stops a request for a RAID level from being "met" by changing the AHCI link speed, with RAID still off, but not always. Add `toggle Rebuild at 7 when RaidLevel == mirror` to the example, and ask for `RaidLevel = mirror` and `Rebuild = on`. LinkSpeed is now a prerequisite, so the plan sets it to gen1 and leaves RAID off, with exit code 0 and a warning that RaidLevel is hidden. Adding `SataMode = RAID` to the profile avoids that. The alternative is to enter every changed answer at its own question, which takes more extra edits, and refuses an answer whose question can never be shown.
-- **Are prerequisites put back afterwards?** No, since the answer that needed one may do nothing without it. To have one put back, give its old answer in the profile.
-- **What about a checksum in the block?** No question describes it, so it's left as it was. If the firmware checks one, it has to be mended before the block is used.
+None.
 
 ## Rules that must always hold
 1. Every edit is one that I could have made in the menus: its question is available at that moment, and allows the value.
@@ -13,8 +10,15 @@
 4. A bit that no question describes never changes, and nor does the block's size.
 5. Every answer that changed is listed, and no extra edit is made that wasn't needed.
 6. I'm never told that my profile is impossible when the search only ran into a limit.
+7. An extra edit never has the last word on a bit of an answer that I asked for. If it changes one, a later `requested` edit enters that bit, at a question whose place includes it.
 
 ## Other rules
+- A requested question may end up hidden, with a warning, so a profile can open a menu, change something in it and close it again. To keep one shown, put its prerequisites in the profile.
+- Prerequisites aren't put back unless the profile asks for their old answers.
+- A checksum that no question describes is left as it was. If the firmware checks one, it has to be mended before the block is used.
+- Rule 7 also covers an answer that the starting block had, if an extra edit disturbs it on the way. One that no edit disturbs is `kept`, even if its question is hidden.
+- Any requested question on a bit can enter it, so two answers on the same bits are met by entering either.
+- An extra edit that reveals a question so that its answer can be entered is "needed for" that question.
 - A condition reads the stored bits of the question that it names, even if that one is hidden, or holds a value that it doesn't allow.
 - The starting block may hold values that aren't allowed. They're left alone. If the plan reveals such a value, or puts one into a shown question through shared bits, the listing warns of it.
 - "Shown when", in a warning or a refusal, quotes only the conditions that are false: in the new block for a warning, and in the starting block for a refusal.

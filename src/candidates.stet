@@ -1,7 +1,7 @@
 // Picks the few values that are worth trying for a question.
 //
 // Two values that put each of the question's cells in the same band are alike to the search, so
-// only the one that's closest to the block's is kept.
+// only the one that's closest to the block's is kept, and the requested one.
 import ./bands { Bands }
 import ./cells { Part }
 import ./menus { Allowed, Range }
@@ -36,8 +36,8 @@ pub fn Subject.candidates(self, allowed: Allowed, request: u64?) -> Candidates {
   if request is some(value) { found.values.push(value) }
   found.values.retain(value => (value ^ @start) & @locked_bits == 0)
   found.values.sort_by(value => @change(value))
-  var seen = Set<List<Size>>()
-  found.values.retain(value => seen.add(@bands_of(value)))
+  var seen = Set<(List<Size>, Bool)>()
+  found.values.retain(value => seen.add((@bands_of(value), request == value)))
   found
 }
 

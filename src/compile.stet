@@ -8,6 +8,9 @@ import ./puzzle { Action, Cell, Footprint, Puzzle }
 import ./sharing { Sharing }
 
 // `editable` has the questions that may be edited, among them each requested one that isn't locked.
+//
+// If `requests` is only a part of the profile, `sharers` has the profile's answers on the same
+// bits. They needn't hold, but entering one is still a requested edit.
 pub fn compile(
   menus: Menus,
   sharing: Sharing,
@@ -15,6 +18,7 @@ pub fn compile(
   requests: [Answer],
   editable: [Size],
   cutoff: Cutoff = Cutoff {},
+  sharers: [Answer] = [],
 ) -> Puzzle {
   claim if result.has_every_value {
     every Subject.candidates returned found { found.is_complete }
@@ -58,6 +62,7 @@ pub fn compile(
   for number, fact in all_facts { puzzle.cells[fact.cell].facts.push(number) }
   for goal in goals { puzzle.cells[all_facts[goal].cell].goal = goal }
 
+  asked = Map.of(requests + sharers, request => (request.question, request.value))
   thresholds = thresholds_by_question(menus, sharing, gates.keys())
   var actions = List<Action>(), seen = Set<(Field, u64, Bool, List<Size>)>()
   for index in in_order_of_preference(menus, editable, gates.keys()) {
@@ -74,11 +79,11 @@ pub fn compile(
       ),
     }
 
-    found = subject.candidates(question.allowed, requested.get(index))
+    found = subject.candidates(question.allowed, asked.get(index))
     if not found.is_complete { puzzle.has_every_value = false }
     for value in found.values {
       // Questions that have the same field and gates would only repeat each other's actions.
-      is_extra = requested.get(index) != value
+      is_extra = asked.get(index) != value
       if not seen.add((question.field, value, is_extra, question.gates)) { continue }
       actions.push(Action {
         answer: Answer { question: index, value },

@@ -27,7 +27,7 @@ type Planner {
   menus: read Menus,
   block: [u8],
   sharing: Sharing,
-  editable: Set<Size>,
+  profile: Map<Size, Answer>,  // by question
   cutoff: Cutoff,
 }
 
@@ -51,7 +51,8 @@ pub fn plan(
 
   sharing = Sharing.new(menus)
   editable = prerequisites.editable_questions(menus, sharing, requests)
-  planner = Planner { menus, block, sharing, editable: Set.of(editable), cutoff }
+  profile = Map.of(requests, request => (request.question, request))
+  planner = Planner { menus, block, sharing, profile, cutoff }
   planner.check_shared_bits(requests)
 
   puzzle = compile.compile(menus, planner.sharing, block, requests, editable, cutoff)
@@ -75,14 +76,14 @@ pub fn plan(
   fail Refusal.unreachable(planner.culprits(suspects, edit budget))
 }
 
-// Returns the puzzle for a part of the profile. Only the questions that can write its bits matter,
+// Returns the puzzle for a part of the profile. Only the requested questions on its bits matter,
 // with their prerequisites, and a cut-off on any other mustn't put its outcome in doubt.
 fn Planner.puzzle(self, requests: [Answer]) -> Puzzle {
-  writers = requests
+  sharers = requests
     .flat_map(request => @sharing.questions_on(@menus.questions[request.question].field))
-    .filter(index => @editable.has(index))
-  editable = prerequisites.with_prerequisites(@menus, @sharing, writers)
-  compile.compile(@menus, @sharing, @block, requests, editable, @cutoff)
+    .filter_map(index => @profile.get(index))
+  editable = prerequisites.editable_questions(@menus, @sharing, sharers)
+  compile.compile(@menus, @sharing, @block, requests, editable, @cutoff, sharers)
 }
 
 // Refuses a request that disagrees with a locked setting or an earlier request.
@@ -115,11 +116,10 @@ fn disagree(field: Field, value: u64, other: Field, other_value: u64) -> Bool {
 // Looks for a request that's impossible along with just its requested prerequisites. In a large
 // profile, the search can run out of states on all the other answers before it shows that.
 fn Planner.local_conflict(self, requests: [Answer], edit budget: Budget) -> List<Answer>? {
-  by_question = Map.of(requests, request => (request.question, request))
   for request in requests {
     if budget.states == 0 { break }
     nearby = prerequisites.editable_questions(@menus, @sharing, [request])
-    group = nearby.filter_map(index => by_question.get(index))
+    group = nearby.filter_map(index => @profile.get(index))
     if is_impossible(@puzzle(group), edit budget) { return group }
   }
 

@@ -46,6 +46,33 @@ test "a conflict is still found when the search stops at a limit" {
   expect plan_for("Behind = on", extra_edits: 0) fails Refusal.gave_up(:extra_edits)
 }
 
+// Low's bits can only be entered at Word, where 0x05 would be closer to the block than 0x15.
+test "an answer that another request can enter isn't blamed, even when the search stops" {
+  menus = menu_file.parse("""
+    size 3
+    number Low at 0 width 4 when never
+    number Word at 0 when Open == on
+    toggle Open at 1
+    toggle Other at 2 when never
+    """)
+  requests = profile.parse("Low = 5\nWord = 0x15\nOther = on", menus)
+  limits = Budget { extra_edits: 0, states: 1000 }
+  expect plan(menus, [0; 3], requests[..2], limits) fails Refusal.gave_up(:extra_edits)
+  expect plan(menus, [0; 3], requests, limits) fails Refusal.unreachable([answer(3, 1)])
+}
+
+test "a cut-off number on its bits doesn't hide that an answer's question is never shown" {
+  menus = menu_file.parse("""
+    size 5
+    number Base at 0 width 32 step 16
+    toggle High at 3 bit 7 when never
+    toggle Map at 4 when High == on
+    """)
+  requests = profile.parse("Map = on\nHigh = on", menus)
+  limits = Budget { extra_edits: 9, states: 1000 }
+  expect plan(menus, [0; 5], requests, limits) fails Refusal.unreachable([answer(1, 1)])
+}
+
 // Makes the edits by the model's rules, and returns whether they're legal and meet the requests.
 fn works(world: World, edits: [Answer]) -> Bool {
   var now = Progress { block: world.start }
@@ -178,7 +205,7 @@ test "a cut-off on values never makes a profile impossible, or a longer plan the
 test "a fixed run of worlds loses plans to a low cut-off, and says so each time" {
   set_time_limit(120s)
   family = each(Family.all)
-  verdicts = List.filled_by(3000, seed => check_past_cutoff(family.draw(u64(seed)), low_cutoff))
+  verdicts = List.filled_by(6000, seed => check_past_cutoff(family.draw(u64(seed)), low_cutoff))
   expect Verdict.all.all(verdict => verdicts.count(it => it == verdict) >= 5)
 }
 

@@ -10,12 +10,7 @@ type Visit = enter(Size) | leave(Size)
 // Each comes before its own prerequisites, unless they form a cycle, and otherwise they tend to be
 // in the menus' order.
 pub fn editable_questions(menus: Menus, sharing: Sharing, requests: [Answer]) -> List<Size> {
-  with_prerequisites(menus, sharing, requests.map(request => request.question))
-}
-
-// The same, starting from any questions.
-pub fn with_prerequisites(menus: Menus, sharing: Sharing, questions: [Size]) -> List<Size> {
-  var visits = questions.sorted().map(index => Visit.enter(index))
+  var visits = requests.map(request => request.question).sorted().map(index => Visit.enter(index))
   var is_seen = List.filled(menus.questions.size, false), finished = List<Size>()
   while visits.pop() is some(visit) {
     match visit {

@@ -1,5 +1,8 @@
 // What the search works on: the block reduced to a few packed bits for each cell that matters, the
 // edits worth trying as actions, and the requested answers as facts to make true.
+//
+// An answer that an extra edit stores doesn't count until it's entered. So a requested cell that
+// this could happen to has a *mark*: one more cell, of one bit, that takes over its goal.
 import ./cells { Need }
 import ./menus { Answer }
 
@@ -49,6 +52,9 @@ pub data Cell {
 }
 
 pub data Write { cell: Size, slot: Slot, bits: u64 }
+
+// `answer` is the fact that a cell has its requested value, and `goal` that its mark is set.
+data Mark { answer: Size, goal: Size, set: Write }
 
 pub data Action {
   answer: Answer,
@@ -101,9 +107,50 @@ pub fn Puzzle.add_actions(edit self, take actions: List<Action>) {
   }
 
   hidden_for_good = Set.of(hidden)
+  var usable = List<Action>()
   for number, action in take actions {
-    if not hidden_for_good.has(number) { @add_action(action) }
+    if not hidden_for_good.has(number) { usable.push(action) }
   }
+
+  @add_marks(edit usable)
+  for action in take usable { @add_action(action) }
+}
+
+// A requested edit sets a cell's mark, and any other value clears it. An extra edit that writes the
+// answer leaves the mark as it was, since it changes the cell only if the mark is already clear.
+fn Puzzle.add_marks(edit self, edit actions: [Action]) {
+  var marks = Map<Size, Mark>()  // by the cell that each is for
+  for action in actions {
+    for write in action.writes {
+      answer = @cells[write.cell].goal else continue
+      if action.is_extra and @facts[answer].admits(write.bits) {
+        marks[write.cell] = @add_mark(answer, marks.size)
+      }
+    }
+  }
+
+  @goals = @goals.map(goal => marks.get(@facts[goal].cell)?.goal else goal)
+  for edit action in actions {
+    action.writes += action.writes.filter_map(write => {
+      mark = try marks.get(write.cell)
+      if not action.is_extra { return mark.set }
+      if @facts[mark.answer].admits(write.bits) { none } else { Write { ..mark.set, bits: 0 } }
+    })
+  }
+}
+
+// Moves a cell's goal to a new mark, which starts out set if the block has the answer.
+fn Puzzle.add_mark(edit self, answer: Size, number: Size) -> Mark {
+  if number % 64 == 0 { @start.push(0) }
+  slot = Slot { word: @start.size - 1, mask: u64(1) << (number % 64) }
+  if @holds(answer, @start) { @start[slot.word] |= slot.mask }
+
+  (cell, goal) = (@cells.size, @facts.size)
+  @cells[@facts[answer].cell].goal = none
+  @cells.push(Cell { slot, goal, facts: [goal] })
+  @facts.push(PackedFact { cell, slot, low: slot.mask, high: slot.mask })
+  @footprints.push(Footprint {})
+  Mark { answer, goal, set: Write { cell, slot, bits: slot.mask } }
 }
 
 fn Puzzle.facts_made(self, action: Action) -> List<Size> {

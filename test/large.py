@@ -92,13 +92,16 @@ def check_applied(name, questions, start, wanted, locked_bits):
     result = run(name, profile_for(wanted), "--max-extra", str(len(questions)))
     assert result.returncode == 0
 
-    block = start
+    # `owed` has the bits that an extra edit changed, and no requested edit has entered since.
+    block, owed, answers = start, 0, {q.name: value for q, value in wanted}
     for index, value in re.findall(r"^(?:extra|requested) +Q(\d+): \d+ -> (\d+)", result.stdout, re.M):
         question = questions[int(index)]
         assert question.is_available(block) and int(value) <= question.top
-        block = question.written(block, int(value))
+        before, block = block, question.written(block, int(value))
         assert (block ^ start) & locked_bits == 0
-    assert all(q.read(block) == value for q, value in wanted)
+        is_requested = answers.get(question.name) == int(value)
+        owed = question.written(owed, 0) if is_requested else owed | before ^ block
+    assert all(q.read(block) == value and q.read(owed) == 0 for q, value in wanted)
     with open("new", "rb") as file:
         assert file.read() == block.to_bytes(2 * len(questions) + 1, "little")
     os.remove("new")
