@@ -83,6 +83,18 @@ fn works(world: World, edits: [Answer]) -> Bool {
   world.is_done(now)
 }
 
+// Whether the plan would still work without an extra edit, or without one that changes nothing.
+fn has_spare_edit(world: World, edits: [Answer]) -> Bool {
+  var block = world.start
+  for at, change in edits {
+    before = replace(edit block, world.settings[change.question].written(block, change.value))
+    needs_reason = block == before or not world.requests.has((change.question, change.value))
+    if needs_reason and works(world, edits[..at] + edits[at + 1..]) { return true }
+  }
+
+  false
+}
+
 // Returns the number of extra edits, or none if the profile is impossible.
 fn check_against_model(world: World) -> Int? {
   menus = menu_file.parse(world.menu_text())
@@ -120,7 +132,7 @@ fn check_against_model(world: World) -> Int? {
     }
   }
 
-  // The greedy search finds a plan too, and needs each of its extra edits.
+  // The greedy search finds a plan too, and has no edit to spare.
   sharing = Sharing.new(menus)
   editable = prerequisites.editable_questions(menus, sharing, requests)
   puzzle = compile.compile(menus, sharing, start, requests, editable)
@@ -128,9 +140,7 @@ fn check_against_model(world: World) -> Int? {
     var budget = Budget { ..roomy, extra_edits: limit }
     :found(edits) = search.solve(puzzle, :greedy, edit budget) else panic("no greedy plan")
     expect works(world, edits) and edits.count(change => not requests.has(change)) <= limit
-    for at, change in edits {
-      expect requests.has(change) or not works(world, edits[..at] + edits[at + 1..])
-    }
+    expect not has_spare_edit(world, edits)
   }
 
   extra_edits
@@ -179,10 +189,7 @@ fn check_past_cutoff(world: World, cutoff: Cutoff, states: Size = 1_000_000) -> 
   }
 
   edits = found.edits
-  expect works(world, edits)
-  for at, change in edits {
-    expect requests.has(change) or not works(world, edits[..at] + edits[at + 1..])
-  }
+  expect works(world, edits) and not has_spare_edit(world, edits)
 
   cost = (edits.count(change => not requests.has(change)), edits.size)
   is_beaten = best is some(least) and least < cost

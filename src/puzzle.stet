@@ -46,6 +46,7 @@ fn Footprint.add(edit self, action: Action) {
 
 pub data Cell {
   slot: Slot,
+  is_mark: Bool = false,
   goal: Size? = none,
   facts: List<Size> = [],
   writers: List<(Size, u64)> = [],  // each action that writes it, and the bits that it writes
@@ -147,7 +148,7 @@ fn Puzzle.add_mark(edit self, answer: Size, number: Size) -> Mark {
 
   (cell, goal) = (@cells.size, @facts.size)
   @cells[@facts[answer].cell].goal = none
-  @cells.push(Cell { slot, goal, facts: [goal] })
+  @cells.push(Cell { slot, is_mark: true, goal, facts: [goal] })
   @facts.push(PackedFact { cell, slot, low: slot.mask, high: slot.mask })
   @footprints.push(Footprint {})
   Mark { answer, goal, set: Write { cell, slot, bits: slot.mask } }
@@ -212,8 +213,15 @@ pub fn Puzzle.first_unmet_goal(self, state: [u64]) -> Size? {
   @goals.first_where(goal => not @holds(goal, state))
 }
 
+fn Write.would_change(self, state: [u64]) -> Bool { state[@slot.word] & @slot.mask != @bits }
+
 pub fn Action.would_change(self, state: [u64]) -> Bool {
-  @writes.any(write => state[write.slot.word] & write.slot.mask != write.bits)
+  @writes.any(write => write.would_change(state))
+}
+
+// The same, apart from marks.
+pub fn Puzzle.would_change_block(self, action: Action, state: [u64]) -> Bool {
+  action.writes.any(write => not @cells[write.cell].is_mark and write.would_change(state))
 }
 
 pub fn Action.apply(self, edit state: [u64]) {

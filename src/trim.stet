@@ -1,15 +1,19 @@
 // Removes the detours from a plan that was found in a hurry.
 import ./puzzle { Puzzle }
 
-// Returns a part of the plan that still meets the goals, and wouldn't without any one extra edit.
+// Returns a part of the plan that still meets the goals, and wouldn't without any one edit that's
+// extra or changes nothing.
 pub fn trim(puzzle: Puzzle, take plan: List<Size>) -> List<Size> {
   loop {
     size_before = plan.size
-    var at = 0
+    var at = 0, state = copy puzzle.start
     while at < plan.size {
-      if puzzle.actions[plan[at]].is_extra and without(puzzle, plan, at) is some(shorter) {
+      action = puzzle.actions[plan[at]]
+      needs_reason = action.is_extra or not puzzle.would_change_block(action, state)
+      if needs_reason and without(puzzle, plan, at) is some(shorter) {
         plan = shorter
       } else {
+        action.apply(edit state)
         at += 1
       }
     }

@@ -33,3 +33,18 @@ test "an edit goes if it only made up for a later detour" {
   plan = detour.map(text => Size(edits.find(text) else panic("no such action")))
   expect trim(puzzle, plan).map(number => edits[number]) == ["C = on"]
 }
+
+test "an edit that changes nothing stays only if no later one enters its bits" {
+  menus = menu_file.parse("""
+    size 1
+    number Mode at 0 range 0..3
+    toggle Boost at 0 bit 0 when Mode == 3
+    number Both at 0 width 2 when Mode == 3
+    """)
+  requests = profile.parse("Boost = on\nBoth = 1", menus)
+  puzzle = compile.compile(menus, Sharing.new(menus), [0], requests, [2, 1, 0])
+  edits = puzzle.actions.map(action => menus.answer_text(action.answer))
+  detour = ["Mode = 3", "Boost = on", "Both = 1"]
+  plan = detour.map(text => Size(edits.find(text) else panic("no such action")))
+  expect trim(puzzle, plan).map(number => edits[number]) == ["Mode = 3", "Both = 1"]
+}
