@@ -72,7 +72,7 @@ The proofs start from the menus and the profile as they were parsed. Their terms
 **Any block that's written**
 - It's what the listed edits make of BLOCK, in their order. Each is made while its question is available and allows the value, and none changes a locked bit, even for a moment.
 - It holds every requested answer, and has BLOCK's size and its undescribed bits.
-- No single extra edit could be left out. The question that it's "needed for" would then be hidden at its turn, or end with the wrong answer.
+- No single extra edit could be left out. The question that it's "needed for" would then be hidden at its turn.
 
 These three are checked on every run, before anything is written. The proofs show that no bad plan gets past the checks, and that src/editor.stet refuses no good one. They don't show that the search's plan passes. If one didn't, the program would panic, with exit code 101 and OUT as it was.
 

@@ -52,8 +52,7 @@ fn Run.edit_rows(self, requested: Set<Answer>) -> List<Edit> {
     needed_for: Size? = if requested.has(change) {
       none
     } else {
-      @first_to_fail(block, @plan.edits[at + 1..])
-        else panic("a plan needs each of its extra edits")
+      @first_hidden(block, @plan.edits[at + 1..]) else panic("a plan needs each of its extra edits")
     }
 
     rows.push(Edit { answer: change, from: field.load(block), needed_for })
@@ -63,10 +62,10 @@ fn Run.edit_rows(self, requested: Set<Answer>) -> List<Edit> {
   rows
 }
 
-// Returns the first question that can't be edited, or else ends up wrong, if only these edits
-// follow.
-fn Run.first_to_fail(self, before: [u8], edits: [Answer]) -> Size? {
-  claim if result is some(index) { rules.goes_wrong(@menus, before, @requests, edits, index) }
+// Returns the first question that can't be edited if only these edits follow. That's all that an
+// extra edit can be needed for, since it never has the last word on an answer.
+fn Run.first_hidden(self, before: [u8], edits: [Answer]) -> Size? {
+  claim if result is some(index) { rules.finds_hidden(@menus, before, edits, index) }
 
   var block = copy before
   for at, change in edits {
@@ -77,9 +76,7 @@ fn Run.first_to_fail(self, before: [u8], edits: [Answer]) -> Size? {
     question.field.store(edit block, change.value)
   }
 
-  @requests.first_where(
-    request => @menus.questions[request.question].field.load(block) != request.value
-  )?.question
+  none
 }
 
 // Lists the answers that another question's edit changed, and the requests that needed no edit.

@@ -158,7 +158,7 @@ pub spec fn describes_edits(
 }
 
 // The row has the edit and the value that it replaces. Unless the profile asked for the edit, the
-// row names a question that would go wrong without it.
+// row names a question that would be hidden at its turn without it.
 pub spec fn describes_edit(
   menus: Menus,
   start: [u8],
@@ -173,26 +173,15 @@ pub spec fn describes_edit(
     and row.from == question.field.number_in(after(menus, start, edits[..at]))
     and (row.needed_for is none) == requests.has(change)
     and if row.needed_for is some(index) {
-      goes_wrong(menus, after(menus, start, edits[..at]), requests, edits[at + 1..], index)
+      finds_hidden(menus, after(menus, start, edits[..at]), edits[at + 1..], index)
     }
 }
 
-// Whether these edits would find the question hidden, or leave it without its requested answer.
-pub spec fn goes_wrong(
-  menus: Menus,
-  start: [u8],
-  requests: [Answer],
-  edits: [Answer],
-  index: Int,
-) -> Bool {
+// Whether one of these edits would find the question hidden.
+pub spec fn finds_hidden(menus: Menus, start: [u8], edits: [Answer], index: Int) -> Bool {
   question = menus.questions.get(index) else return false
-  is_hidden = any at, change in edits {
+  any at, change in edits {
     change.question == index and not is_shown(menus, question, after(menus, start, edits[..at]))
-  }
-
-  is_hidden or any request in requests {
-    request.question == index
-      and not question.field.stores(after(menus, start, edits), request.value)
   }
 }
 
@@ -312,7 +301,7 @@ proof fn wrong_ending_is_no_plan(
   rest: [Answer],
   index: Int,
 ) {
-  require goes_wrong(menus, after(menus, start, first), requests, rest, index)
+  require finds_hidden(menus, after(menus, start, first), rest, index)
   claim not is_plan(menus, start, requests, first + rest)
 
   edits_can_pause(menus, start, first, rest)
