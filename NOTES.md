@@ -17,7 +17,7 @@ None.
 - Prerequisites aren't put back unless the profile asks for their old answers.
 - A checksum that no question describes is left as it was. If the firmware checks one, it has to be mended before the block is used.
 - Rule 7 also covers an answer that the starting block had, if an extra edit disturbs it on the way. One that no edit disturbs is `kept`, even if its question is hidden.
-- Any requested question on a bit can enter it, so two answers on the same bits are met by entering either.
+- Any requested question on a bit can enter it, so two answers on the same bits are met by entering either. The other is then `shared`, or `kept` if the starting block had it.
 - If an extra edit has already stored the right value, the answer is entered again, as in `requested Boost: on -> on`, and counted in the last line. An edit that changes nothing is made only where rule 7 calls for it.
 - An extra edit that reveals a question so that its answer can be entered is "needed for" that question.
 - A condition reads the stored bits of the question that it names, even if that one is hidden, or holds a value that it doesn't allow.

@@ -27,7 +27,7 @@ That prints:
     warning   Turbo has its answer but is hidden (shown when: "Expert Mode" == on and "Anti-Theft" == off)
     edits     3 requested and 3 extra, with 5 bytes changed
 
-The `requested` and `extra` rows are the edits, in order. A `shared` row is an answer that changed because another question has its bits, and a `kept` row is a request that already held. A stored value that is none of a question's options is shown as `raw(8)`. To see the listing without keeping the block, use `-o /dev/null`.
+The `requested` and `extra` rows are the edits, in order. An answer that an extra edit has already stored is entered again, as in `requested Boost: on -> on`. A `shared` row is an answer that changed because another question has its bits, and a `kept` row is a request that already held. A stored value that is none of a question's options is shown as `raw(8)`. To see the listing without keeping the block, use `-o /dev/null`.
 
 | Exit code | Meaning |
 |-|-|
@@ -57,9 +57,9 @@ The `requested` and `extra` rows are the edits, in order. A `shared` row is an a
 In both files, `#` starts a comment, and numbers are decimal or start with `0x`. A name with anything but ASCII letters, digits, `_`, `-` and `+` goes in double quotes.
 
 ## The search
-It may edit the requested questions and their prerequisites: the questions on bits that their conditions read, and so on. It looks for the plan with the fewest extra edits, and allows at most `--max-extra` of them (100). If that takes over a tenth of `--max-states` (200,000), it settles for any plan in which every extra edit is needed, and warns that another may have fewer.
+It may edit the requested questions and their prerequisites: the questions on bits that their conditions read, and so on. Whenever an extra edit changes a bit of a requested answer, a later `requested` edit has to enter that bit, and a profile is impossible if none can. Among the plans that keep this rule, it looks for the one with the fewest extra edits, and allows at most `--max-extra` of them (100). If that takes over a tenth of `--max-states` (200,000), it settles for any plan in which every extra edit is needed, and warns that another may have fewer.
 
-With 5,000 questions, a profile of 200 answers takes about 10 ms, and one of 3,000 about a second. Refusing one that large can take ten seconds. Numbers that are also cut into flags cost more: ten 32-bit ones, with a setting behind every flag, take 3 seconds, and several times as many can use up the states.
+With 5,000 questions, a profile of 200 answers takes about 10 ms, and one of 3,000 about a second. Refusing one that large can take ten seconds. Numbers that are also cut into flags cost more: forty 32-bit ones, with every flag and a setting behind it in the profile, take 3 seconds.
 
 ## What's proved
 The proofs start from the menus and the profile as they were parsed. Their terms are defined in src/rules.stet, src/wording.stet and the end of src/field.stet, down to the block's bits, without calling the code that they judge.
@@ -72,9 +72,10 @@ The proofs start from the menus and the profile as they were parsed. Their terms
 **Any block that's written**
 - It's what the listed edits make of BLOCK, in their order. Each is made while its question is available and allows the value, and none changes a locked bit, even for a moment.
 - It holds every requested answer, and has BLOCK's size and its undescribed bits.
+- No extra edit has the last word on a requested bit. If it changes one, a later `requested` edit is made at a question whose place includes that bit.
 - No single extra edit could be left out. The question that it's "needed for" would then be hidden at its turn.
 
-These three are checked on every run, before anything is written. The proofs show that no bad plan gets past the checks, and that src/editor.stet refuses no good one. They don't show that the search's plan passes. If one didn't, the program would panic, with exit code 101 and OUT as it was.
+These four are checked on every run, before anything is written. The proofs show that no bad plan gets past the checks, and that src/editor.stet refuses no good one. They don't show that the search's plan passes. If one didn't, the program would panic, with exit code 101 and OUT as it was.
 
 **The listing**
 - It's printed only after the block is saved, and begins with a line for each edit, with the right name, old value and new value. An edit is `requested` just when it enters an answer from the profile.
@@ -91,6 +92,7 @@ Most of these are compared with a brute-force model on thousands of random menus
 
 - That the files are parsed as this page says, including which locks and conditions a menu passes on.
 - That a plan is found if there is one, that it passes the checks above, that it's the shortest, and that no possible profile is called impossible.
+- That an edit which changes nothing is made only where a requested bit has to be entered.
 - That a plan which is lost to the cut-off on a number's values leads to exit code 3, or to the warning that another plan may have fewer edits. The model tries every value of numbers of up to 14 bits, at the real cut-off and at much lower ones. For larger ranges it tries a few values, so there it can miss a plan too.
 - Which rows are `kept`, the warnings, the last line of the listing, and the wording of refusals.
 - That the answers which a refusal names can't hold together.
