@@ -37,8 +37,8 @@ pub fn apply(menus: Menus, start: [u8], requests: [Answer], edits: [Answer]) -> 
   for done, change in edits {
     invariant block == rules.after(menus, start, edits[..done])
     invariant every at in 0..done { rules.can_make(menus, start, edits, at) }
-    invariant rules.keeps_locked_bits(menus, start, block)
-    invariant rules.keeps_undescribed_bits(menus, start, block)
+    invariant rules.keeps_locked_bits(menus, start, block)       // even for a moment
+    invariant rules.keeps_undescribed_bits(menus, start, block)  // only fields are stored
 
     question = menus.questions[change.question]
     if not menus.is_available(question, block) { fail Violation.unavailable(change.question) }
