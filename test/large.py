@@ -120,7 +120,7 @@ def try_seed(count, seed):
     with open("block", "wb") as file:
         file.write(start.to_bytes(2 * count + 1, "little"))
 
-    # Someone wanders through the menus, so the answers that they leave are known to be possible.
+    # Someone wanders through the menus, so the answers agree, and each question can be revealed.
     end, edited = start, {}
     for _ in range(3 * count):
         q = rng.choice(questions)
