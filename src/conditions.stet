@@ -1,16 +1,15 @@
-// Reads the condition that follows `when` in a menu file. `not` binds tightest, and then `and`.
+// Reads the condition that follows `when` or `needs`. `not` binds tightest, and then `and`.
 import ./lines { Line }
 import ./menus { Condition, Gate, Menus, Question, Relation }
 
 pub fn parse(edit line: Line, menus: Menus) -> Gate {
-  text = line.rest()
+  start = line.position()
   var named = List<Size>()
   condition = read_alternatives(edit line, menus, edit named) catch TooDeep {} {
     fail line.mistake("the condition is nested too deeply")
   }
 
-  line.demand_end()
-  Gate { condition, text, named }
+  Gate { condition, text: line.text_since(start), named }
 }
 
 fn read_alternatives(edit line: Line, menus: Menus, edit named: List<Size>) -> Condition {

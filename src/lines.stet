@@ -82,9 +82,14 @@ pub fn Line.expected(self, what: Str) -> Mistake {
   @mistake("expected {what}, but found {@text[token.start..token.end]}")
 }
 
-// Consumes a keyword or a symbol if it comes next. A name in quotes is never a keyword.
+// Whether this keyword or symbol comes next. A name in quotes is never a keyword.
+pub fn Line.has_next(self, text: Str) -> Bool {
+  @tokens.get(@next) is some(token) and token.kind != :quoted and token.text == text
+}
+
+// Consumes a keyword or a symbol if it comes next.
 pub fn Line.eat(edit self, text: Str) -> Bool {
-  is_next = @tokens.get(@next) is some(token) and token.kind != :quoted and token.text == text
+  is_next = @has_next(text)
   if is_next { @next += 1 }
   is_next
 }
@@ -123,8 +128,10 @@ pub fn Line.read_number(edit self, what: Str, low: u64, high: u64) -> u64 {
   fail @expected("{what} from {low} to {high}")
 }
 
-// Returns what hasn't been consumed, as it was written but without a comment.
-pub fn Line.rest(self) -> Text {
-  first = @tokens.get(@next) else return ""
-  @text[first.start..@tokens[@tokens.size - 1].end]
+pub fn Line.position(self) -> Size { @next }
+
+// Returns what has been consumed since that position, as it was written.
+pub fn Line.text_since(self, position: Size) -> Text {
+  if position == @next { return "" }
+  @text[@tokens[position].start..@tokens[@next - 1].end]
 }

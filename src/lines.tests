@@ -7,8 +7,11 @@ test "words, symbols and quoted names need no blanks between them" {
 }
 
 test "comments, blank lines, CR LF and a byte-order mark are skipped" {
-  lines = split("\u{feff}# top\r\n\r\n a = 1 # why\r\n")
-  expect lines.size == 1 and lines[0].number == 3 and lines[0].rest() == "a = 1"
+  var lines = split("\u{feff}# top\r\n\r\n a = 1 # why\r\n")
+  expect lines.size == 1 and lines[0].number == 3
+  for word in ["a", "=", "1"] { lines[0].demand(word) }
+  lines[0].demand_end()
+  expect lines[0].text_since(0) == "a = 1"
 }
 
 test "a comment that ends in a lone CR doesn't swallow the next line" {

@@ -1,4 +1,5 @@
 // Reads a menu file. README.md describes the format.
+import graph { Graph }
 import ./conditions
 import ./field { Field, max_width }
 import ./lines { Line, Mistake }
@@ -7,8 +8,11 @@ import ./menus { Allowed, Menus, Option, Question, Range }
 // No list of bytes can be longer than this.
 const max_block_size = 1 << 48
 
-// What a menu passes on to everything inside it.
-type Scope { line_number: Int = 0, is_locked: Bool = false, gates: List<Size> = [] }
+// What a menu passes on to everything inside it. `clauses` are indexes of lines with conditions.
+type Scope { line_number: Int = 0, is_locked: Bool = false, clauses: List<Size> = [] }
+
+// The gates that a line ends with.
+type Clause { line_number: Int, when: Size?, needs: Size? }
 
 pub fn parse(text: Str) -> Menus {
   var declarations = lines.split(text)
@@ -17,6 +21,7 @@ pub fn parse(text: Str) -> Menus {
 
   // A condition may name a later question, so the conditions are read last.
   var scope = Scope {}, outer_scopes = List<Scope>(), condition_lines = List<Line>()
+  var clauses_by_question = List<List<Size>>()
   for edit line in declarations[1..] {
     if line.eat("end") {
       scope = outer_scopes.pop() else fail line.mistake("there's no menu to end")
@@ -36,11 +41,8 @@ pub fn parse(text: Str) -> Menus {
       }
 
       access = read_access(edit line, scope, edit condition_lines)
-      menus.questions.push(Question {
-        ..question,
-        is_locked: access.is_locked,
-        gates: access.gates,
-      })
+      menus.questions.push(Question { ..question, is_locked: access.is_locked })
+      clauses_by_question.push(access.clauses)
     }
   }
 
@@ -48,16 +50,75 @@ pub fn parse(text: Str) -> Menus {
     fail Mistake { line_number: scope.line_number, message: "this menu has no `end`" }
   }
 
-  for edit line in condition_lines { menus.gates.push(conditions.parse(edit line, menus)) }
+  var clauses = List<Clause>()
+  for edit line in condition_lines {
+    when = read_gate(edit line, "when", edit menus)
+    needs = read_gate(edit line, "needs", edit menus)
+    line.demand_end()
+    clauses.push(Clause { line_number: line.number, when, needs })
+  }
+
+  attach_gates(edit menus, clauses, clauses_by_question)
   menus
 }
 
-// Reads the `locked` and `when` that may end a line, and adds them to those of the outer menus.
+// Reads the keyword and its condition if they come next, and returns the new gate's index.
+fn read_gate(edit line: Line, keyword: Str, edit menus: Menus) -> Size? {
+  if not line.eat(keyword) { return none }
+  menus.gates.push(conditions.parse(edit line, menus))
+  menus.gates.size - 1
+}
+
+// Gives each question the gates of its own line, and of the menus around it.
+fn attach_gates(edit menus: Menus, clauses: [Clause], clauses_by_question: [List<Size>]) {
+  menus.needs = needs_in_order(menus, clauses, clauses_by_question)
+  var positions = Map<Size, Size>()
+  for position, gate in menus.needs { positions[gate] = position }
+
+  for index, edit question in menus.questions {
+    for clause in clauses_by_question[index] {
+      if clauses[clause].when is some(gate) { question.gates.push(gate) }
+      if clauses[clause].needs is some(gate) {
+        question.gates.push(gate)
+        question.needs.push(positions.get(gate) else panic("each `needs` has a position"))
+      }
+    }
+  }
+}
+
+// Returns the `needs` gates, each after those of the questions that it names. Refuses a loop.
+fn needs_in_order(
+  menus: Menus,
+  clauses: [Clause],
+  clauses_by_question: [List<Size>],
+) -> List<Size> {
+  dependencies = Graph.of(clauses, (edges, clause) => {
+    gate = clause.needs else return
+    for named in menus.gates[gate].named {
+      for other in clauses_by_question[named] { edges.add(other) }
+    }
+  })
+
+  order = dependencies.reverse_toposort() catch cycle {
+    first = clauses[cycle.nodes[0]]
+    gate = first.needs else panic("only a `needs` leads anywhere")
+    next = Int(cycle.nodes[1 % cycle.nodes.size])
+    looped = menus.gates[gate].named.first_where(named => clauses_by_question[named].has(next))
+      else panic("each step of a loop is through a named question")
+    message = "{menus.questions[looped].name} needs itself, directly or through others"
+    fail Mistake { line_number: first.line_number, message }
+  }
+
+  order.filter_map(clause => clauses[clause].needs)
+}
+
+// Reads the `locked` that may end a line, and sets the line aside if conditions follow. Adds both
+// to those of the outer menus.
 fn read_access(edit line: Line, outer: Scope, edit condition_lines: List<Line>) -> Scope {
   var scope = Scope { ..copy outer, line_number: line.number }
   if line.eat("locked") { scope.is_locked = true }
-  if line.eat("when") {
-    scope.gates.push(condition_lines.size)
+  if line.has_next("when") or line.has_next("needs") {
+    scope.clauses.push(condition_lines.size)
     condition_lines.push(line)
   } else {
     line.demand_end()

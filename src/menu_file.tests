@@ -167,3 +167,71 @@ test "a missing word never unlocks a question or drops a condition, unless it's 
 fn protections(menus: Menus) -> List<(Bool, List<Size>)> {
   menus.questions.map(question => (question.is_locked, question.gates))
 }
+
+test "`needs` follows `when`, hides a question as that does, and covers all that's in a menu" {
+  menus = parse("""
+    size 1
+    menu Outer when D == on needs C == on  # a later question
+      toggle A at 0 locked needs D != on
+      toggle B at 0 when A == off
+    end
+    toggle C at 0 needs (D == on or D == off)
+    toggle D at 0
+    """)
+  expect menus.gates.map(gate => gate.text)
+    == ["D == on", "C == on", "D != on", "A == off", "(D == on or D == off)"]
+  expect menus.questions.map(question => question.gates) == [[0, 1, 2], [0, 1, 3], [4], []]
+  expect menus.questions.map(question => question.needs.map(need => menus.needs[need]))
+    == [[1, 2], [1], [4], []]
+  expect menus.needs == [4, 1, 2]
+}
+
+test "a line has at most one `needs`, which comes last" {
+  for (ending, message) in [
+    ("needs", "expected a question's name at the end of the line"),
+    ("when needs A == on", "there's no question named needs"),
+    ("needs A == on when A == on", "expected the end of the line, but found when"),
+    ("needs A == on needs A == on", "expected the end of the line, but found needs"),
+    ("needs A == on locked", "expected the end of the line, but found locked"),
+  ] {
+    expect message_for("size 1\ntoggle A at 0\ntoggle B at 0 {ending}") == "3: {message}"
+  }
+}
+
+test "`needs` is still a name wherever a name can be" {
+  menus = parse("""
+    size 1
+    menu needs when needs == needs
+      choice needs at 0 options a=0 needs=1 when needs == a or needs != needs
+    end
+    menu needs needs needs == needs
+      choice B at 0 options needs=0 when needs == needs needs needs == a
+    end
+    """)
+  expect menus.questions.map(question => (question.gates.size, question.needs.size))
+    == [(2, 0), (3, 2)]
+}
+
+test "a question that needs itself is refused, at a line of the loop" {
+  for (text, place) in [
+    ("toggle A at 0 needs A == on", "2: A"),
+    ("toggle A at 0 needs never and not A == on", "2: A"),
+    ("menu M needs B == on\ntoggle A at 0\nmenu N\ntoggle B at 0\nend\nend", "2: B"),
+    (
+      "toggle A at 0 needs B == on\ntoggle B at 0 needs C == on\ntoggle C at 0 needs B == on",
+      "3: C",
+    ),
+  ] {
+    expect message_for("size 1\n{text}") == "{place} needs itself, directly or through others"
+  }
+}
+
+test "a loop through `when` or shared bits is no mistake, and nor are two ways to one question" {
+  expect message_for("""
+    size 1
+    toggle A at 0 when A == on needs B == on and C == on
+    toggle B at 0 when A == on needs C == on
+    toggle C at 0 when B == on
+    """)
+    == "accepted"
+}

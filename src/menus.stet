@@ -9,6 +9,7 @@ pub data Menus {
   questions: List<Question> = [],
   by_name: Map<Text, Size> = Map(),  // each question's index
   gates: List<Gate> = [],
+  needs: List<Size> = [],  // the `needs` gates, each after those of the questions that it names
 }
 
 pub data Question {
@@ -17,6 +18,7 @@ pub data Question {
   allowed: Allowed,
   is_locked: Bool = false,
   gates: List<Size> = [],  // its own and those of the menus around it, as indexes in Menus.gates
+  needs: List<Size> = [],  // those of them that are `needs`, as indexes in Menus.needs
 }
 
 pub type Allowed = options(List<Option>) | range(Range)
@@ -27,7 +29,7 @@ pub data Range { low: u64, high: u64, step: u64 } where low <= high and step > 0
 // in a plan.
 pub data Answer { question: Size, value: u64 }
 
-// The condition on a menu or a question, how the file spelled it, and the questions that it names.
+// A `when` or `needs` condition, how the file spelled it, and the questions that it names.
 pub data Gate { condition: Condition, text: Text, named: List<Size> = [] }
 
 pub type Condition =
