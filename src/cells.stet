@@ -78,7 +78,7 @@ pub fn Facts.number(edit self, fact: Fact) -> Size { @numbers.get_or_insert(fact
 // Returns what's needed for the condition to have this outcome.
 pub fn Facts.need(edit self, cells: Cells, condition: Condition, outcome: Bool) -> Need {
   match condition {
-    :compare(field, relation, value) => {
+    :compare(_, field, relation, value) => {
       @comparison(cells.parts(field), if outcome { relation } else { opposite(relation) }, value)
     }
     :opposite(inner) => @need(cells, inner, not outcome)

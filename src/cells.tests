@@ -32,14 +32,14 @@ fn check_translation(condition: Condition) {
 test "every comparison on a field of three cells means the same as facts" {
   for relation in Relation.all {
     for value in 0..32 {
-      check_translation(:compare(bits(0, 5), relation, u64(value)))
+      check_translation(:compare(0, bits(0, 5), relation, u64(value)))
     }
   }
 }
 
 test "negations are pushed through `and` and `or`" {
-  low = Condition.compare(bits(0, 5), :less, 20)
-  marked = Condition.compare(bits(2, 3), :equal, 1)
+  low = Condition.compare(0, bits(0, 5), :less, 20)
+  marked = Condition.compare(0, bits(2, 3), :equal, 1)
   check_translation(:opposite(:all_of([low, :opposite(marked)])))
   check_translation(:any_of([:opposite(low), marked, :any_of([])]))
 }

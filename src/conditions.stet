@@ -43,7 +43,7 @@ fn read_term(edit line: Line, menus: Menus, edit named: List<Size>) -> Condition
   question = menus.questions[index]
   relation = Relation.all.first_where(relation => line.eat(relation.symbol))
     else fail line.expected("==, !=, <, <=, > or >=")
-  :compare(question.field, relation, read_operand(edit line, question))
+  :compare(index, question.field, relation, read_operand(edit line, question))
 }
 
 // Reads a question's name, and returns its index.

@@ -1,3 +1,4 @@
+import random
 import ./worlds { Family }
 
 fn only_question(line: Str) -> Question { parse("size 16\n{line}").questions[0] }
@@ -234,4 +235,17 @@ test "a loop through `when` or shared bits is no mistake, and nor are two ways t
     toggle C at 0 when B == on
     """)
     == "accepted"
+}
+
+test "drawn menus are refused just when the model has a loop" {
+  var loop_count = 0
+  for seed in 0..1000 {
+    var rng = random.new(u64(seed))
+    world = worlds.with_one_more_need(edit rng, worlds.needy(rng.next()))
+    message = message_for(world.menu_text())
+    expect if world.has_loop() { message.contains("needs itself") } else { message == "accepted" }
+    loop_count += Int(world.has_loop())
+  }
+
+  expect loop_count > 20
 }

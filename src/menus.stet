@@ -33,7 +33,7 @@ pub data Answer { question: Size, value: u64 }
 pub data Gate { condition: Condition, text: Text, named: List<Size> = [] }
 
 pub type Condition =
-  | compare(Field, Relation, u64)
+  | compare(question: Size, field: Field, relation: Relation, value: u64)
   | opposite(Condition)
   | all_of(List<Condition>)
   | any_of(List<Condition>)
@@ -65,7 +65,7 @@ pub fn Condition.holds(self, block: [u8]) -> Bool {
   claim result == rules.is_true(self, block)
 
   match self {
-    :compare(field, relation, value) => relation.holds(field.load(block), value)
+    :compare(_, field, relation, value) => relation.holds(field.load(block), value)
     :opposite(inner) => not inner.holds(block)
     :all_of(parts) => parts.all(part => part.holds(block))
     :any_of(parts) => parts.any(part => part.holds(block))
@@ -74,7 +74,7 @@ pub fn Condition.holds(self, block: [u8]) -> Bool {
 
 pub fn Condition.each_comparison(self, visit: fn(Field, u64)) {
   match self {
-    :compare(field, _, value) => visit(field, value)
+    :compare(_, field, _, value) => visit(field, value)
     :opposite(inner) => inner.each_comparison(visit)
     :all_of(parts) | :any_of(parts) => for part in parts { part.each_comparison(visit) }
   }

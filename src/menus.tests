@@ -24,8 +24,8 @@ test "each relation, below, at and above its value" {
 }
 
 test "a question is available only while all of its gates are open" {
-  above_one = Condition.compare(first_byte, :greater, 1)
-  not_three = Condition.opposite(:compare(first_byte, :equal, 3))
+  above_one = Condition.compare(0, first_byte, :greater, 1)
+  not_three = Condition.opposite(:compare(0, first_byte, :equal, 3))
   gates = [above_one, not_three].map(condition => Gate { condition, text: "" })
   menus = Menus { block_size: 1, questions: [], gates }
   question = Question { ..question_allowing(:options([])), gates: [0, 1] }

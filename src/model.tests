@@ -10,7 +10,7 @@ pub type Rule =
 
 pub type Kind = toggle | choice(List<i128>) | number(low: i128, high: i128, step: i128)
 
-pub data Menu { is_locked: Bool = false, rule: Rule? = none }
+pub data Menu { is_locked: Bool = false, rule: Rule? = none, needs: Rule? = none }
 
 pub data Setting {
   first_bit: Int,
@@ -19,6 +19,7 @@ pub data Setting {
   is_locked: Bool = false,
   menus: List<Int> = [],  // the indexes of those around it, outermost first
   rule: Rule? = none,
+  needs: Rule? = none,
   samples: List<i128>? = none,  // the values to try, if it allows too many
 }
 
@@ -90,9 +91,11 @@ fn World.spelling(self, rule: Rule) -> Text {
   }
 }
 
-fn World.line_end(self, is_locked: Bool, rule: Rule?) -> Text {
-  condition = if rule is some(given) { " when {@spelling(given)}" } else { "" }
-  "{if is_locked { " locked" } else { "" }}{condition}\n"
+fn World.line_end(self, is_locked: Bool, rule: Rule?, needs: Rule?) -> Text {
+  var text = if is_locked { " locked" } else { "" }
+  if rule is some(given) { text.add(" when {@spelling(given)}") }
+  if needs is some(given) { text.add(" needs {@spelling(given)}") }
+  text + "\n"
 }
 
 pub fn World.menu_text(self) -> Text {
@@ -105,10 +108,11 @@ pub fn World.menu_text(self) -> Text {
 
     for menu in setting.menus[open.size..] {
       open.push(menu)
-      text.add("menu M{menu}{@line_end(@menus[menu].is_locked, @menus[menu].rule)}")
+      opened = @menus[menu]
+      text.add("menu M{menu}{@line_end(opened.is_locked, opened.rule, opened.needs)}")
     }
 
-    text.add("{setting.declaration(index)}{@line_end(setting.is_locked, setting.rule)}")
+    text.add(setting.declaration(index) + @line_end(setting.is_locked, setting.rule, setting.needs))
   }
 
   text + "end\n".repeat(open.size)
@@ -136,13 +140,65 @@ pub fn World.is_true(self, rule: Rule, block: i128) -> Bool {
   }
 }
 
+// The `needs` of a question and of the menus around it.
+pub fn World.needs_of(self, setting: Setting) -> List<Rule> {
+  (setting.menus.map(menu => @menus[menu].needs) + [setting.needs]).filter_map(rule => rule)
+}
+
 pub fn World.is_shown(self, setting: Setting, block: i128) -> Bool {
   for menu in setting.menus {
     if @menus[menu].rule is some(rule) and not @is_true(rule, block) { return false }
+    if @menus[menu].needs is some(rule) and not @is_true(rule, block) { return false }
   }
 
+  if setting.needs is some(rule) and not @is_true(rule, block) { return false }
   rule = setting.rule else return true
   @is_true(rule, block)
+}
+
+pub fn World.is_in_effect(self, setting: Setting, block: i128) -> Bool {
+  @needs_of(setting).all(rule => @is_true_in_effect(rule, block))
+}
+
+fn World.is_true_in_effect(self, rule: Rule, block: i128) -> Bool {
+  match rule {
+    :compare(index, _, _) => @is_true(rule, block) and @is_in_effect(@settings[index], block)
+    :negate(inner) => not @is_true_in_effect(inner, block)
+    :both(a, b) => @is_true_in_effect(a, block) and @is_true_in_effect(b, block)
+    :either(a, b) => @is_true_in_effect(a, block) or @is_true_in_effect(b, block)
+    :nothing => false
+  }
+}
+
+fn Rule.named(self) -> List<Int> {
+  match self {
+    :compare(index, _, _) => [index]
+    :negate(inner) => inner.named()
+    :both(a, b) | :either(a, b) => a.named() + b.named()
+    :nothing => []
+  }
+}
+
+// The questions that this one needs, directly or through others.
+fn World.needed_by(self, index: Int) -> List<Int> {
+  var needed = List<Int>(), pending: List<Int> = [index]
+  while pending.pop() is some(next) {
+    for named in @needs_of(@settings[next]).flat_map(rule => rule.named()) {
+      if needed.has(named) { continue }
+      needed.push(named)
+      pending.push(named)
+    }
+  }
+
+  needed
+}
+
+pub fn World.has_loop(self) -> Bool {
+  for index in 0..@settings.size {
+    if @needed_by(index).has(index) { return true }
+  }
+
+  false
 }
 
 pub fn World.is_locked(self, setting: Setting) -> Bool {

@@ -15,7 +15,7 @@ pub spec fn compares(left: Int, symbol: Str, right: Int) -> Bool {
 
 pub spec fn is_true(condition: Condition, block: [u8]) -> Bool {
   match condition {
-    :compare(field, relation, value) => compares(field.number_in(block), relation.symbol, value)
+    :compare(_, field, relation, value) => compares(field.number_in(block), relation.symbol, value)
     :opposite(inner) => not is_true(inner, block)
     :all_of(parts) => every part in parts { is_true(part, block) }
     :any_of(parts) => any part in parts { is_true(part, block) }
@@ -26,6 +26,66 @@ pub spec fn is_true(condition: Condition, block: [u8]) -> Bool {
 pub spec fn is_shown(menus: Menus, question: Question, block: [u8]) -> Bool {
   every gate in question.gates {
     gate < menus.gates.size and is_true(menus.gates[gate].condition, block)
+  }
+}
+
+// A question is in effect when all of its `needs` conditions are true.
+pub spec fn is_in_effect(menus: Menus, index: Int, block: [u8]) -> Bool {
+  question = menus.questions.get(index) else return false
+  every need in question.needs { meets_need(menus, need, block) }
+}
+
+// `need` is an index in Menus.needs.
+pub spec fn meets_need(menus: Menus, need: Int, block: [u8]) -> Bool {
+  decreases (max(need, 0), 1, 0)
+
+  number = menus.needs.get(need) else return false
+  gate = menus.gates.get(number) else return false
+  is_true_in_effect(menus, gate.condition, need, block)
+}
+
+// Like `is_true`, but a comparison is true only if the question that it names is in effect too.
+// That question's needs are earlier than `need`, or the menus would have been refused for a loop.
+pub spec fn is_true_in_effect(menus: Menus, condition: Condition, need: Int, block: [u8]) -> Bool {
+  decreases (max(need, 0), 0, depth(condition))
+
+  match condition {
+    :compare(index, _, _, _) => is_true(condition, block)
+      and index < menus.questions.size
+      and every earlier in menus.questions[index].needs {
+        earlier < need and meets_need(menus, earlier, block)
+      }
+    :opposite(inner) => not is_true_in_effect(menus, inner, need, block)
+    :all_of(parts) => every part in parts { is_true_in_effect(menus, part, need, block) }
+    :any_of(parts) => any part in parts { is_true_in_effect(menus, part, need, block) }
+  }
+}
+
+spec fn depth(condition: Condition) -> Int {
+  claim result >= 0
+
+  match condition {
+    :compare(_, _, _, _) => 0
+    :opposite(inner) => 1 + depth(inner)
+    :all_of(parts) | :any_of(parts) => 1 + parts.sum(part => depth(part))
+  }
+}
+
+pub spec fn are_in_effect(menus: Menus, requests: [Answer], block: [u8]) -> Bool {
+  every request in requests { is_in_effect(menus, request.question, block) }
+}
+
+// Whether this is the first question in the profile that isn't in effect.
+pub spec fn is_first_ineffective(
+  menus: Menus,
+  requests: [Answer],
+  block: [u8],
+  index: Int,
+) -> Bool {
+  any at, request in requests {
+    request.question == index
+      and not is_in_effect(menus, index, block)
+      and are_in_effect(menus, requests[..at], block)
   }
 }
 

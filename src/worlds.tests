@@ -120,6 +120,61 @@ fn stacked(seed: u64) -> World {
   furnish(edit rng, settings)
 }
 
+// Menus of any other family, or of toggles alone, in which about half of the lines have `needs`.
+pub fn needy(seed: u64) -> World {
+  var rng = random.new(seed)
+  var world = match rng.below(6) {
+    0 => narrow(rng.next())
+    1 => nested(rng.next())
+    2 => wide(rng.next())
+    3 => stacked(rng.next())
+    else => {
+      toggles = List.filled_by(6 + rng.below(4), first_bit => {
+        Setting { first_bit, width: 1, kind: :toggle }
+      })
+
+      furnish(edit rng, toggles)
+    }
+  }
+
+  for _ in world.settings {
+    changed = with_one_more_need(edit rng, world)
+    if not changed.has_loop() { world = changed }
+  }
+
+  // Hidden answers that the block already has are the ones that only `needs` can ask more of.
+  for index, setting in copy world.settings {
+    value = setting.value_in(world.start)
+    is_free =
+      not world.requests.any(((other, _)) => world.settings[other].mask() & setting.mask() != 0)
+    if is_free and setting.allows(value) and rng.below(8) == 0 {
+      world.requests.push((index, value))
+    }
+  }
+
+  world
+}
+
+// Gives some line a `needs`, usually in place of its `when`. That may close a loop.
+pub fn with_one_more_need(edit rng: random.Rng, take world: World) -> World {
+  index = rng.below(world.settings.size)
+  fresh = condition(edit rng, world, if rng.below(4) == 0 { world.settings.size } else { index })
+  is_moved = rng.below(3) > 0
+  if rng.below(3) == 0 and rng.choice(world.settings[index].menus) is some(number) {
+    edit menu = world.menus[number]
+    if menu.needs is none {
+      menu.needs = if is_moved { menu.rule.take() } else { fresh }
+    }
+  } else {
+    edit setting = world.settings[index]
+    if setting.needs is none {
+      setting.needs = if is_moved { setting.rule.take() } else { fresh }
+    }
+  }
+
+  world
+}
+
 // The same fields as `wide`, but most are numbers with a vast range, of which the model tries three
 // values.
 pub fn vast(seed: u64) -> World {

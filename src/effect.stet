@@ -1,0 +1,41 @@
+// Works out which answers are in effect, which is to say that the firmware acts on them.
+import ./menus { Answer, Condition, Menus }
+import ./rules
+
+// Returns the first of the requested questions that isn't in effect in this block.
+pub fn first_ineffective(menus: Menus, requests: [Answer], block: [u8]) -> Size? {
+  claim (result is none) == rules.are_in_effect(menus, requests, block)
+  claim if result is some(index) { rules.is_first_ineffective(menus, requests, block, index) }
+
+  var is_met = List<Bool>()
+  for need, gate in menus.needs {
+    invariant is_met.size == need
+    invariant every done, met in is_met { met == rules.meets_need(menus, done, block) }
+
+    is_met.push(counts(menus, menus.gates[gate].condition, is_met, block))
+  }
+
+  for request in requests {
+    if not is_in_effect(menus, request.question, is_met) { return request.question }
+  }
+
+  none
+}
+
+// `is_met` has an entry for each of Menus.needs so far, which includes all of this question's.
+fn is_in_effect(menus: Menus, index: Size, is_met: [Bool]) -> Bool {
+  menus.questions[index].needs.all(need => is_met[need])
+}
+
+// Whether a `needs` condition is true, given the ones before it.
+fn counts(menus: Menus, condition: Condition, is_met: [Bool], block: [u8]) -> Bool {
+  proved require every need, met in is_met { met == rules.meets_need(menus, need, block) }
+  claim result == rules.is_true_in_effect(menus, condition, is_met.size, block)
+
+  match condition {
+    :compare(index, _, _, _) => condition.holds(block) and is_in_effect(menus, index, is_met)
+    :opposite(inner) => not counts(menus, inner, is_met, block)
+    :all_of(parts) => parts.all(part => counts(menus, part, is_met, block))
+    :any_of(parts) => parts.any(part => counts(menus, part, is_met, block))
+  }
+}
