@@ -73,6 +73,7 @@ pub type Facts { numbers: Map<Fact, Size> = Map() }
 
 pub fn Facts.new() -> Facts { Facts {} }
 pub fn Facts.list(self) -> List<Fact> { @numbers.keys() }
+pub fn Facts.get(self, number: Size) -> Fact { @numbers.key_at(number) }
 pub fn Facts.number(edit self, fact: Fact) -> Size { @numbers.get_or_insert(fact, @numbers.size) }
 
 // Returns what's needed for the condition to have this outcome.

@@ -1,4 +1,5 @@
 // Works out which answers are in effect, which is to say that the firmware acts on them.
+import bitset { BitSet }
 import ./menus { Answer, Condition, Menus }
 import ./rules
 
@@ -38,4 +39,18 @@ fn counts(menus: Menus, condition: Condition, is_met: [Bool], block: [u8]) -> Bo
     :all_of(parts) => parts.all(part => counts(menus, part, is_met, block))
     :any_of(parts) => parts.any(part => counts(menus, part, is_met, block))
   }
+}
+
+// Returns the needs that decide whether these answers are in effect, in Menus.needs' order.
+pub fn needs_behind(menus: Menus, answers: [Answer]) -> List<Size> {
+  var pending = answers.flat_map(answer => menus.questions[answer.question].needs)
+  var found = BitSet.new()
+  while pending.pop() is some(need) {
+    if not found.add(need) { continue }
+    for named in menus.gates[menus.needs[need]].named {
+      pending.extend(menus.questions[named].needs)
+    }
+  }
+
+  found.list()
 }

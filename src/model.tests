@@ -239,6 +239,10 @@ pub fn World.holds_answers(self, block: i128) -> Bool {
   @requests.all(((index, value)) => @settings[index].value_in(block) == value)
 }
 
+pub fn World.are_in_effect(self, block: i128) -> Bool {
+  @requests.all(((index, _)) => @is_in_effect(@settings[index], block))
+}
+
 pub fn World.is_done(self, end: Progress) -> Bool { @holds_answers(end.block) and end.owed == 0 }
 
 fn World.bits_read(self, rule: Rule) -> i128 {

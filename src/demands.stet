@@ -1,0 +1,185 @@
+// Restates "these answers are in effect" as facts about the cells of the final block.
+//
+// Many questions can need the same one, so writing each need out in full could take exponential
+// room. Instead there's a list of *terms*, each of which refers to earlier ones.
+import bitset { BitSet }
+import ./cells { Cells, Fact, Facts, Need }
+import ./menus { Answer, Condition, Menus }
+
+// `facts` has at most one for each cell, and none for a requested cell.
+pub data Demands { facts: List<Fact>, choices: Choices }
+
+// The demands that can be met in several ways. Each of `roots` is the index of an `any_of` term.
+pub type Choices { terms: List<Term> = [], pub readonly roots: List<Size> = [] }
+
+type Term = fact(Size) | all_of(List<Size>) | any_of(List<Size>)
+
+// These two terms come first in a Builder.
+const always = 0
+const impossible = 1
+
+type Builder {
+  menus: read Menus,
+  cells: read Cells,
+  requested: Map<Size, u64> = Map(),  // by cell
+  facts: Facts = Facts.new(),
+  terms: Map<Term, Size> = Map(),
+  outcomes: Map<(Size, Bool), Size> = Map(),  // the terms for each need to be true, and false
+}
+
+// `needs` has all those behind the requests, in order. The choices' facts are added to `facts`.
+pub fn Demands.new(
+  menus: Menus,
+  cells: Cells,
+  requests: [Answer],
+  needs: [Size],
+  edit facts: Facts,
+) -> Demands {
+  var builder = Builder { menus, cells }
+  for term in [Term.all_of([]), :any_of([])] { _ = builder.add(term) }
+  for request in requests {
+    for part in cells.parts(menus.questions[request.question].field) {
+      builder.requested[part.cell] = part.of_value(request.value)
+    }
+  }
+
+  for need in needs {
+    for outcome in [true, false] {
+      term = builder.condition(menus.gates[menus.needs[need]].condition, outcome)
+      builder.outcomes[(need, outcome)] = term
+    }
+  }
+
+  builder.split(requests.flat_map(request => builder.needs_of(request.question, true)), edit facts)
+}
+
+fn Builder.needs_of(self, question: Size, outcome: Bool) -> List<Size> {
+  @menus.questions[question].needs.map(need => {
+    @outcomes.get((need, outcome)) else panic("a need comes after those that it depends on")
+  })
+}
+
+// Returns the term for a `needs` condition to have this outcome.
+fn Builder.condition(edit self, condition: Condition, outcome: Bool) -> Size {
+  match condition {
+    :compare(question, _, _, _) => {
+      stored = @comparison(@facts.need(@cells, condition, outcome))
+      @join([stored] + @needs_of(question, outcome), needs_all: outcome)
+    }
+    :opposite(inner) => @condition(inner, not outcome)
+    :all_of(parts) | :any_of(parts) => {
+      terms = parts.map(part => @condition(part, outcome))
+      @join(terms, needs_all: (condition is :all_of(_)) == outcome)
+    }
+  }
+}
+
+// How a requested cell ends up is already known.
+fn Builder.comparison(edit self, need: Need) -> Size {
+  match need {
+    :fact(number) => {
+      fact = @facts.get(number)
+      value = @requested.get(fact.cell) else return @add(:fact(number))
+      if fact.admits(value) { always } else { impossible }
+    }
+    :all_of(parts) | :any_of(parts) =>
+      @join(parts.map(part => @comparison(part)), needs_all: need is :all_of(_))
+  }
+}
+
+fn Builder.join(edit self, parts: [Size], needs_all: Bool) -> Size {
+  (neutral, decisive) = if needs_all { (always, impossible) } else { (impossible, always) }
+  if parts.has(decisive) { return decisive }
+  rest = Set.of(parts.filter(part => part != neutral)).keys()
+  if rest.size == 1 { return rest[0] }
+  @add(if needs_all { :all_of(rest) } else { :any_of(rest) })
+}
+
+fn Builder.add(edit self, take term: Term) -> Size { @terms.get_or_insert(term, @terms.size) }
+
+// Takes terms that all have to hold apart, into the facts that there's no way around and choices.
+fn Builder.split(self, required: [Size], edit facts: Facts) -> Demands {
+  var by_cell = Map<Size, Fact>(), roots = List<Size>()
+  var pending = required.reversed(), seen = BitSet.new()
+  while pending.pop() is some(term) {
+    if not seen.add(term) { continue }
+    match @terms.key_at(term) {
+      :fact(number) => {
+        fact = @facts.get(number)
+        edit both = by_cell.get_or_insert(fact.cell, fact)
+        both = Fact { ..both, low: max(both.low, fact.low), high: min(both.high, fact.high) }
+        if both.low > both.high {
+          return Demands { facts: [], choices: @choices([impossible], edit facts) }
+        }
+      }
+      :all_of(parts) => pending.extend(parts.reversed())
+      :any_of(_) => roots.push(term)
+    }
+  }
+
+  Demands { facts: by_cell.values(), choices: @choices(roots, edit facts) }
+}
+
+// Keeps just the terms that the roots are made of.
+fn Builder.choices(self, roots: [Size], edit facts: Facts) -> Choices {
+  var is_used = BitSet.of(roots)
+  for term in reverse 0..@terms.size {
+    if is_used.has(term) and @terms.key_at(term) is :all_of(parts) | :any_of(parts) {
+      for part in parts { is_used.add(part) }
+    }
+  }
+
+  var terms = List<Term>(), moved_to = List.filled(@terms.size, Size(0))
+  for term in is_used.list() {
+    moved_to[term] = terms.size
+    terms.push(match @terms.key_at(term) {
+      :fact(number) => :fact(facts.number(@facts.get(number)))
+      :all_of(parts) => :all_of(parts.map(part => moved_to[part]))
+      :any_of(parts) => :any_of(parts.map(part => moved_to[part]))
+    })
+  }
+
+  Choices { terms, roots: roots.map(root => moved_to[root]) }
+}
+
+// Returns whether each term is met.
+pub fn Choices.evaluate(self, is_true: fn(Size) -> Bool) -> List<Bool> {
+  var is_met = List.filled(@terms.size, false)
+  for at, term in @terms {
+    is_met[at] = match term {
+      :fact(fact) => is_true(fact)
+      :all_of(parts) => parts.all(part => is_met[part])
+      :any_of(parts) => parts.any(part => is_met[part])
+    }
+  }
+
+  is_met
+}
+
+// Returns false facts of which at least one has to be made true before an unmet term can be met.
+pub fn Choices.missing_facts(self, root: Size, is_met: [Bool]) -> List<Size> {
+  var facts = List<Size>(), pending: List<Size> = [root], seen = BitSet.new()
+  while pending.pop() is some(term) {
+    if not seen.add(term) { continue }
+    match @terms[term] {
+      :fact(fact) => facts.push(fact)
+      :any_of(parts) => pending.extend(parts)
+      :all_of(parts) =>
+        pending.push(parts.first_where(part => not is_met[part]) else panic("the term is unmet"))
+    }
+  }
+
+  facts
+}
+
+// Visits the facts that a term is made of, apart from those of the terms that were seen before.
+pub fn Choices.each_fact(self, root: Size, edit seen: BitSet, visit: fn(Size)) {
+  var pending: List<Size> = [root]
+  while pending.pop() is some(term) {
+    if not seen.add(term) { continue }
+    match @terms[term] {
+      :fact(fact) => visit(fact)
+      :all_of(parts) | :any_of(parts) => pending.extend(parts)
+    }
+  }
+}
