@@ -1,4 +1,5 @@
 // Describes what a plan did to a block.
+import ./effect
 import ./menus { Answer, Menus }
 import ./planner { Plan }
 import ./rules
@@ -52,7 +53,7 @@ fn Run.edit_rows(self, requested: Set<Answer>) -> List<Edit> {
     needed_for: Size? = if requested.has(change) {
       none
     } else {
-      @first_hidden(block, @plan.edits[at + 1..]) else panic("a plan needs each of its extra edits")
+      @needed_for(block, @plan.edits[at + 1..]) else panic("a plan needs each of its extra edits")
     }
 
     rows.push(Edit { answer: change, from: field.load(block), needed_for })
@@ -62,10 +63,11 @@ fn Run.edit_rows(self, requested: Set<Answer>) -> List<Edit> {
   rows
 }
 
-// Returns the first question that can't be edited if only these edits follow. That's all that an
-// extra edit can be needed for, since it never has the last word on an answer.
-fn Run.first_hidden(self, before: [u8], edits: [Answer]) -> Size? {
-  claim if result is some(index) { rules.finds_hidden(@menus, before, edits, index) }
+// Returns the first question that can't be edited if only these edits follow, or else the first
+// requested one that they don't leave in effect. That's all that an extra edit can be needed for,
+// since it never has the last word on an answer.
+fn Run.needed_for(self, before: [u8], edits: [Answer]) -> Size? {
+  claim if result is some(index) { rules.lets_down(@menus, before, @requests, edits, index) }
 
   var block = copy before
   for at, change in edits {
@@ -76,7 +78,7 @@ fn Run.first_hidden(self, before: [u8], edits: [Answer]) -> Size? {
     question.field.store(edit block, change.value)
   }
 
-  none
+  effect.first_ineffective(@menus, @requests, block)
 }
 
 // Lists the answers that another question's edit changed, and the requests that needed no edit.

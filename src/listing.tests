@@ -43,6 +43,21 @@ test "edits are in order, and each extra one says what needed it" {
   ]
 }
 
+test "an extra edit that reveals nothing is needed for the first answer that it puts in effect" {
+  menus = menu_file.parse("""
+    size 4
+    toggle Power at 0
+    toggle Port at 1 needs Power == on
+    toggle Wake at 2 needs Port == on
+    toggle Free at 3
+    """)
+  (answers, name) = each(("Wake = on\nPort = on", "Wake"), ("Port = on\nWake = on", "Port"))
+  requests = profile.parse("Free = off\n{answers}", menus)
+  plan = Plan { edits: [Answer { question: 0, value: 1 }], is_shortest: true }
+  run = Run { menus, start: [0, 1, 1, 0], end: [1, 1, 1, 0], requests, plan }
+  expect run.listing().text(menus).starts_with("extra     Power: off -> on (needed for {name})\n")
+}
+
 test "an answer that already holds needs no edit, even if it's hidden" {
   expect listing_for([0, 0, 0], "Level = stripe") == [
     "kept      Level: stripe",

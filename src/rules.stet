@@ -218,7 +218,7 @@ pub spec fn describes_edits(
 }
 
 // The row has the edit and the value that it replaces. Unless the profile asked for the edit, the
-// row names a question that would be hidden at its turn without it.
+// row names a question that would be let down without it.
 pub spec fn describes_edit(
   menus: Menus,
   start: [u8],
@@ -233,8 +233,22 @@ pub spec fn describes_edit(
     and row.from == question.field.number_in(after(menus, start, edits[..at]))
     and (row.needed_for is none) == requests.has(change)
     and if row.needed_for is some(index) {
-      finds_hidden(menus, after(menus, start, edits[..at]), edits[at + 1..], index)
+      lets_down(menus, after(menus, start, edits[..at]), requests, edits[at + 1..], index)
     }
+}
+
+// Whether these edits find the question hidden. If they find none hidden, whether it's the first in
+// the profile that they don't leave in effect.
+pub spec fn lets_down(
+  menus: Menus,
+  start: [u8],
+  requests: [Answer],
+  edits: [Answer],
+  index: Int,
+) -> Bool {
+  finds_hidden(menus, start, edits, index)
+    or ((every change in edits { not finds_hidden(menus, start, edits, change.question) })
+      and is_first_ineffective(menus, requests, after(menus, start, edits), index))
 }
 
 // Whether one of these edits would find the question hidden.
@@ -361,7 +375,7 @@ proof fn wrong_ending_is_no_plan(
   rest: [Answer],
   index: Int,
 ) {
-  require finds_hidden(menus, after(menus, start, first), rest, index)
+  require lets_down(menus, after(menus, start, first), requests, rest, index)
   claim not is_plan(menus, start, requests, first + rest)
 
   edits_can_pause(menus, start, first, rest)
