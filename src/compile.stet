@@ -1,6 +1,8 @@
 // Turns the menus, a block and the requested answers into a Puzzle.
 import ./candidates { Cutoff, Subject }
 import ./cells { Cells, Fact, Facts, Need }
+import ./demands { Demands }
+import ./effect
 import ./field { Field }
 import ./layout { Layout }
 import ./menus { Answer, Menus }
@@ -10,7 +12,7 @@ import ./sharing { Sharing }
 // `editable` has the questions that may be edited, among them each requested one that isn't locked.
 //
 // If `requests` is only a part of the profile, `sharers` has the profile's answers on the same
-// bits. They needn't hold, but entering one is still a requested edit.
+// bits. They needn't hold or be in effect, but entering one is still a requested edit.
 pub fn compile(
   menus: Menus,
   sharing: Sharing,
@@ -24,7 +26,9 @@ pub fn compile(
     every Subject.candidates returned found { found.is_complete }
   }
 
-  cells = Cells.new(relevant_fields(menus, sharing, editable, requests))
+  needs = effect.needs_behind(menus, requests)
+  need_gates = needs.map(need => menus.needs[need])
+  cells = Cells.new(relevant_fields(menus, sharing, editable, requests, need_gates))
 
   var facts = Facts.new(), gates = Map<Size, Need>()
   for index in editable {
@@ -35,6 +39,8 @@ pub fn compile(
     }
   }
 
+  demands = Demands.new(menus, cells, requests, needs, edit facts)
+  demanded = demands.facts.map(fact => facts.number(fact))
   gate_facts = facts.list()
   requested = Map.of(requests, request => (request.question, request.value))
   var goals = List<Size>()
@@ -55,17 +61,20 @@ pub fn compile(
     footprints: List.filled(all_facts.size, Footprint {}),
     gates: gates.values(),
     actions: [],
-    goals,
+    goals: goals + demanded,
+    choices: demands.choices,
     has_every_value: true,
   }
 
   for number, fact in all_facts { puzzle.cells[fact.cell].facts.push(number) }
-  for goal in goals { puzzle.cells[all_facts[goal].cell].goal = goal }
+  for goal in goals + demanded { puzzle.cells[all_facts[goal].cell].goal = goal }
+  for goal in goals { puzzle.cells[all_facts[goal].cell].is_requested = true }
 
   asked = Map.of(requests + sharers, request => (request.question, request.value))
-  thresholds = thresholds_by_question(menus, sharing, gates.keys())
+  all_gates = gates.keys() + need_gates
+  thresholds = thresholds_by_question(menus, sharing, all_gates)
   var actions = List<Action>(), seen = Set<(Field, u64, Bool, List<Size>)>()
-  for index in in_order_of_preference(menus, editable, gates.keys()) {
+  for index in in_order_of_preference(menus, editable, all_gates) {
     question = menus.questions[index]
     start = question.field.load(block)
     subject = Subject {
@@ -135,9 +144,10 @@ fn relevant_fields(
   sharing: Sharing,
   editable: [Size],
   requests: [Answer],
+  need_gates: [Size],
 ) -> List<Field> {
   var fields = Set.of(requests.map(request => menus.questions[request.question].field))
-  var gates = Set<Size>()
+  var gates = Set.of(need_gates)
   for index in editable {
     question = menus.questions[index]
     fields.add(question.field)

@@ -9,9 +9,9 @@ import bitset { BitSet }
 import ./puzzle { Puzzle, Write }
 import ./relevance { Relevance }
 
-// Returns the actions to try, in order.
-pub fn next_actions(puzzle: Puzzle, state: [u64], goal: Size) -> List<Size> {
-  var pending = copy puzzle.facts[goal].makers, members = BitSet.new(), chosen = List<Size>()
+// Returns the actions to try, in order, given those that can meet one unmet goal.
+pub fn next_actions(puzzle: Puzzle, state: [u64], openers: [Size]) -> List<Size> {
+  var pending = copy openers, members = BitSet.new(), chosen = List<Size>()
   var seen_gates = BitSet.new(), seen_writes = Set<(Size, u64)>()
 
   // The gates of any other action may read cells that the state has forgotten.

@@ -195,6 +195,14 @@ fn explain(refusal: Refusal, menus: Menus, block: [u8], limits: Budget) -> Text 
       answers = requests.map(request => menus.answer_text(request)).join(", ")
       "no order of edits leaves all of these in place: {answers}"
     }
+    :ineffective([request]) => {
+      needs = menus.needs_text(menus.questions[request.question])
+      "no order of edits leaves {menus.answer_text(request)} in place and in effect (needs: {needs})"
+    }
+    :ineffective(requests) => {
+      answers = requests.map(request => menus.answer_text(request)).join(", ")
+      "no order of edits leaves all of these in place and in effect: {answers}"
+    }
     :gave_up(:extra_edits) => "gave up: no plan was found within --max-extra {limits.extra_edits}"
     :gave_up(:states) => "gave up: the search didn't finish within --max-states {limits.states}"
     :gave_up(:values) =>

@@ -304,7 +304,8 @@ test "the command writes a block just when the model has a plan, and keeps the r
         if world.is_locked(setting) { may_change &= ~setting.mask() }
       }
 
-      expect world.holds_answers(end) and (end ^ world.start) & ~may_change == 0
+      expect world.holds_answers(end) and world.are_in_effect(end)
+      expect (end ^ world.start) & ~may_change == 0
     } else {
       expect outcome.exit_code == 1 and outcome.stdout == "" and saved == "old".bytes
     }

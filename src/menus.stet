@@ -122,6 +122,11 @@ pub fn Menus.closed_gates_text(self, question: Question, block: [u8]) -> Text {
   closed.map(gate => @gates[gate].text).join("; ")
 }
 
+// Spells out all of the question's `needs` conditions.
+pub fn Menus.needs_text(self, question: Question) -> Text {
+  question.needs.map(need => @gates[@needs[need]].text).join("; ")
+}
+
 // Spells out an answer as a profile would.
 pub fn Menus.answer_text(self, answer: Answer) -> Text {
   question = @questions[answer.question]

@@ -243,7 +243,9 @@ pub fn World.are_in_effect(self, block: i128) -> Bool {
   @requests.all(((index, _)) => @is_in_effect(@settings[index], block))
 }
 
-pub fn World.is_done(self, end: Progress) -> Bool { @holds_answers(end.block) and end.owed == 0 }
+pub fn World.is_done(self, end: Progress) -> Bool {
+  @holds_answers(end.block) and @are_in_effect(end.block) and end.owed == 0
+}
 
 fn World.bits_read(self, rule: Rule) -> i128 {
   match rule {
@@ -254,9 +256,14 @@ fn World.bits_read(self, rule: Rule) -> i128 {
   }
 }
 
-// The requested questions, and those on bits that their conditions read, and so on.
+// The requested questions, and those on bits that they need or that their conditions read, and so
+// on.
 pub fn World.editable(self) -> List<Int> {
   var editable = List<Int>(), bits = i128(0)
+  for (index, _) in @requests {
+    for needed in @needed_by(index) { bits |= @settings[needed].mask() }
+  }
+
   for _ in @settings {
     for index, setting in @settings {
       is_wanted = setting.mask() & bits != 0 or @requests.any(request => request.0 == index)
@@ -267,6 +274,7 @@ pub fn World.editable(self) -> List<Int> {
       }
 
       if setting.rule is some(rule) { bits |= @bits_read(rule) }
+      for rule in @needs_of(setting) { bits |= @bits_read(rule) }
     }
   }
 
@@ -276,7 +284,7 @@ pub fn World.editable(self) -> List<Int> {
 // Returns the fewest extra edits that meet the requests, and then the fewest edits in all, by
 // trying every allowed value of these questions in every block that can be reached. Where a
 // question has samples, the plan is real, but one that's better may be missed.
-pub fn World.least_cost(self, editable: [Int]) -> (Int, Int)? {
+pub fn World.least_cost(self, editable: [Int], in_effect: Bool = true) -> (Int, Int)? {
   var ways = Map<i128, List<Way>>(), pending = Deque<(Progress, (Int, Int))>()
   var tried = Set<(Int, i128, Way)>()
   _ = add_way(edit ways, Progress { block: @start }, (0, 0))
@@ -298,7 +306,7 @@ pub fn World.least_cost(self, editable: [Int]) -> (Int, Int)? {
   }
 
   ways
-    .filter((block, _) => @holds_answers(block))
+    .filter((block, _) => @holds_answers(block) and (not in_effect or @are_in_effect(block)))
     .values()
     .flat_map(found => found.filter(way => way.owed == 0).map(way => way.cost))
     .min()

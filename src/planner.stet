@@ -21,6 +21,7 @@ pub type Refusal =
   | locked(request: Answer, lock: Size)  // it would change the locked question at this index
   | clash(Answer, Answer)                // they give the same bits different values
   | unreachable(List<Answer>)            // no order of edits leaves all of these in place
+  | ineffective(List<Answer>)            // none leaves them all in place and in effect
   | gave_up(Limit)
 
 type Planner {
@@ -39,7 +40,7 @@ pub fn plan(
   cutoff: Cutoff = Cutoff {},
 ) -> Plan {
   // A search that stopped at a limit is never the reason for calling a profile impossible.
-  claim if fails :unreachable(_) { search.solve returned :impossible }
+  claim if fails :unreachable(_) | :ineffective(_) { search.solve returned :impossible }
 
   // Nor is a plan called the shortest after the greedy search, or if any values were left out.
   claim if succeeds and result.is_shortest {
@@ -73,7 +74,17 @@ pub fn plan(
       planner.local_conflict(requests, edit budget) else fail Refusal.gave_up(limit)
   }
 
-  fail Refusal.unreachable(planner.culprits(suspects, edit budget))
+  culprits = planner.culprits(suspects, edit budget)
+  if planner.may_be_down_to_needs(culprits, edit budget) { fail Refusal.ineffective(culprits) }
+  fail Refusal.unreachable(culprits)
+}
+
+// Whether these impossible requests might be possible if they didn't have to be in effect.
+fn Planner.may_be_down_to_needs(self, requests: [Answer], edit budget: Budget) -> Bool {
+  if requests.all(request => @menus.questions[request.question].needs.is_empty()) { return false }
+  var lenient = copy @menus
+  for edit question in lenient.questions { question.needs.clear() }
+  not is_impossible(Planner { ..self, menus: lenient }.puzzle(requests), edit budget)
 }
 
 // Returns the puzzle for a part of the profile. Only the requested questions on its bits matter,
@@ -119,7 +130,8 @@ fn Planner.local_conflict(self, requests: [Answer], edit budget: Budget) -> List
   for request in requests {
     if budget.states == 0 { break }
     nearby = prerequisites.editable_questions(@menus, @sharing, [request])
-    group = nearby.filter_map(index => @profile.get(index))
+    var group = nearby.filter_map(index => @profile.get(index))
+    group.push_unique(request)  // A locked one can't be edited, but may need something.
     if is_impossible(@puzzle(group), edit budget) { return group }
   }
 

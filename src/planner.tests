@@ -73,6 +73,19 @@ test "a cut-off number on its bits doesn't hide that an answer's question is nev
   expect plan(menus, [0; 5], requests, limits) fails Refusal.unreachable([answer(1, 1)])
 }
 
+test "a locked answer that can't take effect is named, though another involves a long number" {
+  menus = menu_file.parse("""
+    size 6
+    number Base at 0 width 32 step 16
+    toggle High at 3 bit 7
+    toggle Map at 4 when High == on
+    toggle Guard at 5 locked needs never
+    """)
+  requests = profile.parse("Map = on\nGuard = off", menus)
+  limits = Budget { extra_edits: 9, states: 1000 }
+  expect plan(menus, [0; 6], requests, limits) fails Refusal.ineffective([answer(3, 0)])
+}
+
 // Makes the edits by the model's rules, and returns whether they're legal and meet the requests.
 fn works(world: World, edits: [Answer]) -> Bool {
   var now = Progress { block: world.start }
@@ -95,6 +108,30 @@ fn has_spare_edit(world: World, edits: [Answer]) -> Bool {
   false
 }
 
+fn can_meet(world: World, answers: [Answer], in_effect: Bool) -> Bool {
+  requests = answers.map(answer => (Int(answer.question), i128(answer.value)))
+  World { ..world, requests }.least_cost(world.editable(), in_effect) is not none
+}
+
+// Whether any other request is on the bits of one of these.
+fn shares_bits(world: World, answers: [Answer]) -> Bool {
+  world.requests.any(((index, _)) => {
+    answers.all(answer => answer.question != index)
+      and answers.any(
+        answer => world.settings[answer.question].mask() & world.settings[index].mask() != 0
+      )
+  })
+}
+
+// Whether the answers that a search blames are impossible, in the way that it says.
+fn is_true_refusal(world: World, refusal: Refusal) -> Bool {
+  match refusal {
+    :unreachable(culprits) => not can_meet(world, culprits, in_effect: false)
+    :ineffective(culprits) => not can_meet(world, culprits, in_effect: true)
+    else => true
+  }
+}
+
 // Returns the number of extra edits, or none if the profile is impossible.
 fn check_against_model(world: World) -> Int? {
   menus = menu_file.parse(world.menu_text())
@@ -104,9 +141,12 @@ fn check_against_model(world: World) -> Int? {
   roomy = Budget { extra_edits: 99, states: 1_000_000 }
   shortest = plan(menus, start, requests, roomy) catch refusal {
     expect best is none and refusal is not :gave_up(_)
-    if refusal is :unreachable(culprits) {
-      blamed = culprits.map(culprit => (Int(culprit.question), i128(culprit.value)))
-      expect World { ..world, requests: blamed }.least_cost(world.editable()) is none
+    expect is_true_refusal(world, refusal)
+
+    // With states to spare, needs are blamed only if the answers could be stored. On their own they
+    // may not be, if it takes another request to enter their bits.
+    if refusal is :ineffective(culprits) and not shares_bits(world, culprits) {
+      expect can_meet(world, culprits, in_effect: false)
     }
 
     return none
@@ -179,12 +219,7 @@ fn check_past_cutoff(world: World, cutoff: Cutoff, states: Size = 1_000_000) -> 
       return if best is none { :out_of_luck } else { :missed }
     }
 
-    expect best is none
-    if refusal is :unreachable(culprits) {
-      blamed = culprits.map(culprit => (Int(culprit.question), i128(culprit.value)))
-      expect World { ..world, requests: blamed }.least_cost(world.editable()) is none
-    }
-
+    expect best is none and is_true_refusal(world, refusal)
     return :impossible
   }
 
@@ -262,7 +297,7 @@ test "a cut-off elsewhere in the menus doesn't hide that an answer is impossible
       expect plan(menus, start, requests, Budget {
         extra_edits: 99,
         states: 100_000,
-      }) fails Refusal.unreachable([_]) | Refusal.locked(_, _)
+      }) fails Refusal.unreachable([_]) | Refusal.ineffective([_]) | Refusal.locked(_, _)
     }
   }
 

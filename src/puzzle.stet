@@ -1,9 +1,11 @@
 // What the search works on: the block reduced to a few packed bits for each cell that matters, the
-// edits worth trying as actions, and the requested answers as facts to make true.
+// edits worth trying as actions, and the requested answers and what they need as facts to make
+// true.
 //
 // An answer that an extra edit stores doesn't count until it's entered. So a requested cell that
 // this could happen to has a *mark*: one more cell, of one bit, that takes over its goal.
 import ./cells { Need }
+import ./demands { Choices }
 import ./menus { Answer }
 
 // Each cell's band, packed into words.
@@ -47,6 +49,7 @@ fn Footprint.add(edit self, action: Action) {
 pub data Cell {
   slot: Slot,
   is_mark: Bool = false,
+  is_requested: Bool = false,
   goal: Size? = none,
   facts: List<Size> = [],
   writers: List<(Size, u64)> = [],  // each action that writes it, and the bits that it writes
@@ -84,6 +87,7 @@ pub data Puzzle {
   gates: List<Need>,
   actions: List<Action>,
   goals: List<Size>,      // facts, with each before those of the questions that reveal its question
+  choices: Choices,       // these have to be met too
   has_every_value: Bool,  // false if some values of a number were left out
 }
 
@@ -124,7 +128,7 @@ fn Puzzle.add_marks(edit self, edit actions: [Action]) {
   for action in actions {
     for write in action.writes {
       answer = @cells[write.cell].goal else continue
-      if action.is_extra and @facts[answer].admits(write.bits) {
+      if action.is_extra and @cells[write.cell].is_requested and @facts[answer].admits(write.bits) {
         marks[write.cell] = @add_mark(answer, marks.size)
       }
     }
@@ -209,8 +213,20 @@ pub fn Puzzle.closed_gate(self, action: Action, state: [u64]) -> Size? {
   action.gates.first_where(gate => not @is_met(@gates[gate], state))
 }
 
-pub fn Puzzle.first_unmet_goal(self, state: [u64]) -> Size? {
-  @goals.first_where(goal => not @holds(goal, state))
+// Returns actions of which one has to be taken to meet the first goal or choice that's unmet. It's
+// none if the state meets them all.
+pub fn Puzzle.first_unmet_goal(self, state: [u64]) -> List<Size>? {
+  if @goals.first_where(goal => not @holds(goal, state)) is some(goal) {
+    return @facts[goal].makers
+  }
+
+  is_met = @choices.evaluate(fact => @holds(fact, state))
+  @choice_openers(try @choices.roots.first_where(root => not is_met[root]), is_met)
+}
+
+// Returns actions of which at least one has to be taken before an unmet choice can be met.
+pub fn Puzzle.choice_openers(self, root: Size, is_met: [Bool]) -> List<Size> {
+  @choices.missing_facts(root, is_met).flat_map(fact => @facts[fact].makers)
 }
 
 fn Write.would_change(self, state: [u64]) -> Bool { state[@slot.word] & @slot.mask != @bits }

@@ -1,9 +1,10 @@
 // Finds what can still matter from a state, so that the search can forget the rest. Two routes that
 // met a goal through different prerequisites then arrive at the same state.
 //
-// A fact is *needed* if it's a goal, or a relevant action's gate mentions it. An action is relevant
-// if it makes a needed fact that's false now, or that a relevant action could make false. Any plan
-// still works without its other actions, and taking a relevant one never makes more things matter.
+// A fact is *needed* if it's a goal, or a choice or a relevant action's gate mentions it. An action
+// is relevant if it makes a needed fact that's false now, or that a relevant action could make
+// false. Any plan still works without its other actions, and taking a relevant one never makes more
+// things matter.
 import bitset { BitSet }
 import ./puzzle { Puzzle, Span }
 
@@ -21,6 +22,11 @@ pub fn Relevance.new(puzzle: Puzzle, state: [u64]) -> Relevance {
   spans = puzzle.cells.map(cell => Span.of(state[cell.slot.word] & cell.slot.mask))
   var relevance = Relevance { puzzle, spans }
   for goal in puzzle.goals { relevance.need(goal) }
+  var seen_terms = BitSet.new()
+  for root in puzzle.choices.roots {
+    puzzle.choices.each_fact(root, edit seen_terms, fact => relevance.need(fact))
+  }
+
   while not relevance.to_follow.is_empty() {
     while relevance.to_follow.pop() is some(fact) { relevance.follow(fact) }
     for cell in replace(edit relevance.widened, Set()) {

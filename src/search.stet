@@ -61,8 +61,8 @@ pub fn solve(puzzle: Puzzle, strategy: Strategy, edit budget: Budget) -> Outcome
     node = search.nodes[next.node]
     if search.cheapest.value_at(node.state) < node.cost { continue }
     state = copy search.cheapest.key_at(node.state)
-    goal = puzzle.first_unmet_goal(state) else return :found(search.edits_to(next.node))
-    for number in focus.next_actions(puzzle, state, goal) {
+    openers = puzzle.first_unmet_goal(state) else return :found(search.edits_to(next.node))
+    for number in focus.next_actions(puzzle, state, openers) {
       if budget.states == 0 { return :stopped(:states) }
       budget.states -= 1
       var successor = copy state

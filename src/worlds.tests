@@ -2,7 +2,7 @@
 import random
 import ./model { Kind, Menu, Rule, Setting, World, all_ones }
 
-pub type Family = narrow | nested | wide | stacked
+pub type Family = narrow | nested | wide | stacked | needy
 
 pub fn Family.draw(self, seed: u64) -> World {
   match self {
@@ -10,6 +10,7 @@ pub fn Family.draw(self, seed: u64) -> World {
     :nested => nested(seed)
     :wide => wide(seed)
     :stacked => stacked(seed)
+    :needy => needy(seed)
   }
 }
 
