@@ -2,6 +2,7 @@
 //
 // Every block that's written comes from here. This shares nothing with the search's picture of the
 // menus, so a mistake in the search can't break one of the rules that are claimed below.
+import ./effect
 import ./field { Field }
 import ./menus { Answer, Menus }
 import ./rules
@@ -13,6 +14,7 @@ pub type Violation =
   | changes_locked(Size)
   | unmet(Size)
   | not_entered(Size)  // an extra edit had the last word on one of its bits
+  | not_in_effect(Size)
 
 pub fn apply(menus: Menus, start: [u8], requests: [Answer], edits: [Answer]) -> List<u8> {
   // Whatever is stored is one of the edits, and its question is available and allows it.
@@ -72,6 +74,10 @@ pub fn apply(menus: Menus, start: [u8], requests: [Answer], edits: [Answer]) -> 
 
       if owed.has(bit) { fail Violation.not_entered(request.question) }
     }
+  }
+
+  if effect.first_ineffective(menus, requests, block) is some(index) {
+    fail Violation.not_in_effect(index)
   }
 
   block

@@ -57,3 +57,11 @@ test "a requested bit that an extra edit changes has to be entered afterwards" {
   expect apply(menus, start, [low, whole[1]], [whole[2], whole[1]]) == [0xfe, 0xa0, 0x81]
   expect apply(menus, start, [low, top], [low, whole[2]]) == [0xfe, 0xa0, 0x83]
 }
+
+test "an answer has to be in effect at the end, even one that no edit touches" {
+  menus =
+    menu_file.parse("size 3\ntoggle Gate at 0 bit 0\nnumber Level at 1 width 4 needs Gate == on")
+  expect apply(menus, start, [level(0)], []) fails :not_in_effect(1)
+  expect apply(menus, start, [level(9)], [gate(1), level(9), gate(0)]) fails :not_in_effect(1)
+  expect apply(menus, start, [level(0)], [gate(1)]) == [0xff, 0xa0, 0x80]
+}

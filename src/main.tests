@@ -285,6 +285,115 @@ test "a hidden answer that no edit disturbs is kept" with scenarios {
   with_inputs(raid_menus, [0, 1, 0], mirror_and_rebuild, () => expect_applied([0, 1, 1], listed))
 }
 
+const storage_menus = """
+  size 4
+  toggle Expert at 0
+  menu Storage when Expert == on
+    choice SataMode at 1 options AHCI=0 RAID=1
+    choice LinkSpeed at 2 options auto=0 gen1=1 gen2=2 needs SataMode == AHCI
+    choice RaidLevel at 2 options stripe=0 mirror=1 needs SataMode == RAID
+    toggle Rebuild at 3 needs RaidLevel == mirror
+  end
+  """
+
+test "an answer that the block had is made to take effect" with scenarios {
+  listed = """
+    extra     Expert: off -> on (needed for SataMode)
+    extra     SataMode: AHCI -> RAID (needed for RaidLevel)
+    kept      RaidLevel: stripe
+    byte      0x0000: 00 -> 01
+    byte      0x0001: 00 -> 01
+    edits     0 requested and 2 extra, with 2 bytes changed
+    """
+  with_inputs(
+    storage_menus,
+    [0; 4],
+    "RaidLevel = stripe",
+    () => expect_applied([1, 1, 0, 0], listed),
+  )
+}
+
+test "what a needed question needs is met too" with scenarios {
+  listed = """
+    extra     SataMode: AHCI -> RAID (needed for Rebuild)
+    kept      Rebuild: on
+    byte      0x0001: 00 -> 01
+    edits     0 requested and 1 extra, with 1 byte changed
+    """
+  with_inputs(storage_menus, [1, 0, 1, 1], "Rebuild = on", () => expect_applied([1; 4], listed))
+}
+
+test "a locked answer is left in effect, though the plan has to take away what it needs"
+    with scenarios {
+  menus = """
+    size 3
+    toggle Tpm at 0
+    menu Keys needs Tpm == on
+      toggle Attest at 1 locked
+    end
+    toggle Clear at 2 when Tpm == off
+    """
+  listed = """
+    extra     Tpm: on -> off (needed for Clear)
+    requested Clear: off -> on
+    extra     Tpm: off -> on (needed for Attest)
+    kept      Attest: on
+    byte      0x0002: 00 -> 01
+    warning   Clear has its answer but is hidden (shown when: Tpm == off)
+    edits     1 requested and 2 extra, with 1 byte changed
+    """
+  with_inputs(menus, [1, 1, 0], "Attest = on\nClear = on", () => expect_applied([1, 1, 1], listed))
+}
+
+test "answers that can't take effect are refused, and not said to be hidden" with scenarios {
+  (answers, message) = each(
+    (
+      "RaidLevel = mirror\nLinkSpeed = gen1",
+      "no order of edits leaves all of these in place and in effect: RaidLevel = mirror, LinkSpeed = gen1",
+    ),
+    (
+      "Rebuild = on\nExpert = off\nSataMode = AHCI",
+      "no order of edits leaves all of these in place and in effect: Rebuild = on, SataMode = AHCI",
+    ),
+  )
+  with_inputs(storage_menus, [0; 4], answers, () => expect_refusal(command, 1, message))
+}
+
+test "one answer's refusal says whether it can't be entered, or can't take effect" with scenarios {
+  (answers, message) = each(
+    (
+      "Rebuild = on",
+      "no order of edits leaves Rebuild = on in place and in effect (needs: RaidLevel == mirror)",
+    ),
+    (
+      "RaidLevel = stripe",
+      "RaidLevel = stripe can't be entered, as no edits reveal it (shown when: SataMode == RAID)",
+    ),
+  )
+  menus = storage_menus.replace("RAID=1", "RAID=1 locked")
+  with_inputs(menus, [1, 0, 1, 0], answers, () => expect_refusal(command, 1, message))
+}
+
+test "an answer whose needs are past --max-extra isn't called impossible" with scenarios {
+  with_inputs(storage_menus, [0; 4], "RaidLevel = stripe", () => {
+    expect_refusal("{command} --max-extra 1", 3, "gave up: no plan was found within --max-extra 1")
+  })
+}
+
+test "a loop of needs is a mistake in the menus, whatever the profile asks for" with scenarios {
+  menus = """
+    size 3
+    toggle Wake at 2
+    menu Network needs Stack == on
+      toggle Stack at 0
+      toggle Pxe at 1
+    end
+    """
+  with_inputs(menus, [1, 1, 0], "Wake = on", () => {
+    expect_refusal(command, 2, "menus:3: Stack needs itself, directly or through others")
+  })
+}
+
 test "the command writes a block just when the model has a plan, and keeps the rules" (seed: u64)
     with scenarios {
   world = each(Family.all).draw(seed)

@@ -133,6 +133,7 @@ pub spec fn can_make(menus: Menus, start: [u8], edits: [Answer], at: Int) -> Boo
 pub spec fn is_plan(menus: Menus, start: [u8], requests: [Answer], edits: [Answer]) -> Bool {
   (every at in 0..edits.size { can_make(menus, start, edits, at) })
     and holds_every_answer(menus, requests, after(menus, start, edits))
+    and are_in_effect(menus, requests, after(menus, start, edits))
     and enters_every_answer(menus, start, requests, edits)
 }
 
@@ -176,6 +177,7 @@ pub spec fn is_place_of(menus: Menus, answer: Answer, bit: Int) -> Bool {
 pub spec fn is_safe_result(menus: Menus, start: [u8], requests: [Answer], block: [u8]) -> Bool {
   block.size == start.size
     and holds_every_answer(menus, requests, block)
+    and are_in_effect(menus, requests, block)
     and keeps_locked_bits(menus, start, block)
     and keeps_undescribed_bits(menus, start, block)
 }
