@@ -54,8 +54,9 @@ pub fn compile(
 
   all_facts = facts.list()
   layout = Layout.new(cells, gate_facts, goals.map(goal => all_facts[goal]))
+  packed = layout.pack(cells.fields.map(cell => cell.load(block)))
   var puzzle = Puzzle {
-    start: layout.pack(cells.fields.map(cell => cell.load(block))),
+    start: packed + List.filled(demands.choices.roots.size.ceil_div(64), u64(0)),
     cells: layout.slots.map(slot => Cell { slot }),
     facts: all_facts.map(fact => layout.fact(fact)),
     footprints: List.filled(all_facts.size, Footprint {}),
@@ -63,6 +64,7 @@ pub fn compile(
     actions: [],
     goals: goals + demanded,
     choices: demands.choices,
+    settled_from: packed.size,
     has_every_value: true,
   }
 

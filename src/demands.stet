@@ -172,14 +172,16 @@ pub fn Choices.missing_facts(self, root: Size, is_met: [Bool]) -> List<Size> {
   facts
 }
 
-// Visits the facts that a term is made of, apart from those of the terms that were seen before.
-pub fn Choices.each_fact(self, root: Size, edit seen: BitSet, visit: fn(Size)) {
-  var pending: List<Size> = [root]
+// Returns the facts that these terms are made of.
+pub fn Choices.facts_of(self, roots: [Size]) -> List<Size> {
+  var facts = List<Size>(), pending = copy roots, seen = BitSet.new()
   while pending.pop() is some(term) {
     if not seen.add(term) { continue }
     match @terms[term] {
-      :fact(fact) => visit(fact)
+      :fact(fact) => facts.push(fact)
       :all_of(parts) | :any_of(parts) => pending.extend(parts)
     }
   }
+
+  facts
 }

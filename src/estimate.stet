@@ -31,15 +31,15 @@ pub fn remaining(puzzle: Puzzle, state: [u64]) -> Estimate? {
   }
 
   is_met = puzzle.choices.evaluate(fact => puzzle.holds(fact, state))
-  var unmet_choices = puzzle.choices.roots.filter(root => not is_met[root])
+  var unmet_choices = puzzle.unsettled_choices(state).filter(choice => not is_met[choice.root])
   while not tally.is_dead_end {
     if tally.facts_to_make.pop() is some(fact) {
       tally.add_landmark(puzzle.facts[fact].makers)
     } else if tally.gates_to_open.pop() is some(gate) {
       tally.must_meet(puzzle.gates[gate])
     } else {
-      root = unmet_choices.pop() else return tally.total
-      tally.add_landmark(puzzle.choice_openers(root, is_met))
+      choice = unmet_choices.pop() else return tally.total
+      tally.add_landmark(puzzle.choice_openers(choice.root, is_met))
     }
   }
 

@@ -4,6 +4,9 @@
 //
 // An answer that an extra edit stores doesn't count until it's entered. So a requested cell that
 // this could happen to has a *mark*: one more cell, of one bit, that takes over its goal.
+//
+// A choice is *settled* once it's met and no action that still matters could undo that. The state
+// has a bit for this, so that it can forget which way the choice was met.
 import ./cells { Need }
 import ./demands { Choices }
 import ./menus { Answer }
@@ -79,6 +82,9 @@ pub fn Cost.plus(self, other: Cost) -> Cost {
 
 pub fn Action.cost(self) -> Cost { Cost { extra_edits: Int(@is_extra), edits: 1 } }
 
+// A root of Puzzle.choices, and the bit that says whether it's settled.
+pub data Choice { root: Size, slot: Slot }
+
 pub data Puzzle {
   start: State,
   cells: List<Cell>,
@@ -88,6 +94,7 @@ pub data Puzzle {
   actions: List<Action>,
   goals: List<Size>,      // facts, with each before those of the questions that reveal its question
   choices: Choices,       // these have to be met too
+  settled_from: Size,     // the first word of a State with the choices' bits
   has_every_value: Bool,  // false if some values of a number were left out
 }
 
@@ -221,7 +228,18 @@ pub fn Puzzle.first_unmet_goal(self, state: [u64]) -> List<Size>? {
   }
 
   is_met = @choices.evaluate(fact => @holds(fact, state))
-  @choice_openers(try @choices.roots.first_where(root => not is_met[root]), is_met)
+  unmet = try @unsettled_choices(state).first_where(choice => not is_met[choice.root])
+  @choice_openers(unmet.root, is_met)
+}
+
+pub fn Puzzle.unsettled_choices(self, state: [u64]) -> List<Choice> {
+  var unsettled = List<Choice>()
+  for number, root in @choices.roots {
+    slot = Slot { word: @settled_from + number / 64, mask: u64(1) << (number % 64) }
+    if state[slot.word] & slot.mask == 0 { unsettled.push(Choice { root, slot }) }
+  }
+
+  unsettled
 }
 
 // Returns actions of which at least one has to be taken before an unmet choice can be met.

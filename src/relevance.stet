@@ -1,16 +1,17 @@
 // Finds what can still matter from a state, so that the search can forget the rest. Two routes that
 // met a goal through different prerequisites then arrive at the same state.
 //
-// A fact is *needed* if it's a goal, or a choice or a relevant action's gate mentions it. An action
-// is relevant if it makes a needed fact that's false now, or that a relevant action could make
-// false. Any plan still works without its other actions, and taking a relevant one never makes more
-// things matter.
+// A fact is *needed* if it's a goal, or a relevant action's gate mentions it. So are a choice's
+// facts, if it's unmet or a relevant action could leave it so. An action is relevant if it makes a
+// needed fact that's false now, or that a relevant action could make false. Any plan still works
+// without its other actions, and taking a relevant one never makes more things matter.
 import bitset { BitSet }
-import ./puzzle { Puzzle, Span }
+import ./puzzle { Choice, Puzzle, Span }
 
 pub type Relevance {
   puzzle: read Puzzle,
-  spans: List<Span>,  // for each cell, what it holds now or a relevant action writes
+  spans: List<Span>,           // for each cell, what it holds now or a relevant action writes
+  safe_choices: List<Choice>,  // the unsettled ones that are met anywhere in those spans
   needed: BitSet = BitSet.new(),
   in_doubt: BitSet = BitSet.new(),  // needed facts that are false somewhere in their cell's span
   seen_gates: BitSet = BitSet.new(),
@@ -20,23 +21,34 @@ pub type Relevance {
 
 pub fn Relevance.new(puzzle: Puzzle, state: [u64]) -> Relevance {
   spans = puzzle.cells.map(cell => Span.of(state[cell.slot.word] & cell.slot.mask))
-  var relevance = Relevance { puzzle, spans }
+  var relevance = Relevance { puzzle, spans, safe_choices: puzzle.unsettled_choices(state) }
   for goal in puzzle.goals { relevance.need(goal) }
-  var seen_terms = BitSet.new()
-  for root in puzzle.choices.roots {
-    puzzle.choices.each_fact(root, edit seen_terms, fact => relevance.need(fact))
+  loop {
+    relevance.follow_all()
+    relevance.check_choices()
+    if relevance.to_follow.is_empty() { return relevance }
   }
+}
 
-  while not relevance.to_follow.is_empty() {
-    while relevance.to_follow.pop() is some(fact) { relevance.follow(fact) }
-    for cell in replace(edit relevance.widened, Set()) {
+fn Relevance.follow_all(edit self) {
+  puzzle = @puzzle
+  while not @to_follow.is_empty() {
+    while @to_follow.pop() is some(fact) { @follow(fact) }
+    for cell in replace(edit @widened, Set()) {
       for fact in puzzle.cells[cell].facts {
-        if relevance.needed.has(fact) { relevance.check(fact) }
+        if @needed.has(fact) { @check(fact) }
       }
     }
   }
+}
 
-  relevance
+fn Relevance.check_choices(edit self) {
+  if @safe_choices.is_empty() { return }
+  choices = @puzzle.choices
+  is_safe = choices.evaluate(fact => @is_safe(fact))
+  doubted = @safe_choices.filter(choice => not is_safe[choice.root]).map(choice => choice.root)
+  @safe_choices.retain(choice => is_safe[choice.root])
+  for fact in choices.facts_of(doubted) { @need(fact) }
 }
 
 pub fn Relevance.actions(self) -> BitSet {
@@ -49,8 +61,9 @@ pub fn Relevance.actions(self) -> BitSet {
   actions
 }
 
-// Resets each cell that no needed fact is about.
+// Settles the safe choices, and resets each cell that no needed fact is about.
 pub fn Relevance.forget_the_rest(self, edit state: [u64]) {
+  for choice in @safe_choices { state[choice.slot.word] |= choice.slot.mask }
   for cell in @puzzle.cells {
     if cell.goal is none and not cell.facts.any(fact => @needed.has(fact)) {
       state[cell.slot.word] &= ~cell.slot.mask
@@ -78,9 +91,12 @@ inline fn Relevance.need(edit self, fact: Size) {
   if @needed.add(fact) { @check(fact) }
 }
 
-inline fn Relevance.check(edit self, number: Size) {
+inline fn Relevance.check(edit self, fact: Size) {
+  if not @is_safe(fact) and @in_doubt.add(fact) { @to_follow.push(fact) }
+}
+
+inline fn Relevance.is_safe(self, number: Size) -> Bool {
   fact = @puzzle.facts[number]
   span = @spans[fact.cell]
-  is_safe = fact.admits(span.low) and fact.admits(span.high)
-  if not is_safe and @in_doubt.add(number) { @to_follow.push(number) }
+  fact.admits(span.low) and fact.admits(span.high)
 }

@@ -120,3 +120,25 @@ test "routes that met a goal in different ways are merged" {
     """)
   expect edit_count(plan(questions, repeated(40, "R# = on"))) == 120
 }
+
+// The two routes to each answer stay different in the block, and there are 2^70 mixtures of them.
+test "routes that put an answer in effect in different ways are merged" {
+  questions = repeated(70, """
+    toggle A# at 1# bit 0
+    toggle B# at 1# bit 1
+    toggle C# at 1# bit 2 needs A# == on
+    toggle D# at 1# bit 3 needs B# == on
+    toggle R# at 1# bit 4 needs C# == on or D# == on
+    """)
+  expect edit_count(plan(questions, repeated(70, "R# = off"))) == 140
+}
+
+test "a choice that's met isn't forgotten while a later edit could still undo it" {
+  questions = """
+    toggle A at 0
+    toggle B at 1 when never
+    toggle Kept at 2 needs A == off or B == on
+    toggle Door at 3 when A == on
+    """
+  expect plan(questions, "Kept = off\nDoor = on") == "A=1 Door=1 A=0"
+}
