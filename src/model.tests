@@ -247,6 +247,48 @@ pub fn World.is_done(self, end: Progress) -> Bool {
   @holds_answers(end.block) and @are_in_effect(end.block) and end.owed == 0
 }
 
+// Returns the block that these edits make, or none unless they keep every rule.
+pub fn World.end_of(self, edits: [(Int, i128)]) -> i128? {
+  var now = Progress { block: @start }
+  for (index, value) in edits { now = try @edited(now, index, value) }
+  if @is_done(now) { now.block } else { none }
+}
+
+// Returns the unrequested questions that were edited and end with another answer than they had, in
+// the order of their first edits.
+pub fn World.left_over(self, edits: [(Int, i128)], end: i128) -> List<Int> {
+  Set.of(edits.map(change => change.0)).keys().filter(index => {
+    setting = @settings[index]
+    @requests.all(request => request.0 != index)
+      and setting.value_in(end) != setting.value_in(@start)
+  })
+}
+
+// Returns the edits with restores added, each with whether it's one. It tries every place for every
+// left-over setting, and starts again after each that works.
+pub fn World.put_back(self, plan: [(Int, i128)]) -> List<(Int, i128, Bool)> {
+  var steps = plan.map(((index, value)) => (index, value, false))
+  while @next_restore(steps.map(step => (step.0, step.1))) is some((at, index)) {
+    steps.insert(at, (index, @settings[index].value_in(@start), true))
+  }
+
+  steps
+}
+
+// Returns where it goes, and the question.
+pub fn World.next_restore(self, edits: [(Int, i128)]) -> (Int, Int)? {
+  end = @end_of(edits) else panic("the plan breaks a rule")
+  for index in @left_over(edits, end).reversed() {
+    setting = @settings[index]
+    for at in reverse 0..edits.size + 1 {
+      ended = @end_of(edits[..at] + [(index, setting.value_in(@start))] + edits[at..]) else continue
+      if setting.value_in(ended) == setting.value_in(@start) { return (at, index) }
+    }
+  }
+
+  none
+}
+
 fn World.bits_read(self, rule: Rule) -> i128 {
   match rule {
     :compare(index, _, _) => @settings[index].mask()

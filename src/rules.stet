@@ -5,6 +5,7 @@
 import ./field { Field, bit_at }
 import ./listing { Byte, Edit, Listing, Other }
 import ./menus { Answer, Condition, Menus, Question, Range }
+import ./put_back { Step }
 
 // Whether `left SYMBOL right` is true, for a symbol as it's written in a menu file.
 pub spec fn compares(left: Int, symbol: Str, right: Int) -> Bool {
@@ -206,6 +207,11 @@ pub spec fn keeps_undescribed_bits(menus: Menus, start: [u8], block: [u8]) -> Bo
     bit_at(block, bit) == bit_at(start, bit)
       or any question in menus.questions { question.field.covers(bit) }
   }
+}
+
+// The edits that aren't restores, in their order.
+pub spec fn planned(steps: [Step]) -> [Answer] {
+  steps.filter(step => not step.is_restored).map(step => step.answer)
 }
 
 pub spec fn describes_edits(

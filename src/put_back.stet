@@ -1,0 +1,174 @@
+// Adds edits to a plan, to give the settings that it leaves over their old answers again.
+//
+// Wherever a restore goes in the plan, if the setting ends with its old answer, the rest of the
+// final block is as it was. Nor can it have the last word on a requested bit that ends up right. It
+// changes one only if a later edit was going to, and then the plan already enters that bit. So all
+// that there is to check is the final block, and that each edit's question is available.
+import bitset { BitSet }
+import ./effect
+import ./menus { Answer, Menus }
+import ./rules
+import ./sharing { Sharing }
+
+// An edit that the search made, or one that was added here.
+pub data Step { answer: Answer, is_restored: Bool = false }
+
+// `obstacles` has the questions whose bits kept the restore from working. It's only worth trying
+// again once another restore has touched one of them.
+type Candidate { restore: Answer, obstacles: BitSet? = none }
+
+// A plan as it's being added to.
+type History {
+  menus: read Menus,
+  steps: List<Step>,
+  replaced: List<u64>,  // the value that each step replaces
+  end: List<u8>,
+}
+
+// Returns the plan's edits, with a restore added wherever one works.
+pub fn restore(menus: Menus, start: [u8], requests: [Answer], edits: [Answer]) -> List<Step> {
+  claim rules.planned(result) == edits
+
+  sharing = Sharing.new(menus)
+  var candidates = candidates_in_order(menus, start, requests, edits)
+  var history = History { menus, steps: unrestored(edits), replaced: [], end: start }
+  history.replay_from(0)
+  while candidates.find_where(candidate => candidate.obstacles is none) is some(next) {
+    invariant rules.planned(history.steps) == edits
+
+    answer = candidates[next].restore
+    field = menus.questions[answer.question].field
+    if field.load(history.end) == answer.value {
+      _ = candidates.remove(next)
+      continue
+    }
+
+    var obstacles = BitSet.new()
+    if history.ends_well(answer, requests, edit obstacles)
+        and history.latest_place(answer, edit obstacles) is some(at) {
+      history.insert(at, answer)
+      touched = sharing.questions_on(field)
+      for edit candidate in candidates {
+        if candidate.obstacles is some(others) and touched.any(other => others.has(other)) {
+          candidate.obstacles = none
+        }
+      }
+    } else {
+      candidates[next].obstacles = obstacles
+    }
+  }
+
+  history.steps
+}
+
+// Returns the plan's edits as they are.
+pub fn unrestored(edits: [Answer]) -> List<Step> {
+  claim rules.planned(result) == edits
+
+  edits.map(answer => Step { answer })
+}
+
+// Returns the old answers of the unrequested questions that are edited, where they're allowed. The
+// one whose first edit is latest comes first.
+fn candidates_in_order(
+  menus: Menus,
+  start: [u8],
+  requests: [Answer],
+  edits: [Answer],
+) -> List<Candidate> {
+  var seen = Set.of(requests.map(request => request.question)), candidates = List<Candidate>()
+  for change in edits {
+    question = menus.questions[change.question]
+    value = question.field.load(start)
+    if seen.add(change.question) and question.allows(value) {
+      candidates.push(Candidate { restore: Answer { ..change, value } })
+    }
+  }
+
+  candidates.reversed()
+}
+
+// Whether the requested answers would still hold and be in effect, with this one restored.
+fn History.ends_well(self, restore: Answer, requests: [Answer], edit obstacles: BitSet) -> Bool {
+  field = @menus.questions[restore.question].field
+  var end = copy @end
+  field.store(edit end, restore.value)
+  for request in requests {
+    other = @menus.questions[request.question].field
+    if other.overlaps(field) and other.load(end) != request.value { return false }
+  }
+
+  lapsed = effect.first_ineffective(@menus, requests, end) else return true
+  needs = effect.needs_behind(@menus, requests.filter(request => request.question == lapsed))
+  @add_named(needs.map(need => @menus.needs[need]), edit obstacles)
+  false
+}
+
+// Returns the most steps that can come before the restore.
+fn History.latest_place(self, restore: Answer, edit obstacles: BitSet) -> Size? {
+  question = @menus.questions[restore.question]
+  obstacles.add(restore.question)
+  @add_named(question.gates, edit obstacles)
+
+  // A restore that fails does so anywhere back to the last edit on its bits.
+  var block = copy @end, at = @steps.size, has_failed = false
+  loop {
+    if not has_failed and @menus.is_available(question, block) {
+      if @works_at(at, block, restore, edit obstacles) { return at }
+      has_failed = true
+    }
+
+    // From before the question's own last edit, nothing of the restore would be left.
+    at -= 1
+    edited = @steps[at].answer.question
+    if edited == restore.question { return none }
+    field = @menus.questions[edited].field
+    field.store(edit block, @replaced[at])
+    if field.overlaps(question.field) { has_failed = false }
+  }
+}
+
+// Whether the steps from here on can still be made after the restore, and leave it in place.
+fn History.works_at(self, at: Size, before: [u8], restore: Answer, edit obstacles: BitSet) -> Bool {
+  field = @menus.questions[restore.question].field
+  var block = copy before
+  field.store(edit block, restore.value)
+  for step in @steps[at..] {
+    question = @menus.questions[step.answer.question]
+    if not @menus.is_available(question, block) {
+      @add_named(question.gates, edit obstacles)
+      return false
+    }
+
+    question.field.store(edit block, step.answer.value)
+  }
+
+  field.load(block) == restore.value
+}
+
+fn History.add_named(self, gates: [Size], edit questions: BitSet) {
+  for gate in gates {
+    for named in @menus.gates[gate].named { questions.add(named) }
+  }
+}
+
+fn History.insert(edit self, at: Size, restore: Answer) {
+  claim rules.planned(@steps) == rules.planned(old @steps)
+
+  for later in reverse at..@steps.size {
+    @menus.questions[@steps[later].answer.question].field.store(edit @end, @replaced[later])
+  }
+
+  @steps.insert(at, Step { answer: restore, is_restored: true })
+  @replay_from(at)
+}
+
+// Makes the steps from here on, given that `end` is the block before them.
+fn History.replay_from(edit self, at: Size) {
+  @replaced.truncate(at)
+  for step in @steps[at..] {
+    field = @menus.questions[step.answer.question].field
+    @replaced.push(field.load(@end))
+    field.store(edit @end, step.answer.value)
+  }
+}

@@ -1,0 +1,139 @@
+import random
+import ./menu_file
+import ./model { World }
+import ./planner
+import ./profile
+import ./search { Budget }
+import ./worlds { Family }
+
+// Returns the steps for a plan that's written as `A=1 B=1`, with a * before each restore.
+fn restored(questions: Str, answers: Str, plan: Str) -> Text {
+  menus = menu_file.parse("size 8\n{questions}")
+  edits = plan.words().map(word => {
+    (name, some(value)) = word.cut('=') else panic("not an edit")
+    question = menus.by_name.get(name) else panic("not a question")
+    Answer { question, value: value.to_u64() else panic("not a value") }
+  })
+
+  steps = restore(menus, [0; 8], profile.parse(answers, menus), edits)
+  steps
+    .map(step => {
+      mark = if step.is_restored { "*" } else { "" }
+      "{mark}{menus.questions[step.answer.question].name}={step.answer.value}"
+    })
+    .join(" ")
+}
+
+const chain = "toggle A at 0\ntoggle B at 1 when A == on\ntoggle C at 2 when B == on"
+
+test "the setting that was first edited last goes back first, and as late as it can" {
+  expect restored(chain, "C = on", "A=1 B=1 C=1") == "A=1 B=1 C=1 *B=0 *A=0"
+  expect restored(chain, "C = on\nA = off", "A=1 B=1 C=1 A=0") == "A=1 B=1 C=1 *B=0 A=0"
+}
+
+test "what an answer needs is left, as is a value that its question doesn't allow" {
+  expect restored(chain.replace("when B", "needs B"), "C = on", "A=1 B=1 C=1") == "A=1 B=1 C=1 *A=0"
+  expect restored(
+    chain.replace("toggle A at 0", "choice A at 0 options on=1"),
+    "C = on",
+    "A=1 B=1 C=1",
+  ) == "A=1 B=1 C=1 *B=0"
+}
+
+test "a setting is tried again once another's restore has revealed it" {
+  questions = """
+    toggle A at 0
+    toggle B at 1 when Done == off or A == off
+    toggle Done at 2 when A == on and B == on
+    """
+  expect restored(questions, "Done = on", "A=1 B=1 Done=1") == "A=1 B=1 Done=1 *A=0 *B=0"
+}
+
+test "a setting is tried again once another's restore has met the need that it met" {
+  questions = """
+    toggle A at 0
+    toggle B at 1
+    toggle Door at 2 when A == on needs A == off or B == on
+    """
+  expect restored(questions, "Door = on", "A=1 B=1 Door=1") == "A=1 B=1 Door=1 *A=0 *B=0"
+}
+
+test "a restore can go early, if a later edit brings back the bits that it takes away" {
+  questions = """
+    number Code at 0 width 2 when Shut == off
+    toggle Low at 0 bit 0
+    toggle Door at 1 when Code == 3
+    toggle Shut at 2
+    toggle Gate at 3 when Low == on and Shut == on
+    """
+  expect restored(
+    questions,
+    "Door = on\nShut = on\nGate = on\nLow = off",
+    "Code=3 Door=1 Low=1 Shut=1 Gate=1 Low=0",
+  ) == "Code=3 Door=1 *Code=0 Low=1 Shut=1 Gate=1 Low=0"
+}
+
+test "a restore never takes away a requested answer that shares its bits" {
+  questions = "number Mode at 0 range 0..3\ntoggle Boost at 0 bit 0 when Mode == 3"
+  expect restored(questions, "Boost = on", "Mode=3 Boost=1") == "Mode=3 Boost=1"
+}
+
+// Returns how many restores there were, and how many of those came before one of the plan's edits.
+fn check_against_model(world: World, edits: [Answer]) -> (Int, Int) {
+  menus = menu_file.parse(world.menu_text())
+  requests = profile.parse(world.profile_text(), menus)
+  steps = restore(menus, world.bytes_of(world.start), requests, edits)
+  expect steps.map(step => (Int(step.answer.question), i128(step.answer.value), step.is_restored))
+    == world.put_back(edits.map(change => (Int(change.question), i128(change.value))))
+
+  last_planned = steps.find_last_where(step => not step.is_restored) else 0
+  (steps.size - edits.size, steps[..last_planned].count(step => step.is_restored))
+}
+
+test "the search's plans get the same restores as the model gives them" {
+  set_time_limit(120s)
+  family = each(Family.all)
+  var restore_count = 0
+  for seed in 0..2500 {
+    world = family.draw(u64(seed))
+    menus = menu_file.parse(world.menu_text())
+    requests = profile.parse(world.profile_text(), menus)
+    limits = Budget { extra_edits: 99, states: 100_000 }
+    plan = planner.plan(menus, world.bytes_of(world.start), requests, limits) catch _ { continue }
+    restore_count += check_against_model(world, plan.edits).0
+  }
+
+  expect restore_count > 100
+}
+
+// A plan that wanders has far more restores that get in each other's way than a shortest one.
+test "so do long plans that wander through the menus" {
+  set_time_limit(120s)
+  family = each(Family.all)
+  var early_count = 0
+  for seed in 0..2000 {
+    var rng = random.new(u64(seed))
+    var world = World { ..family.draw(rng.next()), requests: [] }
+    var now = model.Progress { block: world.start }, edits = List<Answer>()
+    for _ in 0..25 {
+      question = rng.below(world.settings.size)
+      value = rng.choice(world.settings[question].values()) else panic("it allows some value")
+      now = world.edited(now, question, value) else continue
+      edits.push(Answer { question, value: u64(value) })
+    }
+
+    // The profile asks for some of what the plan happens to have done.
+    for index, setting in copy world.settings {
+      value = setting.value_in(now.block)
+      if not setting.allows(value) or rng.below(3) > 0 { continue }
+      world.requests.push((index, value))
+      if world.end_of(edits.map(change => (Int(change.question), i128(change.value)))) is none {
+        world.requests.pop()
+      }
+    }
+
+    early_count += check_against_model(world, edits).1
+  }
+
+  expect early_count > 10
+}
