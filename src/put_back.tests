@@ -58,6 +58,18 @@ test "a setting is tried again once another's restore has met the need that it m
   expect restored(questions, "Door = on", "A=1 B=1 Door=1") == "A=1 B=1 Door=1 *A=0 *B=0"
 }
 
+test "a setting is tried again once another's restore has revealed what it would have hidden" {
+  questions = """
+    toggle A at 0 when Shut == off
+    toggle B at 1 when Shut == off
+    toggle Shut at 2 when Door == on
+    toggle Door at 3 when A == on and B == on
+    toggle Last at 4 when Shut == on and (A == off or B == on)
+    """
+  expect restored(questions, "Door = on\nShut = on\nLast = on", "A=1 B=1 Door=1 Shut=1 Last=1")
+    == "A=1 B=1 Door=1 *A=0 *B=0 Shut=1 Last=1"
+}
+
 test "a restore can go early, if a later edit brings back the bits that it takes away" {
   questions = """
     number Code at 0 width 2 when Shut == off
