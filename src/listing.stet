@@ -1,66 +1,123 @@
 // Describes what a plan did to a block.
 import ./effect
 import ./menus { Answer, Menus }
-import ./planner { Plan }
+import ./put_back { Step }
 import ./rules
 import ./wording
 
-// `end` is the block that the plan makes of `start`.
-pub data Run { menus: read Menus, start: [u8], end: [u8], requests: [Answer], plan: read Plan }
+// `end` is the block that the steps make of `start`.
+pub data Run {
+  menus: read Menus,
+  start: [u8],
+  end: [u8],
+  requests: [Answer],
+  steps: [Step],
+  is_shortest: Bool,
+  puts_back: Bool = false,
+}
 
 // What the user is told, before it's spelled out.
-pub data Listing { edits: List<Edit>, others: List<Other>, bytes: List<Byte>, warnings: List<Text> }
+pub data Listing {
+  edits: List<Edit>,
+  others: List<Other>,
+  left: List<Other>,
+  bytes: List<Byte>,
+  warnings: List<Text>,
+  counts_restored: Bool,
+}
 
-// An extra edit has the question that it's needed for, and a requested one doesn't.
-pub data Edit { answer: Answer, from: u64, needed_for: Size? }
+pub data Edit { answer: Answer, from: u64, role: Role }
+pub type Role = requested | extra(needed_for: Size) | restored
 
 // An answer that another question's edit changed or, if it equals `from`, a request that was kept.
+// In `Listing.left`, it's a setting that's left over, and `from` is the answer that it started
+// with.
 pub data Other { answer: Answer, from: u64 }
 
 pub data Byte { offset: Size, from: u8, to: u8 }
 
 pub fn Run.listing(self) -> Listing {
-  claim result.edits.map(row => row.answer) == @plan.edits
-  claim rules.describes_edits(@menus, @start, @requests, @plan.edits, result.edits)
-  claim rules.has_no_spare_edit(@menus, @start, @requests, @plan.edits) by {
-    rules.listed_edits_are_needed(@menus, @start, @requests, @plan.edits, result.edits)
+  spec edits = @steps.map(step => step.answer)
+  claim result.edits.map(row => row.answer) == edits
+  claim rules.planned_answers(result.edits) == rules.planned(@steps)
+  claim rules.describes_edits(@menus, @start, @requests, edits, result.edits, @end)
+  claim rules.has_no_spare_edit(@menus, @start, @requests, rules.planned(@steps))
+  claim rules.explains_edits(
+    @menus,
+    @start,
+    @requests,
+    rules.planned(@steps),
+    rules.planned_roles(result.edits),
+  )
+
+  claim rules.lists_every_answer(@menus, @start, edits, result.others, @end)
+  claim rules.lists_every_byte(@start, result.bytes, @end)
+  claim if @puts_back {
+    rules.lists_what_is_left(@menus, @start, @requests, edits, result.left, @end)
   }
 
-  claim rules.lists_every_answer(@menus, @start, @plan.edits, result.others, @end)
-  claim rules.lists_every_byte(@start, result.bytes, @end)
-
   requested = Set.of(@requests)
+  answers = @steps.map(step => step.answer)
+  planned = @steps.filter(step => not step.is_restored).map(step => step.answer)
   Listing {
-    edits: @edit_rows(requested),
-    others: @other_answers(requested),
+    edits: @edit_rows(@roles(planned, requested)),
+    others: @other_answers(answers, requested),
+    left: if @puts_back { @left_over(answers) } else { [] },
     bytes: @changed_bytes(),
     warnings: @warnings(requested),
+    counts_restored: @puts_back,
   }
 }
 
-fn Run.edit_rows(self, requested: Set<Answer>) -> List<Edit> {
-  proved require every answer: Answer { requested.has(answer) == @requests.has(answer) }
-  claim rules.describes_edits(@menus, @start, @requests, @plan.edits, result)
-
-  var block = copy @start, rows = List<Edit>()
-  for at, change in @plan.edits {
-    invariant block == rules.after(@menus, @start, @plan.edits[..at]) and rows.size == at
-    invariant every done, row in rows {
-      rules.describes_edit(@menus, @start, @requests, @plan.edits, done, row)
-    }
-
-    field = @menus.questions[change.question].field
-    needed_for: Size? = if requested.has(change) {
-      none
-    } else {
-      @needed_for(block, @plan.edits[at + 1..]) else panic("a plan needs each of its extra edits")
-    }
-
-    rows.push(Edit { answer: change, from: field.load(block), needed_for })
-    field.store(edit block, change.value)
+// `roles` has one for each step that isn't a restore.
+fn Run.edit_rows(self, roles: [Role]) -> List<Edit> {
+  var block = copy @start, rows = List<Edit>(), planned_count = 0
+  for step in @steps {
+    field = @menus.questions[step.answer.question].field
+    role: Role = if step.is_restored { :restored } else { roles[planned_count] }
+    if step.is_restored and not @is_back(step.answer) { panic("a restore has to stay in place") }
+    if not step.is_restored { planned_count += 1 }
+    rows.push(Edit { answer: step.answer, from: field.load(block), role })
+    field.store(edit block, step.answer.value)
   }
 
   rows
+}
+
+// Whether an unrequested question both starts and ends with this answer.
+fn Run.is_back(self, answer: Answer) -> Bool {
+  field = @menus.questions[answer.question].field
+  field.load(@start) == answer.value
+    and field.load(@end) == answer.value
+    and @requests.all(request => request.question != answer.question)
+}
+
+// Says why the search made each of its edits. Restores are added afterwards, and play no part.
+fn Run.roles(self, edits: [Answer], requested: Set<Answer>) -> List<Role> {
+  proved require every answer: Answer { requested.has(answer) == @requests.has(answer) }
+  claim rules.explains_edits(@menus, @start, @requests, edits, result)
+  claim rules.has_no_spare_edit(@menus, @start, @requests, edits) by {
+    rules.listed_edits_are_needed(@menus, @start, @requests, edits, result)
+  }
+
+  var block = copy @start, roles = List<Role>()
+  for at, change in edits {
+    invariant block == rules.after(@menus, @start, edits[..at]) and roles.size == at
+    invariant every done, role in roles {
+      rules.explains_edit(@menus, @start, @requests, edits, done, role)
+    }
+
+    if requested.has(change) {
+      roles.push(:requested)
+    } else {
+      index = @needed_for(block, edits[at + 1..]) else panic("a plan needs each of its extra edits")
+      roles.push(:extra(index))
+    }
+
+    @menus.questions[change.question].field.store(edit block, change.value)
+  }
+
+  roles
 }
 
 // Returns the first question that can't be edited if only these edits follow, or else the first
@@ -82,13 +139,13 @@ fn Run.needed_for(self, before: [u8], edits: [Answer]) -> Size? {
 }
 
 // Lists the answers that another question's edit changed, and the requests that needed no edit.
-fn Run.other_answers(self, requested: Set<Answer>) -> List<Other> {
-  claim rules.lists_every_answer(@menus, @start, @plan.edits, result, @end)
+fn Run.other_answers(self, edits: [Answer], requested: Set<Answer>) -> List<Other> {
+  claim rules.lists_every_answer(@menus, @start, edits, result, @end)
 
   var last_entered = Map<Size, u64>(), rows = List<Other>()
-  for at, change in @plan.edits {
+  for at, change in edits {
     invariant every index: Size {
-      last_entered.get(index) == rules.last_entered(@plan.edits[..at], index)
+      last_entered.get(index) == rules.last_entered(edits[..at], index)
     }
 
     last_entered[change.question] = change.value
@@ -99,6 +156,23 @@ fn Run.other_answers(self, requested: Set<Answer>) -> List<Other> {
     answer = Answer { question: index, value: question.field.load(@end) }
     if answer.value != listed or (not last_entered.has(index) and requested.has(answer)) {
       rows.push(Other { answer, from: listed })
+    }
+  }
+
+  rows
+}
+
+fn Run.left_over(self, edits: [Answer]) -> List<Other> {
+  claim rules.lists_what_is_left(@menus, @start, @requests, edits, result, @end)
+
+  requested = Set.of(@requests.map(request => request.question))
+  edited = Set.of(edits.map(change => change.question))
+  var rows = List<Other>()
+  for index, question in @menus.questions {
+    if requested.has(index) or not edited.has(index) { continue }
+    (from, value) = (question.field.load(@start), question.field.load(@end))
+    if value != from {
+      rows.push(Other { answer: Answer { question: index, value }, from })
     }
   }
 
@@ -134,7 +208,7 @@ fn Run.warnings(self, requested: Set<Answer>) -> List<Text> {
     }
   }
 
-  if not @plan.is_shortest and @plan.edits.any(change => not requested.has(change)) {
+  if not @is_shortest and @steps.any(step => not requested.has(step.answer)) {
     rows.push("each extra edit is needed here, but another plan may have fewer")
   }
 
@@ -157,6 +231,15 @@ pub fn Listing.text(self, menus: Menus) -> Text {
     text.add(row.line(menus))
   }
 
+  for at, row in @left {
+    invariant text
+      == wording.edit_lines(menus, @edits)
+        + wording.other_lines(menus, @others)
+        + wording.left_lines(menus, @left[..at])
+
+    text.add(row.left_line(menus))
+  }
+
   for row in @bytes { text.add(row.line()) }
   for warning in @warnings { text.add("warning   {warning}\n") }
   text + @summary()
@@ -166,8 +249,11 @@ fn Edit.line(self, menus: Menus) -> Text {
   claim result == wording.edit_line(menus, self)
 
   change = change_text(menus, @answer, @from)
-  dependent = @needed_for else return "requested {change}\n"
-  "extra     {change} (needed for {menus.questions[dependent].name})\n"
+  match @role {
+    :requested => "requested {change}\n"
+    :extra(dependent) => "extra     {change} (needed for {menus.questions[dependent].name})\n"
+    :restored => "restored  {change}\n"
+  }
 }
 
 fn Other.line(self, menus: Menus) -> Text {
@@ -178,14 +264,26 @@ fn Other.line(self, menus: Menus) -> Text {
   "kept      {question.name}: {question.value_text(@from)}\n"
 }
 
+fn Other.left_line(self, menus: Menus) -> Text {
+  claim result == wording.left_line(menus, self)
+
+  "left      {change_text(menus, @answer, @from)}\n"
+}
+
 fn Byte.line(self) -> Text {
   "byte      0x{@offset.hex(4)}: {Int(@from).hex(2)} -> {Int(@to).hex(2)}\n"
 }
 
 fn Listing.summary(self) -> Text {
-  extra_count = @edits.count(row => row.needed_for is not none)
-  "edits     {@edits.size - extra_count} requested and {extra_count} extra, with "
-    + "{@bytes.size.with_noun("byte", "bytes")} changed\n"
+  requested = @edits.count(row => row.role is :requested)
+  extra = @edits.count(row => row.role is :extra(_))
+  counts = if @counts_restored {
+    "{requested} requested, {extra} extra and {@edits.count(row => row.role is :restored)} restored"
+  } else {
+    "{requested} requested and {extra} extra"
+  }
+
+  "edits     {counts}, with {@bytes.size.with_noun("byte", "bytes")} changed\n"
 }
 
 fn change_text(menus: Menus, answer: Answer, from: u64) -> Text {

@@ -4,7 +4,8 @@ import ./editor
 import ./lines
 import ./menu_file
 import ./model
-import ./planner
+import ./planner { Plan }
+import ./put_back
 import ./profile
 import ./worlds { Family }
 import ./search { Budget }
@@ -27,7 +28,9 @@ fn listing_for(
   requests = profile.parse(answers, menus)
   plan = planner.plan(menus, start, requests, Budget { extra_edits: 9, states })
   end = editor.apply(menus, start, requests, plan.edits)
-  Run { menus, start, end, requests, plan }.listing().text(menus).lines().map(line => "{line}")
+  steps = put_back.unrestored(plan.edits)
+  run = Run { menus, start, end, requests, steps, is_shortest: plan.is_shortest }
+  run.listing().text(menus).lines().map(line => "{line}")
 }
 
 test "edits are in order, and each extra one says what needed it" {
@@ -53,8 +56,8 @@ test "an extra edit that reveals nothing is needed for the first answer that it 
     """)
   (answers, name) = each(("Wake = on\nPort = on", "Wake"), ("Port = on\nWake = on", "Port"))
   requests = profile.parse("Free = off\n{answers}", menus)
-  plan = Plan { edits: [Answer { question: 0, value: 1 }], is_shortest: true }
-  run = Run { menus, start: [0, 1, 1, 0], end: [1, 1, 1, 0], requests, plan }
+  steps = [Step { answer: Answer { question: 0, value: 1 } }]
+  run = Run { menus, start: [0, 1, 1, 0], end: [1, 1, 1, 0], requests, steps, is_shortest: true }
   expect run.listing().text(menus).starts_with("extra     Power: off -> on (needed for {name})\n")
 }
 
@@ -114,41 +117,66 @@ fn value_of(word: Str) -> i128 {
 }
 
 // Follows the listing's rows as a reader would, noting the last value given for each question.
-fn check_listing(world: model.World, states: Size, cutoff: Cutoff) {
+fn check_listing(world: model.World, states: Size, cutoff: Cutoff, puts_back: Bool) {
   menus = menu_file.parse(world.menu_text())
   requests = profile.parse(world.profile_text(), menus)
   start = world.bytes_of(world.start)
   limits = Budget { extra_edits: 99, states }
   plan = planner.plan(menus, start, requests, limits, cutoff) catch _ { return }
-  end = editor.apply(menus, start, requests, plan.edits)
+  steps = if puts_back {
+    put_back.restore(menus, start, requests, plan.edits)
+  } else {
+    put_back.unrestored(plan.edits)
+  }
+
+  end = editor.apply(menus, start, requests, steps.map(step => step.answer))
 
   var now = model.Progress { block: world.start }
   var told = world.settings.map(setting => setting.value_in(world.start))
-  text = Run { menus, start, end, requests, plan }.listing().text(menus)
+  run = Run { menus, start, end, requests, steps, is_shortest: plan.is_shortest, puts_back }
+  text = run.listing().text(menus)
+  var edits = List<(Int, i128, Bool)>()
   for line in text.lines() {
     [label, name, _, "->", value_text, ..] = line.words().list() else continue
-    if label == "byte" { continue }
+    if label == "byte" or label == "left" { continue }
     index = name.trim_prefix("Q").trim_suffix(":").to_int() else panic("not a question's name")
     told[index] = value_of(value_text)
     if label == "shared" { continue }
-    expect label == if world.requests.has((index, told[index])) { "requested" } else { "extra" }
+    expect (label == "requested") == world.requests.has((index, told[index]))
+    expect ["requested", "extra", "restored"].has(label)
+    edits.push((index, told[index], label == "restored"))
     now = world.edited(now, index, told[index]) else panic("an illegal edit was listed")
   }
 
   expect end == world.bytes_of(now.block) and world.is_done(now)
   expect told == world.settings.map(setting => setting.value_in(now.block))
 
+  planned = plan.edits.map(change => (Int(change.question), i128(change.value)))
+  expect edits
+    == if puts_back {
+      world.put_back(planned)
+    } else {
+      planned.map(((index, value)) => (index, value, false))
+    }
+
+  restored: Int? = if puts_back { edits.size - planned.size } else { none }
   remarks = text.lines().filter(line => not is_change(line))
   expect remarks.map(line => "{line.cut_text(" (shown when: ").0}")
-    == expected_remarks(world, plan, now.block)
+    == expected_remarks(world, plan, restored, now.block)
+}
+
+fn listed_word(setting: model.Setting, value: i128) -> Text {
+  is_raw = setting.kind is not :number(_, _, _) and not setting.allows(value)
+  if is_raw { "raw({value})" } else { setting.word(value) }
 }
 
 fn is_change(line: Str) -> Bool {
-  ["requested", "extra", "shared"].any(label => line.starts_with(label))
+  ["requested", "extra", "restored", "shared"].any(label => line.starts_with(label))
 }
 
-// Returns the rows that aren't a changed answer, without the conditions that they quote.
-fn expected_remarks(world: model.World, plan: Plan, end: i128) -> List<Text> {
+// Returns the rows that aren't a changed answer, without the conditions that they quote. With
+// `--put-back`, `restored` is how many settings were.
+fn expected_remarks(world: model.World, plan: Plan, restored: Int?, end: i128) -> List<Text> {
   var rows = List<Text>()
   for index, setting in world.settings {
     value = setting.value_in(world.start)
@@ -156,6 +184,13 @@ fn expected_remarks(world: model.World, plan: Plan, end: i128) -> List<Text> {
     if world.requests.has((index, value)) and not is_edited {
       rows.push("kept      Q{index}: {setting.word(value)}")
     }
+  }
+
+  planned = plan.edits.map(change => (Int(change.question), i128(change.value)))
+  for index in if restored is none { [] } else { world.left_over(planned, end).sorted() } {
+    setting = world.settings[index]
+    (from, to) = (setting.value_in(world.start), setting.value_in(end))
+    rows.push("left      Q{index}: {listed_word(setting, from)} -> {listed_word(setting, to)}")
   }
 
   var byte_count = 0
@@ -176,8 +211,9 @@ fn expected_remarks(world: model.World, plan: Plan, end: i128) -> List<Text> {
     value = setting.value_in(end)
     was_shown = world.is_shown(setting, world.start) and value == setting.value_in(world.start)
     if world.is_shown(setting, end) and not setting.allows(value) and not was_shown {
-      word = if setting.kind is :number(_, _, _) { "{value}" } else { "raw({value})" }
-      rows.push("warning   Q{index} now shows {word}, which it doesn't allow")
+      rows.push(
+        "warning   Q{index} now shows {listed_word(setting, value)}, which it doesn't allow"
+      )
     }
   }
 
@@ -188,7 +224,10 @@ fn expected_remarks(world: model.World, plan: Plan, end: i128) -> List<Text> {
   }
 
   bytes = if byte_count == 1 { "1 byte" } else { "{byte_count} bytes" }
-  rows + ["edits     {requested} requested and {extra} extra, with {bytes} changed"]
+  count = restored
+    else return rows + ["edits     {requested} requested and {extra} extra, with {bytes} changed"]
+  rows
+    + ["edits     {requested} requested, {extra} extra and {count} restored, with {bytes} changed"]
 }
 
 test "the listed edits make the new block, and every answer that changed is listed" {
@@ -198,5 +237,8 @@ test "the listed edits make the new block, and every answer that changed is list
   (states, cutoff) =
     each((10, Cutoff {}), (100_000, Cutoff {}), (100_000, Cutoff { combinations: 1, steps: 0 }))
   family = each(Family.all)
-  for seed in 0..1000 { check_listing(family.draw(u64(seed)), states, cutoff) }
+  puts_back = each(false, true)
+  for seed in 0..1000 {
+    check_listing(family.draw(u64(seed)), states, cutoff, puts_back)
+  }
 }

@@ -11,6 +11,7 @@ import ./menu_file
 import ./menus { Menus }
 import ./planner { Refusal }
 import ./profile
+import ./put_back
 import ./rules
 import ./search { Budget }
 import ./wording
@@ -55,6 +56,24 @@ claim before io.save(_, bytes, _) {
     and rules.is_true_listing(menus, start, requests, listed, bytes)
 }
 
+// Its edits are the planner's, in their order. Only `--put-back` adds any, and then it lists each
+// setting that's left over.
+claim before io.save(_, bytes, _) {
+  last cli.read<Options> returned options
+    and last menu_file.parse returned menus
+    and last profile.parse returned requests
+    and last read_block returned start
+    and last planner.plan returned plan
+    and last Run.listing returned listed
+    and rules.planned_answers(listed.edits) == plan.edits
+    and if options.put_back {
+      edits = listed.edits.map(row => row.answer)
+      rules.lists_what_is_left(menus, start, requests, edits, listed.left, bytes)
+    } else {
+      listed.edits.map(row => row.answer) == plan.edits
+    }
+}
+
 // That listing is what's printed, and only once the block has been saved.
 claim before io.write_stdout(bytes) {
   io.save returned _
@@ -76,6 +95,7 @@ data Options {
   out: cli.File,               // where to write the new block
   max_extra: Size = 100,       // the most extra edits to allow
   max_states: Size = 200_000,  // the most combinations of settings to try
+  put_back: Bool,              // restore settings that were only changed on the way
 }
 
 Options is cli.Cli {
@@ -135,11 +155,19 @@ fn run(options: Options) fails Failure {
     fail Failure { exit, message: explain(refusal, menus, start, limits) }
   }
 
-  end = editor.apply(menus, start, requests, plan.edits) catch violation {
-    panic("the planner made a plan that breaks a rule: {violation}")
+  puts_back = options.put_back
+  steps = if puts_back {
+    put_back.restore(menus, start, requests, plan.edits)
+  } else {
+    put_back.unrestored(plan.edits)
   }
 
-  text = Run { menus, start, end, requests, plan }.listing().text(menus)
+  end = editor.apply(menus, start, requests, steps.map(step => step.answer)) catch violation {
+    panic("the plan breaks a rule: {violation}")
+  }
+
+  made = Run { menus, start, end, requests, steps, is_shortest: plan.is_shortest, puts_back }
+  text = made.listing().text(menus)
   io.save(options.out.path(), end) catch e { fail Failure { exit: :write_failed, message: "{e}" } }
   io.write_stdout(text) catch e {
     fail Failure { exit: :write_failed, message: "the block was written, but not the listing: {e}" }

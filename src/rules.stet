@@ -3,7 +3,7 @@
 // Nothing here runs, and nothing here calls the code that it judges. Keep it that way, or one slip
 // would change both.
 import ./field { Field, bit_at }
-import ./listing { Byte, Edit, Listing, Other }
+import ./listing { Byte, Edit, Listing, Other, Role }
 import ./menus { Answer, Condition, Menus, Question, Range }
 import ./put_back { Step }
 
@@ -214,19 +214,29 @@ pub spec fn planned(steps: [Step]) -> [Answer] {
   steps.filter(step => not step.is_restored).map(step => step.answer)
 }
 
+// The same, of a listing's rows.
+pub spec fn planned_answers(rows: [Edit]) -> [Answer] {
+  rows.filter(row => row.role is not :restored).map(row => row.answer)
+}
+
+pub spec fn planned_roles(rows: [Edit]) -> [Role] {
+  rows.filter(row => row.role is not :restored).map(row => row.role)
+}
+
 pub spec fn describes_edits(
   menus: Menus,
   start: [u8],
   requests: [Answer],
   edits: [Answer],
   rows: [Edit],
+  end: [u8],
 ) -> Bool {
   rows.size == edits.size
-    and every at, row in rows { describes_edit(menus, start, requests, edits, at, row) }
+    and every at, row in rows { describes_edit(menus, start, requests, edits, at, row, end) }
 }
 
-// The row has the edit and the value that it replaces. Unless the profile asked for the edit, the
-// row names a question that would be let down without it.
+// The row has the edit and the value that it replaces. If it's called a restore, it enters the
+// answer that an unrequested question both starts and ends with.
 pub spec fn describes_edit(
   menus: Menus,
   start: [u8],
@@ -234,15 +244,50 @@ pub spec fn describes_edit(
   edits: [Answer],
   at: Int,
   row: Edit,
+  end: [u8],
 ) -> Bool {
   change = edits.get(at) else return false
   question = menus.questions.get(change.question) else return false
   row.answer == change
     and row.from == question.field.number_in(after(menus, start, edits[..at]))
-    and (row.needed_for is none) == requests.has(change)
-    and if row.needed_for is some(index) {
-      lets_down(menus, after(menus, start, edits[..at]), requests, edits[at + 1..], index)
+    and if row.role is :restored {
+      not is_requested(requests, change.question)
+        and change.value == question.field.number_in(start)
+        and change.value == question.field.number_in(end)
     }
+}
+
+pub spec fn is_requested(requests: [Answer], index: Int) -> Bool {
+  any request in requests { request.question == index }
+}
+
+pub spec fn explains_edits(
+  menus: Menus,
+  start: [u8],
+  requests: [Answer],
+  edits: [Answer],
+  roles: [Role],
+) -> Bool {
+  roles.size == edits.size
+    and every at, role in roles { explains_edit(menus, start, requests, edits, at, role) }
+}
+
+// Unless the profile asked for the edit, it's for a question that would be let down without it.
+pub spec fn explains_edit(
+  menus: Menus,
+  start: [u8],
+  requests: [Answer],
+  edits: [Answer],
+  at: Int,
+  role: Role,
+) -> Bool {
+  change = edits.get(at) else return false
+  match role {
+    :requested => requests.has(change)
+    :extra(index) => not requests.has(change)
+      and lets_down(menus, after(menus, start, edits[..at]), requests, edits[at + 1..], index)
+    :restored => false
+  }
 }
 
 // Whether these edits find the question hidden. If they find none hidden, whether it's the first in
@@ -311,6 +356,44 @@ pub spec fn lists_every_answer(
   }
 }
 
+// It isn't requested, an edit was made at it, and it ends with another answer than it started with.
+pub spec fn is_left_over(
+  menus: Menus,
+  start: [u8],
+  requests: [Answer],
+  edits: [Answer],
+  index: Int,
+  end: [u8],
+) -> Bool {
+  question = menus.questions.get(index) else return false
+  not is_requested(requests, index)
+    and (any change in edits { change.question == index })
+    and question.field.number_in(end) != question.field.number_in(start)
+}
+
+// There's a true row for each setting that's left over, in the menus' order, and for no other.
+pub spec fn lists_what_is_left(
+  menus: Menus,
+  start: [u8],
+  requests: [Answer],
+  edits: [Answer],
+  rows: [Other],
+  end: [u8],
+) -> Bool {
+  is_complete = every index in 0..menus.questions.size {
+    if is_left_over(menus, start, requests, edits, index, end) {
+      any row in rows { row.answer.question == index }
+    }
+  }
+
+  is_in_order = every at in 1..rows.size { rows[at - 1].answer.question < rows[at].answer.question }
+  is_complete and is_in_order and every row in rows {
+    is_left_over(menus, start, requests, edits, row.answer.question, end)
+      and row.from == menus.questions[row.answer.question].field.number_in(start)
+      and row.answer.value == menus.questions[row.answer.question].field.number_in(end)
+  }
+}
+
 pub spec fn lists_every_byte(start: [u8], rows: [Byte], end: [u8]) -> Bool {
   is_complete = every offset, byte in end {
     start.get(offset) == byte or any row in rows { row.offset == offset }
@@ -330,10 +413,12 @@ pub spec fn is_true_listing(
   block: [u8],
 ) -> Bool {
   edits = listing.edits.map(row => row.answer)
+  searched = planned_answers(listing.edits)
   is_plan(menus, start, requests, edits)
     and block == after(menus, start, edits)
-    and describes_edits(menus, start, requests, edits, listing.edits)
-    and has_no_spare_edit(menus, start, requests, edits)
+    and describes_edits(menus, start, requests, edits, listing.edits, block)
+    and explains_edits(menus, start, requests, searched, planned_roles(listing.edits))
+    and has_no_spare_edit(menus, start, requests, searched)
     and lists_every_answer(menus, start, edits, listing.others, block)
     and lists_every_byte(start, listing.bytes, block)
 }
@@ -361,15 +446,15 @@ pub proof fn listed_edits_are_needed(
   start: [u8],
   requests: [Answer],
   edits: [Answer],
-  rows: [Edit],
+  roles: [Role],
 ) {
-  require describes_edits(menus, start, requests, edits, rows)
+  require explains_edits(menus, start, requests, edits, roles)
   claim has_no_spare_edit(menus, start, requests, edits)
 
   prove every at, change in edits {
     requests.has(change) or not is_plan(menus, start, requests, edits.without(at))
   } by {
-    if rows[at].needed_for is some(index) {
+    if roles[at] is :extra(index) {
       wrong_ending_is_no_plan(menus, start, requests, edits[..at], edits[at + 1..], index)
     }
   }

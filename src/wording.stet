@@ -4,9 +4,11 @@
 import ./listing { Edit, Listing, Other }
 import ./menus { Menus, Question }
 
-// Whether the text begins with a line for each edit, in order, and then one for each other answer.
+// Whether the text begins with a line for each edit, in order, then one for each other answer, and
+// then one for each setting that's left over.
 pub spec fn spells_out(menus: Menus, listing: Listing, text: [u8]) -> Bool {
-  (edit_lines(menus, listing.edits) + other_lines(menus, listing.others)).is_prefix_of(text)
+  answers = edit_lines(menus, listing.edits) + other_lines(menus, listing.others)
+  (answers + left_lines(menus, listing.left)).is_prefix_of(text)
 }
 
 pub spec fn edit_lines(menus: Menus, rows: [Edit]) -> [u8] {
@@ -17,10 +19,15 @@ pub spec fn other_lines(menus: Menus, rows: [Other]) -> [u8] {
   rows.flat_map(row => other_line(menus, row))
 }
 
+pub spec fn left_lines(menus: Menus, rows: [Other]) -> [u8] {
+  rows.flat_map(row => left_line(menus, row))
+}
+
 pub spec fn edit_line(menus: Menus, row: Edit) -> [u8] {
   question = menus.questions.get(row.answer.question) else return []
   words = change(question, row.from, row.answer.value)
-  index = row.needed_for else return "requested ".bytes + words + "\n"
+  if row.role is :restored { return "restored  ".bytes + words + "\n" }
+  :extra(index) = row.role else return "requested ".bytes + words + "\n"
   dependent = menus.questions.get(index) else return []
   "extra     ".bytes + words + " (needed for " + dependent.name + ")\n"
 }
@@ -32,6 +39,11 @@ pub spec fn other_line(menus: Menus, row: Other) -> [u8] {
   } else {
     "shared    ".bytes + change(question, row.from, row.answer.value) + "\n"
   }
+}
+
+pub spec fn left_line(menus: Menus, row: Other) -> [u8] {
+  question = menus.questions.get(row.answer.question) else return []
+  "left      ".bytes + change(question, row.from, row.answer.value) + "\n"
 }
 
 pub spec fn change(question: Question, from: u64, to: u64) -> [u8] {
