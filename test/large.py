@@ -39,18 +39,34 @@ class Question:
         return all(any((q.read(block) == v) == eq for q, v, eq in gate) for gate in self.gates)
 
 
+class Need(list):
+    """A gate that's written with `needs`."""
+
+
+def in_effect(questions, block):
+    """Returns their names. A condition only names earlier questions."""
+    names = set()
+    for question in questions:
+        if all(any((q.read(block) == v) == eq and q.name in names for q, v, eq in gate)
+               for gate in question.gates if isinstance(gate, Need)):
+            names.add(question.name)
+    return names
+
+
 def when(gate):
-    return " when " + " or ".join(f"{q.name} {'==' if eq else '!='} {v}" for q, v, eq in gate)
+    keyword = " needs " if isinstance(gate, Need) else " when "
+    return keyword + " or ".join(f"{q.name} {'==' if eq else '!='} {v}" for q, v, eq in gate)
 
 
-def make_menus(rng, count):
+def make_menus(rng, count, has_needs):
     """Menus nest six deep. Conditions name a nearby question, or one of the first few."""
     questions, lines, open_gates = [], [], []
 
     def make_gate():
         switches = [q for q in questions[:8] + questions[-12:] * 3 if q.top <= 3]
-        return [(q, rng.randint(0, q.top), rng.random() < 0.6)
+        gate = [(q, rng.randint(0, q.top), rng.random() < 0.6)
                 for q in rng.sample(switches, rng.choice([1, 1, 1, 2]))]
+        return Need(gate) if has_needs and rng.random() < 0.5 else gate
 
     for index in range(count):
         if open_gates and rng.random() < 0.06:
@@ -88,13 +104,14 @@ def profile_for(wanted):
     return [f"{q.name} = {value}" for q, value in wanted]
 
 
-def check_applied(name, questions, start, wanted, locked_bits):
-    result = run(name, profile_for(wanted), "--max-extra", str(len(questions)))
+def check_applied(name, questions, start, wanted, locked_bits, *options):
+    result = run(name, profile_for(wanted), "--max-extra", str(len(questions)), *options)
     assert result.returncode == 0
 
     # `owed` has the bits that an extra edit changed, and no requested edit has entered since.
     block, owed, answers = start, 0, {q.name: value for q, value in wanted}
-    for index, value in re.findall(r"^(?:extra|requested) +Q(\d+): \d+ -> (\d+)", result.stdout, re.M):
+    edits = re.findall(r"^(?:extra|requested|restored) +Q(\d+): \d+ -> (\d+)", result.stdout, re.M)
+    for index, value in edits:
         question = questions[int(index)]
         assert question.is_available(block) and int(value) <= question.top
         before, block = block, question.written(block, int(value))
@@ -102,14 +119,19 @@ def check_applied(name, questions, start, wanted, locked_bits):
         is_requested = answers.get(question.name) == int(value)
         owed = question.written(owed, 0) if is_requested else owed | before ^ block
     assert all(q.read(block) == value and q.read(owed) == 0 for q, value in wanted)
+    assert answers.keys() <= in_effect(questions, block)
+    edited = [questions[index] for index in sorted({int(index) for index, _ in edits})]
+    left = [q.name for q in edited if q.name not in answers and q.read(block) != q.read(start)]
+    assert re.findall(r"^left +(Q\d+)", result.stdout, re.M) == (left if options else [])
     with open("new", "rb") as file:
         assert file.read() == block.to_bytes(2 * len(questions) + 1, "little")
     os.remove("new")
+    return result.stdout.splitlines()[-1]
 
 
-def try_seed(count, seed):
-    rng = random.Random(seed)
-    questions, text = make_menus(rng, count)
+def make_machine(rng, count, has_needs):
+    """Writes menus and a block, and returns them with answers that are likely to be possible."""
+    questions, text = make_menus(rng, count, has_needs)
     start, locked_bits = rng.getrandbits(16 * count), 0
     for q in questions:
         start = q.written(start, rng.randint(0, q.top))
@@ -127,7 +149,39 @@ def try_seed(count, seed):
         after = q.written(end, rng.randint(0, q.top))
         if q.is_available(end) and (after ^ start) & locked_bits == 0:
             end, edited[q.name] = after, q
-    answers = [(q, q.read(end)) for q in edited.values() if q.read(end) <= q.top]
+    effective = in_effect(questions, end)
+    answers = [(q, q.read(end)) for q in edited.values() if q.read(end) <= q.top and q.name in effective]
+    return questions, start, locked_bits, answers
+
+
+def try_needs(count, seed):
+    rng = random.Random(seed)
+    questions, start, locked_bits, answers = make_machine(rng, count, True)
+    wanted = rng.sample(answers, min(count // 5, len(answers)))
+    for options in [[], ["--put-back"]]:
+        check_applied(f"needs, seed {seed}", questions, start, wanted, locked_bits, *options)
+
+
+def try_chains(length):
+    """3,000 toggles in chains. Each chain's first half only reveals, and the rest is needed."""
+    questions, lines = [], []
+    for index in range(3000):
+        kind = Need if index % length > length // 2 else list
+        gates = [kind([(questions[-1], 1, True)])] if index % length else []
+        questions.append(Question(f"Q{index}", 16 * index, 8, 1, gates, False))
+        lines.append(f"number Q{index} at {2 * index} range 0..1" + "".join(map(when, gates)))
+    with open("menus", "w") as file:
+        file.write("\n".join(["size 6001"] + lines))
+    with open("block", "wb") as file:
+        file.write(bytes(6001))
+    wanted = [(q, 1) for q in questions[4::5]]
+    last_line = check_applied(f"chains of {length}", questions, 0, wanted, 0, "--put-back")
+    assert "600 requested, 2400 extra and 1200 restored" in last_line
+
+
+def try_seed(count, seed):
+    rng = random.Random(seed)
+    questions, start, locked_bits, answers = make_machine(rng, count, False)
     for size in [20, 200, len(answers) // 2, len(answers)]:
         check_applied(f"seed {seed}", questions, start, rng.sample(answers, size), locked_bits)
 
@@ -178,6 +232,11 @@ for widths in [[12], [24], [64], [8, 8, 8], [16, 16, 16], [8, 20, 32]]:
     try_flag_words(f"words of {widths} flags",
                    [(width, *(word_rng.getrandbits(width) for _ in range(3))) for width in widths])
 
+try_chains(5)
+try_chains(3000)
+
 question_count, seed_count = map(int, sys.argv[1:] or [5000, 1])
 for each_seed in range(seed_count):
     try_seed(question_count, each_seed)
+    for needs_seed in range(3 * each_seed, 3 * each_seed + 3):
+        try_needs(3000, needs_seed)
