@@ -43,34 +43,46 @@ pub fn compile(
   demanded = demands.facts.map(fact => facts.number(fact))
   gate_facts = facts.list()
   requested = Map.of(requests, request => (request.question, request.value))
-  var goals = List<Size>()
-  for index in editable + requested.keys().filter(index => menus.questions[index].is_locked) {
+  var goals = List<(Size, Size)>()  // each with its turn
+  locked = requested.keys().filter(index => menus.questions[index].is_locked)
+  for turn, index in editable + locked {
     value = requested.get(index) else continue
     for part in cells.parts(menus.questions[index].field) {
       piece = part.of_value(value)
-      goals.push(facts.number(Fact { cell: part.cell, low: piece, high: piece }))
+      goals.push((facts.number(Fact { cell: part.cell, low: piece, high: piece }), turn))
     }
   }
 
   all_facts = facts.list()
-  layout = Layout.new(cells, gate_facts, goals.map(goal => all_facts[goal]))
-  packed = layout.pack(cells.fields.map(cell => cell.load(block)))
+  wanted = goals.map(((goal, _)) => all_facts[goal])
+  layout = Layout.new(cells, gate_facts, wanted)
+
+  // What's needed takes its turn with the answers, or a menu could be closed before it's met.
+  turns = turns_by_cell(menus, cells, editable)
+  goals.extend(demanded.map(goal => (goal, turns[all_facts[goal].cell])))
+  goals.sort_by_int(((_, turn)) => turn)
+  choices = demands.choices.map(root => {
+    (root, demands.terms.facts_of([root]).map(fact => turns[all_facts[fact].cell]).min() else 0)
+  })
+
   var puzzle = Puzzle {
-    start: packed + List.filled(demands.choices.roots.size.ceil_div(64), u64(0)),
+    start: layout.pack(cells.fields.map(cell => cell.load(block))),
     cells: layout.slots.map(slot => Cell { slot }),
     facts: all_facts.map(fact => layout.fact(fact)),
     footprints: List.filled(all_facts.size, Footprint {}),
     gates: gates.values(),
     actions: [],
-    goals: goals + demanded,
-    choices: demands.choices,
-    settled_from: packed.size,
+    goals: goals.map(((goal, _)) => goal),
+    terms: demands.terms,
     has_every_value: true,
   }
 
   for number, fact in all_facts { puzzle.cells[fact.cell].facts.push(number) }
-  for goal in goals + demanded { puzzle.cells[all_facts[goal].cell].goal = goal }
-  for goal in goals { puzzle.cells[all_facts[goal].cell].is_requested = true }
+  for (goal, _) in goals { puzzle.cells[all_facts[goal].cell].goal = goal }
+  for fact in wanted { puzzle.cells[fact.cell].is_requested = true }
+  for (root, turn) in choices.sorted_by(((_, turn)) => turn) {
+    puzzle.add_choice(root, goals.partition_point(goal => goal.1 <= turn))
+  }
 
   asked = Map.of(requests + sharers, request => (request.question, request.value))
   all_gates = gates.keys() + need_gates
@@ -107,6 +119,16 @@ pub fn compile(
 
   puzzle.add_actions(actions)
   puzzle
+}
+
+// Returns the position in `editable` of the first question on each cell, or 0 if there's none.
+fn turns_by_cell(menus: Menus, cells: Cells, editable: [Size]) -> List<Size> {
+  var turns = List.filled(cells.fields.size, Size(0))
+  for turn, index in reverse editable {
+    for part in cells.parts(menus.questions[index].field) { turns[part.cell] = turn }
+  }
+
+  turns
 }
 
 // Of equally good plans, the search tends to keep the one with earlier actions. A question that a

@@ -6,12 +6,11 @@ import bitset { BitSet }
 import ./cells { Cells, Fact, Facts, Need }
 import ./menus { Answer, Condition, Menus }
 
-// `facts` has at most one for each cell, and none for a requested cell.
-pub data Demands { facts: List<Fact>, choices: Choices }
+// `facts` has at most one for each cell, and none for a requested cell. `choices` are the demands
+// that can be met in several ways, each as the index of an `any_of` among the terms.
+pub data Demands { facts: List<Fact>, choices: List<Size>, terms: Terms }
 
-// The demands that can be met in several ways. Each of `roots` is the index of an `any_of` term.
-pub type Choices { terms: List<Term> = [], pub readonly roots: List<Size> = [] }
-
+pub type Terms { terms: List<Term> = [] }
 type Term = fact(Size) | all_of(List<Size>) | any_of(List<Size>)
 
 // These two terms come first in a Builder.
@@ -108,20 +107,18 @@ fn Builder.split(self, required: [Size], edit facts: Facts) -> Demands {
         fact = @facts.get(number)
         edit both = by_cell.get_or_insert(fact.cell, fact)
         both = Fact { ..both, low: max(both.low, fact.low), high: min(both.high, fact.high) }
-        if both.low > both.high {
-          return Demands { facts: [], choices: @choices([impossible], edit facts) }
-        }
+        if both.low > both.high { return @demands([], [impossible], edit facts) }
       }
       :all_of(parts) => pending.extend(parts.reversed())
       :any_of(_) => roots.push(term)
     }
   }
 
-  Demands { facts: by_cell.values(), choices: @choices(roots, edit facts) }
+  @demands(by_cell.values(), roots, edit facts)
 }
 
 // Keeps just the terms that the roots are made of.
-fn Builder.choices(self, roots: [Size], edit facts: Facts) -> Choices {
+fn Builder.demands(self, take required: List<Fact>, roots: [Size], edit facts: Facts) -> Demands {
   var is_used = BitSet.of(roots)
   for term in reverse 0..@terms.size {
     if is_used.has(term) and @terms.key_at(term) is :all_of(parts) | :any_of(parts) {
@@ -139,11 +136,11 @@ fn Builder.choices(self, roots: [Size], edit facts: Facts) -> Choices {
     })
   }
 
-  Choices { terms, roots: roots.map(root => moved_to[root]) }
+  Demands { facts: required, choices: roots.map(root => moved_to[root]), terms: Terms { terms } }
 }
 
 // Returns whether each term is met.
-pub fn Choices.evaluate(self, is_true: fn(Size) -> Bool) -> List<Bool> {
+pub fn Terms.evaluate(self, is_true: fn(Size) -> Bool) -> List<Bool> {
   var is_met = List.filled(@terms.size, false)
   for at, term in @terms {
     is_met[at] = match term {
@@ -157,7 +154,7 @@ pub fn Choices.evaluate(self, is_true: fn(Size) -> Bool) -> List<Bool> {
 }
 
 // Returns false facts of which at least one has to be made true before an unmet term can be met.
-pub fn Choices.missing_facts(self, root: Size, is_met: [Bool]) -> List<Size> {
+pub fn Terms.missing_facts(self, root: Size, is_met: [Bool]) -> List<Size> {
   var facts = List<Size>(), pending: List<Size> = [root], seen = BitSet.new()
   while pending.pop() is some(term) {
     if not seen.add(term) { continue }
@@ -173,7 +170,7 @@ pub fn Choices.missing_facts(self, root: Size, is_met: [Bool]) -> List<Size> {
 }
 
 // Returns the facts that these terms are made of.
-pub fn Choices.facts_of(self, roots: [Size]) -> List<Size> {
+pub fn Terms.facts_of(self, roots: [Size]) -> List<Size> {
   var facts = List<Size>(), pending = copy roots, seen = BitSet.new()
   while pending.pop() is some(term) {
     if not seen.add(term) { continue }

@@ -21,7 +21,7 @@ fn demands_for(questions: Str, answers: Str) -> Demands {
 test "what there's no way around becomes one fact for each cell" {
   questions = "toggle C at 2 needs A >= 3 and B != 0\ntoggle D at 3 needs C == on and not A > 5"
   demands = demands_for(questions, "D = on")
-  expect demands.choices.roots == []
+  expect demands.choices == []
     and demands.facts == [
       Fact { cell: 2, low: 1, high: 1 },
       Fact { cell: 0, low: 3, high: 5 },
@@ -31,21 +31,22 @@ test "what there's no way around becomes one fact for each cell" {
 
 test "a requested answer settles a choice" {
   questions = "toggle C at 2 needs A == 1 or B == 1"
-  expect demands_for(questions, "C = on").choices.roots.size == 1
-  expect demands_for(questions, "C = on\nA = 1") == Demands { facts: [], choices: Choices {} }
+  expect demands_for(questions, "C = on").choices.size == 1
+  expect demands_for(questions, "C = on\nA = 1")
+    == Demands { facts: [], choices: [], terms: Terms {} }
   expect demands_for(questions, "C = on\nA = 2").facts == [Fact { cell: 1, low: 1, high: 1 }]
 }
 
 test "needs that contradict each other leave a choice of nothing" {
   questions = "toggle C at 2 needs A == 1\ntoggle D at 3 needs A == 2"
-  expect demands_for(questions, each("C = on\nD = on", "C = on\nA = 2")).choices
-    == Choices { terms: [:any_of([])], roots: [0] }
+  expect demands_for(questions, each("C = on\nD = on", "C = on\nA = 2"))
+    == Demands { facts: [], choices: [0], terms: Terms { terms: [:any_of([])] } }
 }
 
 test "a need with many ways down to it is stated once" {
   steps = List.filled_by(99, at => "toggle Q{at + 2} at 2 needs Q{at + 1} == on or Q{at} == off")
   questions = "{steps.join("\n")}\ntoggle Q1 at 3\ntoggle Q0 at 4\ntoggle Top at 5 needs Q100 == on"
-  expect demands_for(questions, "Top = on").choices.terms.size < 400
+  expect demands_for(questions, "Top = on").terms.terms.size < 400
 }
 
 test "a block with the answers meets the demands just when the model has them in effect" {
@@ -62,11 +63,11 @@ test "a block with the answers meets the demands just when the model has them in
       if not world.holds_answers(block) { continue }
 
       values = built.cells.fields.map(cell => cell.load(world.bytes_of(block)))
-      choices = built.demands.choices
-      is_met = choices.evaluate(fact => built.facts[fact].admits(values[built.facts[fact].cell]))
+      terms = built.demands.terms
+      is_met = terms.evaluate(fact => built.facts[fact].admits(values[built.facts[fact].cell]))
       expect world.are_in_effect(block)
         == (built.demands.facts.all(fact => fact.admits(values[fact.cell]))
-          and choices.roots.all(root => is_met[root]))
+          and built.demands.choices.all(root => is_met[root]))
     }
   }
 }

@@ -30,7 +30,7 @@ pub fn remaining(puzzle: Puzzle, state: [u64]) -> Estimate? {
     if not puzzle.holds(goal, state) { tally.must_make(goal) }
   }
 
-  is_met = puzzle.choices.evaluate(fact => puzzle.holds(fact, state))
+  is_met = puzzle.terms.evaluate(fact => puzzle.holds(fact, state))
   var unmet_choices = puzzle.unsettled_choices(state).filter(choice => not is_met[choice.root])
   while not tally.is_dead_end {
     if tally.facts_to_make.pop() is some(fact) {

@@ -8,7 +8,7 @@
 // A choice is *settled* once it's met and no action that still matters could undo that. The state
 // has a bit for this, so that it can forget which way the choice was met.
 import ./cells { Need }
-import ./demands { Choices }
+import ./demands { Terms }
 import ./menus { Answer }
 
 // Each cell's band, packed into words.
@@ -82,8 +82,8 @@ pub fn Cost.plus(self, other: Cost) -> Cost {
 
 pub fn Action.cost(self) -> Cost { Cost { extra_edits: Int(@is_extra), edits: 1 } }
 
-// A root of Puzzle.choices, and the bit that says whether it's settled.
-pub data Choice { root: Size, slot: Slot }
+// One of the roots of Puzzle.terms, the bit that says whether it's settled, and its turn.
+pub data Choice { root: Size, slot: Slot, goals_before: Size }
 
 pub data Puzzle {
   start: State,
@@ -92,10 +92,21 @@ pub data Puzzle {
   footprints: List<Footprint>,  // one for each fact
   gates: List<Need>,
   actions: List<Action>,
-  goals: List<Size>,      // facts, with each before those of the questions that reveal its question
-  choices: Choices,       // these have to be met too
-  settled_from: Size,     // the first word of a State with the choices' bits
-  has_every_value: Bool,  // false if some values of a number were left out
+  goals: List<Size>,  // facts, with each before those of the questions that reveal its question
+  terms: Terms,
+  choices: List<Choice> = [],  // these have to be met too, and are in the same order
+  has_every_value: Bool,       // false if some values of a number were left out
+}
+
+// Adds a choice that isn't settled yet. This has to come before the actions are added.
+pub fn Puzzle.add_choice(edit self, root: Size, goals_before: Size) {
+  @choices.push(Choice { root, slot: @add_bit(@choices.size), goals_before })
+}
+
+// Makes room in the state for the next in a series of bits.
+fn Puzzle.add_bit(edit self, number: Size) -> Slot {
+  if number % 64 == 0 { @start.push(0) }
+  Slot { word: @start.size - 1, mask: u64(1) << (number % 64) }
 }
 
 // Adds the actions, in order, apart from those that are hidden for good: their gates would stay
@@ -153,8 +164,7 @@ fn Puzzle.add_marks(edit self, edit actions: [Action]) {
 
 // Moves a cell's goal to a new mark, which starts out set if the block has the answer.
 fn Puzzle.add_mark(edit self, answer: Size, number: Size) -> Mark {
-  if number % 64 == 0 { @start.push(0) }
-  slot = Slot { word: @start.size - 1, mask: u64(1) << (number % 64) }
+  slot = @add_bit(number)
   if @holds(answer, @start) { @start[slot.word] |= slot.mask }
 
   (cell, goal) = (@cells.size, @facts.size)
@@ -223,28 +233,23 @@ pub fn Puzzle.closed_gate(self, action: Action, state: [u64]) -> Size? {
 // Returns actions of which one has to be taken to meet the first goal or choice that's unmet. It's
 // none if the state meets them all.
 pub fn Puzzle.first_unmet_goal(self, state: [u64]) -> List<Size>? {
-  if @goals.first_where(goal => not @holds(goal, state)) is some(goal) {
-    return @facts[goal].makers
+  met_count = @goals.find_where(goal => not @holds(goal, state)) else @goals.size
+  is_met = @terms.evaluate(fact => @holds(fact, state))
+  for choice in @unsettled_choices(state) {
+    if choice.goals_before > met_count { break }
+    if not is_met[choice.root] { return @choice_openers(choice.root, is_met) }
   }
 
-  is_met = @choices.evaluate(fact => @holds(fact, state))
-  unmet = try @unsettled_choices(state).first_where(choice => not is_met[choice.root])
-  @choice_openers(unmet.root, is_met)
+  @facts[try @goals.get(met_count)].makers
 }
 
 pub fn Puzzle.unsettled_choices(self, state: [u64]) -> List<Choice> {
-  var unsettled = List<Choice>()
-  for number, root in @choices.roots {
-    slot = Slot { word: @settled_from + number / 64, mask: u64(1) << (number % 64) }
-    if state[slot.word] & slot.mask == 0 { unsettled.push(Choice { root, slot }) }
-  }
-
-  unsettled
+  @choices.filter(choice => state[choice.slot.word] & choice.slot.mask == 0)
 }
 
 // Returns actions of which at least one has to be taken before an unmet choice can be met.
 pub fn Puzzle.choice_openers(self, root: Size, is_met: [Bool]) -> List<Size> {
-  @choices.missing_facts(root, is_met).flat_map(fact => @facts[fact].makers)
+  @terms.missing_facts(root, is_met).flat_map(fact => @facts[fact].makers)
 }
 
 fn Write.would_change(self, state: [u64]) -> Bool { state[@slot.word] & @slot.mask != @bits }

@@ -44,11 +44,11 @@ fn Relevance.follow_all(edit self) {
 
 fn Relevance.check_choices(edit self) {
   if @safe_choices.is_empty() { return }
-  choices = @puzzle.choices
-  is_safe = choices.evaluate(fact => @is_safe(fact))
+  terms = @puzzle.terms
+  is_safe = terms.evaluate(fact => @is_safe(fact))
   doubted = @safe_choices.filter(choice => not is_safe[choice.root]).map(choice => choice.root)
   @safe_choices.retain(choice => is_safe[choice.root])
-  for fact in choices.facts_of(doubted) { @need(fact) }
+  for fact in terms.facts_of(doubted) { @need(fact) }
 }
 
 pub fn Relevance.actions(self) -> BitSet {

@@ -142,3 +142,16 @@ test "a choice that's met isn't forgotten while a later edit could still undo it
     """
   expect plan(questions, "Kept = off\nDoor = on") == "A=1 Door=1 A=0"
 }
+
+test "what answers need is met before the menu that it's in is closed" {
+  need = each("B# == on", "B# == on or C# == on")
+  submenus = repeated(40, """
+    toggle A# at 1# bit 0
+    toggle B# at 1# bit 1 when A# == on
+    toggle C# at 1# bit 2 when A# == on
+    toggle R# at 1# bit 3 needs {need}
+    """)
+  questions = "toggle Top at 0\nmenu M when Top == on\n{submenus}\nend"
+  answers = "Top = off\n{repeated(40, "R# = off")}"
+  expect edit_count(plan(questions, answers, Budget { ..roomy, states: 3000 })) == 82
+}
