@@ -50,6 +50,9 @@ pub data Fact { cell: Size, low: u64, high: u64 }
 
 pub fn Fact.admits(self, value: u64) -> Bool { @low <= value <= @high }
 
+// Whether both can be true of one cell.
+pub fn Fact.overlaps(self, other: Fact) -> Bool { @low <= other.high and other.low <= @high }
+
 // A condition with no negations, so that making a fact true never makes it false.
 pub type Need = fact(Size) | all_of(List<Need>) | any_of(List<Need>)
 

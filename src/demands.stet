@@ -20,7 +20,7 @@ const impossible = 1
 type Builder {
   menus: read Menus,
   cells: read Cells,
-  requested: Map<Size, u64> = Map(),  // by cell
+  known: Map<Size, Fact> = Map(),  // how cells have to end up, with the requested ones first
   facts: Facts = Facts.new(),
   terms: Map<Term, Size> = Map(),
   outcomes: Map<(Size, Bool), Size> = Map(),  // the terms for each need to be true, and false
@@ -38,18 +38,47 @@ pub fn Demands.new(
   for term in [Term.all_of([]), :any_of([])] { _ = builder.add(term) }
   for request in requests {
     for part in cells.parts(menus.questions[request.question].field) {
-      builder.requested[part.cell] = part.of_value(request.value)
+      piece = part.of_value(request.value)
+      builder.known[part.cell] = Fact { cell: part.cell, low: piece, high: piece }
     }
   }
 
+  // The second round starts from what the first has learned. Otherwise each choice in a menu would
+  // repeat that menu's needs, and none could be settled before those were.
+  requested_count = builder.known.size
+  _ = builder.restate(requests, needs)
+  choices = builder.restate(requests, needs)
+  builder.demands(builder.known.values()[requested_count..], choices, edit facts)
+}
+
+// Adds the facts that there's no way around to those that are known, and returns the choices.
+fn Builder.restate(edit self, requests: [Answer], needs: [Size]) -> List<Size> {
   for need in needs {
     for outcome in [true, false] {
-      term = builder.condition(menus.gates[menus.needs[need]].condition, outcome)
-      builder.outcomes[(need, outcome)] = term
+      @outcomes[(need, outcome)] = @condition(@menus.gates[@menus.needs[need]].condition, outcome)
     }
   }
 
-  builder.split(requests.flat_map(request => builder.needs_of(request.question, true)), edit facts)
+  var pending = requests.flat_map(request => @needs_of(request.question, true)).reversed()
+  var choices = List<Size>(), seen = BitSet.new()
+  while pending.pop() is some(term) {
+    if not seen.add(term) { continue }
+    match @terms.key_at(term) {
+      :fact(number) => if not @learn(@facts.get(number)) { return [impossible] }
+      :all_of(parts) => pending.extend(parts.reversed())
+      :any_of(_) => choices.push(term)
+    }
+  }
+
+  choices
+}
+
+// Returns false if the fact contradicts what's known.
+fn Builder.learn(edit self, fact: Fact) -> Bool {
+  edit known = @known.get_or_insert(fact.cell, fact)
+  if not known.overlaps(fact) { return false }
+  known = Fact { ..known, low: max(known.low, fact.low), high: min(known.high, fact.high) }
+  true
 }
 
 fn Builder.needs_of(self, question: Size, outcome: Bool) -> List<Size> {
@@ -73,13 +102,13 @@ fn Builder.condition(edit self, condition: Condition, outcome: Bool) -> Size {
   }
 }
 
-// How a requested cell ends up is already known.
 fn Builder.comparison(edit self, need: Need) -> Size {
   match need {
     :fact(number) => {
       fact = @facts.get(number)
-      value = @requested.get(fact.cell) else return @add(:fact(number))
-      if fact.admits(value) { always } else { impossible }
+      known = @known.get(fact.cell) else return @add(:fact(number))
+      if fact.admits(known.low) and fact.admits(known.high) { return always }
+      if fact.overlaps(known) { @add(:fact(number)) } else { impossible }
     }
     :all_of(parts) | :any_of(parts) =>
       @join(parts.map(part => @comparison(part)), needs_all: need is :all_of(_))
@@ -95,27 +124,6 @@ fn Builder.join(edit self, parts: [Size], needs_all: Bool) -> Size {
 }
 
 fn Builder.add(edit self, take term: Term) -> Size { @terms.get_or_insert(term, @terms.size) }
-
-// Takes terms that all have to hold apart, into the facts that there's no way around and choices.
-fn Builder.split(self, required: [Size], edit facts: Facts) -> Demands {
-  var by_cell = Map<Size, Fact>(), roots = List<Size>()
-  var pending = required.reversed(), seen = BitSet.new()
-  while pending.pop() is some(term) {
-    if not seen.add(term) { continue }
-    match @terms.key_at(term) {
-      :fact(number) => {
-        fact = @facts.get(number)
-        edit both = by_cell.get_or_insert(fact.cell, fact)
-        both = Fact { ..both, low: max(both.low, fact.low), high: min(both.high, fact.high) }
-        if both.low > both.high { return @demands([], [impossible], edit facts) }
-      }
-      :all_of(parts) => pending.extend(parts.reversed())
-      :any_of(_) => roots.push(term)
-    }
-  }
-
-  @demands(by_cell.values(), roots, edit facts)
-}
 
 // Keeps just the terms that the roots are made of.
 fn Builder.demands(self, take required: List<Fact>, roots: [Size], edit facts: Facts) -> Demands {

@@ -37,10 +37,17 @@ test "a requested answer settles a choice" {
   expect demands_for(questions, "C = on\nA = 2").facts == [Fact { cell: 1, low: 1, high: 1 }]
 }
 
+test "so does a fact that another answer needs" {
+  questions = "toggle C at 2 needs A == 1 or B == 1\ntoggle D at 3 needs A > 1"
+  demands = demands_for(questions, "C = on\nD = on")
+  expect demands.choices == []
+  expect demands.facts == [Fact { cell: 0, low: 2, high: 255 }, Fact { cell: 1, low: 1, high: 1 }]
+}
+
 test "needs that contradict each other leave a choice of nothing" {
-  questions = "toggle C at 2 needs A == 1\ntoggle D at 3 needs A == 2"
-  expect demands_for(questions, each("C = on\nD = on", "C = on\nA = 2"))
-    == Demands { facts: [], choices: [0], terms: Terms { terms: [:any_of([])] } }
+  questions = "toggle C at 2 needs A == 1\ntoggle D at 3 needs {each("A == 2", "A != 1")}"
+  demands = demands_for(questions, each("C = on\nD = on", "C = on\nA = 2"))
+  expect demands.choices == [0] and demands.terms == Terms { terms: [:any_of([])] }
 }
 
 test "a need with many ways down to it is stated once" {

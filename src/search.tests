@@ -155,3 +155,22 @@ test "what answers need is met before the menu that it's in is closed" {
   answers = "Top = off\n{repeated(40, "R# = off")}"
   expect edit_count(plan(questions, answers, Budget { ..roomy, states: 3000 })) == 82
 }
+
+test "routes are merged even while their menu's need has yet to be taken away and met again" {
+  submenus = repeated(40, """
+    toggle A# at 1# bit 0
+    toggle B# at 1# bit 1
+    toggle C# at 1# bit 2 needs A# == on
+    toggle D# at 1# bit 3 needs B# == on
+    toggle R# at 1# bit 4 needs C# == on or D# == on
+    """)
+  questions = """
+    toggle Top at 0
+    menu M needs Top == on
+    {submenus}
+    end
+    toggle Door at 1 when Top == off and Key == on
+    toggle Key at 2 when Top == on
+    """
+  expect edit_count(plan(questions, "Door = on\n{repeated(40, "R# = off")}")) == 85
+}
