@@ -18,6 +18,7 @@ type Tally {
   is_dead_end: Bool = false,
   counted_actions: BitSet = BitSet.new(),
   seen_gates: BitSet = BitSet.new(),
+  followed_gates: BitSet = BitSet.new(),
   seen_facts: BitSet = BitSet.new(),
   gates_to_open: List<Size> = [],
   facts_to_make: List<Size> = [],
@@ -39,7 +40,7 @@ pub fn remaining(puzzle: Puzzle, state: [u64]) -> Estimate? {
       tally.must_meet(puzzle.gates[gate])
     } else {
       choice = unmet_choices.pop() else return tally.total
-      tally.add_landmark(puzzle.choice_openers(choice.root, is_met))
+      tally.must_choose(puzzle.choice_openers(choice.root, is_met))
     }
   }
 
@@ -59,6 +60,21 @@ fn Tally.must_meet(edit self, need: Need) {
       var openers = List<Size>()
       @puzzle.add_openers(need, @state, edit openers)
       @add_landmark(openers)
+    }
+  }
+}
+
+// If all of a choice's openers are hidden, those that could reveal any of them are a landmark too.
+fn Tally.must_choose(edit self, take openers: List<Size>) {
+  puzzle = @puzzle
+  loop {
+    @add_landmark(openers)
+    gates = openers.filter_map(opener => puzzle.closed_gate(puzzle.actions[opener], @state))
+    if @is_dead_end or gates.size < openers.size { return }
+    if gates.any(gate => @followed_gates.has(gate)) { return }
+    openers.clear()
+    for gate in gates {
+      if @followed_gates.add(gate) { puzzle.add_openers(puzzle.gates[gate], @state, edit openers) }
     }
   }
 }

@@ -121,6 +121,12 @@ test "routes that met a goal in different ways are merged" {
   expect edit_count(plan(questions, repeated(40, "R# = on"))) == 120
 }
 
+// Either takes two extra edits. With the second, the estimate only sees one.
+const two_routes: List<Text> = [
+  "C# == on or D# == on",
+  "(A# == on and E# == on) or (B# == on and F# == on)",
+]
+
 // The two routes to each answer stay different in the block, and there are 2^70 mixtures of them.
 test "routes that put an answer in effect in different ways are merged" {
   questions = repeated(70, """
@@ -128,7 +134,9 @@ test "routes that put an answer in effect in different ways are merged" {
     toggle B# at 1# bit 1
     toggle C# at 1# bit 2 needs A# == on
     toggle D# at 1# bit 3 needs B# == on
-    toggle R# at 1# bit 4 needs C# == on or D# == on
+    toggle E# at 1# bit 5
+    toggle F# at 1# bit 6
+    toggle R# at 1# bit 4 needs {each(two_routes)}
     """)
   expect edit_count(plan(questions, repeated(70, "R# = off"))) == 140
 }
@@ -162,7 +170,9 @@ test "routes are merged even while their menu's need has yet to be taken away an
     toggle B# at 1# bit 1
     toggle C# at 1# bit 2 needs A# == on
     toggle D# at 1# bit 3 needs B# == on
-    toggle R# at 1# bit 4 needs C# == on or D# == on
+    toggle E# at 1# bit 5
+    toggle F# at 1# bit 6
+    toggle R# at 1# bit 4 needs {each(two_routes)}
     """)
   questions = """
     toggle Top at 0
@@ -173,4 +183,16 @@ test "routes are merged even while their menu's need has yet to be taken away an
     toggle Key at 2 when Top == on
     """
   expect edit_count(plan(questions, "Door = on\n{repeated(40, "R# = off")}")) == 85
+}
+
+test "a choice among hidden questions is made without trying each route" {
+  questions = repeated(40, """
+    toggle A# at 1# bit 0
+    toggle B# at 1# bit 1
+    toggle C# at 1# bit 2 when A# == on
+    toggle D# at 1# bit 3 when B# == on
+    toggle R# at 1# bit 4 needs C# == on or D# == on
+    """)
+  expect edit_count(plan(questions, repeated(40, "R# = off"), Budget { ..roomy, states: 1600 }))
+    == 80
 }
