@@ -71,8 +71,25 @@ pub fn Run.listing(self) -> Listing {
 
 // `roles` has one for each step that isn't a restore.
 fn Run.edit_rows(self, roles: [Role]) -> List<Edit> {
+  proved require roles.size == rules.planned(@steps).size
+  proved require every role in roles { role is not :restored }
+
+  spec edits = @steps.map(step => step.answer)
+  claim result.map(row => row.answer) == edits
+  claim rules.planned_answers(result) == rules.planned(@steps)
+  claim rules.planned_roles(result) == roles
+  claim rules.describes_edits(@menus, @start, @requests, edits, result, @end)
+
   var block = copy @start, rows = List<Edit>(), planned_count = 0
-  for step in @steps {
+  for at, step in @steps {
+    invariant block == rules.after(@menus, @start, edits[..at]) and rows.size == at
+    invariant planned_count == rules.planned(@steps[..at]).size and planned_count <= roles.size
+    invariant rules.planned_answers(rows) == rules.planned(@steps[..at])
+    invariant rules.planned_roles(rows) == roles[..planned_count]
+    invariant every done, row in rows {
+      rules.describes_edit(@menus, @start, @requests, edits, done, row, @end)
+    }
+
     field = @menus.questions[step.answer.question].field
     role: Role = if step.is_restored { :restored } else { roles[planned_count] }
     if step.is_restored and not @is_back(step.answer) { panic("a restore has to stay in place") }
