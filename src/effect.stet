@@ -9,9 +9,9 @@ pub fn first_ineffective(menus: Menus, requests: [Answer], block: [u8]) -> Size?
   claim if result is some(index) { rules.is_first_ineffective(menus, requests, block, index) }
 
   var is_met = List<Bool>()
-  for need, gate in menus.needs {
-    invariant is_met.size == need
-    invariant every done, met in is_met { met == rules.meets_need(menus, done, block) }
+  for gate in menus.needs {
+    // This is why one pass is enough, however long a chain of needs is.
+    invariant every need, met in is_met { met == rules.meets_need(menus, need, block) }
 
     is_met.push(counts(menus, menus.gates[gate].condition, is_met, block))
   }

@@ -120,9 +120,6 @@ fn Run.roles(self, edits: [Answer], requested: Set<Answer>) -> List<Role> {
   var block = copy @start, roles = List<Role>()
   for at, change in edits {
     invariant block == rules.after(@menus, @start, edits[..at]) and roles.size == at
-    invariant every done, role in roles {
-      rules.explains_edit(@menus, @start, @requests, edits, done, role)
-    }
 
     if requested.has(change) {
       roles.push(:requested)

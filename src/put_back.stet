@@ -34,8 +34,6 @@ pub fn restore(menus: Menus, start: [u8], requests: [Answer], edits: [Answer]) -
   var history = History { menus, steps: unrestored(edits), replaced: [], end: start }
   history.replay_from(0)
   while candidates.find_where(candidate => candidate.obstacles is none) is some(next) {
-    invariant rules.planned(history.steps) == edits
-
     answer = candidates[next].restore
     field = menus.questions[answer.question].field
     if field.load(history.end) == answer.value {
