@@ -18,7 +18,7 @@
 - Without `--put-back`, prerequisites aren't put back unless the profile asks for their old answers.
 - In `needs`, a comparison with a question that isn't in effect is false, whatever its symbol. So `A != on` is then false, and `not A == on` is true.
 - A question needs those that its `needs` conditions name, even in a branch that can never matter. Sharing bits with a question isn't needing it. A loop is reported at a line that has one of its `needs`.
-- A refusal says that answers can't be in effect unless the search has shown that they can't even be stored.
+- When answers that have `needs` are refused, the reason given is that they can't be "in place and in effect", unless the search has shown that they can't even be stored.
 - `--put-back` can't restore a value that the question doesn't allow, so that setting is `left`. One that another's restore puts back through shared bits is `shared`, and isn't left over.
 - A `restored` edit stays where it was placed, even if one that's placed afterwards comes before it and has already stored its value.
 - A checksum that no question describes is left as it was. If the firmware checks one, it has to be mended before the block is used.

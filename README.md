@@ -1,7 +1,7 @@
 # setup-bytes
-Applies named setup choices to a firmware settings block. It works out which other settings have to change to reveal the ones that you asked for, puts the edits in order, writes the new block and lists what it did. If your answers can't all hold together, it says why and writes nothing.
+Applies named setup choices to a firmware settings block. It works out which other settings have to change to reveal the ones that you asked for and make them take effect, puts the edits in order, writes the new block and lists what it did. If your answers can't all hold together, it says why and writes nothing.
 
-    setup-bytes MENUS BLOCK PROFILE -o OUT [--max-extra N] [--max-states N]
+    setup-bytes MENUS BLOCK PROFILE -o OUT [--put-back] [--max-extra N] [--max-states N]
 
 To build it and try the example:
 
@@ -37,65 +37,92 @@ The `requested` and `extra` rows are the edits, in order. An answer that an extr
 | 3 | The search reached a limit, so the profile may or may not be possible. |
 | 4 | The block or the listing couldn't be written. |
 
+## Putting the rest back
+A setting is *left over* if it isn't requested, an extra edit was made at it, and it ends with another answer than BLOCK's. `--put-back` restores each one that a single further edit can, while the plan keeps every rule and your answers stay in effect. With the example's menus and block, the profile `Turbo = on` then gives:
+
+    extra     Expert Mode: off -> on (needed for PowerLimit)
+    extra     PowerLimit: 0 -> 28000 (needed for Turbo)
+    requested Turbo: off -> on
+    restored  Expert Mode: on -> off
+    left      PowerLimit: 0 -> 28000
+    byte      0x0004: 00 -> 60
+    byte      0x0005: 00 -> 6d
+    byte      0x0006: 00 -> 01
+    warning   Turbo has its answer but is hidden (shown when: "Expert Mode" == on and "Anti-Theft" == off)
+    edits     1 requested, 2 extra and 1 restored, with 3 bytes changed
+
+**Warning: `--put-back` undoes a real prerequisite that's only marked `when`.** Had Turbo's condition been a `when`, PowerLimit would have gone back to 0, and the firmware would ignore Turbo. Mark such conditions `needs` first, or put the prerequisite in the profile.
+
+Of the settings that can be restored, it takes the one whose first extra edit is latest, restores it as late in the plan as works, and repeats. The other edits, their order and what they're "needed for" are as they would be without the option. A `restored` edit doesn't count toward `--max-extra`. A `left` row is a setting that's still left over, and doesn't change the exit code.
+
 ## The files
 **A profile** has a line `QUESTION = ANSWER` for each request, in any order. An answer is an option's name, or a number for a `number` question.
 
 **A menu file** starts with the block's size, and has one declaration on each line. See [example/laptop.menus](example/laptop.menus).
 
     size BYTES
-    toggle NAME PLACE                                [locked] [when CONDITION]
-    choice NAME PLACE options NAME=VALUE ...         [locked] [when CONDITION]
-    number NAME PLACE [range LOW..HIGH] [step STEP]  [locked] [when CONDITION]
-    menu NAME                                        [locked] [when CONDITION]
+    toggle NAME PLACE                                [locked] [when CONDITION] [needs CONDITION]
+    choice NAME PLACE options NAME=VALUE ...         [locked] [when CONDITION] [needs CONDITION]
+    number NAME PLACE [range LOW..HIGH] [step STEP]  [locked] [when CONDITION] [needs CONDITION]
+    menu NAME                                        [locked] [when CONDITION] [needs CONDITION]
     end
 
 - A PLACE is `at OFFSET [bit 0-7] [width 1-64]`. The width is in bits, and is 8 by default, or 1 if a bit is given. Values are unsigned and little-endian, and places may overlap in any way.
 - A toggle's options are `off=0` and `on=1`.
 - A CONDITION compares a question with an option or a number, by `==`, `!=`, `<`, `<=`, `>` or `>=`. Combine them with `not`, `and`, `or` and parentheses. `never` is always false.
-- A question is available while its own condition and those of the menus around it hold. Menus nest, and a menu's `locked` covers everything in it.
+- A question is available while its own conditions and those of the menus around it hold, whether they're `when` or `needs`. Menus nest, and a menu's `locked` and `needs` cover everything in it.
+- `when` only reveals a question, and `needs` is a real prerequisite. A question is *in effect* when all of its `needs` conditions are true, where a comparison is true only if the question that it names is in effect too. So a hidden question can be in effect. Every requested answer has to be in effect in the new block, even one that's `kept` or locked.
+- A question that needs itself, directly or through others, is a mistake in the menus.
 
 In both files, `#` starts a comment, and numbers are decimal or start with `0x`. A name with anything but ASCII letters, digits, `_`, `-` and `+` goes in double quotes.
 
 ## The search
-It may edit the requested questions and their prerequisites: the questions on bits that their conditions read, and so on. Whenever an extra edit changes a bit of a requested answer, a later `requested` edit has to enter that bit, and a profile is impossible if none can. Among the plans that keep this rule, it looks for the one with the fewest extra edits, and allows at most `--max-extra` of them (100). If that takes over a tenth of `--max-states` (200,000), it settles for any plan in which every extra edit is needed, and warns that another may have fewer.
+It may edit the requested questions and their prerequisites: the questions on bits that their conditions read, and so on, including what a locked question needs. Whenever an extra edit changes a bit of a requested answer, a later `requested` edit has to enter that bit, and a profile is impossible if none can. Among the plans that keep this rule, it looks for the one with the fewest extra edits, and allows at most `--max-extra` of them (100). If that takes over a tenth of `--max-states` (200,000), it settles for any plan in which every extra edit is needed, and warns that another may have fewer.
 
 With 5,000 questions, a profile of 200 answers takes about 10 ms, and one of 3,000 about a second. Refusing one that large can take ten seconds. Numbers that are also cut into flags cost more: forty 32-bit ones, with every flag and a setting behind it in the profile, take 3 seconds.
 
+With 3,000 questions, half of their conditions `needs`, and 600 answers, a run with `--put-back` usually takes about 20 ms, and about a second if it makes thousands of extra edits. Menus that are hard for the search take longer: one chain of 3,000 questions that each need either of the two before, with all of them off, takes 20 seconds.
+
 ## What's proved
-The proofs start from the menus and the profile as they were parsed. Their terms are defined in src/rules.stet, src/wording.stet and the end of src/field.stet, down to the block's bits, without calling the code that they judge.
+The proofs start from the menus and the profile as they were parsed, with each `needs` sorted after those that it depends on. Their terms are defined in src/rules.stet, src/wording.stet and the end of src/field.stet, down to the block's bits, without calling the code that they judge.
 
 **Reading and writing answers**
 - An answer is read as the little-endian number in its question's bits. Writing one stores exactly that value, and changes no other bit.
 - A question counts as available just when all of its conditions are true of the block. A value counts as allowed just when it's one of the options, or is in the range and on a step.
+- The requested answers count as in effect just when they are, by the definition above.
 - A profile that's accepted asks only for allowed values, and answers no question twice.
 
 **Any block that's written**
 - It's what the listed edits make of BLOCK, in their order. Each is made while its question is available and allows the value, and none changes a locked bit, even for a moment.
-- It holds every requested answer, and has BLOCK's size and its undescribed bits.
-- No extra edit has the last word on a requested bit. If it changes one, a later `requested` edit is made at a question whose place includes that bit.
-- No single extra edit could be left out. The question that it's "needed for" would then be hidden at its turn.
+- It holds every requested answer, each of them is in effect in it, and it has BLOCK's size and its undescribed bits.
+- No `extra` or `restored` edit has the last word on a requested bit. If it changes one, a later `requested` edit is made at a question whose place includes that bit.
+- No single extra edit could be left out of the plan as it is without its `restored` edits. The question that it's "needed for" would then be hidden at its turn or, if none would be, is the first in the profile that wouldn't be in effect.
+- A `restored` edit is at a question that isn't requested, and enters the answer that it has in both BLOCK and the new block.
 
-These four are checked on every run, before anything is written. The proofs show that no bad plan gets past the checks, and that src/editor.stet refuses no good one. They don't show that the search's plan passes. If one didn't, the program would panic, with exit code 101 and OUT as it was.
+These five are checked on every run, before anything is written. The proofs show that no bad plan gets past the checks, and that src/editor.stet refuses no good one. They don't show that the search's plan passes, or that it still does with restores. If one didn't, the program would panic, with exit code 101 and OUT as it was.
 
 **The listing**
 - It's printed only after the block is saved, and begins with a line for each edit, with the right name, old value and new value. An edit is `requested` just when it enters an answer from the profile.
+- Apart from those marked `restored`, the edits are the search's, in its order. Without `--put-back` there are no others.
+- With `--put-back`, there's a `left` line for each setting that's left over and for no other, in the menus' order, with the right answers.
 - Any answer that ends up other than those edits suggest has a `shared` line with its final value.
 - It has a row for each byte that changed, and for no other. Printing those rows is only tested.
 
 **Files and exit codes**
 - No file is saved but OUT, at most once, and only after a check that it's none of the inputs. Exit codes 1, 2 and 3 leave it alone.
 - Once the arguments are accepted, 0 means that the block was saved and the listing printed, 2 that planning never began, 3 that the planner gave up, and 1 that it refused for another reason.
-- The planner only says that no edits lead to some answers after a search that reported no limit, and had no values marked as left out. It only takes a plan for the shortest if the search for a shortest plan found it, again with none marked. That the search is right, reports each limit that it reaches and marks what it leaves out is only tested.
+- The planner only says that no edits lead to some answers, or put them in effect, after a search that reported no limit, and had no values marked as left out. It only takes a plan for the shortest if the search for a shortest plan found it, again with none marked. That the search is right, reports each limit that it reaches and marks what it leaves out is only tested.
 
 ## What's only tested
-Most of these are compared with a brute-force model on thousands of random menus. Those have every kind of question, nested and locked menus, `never`, and overlapping fields of up to 64 bits.
+Most of these are compared with a brute-force model on thousands of random menus. Those have every kind of question, nested and locked menus, `needs`, `never`, and overlapping fields of up to 64 bits.
 
-- That the files are parsed as this page says, including which locks and conditions a menu passes on.
+- That the files are parsed as this page says, including which locks and conditions a menu passes on, and that just the menus with a loop of `needs` are refused for one.
 - That a plan is found if there is one, that it passes the checks above, that it's the shortest, and that no possible profile is called impossible.
-- That an edit which changes nothing is made only where a requested bit has to be entered.
+- That a setting is left over only if no single edit could restore it, and that restores are chosen and placed as this page says. The model tries every place for every setting.
+- That the search makes an edit which changes nothing only where a requested bit has to be entered.
 - That a plan which is lost to the cut-off on a number's values leads to exit code 3, or to the warning that another plan may have fewer edits. The model tries every value of numbers of up to 14 bits, at the real cut-off and at much lower ones. For larger ranges it tries a few values, so there it can miss a plan too.
 - Which rows are `kept`, the warnings, the last line of the listing, and the wording of refusals.
-- That the answers which a refusal names can't hold together.
+- That the answers which a refusal names can't hold together, or can't be in effect together if that's what it says.
 - That OUT is refused if it's standard output.
 - That a crash or a failing disk leaves OUT as the old file or the whole new block. That isn't so of a path in /dev or /sys, which is written in place.
 
@@ -104,8 +131,9 @@ Most of these are compared with a brute-force model on thousands of random menus
 |-|-|
 | The command and its listing | main, listing |
 | Reading the inputs | lines, menu_file, conditions, profile |
-| The menus' rules, and making the edits | field, menus, editor |
-| Reducing the menus to a small puzzle | sharing, prerequisites, cells, bands, candidates, layout, compile, puzzle |
+| The menus' rules, and making the edits | field, menus, effect, editor |
+| Reducing the menus to a small puzzle | sharing, prerequisites, cells, bands, candidates, demands, layout, compile, puzzle |
 | Solving it | planner, search, focus, relevance, estimate, trim |
+| Restoring what's left over | put_back |
 | What the claims mean | rules, wording |
 | The tests' model, and its random menus | model.tests, worlds.tests |
