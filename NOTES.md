@@ -1,17 +1,18 @@
 # Notes
 
 ## Open questions
-- Should `--put-back` hold back a restore that makes an extra edit unnecessary in hindsight? With `Turbo needs A == on or B == off`, a plan may turn B on to reveal something, and then A on for Turbo. Once B is restored, A's edit does nothing for the profile. The ticket says that the other edits stay and that whatever can be restored is, so B is restored, and then A. Rule 5 and "needed for" are therefore judged on the plan without its `restored` edits.
+- Should a question be allowed to share bits with the checksum? The ticket doesn't list that as a mistake, so it's accepted. But storing the checksum could then change a locked setting, or take away a requested answer or its effect. Rules 2 and 3 win, and with rule 9 that means that nothing is written on those runs.
 
 ## Rules that must always hold
 1. Every edit is one that I could have made in the menus: its question is available at that moment, and allows the value.
 2. If a block is written, every answer that I asked for holds in it, and is in effect in it. Otherwise nothing is written.
-3. A locked setting never changes, even through another question that shares its bytes.
-4. A bit that no question describes never changes, and nor does the block's size.
+3. A locked setting never changes, even through another question or the checksum, where they share its bytes.
+4. A bit that no question describes never changes, and nor does the block's size. The checksum describes its own bytes, and not those that it adds up.
 5. Every answer that changed is listed, and no extra edit is made that wasn't needed in the plan as it is without `--put-back`.
 6. I'm never told that my profile is impossible when the search only ran into a limit.
 7. An extra edit never has the last word on a bit of an answer that I asked for. If it changes one, a later `requested` edit enters that bit, at a question whose place includes it. A `restored` edit counts as extra here.
 8. With `--put-back`, a setting is left over only if no single edit could restore it, and it's listed.
+9. If the menus declare a checksum, it's right in any block that's written.
 
 ## Other rules
 - A requested question may end up hidden, with a warning, so a profile can open a menu, change something in it and close it again. To keep one shown, put its prerequisites in the profile.
@@ -21,7 +22,12 @@
 - When answers that have `needs` are refused, the reason given is that they can't be "in place and in effect", unless the search has shown that they can't even be stored.
 - `--put-back` can't restore a value that the question doesn't allow, so that setting is `left`. One that another's restore puts back through shared bits is `shared`, and isn't left over.
 - A `restored` edit stays where it was placed, even if one that's placed afterwards comes before it and has already stored its value.
-- A checksum that no question describes is left as it was. If the firmware checks one, it has to be mended before the block is used.
+- `--put-back` makes a restore even if that leaves an extra edit unnecessary in hindsight, as with `Turbo needs A == on or B == off`. Rule 5 and "needed for" are judged on the plan without its `restored` edits.
+- A checksum that the menus don't declare is left as it was.
+- The search takes no account of the checksum, so its edits have to store the answers and put them in effect by themselves. Until the last edit, conditions read whatever BLOCK and the edits left in the checksum's bits.
+- If storing the checksum would break rule 2 or 3, the exit code is 1 when it would do so however the prerequisites ended up. If other values of theirs might avoid it, or there are more combinations than `--max-states`, it's 3.
+- `--put-back` holds back a restore that would make the checksum break rule 2 or 3, unless the plan so far has that fault too.
+- A setting on the checksum's bits is restored only if it would then have its old answer both before and after the checksum is stored. If a later restore changes the sum, it's `shared` and `left` after all.
 - Rule 7 also covers an answer that the starting block had, if an extra edit disturbs it on the way. One that no edit disturbs is `kept`, even if its question is hidden.
 - Any requested question on a bit can enter it, so two answers on the same bits are met by entering either. The other is then `shared`, or `kept` if the starting block had it.
 - If an extra edit has already stored the right value, the answer is entered again, as in `requested Boost: on -> on`, and counted in the last line. The search makes an edit that changes nothing only where rule 7 calls for it.
@@ -34,7 +40,7 @@
 - Where several values would do for an extra edit, it usually takes the one closest to the block's. Where several questions would, it prefers one that a condition names, and then the narrowest.
 - When other questions cut a number's bits into pieces, only about 256 combinations of the pieces are tried, along with each value that a condition compares its bits with and those on either side. All are rounded to its step. A number that allows at most 256 values, or 4,096 with a step above 1, loses none that way. If that may have missed a plan, a failure has exit code 3 and not 1. That's assumed of any such number that bears on the answers, even one that's never shown.
 - Lines end in LF or CR LF. Any other line break is refused, even in a comment, where it could hide the next line.
-- Names are case-sensitive. A question's name is unique in the whole file, a choice's options have different names and values, and a profile answers a question at most once.
+- Names are case-sensitive. A question's name is unique in the whole file, as is the checksum's, a choice's options have different names and values, and a profile answers a question at most once.
 - A profile chooses an option only by its name. In a condition, a word is an option's name if there is one, and otherwise a number. A question called `not` or `never` needs quotes there.
 - A menu called `locked` needs quotes, so that leaving out a name can't lose a lock.
 - A condition can nest 200 deep, counting the comparison itself.
