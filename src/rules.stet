@@ -2,6 +2,7 @@
 //
 // Nothing here runs, and nothing here calls the code that it judges. Keep it that way, or one slip
 // would change both.
+import ./checksum { Checksum }
 import ./field { Field, bit_at }
 import ./listing { Byte, Edit, Listing, Other, Role }
 import ./menus { Answer, Condition, Menus, Question, Range }
@@ -207,6 +208,21 @@ pub spec fn keeps_undescribed_bits(menus: Menus, start: [u8], block: [u8]) -> Bo
     bit_at(block, bit) == bit_at(start, bit)
       or any question in menus.questions { question.field.covers(bit) }
   }
+}
+
+// The sum of the bytes in the checksum's range, leaving out its own, and cut down to its width.
+pub spec fn right_sum(sum: Checksum, block: [u8]) -> Int {
+  total = total_before(sum, block, sum.last + 1)
+  if sum.field.width == 16 { total % 65536 } else { total % 256 }
+}
+
+pub spec fn total_before(sum: Checksum, block: [u8], end: Int) -> Int {
+  claim result >= 0
+
+  if end <= sum.first { return 0 }
+  offset = end - 1
+  total_before(sum, block, offset)
+    + if sum.field.covers(8 * offset) { 0 } else { Int(block.get(offset) else 0) }
 }
 
 // The edits that aren't restores, in their order.
