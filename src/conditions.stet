@@ -49,6 +49,10 @@ fn read_term(edit line: Line, menus: Menus, edit named: List<Size>) -> Condition
 // Reads a question's name, and returns its index.
 pub fn read_question(edit line: Line, menus: Menus) -> Size {
   name = line.read_name("a question's name")
+  if menus.is_checksum(name) {
+    fail line.mistake("{name} is the checksum, so it can't be answered or used in a condition")
+  }
+
   menus.by_name.get(name) else fail line.mistake("there's no question named {name}")
 }
 

@@ -1,5 +1,6 @@
 // Reads a menu file. README.md describes the format.
 import graph { Graph }
+import ./checksum { Checksum }
 import ./conditions
 import ./field { Field, max_width }
 import ./lines { Line, Mistake }
@@ -34,9 +35,19 @@ pub fn parse(text: Str) -> Menus {
       _ = line.read_name("the menu's name")
       outer_scopes.push(scope)
       scope = read_access(edit line, scope, edit condition_lines)
+    } else if line.eat("checksum") {
+      if not outer_scopes.is_empty() { fail line.mistake("a checksum can't be inside a menu") }
+      if menus.checksum is not none { fail line.mistake("there's already a checksum") }
+      sum = read_checksum(edit line, menus.block_size)
+      if menus.by_name.has(sum.name) {
+        fail line.mistake("there's already a question named {sum.name}")
+      }
+
+      menus.checksum = sum
     } else {
       question = read_question(edit line, menus.block_size)
-      if menus.by_name.put(question.name, menus.questions.size) is not none {
+      if menus.is_checksum(question.name)
+          or menus.by_name.put(question.name, menus.questions.size) is not none {
         fail line.mistake("there's already a question named {question.name}")
       }
 
@@ -134,11 +145,29 @@ fn read_size(edit line: Line) -> Size {
   Int(size)
 }
 
+fn read_checksum(edit line: Line, block_size: Size) -> Checksum {
+  name = line.read_name("the checksum's name")
+  last_offset = u64(block_size - 1)
+  line.demand("at")
+  offset = line.read_number("an offset", 0, last_offset)
+  width = if line.eat("width") { line.read_number("a width in bits", 8, 16) } else { 8 }
+  if width != 8 and width != 16 { fail line.mistake("a checksum's width is 8 or 16") }
+  field = Field { first_bit: 8 * Int(offset), width: Int(width) }
+  if field.end_bit() > 8 * block_size { fail line.mistake("it runs past the end of the block") }
+
+  line.demand("over")
+  first = line.read_number("a first offset", 0, last_offset)
+  line.demand("..")
+  last = line.read_number("a last offset", first, last_offset)
+  line.demand_end()
+  Checksum { name, field, first: Int(first), last: Int(last) }
+}
+
 type Kind = toggle | choice | number
 
 fn read_question(edit line: Line, block_size: Size) -> Question {
   kind = Kind.all.first_where(kind => line.eat(kind.name))
-    else fail line.expected("`toggle`, `choice`, `number`, `menu` or `end`")
+    else fail line.expected("`toggle`, `choice`, `number`, `checksum`, `menu` or `end`")
   name = line.read_name("the question's name")
   field = read_field(edit line, block_size)
   allowed: Allowed = match kind {

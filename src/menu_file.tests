@@ -249,3 +249,65 @@ test "drawn menus are refused just when the model has a loop" {
 
   expect loop_count > 20
 }
+
+test "a checksum has a place and a range, and is 8 bits wide unless it says 16" {
+  (words, width) = each(("", 8), ("width 8", 8), ("width 16", 16))
+  menus = parse("size 16\nchecksum \"Block Sum\" at 0xe {words} over 1..0xf")
+  field = Field { first_bit: 112, width }
+  expect menus.checksum == Checksum { name: "Block Sum", field, first: 1, last: 15 }
+  expect menus.questions.is_empty()
+}
+
+test "a checksum that doesn't fit, or has more to it than its place and range, is refused" {
+  for (ending, message) in [
+    ("at 4 over 0..2", "expected an offset from 0 to 3, but found 4"),
+    ("at 3 width 16 over 0..2", "it runs past the end of the block"),
+    ("at 0 width 32 over 0..2", "expected a width in bits from 8 to 16, but found 32"),
+    ("at 0 width 12 over 0..2", "a checksum's width is 8 or 16"),
+    ("at 3 bit 0 over 0..2", "expected `over`, but found bit"),
+    ("at 3", "expected `over` at the end of the line"),
+    ("at 3 over 2..1", "expected a last offset from 2 to 3, but found 1"),
+    ("at 3 over 0..4", "expected a last offset from 0 to 3, but found 4"),
+    ("at 3 over 4..4", "expected a first offset from 0 to 3, but found 4"),
+    ("at 3 over 0..2 locked", "expected the end of the line, but found locked"),
+    ("at 3 over 0..2 when A == on", "expected the end of the line, but found when"),
+    ("at 3 over 0..2 needs A == on", "expected the end of the line, but found needs"),
+  ] {
+    expect message_for("size 4\ntoggle A at 0\nchecksum Sum {ending}") == "3: {message}"
+  }
+}
+
+const sum_line = "checksum Sum at 3 over 0..2"
+
+test "there's one checksum at most, outside any menu, and no question has its name" {
+  for (text, message) in [
+    ("{sum_line}\nchecksum Other at 2 over 0..1", "3: there's already a checksum"),
+    ("menu M\n{sum_line}\nend", "3: a checksum can't be inside a menu"),
+    ("toggle Sum at 0\n{sum_line}", "3: there's already a question named Sum"),
+    ("{sum_line}\ntoggle Sum at 0", "3: there's already a question named Sum"),
+    ("menu Sum\nend\n{sum_line}", "accepted"),
+  ] {
+    expect message_for("size 4\n{text}") == message
+  }
+}
+
+test "no condition can name the checksum, even from an earlier line" {
+  line =
+    each("toggle A at 0 when Sum == 1", "toggle A at 0 needs Sum == 1", "menu M when Sum > 1\nend")
+  message = "Sum is the checksum, so it can't be answered or used in a condition"
+  expect message_for("size 4\n{line}\n{sum_line}") == "2: {message}"
+  expect message_for("size 4\n{sum_line}\n{line}") == "3: {message}"
+}
+
+test "`checksum` and `over` are still names wherever a name can be" {
+  menus = parse("""
+    size 2
+    menu checksum when checksum == over
+      choice checksum at 0 options over=0 checksum=1 when over == on
+    end
+    toggle over at 1
+    """)
+  expect menus.questions.map(question => question.name) == ["checksum", "over"]
+  expect menus.checksum is none
+  expect parse("size 2\nchecksum over at 0 over 0..1").is_checksum("over")
+}

@@ -1,5 +1,6 @@
 // The menu definitions: where each question stores its answer, which answers it allows, and when
 // it's available.
+import ./checksum { Checksum }
 import ./field { Field }
 import ./rules
 import ./wording
@@ -9,7 +10,8 @@ pub data Menus {
   questions: List<Question> = [],
   by_name: Map<Text, Size> = Map(),  // each question's index
   gates: List<Gate> = [],
-  needs: List<Size> = [],  // the `needs` gates, each after those of the questions that it names
+  needs: List<Size> = [],      // the `needs` gates, each after those of the questions that it names
+  checksum: Checksum? = none,  // not among `questions`, since nobody can answer it
 }
 
 pub data Question {
@@ -109,6 +111,8 @@ pub fn Question.value_text(self, value: u64) -> Text {
   found = options.first_where(option => option.value == value) else return "raw({value})"
   found.name
 }
+
+pub fn Menus.is_checksum(self, name: Str) -> Bool { @checksum is some(sum) and sum.name == name }
 
 pub fn Menus.is_available(self, question: Question, block: [u8]) -> Bool {
   claim result == rules.is_shown(self, question, block)

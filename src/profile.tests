@@ -35,3 +35,9 @@ test "an answer that isn't allowed is refused" {
 test "a question can't be answered twice" {
   expect parse("Delay = 5\nDelay = 10", sample()) fails Mistake { line_number: 2, .. }
 }
+
+test "the checksum can't be answered" {
+  menus = menu_file.parse("size 2\nchecksum Sum at 1 over 0..0")
+  message = "Sum is the checksum, so it can't be answered or used in a condition"
+  expect parse("\nSum = 0", menus) fails Mistake { line_number: 2, message }
+}
