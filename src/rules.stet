@@ -206,8 +206,20 @@ pub spec fn is_kept(field: Field, start: [u8], block: [u8]) -> Bool {
 pub spec fn keeps_undescribed_bits(menus: Menus, start: [u8], block: [u8]) -> Bool {
   every bit in 0..8 * start.size {
     bit_at(block, bit) == bit_at(start, bit)
+      or (menus.checksum is some(sum) and sum.field.covers(bit))
       or any question in menus.questions { question.field.covers(bit) }
   }
+}
+
+pub spec fn has_right_sum(menus: Menus, block: [u8]) -> Bool {
+  sum = menus.checksum else return true
+  sum.field.number_in(block) == right_sum(sum, block)
+}
+
+// The block once its checksum, if it has one, is stored.
+pub spec fn with_sum(menus: Menus, block: [u8]) -> [u8] {
+  sum = menus.checksum else return block
+  sum.field.written(block, u64(right_sum(sum, block)))
 }
 
 // The sum of the bytes in the checksum's range, leaving out its own, and cut down to its width.
