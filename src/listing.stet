@@ -5,7 +5,7 @@ import ./put_back { Step }
 import ./rules
 import ./wording
 
-// `end` is the block that the steps make of `start`.
+// `end` is the block that the steps make of `start`, with its checksum stored.
 pub data Run {
   menus: read Menus,
   start: [u8],
@@ -21,6 +21,7 @@ pub data Listing {
   edits: List<Edit>,
   others: List<Other>,
   left: List<Other>,
+  sum: Sum?,  // the checksum, if it changed
   bytes: List<Byte>,
   warnings: List<Text>,
   counts_restored: Bool,
@@ -34,6 +35,7 @@ pub type Role = requested | extra(needed_for: Size) | restored
 // with.
 pub data Other { answer: Answer, from: u64 }
 
+pub data Sum { from: u64, to: u64 }
 pub data Byte { offset: Size, from: u8, to: u8 }
 
 pub fn Run.listing(self) -> Listing {
@@ -51,6 +53,7 @@ pub fn Run.listing(self) -> Listing {
   )
 
   claim rules.lists_every_answer(@menus, @start, edits, result.others, @end)
+  claim rules.lists_the_sum(@menus, @start, result.sum, @end)
   claim rules.lists_every_byte(@start, result.bytes, @end)
   claim if @puts_back {
     rules.lists_what_is_left(@menus, @start, @requests, edits, result.left, @end)
@@ -63,6 +66,7 @@ pub fn Run.listing(self) -> Listing {
     edits: @edit_rows(@roles(planned, requested)),
     others: @other_answers(answers, requested),
     left: if @puts_back { @left_over(answers) } else { [] },
+    sum: @changed_sum(),
     bytes: @changed_bytes(),
     warnings: @warnings(requested),
     counts_restored: @puts_back,
@@ -193,6 +197,12 @@ fn Run.left_over(self, edits: [Answer]) -> List<Other> {
   rows
 }
 
+fn Run.changed_sum(self) -> Sum? {
+  sum = try @menus.checksum
+  (from, to) = (sum.field.load(@start), sum.field.load(@end))
+  if from == to { none } else { Sum { from, to } }
+}
+
 fn Run.changed_bytes(self) -> List<Byte> {
   claim rules.lists_every_byte(@start, result, @end)
 
@@ -206,6 +216,13 @@ fn Run.changed_bytes(self) -> List<Byte> {
 
 fn Run.warnings(self, requested: Set<Answer>) -> List<Text> {
   var rows = List<Text>()
+  if @menus.checksum is some(sum) {
+    (stored, right) = (sum.field.load(@start), sum.right_value(@start))
+    if stored != right {
+      rows.push("{sum.name} was wrong in the starting block: {stored}, not {right}")
+    }
+  }
+
   for request in @requests {
     question = @menus.questions[request.question]
     if not @menus.is_available(question, @end) {
@@ -254,6 +271,7 @@ pub fn Listing.text(self, menus: Menus) -> Text {
     text.add(row.left_line(menus))
   }
 
+  if @sum is some(row) { text.add(row.line(menus)) }
   for row in @bytes { text.add(row.line()) }
   for warning in @warnings { text.add("warning   {warning}\n") }
   text + @summary()
@@ -282,6 +300,13 @@ fn Other.left_line(self, menus: Menus) -> Text {
   claim result == wording.left_line(menus, self)
 
   "left      {change_text(menus, @answer, @from)}\n"
+}
+
+fn Sum.line(self, menus: Menus) -> Text {
+  claim result == wording.sum_line(menus, self)
+
+  sum = menus.checksum else panic("only a declared checksum is listed")
+  "checksum  {sum.name}: {@from} -> {@to}\n"
 }
 
 fn Byte.line(self) -> Text {

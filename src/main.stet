@@ -1,6 +1,7 @@
 // setup-bytes MENUS BLOCK PROFILE -o OUT
 //
-// Reads the three inputs, plans the edits, makes them, saves the new block and lists what changed.
+// Reads the three inputs, plans the edits, makes them, stores the checksum, saves the new block and
+// lists what changed.
 import cli
 import io
 import system
@@ -13,6 +14,7 @@ import ./planner { Refusal }
 import ./profile
 import ./put_back
 import ./rules
+import ./seal { Clash }
 import ./search { Budget }
 import ./wording
 
@@ -25,7 +27,13 @@ claim before io.save(_, bytes, _) {
     and rules.is_safe_result(menus, start, requests, bytes)
 }
 
-claim before io.save(_, bytes, _) { last editor.apply returned block and bytes == block }
+// It's the editor's block with its checksum stored, and that's right.
+claim before io.save(_, bytes, _) {
+  last menu_file.parse returned menus
+    and last editor.apply returned block
+    and bytes == rules.with_sum(menus, block)
+    and rules.has_right_sum(menus, bytes)
+}
 
 // It goes to OUT, which is none of the inputs.
 claim before io.save(path, _, _) {
@@ -124,7 +132,7 @@ fn main() -> u8 {
     result <= 4
       and (result == 0) == (io.save returned _ and io.write_stdout returned _)
       and (result == 1) == (any planner.plan failed refusal { refusal is not :gave_up(_) })
-      and (result == 3) == planner.plan failed :gave_up(_)
+      and (result == 3) == (planner.plan failed :gave_up(_) or seal.finish failed _)
       and (result == 2) == planner.plan never called
   }
 
@@ -162,8 +170,13 @@ fn run(options: Options) fails Failure {
     put_back.unrestored(plan.edits)
   }
 
-  end = editor.apply(menus, start, requests, steps.map(step => step.answer)) catch violation {
+  edited = editor.apply(menus, start, requests, steps.map(step => step.answer)) catch violation {
     panic("the plan breaks a rule: {violation}")
+  }
+
+  end = seal.finish(menus, start, requests, edited) catch clash {
+    message = "gave up: with the plan that was found, {describe(clash, menus)}"
+    fail Failure { exit: :gave_up, message }
   }
 
   made = Run { menus, start, end, requests, steps, is_shortest: plan.is_shortest, puts_back }
@@ -236,4 +249,15 @@ fn explain(refusal: Refusal, menus: Menus, block: [u8], limits: Budget) -> Text 
     :gave_up(:values) =>
       "gave up: a number that shares its bits has too many values to try them all"
   }
+}
+
+fn describe(clash: Clash, menus: Menus) -> Text {
+  sum = menus.checksum else panic("only a declared checksum can clash")
+  harm = match clash {
+    :changes_locked(index) => "change {menus.questions[index].name}, which is locked"
+    :unmet(index) => "change the answer that was requested for {menus.questions[index].name}"
+    :not_in_effect(index) => "take {menus.questions[index].name} out of effect"
+  }
+
+  "storing {sum.name} would {harm}"
 }

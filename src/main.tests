@@ -506,6 +506,168 @@ test "restores don't change the other edits, or what they were needed for" with 
   })
 }
 
+const summed_menus = """
+  size 4
+  toggle Expert at 0
+  number Delay at 1 when Expert == on
+  checksum Sum at 3 over 0..2
+  """
+
+test "the checksum is stored and listed, and doesn't count as an extra edit" with scenarios {
+  listed = """
+    extra     Expert: off -> on (needed for Delay)
+    requested Delay: 5 -> 20
+    checksum  Sum: 12 -> 28
+    byte      0x0000: 00 -> 01
+    byte      0x0001: 05 -> 14
+    byte      0x0003: 0c -> 1c
+    edits     1 requested and 1 extra, with 3 bytes changed
+    """
+  with_inputs(summed_menus, [0, 5, 7, 12], "Delay = 20", () => {
+    expect_applied([1, 20, 7, 28], listed, " --max-extra 1")
+  })
+}
+
+test "the checksum is stored after the restores" with scenarios {
+  menus = """
+    size 5
+    checksum Sum at 0 over 1..4
+    toggle Expert at 1
+    toggle Fan at 2 when Expert == on
+    number Speed at 3 needs Fan == on
+    """
+  listed = """
+    extra     Expert: off -> on (needed for Fan)
+    extra     Fan: off -> on (needed for Speed)
+    requested Speed: 0 -> 250
+    restored  Expert: on -> off
+    left      Fan: off -> on
+    checksum  Sum: 10 -> 5
+    byte      0x0000: 0a -> 05
+    byte      0x0002: 00 -> 01
+    byte      0x0003: 00 -> fa
+    edits     1 requested, 2 extra and 1 restored, with 3 bytes changed
+    """
+  with_inputs(menus, [10, 0, 0, 0, 10], "Speed = 250", () => {
+    expect_applied([5, 0, 1, 250, 10], listed, " --put-back")
+  })
+}
+
+test "a checksum of 16 bits is little-endian, and may be inside its range" with scenarios {
+  menus = """
+    size 6
+    number PowerLimit at 0 width 16
+    checksum Sum at 2 width 16 over 0..5
+    number Serial at 4 locked
+    """
+  listed = """
+    requested PowerLimit: 0 -> 45000
+    checksum  Sum: 113 -> 488
+    byte      0x0000: 00 -> c8
+    byte      0x0001: 00 -> af
+    byte      0x0002: 71 -> e8
+    byte      0x0003: 00 -> 01
+    edits     1 requested and 0 extra, with 4 bytes changed
+    """
+  with_inputs(menus, [0, 0, 0x71, 0, 0x70, 1], "PowerLimit = 45000", () => {
+    expect_applied([0xc8, 0xaf, 0xe8, 1, 0x70, 1], listed)
+  })
+}
+
+test "a wrong checksum is mended even with no edits, and is the first warning" with scenarios {
+  listed = """
+    kept      Delay: 5
+    checksum  Sum: 9 -> 12
+    byte      0x0003: 09 -> 0c
+    warning   Sum was wrong in the starting block: 9, not 12
+    warning   Delay has its answer but is hidden (shown when: Expert == on)
+    edits     0 requested and 0 extra, with 1 byte changed
+    """
+  with_inputs(summed_menus, [0, 5, 7, 9], "Delay = 5", () => expect_applied([0, 5, 7, 12], listed))
+}
+
+test "a wrong checksum that the edits happen to make right is only warned of" with scenarios {
+  listed = """
+    requested Expert: off -> on
+    byte      0x0000: 00 -> 01
+    warning   Sum was wrong in the starting block: 13, not 12
+    edits     1 requested and 0 extra, with 1 byte changed
+    """
+  with_inputs(
+    summed_menus,
+    [0, 5, 7, 13],
+    "Expert = on",
+    () => expect_applied([1, 5, 7, 13], listed),
+  )
+}
+
+test "a checksum that stays as it was isn't listed" with scenarios {
+  menus = """
+    size 4
+    number checksum at 0
+    number over at 1
+    checksum Sum at 2 over 0..1
+    toggle Beep at 3
+    """
+  listed = """
+    requested checksum: 3 -> 4
+    requested over: 4 -> 3
+    requested Beep: off -> on
+    byte      0x0000: 03 -> 04
+    byte      0x0001: 04 -> 03
+    byte      0x0003: 00 -> 01
+    edits     3 requested and 0 extra, with 3 bytes changed
+    """
+  with_inputs(menus, [3, 4, 7, 0], "checksum = 4\nover = 3\nBeep = on", () => {
+    expect_applied([4, 3, 7, 1], listed)
+  })
+}
+
+test "a mistake about the checksum is reported at its line" with scenarios {
+  misuse = "Sum is the checksum, so it can't be answered or used in a condition"
+  (menus, answers, message) = each(
+    ("{summed_menus}", "Sum = 28", "profile:2: {misuse}"),
+    (
+      summed_menus.replace("0..2", "0..4"),
+      "",
+      "menus:4: expected a last offset from 0 to 3, but found 4",
+    ),
+    ("{summed_menus}\ntoggle Beep at 2 when Sum == 12", "", "menus:5: {misuse}"),
+  )
+  with_inputs(
+    menus,
+    [0, 5, 7, 12],
+    "Delay = 20\n{answers}",
+    () => expect_refusal(command, 2, message),
+  )
+}
+
+test "an answer that the checksum changes is listed" with scenarios {
+  listed = """
+    requested Expert: off -> on
+    shared    Odd: off -> on
+    checksum  Sum: 12 -> 13
+    byte      0x0000: 00 -> 01
+    byte      0x0003: 0c -> 0d
+    edits     1 requested and 0 extra, with 2 bytes changed
+    """
+  with_inputs("{summed_menus}\ntoggle Odd at 3 bit 0", [0, 5, 7, 12], "Expert = on", () => {
+    expect_applied([1, 5, 7, 13], listed)
+  })
+}
+
+// With Expert back off, the sum would be 27.
+test "a plan that the checksum would spoil isn't written" with scenarios {
+  (questions, answers, harm) = each(
+    ("toggle Fuse at 3 bit 0 locked", "", "change Fuse, which is locked"),
+    ("number Raw at 3", "Raw = 27", "change the answer that was requested for Raw"),
+    ("number Raw at 3\nnumber Fan at 2 needs Raw < 28", "Fan = 7", "take Fan out of effect"),
+  )
+  with_inputs("{summed_menus}\n{questions}", [0, 5, 7, 13], "Delay = 20\n{answers}", () => {
+    expect_refusal(command, 3, "gave up: with the plan that was found, storing Sum would {harm}")
+  })
+}
+
 test "the command writes a block just when the model has a plan, and keeps the rules" (seed: u64)
     with scenarios {
   world = each(Family.all).draw(seed)

@@ -4,7 +4,7 @@
 // would change both.
 import ./checksum { Checksum }
 import ./field { Field, bit_at }
-import ./listing { Byte, Edit, Listing, Other, Role }
+import ./listing { Byte, Edit, Listing, Other, Role, Sum }
 import ./menus { Answer, Condition, Menus, Question, Range }
 import ./put_back { Step }
 
@@ -422,6 +422,15 @@ pub spec fn lists_what_is_left(
   }
 }
 
+// There's a true row for the checksum just when it changed.
+pub spec fn lists_the_sum(menus: Menus, start: [u8], listed: Sum?, end: [u8]) -> Bool {
+  sum = menus.checksum else return listed is none
+  row = listed else return sum.field.number_in(start) == sum.field.number_in(end)
+  row.from == sum.field.number_in(start)
+    and row.to == sum.field.number_in(end)
+    and row.from != row.to
+}
+
 pub spec fn lists_every_byte(start: [u8], rows: [Byte], end: [u8]) -> Bool {
   is_complete = every offset, byte in end {
     start.get(offset) == byte or any row in rows { row.offset == offset }
@@ -432,7 +441,8 @@ pub spec fn lists_every_byte(start: [u8], rows: [Byte], end: [u8]) -> Bool {
   }
 }
 
-// Someone who made the listed edits by hand could make each of them, and would end with this block.
+// Someone who made the listed edits by hand could make each of them, and would end with this block
+// once they had stored its checksum.
 pub spec fn is_true_listing(
   menus: Menus,
   start: [u8],
@@ -443,11 +453,12 @@ pub spec fn is_true_listing(
   edits = listing.edits.map(row => row.answer)
   searched = planned_answers(listing.edits)
   is_plan(menus, start, requests, edits)
-    and block == after(menus, start, edits)
+    and block == with_sum(menus, after(menus, start, edits))
     and describes_edits(menus, start, requests, edits, listing.edits, block)
     and explains_edits(menus, start, requests, searched, planned_roles(listing.edits))
     and has_no_spare_edit(menus, start, requests, searched)
     and lists_every_answer(menus, start, edits, listing.others, block)
+    and lists_the_sum(menus, start, listing.sum, block)
     and lists_every_byte(start, listing.bytes, block)
 }
 

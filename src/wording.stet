@@ -1,14 +1,14 @@
 // How the listing spells its edits and answers, for claims to use.
 //
 // As in rules.stet, nothing here runs or calls the code that it judges.
-import ./listing { Edit, Listing, Other }
+import ./listing { Edit, Listing, Other, Sum }
 import ./menus { Menus, Question }
 
-// Whether the text begins with a line for each edit, in order, then one for each other answer, and
-// then one for each setting that's left over.
+// Whether the text begins with a line for each edit, in order, then one for each other answer, then
+// one for each setting that's left over, and then one for the checksum if it changed.
 pub spec fn spells_out(menus: Menus, listing: Listing, text: [u8]) -> Bool {
   answers = edit_lines(menus, listing.edits) + other_lines(menus, listing.others)
-  (answers + left_lines(menus, listing.left)).is_prefix_of(text)
+  (answers + left_lines(menus, listing.left) + sum_line(menus, listing.sum)).is_prefix_of(text)
 }
 
 pub spec fn edit_lines(menus: Menus, rows: [Edit]) -> [u8] {
@@ -44,6 +44,18 @@ pub spec fn other_line(menus: Menus, row: Other) -> [u8] {
 pub spec fn left_line(menus: Menus, row: Other) -> [u8] {
   question = menus.questions.get(row.answer.question) else return []
   "left      ".bytes + change(question, row.from, row.answer.value) + "\n"
+}
+
+pub spec fn sum_line(menus: Menus, listed: Sum?) -> [u8] {
+  row = listed else return []
+  sum = menus.checksum else return []
+  "checksum  ".bytes
+    + sum.name
+    + ": "
+    + signed_decimal(row.from)
+    + " -> "
+    + signed_decimal(row.to)
+    + "\n"
 }
 
 pub spec fn change(question: Question, from: u64, to: u64) -> [u8] {
