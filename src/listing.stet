@@ -105,11 +105,13 @@ fn Run.edit_rows(self, roles: [Role]) -> List<Edit> {
   rows
 }
 
-// Whether an unrequested question both starts and ends with this answer.
+// Whether an unrequested question both starts and ends with this answer. The checksum is stored
+// last, so it may change the answer again if it shares the question's bits.
 fn Run.is_back(self, answer: Answer) -> Bool {
   field = @menus.questions[answer.question].field
   field.load(@start) == answer.value
-    and field.load(@end) == answer.value
+    and (field.load(@end) == answer.value
+      or (@menus.checksum is some(sum) and sum.field.overlaps(field)))
     and @requests.all(request => request.question != answer.question)
 }
 

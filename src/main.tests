@@ -668,6 +668,36 @@ test "a plan that the checksum would spoil isn't written" with scenarios {
   })
 }
 
+test "a restored setting that a later restore's checksum changes is listed as left" with scenarios {
+  menus = """
+    size 4
+    toggle Expert at 0
+    number Delay at 1 when Expert == on and Word == 1
+    number Word at 2 width 16 when Expert == on
+    checksum Sum at 3 over 0..1
+    """
+  listed = """
+    extra     Expert: off -> on (needed for Word)
+    extra     Word: 1280 -> 1 (needed for Delay)
+    requested Delay: 5 -> 4
+    restored  Word: 1 -> 1280
+    restored  Expert: on -> off
+    shared    Word: 1280 -> 1024
+    left      Word: 1280 -> 1024
+    checksum  Sum: 5 -> 4
+    byte      0x0001: 05 -> 04
+    byte      0x0003: 05 -> 04
+    warning   Delay has its answer but is hidden (shown when: Expert == on and Word == 1)
+    edits     1 requested, 2 extra and 2 restored, with 2 bytes changed
+    """
+  with_inputs(
+    menus,
+    [0, 5, 0, 5],
+    "Delay = 4",
+    () => expect_applied([0, 4, 0, 4], listed, " --put-back"),
+  )
+}
+
 test "the command writes a block just when the model has a plan, and keeps the rules" (seed: u64)
     with scenarios {
   world = each(Family.all).draw(seed)

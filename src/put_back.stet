@@ -8,6 +8,7 @@ import bitset { BitSet }
 import ./effect
 import ./menus { Answer, Menus }
 import ./rules
+import ./seal
 import ./sharing { Sharing }
 
 // An edit that the search made, or one that was added here.
@@ -33,6 +34,7 @@ pub fn restore(menus: Menus, start: [u8], requests: [Answer], edits: [Answer]) -
   var candidates = candidates_in_order(menus, start, requests, edits)
   var history = History { menus, steps: unrestored(edits), replaced: [], end: start }
   history.replay_from(0)
+  is_sum_shared = menus.checksum is some(sum) and not sharing.questions_on(sum.field).is_empty()
   while candidates.find_where(candidate => candidate.obstacles is none) is some(next) {
     answer = candidates[next].restore
     field = menus.questions[answer.question].field
@@ -43,6 +45,7 @@ pub fn restore(menus: Menus, start: [u8], requests: [Answer], edits: [Answer]) -
 
     var obstacles = BitSet.new()
     if history.ends_well(answer, requests, edit obstacles)
+        and (not is_sum_shared or history.suits_the_sum(answer, start, requests, edit obstacles))
         and history.latest_place(answer, edit obstacles) is some(at) {
       history.insert(at, answer)
       touched = sharing.questions_on(field)
@@ -99,6 +102,29 @@ fn History.ends_well(self, restore: Answer, requests: [Answer], edit obstacles: 
   lapsed = effect.first_ineffective(@menus, requests, end) else return true
   needs = effect.needs_behind(@menus, requests.filter(request => request.question == lapsed))
   @add_named(needs.map(need => @menus.needs[need]), edit obstacles)
+  false
+}
+
+// Whether the restore is still called for, and still works, once the checksum is stored. If the
+// checksum already breaks a rule, the restore can do no harm, and may be part of the cure.
+fn History.suits_the_sum(
+  self,
+  restore: Answer,
+  start: [u8],
+  requests: [Answer],
+  edit obstacles: BitSet,
+) -> Bool {
+  field = @menus.questions[restore.question].field
+  var restored = copy @end
+  field.store(edit restored, restore.value)
+  (before, after) = (seal.with_sum(@menus, @end), seal.with_sum(@menus, restored))
+  if field.load(before) != restore.value and field.load(after) == restore.value {
+    if seal.first_clash(@menus, start, requests, after) is none { return true }
+    if seal.first_clash(@menus, start, requests, before) is not none { return true }
+  }
+
+  // Any other restore may change the sum.
+  for step in @steps { obstacles.add(step.answer.question) }
   false
 }
 

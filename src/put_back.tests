@@ -90,6 +90,40 @@ test "a restore never takes away a requested answer that shares its bits" {
   expect restored(questions, "Boost = on", "Mode=3 Boost=1") == "Mode=3 Boost=1"
 }
 
+const summed_chain = "{chain}\nchecksum Sum at 7 over 0..2"
+
+test "a restore is held back if the checksum would then change a locked bit" {
+  questions = "{summed_chain}\ntoggle Fuse at 7 bit 1 locked"
+  expect restored(
+    questions.replace("0..2", "0..3\nnumber D at 3"),
+    "C = on\nD = 1",
+    "A=1 B=1 C=1 D=1",
+  ) == "A=1 B=1 C=1 D=1"
+}
+
+test "restores go on while the checksum breaks a rule, since they may mend that" {
+  questions = "{summed_chain}\ntoggle Fuse at 7 bit 1 locked"
+  expect restored(questions, "C = on", "A=1 B=1 C=1") == "A=1 B=1 C=1 *B=0 *A=0"
+}
+
+test "a setting is tried again once another's restore has changed the sum" {
+  questions = """
+    number A at 0
+    number B at 1
+    number C at 2 when A == 1 and B == 2
+    checksum Sum at 7 over 0..2
+    number Raw at 7
+    toggle Turbo at 3 needs Raw != 7
+    """
+  expect restored(questions, "C = 6\nTurbo = off", "A=1 B=2 C=6") == "A=1 B=2 C=6 *A=0 *B=0"
+}
+
+test "a setting that the checksum has the last word on isn't restored" {
+  questions = "toggle A at 7\nnumber B at 1 when A == on\nchecksum Sum at 7 over 0..2"
+  expect restored(questions, "B = 5", "A=1 B=5") == "A=1 B=5"
+  expect restored(questions.replace("0..2", "2..2"), "B = 5", "A=1 B=5") == "A=1 B=5"
+}
+
 // Returns how many restores there were, and how many of those came before one of the plan's edits.
 fn check_against_model(world: World, edits: [Answer]) -> (Int, Int) {
   menus = menu_file.parse(world.menu_text())

@@ -264,7 +264,8 @@ pub spec fn describes_edits(
 }
 
 // The row has the edit and the value that it replaces. If it's called a restore, it enters the
-// answer that an unrequested question both starts and ends with.
+// answer that an unrequested question starts with, and ends with unless the checksum is on its
+// bits.
 pub spec fn describes_edit(
   menus: Menus,
   start: [u8],
@@ -281,8 +282,15 @@ pub spec fn describes_edit(
     and if row.role is :restored {
       not is_requested(requests, change.question)
         and change.value == question.field.number_in(start)
-        and change.value == question.field.number_in(end)
+        and (change.value == question.field.number_in(end)
+          or is_under_the_sum(menus, question.field))
     }
+}
+
+pub spec fn is_under_the_sum(menus: Menus, field: Field) -> Bool {
+  sum = menus.checksum else return false
+  max(sum.field.first_bit, field.first_bit)
+    < min(sum.field.first_bit + sum.field.width, field.first_bit + field.width)
 }
 
 pub spec fn is_requested(requests: [Answer], index: Int) -> Bool {
