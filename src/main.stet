@@ -131,8 +131,12 @@ fn main() -> u8 {
   claim if cli.read<Options> returned _ {
     result <= 4
       and (result == 0) == (io.save returned _ and io.write_stdout returned _)
-      and (result == 1) == (any planner.plan failed refusal { refusal is not :gave_up(_) })
-      and (result == 3) == (planner.plan failed :gave_up(_) or seal.finish failed _)
+      and (result == 1)
+        == ((any planner.plan failed refusal { refusal is not :gave_up(_) })
+          or (seal.finish failed _ and seal.spoils_every_plan returned true))
+      and (result == 3)
+        == (planner.plan failed :gave_up(_)
+          or (seal.finish failed _ and seal.spoils_every_plan returned false))
       and (result == 2) == planner.plan never called
   }
 
@@ -175,6 +179,11 @@ fn run(options: Options) fails Failure {
   }
 
   end = seal.finish(menus, start, requests, edited) catch clash {
+    if seal.spoils_every_plan(menus, start, requests, limits.states) {
+      message = "{describe(clash, menus)}, and no other plan works either"
+      fail Failure { exit: :impossible, message }
+    }
+
     message = "gave up: with the plan that was found, {describe(clash, menus)}"
     fail Failure { exit: :gave_up, message }
   }

@@ -668,6 +668,30 @@ test "a plan that the checksum would spoil isn't written" with scenarios {
   })
 }
 
+test "a profile that the checksum spoils in every plan is impossible" with scenarios {
+  (questions, answers, harm) = each(
+    ("number Serial at 3 locked", "", "change Serial, which is locked"),
+    ("number Raw at 3", "Raw = 12", "change the answer that was requested for Raw"),
+    ("number Raw at 3\nnumber Fan at 2 needs Raw == 12", "Fan = 7", "take Fan out of effect"),
+  )
+  with_inputs("{summed_menus}\n{questions}", [0, 5, 7, 12], "Delay = 20\n{answers}", () => {
+    expect_refusal(command, 1, "storing Sum would {harm}, and no other plan works either")
+  })
+}
+
+test "a locked checksum that's wrong can't be mended, and one that's right can stay"
+    with scenarios {
+  with_inputs("{summed_menus}\nnumber Serial at 3 locked", [0, 5, 7, 9], "", () => {
+    expect_refusal(
+      command,
+      1,
+      "storing Sum would change Serial, which is locked, and no other plan works either",
+    )
+    write_file("block", [0, 5, 7, 12])
+    expect_applied([0, 5, 7, 12], "edits     0 requested and 0 extra, with 0 bytes changed")
+  })
+}
+
 test "a restored setting that a later restore's checksum changes is listed as left" with scenarios {
   menus = """
     size 4

@@ -30,3 +30,34 @@ test "it may change what an answer needs, but not take the answer out of effect"
   expect finished(questions, "Level = 7\nTurbo = on", [7, 1, 2]) == [7, 1, 8]
   expect finished(questions, "Level = 8\nTurbo = on", [8, 1, 2]) fails :not_in_effect(2)
 }
+
+// The answer is 9, so the locked sum of 12 needs Key to end as 3.
+fn is_hopeless(key: Str, limit: Size = 1000) -> Bool {
+  menus = menu_file.parse("""
+    size 11
+    {key}
+    number Level at 8 when Key != 0
+    checksum Sum at 9 over 0..8
+    number Serial at 9 locked
+    number Unrelated at 1
+    """)
+  spoils_every_plan(
+    menus,
+    [0, 0, 0, 0, 0, 0, 0, 0, 12, 12, 0],
+    profile.parse("Level = 9", menus),
+    limit,
+  )
+}
+
+test "every plan is spoiled only if no value of the prerequisites would do" {
+  expect is_hopeless("toggle Key at 0")
+  expect is_hopeless("choice Key at 0 options none=0 low=2 high=4")
+  expect not is_hopeless("choice Key at 0 options none=0 low=2 high=3")
+  expect not is_hopeless("number Key at 0 range 0..4")
+}
+
+test "nor is that said if there are too many combinations to try" {
+  expect is_hopeless("number Key at 10", limit: 256)
+  expect not is_hopeless("number Key at 10", limit: 255)
+  expect not is_hopeless("number Key at 0 width 64", limit: 1 << 48)
+}
