@@ -7,6 +7,7 @@ import ./model
 import ./planner { Plan }
 import ./put_back
 import ./profile
+import ./seal
 import ./worlds { Family }
 import ./search { Budget }
 
@@ -129,7 +130,15 @@ fn check_listing(world: model.World, states: Size, cutoff: Cutoff, puts_back: Bo
     put_back.unrestored(plan.edits)
   }
 
-  end = editor.apply(menus, start, requests, steps.map(step => step.answer))
+  edited = editor.apply(menus, start, requests, steps.map(step => step.answer))
+  answers = steps.map(step => (Int(step.answer.question), i128(step.answer.value)))
+  survives = world.end_of(answers) is some(block) and world.survives_sealing(block)
+  end = seal.finish(menus, start, requests, edited) catch _ {
+    expect not survives
+    return
+  }
+
+  expect survives
 
   var now = model.Progress { block: world.start }
   var told = world.settings.map(setting => setting.value_in(world.start))
@@ -138,7 +147,7 @@ fn check_listing(world: model.World, states: Size, cutoff: Cutoff, puts_back: Bo
   var edits = List<(Int, i128, Bool)>()
   for line in text.lines() {
     [label, name, _, "->", value_text, ..] = line.words().list() else continue
-    if label == "byte" or label == "left" { continue }
+    if label == "byte" or label == "left" or label == "checksum" { continue }
     index = name.trim_prefix("Q").trim_suffix(":").to_int() else panic("not a question's name")
     told[index] = value_of(value_text)
     if label == "shared" { continue }
@@ -148,8 +157,9 @@ fn check_listing(world: model.World, states: Size, cutoff: Cutoff, puts_back: Bo
     now = world.edited(now, index, told[index]) else panic("an illegal edit was listed")
   }
 
-  expect end == world.bytes_of(now.block) and world.is_done(now)
-  expect told == world.settings.map(setting => setting.value_in(now.block))
+  sealed = world.sealed(now.block)
+  expect end == world.bytes_of(sealed) and world.is_done(now)
+  expect told == world.settings.map(setting => setting.value_in(sealed))
 
   planned = plan.edits.map(change => (Int(change.question), i128(change.value)))
   expect edits
@@ -162,7 +172,7 @@ fn check_listing(world: model.World, states: Size, cutoff: Cutoff, puts_back: Bo
   restored: Int? = if puts_back { edits.size - planned.size } else { none }
   remarks = text.lines().filter(line => not is_change(line))
   expect remarks.map(line => "{line.cut_text(" (shown when: ").0}")
-    == expected_remarks(world, plan, restored, now.block)
+    == expected_remarks(world, plan, restored, sealed)
 }
 
 fn listed_word(setting: model.Setting, value: i128) -> Text {
@@ -193,12 +203,21 @@ fn expected_remarks(world: model.World, plan: Plan, restored: Int?, end: i128) -
     rows.push("left      Q{index}: {listed_word(setting, from)} -> {listed_word(setting, to)}")
   }
 
+  if world.sum is some(sum) and sum.value_in(world.start) != sum.value_in(end) {
+    rows.push("checksum  Sum: {sum.value_in(world.start)} -> {sum.value_in(end)}")
+  }
+
   var byte_count = 0
   for offset, from in world.bytes_of(world.start) {
     to = world.bytes_of(end)[offset]
     if from == to { continue }
     byte_count += 1
     rows.push("byte      0x000{offset.to_radix(16, 1)}: {codec.hex([from])} -> {codec.hex([to])}")
+  }
+
+  if world.sum is some(sum) and world.sealed(world.start) != world.start {
+    (stored, right) = (sum.value_in(world.start), sum.value_in(world.sealed(world.start)))
+    rows.push("warning   Sum was wrong in the starting block: {stored}, not {right}")
   }
 
   for (index, _) in world.requests {
@@ -240,5 +259,13 @@ test "the listed edits make the new block, and every answer that changed is list
   puts_back = each(false, true)
   for seed in 0..1000 {
     check_listing(family.draw(u64(seed)), states, cutoff, puts_back)
+  }
+}
+
+test "so they do with a checksum, which is refused just where it would break a rule" {
+  set_time_limit(120s)
+  puts_back = each(false, true)
+  for seed in 0..3000 {
+    check_listing(worlds.summed(u64(seed)), 100_000, Cutoff {}, puts_back)
   }
 }

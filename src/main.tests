@@ -749,6 +749,24 @@ test "the command writes a block just when the model has a plan, and keeps the r
   })
 }
 
+test "any block that the command writes has the right checksum, and keeps the rules" (seed: u64)
+    with scenarios {
+  world = worlds.summed(seed)
+  options = each("", " --put-back")
+  with_inputs(world.menu_text(), world.bytes_of(world.start), world.profile_text(), () => {
+    exit_code = run_command("{command}{options}").exit_code
+    endings = world.endings()
+    good_ends = endings.filter(block => world.survives_sealing(block))
+    if read_file_bytes("out") is some(saved) {
+      expect exit_code == 0 and good_ends.any(block => saved == world.bytes_of(world.sealed(block)))
+    } else if exit_code == 1 {
+      expect good_ends.is_empty()
+    } else {
+      expect exit_code == 3 and good_ends.size < endings.size
+    }
+  })
+}
+
 // The bytes that mean most to the parsers.
 table Damage | text: Str {
   removed    | ""

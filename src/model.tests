@@ -23,6 +23,8 @@ pub data Setting {
   samples: List<i128>? = none,  // the values to try, if it allows too many
 }
 
+pub data Sum { offset: Int, size: Int, first: Int, last: Int }  // all in bytes
+
 // Each request is a question's index and a value.
 pub data World {
   size: Size,
@@ -30,6 +32,7 @@ pub data World {
   settings: List<Setting>,
   menus: List<Menu> = [],
   requests: List<(Int, i128)> = [],
+  sum: Sum? = none,
 }
 
 pub fn all_ones(width: Int) -> i128 { (i128(1) << width) - 1 }
@@ -100,6 +103,11 @@ fn World.line_end(self, is_locked: Bool, rule: Rule?, needs: Rule?) -> Text {
 
 pub fn World.menu_text(self) -> Text {
   var text = "size {@size}\n", open = List<Int>()
+  if @sum is some(sum) {
+    width = if sum.size == 2 { " width 16" } else { "" }
+    text.add("checksum Sum at {sum.offset}{width} over {sum.first}..{sum.last}\n")
+  }
+
   for index, setting in @settings {
     while open != setting.menus.first_items(open.size) {
       open.pop()
@@ -254,6 +262,24 @@ pub fn World.end_of(self, edits: [(Int, i128)]) -> i128? {
   if @is_done(now) { now.block } else { none }
 }
 
+pub fn Sum.value_in(self, block: i128) -> i128 { (block >> (8 * @offset)) & all_ones(8 * @size) }
+
+// Returns the block with its checksum made right.
+pub fn World.sealed(self, block: i128) -> i128 {
+  sum = @sum else return block
+  others = block & ~(all_ones(8 * sum.size) << (8 * sum.offset))
+  total = @bytes_of(others)[sum.first..sum.last + 1].sum(byte => i128(byte))
+  others | ((total & all_ones(8 * sum.size)) << (8 * sum.offset))
+}
+
+// Whether a plan that ends with this block still keeps the rules once it has its checksum.
+pub fn World.survives_sealing(self, block: i128) -> Bool {
+  end = @sealed(block)
+  @holds_answers(end)
+    and @are_in_effect(end)
+    and @settings.all(setting => not @is_locked(setting) or (end ^ @start) & setting.mask() == 0)
+}
+
 // Returns the unrequested questions that were edited and end with another answer than they had, in
 // the order of their first edits.
 pub fn World.left_over(self, edits: [(Int, i128)], end: i128) -> List<Int> {
@@ -278,11 +304,14 @@ pub fn World.put_back(self, plan: [(Int, i128)]) -> List<(Int, i128, Bool)> {
 // Returns where it goes, and the question.
 pub fn World.next_restore(self, edits: [(Int, i128)]) -> (Int, Int)? {
   end = @end_of(edits) else panic("the plan breaks a rule")
-  for index in @left_over(edits, end).reversed() {
+  for index in @left_over(edits, @sealed(end)).reversed() {
     setting = @settings[index]
     for at in reverse 0..edits.size + 1 {
       ended = @end_of(edits[..at] + [(index, setting.value_in(@start))] + edits[at..]) else continue
-      if setting.value_in(ended) == setting.value_in(@start) { return (at, index) }
+      if @survives_sealing(end) and not @survives_sealing(ended) { continue }
+      if [ended, @sealed(ended)].all(block => (block ^ @start) & setting.mask() == 0) {
+        return (at, index)
+      }
     }
   }
 
@@ -327,6 +356,21 @@ pub fn World.editable(self) -> List<Int> {
 // trying every allowed value of these questions in every block that can be reached. Where a
 // question has samples, the plan is real, but one that's better may be missed.
 pub fn World.least_cost(self, editable: [Int], in_effect: Bool = true) -> (Int, Int)? {
+  @ways_to_blocks(editable)
+    .filter((block, _) => @holds_answers(block) and (not in_effect or @are_in_effect(block)))
+    .values()
+    .flat_map(found => found.filter(way => way.owed == 0).map(way => way.cost))
+    .min()
+}
+
+// Returns each block that some plan ends with, before its checksum is stored.
+pub fn World.endings(self) -> List<i128> {
+  @ways_to_blocks(@editable())
+    .filter((block, ways) => ways.any(way => @is_done(Progress { block, owed: way.owed })))
+    .keys()
+}
+
+fn World.ways_to_blocks(self, editable: [Int]) -> Map<i128, List<Way>> {
   var ways = Map<i128, List<Way>>(), pending = Deque<(Progress, (Int, Int))>()
   var tried = Set<(Int, i128, Way)>()
   _ = add_way(edit ways, Progress { block: @start }, (0, 0))
@@ -348,10 +392,6 @@ pub fn World.least_cost(self, editable: [Int], in_effect: Bool = true) -> (Int, 
   }
 
   ways
-    .filter((block, _) => @holds_answers(block) and (not in_effect or @are_in_effect(block)))
-    .values()
-    .flat_map(found => found.filter(way => way.owed == 0).map(way => way.cost))
-    .min()
 }
 
 // One way to reach a block.

@@ -152,6 +152,24 @@ test "the search's plans get the same restores as the model gives them" {
   expect restore_count > 100
 }
 
+test "so do plans for menus with a checksum" {
+  set_time_limit(120s)
+  var swayed_count = 0
+  for seed in 0..5000 {
+    world = worlds.summed(u64(seed))
+    menus = menu_file.parse(world.menu_text())
+    requests = profile.parse(world.profile_text(), menus)
+    limits = Budget { extra_edits: 99, states: 100_000 }
+    plan = planner.plan(menus, world.bytes_of(world.start), requests, limits) catch _ { continue }
+    unsummed = World { ..world, sum: none }
+    swayed_count += Int(
+      check_against_model(world, plan.edits) != check_against_model(unsummed, plan.edits)
+    )
+  }
+
+  expect swayed_count > 50
+}
+
 // A plan that wanders has far more restores that get in each other's way than a shortest one.
 test "so do long plans that wander through the menus" {
   set_time_limit(120s)

@@ -1,5 +1,6 @@
 import ./menu_file
 import ./profile
+import ./worlds
 
 // The starting block's checksum is right. `edited` is what the edits made of that block.
 fn finished(questions: Str, answers: Str, edited: [u8]) -> List<u8> {
@@ -60,4 +61,20 @@ test "nor is that said if there are too many combinations to try" {
   expect is_hopeless("number Key at 10", limit: 256)
   expect not is_hopeless("number Key at 10", limit: 255)
   expect not is_hopeless("number Key at 0 width 64", limit: 1 << 48)
+}
+
+test "no profile is called impossible if the model has a plan that survives the checksum" {
+  set_time_limit(120s)
+  var hopeless_count = 0
+  for seed in 0..3000 {
+    world = worlds.summed(u64(seed))
+    menus = menu_file.parse(world.menu_text())
+    requests = profile.parse(world.profile_text(), menus)
+    if not spoils_every_plan(menus, world.bytes_of(world.start), requests, 1000) { continue }
+    endings = world.endings()
+    expect not endings.any(block => world.survives_sealing(block))
+    hopeless_count += Int(not endings.is_empty())
+  }
+
+  expect hopeless_count > 50
 }

@@ -1,6 +1,6 @@
 // Draws menus, a block and a profile for the model.
 import random
-import ./model { Kind, Menu, Rule, Setting, World, all_ones }
+import ./model { Kind, Menu, Rule, Setting, Sum, World, all_ones }
 
 pub type Family = narrow | nested | wide | stacked | needy
 
@@ -173,6 +173,20 @@ pub fn with_one_more_need(edit rng: random.Rng, take world: World) -> World {
     }
   }
 
+  world
+}
+
+// Menus of any family with a checksum, which about half of the time is on some question's bits.
+// It's usually right to begin with.
+pub fn summed(seed: u64) -> World {
+  var rng = random.new(seed)
+  var world = Family.all[rng.below(Family.all.size)].draw(rng.next())
+  world.size = min(world.size + 2, 15)
+  size = 1 + rng.below(2)
+  offset = rng.below(world.size - size + 1)
+  first = if rng.below(2) == 0 { 0 } else { rng.below(world.size) }
+  world.sum = Sum { offset, size, first, last: rng.between(first, world.size - 1) }
+  if rng.below(4) > 0 { world.start = world.sealed(world.start) }
   world
 }
 
