@@ -27,7 +27,7 @@
 - The search takes no account of the checksum, so its edits have to store the answers and put them in effect by themselves. Until the last edit, conditions read whatever BLOCK and the edits left in the checksum's bits.
 - If storing the checksum would break rule 2 or 3, the exit code is 1 when it would do so however the prerequisites ended up. If other values of theirs might avoid it, or there are more combinations than `--max-states`, it's 3.
 - `--put-back` holds back a restore that would make the checksum break rule 2 or 3, unless the plan so far has that fault too.
-- A setting on the checksum's bits is restored only if it would then have its old answer both before and after the checksum is stored. If a later restore changes the sum, it's `shared` and `left` after all.
+- A setting on the checksum's bits is restored only if it lacks its old answer, and would then have it, once the checksum is stored. If a later restore changes the sum, it's `shared` and `left` after all.
 - Rule 7 also covers an answer that the starting block had, if an extra edit disturbs it on the way. One that no edit disturbs is `kept`, even if its question is hidden.
 - Any requested question on a bit can enter it, so two answers on the same bits are met by entering either. The other is then `shared`, or `kept` if the starting block had it.
 - If an extra edit has already stored the right value, the answer is entered again, as in `requested Boost: on -> on`, and counted in the last line. The search makes an edit that changes nothing only where rule 7 calls for it.

@@ -110,8 +110,7 @@ fn Run.edit_rows(self, roles: [Role]) -> List<Edit> {
 fn Run.is_back(self, answer: Answer) -> Bool {
   field = @menus.questions[answer.question].field
   field.load(@start) == answer.value
-    and (field.load(@end) == answer.value
-      or (@menus.checksum is some(sum) and sum.field.overlaps(field)))
+    and (field.load(@end) == answer.value or @menus.is_under_the_sum(field))
     and @requests.all(request => request.question != answer.question)
 }
 

@@ -114,6 +114,12 @@ pub fn Question.value_text(self, value: u64) -> Text {
 
 pub fn Menus.is_checksum(self, name: Str) -> Bool { @checksum is some(sum) and sum.name == name }
 
+pub fn Menus.is_under_the_sum(self, field: Field) -> Bool {
+  claim result == rules.is_under_the_sum(self, field)
+
+  @checksum is some(sum) and sum.field.overlaps(field)
+}
+
 pub fn Menus.is_available(self, question: Question, block: [u8]) -> Bool {
   claim result == rules.is_shown(self, question, block)
 

@@ -308,10 +308,12 @@ pub fn World.next_restore(self, edits: [(Int, i128)]) -> (Int, Int)? {
     setting = @settings[index]
     for at in reverse 0..edits.size + 1 {
       ended = @end_of(edits[..at] + [(index, setting.value_in(@start))] + edits[at..]) else continue
-      if @survives_sealing(end) and not @survives_sealing(ended) { continue }
-      if [ended, @sealed(ended)].all(block => (block ^ @start) & setting.mask() == 0) {
-        return (at, index)
-      }
+
+      // A plan that its checksum spoils may go on being restored, but never against a request.
+      is_harmless = not @survives_sealing(end)
+        and @holds_answers(setting.written(ended, setting.value_in(@start)))
+      if not @survives_sealing(ended) and not is_harmless { continue }
+      if setting.value_in(@sealed(ended)) == setting.value_in(@start) { return (at, index) }
     }
   }
 

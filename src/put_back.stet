@@ -4,6 +4,9 @@
 // final block is as it was. Nor can it have the last word on a requested bit that ends up right. It
 // changes one only if a later edit was going to, and then the plan already enters that bit. So all
 // that there is to check is the final block, and that each edit's question is available.
+//
+// A setting on the checksum's bits only needs its old answer once that's stored. Until then, those
+// bits depend on where the restore goes, so what's in effect is checked for each place.
 import bitset { BitSet }
 import ./effect
 import ./menus { Answer, Menus }
@@ -46,7 +49,7 @@ pub fn restore(menus: Menus, start: [u8], requests: [Answer], edits: [Answer]) -
     var obstacles = BitSet.new()
     if history.ends_well(answer, requests, edit obstacles)
         and (not is_sum_shared or history.suits_the_sum(answer, start, requests, edit obstacles))
-        and history.latest_place(answer, edit obstacles) is some(at) {
+        and history.latest_place(answer, requests, edit obstacles) is some(at) {
       history.insert(at, answer)
       touched = sharing.questions_on(field)
       for edit candidate in candidates {
@@ -99,6 +102,7 @@ fn History.ends_well(self, restore: Answer, requests: [Answer], edit obstacles: 
     if other.overlaps(field) and other.load(end) != request.value { return false }
   }
 
+  if @menus.is_under_the_sum(field) { return true }
   lapsed = effect.first_ineffective(@menus, requests, end) else return true
   needs = effect.needs_behind(@menus, requests.filter(request => request.question == lapsed))
   @add_named(needs.map(need => @menus.needs[need]), edit obstacles)
@@ -123,13 +127,17 @@ fn History.suits_the_sum(
     if seal.first_clash(@menus, start, requests, before) is not none { return true }
   }
 
-  // Any other restore may change the sum.
-  for step in @steps { obstacles.add(step.answer.question) }
+  @add_edited(edit obstacles)  // Any other restore may change the sum.
   false
 }
 
 // Returns the most steps that can come before the restore.
-fn History.latest_place(self, restore: Answer, edit obstacles: BitSet) -> Size? {
+fn History.latest_place(
+  self,
+  restore: Answer,
+  requests: [Answer],
+  edit obstacles: BitSet,
+) -> Size? {
   question = @menus.questions[restore.question]
   obstacles.add(restore.question)
   @add_named(question.gates, edit obstacles)
@@ -138,7 +146,7 @@ fn History.latest_place(self, restore: Answer, edit obstacles: BitSet) -> Size? 
   var block = copy @end, at = @steps.size, has_failed = false
   loop {
     if not has_failed and @menus.is_available(question, block) {
-      if @works_at(at, block, restore, edit obstacles) { return at }
+      if @works_at(at, block, restore, requests, edit obstacles) { return at }
       has_failed = true
     }
 
@@ -153,7 +161,14 @@ fn History.latest_place(self, restore: Answer, edit obstacles: BitSet) -> Size? 
 }
 
 // Whether the steps from here on can still be made after the restore, and leave it in place.
-fn History.works_at(self, at: Size, before: [u8], restore: Answer, edit obstacles: BitSet) -> Bool {
+fn History.works_at(
+  self,
+  at: Size,
+  before: [u8],
+  restore: Answer,
+  requests: [Answer],
+  edit obstacles: BitSet,
+) -> Bool {
   field = @menus.questions[restore.question].field
   var block = copy before
   field.store(edit block, restore.value)
@@ -167,7 +182,14 @@ fn History.works_at(self, at: Size, before: [u8], restore: Answer, edit obstacle
     question.field.store(edit block, step.answer.value)
   }
 
-  field.load(block) == restore.value
+  if not @menus.is_under_the_sum(field) { return field.load(block) == restore.value }
+  @add_edited(edit obstacles)
+  effect.first_ineffective(@menus, requests, block) is none
+    and field.load(seal.with_sum(@menus, block)) == restore.value
+}
+
+fn History.add_edited(self, edit questions: BitSet) {
+  for step in @steps { questions.add(step.answer.question) }
 }
 
 fn History.add_named(self, gates: [Size], edit questions: BitSet) {

@@ -124,6 +124,18 @@ test "a setting that the checksum has the last word on isn't restored" {
   expect restored(questions.replace("0..2", "2..2"), "B = 5", "A=1 B=5") == "A=1 B=5"
 }
 
+test "a restore can go early, if the checksum brings back the bits that a later edit changes" {
+  questions = """
+    number Word at 6 width 16 when Shut == off
+    toggle Shut at 7 bit 0
+    toggle A at 0 when Word == 1
+    toggle B at 1 when Shut == on
+    checksum Sum at 7 over 2..6
+    """
+  expect restored(questions, "A = on\nB = on", "Word=1 A=1 Shut=1 B=1")
+    == "Word=1 A=1 *Word=0 Shut=1 B=1"
+}
+
 // Returns how many restores there were, and how many of those came before one of the plan's edits.
 fn check_against_model(world: World, edits: [Answer]) -> (Int, Int) {
   menus = menu_file.parse(world.menu_text())
@@ -174,10 +186,12 @@ test "so do plans for menus with a checksum" {
 test "so do long plans that wander through the menus" {
   set_time_limit(120s)
   family = each(Family.all)
+  has_sum = each(false, true)
   var early_count = 0
   for seed in 0..2000 {
     var rng = random.new(u64(seed))
     var world = World { ..family.draw(rng.next()), requests: [] }
+    if has_sum { world = worlds.with_sum(edit rng, world) }
     var now = model.Progress { block: world.start }, edits = List<Answer>()
     for _ in 0..25 {
       question = rng.below(world.settings.size)

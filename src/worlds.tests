@@ -180,7 +180,11 @@ pub fn with_one_more_need(edit rng: random.Rng, take world: World) -> World {
 // It's usually right to begin with.
 pub fn summed(seed: u64) -> World {
   var rng = random.new(seed)
-  var world = Family.all[rng.below(Family.all.size)].draw(rng.next())
+  world = Family.all[rng.below(Family.all.size)].draw(rng.next())
+  with_sum(edit rng, world)
+}
+
+pub fn with_sum(edit rng: random.Rng, take world: World) -> World {
   world.size = min(world.size + 2, 15)
   size = 1 + rng.below(2)
   offset = rng.below(world.size - size + 1)
