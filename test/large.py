@@ -179,6 +179,31 @@ def try_chains(length):
     assert "600 requested, 2400 extra and 1200 restored" in last_line
 
 
+def try_checksum(size):
+    """The chains again, in a large block that's all added up. One question has the checksum's bits."""
+    lines = [f"size {size}", f"checksum Sum at 3000 width 16 over 0..{size - 1}"]
+    lines += [f"toggle Q{i} at {i}" + f" when Q{i - 1} == on" * (i % 5 > 0) for i in range(3000)]
+    start = bytes(3002) + random.Random(0).randbytes(size - 3002)
+    with open("block", "wb") as file:
+        file.write(start)
+    profile = [f"Q{i} = on" for i in range(4, 3000, 5)]
+    total = sum(start) % 65536
+    end = b"\0\0\0\0\1" * 600 + ((total + 600) % 65536).to_bytes(2, "little") + start[3002:]
+
+    for view in ["", "number View at 3000 width 16", "number View at 3000 width 16 locked"]:
+        with open("menus", "w") as file:
+            file.write("\n".join(lines + [view]))
+        result = run(f"checksum of {size} bytes", profile, "--max-extra", "2400", "--put-back")
+        if view.endswith("locked"):
+            assert result.returncode == 3 and "storing Sum would change View" in result.stderr
+            assert not os.path.exists("new")
+            continue
+        assert f"warning   Sum was wrong in the starting block: 0, not {total}\n" in result.stdout
+        with open("new", "rb") as file:
+            assert file.read() == end
+        os.remove("new")
+
+
 def try_seed(count, seed):
     rng = random.Random(seed)
     questions, start, locked_bits, answers = make_machine(rng, count, False)
@@ -234,6 +259,7 @@ for widths in [[12], [24], [64], [8, 8, 8], [16, 16, 16], [8, 20, 32]]:
 
 try_chains(5)
 try_chains(3000)
+try_checksum(65536)
 
 question_count, seed_count = map(int, sys.argv[1:] or [5000, 1])
 for each_seed in range(seed_count):
