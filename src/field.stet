@@ -58,6 +58,11 @@ pub fn Field.store(self, edit block: [u8], value: u64) {
     @covers(bit) or bit_at(block, bit) == bit_at(old block, bit)
   }
 
+  claim every offset, byte in block {
+    (@first_bit < 8 * offset + 8 and 8 * offset < @first_bit + @width)
+      or byte == (old block)[offset]
+  }
+
   claim block == @written(old block, value)
 
   for place in 0..@width {

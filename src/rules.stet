@@ -470,6 +470,15 @@ pub spec fn is_true_listing(
     and lists_every_byte(start, listing.bytes, block)
 }
 
+// This is why storing a checksum inside its own range leaves it right.
+pub proof fn own_bytes_add_nothing(sum: Checksum, first: [u8], second: [u8], end: Int) {
+  require first.size == second.size
+  require every offset, byte in first { sum.field.covers(8 * offset) or byte == second[offset] }
+  claim total_before(sum, first, end) == total_before(sum, second, end)
+
+  if end > sum.first { own_bytes_add_nothing(sum, first, second, end - 1) }
+}
+
 // What's owed after some edits follows from what was owed before the last of them.
 pub proof fn one_more_edit(menus: Menus, start: [u8], requests: [Answer], edits: [Answer]) {
   require edits.size > 0

@@ -30,7 +30,9 @@ pub fn with_sum(menus: Menus, take block: List<u8>) -> List<u8> {
   claim result == rules.with_sum(menus, old block)
   claim rules.has_right_sum(menus, result)
 
-  if menus.checksum is some(sum) { sum.field.store(edit block, sum.right_value(block)) }
+  sum = menus.checksum else return block
+  sum.field.store(edit block, sum.right_value(block))
+  proof rules.own_bytes_add_nothing(sum, old block, block, sum.last + 1)
   block
 }
 
