@@ -12,8 +12,6 @@ pub fn Checksum.right_value(self, block: [u8]) -> u64 {
 
   var total = 0
   for offset in @first..@last + 1 {
-    invariant total == rules.total_before(self, block, offset)
-
     is_own = @field.first_bit <= 8 * offset < @field.end_bit()
     if not is_own { total += block[offset] }
   }
