@@ -25,7 +25,7 @@
 - `--put-back` makes a restore even if that leaves an extra edit unnecessary in hindsight, as with `Turbo needs A == on or B == off`. Rule 5 and "needed for" are judged on the plan without its `restored` edits.
 - A checksum that the menus don't declare is left as it was.
 - The search takes no account of the checksum, so its edits have to store the answers and put them in effect by themselves. Until the last edit, conditions read whatever BLOCK and the edits left in the checksum's bits.
-- If storing the checksum would break rule 2 or 3, the exit code is 1 when it would do so however the prerequisites ended up. If other values of theirs might avoid it, or there are more combinations than `--max-states`, it's 3.
+- If storing the checksum would break rule 2 or 3, the exit code is 1 when it would do so for every combination of the bits that edits to the prerequisites could change. If one combination avoids it, even one that no plan reaches, or there are more than `--max-states`, it's 3.
 - `--put-back` holds back a restore that would make the checksum break rule 2 or 3, unless the plan so far has that fault too.
 - A setting on the checksum's bits is restored only if it lacks its old answer, and would then have it, once the checksum is stored. If a later restore changes the sum, it's `shared` and `left` after all.
 - Rule 7 also covers an answer that the starting block had, if an extra edit disturbs it on the way. One that no edit disturbs is `kept`, even if its question is hidden.

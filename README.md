@@ -1,5 +1,5 @@
 # setup-bytes
-Applies named setup choices to a firmware settings block. It works out which other settings have to change to reveal the ones that you asked for and make them take effect, puts the edits in order, writes the new block and lists what it did. If your answers can't all hold together, it says why and writes nothing.
+Applies named setup choices to a firmware settings block. It works out which other settings have to change to reveal the ones that you asked for and make them take effect, puts the edits in order, keeps the checksum right, writes the new block and lists what it did. If your answers can't all hold together, it says why and writes nothing.
 
     setup-bytes MENUS BLOCK PROFILE -o OUT [--put-back] [--max-extra N] [--max-states N]
 
@@ -34,7 +34,7 @@ The `requested` and `extra` rows are the edits, in order. An answer that an extr
 | 0 | The block was written. |
 | 1 | The profile is impossible. |
 | 2 | An argument or an input is wrong, or OUT is one of the inputs or standard output. |
-| 3 | The search reached a limit, so the profile may or may not be possible. |
+| 3 | The search reached a limit, or the checksum spoiled the plan that it found, so the profile may or may not be possible. |
 | 4 | The block or the listing couldn't be written. |
 
 ## Putting the rest back
@@ -55,6 +55,19 @@ A setting is *left over* if it isn't requested, an extra edit was made at it, an
 
 Of the settings that can be restored, it takes the one whose first extra edit is latest, restores it as late in the plan as works, and repeats. The other edits, their order and what they're "needed for" are as they would be without the option. A `restored` edit doesn't count toward `--max-extra`. A `left` row is a setting that's still left over, and doesn't change the exit code.
 
+## The checksum
+If the firmware adds up the block at boot, declare that in the menus:
+
+    checksum Sum at 3 over 0..2
+
+Its right value is the sum of the bytes in that range, including both ends and leaving out its own, modulo 256, or 65,536 with `width 16`. It's stored little-endian after the last edit or restore, even if there are none. It isn't an edit, and doesn't count toward `--max-extra`. If it changes, it's listed just before the `byte` rows, which include its bytes. If BLOCK's was wrong, the first warning says so, and the exit code is still 0:
+
+    checksum  Sum: 9 -> 12
+    byte      0x0003: 09 -> 0c
+    warning   Sum was wrong in the starting block: 9, not 12
+
+A question may share the checksum's bits, and gets a `shared` row if its answer changes that way. But **nothing is written if storing the checksum would change a locked setting, or take away a requested answer or its effect.** The exit code is then 1 if no other plan could avoid that, and 3 if one might, since the search doesn't aim for a sum. So if a locked `number` was standing in for the checksum, remove it. `--put-back` leaves a setting whose restore would cause such a clash.
+
 ## The files
 **A profile** has a line `QUESTION = ANSWER` for each request, in any order. An answer is an option's name, or a number for a `number` question.
 
@@ -64,6 +77,7 @@ Of the settings that can be restored, it takes the one whose first extra edit is
     toggle NAME PLACE                                [locked] [when CONDITION] [needs CONDITION]
     choice NAME PLACE options NAME=VALUE ...         [locked] [when CONDITION] [needs CONDITION]
     number NAME PLACE [range LOW..HIGH] [step STEP]  [locked] [when CONDITION] [needs CONDITION]
+    checksum NAME at OFFSET [width 8|16] over FIRST..LAST
     menu NAME                                        [locked] [when CONDITION] [needs CONDITION]
     end
 
@@ -73,6 +87,7 @@ Of the settings that can be restored, it takes the one whose first extra edit is
 - A question is available while its own conditions and those of the menus around it hold, whether they're `when` or `needs`. Menus nest, and a menu's `locked` and `needs` cover everything in it.
 - `when` only reveals a question, and `needs` is a real prerequisite. A question is *in effect* when all of its `needs` conditions are true, where a comparison is true only if the question that it names is in effect too. So a hidden question can be in effect. Every requested answer has to be in effect in the new block, even one that's `kept` or locked.
 - A question that needs itself, directly or through others, is a mistake in the menus.
+- There's at most one checksum, outside any menu, and its range is within the block. No condition can name it, and no profile can answer it.
 
 In both files, `#` starts a comment, and numbers are decimal or start with `0x`. A name with anything but ASCII letters, digits, `_`, `-` and `+` goes in double quotes.
 
@@ -82,6 +97,8 @@ It may edit the requested questions and their prerequisites: the questions on bi
 With 5,000 questions, a profile of 200 answers takes about 10 ms, and one of 3,000 about a second. Refusing one that large can take ten seconds. Numbers that are also cut into flags cost more: forty 32-bit ones, with every flag and a setting behind it in the profile, take 3 seconds.
 
 With 3,000 questions, half of their conditions `needs`, and 600 answers, a run with `--put-back` usually takes about 20 ms, and about a second if it makes thousands of extra edits. Menus that are hard for the search take longer: one chain of 3,000 questions that each need either of the two before, with all of them off, takes 20 seconds.
+
+A checksum adds no noticeable time, unless it clashes with a question on its bits. Choosing between exit codes 1 and 3 then adds the block up as many as `--max-states` times, which takes 4 seconds for 64 KB. If a locked bit of it holds back 1,200 restores while as many others go through, `--put-back` takes 40 seconds for 4 KB, and two minutes for 64 KB.
 
 ## What's proved
 The proofs start from the menus and the profile as they were parsed, with each `needs` sorted after those that it depends on. Their terms are defined in src/rules.stet, src/wording.stet and the end of src/field.stet, down to the block's bits, without calling the code that they judge.
@@ -93,35 +110,41 @@ The proofs start from the menus and the profile as they were parsed, with each `
 - A profile that's accepted asks only for allowed values, and answers no question twice.
 
 **Any block that's written**
-- It's what the listed edits make of BLOCK, in their order. Each is made while its question is available and allows the value, and none changes a locked bit, even for a moment.
-- It holds every requested answer, each of them is in effect in it, and it has BLOCK's size and its undescribed bits.
+- It's what the listed edits make of BLOCK, in their order, with any checksum stored afterwards. Each edit is made while its question is available and allows the value, and none changes a locked bit, even for a moment.
+- It holds every requested answer, each of them is in effect in it, and it has BLOCK's size, its locked bits and its undescribed bits.
 - No `extra` or `restored` edit has the last word on a requested bit. If it changes one, a later `requested` edit is made at a question whose place includes that bit.
 - No single extra edit could be left out of the plan as it is without its `restored` edits. The question that it's "needed for" would then be hidden at its turn or, if none would be, is the first in the profile that wouldn't be in effect.
-- A `restored` edit is at a question that isn't requested, and enters the answer that it has in both BLOCK and the new block.
+- A `restored` edit is at a question that isn't requested, and enters the answer that it has in BLOCK. It has that answer in the new block too, unless it shares bits with the checksum.
 
 These five are checked on every run, before anything is written. The proofs show that no bad plan gets past the checks, and that src/editor.stet refuses no good one. They don't show that the search's plan passes, or that it still does with restores. If one didn't, the program would panic, with exit code 101 and OUT as it was.
+
+**The checksum**
+- If the menus declare one, it's right in any block that's written.
+- A plan is refused over it just when storing it would change a locked bit, or leave a requested answer untrue or out of effect.
 
 **The listing**
 - It's printed only after the block is saved, and begins with a line for each edit, with the right name, old value and new value. An edit is `requested` just when it enters an answer from the profile.
 - Apart from those marked `restored`, the edits are the search's, in its order. Without `--put-back` there are no others.
 - With `--put-back`, there's a `left` line for each setting that's left over and for no other, in the menus' order, with the right answers.
 - Any answer that ends up other than those edits suggest has a `shared` line with its final value.
+- There's a `checksum` line with the old and new values, just when they differ.
 - It has a row for each byte that changed, and for no other. Printing those rows is only tested.
 
 **Files and exit codes**
 - No file is saved but OUT, at most once, and only after a check that it's none of the inputs. Exit codes 1, 2 and 3 leave it alone.
-- Once the arguments are accepted, 0 means that the block was saved and the listing printed, 2 that planning never began, 3 that the planner gave up, and 1 that it refused for another reason.
+- Once the arguments are accepted, 0 means that the block was saved and the listing printed, 2 that planning never began, 3 that the planner gave up, and 1 that it refused for another reason. A plan that's refused over the checksum gives 1 or 3 as well.
 - The planner only says that no edits lead to some answers, or put them in effect, after a search that reported no limit, and had no values marked as left out. It only takes a plan for the shortest if the search for a shortest plan found it, again with none marked. That the search is right, reports each limit that it reaches and marks what it leaves out is only tested.
 
 ## What's only tested
-Most of these are compared with a brute-force model on thousands of random menus. Those have every kind of question, nested and locked menus, `needs`, `never`, and overlapping fields of up to 64 bits.
+Most of these are compared with a brute-force model on thousands of random menus. Those have every kind of question, nested and locked menus, `needs`, `never`, checksums, and overlapping fields of up to 64 bits.
 
 - That the files are parsed as this page says, including which locks and conditions a menu passes on, and that just the menus with a loop of `needs` are refused for one.
 - That a plan is found if there is one, that it passes the checks above, that it's the shortest, and that no possible profile is called impossible.
 - That a setting is left over only if no single edit could restore it, and that restores are chosen and placed as this page says. The model tries every place for every setting.
 - That the search makes an edit which changes nothing only where a requested bit has to be entered.
 - That a plan which is lost to the cut-off on a number's values leads to exit code 3, or to the warning that another plan may have fewer edits. The model tries every value of numbers of up to 14 bits, at the real cut-off and at much lower ones. For larger ranges it tries a few values, so there it can miss a plan too.
-- Which rows are `kept`, the warnings, the last line of the listing, and the wording of refusals.
+- That a refusal over the checksum has exit code 1 only if every plan would be refused.
+- Which rows are `kept`, the warnings (including that BLOCK's checksum was wrong), the last line of the listing, and the wording of refusals.
 - That the answers which a refusal names can't hold together, or can't be in effect together if that's what it says.
 - That OUT is refused if it's standard output.
 - That a crash or a failing disk leaves OUT as the old file or the whole new block. That isn't so of a path in /dev or /sys, which is written in place.
@@ -132,6 +155,7 @@ Most of these are compared with a brute-force model on thousands of random menus
 | The command and its listing | main, listing |
 | Reading the inputs | lines, menu_file, conditions, profile |
 | The menus' rules, and making the edits | field, menus, effect, editor |
+| The checksum, and storing it | checksum, seal |
 | Reducing the menus to a small puzzle | sharing, prerequisites, cells, bands, candidates, demands, layout, compile, puzzle |
 | Solving it | planner, search, focus, relevance, estimate, trim |
 | Restoring what's left over | put_back |
