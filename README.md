@@ -101,45 +101,49 @@ With 3,000 questions, half of their conditions `needs`, and 600 answers, a run w
 A checksum adds no noticeable time, unless it clashes with a question on its bits. Choosing between exit codes 1 and 3 then adds the block up as many as `--max-states` times, which takes 4 seconds for 64 KB. If a locked bit of it holds back 1,200 restores while as many others go through, `--put-back` takes 40 seconds for 4 KB, and two minutes for 64 KB.
 
 ## What's proved
-The proofs start from the menus and the profile as they were parsed, with each `needs` sorted after those that it depends on. Their terms are defined in src/rules.stet, src/wording.stet and the end of src/field.stet, down to the block's bits, without calling the code that they judge.
+The proofs start from the menus and the profile as the program read them. That it reads them correctly is only tested. The rules are stated in src/rules.stet, src/wording.stet and the end of src/field.stet, separately from the code that has to keep them.
 
 **Reading and writing answers**
 - An answer is read as the little-endian number in its question's bits. Writing one stores exactly that value, and changes no other bit.
 - A question counts as available just when all of its conditions are true of the block. A value counts as allowed just when it's one of the options, or is in the range and on a step.
-- The requested answers count as in effect just when they are, by the definition above.
+- The requested answers count as in effect just when they are, as defined under "The files".
 - A profile that's accepted asks only for allowed values, and answers no question twice.
 
 **Any block that's written**
-- It's what the listed edits make of BLOCK, in their order, with any checksum stored afterwards. Each edit is made while its question is available and allows the value, and none changes a locked bit, even for a moment.
-- It holds every requested answer, each of them is in effect in it, and it has BLOCK's size, its locked bits and its undescribed bits.
-- No `extra` or `restored` edit has the last word on a requested bit. If it changes one, a later `requested` edit is made at a question whose place includes that bit.
-- No single extra edit could be left out of the plan as it is without its `restored` edits. The question that it's "needed for" would then be hidden at its turn or, if none would be, is the first in the profile that wouldn't be in effect.
-- A `restored` edit is at a question that isn't requested, and enters the answer that it has in BLOCK. It has that answer in the new block too, unless it shares bits with the checksum.
+- It's what you'd get by making the listed edits to BLOCK in order, and then storing any checksum. Each edit is made while its question is available and allows the value.
+- Every requested answer is stored in it, and is in effect. Settings that you didn't request, even locked ones, may go into or out of effect.
+- No locked bit changes, even for a moment. Nor does the block's size, or any bit that belongs to neither a question nor the checksum.
+- If an `extra` or `restored` edit changes a bit of a requested answer, a later `requested` edit enters that bit.
+- No single extra edit could be left out, going by the plan without its `restored` edits. The question that it's "needed for" would be hidden when its turn came, or would be the first requested one that isn't in effect.
+- A `restored` edit enters BLOCK's answer at a question that you didn't request. The question ends with that answer, unless it shares bits with the checksum.
 
-These five are checked on every run, before anything is written. The proofs show that no bad plan gets past the checks, and that src/editor.stet refuses no good one. They don't show that the search's plan passes, or that it still does with restores. If one didn't, the program would panic, with exit code 101 and OUT as it was.
+These six rules are checked on every run, before anything is written, and what's proved is that no plan that breaks one gets past the checks. That the program's plans pass them is only tested. If one didn't, the program would panic, with exit code 101 and OUT as it was.
 
 **The checksum**
 - If the menus declare one, it's right in any block that's written.
-- A plan is refused over it just when storing it would change a locked bit, or leave a requested answer untrue or out of effect.
+- The plan that was found is refused over it just when storing it would change a locked bit or a requested answer, or take a requested answer out of effect.
 
 **The listing**
-- It's printed only after the block is saved, and begins with a line for each edit, with the right name, old value and new value. An edit is `requested` just when it enters an answer from the profile.
-- Apart from those marked `restored`, the edits are the search's, in its order. Without `--put-back` there are no others.
+- It's printed only after the block is saved.
+- It begins with a line for each edit, with the right name, old value and new value. An edit is `requested` just when it enters an answer from the profile.
+- The edits are the search's, in its order. Only `--put-back` adds any, and those are marked `restored`.
+- If a setting ends with an answer that its own edits don't explain, it has a `shared` line with that answer.
 - With `--put-back`, there's a `left` line for each setting that's left over and for no other, in the menus' order, with the right answers.
-- Any answer that ends up other than those edits suggest has a `shared` line with its final value.
 - There's a `checksum` line with the old and new values, just when they differ.
-- It has a row for each byte that changed, and for no other. Printing those rows is only tested.
+- It finds each byte that changed, and no other. Printing the `byte` rows, and everything after them, is only tested.
 
 **Files and exit codes**
 - No file is saved but OUT, at most once, and only after a check that it's none of the inputs. Exit codes 1, 2 and 3 leave it alone.
-- Once the arguments are accepted, 0 means that the block was saved and the listing printed, 2 that planning never began, 3 that the planner gave up, and 1 that it refused for another reason. A plan that's refused over the checksum gives 1 or 3 as well.
-- The planner only says that no edits lead to some answers, or put them in effect, after a search that reported no limit, and had no values marked as left out. It only takes a plan for the shortest if the search for a shortest plan found it, again with none marked. That the search is right, reports each limit that it reaches and marks what it leaves out is only tested.
+- Once the arguments are accepted, exit code 0 means that the block was saved and the listing printed, and 2 that planning never began. 3 means that the program gave up, and 1 that it judged the profile impossible. A clash with the checksum can give either.
+- The program says that no edits reveal some answers, or leave them in place or in effect, only after a search that reported no limit and no skipped values. That the search is right, and reports every limit and skipped value, is only tested.
+- It takes a plan for the shortest only if the search for a shortest plan found it, and reported no skipped values. That it really is the shortest is only tested.
 
 ## What's only tested
 Most of these are compared with a brute-force model on thousands of random menus. Those have every kind of question, nested and locked menus, `needs`, `never`, checksums, and overlapping fields of up to 64 bits.
 
 - That the files are parsed as this page says, including which locks and conditions a menu passes on, and that just the menus with a loop of `needs` are refused for one.
 - That a plan is found if there is one, that it passes the checks above, that it's the shortest, and that no possible profile is called impossible.
+- That a plan has at most `--max-extra` extra edits.
 - That a setting is left over only if no single edit could restore it, and that restores are chosen and placed as this page says. The model tries every place for every setting.
 - That the search makes an edit which changes nothing only where a requested bit has to be entered.
 - That a plan which is lost to the cut-off on a number's values leads to exit code 3, or to the warning that another plan may have fewer edits. The model tries every value of numbers of up to 14 bits, at the real cut-off and at much lower ones. For larger ranges it tries a few values, so there it can miss a plan too.
