@@ -722,6 +722,28 @@ test "a restored setting that a later restore's checksum changes is listed as le
   )
 }
 
+const stray_hash = "put a name with a # in quotes, or add a space before a comment"
+
+test "a # in a menu's name doesn't lose its lock" with scenarios {
+  with_inputs("size 1\nmenu Slot#1 locked\ntoggle Fuse at 0\nend\n", [0], "Fuse = on", () => {
+    expect_refusal(command, 2, "menus:2: {stray_hash}")
+  })
+}
+
+test "a # in an answer needs quotes, and doesn't choose another option" with scenarios {
+  menus = "#boot order\nsize 1\nchoice Boot at 0 options USB=0 HDD=1 \"HDD#2\"=2\t#two disks\n"
+  listed = """
+    requested Boot: USB -> HDD#2
+    byte      0x0000: 00 -> 02
+    edits     1 requested and 0 extra, with 1 byte changed
+    """
+  with_inputs(menus, [0], "# the second disk\nBoot = HDD#2\n", () => {
+    expect_refusal(command, 2, "profile:2: {stray_hash}")
+    write_file("profile", `Boot = "HDD#2" # not HDD#1`)
+    expect_applied([2], listed)
+  })
+}
+
 test "the command writes a block just when the model has a plan, and keeps the rules" (seed: u64)
     with scenarios {
   world = each(Family.all).draw(seed)
