@@ -30,6 +30,37 @@ test "however its lines end, a file is refused or read in full" {
   expect found == texts(lines.join("\n"))
 }
 
+// Returns the line up to its comment, or none if a # before that is outside quotes.
+fn without_comment(line: Str) -> Str? {
+  for at, byte in line.bytes {
+    is_quoted = line[..at].count("\"") % 2 == 1
+    if byte != '#' or is_quoted { continue }
+    return if at == 0 or line[at - 1] is ' ' | '\t' { line[..at] } else { none }
+  }
+
+  line
+}
+
+fn texts_unless_refused(text: Str) -> List<Text>? {
+  texts(text) catch _ { return none }
+}
+
+test "a line is read in full, up to a # that starts it or follows a blank, or else is refused" {
+  var lines: List<Text> = [""]
+  for _ in 0..6 {
+    lines = lines.flat_map(line => ["a", "=", "\"", "#", " ", "\t"].map(next => "{line}{next}"))
+    for line in lines {
+      found = texts_unless_refused(line)
+      if without_comment(line) is some(code) {
+        expect found == texts_unless_refused(code)
+        if found is some(tokens) { expect tokens.join("").count("#") == code.count("#") }
+      } else {
+        expect found is none
+      }
+    }
+  }
+}
+
 test "a name in quotes isn't a keyword" {
   var line = copy split(`"end" end`)[0]
   expect not line.eat("end")
