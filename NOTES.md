@@ -13,6 +13,7 @@
 7. An extra edit never has the last word on a bit of an answer that I asked for. If it changes one, a later `requested` edit enters that bit, at a question whose place includes it. A `restored` edit counts as extra here.
 8. With `--put-back`, a setting is left over only if no single edit could restore it, and it's listed.
 9. If the menus declare a checksum, it's right in any block that's written.
+10. No part of a name is ever taken for a comment.
 
 ## Other rules
 - A requested question may end up hidden, with a warning, so a profile can open a menu, change something in it and close it again. To keep one shown, put its prerequisites in the profile.

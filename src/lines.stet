@@ -39,8 +39,14 @@ fn tokenize(text: Str, line_number: Int) -> List<Token> {
   var input = scan.new(text), tokens = List<Token>()
   loop {
     input.skip_while(blanks)
-    if input.is_at_end() or input.eat("#") { return tokens }
+    if input.is_at_end() { return tokens }
     start = input.offset()
+    if input.eat("#") {
+      if start == 0 or blanks.has(text[start - 1]) { return tokens }
+      message = "put a name with a # in quotes, or add a space before a comment"
+      fail Mistake { line_number, message }
+    }
+
     if input.eat("\"") {
       name = input.eat_chars_while(c => c != '"' and not c.is_unsafe_to_print())
       if name.is_empty() or not input.eat("\"") {
