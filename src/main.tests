@@ -744,6 +744,67 @@ test "a # in an answer needs quotes, and doesn't choose another option" with sce
   })
 }
 
+test "a locked setting that goes out of effect, or comes into it, gets a warning" with scenarios {
+  menus = """
+    size 4
+    toggle Tpm at 0
+    toggle Attest at 1 locked needs Tpm == on
+    toggle Clear at 2 when Tpm == off
+    toggle Legacy at 3 locked needs Tpm == off
+    """
+  listed = """
+    extra     Tpm: on -> off (needed for Clear)
+    requested Clear: off -> on
+    byte      0x0000: 01 -> 00
+    byte      0x0002: 00 -> 01
+    warning   Attest is no longer in effect
+    warning   Legacy is now in effect, as on
+    edits     1 requested and 1 extra, with 2 bytes changed
+    """
+  with_inputs(menus, [1, 1, 0, 1], "Clear = on", () => expect_applied([0, 1, 1, 1], listed))
+}
+
+test "a setting that comes into effect on shared bits gets a warning, and one on its own doesn't"
+    with scenarios {
+  menus = """
+    size 3
+    choice SataMode at 0 options AHCI=0 RAID=1
+    choice RaidLevel at 1 options stripe=0 mirror=1 needs SataMode == RAID
+    choice LinkSpeed at 1 options auto=0 gen1=1 gen2=2 needs SataMode == AHCI
+    toggle Spare at 2 needs SataMode == RAID
+    """
+  listed = """
+    requested SataMode: AHCI -> RAID
+    byte      0x0000: 00 -> 01
+    warning   RaidLevel now shows raw(2), which it doesn't allow
+    warning   RaidLevel is now in effect, as raw(2)
+    warning   LinkSpeed is no longer in effect
+    edits     1 requested and 0 extra, with 1 byte changed
+    """
+  with_inputs(menus, [0, 2, 0], "SataMode = RAID", () => expect_applied([1, 2, 0], listed))
+}
+
+test "the checksum can take a setting out of effect, but sharing bits with it gets no warning"
+    with scenarios {
+  menus = """
+    size 3
+    toggle Fan at 0
+    number View at 2 needs Fan == on
+    toggle Alarm at 0 bit 7 needs not View == 8
+    checksum Sum at 2 over 0..1
+    """
+  listed = """
+    requested Fan: off -> on
+    shared    View: 7 -> 8
+    checksum  Sum: 7 -> 8
+    byte      0x0000: 00 -> 01
+    byte      0x0002: 07 -> 08
+    warning   Alarm is no longer in effect
+    edits     1 requested and 0 extra, with 2 bytes changed
+    """
+  with_inputs(menus, [0, 7, 7], "Fan = on", () => expect_applied([1, 7, 8], listed))
+}
+
 test "the command writes a block just when the model has a plan, and keeps the rules" (seed: u64)
     with scenarios {
   world = each(Family.all).draw(seed)
