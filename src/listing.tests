@@ -236,6 +236,17 @@ fn expected_remarks(world: model.World, plan: Plan, restored: Int?, end: i128) -
     }
   }
 
+  for index, setting in world.settings {
+    if world.requests.any(request => request.0 == index) { continue }
+    (was, is_now) = (world.is_in_effect(setting, world.start), world.is_in_effect(setting, end))
+    is_shared = world.settings.count(other => other.mask() & setting.mask() != 0) > 1
+    if was and not is_now { rows.push("warning   Q{index} is no longer in effect") }
+    if is_now and not was and (world.is_locked(setting) or is_shared) {
+      word = listed_word(setting, setting.value_in(end))
+      rows.push("warning   Q{index} is now in effect, as {word}")
+    }
+  }
+
   requested = plan.edits.count(change => world.requests.has((change.question, change.value)))
   extra = plan.edits.size - requested
   if extra > 0 and not plan.is_shortest {

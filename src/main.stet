@@ -92,6 +92,18 @@ claim before io.write_stdout(bytes) {
     and wording.spells_out(menus, listed, bytes)
 }
 
+// No setting goes out of effect without a warning in what's printed.
+claim before io.write_stdout(text) {
+  last menu_file.parse returned menus
+    and last read_block returned start
+    and last io.save(_, end, _) returned _
+    and every index, question in menus.questions {
+      if rules.goes_out_of_effect(menus, index, start, end) {
+        text.contains(wording.warning_line(wording.no_longer_in_effect(question)))
+      }
+    }
+}
+
 claim never uses files except [files.read, io.save]
 claim never uses Stdout except [cli.read, cli.report, io.write_stdout]
 

@@ -77,6 +77,10 @@ pub spec fn are_in_effect(menus: Menus, requests: [Answer], block: [u8]) -> Bool
   every request in requests { is_in_effect(menus, request.question, block) }
 }
 
+pub spec fn goes_out_of_effect(menus: Menus, index: Int, start: [u8], end: [u8]) -> Bool {
+  is_in_effect(menus, index, start) and not is_in_effect(menus, index, end)
+}
+
 // Whether this is the first question in the profile that isn't in effect.
 pub spec fn is_first_ineffective(
   menus: Menus,

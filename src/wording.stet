@@ -58,6 +58,12 @@ pub spec fn sum_line(menus: Menus, listed: Sum?) -> [u8] {
     + "\n"
 }
 
+pub spec fn warning_line(warning: [u8]) -> [u8] { "warning   ".bytes + warning + "\n" }
+
+pub spec fn no_longer_in_effect(question: Question) -> [u8] {
+  question.name.bytes + " is no longer in effect"
+}
+
 pub spec fn change(question: Question, from: u64, to: u64) -> [u8] {
   question.name.bytes + ": " + word_for(question, from) + " -> " + word_for(question, to)
 }
