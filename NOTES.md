@@ -14,6 +14,7 @@
 8. With `--put-back`, a setting is left over only if no single edit could restore it, and it's listed.
 9. If the menus declare a checksum, it's right in any block that's written.
 10. No part of a name is ever taken for a comment.
+11. No setting goes out of effect without a warning.
 
 ## Other rules
 - A requested question may end up hidden, with a warning, so a profile can open a menu, change something in it and close it again. To keep one shown, put its prerequisites in the profile.

@@ -25,9 +25,12 @@ That prints:
     byte      0x0006: 00 -> 01
     warning   RaidLevel has its answer but is hidden (shown when: "Expert Mode" == on)
     warning   Turbo has its answer but is hidden (shown when: "Expert Mode" == on and "Anti-Theft" == off)
+    warning   LinkSpeed is no longer in effect
     edits     3 requested and 3 extra, with 5 bytes changed
 
 The `requested` and `extra` rows are the edits, in order. An answer that an extra edit has already stored is entered again, as in `requested Boost: on -> on`. A `shared` row is an answer that changed because another question has its bits, and a `kept` row is a request that already held. A stored value that is none of a question's options is shown as `raw(8)`. To see the listing without keeping the block, use `-o /dev/null`.
+
+A setting that you didn't request gets a warning if it's in effect in BLOCK and not in the new block. One that comes into effect gets a warning if it's locked, or shares bits with another question, as in `RaidLevel is now in effect, as mirror`. These are in the menus' order, after all other warnings but "another plan may have fewer". They don't change the plan or the exit code, so to keep a setting in effect, put it in the profile.
 
 | Exit code | Meaning |
 |-|-|
@@ -130,7 +133,8 @@ These six rules are checked on every run, before anything is written, and what's
 - If a setting ends with an answer that its own edits don't explain, it has a `shared` line with that answer.
 - With `--put-back`, there's a `left` line for each setting that's left over and for no other, in the menus' order, with the right answers.
 - There's a `checksum` line with the old and new values, just when they differ.
-- It finds each byte that changed, and no other. Printing the `byte` rows, and everything after them, is only tested.
+- It finds each byte that changed, and no other. Printing the `byte` rows is only tested.
+- It has a warning for each setting that's in effect in BLOCK, and not in the block that's written. That it warns of no other, and where the warning comes, is only tested.
 
 **Files and exit codes**
 - No file is saved but OUT, at most once, and only after a check that it's none of the inputs. Exit codes 1, 2 and 3 leave it alone.
@@ -148,7 +152,7 @@ Most of these are compared with a brute-force model on thousands of random menus
 - That the search makes an edit which changes nothing only where a requested bit has to be entered.
 - That a plan which is lost to the cut-off on a number's values leads to exit code 3, or to the warning that another plan may have fewer edits. The model tries every value of numbers of up to 14 bits, at the real cut-off and at much lower ones. For larger ranges it tries a few values, so there it can miss a plan too.
 - That a refusal over the checksum has exit code 1 only if every plan would be refused.
-- Which rows are `kept`, the warnings (including that BLOCK's checksum was wrong), the last line of the listing, and the wording of refusals.
+- Which rows are `kept`, the other warnings (including that a setting came into effect, or that BLOCK's checksum was wrong), the last line of the listing, and the wording of refusals.
 - That the answers which a refusal names can't hold together, or can't be in effect together if that's what it says.
 - That OUT is refused if it's standard output.
 - That a crash or a failing disk leaves OUT as the old file or the whole new block. That isn't so of a path in /dev or /sys, which is written in place.

@@ -8,6 +8,28 @@ pub fn first_ineffective(menus: Menus, requests: [Answer], block: [u8]) -> Size?
   claim (result is none) == rules.are_in_effect(menus, requests, block)
   claim if result is some(index) { rules.is_first_ineffective(menus, requests, block, index) }
 
+  is_met = met_needs(menus, block)
+  for request in requests {
+    if not is_in_effect(menus, request.question, is_met) { return request.question }
+  }
+
+  none
+}
+
+// Returns whether each question is in effect in this block.
+pub fn by_question(menus: Menus, block: [u8]) -> List<Bool> {
+  claim result.size == menus.questions.size
+  claim every index, is_active in result { is_active == rules.is_in_effect(menus, index, block) }
+
+  is_met = met_needs(menus, block)
+  List.filled_by(menus.questions.size, index => is_in_effect(menus, index, is_met))
+}
+
+// Returns whether each of Menus.needs is met.
+fn met_needs(menus: Menus, block: [u8]) -> List<Bool> {
+  claim result.size == menus.needs.size
+  claim every need, met in result { met == rules.meets_need(menus, need, block) }
+
   var is_met = List<Bool>()
   for gate in menus.needs {
     // This is why one pass is enough, however long a chain of needs is.
@@ -16,11 +38,7 @@ pub fn first_ineffective(menus: Menus, requests: [Answer], block: [u8]) -> Size?
     is_met.push(counts(menus, menus.gates[gate].condition, is_met, block))
   }
 
-  for request in requests {
-    if not is_in_effect(menus, request.question, is_met) { return request.question }
-  }
-
-  none
+  is_met
 }
 
 // `is_met` has an entry for each of Menus.needs so far, which includes all of this question's.

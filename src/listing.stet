@@ -3,6 +3,7 @@ import ./effect
 import ./menus { Answer, Menus }
 import ./put_back { Step }
 import ./rules
+import ./sharing { Sharing }
 import ./wording
 
 // `end` is the block that the steps make of `start`, with its checksum stored.
@@ -55,6 +56,7 @@ pub fn Run.listing(self) -> Listing {
   claim rules.lists_every_answer(@menus, @start, edits, result.others, @end)
   claim rules.lists_the_sum(@menus, @start, result.sum, @end)
   claim rules.lists_every_byte(@start, result.bytes, @end)
+  claim wording.warns_of_lost_effect(@menus, @start, result.warnings, @end)
   claim if @puts_back {
     rules.lists_what_is_left(@menus, @start, @requests, edits, result.left, @end)
   }
@@ -216,6 +218,8 @@ fn Run.changed_bytes(self) -> List<Byte> {
 }
 
 fn Run.warnings(self, requested: Set<Answer>) -> List<Text> {
+  claim wording.warns_of_lost_effect(@menus, @start, result, @end)
+
   var rows = List<Text>()
   if @menus.checksum is some(sum) {
     (stored, right) = (sum.field.load(@start), sum.right_value(@start))
@@ -240,6 +244,7 @@ fn Run.warnings(self, requested: Set<Answer>) -> List<Text> {
     }
   }
 
+  rows.extend(@changes_of_effect())
   if not @is_shortest and @steps.any(step => not requested.has(step.answer)) {
     rows.push("each extra edit is needed here, but another plan may have fewer")
   }
@@ -247,8 +252,30 @@ fn Run.warnings(self, requested: Set<Answer>) -> List<Text> {
   rows
 }
 
+// Warns of the settings that the firmware stops acting on. Of those that it starts to act on, it
+// warns of the unrequested ones that are locked, or may hold another question's answer.
+fn Run.changes_of_effect(self) -> List<Text> {
+  claim wording.warns_of_lost_effect(@menus, @start, result, @end)
+
+  (before, after) = (effect.by_question(@menus, @start), effect.by_question(@menus, @end))
+  requested = Set.of(@requests.map(request => request.question))
+  sharing = Sharing.new(@menus)
+  var rows = List<Text>()
+  for index, question in @menus.questions {
+    if before[index] and not after[index] { rows.push("{question.name} is no longer in effect") }
+    if before[index] or not after[index] or requested.has(index) { continue }
+    if question.is_locked or sharing.questions_on(question.field).any(other => other != index) {
+      answer = question.value_text(question.field.load(@end))
+      rows.push("{question.name} is now in effect, as {answer}")
+    }
+  }
+
+  rows
+}
+
 pub fn Listing.text(self, menus: Menus) -> Text {
   claim wording.spells_out(menus, self, result)
+  claim every warning in @warnings { result.bytes.contains(wording.warning_line(warning)) }
 
   var text = ""
   for at, row in @edits {

@@ -303,6 +303,7 @@ test "an answer that the block had is made to take effect" with scenarios {
     kept      RaidLevel: stripe
     byte      0x0000: 00 -> 01
     byte      0x0001: 00 -> 01
+    warning   LinkSpeed is no longer in effect
     edits     0 requested and 2 extra, with 2 bytes changed
     """
   with_inputs(
@@ -318,6 +319,8 @@ test "what a needed question needs is met too" with scenarios {
     extra     SataMode: AHCI -> RAID (needed for Rebuild)
     kept      Rebuild: on
     byte      0x0001: 00 -> 01
+    warning   LinkSpeed is no longer in effect
+    warning   RaidLevel is now in effect, as mirror
     edits     0 requested and 1 extra, with 1 byte changed
     """
   with_inputs(storage_menus, [1, 0, 1, 1], "Rebuild = on", () => expect_applied([1; 4], listed))
@@ -404,6 +407,7 @@ test "what only revealed is put back, what's needed is left, and a restore is pa
     left      SataMode: AHCI -> RAID
     byte      0x0001: 00 -> 01
     warning   RaidLevel has its answer but is hidden (shown when: Expert == on)
+    warning   LinkSpeed is no longer in effect
     edits     0 requested, 2 extra and 1 restored, with 1 byte changed
     """
   with_inputs(storage_menus, [0; 4], "RaidLevel = stripe", () => {

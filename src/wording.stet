@@ -3,6 +3,7 @@
 // As in rules.stet, nothing here runs or calls the code that it judges.
 import ./listing { Edit, Listing, Other, Sum }
 import ./menus { Menus, Question }
+import ./rules
 
 // Whether the text begins with a line for each edit, in order, then one for each other answer, then
 // one for each setting that's left over, and then one for the checksum if it changed.
@@ -59,6 +60,14 @@ pub spec fn sum_line(menus: Menus, listed: Sum?) -> [u8] {
 }
 
 pub spec fn warning_line(warning: [u8]) -> [u8] { "warning   ".bytes + warning + "\n" }
+
+pub spec fn warns_of_lost_effect(menus: Menus, start: [u8], warnings: [Text], end: [u8]) -> Bool {
+  every index, question in menus.questions {
+    if rules.goes_out_of_effect(menus, index, start, end) {
+      any warning in warnings { warning.bytes == no_longer_in_effect(question) }
+    }
+  }
+}
 
 pub spec fn no_longer_in_effect(question: Question) -> [u8] {
   question.name.bytes + " is no longer in effect"
