@@ -696,6 +696,45 @@ test "a locked checksum that's wrong can't be mended, and one that's right can s
   })
 }
 
+test "a profile isn't called impossible if another edit could make up the sum" with scenarios {
+  menus = """
+    size 3
+    number A at 0
+    number Pad at 1
+    number Old at 2 locked
+    checksum Sum at 2 over 0..1
+    """
+  with_inputs(menus, [5, 0, 5], "A = 4", () => {
+    expect_refusal(
+      command,
+      3,
+      "gave up: with the plan that was found, storing Sum would change Old, which is locked",
+    )
+    write_file("profile", "A = 4\nPad = 1")
+    expect run_command(command).exit_code == 0 and read_file_bytes("out") == [4, 1, 5]
+  })
+}
+
+const viewed_menus = """
+  size 4
+  number A at 0
+  number View at 2 when never
+  toggle T at 1 needs View == 5
+  checksum Sum at 2 over 0..0
+  """
+
+test "nor is one that the checksum could put in place, or in effect" with scenarios {
+  with_inputs(viewed_menus, [5, 1, 7, 0], each("T = on", "View = 5"), () => {
+    expect_refusal(
+      command,
+      3,
+      "gave up: no plan works without the checksum, but storing Sum might make one work",
+    )
+    write_file("profile", "")
+    expect run_command(command).exit_code == 0 and read_file_bytes("out") == [5, 1, 5, 0]
+  })
+}
+
 test "a restored setting that a later restore's checksum changes is listed as left" with scenarios {
   menus = """
     size 4
