@@ -893,6 +893,26 @@ test "any block that the command writes has the right checksum, and keeps the ru
   })
 }
 
+test "exit code 1 means that no edits, at any question, would work once the checksum is stored"
+    with scenarios {
+  set_time_limit(120s)
+  is_tangled = each(false, true)
+  with_profile("", () => {
+    var refusal_count = 0
+    for seed in 0..1000 {
+      world = if is_tangled { worlds.tangled(u64(seed)) } else { worlds.summed(u64(seed)) }
+      write_file("menus", world.menu_text())
+      write_file("block", world.bytes_of(world.start))
+      write_file("profile", world.profile_text())
+      if run_command(command).exit_code != 1 { continue }
+      expect not world.is_possible()
+      refusal_count += 1
+    }
+
+    expect refusal_count > 50
+  })
+}
+
 // The bytes that mean most to the parsers.
 table Damage | text: Str {
   removed    | ""

@@ -262,12 +262,13 @@ pub fn World.end_of(self, edits: [(Int, i128)]) -> i128? {
   if @is_done(now) { now.block } else { none }
 }
 
-pub fn Sum.value_in(self, block: i128) -> i128 { (block >> (8 * @offset)) & all_ones(8 * @size) }
+pub fn Sum.mask(self) -> i128 { all_ones(8 * @size) << (8 * @offset) }
+pub fn Sum.value_in(self, block: i128) -> i128 { (block & @mask()) >> (8 * @offset) }
 
 // Returns the block with its checksum made right.
 pub fn World.sealed(self, block: i128) -> i128 {
   sum = @sum else return block
-  others = block & ~(all_ones(8 * sum.size) << (8 * sum.offset))
+  others = block & ~sum.mask()
   total = @bytes_of(others)[sum.first..sum.last + 1].sum(byte => i128(byte))
   others | ((total & all_ones(8 * sum.size)) << (8 * sum.offset))
 }
@@ -370,6 +371,14 @@ pub fn World.endings(self) -> List<i128> {
   @ways_to_blocks(@editable())
     .filter((block, ways) => ways.any(way => @is_done(Progress { block, owed: way.owed })))
     .keys()
+}
+
+// Whether any edits, at any questions, would work once the checksum is stored. That has the last
+// word on its own bits.
+pub fn World.is_possible(self) -> Bool {
+  sum_bits = @sum?.mask() else 0
+  @ways_to_blocks(List.filled_by(@settings.size, index => index))
+    .any((block, ways) => @survives_sealing(block) and ways.any(way => way.owed & ~sum_bits == 0))
 }
 
 fn World.ways_to_blocks(self, editable: [Int]) -> Map<i128, List<Way>> {

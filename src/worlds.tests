@@ -194,6 +194,24 @@ pub fn with_sum(edit rng: random.Rng, take world: World) -> World {
   world
 }
 
+// The same, but the checksum is among the questions, and usually wrong. Any answer on its bits is
+// one that storing it could give.
+pub fn tangled(seed: u64) -> World {
+  var rng = random.new(seed)
+  var world = if rng.below(2) == 0 { narrow(rng.next()) } else { needy(rng.next()) }
+  offset = world.settings[rng.below(world.settings.size)].first_bit / 8
+  sum = Sum { offset, size: 1, first: 0, last: world.size - 1 }
+  world.sum = sum
+  wished = world.sealed(scrambled(edit rng, world))
+  world.requests = world.requests.filter_map(((index, value)) => {
+    setting = world.settings[index]
+    answer = if setting.mask() & sum.mask() == 0 { value } else { setting.value_in(wished) }
+    if setting.allows(answer) { (index, answer) } else { none }
+  })
+
+  world
+}
+
 // The same fields as `wide`, but most are numbers with a vast range, of which the model tries three
 // values.
 pub fn vast(seed: u64) -> World {
