@@ -1,8 +1,5 @@
 # Notes
 
-## Open questions
-- Should a question be allowed to share bits with the checksum? The ticket doesn't list that as a mistake, so it's accepted. But storing the checksum could then change a locked setting, or take away a requested answer or its effect. Rules 2 and 3 win, and with rule 9 that means that nothing is written on those runs.
-
 ## Rules that must always hold
 1. Every edit is one that I could have made in the menus: its question is available at that moment, and allows the value.
 2. If a block is written, every answer that I asked for holds in it, and is in effect in it. Otherwise nothing is written.
@@ -15,6 +12,7 @@
 9. If the menus declare a checksum, it's right in any block that's written.
 10. No part of a name is ever taken for a comment.
 11. No setting goes out of effect without a warning.
+12. Exit code 1 means that no edits, at any question, would work once the checksum is stored.
 
 ## Other rules
 - A requested question may end up hidden, with a warning, so a profile can open a menu, change something in it and close it again. To keep one shown, put its prerequisites in the profile.
@@ -27,7 +25,9 @@
 - `--put-back` makes a restore even if that leaves an extra edit unnecessary in hindsight, as with `Turbo needs A == on or B == off`. Rule 5 and "needed for" are judged on the plan without its `restored` edits.
 - A checksum that the menus don't declare is left as it was.
 - The search takes no account of the checksum, so its edits have to store the answers and put them in effect by themselves. Until the last edit, conditions read whatever BLOCK and the edits left in the checksum's bits.
-- If storing the checksum would break rule 2 or 3, the exit code is 1 when it would do so for every combination of the bits that edits to the prerequisites could change. If one combination avoids it, even one that no plan reaches, or there are more than `--max-states`, it's 3.
+- Rule 12 is about one run, whose edits keep rules 1, 3 and 7. So an answer whose question would only be revealed by a checksum that an earlier run has stored gets exit code 1.
+- If storing the checksum would break rule 2 or 3, nothing is written and the exit code is 3, even where no other plan could work.
+- A profile still gets exit code 1 if it's shown to be impossible without its answers on the checksum's bits, and without each `needs` condition that reads those bits, directly or through others. So does one that disagrees with a locked setting or with itself.
 - `--put-back` holds back a restore that would make the checksum break rule 2 or 3, unless the plan so far has that fault too.
 - A setting on the checksum's bits is restored only if it lacks its old answer, and would then have it, once the checksum is stored. If a later restore changes the sum, it's `shared` and `left` after all.
 - Rule 7 also covers an answer that the starting block had, if an extra edit disturbs it on the way. One that no edit disturbs is `kept`, even if its question is hidden.

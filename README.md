@@ -35,9 +35,9 @@ A setting that you didn't request gets a warning if it's in effect in BLOCK and 
 | Exit code | Meaning |
 |-|-|
 | 0 | The block was written. |
-| 1 | The profile is impossible. |
+| 1 | The profile is impossible: no edits, at any question, would work once any checksum is stored. |
 | 2 | An argument or an input is wrong, or OUT is one of the inputs or standard output. |
-| 3 | The search reached a limit, or the checksum spoiled the plan that it found, so the profile may or may not be possible. |
+| 3 | The search reached a limit, or the outcome hangs on the checksum, so the profile may or may not be possible. |
 | 4 | The block or the listing couldn't be written. |
 
 ## Putting the rest back
@@ -69,7 +69,9 @@ Its right value is the sum of the bytes in that range, including both ends and l
     byte      0x0003: 09 -> 0c
     warning   Sum was wrong in the starting block: 9, not 12
 
-A question may share the checksum's bits, and gets a `shared` row if its answer changes that way. But **nothing is written if storing the checksum would change a locked setting, or take away a requested answer or its effect.** The exit code is then 1 if no other plan could avoid that, and 3 if one might, since the search doesn't aim for a sum. So if a locked `number` was standing in for the checksum, remove it. `--put-back` leaves a setting whose restore would cause such a clash.
+A question may share the checksum's bits, and gets a `shared` row if its answer changes that way. But **nothing is written if storing the checksum would change a locked setting, or take away a requested answer or its effect.** So if a locked `number` was standing in for the checksum, remove it. `--put-back` leaves a setting whose restore would cause such a clash.
+
+**The search doesn't aim for a sum, so it can miss a plan that depends on one.** The exit code is 3, and the message names the checksum, whenever storing it spoils the plan that was found. So it is if no edits work by themselves, but the answers in the way are on the checksum's bits, or need a question that is. It may help to add an answer that makes up the sum, or to mend BLOCK's checksum first with an empty profile.
 
 ## The files
 **A profile** has a line `QUESTION = ANSWER` for each request, in any order. An answer is an option's name, or a number for a `number` question.
@@ -101,7 +103,7 @@ With 5,000 questions, a profile of 200 answers takes about 10 ms, and one of 3,0
 
 With 3,000 questions, half of their conditions `needs`, and 600 answers, a run with `--put-back` usually takes about 20 ms, and about a second if it makes thousands of extra edits. Menus that are hard for the search take longer: one chain of 3,000 questions that each need either of the two before, with all of them off, takes 20 seconds.
 
-A checksum adds no noticeable time, unless it clashes with a question on its bits. Choosing between exit codes 1 and 3 then adds the block up as many as `--max-states` times, which takes 4 seconds for 64 KB. If a locked bit of it holds back 1,200 restores while as many others go through, `--put-back` takes 40 seconds for 4 KB, and two minutes for 64 KB.
+A checksum usually adds no noticeable time. But if a locked bit of it holds back 1,200 restores while as many others go through, `--put-back` takes 40 seconds for 4 KB, and two minutes for 64 KB.
 
 ## What's proved
 The proofs start from the menus and the profile as the program read them. That it reads them correctly is only tested. The rules are stated in src/rules.stet, src/wording.stet and the end of src/field.stet, separately from the code that has to keep them.
@@ -138,7 +140,7 @@ These six rules are checked on every run, before anything is written, and what's
 
 **Files and exit codes**
 - No file is saved but OUT, at most once, and only after a check that it's none of the inputs. Exit codes 1, 2 and 3 leave it alone.
-- Once the arguments are accepted, exit code 0 means that the block was saved and the listing printed, and 2 that planning never began. 3 means that the program gave up, and 1 that it judged the profile impossible. A clash with the checksum can give either.
+- Once the arguments are accepted, exit code 0 means that the block was saved and the listing printed, and 2 that planning never began. 3 means that the program gave up, and 1 that it judged the profile impossible. A clash with the checksum always gives 3.
 - The program says that no edits reveal some answers, or leave them in place or in effect, only after a search that reported no limit and no skipped values. That the search is right, and reports every limit and skipped value, is only tested.
 - It takes a plan for the shortest only if the search for a shortest plan found it, and reported no skipped values. That it really is the shortest is only tested.
 
@@ -151,7 +153,7 @@ Most of these are compared with a brute-force model on thousands of random menus
 - That a setting is left over only if no single edit could restore it, and that restores are chosen and placed as this page says. The model tries every place for every setting.
 - That the search makes an edit which changes nothing only where a requested bit has to be entered.
 - That a plan which is lost to the cut-off on a number's values leads to exit code 3, or to the warning that another plan may have fewer edits. The model tries every value of numbers of up to 14 bits, at the real cut-off and at much lower ones. For larger ranges it tries a few values, so there it can miss a plan too.
-- That a refusal over the checksum has exit code 1 only if every plan would be refused.
+- That exit code 1 means that no edits, at any question, would work once the checksum is stored.
 - Which rows are `kept`, the other warnings (including that a setting came into effect, or that BLOCK's checksum was wrong), the last line of the listing, and the wording of refusals.
 - That the answers which a refusal names can't hold together, or can't be in effect together if that's what it says.
 - That OUT is refused if it's standard output.

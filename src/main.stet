@@ -144,11 +144,11 @@ fn main() -> u8 {
     result <= 4
       and (result == 0) == (io.save returned _ and io.write_stdout returned _)
       and (result == 1)
-        == ((any planner.plan failed refusal { refusal is not :gave_up(_) })
-          or (seal.finish failed _ and seal.spoils_every_plan returned true))
+        == (any planner.plan failed refusal { refusal is not :gave_up(_) | :up_to_the_sum })
       and (result == 3)
         == (planner.plan failed :gave_up(_)
-          or (seal.finish failed _ and seal.spoils_every_plan returned false))
+          or planner.plan failed :up_to_the_sum
+          or seal.finish failed _)
       and (result == 2) == planner.plan never called
   }
 
@@ -175,7 +175,7 @@ fn run(options: Options) fails Failure {
 
   limits = Budget { extra_edits: options.max_extra, states: options.max_states }
   plan = planner.plan(menus, start, requests, limits) catch refusal {
-    exit: Exit = if refusal is :gave_up(_) { :gave_up } else { :impossible }
+    exit: Exit = if refusal is :gave_up(_) | :up_to_the_sum { :gave_up } else { :impossible }
     fail Failure { exit, message: explain(refusal, menus, start, limits) }
   }
 
@@ -191,11 +191,6 @@ fn run(options: Options) fails Failure {
   }
 
   end = seal.finish(menus, start, requests, edited) catch clash {
-    if seal.spoils_every_plan(menus, start, requests, limits.states) {
-      message = "{describe(clash, menus)}, and no other plan works either"
-      fail Failure { exit: :impossible, message }
-    }
-
     message = "gave up: with the plan that was found, {describe(clash, menus)}"
     fail Failure { exit: :gave_up, message }
   }
@@ -265,6 +260,7 @@ fn explain(refusal: Refusal, menus: Menus, block: [u8], limits: Budget) -> Text 
       answers = requests.map(request => menus.answer_text(request)).join(", ")
       "no order of edits leaves all of these in place and in effect: {answers}"
     }
+    :up_to_the_sum => "gave up: no plan works without the checksum, but storing {sum_name(menus)} might make one work"
     :gave_up(:extra_edits) => "gave up: no plan was found within --max-extra {limits.extra_edits}"
     :gave_up(:states) => "gave up: the search didn't finish within --max-states {limits.states}"
     :gave_up(:values) =>
@@ -273,12 +269,15 @@ fn explain(refusal: Refusal, menus: Menus, block: [u8], limits: Budget) -> Text 
 }
 
 fn describe(clash: Clash, menus: Menus) -> Text {
-  sum = menus.checksum else panic("only a declared checksum can clash")
   harm = match clash {
     :changes_locked(index) => "change {menus.questions[index].name}, which is locked"
     :unmet(index) => "change the answer that was requested for {menus.questions[index].name}"
     :not_in_effect(index) => "take {menus.questions[index].name} out of effect"
   }
 
-  "storing {sum.name} would {harm}"
+  "storing {sum_name(menus)} would {harm}"
+}
+
+fn sum_name(menus: Menus) -> Text {
+  menus.checksum?.name else panic("only a declared checksum can be in the way")
 }

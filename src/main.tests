@@ -672,14 +672,14 @@ test "a plan that the checksum would spoil isn't written" with scenarios {
   })
 }
 
-test "a profile that the checksum spoils in every plan is impossible" with scenarios {
+test "nor is one that it spoils like every other plan" with scenarios {
   (questions, answers, harm) = each(
     ("number Serial at 3 locked", "", "change Serial, which is locked"),
     ("number Raw at 3", "Raw = 12", "change the answer that was requested for Raw"),
     ("number Raw at 3\nnumber Fan at 2 needs Raw == 12", "Fan = 7", "take Fan out of effect"),
   )
   with_inputs("{summed_menus}\n{questions}", [0, 5, 7, 12], "Delay = 20\n{answers}", () => {
-    expect_refusal(command, 1, "storing Sum would {harm}, and no other plan works either")
+    expect_refusal(command, 3, "gave up: with the plan that was found, storing Sum would {harm}")
   })
 }
 
@@ -688,8 +688,8 @@ test "a locked checksum that's wrong can't be mended, and one that's right can s
   with_inputs("{summed_menus}\nnumber Serial at 3 locked", [0, 5, 7, 9], "", () => {
     expect_refusal(
       command,
-      1,
-      "storing Sum would change Serial, which is locked, and no other plan works either",
+      3,
+      "gave up: with the plan that was found, storing Sum would change Serial, which is locked",
     )
     write_file("block", [0, 5, 7, 12])
     expect_applied([0, 5, 7, 12], "edits     0 requested and 0 extra, with 0 bytes changed")
@@ -732,6 +732,24 @@ test "nor is one that the checksum could put in place, or in effect" with scenar
     )
     write_file("profile", "")
     expect run_command(command).exit_code == 0 and read_file_bytes("out") == [5, 1, 5, 0]
+  })
+}
+
+test "an answer that the checksum can't help is still impossible, beside one that it might"
+    with scenarios {
+  hidden = "Other = on can't be entered, as no edits reveal it (shown when:"
+  (other, message) = each(
+    ("at 3 when never", "{hidden} never)"),
+    ("at 3 needs View == 5", "{hidden} View == 5)"),
+    ("at 3 locked", "Other = on would change Other, which is locked"),
+    (
+      "at 1 needs never",
+      "no order of edits leaves Other = on in place and in effect (needs: never)",
+    ),
+  )
+  answers = "{each("", "T = on", "View = 5")}\nOther = on"
+  with_inputs("{viewed_menus}\ntoggle Other {other}", [5, 1, 7, 0], answers, () => {
+    expect_refusal(command, 1, message)
   })
 }
 
@@ -877,7 +895,7 @@ test "the command writes a block just when the model has a plan, and keeps the r
 
 test "any block that the command writes has the right checksum, and keeps the rules" (seed: u64)
     with scenarios {
-  world = worlds.summed(seed)
+  world = if each(false, true) { worlds.tangled(seed) } else { worlds.summed(seed) }
   options = each("", " --put-back")
   with_inputs(world.menu_text(), world.bytes_of(world.start), world.profile_text(), () => {
     exit_code = run_command("{command}{options}").exit_code
@@ -887,6 +905,8 @@ test "any block that the command writes has the right checksum, and keeps the ru
       expect exit_code == 0 and good_ends.any(block => saved == world.bytes_of(world.sealed(block)))
     } else if exit_code == 1 {
       expect good_ends.is_empty()
+    } else if endings.is_empty() {
+      expect exit_code == 3 and world.requests.any(((index, _)) => world.rests_on_the_sum(index))
     } else {
       expect exit_code == 3 and good_ends.size < endings.size
     }

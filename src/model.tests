@@ -273,6 +273,12 @@ pub fn World.sealed(self, block: i128) -> i128 {
   others | ((total & all_ones(8 * sum.size)) << (8 * sum.offset))
 }
 
+// Whether the question, or one that it needs, shares the checksum's bits.
+pub fn World.rests_on_the_sum(self, index: Int) -> Bool {
+  sum = @sum else return false
+  (@needed_by(index) + [index]).any(other => @settings[other].mask() & sum.mask() != 0)
+}
+
 // Whether a plan that ends with this block still keeps the rules once it has its checksum.
 pub fn World.survives_sealing(self, block: i128) -> Bool {
   end = @sealed(block)

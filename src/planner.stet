@@ -5,6 +5,7 @@ import ./field { Field }
 import ./menus { Answer, Menus }
 import ./prerequisites
 import ./puzzle { Puzzle }
+import ./seal
 import ./search { Budget, Limit }
 import ./sharing { Sharing }
 
@@ -22,6 +23,7 @@ pub type Refusal =
   | clash(Answer, Answer)                // they give the same bits different values
   | unreachable(List<Answer>)            // no order of edits leaves all of these in place
   | ineffective(List<Answer>)            // none leaves them all in place and in effect
+  | up_to_the_sum                        // none does, unless storing the checksum helps
   | gave_up(Limit)
 
 type Planner {
@@ -65,18 +67,36 @@ pub fn plan(
   is_too_hard = outcome is :stopped(:states)
   if is_too_hard { outcome = search.solve(puzzle, :greedy, edit budget) }
 
-  // Whether some answers are impossible doesn't depend on the limit on extra edits.
+  // Whether some answers are impossible doesn't depend on the limit on extra edits, and mustn't
+  // depend on bits that the checksum will replace.
   budget = Budget { extra_edits: unlimited, states: budget.states + last_share }
+  firm_menus = seal.without_needs_on_the_sum(menus)
+  judge = Planner { ..planner, menus: firm_menus }
   suspects = match outcome {
     :found(edits) => return Plan { edits, is_shortest: puzzle.has_every_value and not is_too_hard }
-    :impossible => copy requests
-    :stopped(limit) =>
-      planner.local_conflict(requests, edit budget) else fail Refusal.gave_up(limit)
+    :stopped(limit) => judge.local_conflict(requests, edit budget) else fail Refusal.gave_up(limit)
+    :impossible => {
+      if sum_may_help(menus, firm_menus, requests)
+          and not is_impossible(judge.puzzle(requests), edit budget) {
+        fail Refusal.up_to_the_sum
+      }
+
+      copy requests
+    }
   }
 
-  culprits = planner.culprits(suspects, edit budget)
-  if planner.may_be_down_to_needs(culprits, edit budget) { fail Refusal.ineffective(culprits) }
+  culprits = judge.culprits(suspects, edit budget)
+  if judge.may_be_down_to_needs(culprits, edit budget) { fail Refusal.ineffective(culprits) }
   fail Refusal.unreachable(culprits)
+}
+
+// Whether any of the answers is on the checksum's bits, or has a need that `firm_menus` leaves out.
+fn sum_may_help(menus: Menus, firm_menus: Menus, requests: [Answer]) -> Bool {
+  requests.any(request => {
+    question = menus.questions[request.question]
+    menus.is_under_the_sum(question.field)
+      or question.needs != firm_menus.questions[request.question].needs
+  })
 }
 
 // Whether these impossible requests might be possible if they didn't have to be in effect.
@@ -88,8 +108,11 @@ fn Planner.may_be_down_to_needs(self, requests: [Answer], edit budget: Budget) -
 }
 
 // Returns the puzzle for a part of the profile. Only the requested questions on its bits matter,
-// with their prerequisites, and a cut-off on any other mustn't put its outcome in doubt.
-fn Planner.puzzle(self, requests: [Answer]) -> Puzzle {
+// with their prerequisites, and a cut-off on any other mustn't put its outcome in doubt. It leaves
+// out any answer that the checksum might store.
+fn Planner.puzzle(self, part: [Answer]) -> Puzzle {
+  requests =
+    part.filter(request => not @menus.is_under_the_sum(@menus.questions[request.question].field))
   sharers = requests
     .flat_map(request => @sharing.questions_on(@menus.questions[request.question].field))
     .filter_map(index => @profile.get(index))

@@ -1,12 +1,11 @@
 // Stores the checksum, once the edits have been made.
 //
-// Questions may share the checksum's bits, so that can break a rule that the edits kept.
+// Questions may share the checksum's bits, so that can break a rule that the edits kept, or meet a
+// request that they couldn't.
+import bitset { BitSet }
 import ./effect
-import ./field { Field }
-import ./menus { Answer, Menus, Question }
-import ./prerequisites
+import ./menus { Answer, Menus }
 import ./rules
-import ./sharing { Sharing }
 
 // Each case has the index of the question that the checksum would wrong.
 pub type Clash = changes_locked(Size) | unmet(Size) | not_in_effect(Size)
@@ -58,53 +57,19 @@ pub fn first_clash(menus: Menus, start: [u8], requests: [Answer], end: [u8]) -> 
   :not_in_effect(try effect.first_ineffective(menus, requests, end))
 }
 
-// Whether the checksum would spoil every plan, and not just the one that was found. It tries each
-// block that a plan might end with, and many that none could, unless there are more than the limit.
-pub fn spoils_every_plan(menus: Menus, start: [u8], requests: [Answer], limit: Size) -> Bool {
-  bits = open_bits(menus, start, requests)
-  count = 2.checked_pow(bits.size) else return false
-  if count > limit { return false }
+// Returns the menus without the needs that read the checksum's bits, directly or through others.
+// Storing it can't change whether the rest are met.
+pub fn without_needs_on_the_sum(take menus: Menus) -> Menus {
+  var dropped = BitSet.new()
+  for need, gate in menus.needs {
+    reads_the_sum = menus.gates[gate].named.any(index => {
+      named = menus.questions[index]
+      menus.is_under_the_sum(named.field) or named.needs.any(earlier => dropped.has(earlier))
+    })
 
-  var block = copy start
-  for request in requests {
-    menus.questions[request.question].field.store(edit block, request.value)
+    if reads_the_sum { dropped.add(need) }
   }
 
-  for combination in 0..count {
-    for place, bit in bits {
-      Field { first_bit: bit, width: 1 }.store(edit block, u64((combination >> place) & 1))
-    }
-
-    block = with_sum(menus, block)
-    if first_clash(menus, start, requests, block) is none { return false }
-  }
-
-  true
-}
-
-// Returns the bits that no request settles, and that some edit in a plan could change.
-fn open_bits(menus: Menus, start: [u8], requests: [Answer]) -> List<Int> {
-  sharing = Sharing.new(menus)
-  var bits = Set<Int>()
-  for index in prerequisites.editable_questions(menus, sharing, requests) {
-    field = menus.questions[index].field
-    for value in telling_values(menus.questions[index]) {
-      bits.extend(field.changed_bits(start, value))
-    }
-  }
-
-  for request in requests {
-    field = menus.questions[request.question].field
-    for bit in field.first_bit..field.end_bit() { bits.swap_remove(bit) }
-  }
-
-  bits.keys()
-}
-
-// Any bit that an allowed value sets is set in one of these, and likewise any that it clears.
-fn telling_values(question: Question) -> List<u64> {
-  match question.allowed {
-    :options(options) => options.map(option => option.value)
-    :range(range) => [0, u64.max_value() >> (range.high | 1).leading_zeros()]
-  }
+  for edit question in menus.questions { question.needs.retain(need => not dropped.has(need)) }
+  menus
 }

@@ -1,6 +1,5 @@
 import ./menu_file
 import ./profile
-import ./worlds
 
 // The starting block's checksum is right. `edited` is what the edits made of that block.
 fn finished(questions: Str, answers: Str, edited: [u8]) -> List<u8> {
@@ -32,49 +31,18 @@ test "it may change what an answer needs, but not take the answer out of effect"
   expect finished(questions, "Level = 8\nTurbo = on", [8, 1, 2]) fails :not_in_effect(2)
 }
 
-// The answer is 9, so the locked sum of 12 needs Key to end as 3.
-fn is_hopeless(key: Str, limit: Size = 1000) -> Bool {
-  menus = menu_file.parse("""
-    size 11
-    {key}
-    number Level at 8 when Key != 0
-    checksum Sum at 9 over 0..8
-    number Serial at 9 locked
-    number Unrelated at 1
-    """)
-  spoils_every_plan(
-    menus,
-    [0, 0, 0, 0, 0, 0, 0, 0, 12, 12, 0],
-    profile.parse("Level = 9", menus),
-    limit,
-  )
-}
-
-test "every plan is spoiled only if no value of the prerequisites would do" {
-  expect is_hopeless("toggle Key at 0")
-  expect is_hopeless("choice Key at 0 options none=0 low=2 high=4")
-  expect not is_hopeless("choice Key at 0 options none=0 low=2 high=3")
-  expect not is_hopeless("number Key at 0 range 0..4")
-}
-
-test "nor is that said if there are too many combinations to try" {
-  expect is_hopeless("number Key at 10", limit: 256)
-  expect not is_hopeless("number Key at 10", limit: 255)
-  expect not is_hopeless("number Key at 0 width 64", limit: 1 << 48)
-}
-
-test "no profile is called impossible if the model has a plan that survives the checksum" {
-  set_time_limit(120s)
-  var hopeless_count = 0
-  for seed in 0..3000 {
-    world = worlds.summed(u64(seed))
-    menus = menu_file.parse(world.menu_text())
-    requests = profile.parse(world.profile_text(), menus)
-    if not spoils_every_plan(menus, world.bytes_of(world.start), requests, 1000) { continue }
-    endings = world.endings()
-    expect not endings.any(block => world.survives_sealing(block))
-    hopeless_count += Int(not endings.is_empty())
-  }
-
-  expect hopeless_count > 50
+test "a need is dropped just if it reads the checksum's bits, directly or through others" {
+  menus = without_needs_on_the_sum(menu_file.parse("""
+    size 3
+    checksum Sum at 2 over 0..1
+    toggle Far at 0 needs not Near == on
+    toggle Near at 0 needs Odd == on
+    toggle Odd at 2 bit 0 needs Shown == on
+    toggle Shown at 1 when Odd == on
+    menu M needs Shown == on
+      toggle Both at 0 needs Far == on
+    end
+    """))
+  expect menus.questions.map(question => menus.needs_text(question))
+    == ["", "", "Shown == on", "", "Shown == on"]
 }
