@@ -88,6 +88,25 @@ test "a search that reaches a limit says which" with scenarios {
   })
 }
 
+// Each of 24 pages takes an extra edit to reach, but the first.
+test "a search that runs out of states names --max-extra too, if that may be too low"
+    with scenarios {
+  set_time_limit(120s)
+  pages = List.filled_by(24, at => {
+    "number V{at} at {at + 2} when Core == {at / 4} and Point == {at % 4}\n"
+  })
+
+  menus = "size 26\nnumber Core at 0 range 0..5\nnumber Point at 1 range 0..3\n{pages.join("")}"
+  with_inputs(menus, [0; 26], List.filled_by(24, at => "V{at} = 5\n").join(""), () => {
+    expect_refusal(
+      "{command} --max-extra 15",
+      3,
+      "gave up: the search didn't finish within --max-states 200000, and --max-extra 15 may be too low",
+    )
+    expect run_command("{command} --max-extra 23").exit_code == 0
+  })
+}
+
 test "bad input is refused" with scenarios {
   with_profile("\nMode = IDE", () => {
     expect_refusal(command, 2, "profile:2: Mode can't be IDE: its options are AHCI, RAID")
