@@ -952,6 +952,30 @@ test "exit code 1 means that no edits, at any question, would work once the chec
   })
 }
 
+test "giving up names --max-extra whenever the model's shortest plan is past it" with scenarios {
+  set_time_limit(120s)
+  family = each(Family.all)
+  with_profile("", () => {
+    var plan_count = 0
+    for seed in 0..300 {
+      world = family.draw(u64(seed))
+      (extra_edits, _) = world.least_cost(world.editable()) else continue
+      if extra_edits == 0 { continue }
+      plan_count += 1
+      write_file("menus", world.menu_text())
+      write_file("block", world.bytes_of(world.start))
+      write_file("profile", world.profile_text())
+      limit = "--max-extra {extra_edits - 1}"
+      for states in [0, 1, 3, 10, 1000] {
+        refusal = run_command("{command} {limit} --max-states {states}")
+        expect refusal.exit_code == 3 and refusal.stderr.contains(limit)
+      }
+    }
+
+    expect plan_count > 30
+  })
+}
+
 // The bytes that mean most to the parsers.
 table Damage | text: Str {
   removed    | ""
