@@ -97,7 +97,7 @@ A question may share the checksum's bits, and gets a `shared` row if its answer 
 In both files, numbers are decimal or start with `0x`. A name with anything but ASCII letters, digits, `_`, `-` and `+` goes in double quotes, as `"Slot#1"` and `"Slot #1"` do. Outside quotes, a `#` starts a comment at the start of a line, or after a space or a tab, and is a mistake anywhere else.
 
 ## The search
-It may edit the requested questions and their prerequisites: the questions on bits that their conditions read, and so on, including what a locked question needs. Whenever an extra edit changes a bit of a requested answer, a later `requested` edit has to enter that bit, and a profile is impossible if none can. Among the plans that keep this rule, it looks for the one with the fewest extra edits, and allows at most `--max-extra` of them (100). If that takes over a tenth of `--max-states` (200,000), it settles for any plan in which every extra edit is needed, and warns that another may have fewer.
+It may edit the requested questions and their prerequisites: the questions on bits that their conditions read, and so on, including what a locked question needs. Whenever an extra edit changes a bit of a requested answer, a later `requested` edit has to enter that bit, and a profile is impossible if none can. Among the plans that keep this rule, it looks for the one with the fewest extra edits, and allows at most `--max-extra` of them (100). If that takes over a tenth of `--max-states` (200,000), it settles for any plan in which every extra edit is needed, and warns that another may have fewer. If it gives up, it names the limit that stopped it. If that's `--max-states`, it names `--max-extra` too, unless that's surely high enough.
 
 With 5,000 questions, a profile of 200 answers takes about 10 ms, and one of 3,000 about a second. Refusing one that large can take ten seconds. Numbers that are also cut into flags cost more: forty 32-bit ones, with every flag and a setting behind it in the profile, take 3 seconds.
 

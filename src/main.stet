@@ -263,6 +263,7 @@ fn explain(refusal: Refusal, menus: Menus, block: [u8], limits: Budget) -> Text 
     :up_to_the_sum => "gave up: no plan works without the checksum, but storing {sum_name(menus)} might make one work"
     :gave_up(:extra_edits) => "gave up: no plan was found within --max-extra {limits.extra_edits}"
     :gave_up(:states) => "gave up: the search didn't finish within --max-states {limits.states}"
+    :gave_up(:both) => "gave up: the search didn't finish within --max-states {limits.states}, and --max-extra {limits.extra_edits} may be too low"
     :gave_up(:values) =>
       "gave up: a number that shares its bits has too many values to try them all"
   }

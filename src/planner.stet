@@ -64,7 +64,7 @@ pub fn plan(
   var budget = Budget { ..limits, states: first_share }
   var outcome = search.solve(puzzle, :shortest, edit budget)
   budget.states += limits.states - first_share - last_share
-  is_too_hard = outcome is :stopped(:states)
+  is_too_hard = outcome is :stopped(:states | :both)
   if is_too_hard { outcome = search.solve(puzzle, :greedy, edit budget) }
 
   // Whether some answers are impossible doesn't depend on the limit on extra edits, and mustn't

@@ -215,7 +215,7 @@ fn check_past_cutoff(world: World, cutoff: Cutoff, states: Size = 1_000_000) -> 
   limits = Budget { extra_edits: 99, states }
   found = plan(menus, world.bytes_of(world.start), requests, limits, cutoff) catch refusal {
     if refusal is :gave_up(limit) {
-      expect limit == :values or (limit == :states and states < 1_000_000)
+      expect limit == :values or (limit is :states | :both and states < 1_000_000)
       return if best is none { :out_of_luck } else { :missed }
     }
 

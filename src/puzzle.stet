@@ -204,6 +204,14 @@ fn Puzzle.add_action(edit self, take action: Action) {
   @actions.push(action)
 }
 
+// Returns false only if a shortest plan can't have more extra edits than this. It would never pass
+// through a state twice.
+pub fn Puzzle.may_take_more_than(self, extra_edits: Size) -> Bool {
+  if not @actions.any(action => action.is_extra) { return false }
+  state_count = 2.checked_pow(@cells.sum(cell => cell.slot.mask.count_ones())) else return true
+  state_count - 1 > extra_edits
+}
+
 pub inline fn Puzzle.holds(self, fact: Size, state: [u64]) -> Bool {
   limits = @facts[fact]
   limits.admits(state[limits.slot.word] & limits.slot.mask)

@@ -14,7 +14,12 @@ pub type Strategy =
   | shortest  // A*, which finds the fewest extra edits, and then the fewest edits in all
   | greedy  // whatever seems closest to the goals, which takes far fewer states on a large profile
 
-pub type Limit = extra_edits | states | values
+pub type Limit =
+  | extra_edits
+  | states
+  | both  // the states ran out, and the extra edits may be too few as well
+  | values
+
 pub type Outcome = found(List<Answer>) | impossible | stopped(Limit)
 
 // A way to reach a state: the parent's actions, and then its own.
@@ -63,7 +68,10 @@ pub fn solve(puzzle: Puzzle, strategy: Strategy, edit budget: Budget) -> Outcome
     state = copy search.cheapest.key_at(node.state)
     openers = puzzle.first_unmet_goal(state) else return :found(search.edits_to(next.node))
     for number in focus.next_actions(puzzle, state, openers) {
-      if budget.states == 0 { return :stopped(:states) }
+      if budget.states == 0 {
+        return :stopped(if puzzle.may_take_more_than(budget.extra_edits) { :both } else { :states })
+      }
+
       budget.states -= 1
       var successor = copy state
       puzzle.actions[number].apply(edit successor)

@@ -59,6 +59,17 @@ test "a limit that's reached isn't reported as an impossible profile" {
   expect plan(chain, "C = on", Budget { ..roomy, states: 1 }) == "out of states"
 }
 
+test "running out of states blames the extra edits too, unless they're surely enough" {
+  expect plan(chain, "C = on", Budget { extra_edits: 1, states: 0 }) == "out of extra_edits"
+  expect plan(chain, "C = on", Budget { extra_edits: 2, states: 0 }) == "out of both"
+  expect plan(chain, "C = on", Budget { extra_edits: 1000, states: 0 }) == "out of states"
+
+  // No extra edit could help here.
+  questions = "number Low at 0\nnumber Word at 0 width 16"
+  expect plan(questions, "Low = 1\nWord = 257", Budget { extra_edits: 0, states: 0 })
+    == "out of states"
+}
+
 // Repeats some lines, with a different number in place of each # every time.
 fn repeated(count: Size, template: Str) -> Text {
   List.filled_by(count, at => template.replace("#", "{at}")).join("\n")
