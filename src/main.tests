@@ -402,6 +402,27 @@ test "an answer whose needs are past --max-extra isn't called impossible" with s
   })
 }
 
+test "of forty toggles that each need either of the two before, every other one is turned on"
+    with scenarios {
+  set_time_limit(120s)
+  toggles = List.filled_by(38, at => {
+    "toggle Q{at + 2} at {at + 2} needs Q{at + 1} == on or Q{at} == on\n"
+  })
+
+  menus = "size 40\ntoggle Q0 at 0\ntoggle Q1 at 1\n{toggles.join("")}"
+  var listed = ""
+  for at in 1..39 by 2 {
+    listed.add("extra     Q{at}: off -> on (needed for Q{at + 2})\n")
+  }
+
+  listed.add("requested Q39: off -> on\n")
+  for at in 1..40 by 2 { listed.add("byte      0x{at.hex(4)}: 00 -> 01\n") }
+  listed.add("edits     1 requested and 19 extra, with 20 bytes changed")
+  with_inputs(menus, [0; 40], "Q39 = on", () => {
+    expect_applied(List.filled_by(40, at => u8(at % 2)), listed)
+  })
+}
+
 test "a loop of needs is a mistake in the menus, whatever the profile asks for" with scenarios {
   menus = """
     size 3
