@@ -1,3 +1,4 @@
+import random
 import ./menu_file
 import ./planner
 import ./profile
@@ -206,4 +207,44 @@ test "a choice among hidden questions is made without trying each route" {
     """)
   expect edit_count(plan(questions, repeated(40, "R# = off"), Budget { ..roomy, states: 1600 }))
     == 80
+}
+
+// Draws a chain in which each toggle waits for any of a few before it, and asks for the last. Some
+// links may be a `when`, or else some toggles may start out on. Either way, the shortest plan turns
+// on the rest of one way down, and a few states for each toggle have to be enough to find it.
+fn check_chain(seed: u64, when_percent: Int, on_percent: Int) {
+  var rng = random.new(seed)
+  (length, reach) = (rng.between(30, 120), rng.between(2, 4))
+  start = List.filled_by(length, at => u8(Int(at < length - 1 and rng.below(100) < on_percent)))
+  var text = "size {length}\n", fewest_edits = List<Int>()
+  for at in 0..length {
+    var links = List<Int>()
+    if at >= reach {
+      links = List.filled_by(reach, back => at - 1 - back)
+      rng.shuffle(edit links)
+      links.truncate(rng.between(2, reach))
+    }
+
+    keyword = if at < length - 1 and rng.below(100) < when_percent { "when" } else { "needs" }
+    condition = links.map(link => "Q{link} == on").join(" or ")
+    text.add("toggle Q{at} at {at}{if links.is_empty() { "" } else { " {keyword} {condition}" }}\n")
+    fewest_edits.push(Int(start[at] == 0) + (links.map(link => fewest_edits[link]).min() else 0))
+  }
+
+  menus = menu_file.parse(text)
+  requests = profile.parse("Q{length - 1} = on", menus)
+  found = planner.plan(menus, start, requests, Budget { ..roomy, states: 100 * length })
+  expect found.is_shortest and found.edits.size == fewest_edits.last()
+}
+
+test "a long chain of choices is followed without trying each way down" {
+  for seed in 0..100 {
+    check_chain(u64(seed), when_percent: 10 * (seed % 6), on_percent: 0)
+  }
+}
+
+test "so is one that's already on in places" {
+  for seed in 0..100 {
+    check_chain(u64(seed), when_percent: 0, on_percent: 5 + 10 * (seed % 6))
+  }
 }

@@ -176,6 +176,38 @@ pub fn with_one_more_need(edit rng: random.Rng, take world: World) -> World {
   world
 }
 
+// A chain that's short enough for the model. Each question has a condition on the three before it,
+// usually a `needs` that can be met in two ways.
+pub fn chained(seed: u64) -> World {
+  var rng = random.new(seed), settings = List<Setting>(), start = i128(0)
+  for index in 0..7 + rng.below(3) {
+    var setting = Setting { first_bit: 2 * index, width: 2, kind: :toggle }
+    if rng.below(5) == 0 { setting.kind = :choice([0, 1, 2]) }
+    if index >= 2 {
+      var rule = Rule.either(link(edit rng, index), link(edit rng, index))
+      if rng.below(4) == 0 { rule = :both(link(edit rng, index), rule) }
+      if rng.below(4) == 0 { setting.rule = rule } else { setting.needs = rule }
+    }
+
+    if rng.below(5) == 0 { start = setting.written(start, 1) }
+    settings.push(setting)
+  }
+
+  var requests: List<(Int, i128)> = [(settings.size - 1, 1)]
+  if rng.below(2) == 0 { requests.push((rng.below(settings.size - 1), rng.below(2))) }
+  World { size: 3, start, settings, requests }
+}
+
+fn link(edit rng: random.Rng, index: Int) -> Rule {
+  earlier = rng.between(max(index - 3, 0), index - 1)
+  match rng.below(10) {
+    0 => :negate(:compare(earlier, "==", 0))
+    1 => :compare(earlier, "==", 0)
+    2 => :compare(earlier, "!=", 0)
+    else => :compare(earlier, "==", 1)
+  }
+}
+
 // Menus of any family with a checksum, which about half of the time is on some question's bits.
 // It's usually right to begin with.
 pub fn summed(seed: u64) -> World {
