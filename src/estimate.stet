@@ -65,17 +65,24 @@ fn Tally.must_meet(edit self, need: Need) {
 }
 
 // If all of a choice's openers are hidden, those that could reveal any of them are a landmark too.
+// Whichever is taken first can't be revealed by another of them, so they're left out of it.
 fn Tally.must_choose(edit self, take openers: List<Size>) {
   puzzle = @puzzle
+  var passed_actions = BitSet.new(), passed_gates = BitSet.new()
   loop {
     @add_landmark(openers)
-    gates = openers.filter_map(opener => puzzle.closed_gate(puzzle.actions[opener], @state))
+    var gates = openers.filter_map(opener => puzzle.closed_gate(puzzle.actions[opener], @state))
     if @is_dead_end or gates.size < openers.size { return }
+    gates.retain(gate => passed_gates.add(gate))
     if gates.any(gate => @followed_gates.has(gate)) { return }
+    for opener in openers { passed_actions.add(opener) }
     openers.clear()
     for gate in gates {
-      if @followed_gates.add(gate) { puzzle.add_openers(puzzle.gates[gate], @state, edit openers) }
+      @followed_gates.add(gate)
+      puzzle.add_openers(puzzle.gates[gate], @state, edit openers)
     }
+
+    openers.retain(opener => not passed_actions.has(opener))
   }
 }
 
