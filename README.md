@@ -101,7 +101,7 @@ It may edit the requested questions and their prerequisites: the questions on bi
 
 With 5,000 questions, a profile of 200 answers takes about 10 ms, and one of 3,000 about a second. Refusing one that large can take ten seconds. Numbers that are also cut into flags cost more: forty 32-bit ones, with every flag and a setting behind it in the profile, take 3 seconds.
 
-With 3,000 questions, half of their conditions `needs`, and 600 answers, a run with `--put-back` usually takes about 20 ms, and about a second if it makes thousands of extra edits. Menus that are hard for the search take longer: one chain of 3,000 questions that each need either of the two before, with all of them off, takes 20 seconds.
+With 3,000 questions, half of their conditions `needs`, and 600 answers, a run with `--put-back` usually takes about 20 ms, and about a second if it makes thousands of extra edits. One chain of 3,000 questions that each need either of the two before, with all of them off, takes about 2 seconds. Menus that are hard for the search take longer, and giving up on one that large can take a minute.
 
 A checksum usually adds no noticeable time. But if a locked bit of it holds back 1,200 restores while as many others go through, `--put-back` takes 40 seconds for 4 KB, and two minutes for 64 KB.
 

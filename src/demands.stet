@@ -161,9 +161,10 @@ pub fn Terms.evaluate(self, is_true: fn(Size) -> Bool) -> List<Bool> {
   is_met
 }
 
-// Returns false facts of which at least one has to be made true before an unmet term can be met.
-pub fn Terms.missing_facts(self, root: Size, is_met: [Bool]) -> List<Size> {
-  var facts = List<Size>(), pending: List<Size> = [root], seen = BitSet.new()
+// Returns false facts of which at least one has to be made true before any of these unmet terms
+// can be met.
+pub fn Terms.missing_facts(self, roots: [Size], is_met: [Bool]) -> List<Size> {
+  var facts = List<Size>(), pending = copy roots, seen = BitSet.new()
   while pending.pop() is some(term) {
     if not seen.add(term) { continue }
     match @terms[term] {
@@ -175,6 +176,45 @@ pub fn Terms.missing_facts(self, root: Size, is_met: [Bool]) -> List<Size> {
   }
 
   facts
+}
+
+// Returns several such lists for an unmet term, going down a chain of needs. Where a term lacks
+// more than one part, it's a *step*: the first part is in one layer, and the last starts the next.
+// This stops where some way down has no more steps, or at terms that an earlier call followed.
+pub fn Terms.missing_layers(
+  self,
+  root: Size,
+  is_met: [Bool],
+  edit followed: BitSet,
+) -> List<List<Size>> {
+  var layers = List<List<Size>>(), pending: List<Size> = [root], seen = BitSet.new()
+  while not pending.is_empty() {
+    var facts = List<Size>(), steps = List<(Size, Size)>()
+    while pending.pop() is some(term) {
+      if not seen.add(term) { continue }
+      match @terms[term] {
+        :fact(fact) => facts.push(fact)
+        :any_of(parts) => pending.extend(parts)
+        :all_of(parts) => {
+          first = parts.first_where(part => not is_met[part]) else panic("the term is unmet")
+          last = parts.last_where(part => not is_met[part]) else panic("the term is unmet")
+          if first == last { pending.push(first) } else { steps.push((first, last)) }
+        }
+      }
+    }
+
+    // A way down that steps to a term which was already reached still has this layer to cross.
+    steps.retain(((_, last)) => not seen.has(last))
+    if facts.is_empty() and not steps.any(((_, last)) => followed.has(last)) {
+      pending = steps.map(((_, last)) => last)
+    }
+
+    facts.append(@missing_facts(steps.map(((first, _)) => first), is_met))
+    layers.push(facts)
+  }
+
+  followed.add_all(seen)
+  layers
 }
 
 // Returns the facts that these terms are made of.

@@ -1,8 +1,9 @@
 // Works out a cost that the rest of any plan must reach, to steer the search.
 //
 // It looks for *landmarks*: groups of actions of which every plan has to take one. If a landmark's
-// actions all need the same closed gate, or all undo the same goal, that leads to another. Only
-// landmarks with no action in common are added up, so the cost is never too high.
+// actions all need the same closed gate, or all undo the same goal, that leads to another. A chain
+// of needs has one for each step down it. Only landmarks with no action in common are added up, so
+// the cost is never too high.
 import bitset { BitSet }
 import ./cells { Need }
 import ./puzzle { Cost, Puzzle }
@@ -19,6 +20,7 @@ type Tally {
   counted_actions: BitSet = BitSet.new(),
   seen_gates: BitSet = BitSet.new(),
   followed_gates: BitSet = BitSet.new(),
+  followed_terms: BitSet = BitSet.new(),
   seen_facts: BitSet = BitSet.new(),
   gates_to_open: List<Size> = [],
   facts_to_make: List<Size> = [],
@@ -40,7 +42,9 @@ pub fn remaining(puzzle: Puzzle, state: [u64]) -> Estimate? {
       tally.must_meet(puzzle.gates[gate])
     } else {
       choice = unmet_choices.pop() else return tally.total
-      tally.must_choose(puzzle.choice_openers(choice.root, is_met))
+      layers = puzzle.terms.missing_layers(choice.root, is_met, edit tally.followed_terms)
+      for facts in layers[1..] { tally.add_landmark(puzzle.makers_of(facts)) }
+      tally.must_choose(puzzle.makers_of(layers[0]))
     }
   }
 

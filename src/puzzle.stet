@@ -245,7 +245,9 @@ pub fn Puzzle.first_unmet_goal(self, state: [u64]) -> List<Size>? {
   is_met = @terms.evaluate(fact => @holds(fact, state))
   for choice in @unsettled_choices(state) {
     if choice.goals_before > met_count { break }
-    if not is_met[choice.root] { return @choice_openers(choice.root, is_met) }
+    if not is_met[choice.root] {
+      return @makers_of(@terms.missing_facts([choice.root], is_met))
+    }
   }
 
   @facts[try @goals.get(met_count)].makers
@@ -255,9 +257,8 @@ pub fn Puzzle.unsettled_choices(self, state: [u64]) -> List<Choice> {
   @choices.filter(choice => state[choice.slot.word] & choice.slot.mask == 0)
 }
 
-// Returns actions of which at least one has to be taken before an unmet choice can be met.
-pub fn Puzzle.choice_openers(self, root: Size, is_met: [Bool]) -> List<Size> {
-  @terms.missing_facts(root, is_met).flat_map(fact => @facts[fact].makers)
+pub fn Puzzle.makers_of(self, facts: [Size]) -> List<Size> {
+  facts.flat_map(fact => @facts[fact].makers)
 }
 
 fn Write.would_change(self, state: [u64]) -> Bool { state[@slot.word] & @slot.mask != @bits }

@@ -211,7 +211,7 @@ test "a choice among hidden questions is made without trying each route" {
 
 // Draws a chain in which each toggle waits for any of a few before it, and asks for the last. Some
 // links may be a `when`, or else some toggles may start out on. Either way, the shortest plan turns
-// on the rest of one way down, and a few states for each toggle have to be enough to find it.
+// on the rest of one way down, and has to be found without trying the others.
 fn check_chain(seed: u64, when_percent: Int, on_percent: Int) {
   var rng = random.new(seed)
   (length, reach) = (rng.between(30, 120), rng.between(2, 4))
@@ -233,8 +233,13 @@ fn check_chain(seed: u64, when_percent: Int, on_percent: Int) {
 
   menus = menu_file.parse(text)
   requests = profile.parse("Q{length - 1} = on", menus)
-  found = planner.plan(menus, start, requests, Budget { ..roomy, states: 100 * length })
-  expect found.is_shortest and found.edits.size == fewest_edits.last()
+  edits = fewest_edits[length - 1]
+
+  // Each toggle that's on reveals more edits to try at every step. The search gets a tenth of
+  // these.
+  states = 10 * length * if on_percent == 0 { 10 } else { edits }
+  found = planner.plan(menus, start, requests, Budget { ..roomy, states })
+  expect found.is_shortest and found.edits.size == edits
 }
 
 test "a long chain of choices is followed without trying each way down" {

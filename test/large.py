@@ -179,6 +179,21 @@ def try_chains(length):
     assert "600 requested, 2400 extra and 1200 restored" in last_line
 
 
+def try_choices(length):
+    """One chain of toggles, in which each needs either of the two before."""
+    questions, lines = [], []
+    for index in range(length):
+        gates = [Need((q, 1, True) for q in questions[-2:])] if index > 1 else []
+        questions.append(Question(f"Q{index}", 16 * index, 8, 1, gates, False))
+        lines.append(f"number Q{index} at {2 * index} range 0..1" + "".join(map(when, gates)))
+    with open("menus", "w") as file:
+        file.write("\n".join([f"size {2 * length + 1}"] + lines))
+    with open("block", "wb") as file:
+        file.write(bytes(2 * length + 1))
+    last_line = check_applied(f"{length} choices", questions, 0, [(questions[-1], 1)], 0)
+    assert f"1 requested and {length // 2 - 1} extra" in last_line
+
+
 def try_checksum(size):
     """The chains again, in a large block that's all added up. One question has the checksum's bits."""
     lines = [f"size {size}", f"checksum Sum at 3000 width 16 over 0..{size - 1}"]
@@ -259,6 +274,7 @@ for widths in [[12], [24], [64], [8, 8, 8], [16, 16, 16], [8, 20, 32]]:
 
 try_chains(5)
 try_chains(3000)
+try_choices(3000)
 try_checksum(65536)
 
 question_count, seed_count = map(int, sys.argv[1:] or [5000, 1])
