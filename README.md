@@ -89,6 +89,7 @@ A question may share the checksum's bits, and gets a `shared` row if its answer 
 - A PLACE is `at OFFSET [bit 0-7] [width 1-64]`. The width is in bits, and is 8 by default, or 1 if a bit is given. Values are unsigned and little-endian, and places may overlap in any way.
 - A toggle's options are `off=0` and `on=1`.
 - A CONDITION compares a question with an option or a number, by `==`, `!=`, `<`, `<=`, `>` or `>=`. Combine them with `not`, `and`, `or` and parentheses. `never` is always false.
+- `<` and `>` compare stored values, as do `<=` and `>=`, whatever the options are called. With `options 3200=0 2400=1 1600=2`, 1600 counts as more than 2400.
 - A question is available while its own conditions and those of the menus around it hold, whether they're `when` or `needs`. Menus nest, and a menu's `locked` and `needs` cover everything in it.
 - `when` only reveals a question, and `needs` is a real prerequisite. A question is *in effect* when all of its `needs` conditions are true, where a comparison is true only if the question that it names is in effect too. So a hidden question can be in effect. Every requested answer has to be in effect in the new block, even one that's `kept` or locked.
 - A question that needs itself, directly or through others, is a mistake in the menus.
@@ -147,9 +148,9 @@ These six rules are checked on every run, before anything is written, and what's
 ## What's only tested
 Most of these are compared with a brute-force model on thousands of random menus. Those have every kind of question, nested and locked menus, `needs`, `never`, checksums, and overlapping fields of up to 64 bits.
 
-- That the files are parsed as this page says, including which locks and conditions a menu passes on, and that just the menus with a loop of `needs` are refused for one.
+- That the files are parsed as this page says, including where a comment starts and which locks and conditions a menu passes on, and that just the menus with a loop of `needs` are refused for one.
 - That a plan is found if there is one, that it passes the checks above, that it's the shortest, and that no possible profile is called impossible.
-- That a plan has at most `--max-extra` extra edits.
+- That a plan has at most `--max-extra` extra edits, and that giving up names that limit if it's too low.
 - That a setting is left over only if no single edit could restore it, and that restores are chosen and placed as this page says. The model tries every place for every setting.
 - That the search makes an edit which changes nothing only where a requested bit has to be entered.
 - That a plan which is lost to the cut-off on a number's values leads to exit code 3, or to the warning that another plan may have fewer edits. The model tries every value of numbers of up to 14 bits, at the real cut-off and at much lower ones. For larger ranges it tries a few values, so there it can miss a plan too.
