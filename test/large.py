@@ -194,6 +194,22 @@ def try_choices(length):
     assert f"1 requested and {length // 2 - 1} extra" in last_line
 
 
+def try_pages():
+    """Two selectors and 128 pages, which take more extra edits than the default allows."""
+    lines = ["size 130", "number Core at 0 range 0..15", "number Point at 1 range 0..7"]
+    lines += [f"number V{i} at {i + 2} when Core == {i // 8} and Point == {i % 8}" for i in range(128)]
+    with open("menus", "w") as file:
+        file.write("\n".join(lines))
+    with open("block", "wb") as file:
+        file.write(bytes(130))
+    profile = [f"V{i} = 5" for i in range(128)]
+    result = run("pages", profile)
+    assert result.returncode == 3 and "--max-extra 100" in result.stderr
+    assert not os.path.exists("new")
+    assert run("pages", profile, "--max-extra", "127").returncode == 0
+    os.remove("new")
+
+
 def try_checksum(size):
     """The chains again, in a large block that's all added up. One question has the checksum's bits."""
     lines = [f"size {size}", f"checksum Sum at 3000 width 16 over 0..{size - 1}"]
@@ -275,6 +291,7 @@ for widths in [[12], [24], [64], [8, 8, 8], [16, 16, 16], [8, 20, 32]]:
 try_chains(5)
 try_chains(3000)
 try_choices(3000)
+try_pages()
 try_checksum(65536)
 
 question_count, seed_count = map(int, sys.argv[1:] or [5000, 1])
