@@ -71,7 +71,7 @@ Its right value is the sum of the bytes in that range, including both ends and l
 
 A question may share the checksum's bits, and gets a `shared` row if its answer changes that way. But **nothing is written if storing the checksum would change a locked setting, or take away a requested answer or its effect.** So if a locked `number` was standing in for the checksum, remove it. `--put-back` leaves a setting whose restore would cause such a clash.
 
-**The search doesn't aim for a sum, so it can miss a plan that depends on one.** The exit code is 3, and the message names the checksum, whenever storing it spoils the plan that was found. So it is if no edits work by themselves, but the answers in the way are on the checksum's bits, or need a question that is. It may help to add an answer that makes up the sum, or to mend BLOCK's checksum first with an empty profile.
+**The search doesn't aim for a sum, so it can miss a plan that depends on one.** The exit code is 3, and the message names the checksum, whenever storing it spoils the plan that was found. The same goes if no edits work by themselves, but the answers in the way are on the checksum's bits, or need a question that is. It may help to add an answer that makes up the sum, or to mend BLOCK's checksum first with an empty profile.
 
 ## The files
 **A profile** has a line `QUESTION = ANSWER` for each request, in any order. An answer is an option's name, or a number for a `number` question.
