@@ -2,6 +2,7 @@
 import server/scenarios {
   CommandResult, check_all_or_nothing, check_concurrent, read_file_bytes, run_command, write_file,
 }
+import ./model { World }
 import ./worlds { Family }
 
 const menu_text = """
@@ -19,11 +20,16 @@ const menu_text = """
 const start: List<u8> = [0, 0, 0, 0xf0, 0xab, 0xcd]
 const command = "menus block profile -o out"
 
-fn with_profile(answers: Str, scene: fn()) {
-  scenarios.run(main, autostart: false, files: [("menus", menu_text), ("profile", answers)], () => {
-    write_file("block", start)
-    scene()
-  })
+fn with_inputs(menus: Str, block: [u8], answers: Str, scene: fn()) {
+  files: [(Str, [u8])] = [("menus", menus), ("block", block), ("profile", answers)]
+  scenarios.run(main, autostart: false, files: files, scene)
+}
+
+fn with_profile(answers: Str, scene: fn()) { with_inputs(menu_text, start, answers, scene) }
+
+fn expect_applied(block: [u8], listed: Str, options: Str = "") {
+  expect run_command("{command}{options}") == CommandResult { stdout: "{listed}\n" }
+  expect read_file_bytes("out") == block
 }
 
 fn expect_refusal(arguments: Str, exit_code: u8, message: Str) {
@@ -152,16 +158,13 @@ test "two runs with one output act as if one came after the other" with scenario
 }
 
 test "a number with too many values to try isn't called impossible" with scenarios {
-  with_profile("Door = on", () => {
-    write_file(
-      "menus",
-      """
-        size 6
-        number Wide at 0 width 32 step 6
-        toggle Odd at 0 bit 0 when never
-        toggle Door at 4 when Odd == on
-        """,
-    )
+  menus = """
+    size 6
+    number Wide at 0 width 32 step 6
+    toggle Odd at 0 bit 0 when never
+    toggle Door at 4 when Odd == on
+    """
+  with_inputs(menus, start, "Door = on", () => {
     expect_refusal(
       command,
       3,
@@ -172,17 +175,14 @@ test "a number with too many values to try isn't called impossible" with scenari
 
 test "an answer that's hidden for good is named, though another involves a long number"
     with scenarios {
-  with_profile("Map = on\nDebug = on", () => {
-    write_file(
-      "menus",
-      """
-        size 6
-        number Base at 0 width 32 step 16
-        toggle High at 3 bit 7
-        toggle Map at 4 when High == on
-        toggle Debug at 5 when never
-        """,
-    )
+  menus = """
+    size 6
+    number Base at 0 width 32 step 16
+    toggle High at 3 bit 7
+    toggle Map at 4 when High == on
+    toggle Debug at 5 when never
+    """
+  with_inputs(menus, start, "Map = on\nDebug = on", () => {
     expect_refusal(
       command,
       1,
@@ -200,19 +200,6 @@ const raid_menus = """
   """
 
 const mirror_and_rebuild = "RaidLevel = mirror\nRebuild = on"
-
-fn with_inputs(menus: Str, block: [u8], answers: Str, scene: fn()) {
-  with_profile(answers, () => {
-    write_file("menus", menus)
-    write_file("block", block)
-    scene()
-  })
-}
-
-fn expect_applied(block: [u8], listed: Str, options: Str = "") {
-  expect run_command("{command}{options}") == CommandResult { stdout: "{listed}\n" }
-  expect read_file_bytes("out") == block
-}
 
 test "an answer is entered at its own question, and not at one that shares its byte"
     with scenarios {
@@ -906,12 +893,26 @@ test "the checksum can take a setting out of effect, but sharing bits with it ge
   with_inputs(menus, [0, 7, 7], "Fan = on", () => expect_applied([1, 7, 8], listed))
 }
 
+fn with_world(world: World, scene: fn()) {
+  with_inputs(world.menu_text(), world.bytes_of(world.start), world.profile_text(), scene)
+}
+
+// Runs the scene for each world in turn on one machine, which is quicker than starting many.
+fn with_each_world(drawn: [World], scene: fn(World)) {
+  scenarios.run(main, autostart: false, () => {
+    for world in drawn {
+      write_file("menus", world.menu_text())
+      write_file("block", world.bytes_of(world.start))
+      write_file("profile", world.profile_text())
+      scene(world)
+    }
+  })
+}
+
 test "the command writes a block just when the model has a plan, and keeps the rules" (seed: u64)
     with scenarios {
   world = each(Family.all).draw(seed)
-  with_profile(world.profile_text(), () => {
-    write_file("menus", world.menu_text())
-    write_file("block", world.bytes_of(world.start))
+  with_world(world, () => {
     write_file("out", "old")
     outcome = run_command(command)
     saved = read_file_bytes("out") else panic("the output is gone")
@@ -937,7 +938,7 @@ test "any block that the command writes has the right checksum, and keeps the ru
     with scenarios {
   world = if each(false, true) { worlds.tangled(seed) } else { worlds.summed(seed) }
   options = each("", " --put-back")
-  with_inputs(world.menu_text(), world.bytes_of(world.start), world.profile_text(), () => {
+  with_world(world, () => {
     exit_code = run_command("{command}{options}").exit_code
     endings = world.endings()
     good_ends = endings.filter(block => world.survives_sealing(block))
@@ -957,44 +958,36 @@ test "exit code 1 means that no edits, at any question, would work once the chec
     with scenarios {
   set_time_limit(120s)
   is_tangled = each(false, true)
-  with_profile("", () => {
-    var refusal_count = 0
-    for seed in 0..1000 {
-      world = if is_tangled { worlds.tangled(u64(seed)) } else { worlds.summed(u64(seed)) }
-      write_file("menus", world.menu_text())
-      write_file("block", world.bytes_of(world.start))
-      write_file("profile", world.profile_text())
-      if run_command(command).exit_code != 1 { continue }
-      expect not world.is_possible()
-      refusal_count += 1
-    }
-
-    expect refusal_count > 50
+  drawn = List.filled_by(1000, seed => {
+    if is_tangled { worlds.tangled(u64(seed)) } else { worlds.summed(u64(seed)) }
   })
+
+  var refusal_count = 0
+  with_each_world(drawn, world => {
+    if run_command(command).exit_code != 1 { return }
+    expect not world.is_possible()
+    refusal_count += 1
+  })
+
+  expect refusal_count > 50
 }
 
 test "giving up names --max-extra whenever the model's shortest plan is past it" with scenarios {
   set_time_limit(120s)
   family = each(Family.all)
-  with_profile("", () => {
-    var plan_count = 0
-    for seed in 0..300 {
-      world = family.draw(u64(seed))
-      (extra_edits, _) = world.least_cost(world.editable()) else continue
-      if extra_edits == 0 { continue }
-      plan_count += 1
-      write_file("menus", world.menu_text())
-      write_file("block", world.bytes_of(world.start))
-      write_file("profile", world.profile_text())
-      limit = "--max-extra {extra_edits - 1}"
-      for states in [0, 1, 3, 10, 1000] {
-        refusal = run_command("{command} {limit} --max-states {states}")
-        expect refusal.exit_code == 3 and refusal.stderr.contains(limit)
-      }
+  var plan_count = 0
+  with_each_world(List.filled_by(300, seed => family.draw(u64(seed))), world => {
+    (extra_edits, _) = world.least_cost(world.editable()) else return
+    if extra_edits == 0 { return }
+    plan_count += 1
+    limit = "--max-extra {extra_edits - 1}"
+    for states in [0, 1, 3, 10, 1000] {
+      refusal = run_command("{command} {limit} --max-states {states}")
+      expect refusal.exit_code == 3 and refusal.stderr.contains(limit)
     }
-
-    expect plan_count > 30
   })
+
+  expect plan_count > 30
 }
 
 // The bytes that mean most to the parsers.
@@ -1012,8 +1005,8 @@ table Damage | text: Str {
 test "damaged menus are applied or refused, and never crash it" (position: u16, damage: Damage)
     with scenarios {
   at = Int(position) % menu_text.size
-  with_profile("Mode = RAID\nRaw = 2\nBehind = on", () => {
-    write_file("menus", "{menu_text[..at]}{damage.text}{menu_text[at + 1..]}")
+  damaged = "{menu_text[..at]}{damage.text}{menu_text[at + 1..]}"
+  with_inputs(damaged, start, "Mode = RAID\nRaw = 2\nBehind = on", () => {
     exit_code = run_command(command).exit_code
     expect exit_code <= 2 and (exit_code == 0) == (read_file_bytes("out") is not none)
   })
