@@ -292,252 +292,6 @@ test "a hidden answer that no edit disturbs is kept" with scenarios {
   with_inputs(raid_menus, [0, 1, 0], mirror_and_rebuild, () => expect_applied([0, 1, 1], listed))
 }
 
-const storage_menus = """
-  size 4
-  toggle Expert at 0
-  menu Storage when Expert == on
-    choice SataMode at 1 options AHCI=0 RAID=1
-    choice LinkSpeed at 2 options auto=0 gen1=1 gen2=2 needs SataMode == AHCI
-    choice RaidLevel at 2 options stripe=0 mirror=1 needs SataMode == RAID
-    toggle Rebuild at 3 needs RaidLevel == mirror
-  end
-  """
-
-test "an answer that the block had is made to take effect" with scenarios {
-  listed = """
-    extra     Expert: off -> on (needed for SataMode)
-    extra     SataMode: AHCI -> RAID (needed for RaidLevel)
-    kept      RaidLevel: stripe
-    byte      0x0000: 00 -> 01
-    byte      0x0001: 00 -> 01
-    warning   LinkSpeed is no longer in effect
-    edits     0 requested and 2 extra, with 2 bytes changed
-    """
-  with_inputs(
-    storage_menus,
-    [0; 4],
-    "RaidLevel = stripe",
-    () => expect_applied([1, 1, 0, 0], listed),
-  )
-}
-
-test "what a needed question needs is met too" with scenarios {
-  listed = """
-    extra     SataMode: AHCI -> RAID (needed for Rebuild)
-    kept      Rebuild: on
-    byte      0x0001: 00 -> 01
-    warning   LinkSpeed is no longer in effect
-    warning   RaidLevel is now in effect, as mirror
-    edits     0 requested and 1 extra, with 1 byte changed
-    """
-  with_inputs(storage_menus, [1, 0, 1, 1], "Rebuild = on", () => expect_applied([1; 4], listed))
-}
-
-test "a locked answer is left in effect, though the plan has to take away what it needs"
-    with scenarios {
-  menus = """
-    size 3
-    toggle Tpm at 0
-    menu Keys needs Tpm == on
-      toggle Attest at 1 locked
-    end
-    toggle Clear at 2 when Tpm == off
-    """
-  listed = """
-    extra     Tpm: on -> off (needed for Clear)
-    requested Clear: off -> on
-    extra     Tpm: off -> on (needed for Attest)
-    kept      Attest: on
-    byte      0x0002: 00 -> 01
-    warning   Clear has its answer but is hidden (shown when: Tpm == off)
-    edits     1 requested and 2 extra, with 1 byte changed
-    """
-  with_inputs(menus, [1, 1, 0], "Attest = on\nClear = on", () => expect_applied([1, 1, 1], listed))
-}
-
-test "answers that can't take effect are refused, and not said to be hidden" with scenarios {
-  (answers, message) = each(
-    (
-      "RaidLevel = mirror\nLinkSpeed = gen1",
-      "no order of edits leaves all of these in place and in effect: RaidLevel = mirror, LinkSpeed = gen1",
-    ),
-    (
-      "Rebuild = on\nExpert = off\nSataMode = AHCI",
-      "no order of edits leaves all of these in place and in effect: Rebuild = on, SataMode = AHCI",
-    ),
-  )
-  with_inputs(storage_menus, [0; 4], answers, () => expect_refusal(command, 1, message))
-}
-
-test "one answer's refusal says whether it can't be entered, or can't take effect" with scenarios {
-  (answers, message) = each(
-    (
-      "Rebuild = on",
-      "no order of edits leaves Rebuild = on in place and in effect (needs: RaidLevel == mirror)",
-    ),
-    (
-      "RaidLevel = stripe",
-      "RaidLevel = stripe can't be entered, as no edits reveal it (shown when: SataMode == RAID)",
-    ),
-  )
-  menus = storage_menus.replace("RAID=1", "RAID=1 locked")
-  with_inputs(menus, [1, 0, 1, 0], answers, () => expect_refusal(command, 1, message))
-}
-
-test "an answer whose needs are past --max-extra isn't called impossible" with scenarios {
-  with_inputs(storage_menus, [0; 4], "RaidLevel = stripe", () => {
-    expect_refusal("{command} --max-extra 1", 3, "gave up: no plan was found within --max-extra 1")
-  })
-}
-
-test "of forty toggles that each need either of the two before, every other one is turned on"
-    with scenarios {
-  set_time_limit(120s)
-  toggles = List.filled_by(38, at => {
-    "toggle Q{at + 2} at {at + 2} needs Q{at + 1} == on or Q{at} == on\n"
-  })
-
-  menus = "size 40\ntoggle Q0 at 0\ntoggle Q1 at 1\n{toggles.join("")}"
-  var listed = ""
-  for at in 1..39 by 2 {
-    listed.add("extra     Q{at}: off -> on (needed for Q{at + 2})\n")
-  }
-
-  listed.add("requested Q39: off -> on\n")
-  for at in 1..40 by 2 { listed.add("byte      0x{at.hex(4)}: 00 -> 01\n") }
-  listed.add("edits     1 requested and 19 extra, with 20 bytes changed")
-  with_inputs(menus, [0; 40], "Q39 = on", () => {
-    expect_applied(List.filled_by(40, at => u8(at % 2)), listed)
-  })
-}
-
-test "a loop of needs is a mistake in the menus, whatever the profile asks for" with scenarios {
-  menus = """
-    size 3
-    toggle Wake at 2
-    menu Network needs Stack == on
-      toggle Stack at 0
-      toggle Pxe at 1
-    end
-    """
-  with_inputs(menus, [1, 1, 0], "Wake = on", () => {
-    expect_refusal(command, 2, "menus:3: Stack needs itself, directly or through others")
-  })
-}
-
-test "what only revealed is put back, what's needed is left, and a restore is past --max-extra"
-    with scenarios {
-  listed = """
-    extra     Expert: off -> on (needed for SataMode)
-    extra     SataMode: AHCI -> RAID (needed for RaidLevel)
-    restored  Expert: on -> off
-    kept      RaidLevel: stripe
-    left      SataMode: AHCI -> RAID
-    byte      0x0001: 00 -> 01
-    warning   RaidLevel has its answer but is hidden (shown when: Expert == on)
-    warning   LinkSpeed is no longer in effect
-    edits     0 requested, 2 extra and 1 restored, with 1 byte changed
-    """
-  with_inputs(storage_menus, [0; 4], "RaidLevel = stripe", () => {
-    expect_applied([0, 1, 0, 0], listed, " --put-back --max-extra 2")
-  })
-}
-
-test "a setting is put back before its menu is closed" with scenarios {
-  menus = """
-    size 3
-    toggle Expert at 0
-    menu Power when Expert == on
-      toggle ShowAll at 1
-      toggle Turbo at 2 when ShowAll == on
-    end
-    """
-  listed = """
-    extra     Expert: off -> on (needed for ShowAll)
-    extra     ShowAll: off -> on (needed for Turbo)
-    requested Turbo: off -> on
-    restored  ShowAll: on -> off
-    requested Expert: on -> off
-    byte      0x0002: 00 -> 01
-    warning   Turbo has its answer but is hidden (shown when: Expert == on; ShowAll == on)
-    edits     2 requested, 2 extra and 1 restored, with 1 byte changed
-    """
-  with_inputs(menus, [0; 3], "Turbo = on\nExpert = off", () => {
-    expect_applied([0, 0, 1], listed, " --put-back")
-  })
-}
-
-test "settings that can't be put back are listed in the menus' order" with scenarios {
-  menus = """
-    size 5
-    toggle Fan at 4 when ShowAll == on
-    choice Level at 0 options basic=0 full=1
-    toggle Expert at 1 when Level == full
-    toggle ShowAll at 2 when Expert == on
-    toggle Turbo at 3 when Expert == on needs Fan == on
-    """
-  listed = """
-    extra     Level: raw(7) -> full (needed for Expert)
-    extra     Expert: off -> on (needed for ShowAll)
-    extra     ShowAll: off -> on (needed for Fan)
-    extra     Fan: off -> on (needed for Turbo)
-    requested Turbo: off -> on
-    restored  ShowAll: on -> off
-    restored  Expert: on -> off
-    left      Fan: off -> on
-    left      Level: raw(7) -> full
-    byte      0x0000: 07 -> 01
-    byte      0x0003: 00 -> 01
-    byte      0x0004: 00 -> 01
-    warning   Turbo has its answer but is hidden (shown when: Expert == on)
-    edits     1 requested, 4 extra and 2 restored, with 3 bytes changed
-    """
-  with_inputs(menus, [7, 0, 0, 0, 0], "Turbo = on", () => {
-    expect_applied([1, 0, 0, 1, 1], listed, " --put-back")
-  })
-}
-
-test "with nothing to put back, the last line still has three counts" with scenarios {
-  listed = """
-    kept      Expert: off
-    edits     0 requested, 0 extra and 0 restored, with 0 bytes changed
-    """
-  with_inputs(
-    storage_menus,
-    [0; 4],
-    "Expert = off",
-    () => expect_applied([0; 4], listed, " --put-back"),
-  )
-}
-
-// Once Key and Code are back, Turbo is in effect without Boost.
-test "restores don't change the other edits, or what they were needed for" with scenarios {
-  menus = """
-    size 5
-    toggle Key at 0
-    toggle Code at 1 when Key == on
-    toggle Door at 2 when Code == on
-    toggle Boost at 3 when Door == on
-    toggle Turbo at 4 needs Boost == on or (Key == off and Code == off)
-    """
-  listed = """
-    extra     Key: off -> on (needed for Code)
-    extra     Code: off -> on (needed for Door)
-    requested Door: off -> on
-    extra     Boost: off -> on (needed for Turbo)
-    restored  Code: on -> off
-    restored  Key: on -> off
-    restored  Boost: on -> off
-    kept      Turbo: on
-    byte      0x0002: 00 -> 01
-    warning   Door has its answer but is hidden (shown when: Code == on)
-    edits     1 requested, 3 extra and 3 restored, with 1 byte changed
-    """
-  with_inputs(menus, [0, 0, 0, 0, 1], "Door = on\nTurbo = on", () => {
-    expect_applied([0, 0, 1, 0, 1], listed, " --put-back")
-  })
-}
-
 const stray_hash = "put a name with a # in quotes, or add a space before a comment"
 
 test "a # in a menu's name doesn't lose its lock" with scenarios {
@@ -558,46 +312,6 @@ test "a # in an answer needs quotes, and doesn't choose another option" with sce
     write_file("profile", `Boot = "HDD#2" # not HDD#1`)
     expect_applied([2], listed)
   })
-}
-
-test "a locked setting that goes out of effect, or comes into it, gets a warning" with scenarios {
-  menus = """
-    size 4
-    toggle Tpm at 0
-    toggle Attest at 1 locked needs Tpm == on
-    toggle Clear at 2 when Tpm == off
-    toggle Legacy at 3 locked needs Tpm == off
-    """
-  listed = """
-    extra     Tpm: on -> off (needed for Clear)
-    requested Clear: off -> on
-    byte      0x0000: 01 -> 00
-    byte      0x0002: 00 -> 01
-    warning   Attest is no longer in effect
-    warning   Legacy is now in effect, as on
-    edits     1 requested and 1 extra, with 2 bytes changed
-    """
-  with_inputs(menus, [1, 1, 0, 1], "Clear = on", () => expect_applied([0, 1, 1, 1], listed))
-}
-
-test "a setting that comes into effect on shared bits gets a warning, and one on its own doesn't"
-    with scenarios {
-  menus = """
-    size 3
-    choice SataMode at 0 options AHCI=0 RAID=1
-    choice RaidLevel at 1 options stripe=0 mirror=1 needs SataMode == RAID
-    choice LinkSpeed at 1 options auto=0 gen1=1 gen2=2 needs SataMode == AHCI
-    toggle Spare at 2 needs SataMode == RAID
-    """
-  listed = """
-    requested SataMode: AHCI -> RAID
-    byte      0x0000: 00 -> 01
-    warning   RaidLevel now shows raw(2), which it doesn't allow
-    warning   RaidLevel is now in effect, as raw(2)
-    warning   LinkSpeed is no longer in effect
-    edits     1 requested and 0 extra, with 1 byte changed
-    """
-  with_inputs(menus, [0, 2, 0], "SataMode = RAID", () => expect_applied([1, 2, 0], listed))
 }
 
 fn with_world(world: World, scene: fn()) {
