@@ -37,7 +37,7 @@ test "a requested answer settles a choice" {
   expect demands_for(questions, "C = on\nA = 2").facts == [Fact { cell: 1, low: 1, high: 1 }]
 }
 
-test "so does a fact that another answer needs" {
+test "a fact that another answer needs settles a choice" {
   questions = "toggle C at 2 needs A == 1 or B == 1\ntoggle D at 3 needs A > 1"
   demands = demands_for(questions, "C = on\nD = on")
   expect demands.choices == []

@@ -273,7 +273,7 @@ test "the listed edits make the new block, and every answer that changed is list
   }
 }
 
-test "so they do with a checksum, which is refused just where it would break a rule" {
+test "a block with a checksum is listed truly, and is refused just where it would break a rule" {
   set_time_limit(120s)
   puts_back = each(false, true)
   for seed in 0..3000 {

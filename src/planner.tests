@@ -198,7 +198,7 @@ test "a fixed run of worlds agrees with the model, and has both hard and impossi
   expect outcomes.count(outcome => outcome is some(extra_edits) and extra_edits >= 2) > 200
 }
 
-test "so do chains of needs, where the estimate of what's left counts for most" {
+test "chains of needs agree with the model, though the estimate counts for most there" {
   set_time_limit(120s)
   outcomes = List.filled_by(1000, seed => check_against_model(worlds.chained(u64(seed))))
   expect outcomes.count(outcome => outcome is some(extra_edits) and extra_edits >= 3) > 100

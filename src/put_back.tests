@@ -164,7 +164,7 @@ test "the search's plans get the same restores as the model gives them" {
   expect restore_count > 100
 }
 
-test "so do plans for menus with a checksum" {
+test "plans for menus with a checksum get the same restores as the model gives them" {
   set_time_limit(120s)
   var swayed_count = 0
   for seed in 0..5000 {
@@ -183,7 +183,7 @@ test "so do plans for menus with a checksum" {
 }
 
 // A plan that wanders has far more restores that get in each other's way than a shortest one.
-test "so do long plans that wander through the menus" {
+test "long plans that wander through the menus get the same restores as the model gives them" {
   set_time_limit(120s)
   family = each(Family.all)
   has_sum = each(false, true)

@@ -14,18 +14,18 @@ test "the checksum is stored, and nothing else changes" {
   expect finish(menu_file.parse("size 2"), [1, 9], [], [1, 9]) == [1, 9]
 }
 
-test "it may share a locked bit, but not change it" {
+test "the checksum may share a locked bit, but not change it" {
   fuse = "toggle Fuse at 2 bit 0 locked"
   expect finished(fuse, "Level = 7", [7, 1, 2]) == [7, 1, 8]
   expect finished(fuse, "Level = 8", [8, 1, 2]) fails :changes_locked(1)
 }
 
-test "it may share a requested answer's bits, but not take the answer away" {
+test "the checksum may share a requested answer's bits, but not take the answer away" {
   expect finished("number Raw at 2", "Level = 7\nRaw = 8", [7, 1, 8]) == [7, 1, 8]
   expect finished("number Raw at 2", "Level = 7\nRaw = 2", [7, 1, 2]) fails :unmet(1)
 }
 
-test "it may change what an answer needs, but not take the answer out of effect" {
+test "the checksum may change what an answer needs, but not take the answer out of effect" {
   questions = "number Raw at 2\ntoggle Turbo at 1 needs Raw < 9"
   expect finished(questions, "Level = 7\nTurbo = on", [7, 1, 2]) == [7, 1, 8]
   expect finished(questions, "Level = 8\nTurbo = on", [8, 1, 2]) fails :not_in_effect(2)

@@ -248,7 +248,7 @@ test "a long chain of choices is followed without trying each way down" {
   }
 }
 
-test "so is one that's already on in places" {
+test "a long chain that's already on in places is followed without trying each way down" {
   for seed in 0..100 {
     check_chain(u64(seed), when_percent: 0, on_percent: 5 + 10 * (seed % 6))
   }

@@ -3,7 +3,10 @@ import ./menus { Question }
 
 fn field_of(place: (u8, Width)) -> Field { Field { first_bit: place.0, width: place.1 } }
 
-test "it finds what a scan of every question does" (places: List<(u8, Width)>, probe: (u8, Width)) {
+test "the questions on a field are those that a scan of every question finds" (
+  places: List<(u8, Width)>,
+  probe: (u8, Width),
+) {
   questions =
     places.map(place => Question { name: "", field: field_of(place), allowed: :options([]) })
   var expected = List<Size>()

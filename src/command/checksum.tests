@@ -148,25 +148,17 @@ test "the checksum can take a setting out of effect, but sharing bits with it ge
   with_inputs(menus, [0, 7, 7], "Fan = on", () => expect_applied([1, 7, 8], listed))
 }
 
-// With Expert back off, the sum would be 27.
+// The plan that's found makes the sum 28.
 test "a plan that the checksum would spoil isn't written" with scenarios {
-  (questions, answers, harm) = each(
-    ("toggle Fuse at 3 bit 0 locked", "", "change Fuse, which is locked"),
-    ("number Raw at 3", "Raw = 27", "change the answer that was requested for Raw"),
-    ("number Raw at 3\nnumber Fan at 2 needs Raw < 28", "Fan = 7", "take Fan out of effect"),
+  (sum, questions, answers, harm) = each(
+    (13, "toggle Fuse at 3 bit 0 locked", "", "change Fuse, which is locked"),
+    (13, "number Raw at 3", "Raw = 27", "change the answer that was requested for Raw"),
+    (13, "number Raw at 3\nnumber Fan at 2 needs Raw < 28", "Fan = 7", "take Fan out of effect"),
+    (12, "number Serial at 3 locked", "", "change Serial, which is locked"),
+    (12, "number Raw at 3", "Raw = 12", "change the answer that was requested for Raw"),
+    (12, "number Raw at 3\nnumber Fan at 2 needs Raw == 12", "Fan = 7", "take Fan out of effect"),
   )
-  with_inputs("{summed_menus}\n{questions}", [0, 5, 7, 13], "Delay = 20\n{answers}", () => {
-    expect_refusal(command, 3, "gave up: with the plan that was found, storing Sum would {harm}")
-  })
-}
-
-test "nor is one that it spoils like every other plan" with scenarios {
-  (questions, answers, harm) = each(
-    ("number Serial at 3 locked", "", "change Serial, which is locked"),
-    ("number Raw at 3", "Raw = 12", "change the answer that was requested for Raw"),
-    ("number Raw at 3\nnumber Fan at 2 needs Raw == 12", "Fan = 7", "take Fan out of effect"),
-  )
-  with_inputs("{summed_menus}\n{questions}", [0, 5, 7, 12], "Delay = 20\n{answers}", () => {
+  with_inputs("{summed_menus}\n{questions}", [0, 5, 7, u8(sum)], "Delay = 20\n{answers}", () => {
     expect_refusal(command, 3, "gave up: with the plan that was found, storing Sum would {harm}")
   })
 }
@@ -211,7 +203,8 @@ const viewed_menus = """
   checksum Sum at 2 over 0..0
   """
 
-test "nor is one that the checksum could put in place, or in effect" with scenarios {
+test "an answer that the checksum could put in place, or in effect, isn't called impossible"
+    with scenarios {
   with_inputs(viewed_menus, [5, 1, 7, 0], each("T = on", "View = 5"), () => {
     expect_refusal(
       command,
