@@ -1,5 +1,6 @@
 import random
 import ./effect
+import ./inputs { Inputs }
 import ./menu_file
 import ./profile
 import ./worlds
@@ -60,8 +61,8 @@ test "a block with the answers meets the demands just when the model has them in
   for seed in 0..2000 {
     var rng = random.new(u64(seed))
     world = worlds.needy(rng.next())
-    menus = menu_file.parse(world.menu_text())
-    built = build(menus, profile.parse(world.profile_text(), menus))
+    given = Inputs.of(world)
+    built = build(given.menus, given.requests)
     var block = world.start
     for _ in 0..20 {
       setting = world.settings[rng.below(world.settings.size)]

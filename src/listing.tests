@@ -1,6 +1,7 @@
 import codec
 import ./candidates { Cutoff }
 import ./editor
+import ./inputs { Inputs, for_model }
 import ./lines
 import ./menu_file
 import ./model
@@ -119,20 +120,18 @@ fn value_of(word: Str) -> i128 {
 
 // Follows the listing's rows as a reader would, noting the last value given for each question.
 fn check_listing(world: model.World, states: Size, cutoff: Cutoff, puts_back: Bool) {
-  menus = menu_file.parse(world.menu_text())
-  requests = profile.parse(world.profile_text(), menus)
-  start = world.bytes_of(world.start)
-  limits = Budget { extra_edits: 99, states }
-  plan = planner.plan(menus, start, requests, limits, cutoff) catch _ { return }
+  given = Inputs.of(world)
+  plan = given.plan(Budget { extra_edits: 99, states }, cutoff) catch _ { return }
+  Inputs { menus, start, requests } = given
   steps = if puts_back {
     put_back.restore(menus, start, requests, plan.edits)
   } else {
     put_back.unrestored(plan.edits)
   }
 
-  edited = editor.apply(menus, start, requests, steps.map(step => step.answer))
-  answers = steps.map(step => (Int(step.answer.question), i128(step.answer.value)))
-  survives = world.end_of(answers) is some(block) and world.survives_sealing(block)
+  answers = steps.map(step => step.answer)
+  edited = editor.apply(menus, start, requests, answers)
+  survives = world.end_of(for_model(answers)) is some(block) and world.survives_sealing(block)
   end = seal.finish(menus, start, requests, edited) catch _ {
     expect not survives
     return
@@ -161,7 +160,7 @@ fn check_listing(world: model.World, states: Size, cutoff: Cutoff, puts_back: Bo
   expect end == world.bytes_of(sealed) and world.is_done(now)
   expect told == world.settings.map(setting => setting.value_in(sealed))
 
-  planned = plan.edits.map(change => (Int(change.question), i128(change.value)))
+  planned = for_model(plan.edits)
   expect edits
     == if puts_back {
       world.put_back(planned)
@@ -196,7 +195,7 @@ fn expected_remarks(world: model.World, plan: Plan, restored: Int?, end: i128) -
     }
   }
 
-  planned = plan.edits.map(change => (Int(change.question), i128(change.value)))
+  planned = for_model(plan.edits)
   for index in if restored is none { [] } else { world.left_over(planned, end).sorted() } {
     setting = world.settings[index]
     (from, to) = (setting.value_in(world.start), setting.value_in(end))

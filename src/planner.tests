@@ -1,5 +1,6 @@
+import ./inputs { Inputs, for_model }
 import ./menu_file
-import ./model { Progress, World }
+import ./model { World }
 import ./profile
 import ./worlds { Family }
 
@@ -86,15 +87,8 @@ test "a locked answer that can't take effect is named, though another involves a
   expect plan(menus, [0; 6], requests, limits) fails Refusal.ineffective([answer(3, 0)])
 }
 
-// Makes the edits by the model's rules, and returns whether they're legal and meet the requests.
-fn works(world: World, edits: [Answer]) -> Bool {
-  var now = Progress { block: world.start }
-  for change in edits {
-    now = world.edited(now, change.question, change.value) else return false
-  }
-
-  world.is_done(now)
-}
+// Whether the edits keep the model's rules and meet the requests.
+fn works(world: World, edits: [Answer]) -> Bool { world.end_of(for_model(edits)) is not none }
 
 // Whether the plan would still work without an extra edit, or without one that changes nothing.
 fn has_spare_edit(world: World, edits: [Answer]) -> Bool {
@@ -109,8 +103,8 @@ fn has_spare_edit(world: World, edits: [Answer]) -> Bool {
 }
 
 fn can_meet(world: World, answers: [Answer], in_effect: Bool) -> Bool {
-  requests = answers.map(answer => (Int(answer.question), i128(answer.value)))
-  World { ..world, requests }.least_cost(world.editable(), in_effect) is not none
+  World { ..world, requests: for_model(answers) }.least_cost(world.editable(), in_effect)
+    is not none
 }
 
 // Whether any other request is on the bits of one of these.
@@ -134,12 +128,10 @@ fn is_true_refusal(world: World, refusal: Refusal) -> Bool {
 
 // Returns the number of extra edits, or none if the profile is impossible.
 fn check_against_model(world: World) -> Int? {
-  menus = menu_file.parse(world.menu_text())
-  requests = profile.parse(world.profile_text(), menus)
-  start = world.bytes_of(world.start)
+  given = Inputs.of(world)
   best = world.least_cost(world.editable())
   roomy = Budget { extra_edits: 99, states: 1_000_000 }
-  shortest = plan(menus, start, requests, roomy) catch refusal {
+  shortest = given.plan(roomy) catch refusal {
     expect best is none and refusal is not :gave_up(_)
     expect is_true_refusal(world, refusal)
 
@@ -152,18 +144,17 @@ fn check_against_model(world: World) -> Int? {
     return none
   }
 
-  extra_edits = shortest.edits.count(change => not requests.has(change))
+  extra_edits = shortest.edits.count(change => not given.requests.has(change))
   expect shortest.is_shortest and works(world, shortest.edits)
   expect best == (extra_edits, shortest.edits.size)
 
   // The limit on extra edits is exact.
-  expect plan(menus, start, requests, Budget { ..roomy, extra_edits }).edits.size
-    == shortest.edits.size
+  expect given.plan(Budget { ..roomy, extra_edits }).edits.size == shortest.edits.size
 
   // However tight the limits are, a possible profile is never called impossible.
   for states in [0, 1, 3, 10, 30] {
     for limit in [max(extra_edits - 1, 0), 99] {
-      found = plan(menus, start, requests, Budget { extra_edits: limit, states }) catch refusal {
+      found = given.plan(Budget { extra_edits: limit, states }) catch refusal {
         expect refusal is :gave_up(_)
         continue
       }
@@ -173,13 +164,13 @@ fn check_against_model(world: World) -> Int? {
   }
 
   // The greedy search finds a plan too, and has no edit to spare.
-  sharing = Sharing.new(menus)
-  editable = prerequisites.editable_questions(menus, sharing, requests)
-  puzzle = compile.compile(menus, sharing, start, requests, editable)
+  sharing = Sharing.new(given.menus)
+  editable = prerequisites.editable_questions(given.menus, sharing, given.requests)
+  puzzle = compile.compile(given.menus, sharing, given.start, given.requests, editable)
   for limit in [extra_edits, 99] {
     var budget = Budget { ..roomy, extra_edits: limit }
     :found(edits) = search.solve(puzzle, :greedy, edit budget) else panic("no greedy plan")
-    expect works(world, edits) and edits.count(change => not requests.has(change)) <= limit
+    expect works(world, edits) and edits.count(change => not given.requests.has(change)) <= limit
     expect not has_spare_edit(world, edits)
   }
 
@@ -215,11 +206,10 @@ type Verdict =
 // With some values left out, the planner may miss a plan or find a longer one. But it mustn't then
 // say that there's none, or that its own is the shortest.
 fn check_past_cutoff(world: World, cutoff: Cutoff, states: Size = 1_000_000) -> Verdict {
-  menus = menu_file.parse(world.menu_text())
-  requests = profile.parse(world.profile_text(), menus)
+  given = Inputs.of(world)
   best = world.least_cost(world.editable())
   limits = Budget { extra_edits: 99, states }
-  found = plan(menus, world.bytes_of(world.start), requests, limits, cutoff) catch refusal {
+  found = given.plan(limits, cutoff) catch refusal {
     if refusal is :gave_up(limit) {
       expect limit == :values or (limit is :states | :both and states < 1_000_000)
       return if best is none { :out_of_luck } else { :missed }
@@ -232,7 +222,7 @@ fn check_past_cutoff(world: World, cutoff: Cutoff, states: Size = 1_000_000) -> 
   edits = found.edits
   expect works(world, edits) and not has_spare_edit(world, edits)
 
-  cost = (edits.count(change => not requests.has(change)), edits.size)
+  cost = (edits.count(change => not given.requests.has(change)), edits.size)
   is_beaten = best is some(least) and least < cost
   expect not (found.is_shortest and is_beaten)
   if found.is_shortest { :shortest } else if is_beaten { :longer } else { :unsure }
@@ -275,10 +265,8 @@ test "however a number is cut up, each door that compares it with a value is ope
   (cutoff, count) = each((Cutoff { ..low_cutoff, takes_hints: true }, 300), (Cutoff {}, 10))
   for seed in 0..count {
     world = worlds.keypad(u64(seed))
-    menus = menu_file.parse(world.menu_text())
-    requests = profile.parse(world.profile_text(), menus)
-    limits = Budget { extra_edits: requests.size, states: 100_000 }
-    expect works(world, plan(menus, world.bytes_of(world.start), requests, limits, cutoff).edits)
+    limits = Budget { extra_edits: world.requests.size, states: 100_000 }
+    expect works(world, Inputs.of(world).plan(limits, cutoff).edits)
   }
 }
 

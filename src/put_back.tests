@@ -1,7 +1,7 @@
 import random
+import ./inputs { Inputs, for_model }
 import ./menu_file
 import ./model { World }
-import ./planner
 import ./profile
 import ./search { Budget }
 import ./worlds { Family }
@@ -136,13 +136,14 @@ test "a restore can go early, if the checksum brings back the bits that a later 
     == "Word=1 A=1 *Word=0 Shut=1 B=1"
 }
 
+const roomy = Budget { extra_edits: 99, states: 100_000 }
+
 // Returns how many restores there were, and how many of those came before one of the plan's edits.
 fn check_against_model(world: World, edits: [Answer]) -> (Int, Int) {
-  menus = menu_file.parse(world.menu_text())
-  requests = profile.parse(world.profile_text(), menus)
-  steps = restore(menus, world.bytes_of(world.start), requests, edits)
+  given = Inputs.of(world)
+  steps = restore(given.menus, given.start, given.requests, edits)
   expect steps.map(step => (Int(step.answer.question), i128(step.answer.value), step.is_restored))
-    == world.put_back(edits.map(change => (Int(change.question), i128(change.value))))
+    == world.put_back(for_model(edits))
 
   last_planned = steps.find_last_where(step => not step.is_restored) else 0
   (steps.size - edits.size, steps[..last_planned].count(step => step.is_restored))
@@ -154,10 +155,7 @@ test "the search's plans get the same restores as the model gives them" {
   var restore_count = 0
   for seed in 0..2500 {
     world = family.draw(u64(seed))
-    menus = menu_file.parse(world.menu_text())
-    requests = profile.parse(world.profile_text(), menus)
-    limits = Budget { extra_edits: 99, states: 100_000 }
-    plan = planner.plan(menus, world.bytes_of(world.start), requests, limits) catch _ { continue }
+    plan = Inputs.of(world).plan(roomy) catch _ { continue }
     restore_count += check_against_model(world, plan.edits).0
   }
 
@@ -169,10 +167,7 @@ test "plans for menus with a checksum get the same restores as the model gives t
   var swayed_count = 0
   for seed in 0..5000 {
     world = worlds.summed(u64(seed))
-    menus = menu_file.parse(world.menu_text())
-    requests = profile.parse(world.profile_text(), menus)
-    limits = Budget { extra_edits: 99, states: 100_000 }
-    plan = planner.plan(menus, world.bytes_of(world.start), requests, limits) catch _ { continue }
+    plan = Inputs.of(world).plan(roomy) catch _ { continue }
     unsummed = World { ..world, sum: none }
     swayed_count += Int(
       check_against_model(world, plan.edits) != check_against_model(unsummed, plan.edits)
@@ -205,9 +200,7 @@ test "long plans that wander through the menus get the same restores as the mode
       value = setting.value_in(now.block)
       if not setting.allows(value) or rng.below(3) > 0 { continue }
       world.requests.push((index, value))
-      if world.end_of(edits.map(change => (Int(change.question), i128(change.value)))) is none {
-        world.requests.pop()
-      }
+      if world.end_of(for_model(edits)) is none { world.requests.pop() }
     }
 
     early_count += check_against_model(world, edits).1
