@@ -10,9 +10,10 @@ import subprocess
 import sys
 import time
 from dataclasses import dataclass
+from pathlib import Path
 
 # These are in the block's last byte, which starts as zero.
-TRAPS = """
+TRAPS = """\
 toggle Hen at {offset} bit 0 when Egg == on
 toggle Egg at {offset} bit 1 when Hen == on
 toggle Latch at {offset} bit 2 when Latch == off
@@ -53,9 +54,20 @@ def in_effect(questions, block):
     return names
 
 
-def when(gate):
+def clause(gate):
+    """Spells the gate as it ends a line of a menu file."""
     keyword = " needs " if isinstance(gate, Need) else " when "
     return keyword + " or ".join(f"{q.name} {'==' if eq else '!='} {v}" for q, v, eq in gate)
+
+
+def write_menus_and_block(declarations, block):
+    Path("menus").write_text("\n".join([f"size {len(block)}"] + declarations))
+    Path("block").write_bytes(block)
+
+
+def as_bytes(questions, block):
+    """A block has two bytes for each question, and one for the traps."""
+    return block.to_bytes(2 * len(questions) + 1, "little")
 
 
 def make_menus(rng, count, has_needs):
@@ -74,7 +86,7 @@ def make_menus(rng, count, has_needs):
             lines.append("end")
         elif index > 8 and len(open_gates) < 6 and rng.random() < 0.04:
             open_gates.append(make_gate())
-            lines.append(f"menu M{index}{when(open_gates[-1])}")
+            lines.append(f"menu M{index}{clause(open_gates[-1])}")
         width, top = rng.choice([(1, 1), (8, 1), (8, 1), (8, 3), (8, 200), (16, 60000)])
         first_bit = 16 * index
         if index < 8:
@@ -85,13 +97,12 @@ def make_menus(rng, count, has_needs):
         is_locked = index >= 8 and rng.random() < 0.02
         questions.append(Question(f"Q{index}", first_bit, width, top, open_gates + own, is_locked))
         lines.append(f"number Q{index} at {first_bit // 8} width {width} range 0..{top}"
-                     + " locked" * is_locked + "".join(map(when, own)))
-    return questions, "\n".join([f"size {2 * count + 1}"] + lines + ["end"] * len(open_gates))
+                     + " locked" * is_locked + "".join(map(clause, own)))
+    return questions, lines + ["end"] * len(open_gates)
 
 
 def run(name, profile_lines, *options):
-    with open("profile", "w") as file:
-        file.write("\n".join(profile_lines))
+    Path("profile").write_text("\n".join(profile_lines))
     began = time.monotonic()
     result = subprocess.run([os.environ["PROGRAM"], "menus", "block", "profile", "-o", "new", *options],
                             capture_output=True, text=True)
@@ -123,24 +134,20 @@ def check_applied(name, questions, start, wanted, locked_bits, *options):
     edited = [questions[index] for index in sorted({int(index) for index, _ in edits})]
     left = [q.name for q in edited if q.name not in answers and q.read(block) != q.read(start)]
     assert re.findall(r"^left +(Q\d+)", result.stdout, re.M) == (left if options else [])
-    with open("new", "rb") as file:
-        assert file.read() == block.to_bytes(2 * len(questions) + 1, "little")
+    assert Path("new").read_bytes() == as_bytes(questions, block)
     os.remove("new")
     return result.stdout.splitlines()[-1]
 
 
 def make_machine(rng, count, has_needs):
     """Writes menus and a block, and returns them with answers that are likely to be possible."""
-    questions, text = make_menus(rng, count, has_needs)
+    questions, lines = make_menus(rng, count, has_needs)
     start, locked_bits = rng.getrandbits(16 * count), 0
     for q in questions:
         start = q.written(start, rng.randint(0, q.top))
         if q.is_locked:
             locked_bits |= (1 << q.width) - 1 << q.first_bit
-    with open("menus", "w") as file:
-        file.write(text + TRAPS.format(offset=2 * count))
-    with open("block", "wb") as file:
-        file.write(start.to_bytes(2 * count + 1, "little"))
+    write_menus_and_block(lines + [TRAPS.format(offset=2 * count)], as_bytes(questions, start))
 
     # Someone wanders through the menus, so the answers agree, and each question can be revealed.
     end, edited = start, {}
@@ -162,18 +169,26 @@ def try_needs(count, seed):
         check_applied(f"needs, seed {seed}", questions, start, wanted, locked_bits, *options)
 
 
+def make_toggles(count, gates_after):
+    """Writes toggles that are all off. `gates_after` makes each one's gates from those before it."""
+    questions, lines = [], []
+    for index in range(count):
+        gates = gates_after(questions)
+        questions.append(Question(f"Q{index}", 16 * index, 8, 1, gates, False))
+        lines.append(f"number Q{index} at {2 * index} range 0..1" + "".join(map(clause, gates)))
+    write_menus_and_block(lines, as_bytes(questions, 0))
+    return questions
+
+
 def try_chains(length):
     """3,000 toggles in chains. Each chain's first half only reveals, and the rest is needed."""
-    questions, lines = [], []
-    for index in range(3000):
-        kind = Need if index % length > length // 2 else list
-        gates = [kind([(questions[-1], 1, True)])] if index % length else []
-        questions.append(Question(f"Q{index}", 16 * index, 8, 1, gates, False))
-        lines.append(f"number Q{index} at {2 * index} range 0..1" + "".join(map(when, gates)))
-    with open("menus", "w") as file:
-        file.write("\n".join(["size 6001"] + lines))
-    with open("block", "wb") as file:
-        file.write(bytes(6001))
+
+    def gates_after(earlier):
+        place = len(earlier) % length
+        kind = Need if place > length // 2 else list
+        return [kind([(earlier[-1], 1, True)])] if place else []
+
+    questions = make_toggles(3000, gates_after)
     wanted = [(q, 1) for q in questions[4::5]]
     last_line = check_applied(f"chains of {length}", questions, 0, wanted, 0, "--put-back")
     assert "600 requested, 2400 extra and 1200 restored" in last_line
@@ -181,27 +196,20 @@ def try_chains(length):
 
 def try_choices(length):
     """One chain of toggles, in which each needs either of the two before."""
-    questions, lines = [], []
-    for index in range(length):
-        gates = [Need((q, 1, True) for q in questions[-2:])] if index > 1 else []
-        questions.append(Question(f"Q{index}", 16 * index, 8, 1, gates, False))
-        lines.append(f"number Q{index} at {2 * index} range 0..1" + "".join(map(when, gates)))
-    with open("menus", "w") as file:
-        file.write("\n".join([f"size {2 * length + 1}"] + lines))
-    with open("block", "wb") as file:
-        file.write(bytes(2 * length + 1))
+
+    def gates_after(earlier):
+        return [Need((q, 1, True) for q in earlier[-2:])] if len(earlier) > 1 else []
+
+    questions = make_toggles(length, gates_after)
     last_line = check_applied(f"{length} choices", questions, 0, [(questions[-1], 1)], 0)
     assert f"1 requested and {length // 2 - 1} extra" in last_line
 
 
 def try_pages():
     """Two selectors and 128 pages, which take more extra edits than the default allows."""
-    lines = ["size 130", "number Core at 0 range 0..15", "number Point at 1 range 0..7"]
+    lines = ["number Core at 0 range 0..15", "number Point at 1 range 0..7"]
     lines += [f"number V{i} at {i + 2} when Core == {i // 8} and Point == {i % 8}" for i in range(128)]
-    with open("menus", "w") as file:
-        file.write("\n".join(lines))
-    with open("block", "wb") as file:
-        file.write(bytes(130))
+    write_menus_and_block(lines, bytes(130))
     profile = [f"V{i} = 5" for i in range(128)]
     result = run("pages", profile)
     assert result.returncode == 3 and "--max-extra 100" in result.stderr
@@ -212,26 +220,22 @@ def try_pages():
 
 def try_checksum(size):
     """The chains again, in a large block that's all added up. One question has the checksum's bits."""
-    lines = [f"size {size}", f"checksum Sum at 3000 width 16 over 0..{size - 1}"]
+    lines = [f"checksum Sum at 3000 width 16 over 0..{size - 1}"]
     lines += [f"toggle Q{i} at {i}" + f" when Q{i - 1} == on" * (i % 5 > 0) for i in range(3000)]
     start = bytes(3002) + random.Random(0).randbytes(size - 3002)
-    with open("block", "wb") as file:
-        file.write(start)
     profile = [f"Q{i} = on" for i in range(4, 3000, 5)]
     total = sum(start) % 65536
     end = b"\0\0\0\0\1" * 600 + ((total + 600) % 65536).to_bytes(2, "little") + start[3002:]
 
     for view in ["", "number View at 3000 width 16", "number View at 3000 width 16 locked"]:
-        with open("menus", "w") as file:
-            file.write("\n".join(lines + [view]))
+        write_menus_and_block(lines + [view], start)
         result = run(f"checksum of {size} bytes", profile, "--max-extra", "2400", "--put-back")
         if view.endswith("locked"):
             assert result.returncode == 3 and "storing Sum would change View" in result.stderr
             assert not os.path.exists("new")
             continue
         assert f"warning   Sum was wrong in the starting block: 0, not {total}\n" in result.stdout
-        with open("new", "rb") as file:
-            assert file.read() == end
+        assert Path("new").read_bytes() == end
         os.remove("new")
 
 
@@ -263,7 +267,7 @@ def try_flag_words(name, words):
         q = Question(f"Q{len(questions)}", first_bit, width, (1 << width) - 1, gates, False)
         questions.append(q)
         lines.append(f"number {q.name} at {first_bit // 8} bit {first_bit % 8} width {width}"
-                     + "".join(map(when, gates)))
+                     + "".join(map(clause, gates)))
         return q
 
     for width, first, key, last in words:
@@ -274,11 +278,7 @@ def try_flag_words(name, words):
             behind = add(word.first_bit + width + 8 * bit, 8, [[(flag, key >> bit & 1, True)]])
             wanted += [(behind, 5), (flag, last >> bit & 1)]
 
-    size = 2 * len(questions) + 1
-    with open("menus", "w") as file:
-        file.write("\n".join([f"size {size}"] + lines))
-    with open("block", "wb") as file:
-        file.write(start.to_bytes(size, "little"))
+    write_menus_and_block(lines, as_bytes(questions, start))
     check_applied(name, questions, start, wanted, 0)
 
 
