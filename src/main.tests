@@ -57,6 +57,33 @@ test "a profile is applied and listed, and applying it again changes nothing" wi
   })
 }
 
+test "a number can cross a byte's edge, and the bits around it are kept" with scenarios {
+  menus = "size 2\nnumber Fan at 0 bit 6 width 4 range 0..12 step 3\n"
+  listed = """
+    requested Fan: 9 -> 6
+    byte      0x0000: 7f -> bf
+    byte      0x0001: 7e -> 7d
+    edits     1 requested and 0 extra, with 2 bytes changed
+    """
+  with_inputs(menus, [0x7f, 0x7e], "Fan = 0x6\n", () => expect_applied([0xbf, 0x7d], listed))
+}
+
+test "a condition compares stored values, whatever the options are called" with scenarios {
+  menus = """
+    size 2
+    choice Speed at 0 options 3200=0 2400=1 1600=2
+    toggle Relax at 1 when Speed > 2400
+    """
+  listed = """
+    extra     Speed: 3200 -> 1600 (needed for Relax)
+    requested Relax: off -> on
+    byte      0x0000: 00 -> 02
+    byte      0x0001: 00 -> 01
+    edits     1 requested and 1 extra, with 2 bytes changed
+    """
+  with_inputs(menus, [0, 0], "Relax = on\n", () => expect_applied([2, 1], listed))
+}
+
 test "an impossible profile is explained, and nothing is written" with scenarios {
   (answers, message) = each(
     ("Raw = 1", "Raw = 1 would change Fuse, which is locked"),
@@ -199,6 +226,17 @@ test "an input is never overwritten" with scenarios {
       2,
       "the output would replace {input}, which is an input",
     )
+  })
+}
+
+test "the starting block keeps its bytes when OUT is another path to it" with scenarios {
+  with_inputs("size 1\ntoggle Beep at 0\n", [0], "Beep = on\n", () => {
+    expect_refusal(
+      "menus block profile -o ./block",
+      2,
+      "the output would replace block, which is an input",
+    )
+    expect read_file_bytes("block") == [0]
   })
 }
 

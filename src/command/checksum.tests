@@ -127,6 +127,24 @@ test "an answer that the checksum changes is listed" with scenarios {
   })
 }
 
+test "a flag on the checksum's bits follows a number that it adds up" with scenarios {
+  menus = """
+    size 3
+    number Delay at 0
+    toggle Odd at 2 bit 0
+    checksum Sum at 2 over 0..1
+    """
+  listed = """
+    requested Delay: 5 -> 6
+    shared    Odd: off -> on
+    checksum  Sum: 12 -> 13
+    byte      0x0000: 05 -> 06
+    byte      0x0002: 0c -> 0d
+    edits     1 requested and 0 extra, with 2 bytes changed
+    """
+  with_inputs(menus, [5, 7, 12], "Delay = 6\n", () => expect_applied([6, 7, 13], listed))
+}
+
 test "the checksum can take a setting out of effect, but sharing bits with it gets no warning"
     with scenarios {
   menus = """

@@ -43,6 +43,26 @@ test "what a needed question needs is met too" with scenarios {
   with_inputs(storage_menus, [1, 0, 1, 1], "Rebuild = on", () => expect_applied([1; 4], listed))
 }
 
+test "`!=` needs its question to be in effect, and `not` with `==` doesn't" with scenarios {
+  menus = """
+    size 4
+    toggle Radio at 0
+    toggle Wake at 1 needs Radio == on
+    toggle Quiet at 2 needs Wake != on
+    toggle Idle at 3 needs not Wake == on
+    """
+  listed = """
+    extra     Radio: off -> on (needed for Quiet)
+    kept      Quiet: on
+    kept      Idle: on
+    byte      0x0000: 00 -> 01
+    edits     0 requested and 1 extra, with 1 byte changed
+    """
+  with_inputs(menus, [0, 0, 1, 1], "Idle = on\nQuiet = on\n", () => {
+    expect_applied([1, 0, 1, 1], listed)
+  })
+}
+
 test "a locked answer is left in effect, though the plan has to take away what it needs"
     with scenarios {
   menus = """

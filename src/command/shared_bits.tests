@@ -101,3 +101,34 @@ test "a hidden answer that no edit disturbs is kept" with scenarios {
     """
   with_inputs(raid_menus, [0, 1, 0], mirror_and_rebuild, () => expect_applied([0, 1, 1], listed))
 }
+
+const fused_menus = """
+  size 2
+  number Raw at 0
+  toggle Fuse at 0 bit 0 locked
+  toggle Boost at 1 when Raw >= 10
+  """
+
+test "an extra edit takes the nearest value that keeps a locked bit" with scenarios {
+  listed = """
+    extra     Raw: 1 -> 11 (needed for Boost)
+    requested Boost: off -> on
+    byte      0x0000: 01 -> 0b
+    byte      0x0001: 00 -> 01
+    edits     1 requested and 1 extra, with 2 bytes changed
+    """
+  with_inputs(fused_menus, [1, 0], "Boost = on\n", () => expect_applied([11, 1], listed))
+}
+
+test "an answer that would clear a locked bit is impossible" with scenarios {
+  with_inputs(fused_menus, [1, 0], "Raw = 10\n", () => {
+    expect_refusal(command, 1, "Raw = 10 would change Fuse, which is locked")
+  })
+}
+
+test "answers that disagree on one byte of a word are impossible" with scenarios {
+  menus = "size 2\nnumber Word at 0 width 16\nnumber High at 1\n"
+  with_inputs(menus, [0, 0], "Word = 0x1234\nHigh = 0x13\n", () => {
+    expect_refusal(command, 1, "Word = 4660 and High = 19 give the same bits different values")
+  })
+}
