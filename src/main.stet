@@ -10,7 +10,7 @@ import ./lines { Mistake }
 import ./listing { Listing, Run }
 import ./menu_file
 import ./menus { Menus }
-import ./planner { Refusal }
+import ./planner { Conflict, Doubt }
 import ./profile
 import ./put_back
 import ./rules
@@ -143,12 +143,8 @@ fn main() -> u8 {
   claim if cli.read<Options> returned _ {
     result <= 4
       and (result == 0) == (io.save returned _ and io.write_stdout returned _)
-      and (result == 1)
-        == (any planner.plan failed refusal { refusal is not :gave_up(_) | :up_to_the_sum })
-      and (result == 3)
-        == (planner.plan failed :gave_up(_)
-          or planner.plan failed :up_to_the_sum
-          or seal.finish failed _)
+      and (result == 1) == planner.plan failed :impossible(_)
+      and (result == 3) == (planner.plan failed :gave_up(_) or seal.finish failed _)
       and (result == 2) == planner.plan never called
   }
 
@@ -175,8 +171,10 @@ fn run(options: Options) fails Failure {
 
   limits = Budget { extra_edits: options.max_extra, states: options.max_states }
   plan = planner.plan(menus, start, requests, limits) catch refusal {
-    exit: Exit = if refusal is :gave_up(_) | :up_to_the_sum { :gave_up } else { :impossible }
-    fail Failure { exit, message: explain(refusal, menus, start, limits) }
+    fail match refusal {
+      :impossible(conflict) => impossible(explain_conflict(conflict, menus, start))
+      :gave_up(doubt) => gave_up(explain_doubt(doubt, menus, limits))
+    }
   }
 
   puts_back = options.put_back
@@ -191,8 +189,7 @@ fn run(options: Options) fails Failure {
   }
 
   end = seal.finish(menus, start, requests, edited) catch clash {
-    message = "gave up: with the plan that was found, {describe(clash, menus)}"
-    fail Failure { exit: :gave_up, message }
+    fail gave_up(explain_clash(clash, menus))
   }
 
   made = Run { menus, start, end, requests, steps, is_shortest: plan.is_shortest, puts_back }
@@ -216,7 +213,9 @@ fn check_output(options: Options) {
   }
 }
 
+fn impossible(take message: Text) -> Failure { Failure { exit: :impossible, message } }
 fn bad_input(take message: Text) -> Failure { Failure { exit: :bad_input, message } }
+fn gave_up(reason: Str) -> Failure { Failure { exit: :gave_up, message: "gave up: {reason}" } }
 
 fn located(file: cli.File, mistake: Mistake) -> Failure {
   bad_input("{file.text()}:{mistake.line_number}: {mistake.message}")
@@ -239,8 +238,8 @@ fn read_block(file: cli.File, size: Size) -> List<u8> {
   block
 }
 
-fn explain(refusal: Refusal, menus: Menus, block: [u8], limits: Budget) -> Text {
-  match refusal {
+fn explain_conflict(conflict: Conflict, menus: Menus, block: [u8]) -> Text {
+  match conflict {
     :locked(request, lock) =>
       "{menus.answer_text(request)} would change {menus.questions[lock].name}, which is locked"
     :clash(first, second) => "{menus.answer_text(first)} and {menus.answer_text(second)} give the same bits different values"
@@ -260,23 +259,28 @@ fn explain(refusal: Refusal, menus: Menus, block: [u8], limits: Budget) -> Text 
       answers = requests.map(request => menus.answer_text(request)).join(", ")
       "no order of edits leaves all of these in place and in effect: {answers}"
     }
-    :up_to_the_sum => "gave up: no plan works without the checksum, but storing {sum_name(menus)} might make one work"
-    :gave_up(:extra_edits) => "gave up: no plan was found within --max-extra {limits.extra_edits}"
-    :gave_up(:states) => "gave up: the search didn't finish within --max-states {limits.states}"
-    :gave_up(:both) => "gave up: the search didn't finish within --max-states {limits.states}, and --max-extra {limits.extra_edits} may be too low"
-    :gave_up(:values) =>
-      "gave up: a number that shares its bits has too many values to try them all"
   }
 }
 
-fn describe(clash: Clash, menus: Menus) -> Text {
+fn explain_doubt(doubt: Doubt, menus: Menus, limits: Budget) -> Text {
+  match doubt {
+    :checksum =>
+      "no plan works without the checksum, but storing {sum_name(menus)} might make one work"
+    :limit(:extra_edits) => "no plan was found within --max-extra {limits.extra_edits}"
+    :limit(:states) => "the search didn't finish within --max-states {limits.states}"
+    :limit(:states_and_extra_edits) => "the search didn't finish within --max-states {limits.states}, and --max-extra {limits.extra_edits} may be too low"
+    :limit(:values) => "a number that shares its bits has too many values to try them all"
+  }
+}
+
+fn explain_clash(clash: Clash, menus: Menus) -> Text {
   harm = match clash {
     :changes_locked(index) => "change {menus.questions[index].name}, which is locked"
     :unmet(index) => "change the answer that was requested for {menus.questions[index].name}"
     :not_in_effect(index) => "take {menus.questions[index].name} out of effect"
   }
 
-  "storing {sum_name(menus)} would {harm}"
+  "with the plan that was found, storing {sum_name(menus)} would {harm}"
 }
 
 fn sum_name(menus: Menus) -> Text {

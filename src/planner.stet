@@ -18,13 +18,19 @@ const unlimited = 1 << 48  // more edits than a list can hold
 // If `is_shortest` is false, there may be a plan with fewer extra edits.
 pub data Plan { edits: List<Answer>, is_shortest: Bool }
 
-pub type Refusal =
+pub type Refusal = impossible(Conflict) | gave_up(Doubt)
+
+// Why a profile is impossible.
+pub type Conflict =
   | locked(request: Answer, lock: Size)  // it would change the locked question at this index
   | clash(Answer, Answer)                // they give the same bits different values
   | unreachable(List<Answer>)            // no order of edits leaves all of these in place
   | ineffective(List<Answer>)            // none leaves them all in place and in effect
-  | up_to_the_sum                        // none does, unless storing the checksum helps
-  | gave_up(Limit)
+
+// Why a profile may be possible, though no plan was found.
+pub type Doubt =
+  | limit(Limit)
+  | checksum  // no plan works without it, but storing it might make one work
 
 type Planner {
   menus: read Menus,
@@ -42,7 +48,9 @@ pub fn plan(
   cutoff: Cutoff = Cutoff {},
 ) -> Plan {
   // A search that stopped at a limit is never the reason for calling a profile impossible.
-  claim if fails :unreachable(_) | :ineffective(_) { search.solve returned :impossible }
+  claim if fails :impossible(:unreachable(_) | :ineffective(_)) {
+    search.solve returned :impossible
+  }
 
   // Nor is a plan called the shortest after the greedy search, or if any values were left out.
   claim if succeeds and result.is_shortest {
@@ -64,7 +72,7 @@ pub fn plan(
   var budget = Budget { ..limits, states: first_share }
   var outcome = search.solve(puzzle, :shortest, edit budget)
   budget.states += limits.states - first_share - last_share
-  is_too_hard = outcome is :stopped(:states | :both)
+  is_too_hard = outcome is :stopped(:states | :states_and_extra_edits)
   if is_too_hard { outcome = search.solve(puzzle, :greedy, edit budget) }
 
   // Whether some answers are impossible doesn't depend on the limit on extra edits, and mustn't
@@ -74,11 +82,12 @@ pub fn plan(
   judge = Planner { ..planner, menus: firm_menus }
   suspects = match outcome {
     :found(edits) => return Plan { edits, is_shortest: puzzle.has_every_value and not is_too_hard }
-    :stopped(limit) => judge.local_conflict(requests, edit budget) else fail Refusal.gave_up(limit)
+    :stopped(limit) =>
+      judge.local_conflict(requests, edit budget) else fail Refusal.gave_up(:limit(limit))
     :impossible => {
       if sum_may_help(menus, firm_menus, requests)
           and not is_impossible(judge.puzzle(requests), edit budget) {
-        fail Refusal.up_to_the_sum
+        fail Refusal.gave_up(:checksum)
       }
 
       copy requests
@@ -86,8 +95,11 @@ pub fn plan(
   }
 
   culprits = judge.culprits(suspects, edit budget)
-  if judge.may_be_down_to_needs(culprits, edit budget) { fail Refusal.ineffective(culprits) }
-  fail Refusal.unreachable(culprits)
+  if judge.may_be_down_to_needs(culprits, edit budget) {
+    fail Refusal.impossible(:ineffective(culprits))
+  }
+
+  fail Refusal.impossible(:unreachable(culprits))
 }
 
 // Whether any of the answers is on the checksum's bits, or has a need that `firm_menus` leaves out.
@@ -129,12 +141,14 @@ fn Planner.check_shared_bits(self, requests: [Answer]) {
       other = @menus.questions[index]
       if other.is_locked and disagree(field, request.value, other.field, other.field.load(@block)) {
         is_own_lock = @menus.questions[request.question].is_locked
-        fail Refusal.locked(request, if is_own_lock { request.question } else { index })
+        fail Refusal.impossible(
+          :locked(request, if is_own_lock { request.question } else { index })
+        )
       }
 
       if earlier.get(index) is some(rival)
           and disagree(field, request.value, other.field, rival.value) {
-        fail Refusal.clash(rival, request)
+        fail Refusal.impossible(:clash(rival, request))
       }
     }
 

@@ -22,29 +22,32 @@ fn answer(question: Size, value: u64) -> Answer { Answer { question, value } }
 
 test "answers on shared bits have to agree" {
   expect plan_for("Word = 0x5fe\nMiddle = 5") == [answer(0, 0x5fe)]
-  expect plan_for("Word = 0x5fe\nMiddle = 4") fails Refusal.clash(answer(0, 0x5fe), answer(1, 4))
+  expect plan_for("Word = 0x5fe\nMiddle = 4") fails Refusal.impossible(
+    :clash(answer(0, 0x5fe), answer(1, 4))
+  )
 }
 
 test "a locked setting may be requested only as it is" {
   expect plan_for("Fuse = off") == []
-  expect plan_for("Fuse = on") fails Refusal.locked(answer(2, 1), 2)
-  expect plan_for("Word = 1") fails Refusal.locked(answer(0, 1), 2)
+  expect plan_for("Fuse = on") fails Refusal.impossible(:locked(answer(2, 1), 2))
+  expect plan_for("Word = 1") fails Refusal.impossible(:locked(answer(0, 1), 2))
 }
 
 test "only the answers that are in the way are blamed" {
-  expect plan_for("Free = on\nHidden = on\nMiddle = 1") fails Refusal.unreachable([answer(3, 1)])
-  expect plan_for("Latch = off\nFree = on\nMiddle = 1\nBehind = on") fails Refusal.unreachable([
-    answer(5, 0),
-    answer(6, 1),
-  ])
+  expect plan_for("Free = on\nHidden = on\nMiddle = 1") fails Refusal.impossible(:unreachable([
+    answer(3, 1),
+  ]))
+  answers = "Latch = off\nFree = on\nMiddle = 1\nBehind = on"
+  expect plan_for(answers) fails Refusal.impossible(:unreachable([answer(5, 0), answer(6, 1)]))
 }
 
 test "a conflict is still found when the search stops at a limit" {
-  expect plan_for("Latch = off\nFree = on\nBehind = on", extra_edits: 0) fails Refusal.unreachable([
+  answers = "Latch = off\nFree = on\nBehind = on"
+  expect plan_for(answers, extra_edits: 0) fails Refusal.impossible(:unreachable([
     answer(6, 1),
     answer(5, 0),
-  ])
-  expect plan_for("Behind = on", extra_edits: 0) fails Refusal.gave_up(:extra_edits)
+  ]))
+  expect plan_for("Behind = on", extra_edits: 0) fails :gave_up(:limit(:extra_edits))
 }
 
 // Low's bits can only be entered at Word, where 0x05 would be closer to the block than 0x15.
@@ -58,8 +61,10 @@ test "an answer that another request can enter isn't blamed, even when the searc
     """)
   requests = profile.parse("Low = 5\nWord = 0x15\nOther = on", menus)
   limits = Budget { extra_edits: 0, states: 1000 }
-  expect plan(menus, [0; 3], requests[..2], limits) fails Refusal.gave_up(:extra_edits)
-  expect plan(menus, [0; 3], requests, limits) fails Refusal.unreachable([answer(3, 1)])
+  expect plan(menus, [0; 3], requests[..2], limits) fails :gave_up(:limit(:extra_edits))
+  expect plan(menus, [0; 3], requests, limits) fails Refusal.impossible(:unreachable([
+    answer(3, 1),
+  ]))
 }
 
 test "a cut-off number on its bits doesn't hide that an answer's question is never shown" {
@@ -71,7 +76,9 @@ test "a cut-off number on its bits doesn't hide that an answer's question is nev
     """)
   requests = profile.parse("Map = on\nHigh = on", menus)
   limits = Budget { extra_edits: 9, states: 1000 }
-  expect plan(menus, [0; 5], requests, limits) fails Refusal.unreachable([answer(1, 1)])
+  expect plan(menus, [0; 5], requests, limits) fails Refusal.impossible(:unreachable([
+    answer(1, 1),
+  ]))
 }
 
 test "a locked answer that can't take effect is named, though another involves a long number" {
@@ -84,7 +91,9 @@ test "a locked answer that can't take effect is named, though another involves a
     """)
   requests = profile.parse("Map = on\nGuard = off", menus)
   limits = Budget { extra_edits: 9, states: 1000 }
-  expect plan(menus, [0; 6], requests, limits) fails Refusal.ineffective([answer(3, 0)])
+  expect plan(menus, [0; 6], requests, limits) fails Refusal.impossible(:ineffective([
+    answer(3, 0),
+  ]))
 }
 
 // Whether the edits keep the model's rules and meet the requests.
@@ -120,8 +129,8 @@ fn shares_bits(world: World, answers: [Answer]) -> Bool {
 // Whether the answers that a search blames are impossible, in the way that it says.
 fn is_true_refusal(world: World, refusal: Refusal) -> Bool {
   match refusal {
-    :unreachable(culprits) => not can_meet(world, culprits, in_effect: false)
-    :ineffective(culprits) => not can_meet(world, culprits, in_effect: true)
+    :impossible(:unreachable(culprits)) => not can_meet(world, culprits, in_effect: false)
+    :impossible(:ineffective(culprits)) => not can_meet(world, culprits, in_effect: true)
     else => true
   }
 }
@@ -132,12 +141,12 @@ fn check_against_model(world: World) -> Int? {
   best = world.least_cost(world.editable())
   roomy = Budget { extra_edits: 99, states: 1_000_000 }
   shortest = given.plan(roomy) catch refusal {
-    expect best is none and refusal is not :gave_up(_)
+    expect best is none and refusal is :impossible(_)
     expect is_true_refusal(world, refusal)
 
     // With states to spare, needs are blamed only if the answers could be stored. On their own they
     // may not be, if it takes another request to enter their bits.
-    if refusal is :ineffective(culprits) and not shares_bits(world, culprits) {
+    if refusal is :impossible(:ineffective(culprits)) and not shares_bits(world, culprits) {
       expect can_meet(world, culprits, in_effect: false)
     }
 
@@ -155,7 +164,7 @@ fn check_against_model(world: World) -> Int? {
   for states in [0, 1, 3, 10, 30] {
     for limit in [max(extra_edits - 1, 0), 99] {
       found = given.plan(Budget { extra_edits: limit, states }) catch refusal {
-        expect refusal is :gave_up(_)
+        expect refusal is :gave_up(:limit(_))
         continue
       }
 
@@ -210,8 +219,9 @@ fn check_past_cutoff(world: World, cutoff: Cutoff, states: Size = 1_000_000) -> 
   best = world.least_cost(world.editable())
   limits = Budget { extra_edits: 99, states }
   found = given.plan(limits, cutoff) catch refusal {
-    if refusal is :gave_up(limit) {
-      expect limit == :values or (limit is :states | :both and states < 1_000_000)
+    if refusal is :gave_up(doubt) {
+      is_out_of_states = doubt is :limit(:states | :states_and_extra_edits)
+      expect doubt == :limit(:values) or (is_out_of_states and states < 1_000_000)
       return if best is none { :out_of_luck } else { :missed }
     }
 
@@ -291,7 +301,7 @@ test "a cut-off elsewhere in the menus doesn't hide that an answer is impossible
       expect plan(menus, start, requests, Budget {
         extra_edits: 99,
         states: 100_000,
-      }) fails Refusal.unreachable([_]) | Refusal.ineffective([_]) | Refusal.locked(_, _)
+      }) fails :impossible(:unreachable([_]) | :ineffective([_]) | :locked(_, _))
     }
   }
 

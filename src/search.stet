@@ -17,7 +17,7 @@ pub type Strategy =
 pub type Limit =
   | extra_edits
   | states
-  | both  // the states ran out, and the extra edits may be too few as well
+  | states_and_extra_edits  // the states ran out, and the extra edits may be too few as well
   | values
 
 pub type Outcome = found(List<Answer>) | impossible | stopped(Limit)
@@ -69,7 +69,8 @@ pub fn solve(puzzle: Puzzle, strategy: Strategy, edit budget: Budget) -> Outcome
     openers = puzzle.first_unmet_goal(state) else return :found(search.edits_to(next.node))
     for number in focus.next_actions(puzzle, state, openers) {
       if budget.states == 0 {
-        return :stopped(if puzzle.may_take_more_than(budget.extra_edits) { :both } else { :states })
+        may_be_too_few = puzzle.may_take_more_than(budget.extra_edits)
+        return :stopped(if may_be_too_few { :states_and_extra_edits } else { :states })
       }
 
       budget.states -= 1

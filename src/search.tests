@@ -10,7 +10,11 @@ fn plan(questions: Str, answers: Str, budget: Budget = roomy, is_shortest: Bool 
   menus = menu_file.parse("size 256\n{questions}")
   requests = profile.parse(answers, menus)
   found = planner.plan(menus, [0; 256], requests, budget) catch refusal {
-    return if refusal is :gave_up(limit) { "out of {limit.name}" } else { "impossible" }
+    return match refusal {
+      :impossible(_) => "impossible"
+      :gave_up(:limit(limit)) => "out of {limit.name}"
+      :gave_up(:checksum) => panic("these menus have no checksum")
+    }
   }
 
   expect found.is_shortest == is_shortest
@@ -62,7 +66,8 @@ test "a limit that's reached isn't reported as an impossible profile" {
 
 test "running out of states blames the extra edits too, unless they're surely enough" {
   expect plan(chain, "C = on", Budget { extra_edits: 1, states: 0 }) == "out of extra_edits"
-  expect plan(chain, "C = on", Budget { extra_edits: 2, states: 0 }) == "out of both"
+  expect plan(chain, "C = on", Budget { extra_edits: 2, states: 0 })
+    == "out of states_and_extra_edits"
   expect plan(chain, "C = on", Budget { extra_edits: 1000, states: 0 }) == "out of states"
 
   // No extra edit could help here.
