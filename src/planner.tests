@@ -22,28 +22,26 @@ fn answer(question: Size, value: u64) -> Answer { Answer { question, value } }
 
 test "answers on shared bits have to agree" {
   expect plan_for("Word = 0x5fe\nMiddle = 5") == [answer(0, 0x5fe)]
-  expect plan_for("Word = 0x5fe\nMiddle = 4") fails Refusal.impossible(
-    :clash(answer(0, 0x5fe), answer(1, 4))
-  )
+  answers = "Word = 0x5fe\nMiddle = 4"
+  expect plan_for(answers) fails :impossible(:clash(answer(0, 0x5fe), answer(1, 4)))
 }
 
 test "a locked setting may be requested only as it is" {
   expect plan_for("Fuse = off") == []
-  expect plan_for("Fuse = on") fails Refusal.impossible(:locked(answer(2, 1), 2))
-  expect plan_for("Word = 1") fails Refusal.impossible(:locked(answer(0, 1), 2))
+  expect plan_for("Fuse = on") fails :impossible(:locked(answer(2, 1), 2))
+  expect plan_for("Word = 1") fails :impossible(:locked(answer(0, 1), 2))
 }
 
 test "only the answers that are in the way are blamed" {
-  expect plan_for("Free = on\nHidden = on\nMiddle = 1") fails Refusal.impossible(:unreachable([
-    answer(3, 1),
-  ]))
+  var answers = "Free = on\nHidden = on\nMiddle = 1"
+  expect plan_for(answers) fails :impossible(:unreachable([answer(3, 1)]))
   answers = "Latch = off\nFree = on\nMiddle = 1\nBehind = on"
-  expect plan_for(answers) fails Refusal.impossible(:unreachable([answer(5, 0), answer(6, 1)]))
+  expect plan_for(answers) fails :impossible(:unreachable([answer(5, 0), answer(6, 1)]))
 }
 
 test "a conflict is still found when the search stops at a limit" {
   answers = "Latch = off\nFree = on\nBehind = on"
-  expect plan_for(answers, extra_edits: 0) fails Refusal.impossible(:unreachable([
+  expect plan_for(answers, extra_edits: 0) fails :impossible(:unreachable([
     answer(6, 1),
     answer(5, 0),
   ]))
@@ -62,9 +60,7 @@ test "an answer that another request can enter isn't blamed, even when the searc
   requests = profile.parse("Low = 5\nWord = 0x15\nOther = on", menus)
   limits = Budget { extra_edits: 0, states: 1000 }
   expect plan(menus, [0; 3], requests[..2], limits) fails :gave_up(:limit(:extra_edits))
-  expect plan(menus, [0; 3], requests, limits) fails Refusal.impossible(:unreachable([
-    answer(3, 1),
-  ]))
+  expect plan(menus, [0; 3], requests, limits) fails :impossible(:unreachable([answer(3, 1)]))
 }
 
 test "a cut-off number on its bits doesn't hide that an answer's question is never shown" {
@@ -76,9 +72,7 @@ test "a cut-off number on its bits doesn't hide that an answer's question is nev
     """)
   requests = profile.parse("Map = on\nHigh = on", menus)
   limits = Budget { extra_edits: 9, states: 1000 }
-  expect plan(menus, [0; 5], requests, limits) fails Refusal.impossible(:unreachable([
-    answer(1, 1),
-  ]))
+  expect plan(menus, [0; 5], requests, limits) fails :impossible(:unreachable([answer(1, 1)]))
 }
 
 test "a locked answer that can't take effect is named, though another involves a long number" {
@@ -91,9 +85,7 @@ test "a locked answer that can't take effect is named, though another involves a
     """)
   requests = profile.parse("Map = on\nGuard = off", menus)
   limits = Budget { extra_edits: 9, states: 1000 }
-  expect plan(menus, [0; 6], requests, limits) fails Refusal.impossible(:ineffective([
-    answer(3, 0),
-  ]))
+  expect plan(menus, [0; 6], requests, limits) fails :impossible(:ineffective([answer(3, 0)]))
 }
 
 // Whether the edits keep the model's rules and meet the requests.

@@ -1,8 +1,7 @@
 // Stores the checksum, once the edits have been made.
 //
 // Questions may share the checksum's bits, so that can break a rule that the edits kept, or meet a
-// request that they couldn't.
-import bitset { BitSet }
+// request that they couldn't. The first is refused here, and judge.stet allows for the second.
 import ./effect
 import ./menus { Answer, Menus }
 import ./rules
@@ -55,21 +54,4 @@ pub fn first_clash(menus: Menus, start: [u8], requests: [Answer], end: [u8]) -> 
   }
 
   :not_in_effect(try effect.first_ineffective(menus, requests, end))
-}
-
-// Returns the menus without the needs that read the checksum's bits, directly or through others.
-// Storing it can't change whether the rest are met.
-pub fn without_needs_on_the_sum(take menus: Menus) -> Menus {
-  var dropped = BitSet.new()
-  for need, gate in menus.needs {
-    reads_the_sum = menus.gates[gate].named.any(index => {
-      named = menus.questions[index]
-      menus.is_under_the_sum(named.field) or named.needs.any(earlier => dropped.has(earlier))
-    })
-
-    if reads_the_sum { dropped.add(need) }
-  }
-
-  for edit question in menus.questions { question.needs.retain(need => not dropped.has(need)) }
-  menus
 }

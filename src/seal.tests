@@ -30,19 +30,3 @@ test "the checksum may change what an answer needs, but not take the answer out 
   expect finished(questions, "Level = 7\nTurbo = on", [7, 1, 2]) == [7, 1, 8]
   expect finished(questions, "Level = 8\nTurbo = on", [8, 1, 2]) fails :not_in_effect(2)
 }
-
-test "a need is dropped just if it reads the checksum's bits, directly or through others" {
-  menus = without_needs_on_the_sum(menu_file.parse("""
-    size 3
-    checksum Sum at 2 over 0..1
-    toggle Far at 0 needs not Near == on
-    toggle Near at 0 needs Odd == on
-    toggle Odd at 2 bit 0 needs Shown == on
-    toggle Shown at 1 when Odd == on
-    menu M needs Shown == on
-      toggle Both at 0 needs Far == on
-    end
-    """))
-  expect menus.questions.map(question => menus.needs_text(question))
-    == ["", "", "Shown == on", "", "Shown == on"]
-}
