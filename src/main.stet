@@ -5,12 +5,13 @@
 import cli
 import io
 import system
+import ./diagnosis { Conflict, Doubt }
 import ./editor
 import ./lines { Mistake }
 import ./listing { Listing, Run }
 import ./menu_file
 import ./menus { Menus }
-import ./planner { Conflict, Doubt }
+import ./planner
 import ./profile
 import ./put_back
 import ./rules

@@ -1,3 +1,4 @@
+import ./diagnosis { Refusal }
 import ./inputs { Inputs, for_model }
 import ./menu_file
 import ./model { World }
