@@ -53,10 +53,11 @@ pub fn Fact.admits(self, value: u64) -> Bool { @low <= value <= @high }
 // Whether both can be true of one cell.
 pub fn Fact.overlaps(self, other: Fact) -> Bool { @low <= other.high and other.low <= @high }
 
-// A condition with no negations, so that making a fact true never makes it false.
-pub type Need = fact(Size) | all_of(List<Need>) | any_of(List<Need>)
+// Any condition, restated as facts. It has no negations, so making a fact true never makes it
+// false.
+pub type Formula = fact(Size) | all_of(List<Formula>) | any_of(List<Formula>)
 
-pub fn Need.is_met(self, is_true: fn(Size) -> Bool) -> Bool {
+pub fn Formula.is_met(self, is_true: fn(Size) -> Bool) -> Bool {
   match self {
     :fact(fact) => is_true(fact)
     :all_of(parts) => parts.all(part => part.is_met(is_true))
@@ -64,7 +65,7 @@ pub fn Need.is_met(self, is_true: fn(Size) -> Bool) -> Bool {
   }
 }
 
-pub fn Need.each_fact(self, visit: fn(Size)) {
+pub fn Formula.each_fact(self, visit: fn(Size)) {
   match self {
     :fact(fact) => visit(fact)
     :all_of(parts) | :any_of(parts) => for part in parts { part.each_fact(visit) }
@@ -79,16 +80,16 @@ pub fn Facts.list(self) -> List<Fact> { @numbers.keys() }
 pub fn Facts.get(self, number: Size) -> Fact { @numbers.key_at(number) }
 pub fn Facts.number(edit self, fact: Fact) -> Size { @numbers.get_or_insert(fact, @numbers.size) }
 
-// Returns what's needed for the condition to have this outcome.
-pub fn Facts.need(edit self, cells: Cells, condition: Condition, outcome: Bool) -> Need {
+// Returns a formula that's met just when the condition has this outcome.
+pub fn Facts.formula(edit self, cells: Cells, condition: Condition, outcome: Bool) -> Formula {
   match condition {
     :compare(_, field, relation, value) => {
       @comparison(cells.parts(field), if outcome { relation } else { opposite(relation) }, value)
     }
-    :opposite(inner) => @need(cells, inner, not outcome)
+    :opposite(inner) => @formula(cells, inner, not outcome)
     :all_of(parts) | :any_of(parts) => {
-      needs = parts.map(part => @need(cells, part, outcome))
-      if (condition is :all_of(_)) == outcome { :all_of(needs) } else { :any_of(needs) }
+      formulas = parts.map(part => @formula(cells, part, outcome))
+      if (condition is :all_of(_)) == outcome { :all_of(formulas) } else { :any_of(formulas) }
     }
   }
 }
@@ -102,7 +103,7 @@ table opposite(relation: Relation) -> Relation {
   :at_most  => :greater
 }
 
-fn Facts.comparison(edit self, parts: [Part], relation: Relation, value: u64) -> Need {
+fn Facts.comparison(edit self, parts: [Part], relation: Relation, value: u64) -> Formula {
   if relation == :equal {
     return :all_of(parts.map(part => @on_part(part, :equal, value)))
   }
@@ -113,16 +114,16 @@ fn Facts.comparison(edit self, parts: [Part], relation: Relation, value: u64) ->
 
   // As with digits, the highest part decides, unless it's a tie.
   strict: Relation = if relation is :less | :at_most { :less } else { :greater }
-  var need = @on_part(parts[0], relation, value)
+  var formula = @on_part(parts[0], relation, value)
   for part in parts[1..] {
-    tie = Need.all_of([@on_part(part, :equal, value), need])
-    need = :any_of([@on_part(part, strict, value), tie])
+    tie = Formula.all_of([@on_part(part, :equal, value), formula])
+    formula = :any_of([@on_part(part, strict, value), tie])
   }
 
-  need
+  formula
 }
 
-fn Facts.on_part(edit self, part: Part, relation: Relation, value: u64) -> Need {
+fn Facts.on_part(edit self, part: Part, relation: Relation, value: u64) -> Formula {
   limit = part.of_value(value)
   (low, high) = match relation {
     :equal => (limit, limit)

@@ -8,8 +8,8 @@ test "fields are cut at each other's edges, and gaps get no cell" {
   expect parts[1].replace_in(0xabcd, 1) == 0xab1d
 }
 
-fn is_met(need: Need, is_true: [Bool]) -> Bool {
-  match need {
+fn is_met(formula: Formula, is_true: [Bool]) -> Bool {
+  match formula {
     :fact(fact) => is_true[fact]
     :all_of(parts) => parts.all(part => is_met(part, is_true))
     :any_of(parts) => parts.any(part => is_met(part, is_true))
@@ -20,11 +20,11 @@ fn check_translation(condition: Condition) {
   cells = Cells.new([bits(0, 5), bits(2, 3)])
   for outcome in [true, false] {
     var facts = Facts.new()
-    need = facts.need(cells, condition, outcome)
+    formula = facts.formula(cells, condition, outcome)
     for byte in 0..32 {
       block = [u8(byte)]
       is_true = facts.list().map(fact => fact.admits(cells.fields[fact.cell].load(block)))
-      expect is_met(need, is_true) == (condition.holds(block) == outcome)
+      expect is_met(formula, is_true) == (condition.holds(block) == outcome)
     }
   }
 }

@@ -1,6 +1,6 @@
 // Turns the menus, a block and the requested answers into a Puzzle.
 import ./candidates { Cutoff, Subject }
-import ./cells { Cells, Fact, Facts, Need }
+import ./cells { Cells, Fact, Facts, Formula }
 import ./demands { Demands }
 import ./effect
 import ./field { Field }
@@ -27,14 +27,14 @@ pub fn compile(
   }
 
   needs = effect.needs_behind(menus, requests)
-  need_gates = needs.map(need => menus.needs[need])
+  need_gates = needs.map(need => menus.need_gates[need])
   cells = Cells.new(relevant_fields(menus, sharing, editable, requests, need_gates))
 
-  var facts = Facts.new(), gates = Map<Size, Need>()
+  var facts = Facts.new(), gates = Map<Size, Formula>()
   for index in editable {
     for gate in menus.questions[index].gates {
       if not gates.has(gate) {
-        gates[gate] = facts.need(cells, menus.gates[gate].condition, true)
+        gates[gate] = facts.formula(cells, menus.gates[gate].condition, true)
       }
     }
   }

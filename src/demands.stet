@@ -3,7 +3,7 @@
 // Many questions can need the same one, so writing each need out in full could take exponential
 // room. Instead there's a list of *terms*, each of which refers to earlier ones.
 import bitset { BitSet }
-import ./cells { Cells, Fact, Facts, Need }
+import ./cells { Cells, Fact, Facts, Formula }
 import ./menus { Answer, Condition, Menus }
 
 // `facts` has at most one for each cell, and none for a requested cell. `choices` are the demands
@@ -55,7 +55,8 @@ pub fn Demands.new(
 fn Builder.restate(edit self, requests: [Answer], needs: [Size]) -> List<Size> {
   for need in needs {
     for outcome in [true, false] {
-      @outcomes[(need, outcome)] = @condition(@menus.gates[@menus.needs[need]].condition, outcome)
+      @outcomes[(need, outcome)] =
+        @condition(@menus.gates[@menus.need_gates[need]].condition, outcome)
     }
   }
 
@@ -91,19 +92,19 @@ fn Builder.needs_of(self, question: Size, outcome: Bool) -> List<Size> {
 fn Builder.condition(edit self, condition: Condition, outcome: Bool) -> Size {
   match condition {
     :compare(question, _, _, _) => {
-      stored = @comparison(@facts.need(@cells, condition, outcome))
-      @join([stored] + @needs_of(question, outcome), needs_all: outcome)
+      stored = @comparison(@facts.formula(@cells, condition, outcome))
+      @join([stored] + @needs_of(question, outcome), takes_all: outcome)
     }
     :opposite(inner) => @condition(inner, not outcome)
     :all_of(parts) | :any_of(parts) => {
       terms = parts.map(part => @condition(part, outcome))
-      @join(terms, needs_all: (condition is :all_of(_)) == outcome)
+      @join(terms, takes_all: (condition is :all_of(_)) == outcome)
     }
   }
 }
 
-fn Builder.comparison(edit self, need: Need) -> Size {
-  match need {
+fn Builder.comparison(edit self, formula: Formula) -> Size {
+  match formula {
     :fact(number) => {
       fact = @facts.get(number)
       known = @known.get(fact.cell) else return @add(:fact(number))
@@ -111,16 +112,16 @@ fn Builder.comparison(edit self, need: Need) -> Size {
       if fact.overlaps(known) { @add(:fact(number)) } else { impossible }
     }
     :all_of(parts) | :any_of(parts) =>
-      @join(parts.map(part => @comparison(part)), needs_all: need is :all_of(_))
+      @join(parts.map(part => @comparison(part)), takes_all: formula is :all_of(_))
   }
 }
 
-fn Builder.join(edit self, parts: [Size], needs_all: Bool) -> Size {
-  (neutral, decisive) = if needs_all { (always, impossible) } else { (impossible, always) }
+fn Builder.join(edit self, parts: [Size], takes_all: Bool) -> Size {
+  (neutral, decisive) = if takes_all { (always, impossible) } else { (impossible, always) }
   if parts.has(decisive) { return decisive }
   rest = Set.of(parts.filter(part => part != neutral)).keys()
   if rest.size == 1 { return rest[0] }
-  @add(if needs_all { :all_of(rest) } else { :any_of(rest) })
+  @add(if takes_all { :all_of(rest) } else { :any_of(rest) })
 }
 
 fn Builder.add(edit self, take term: Term) -> Size { @terms.get_or_insert(term, @terms.size) }

@@ -25,13 +25,13 @@ pub fn by_question(menus: Menus, block: [u8]) -> List<Bool> {
   List.filled_by(menus.questions.size, index => is_in_effect(menus, index, is_met))
 }
 
-// Returns whether each of Menus.needs is met.
+// Returns whether each need is met.
 fn met_needs(menus: Menus, block: [u8]) -> List<Bool> {
-  claim result.size == menus.needs.size
+  claim result.size == menus.need_gates.size
   claim every need, met in result { met == rules.meets_need(menus, need, block) }
 
   var is_met = List<Bool>()
-  for gate in menus.needs {
+  for gate in menus.need_gates {
     // This is why one pass is enough, however long a chain of needs is.
     invariant every need, met in is_met { met == rules.meets_need(menus, need, block) }
 
@@ -41,7 +41,7 @@ fn met_needs(menus: Menus, block: [u8]) -> List<Bool> {
   is_met
 }
 
-// `is_met` has an entry for each of Menus.needs so far, which includes all of this question's.
+// `is_met` has an entry for each need so far, which includes all of this question's.
 fn is_in_effect(menus: Menus, index: Size, is_met: [Bool]) -> Bool {
   menus.questions[index].needs.all(need => is_met[need])
 }
@@ -59,13 +59,13 @@ fn counts(menus: Menus, condition: Condition, is_met: [Bool], block: [u8]) -> Bo
   }
 }
 
-// Returns the needs that decide whether these answers are in effect, in Menus.needs' order.
+// Returns the needs that decide whether these answers are in effect, in order.
 pub fn needs_behind(menus: Menus, answers: [Answer]) -> List<Size> {
   var pending = answers.flat_map(answer => menus.questions[answer.question].needs)
   var found = BitSet.new()
   while pending.pop() is some(need) {
     if not found.add(need) { continue }
-    for named in menus.gates[menus.needs[need]].named {
+    for named in menus.gates[menus.need_gates[need]].named {
       pending.extend(menus.questions[named].needs)
     }
   }

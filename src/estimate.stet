@@ -1,11 +1,11 @@
 // Works out a cost that the rest of any plan must reach, to steer the search.
 //
 // It looks for *landmarks*: groups of actions of which every plan has to take one. If a landmark's
-// actions all need the same closed gate, or all undo the same goal, that leads to another. A chain
-// of needs has one for each step down it. Only landmarks with no action in common are added up, so
-// the cost is never too high.
+// actions are all behind the same closed gate, or all undo the same goal, that leads to another. A
+// chain of needs has one for each step down it. Only landmarks with no action in common are added
+// up, so the cost is never too high.
 import bitset { BitSet }
-import ./cells { Need }
+import ./cells { Formula }
 import ./puzzle { Cost, Puzzle }
 
 // `landmarks` counts even those that have an action in common. So it can overstate the edits that
@@ -55,14 +55,14 @@ fn Tally.must_make(edit self, fact: Size) {
   if @seen_facts.add(fact) { @facts_to_make.push(fact) }
 }
 
-fn Tally.must_meet(edit self, need: Need) {
-  if @puzzle.is_met(need, @state) { return }
-  match need {
+fn Tally.must_meet(edit self, formula: Formula) {
+  if @puzzle.is_met(formula, @state) { return }
+  match formula {
     :fact(fact) => @must_make(fact)
     :all_of(parts) => for part in parts { @must_meet(part) }
     :any_of(_) => {
       var openers = List<Size>()
-      @puzzle.add_openers(need, @state, edit openers)
+      @puzzle.add_openers(formula, @state, edit openers)
       @add_landmark(openers)
     }
   }

@@ -49,7 +49,7 @@ fn Judge.has_only_firm_needs(self, request: Answer) -> Bool {
 
 fn with_firm_needs(take menus: Menus) -> Menus {
   var dropped = BitSet.new()
-  for need, gate in menus.needs {
+  for need, gate in menus.need_gates {
     reads_the_sum = menus.gates[gate].named.any(index => {
       named = menus.questions[index]
       menus.is_under_the_sum(named.field) or named.needs.any(earlier => dropped.has(earlier))

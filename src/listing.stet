@@ -231,8 +231,8 @@ fn Run.warnings(self, requested: Set<Answer>) -> List<Text> {
   for request in @requests {
     question = @menus.questions[request.question]
     if not @menus.is_available(question, @end) {
-      needs = @menus.closed_gates_text(question, @end)
-      rows.push("{question.name} has its answer but is hidden (shown when: {needs})")
+      shown_when = @menus.closed_gates_text(question, @end)
+      rows.push("{question.name} has its answer but is hidden (shown when: {shown_when})")
     }
   }
 

@@ -245,8 +245,8 @@ fn explain_conflict(conflict: Conflict, menus: Menus, block: [u8]) -> Text {
       "{menus.answer_text(request)} would change {menus.questions[lock].name}, which is locked"
     :clash(first, second) => "{menus.answer_text(first)} and {menus.answer_text(second)} give the same bits different values"
     :unreachable([request]) => {
-      needs = menus.closed_gates_text(menus.questions[request.question], block)
-      "{menus.answer_text(request)} can't be entered, as no edits reveal it (shown when: {needs})"
+      shown_when = menus.closed_gates_text(menus.questions[request.question], block)
+      "{menus.answer_text(request)} can't be entered, as no edits reveal it (shown when: {shown_when})"
     }
     :unreachable(requests) => {
       answers = requests.map(request => menus.answer_text(request)).join(", ")

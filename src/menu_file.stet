@@ -13,7 +13,7 @@ const max_block_size = 1 << 48
 type Scope { line_number: Int = 0, is_locked: Bool = false, clauses: List<Size> = [] }
 
 // The gates that a line ends with.
-type Clause { line_number: Int, when: Size?, needs: Size? }
+type Clause { line_number: Int, when_gate: Size?, need_gate: Size? }
 
 pub fn parse(text: Str) -> Menus {
   var declarations = lines.split(text)
@@ -63,10 +63,10 @@ pub fn parse(text: Str) -> Menus {
 
   var clauses = List<Clause>()
   for edit line in condition_lines {
-    when = read_gate(edit line, "when", edit menus)
-    needs = read_gate(edit line, "needs", edit menus)
+    when_gate = read_gate(edit line, "when", edit menus)
+    need_gate = read_gate(edit line, "needs", edit menus)
     line.demand_end()
-    clauses.push(Clause { line_number: line.number, when, needs })
+    clauses.push(Clause { line_number: line.number, when_gate, need_gate })
   }
 
   attach_gates(edit menus, clauses, clauses_by_question)
@@ -82,14 +82,14 @@ fn read_gate(edit line: Line, keyword: Str, edit menus: Menus) -> Size? {
 
 // Gives each question the gates of its own line, and of the menus around it.
 fn attach_gates(edit menus: Menus, clauses: [Clause], clauses_by_question: [List<Size>]) {
-  menus.needs = needs_in_order(menus, clauses, clauses_by_question)
+  menus.need_gates = need_gates_in_order(menus, clauses, clauses_by_question)
   var positions = Map<Size, Size>()
-  for position, gate in menus.needs { positions[gate] = position }
+  for position, gate in menus.need_gates { positions[gate] = position }
 
   for index, edit question in menus.questions {
     for clause in clauses_by_question[index] {
-      if clauses[clause].when is some(gate) { question.gates.push(gate) }
-      if clauses[clause].needs is some(gate) {
+      if clauses[clause].when_gate is some(gate) { question.gates.push(gate) }
+      if clauses[clause].need_gate is some(gate) {
         question.gates.push(gate)
         question.needs.push(positions.get(gate) else panic("each `needs` has a position"))
       }
@@ -98,13 +98,13 @@ fn attach_gates(edit menus: Menus, clauses: [Clause], clauses_by_question: [List
 }
 
 // Returns the `needs` gates, each after those of the questions that it names. Refuses a loop.
-fn needs_in_order(
+fn need_gates_in_order(
   menus: Menus,
   clauses: [Clause],
   clauses_by_question: [List<Size>],
 ) -> List<Size> {
   dependencies = Graph.of(clauses, (edges, clause) => {
-    gate = clause.needs else return
+    gate = clause.need_gate else return
     for named in menus.gates[gate].named {
       for other in clauses_by_question[named] { edges.add(other) }
     }
@@ -112,7 +112,7 @@ fn needs_in_order(
 
   order = dependencies.reverse_toposort() catch cycle {
     first = clauses[cycle.nodes[0]]
-    gate = first.needs else panic("only a `needs` leads anywhere")
+    gate = first.need_gate else panic("only a `needs` leads anywhere")
     next = Int(cycle.nodes[1 % cycle.nodes.size])
     looped = menus.gates[gate].named.first_where(named => clauses_by_question[named].has(next))
       else panic("each step of a loop is through a named question")
@@ -120,7 +120,7 @@ fn needs_in_order(
     fail Mistake { line_number: first.line_number, message }
   }
 
-  order.filter_map(clause => clauses[clause].needs)
+  order.filter_map(clause => clauses[clause].need_gate)
 }
 
 // Reads the `locked` that may end a line, and sets the line aside if conditions follow. Adds both

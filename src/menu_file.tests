@@ -182,9 +182,9 @@ test "`needs` follows `when`, hides a question as that does, and covers all that
   expect menus.gates.map(gate => gate.text)
     == ["D == on", "C == on", "D != on", "A == off", "(D == on or D == off)"]
   expect menus.questions.map(question => question.gates) == [[0, 1, 2], [0, 1, 3], [4], []]
-  expect menus.questions.map(question => question.needs.map(need => menus.needs[need]))
+  expect menus.questions.map(question => question.needs.map(need => menus.need_gates[need]))
     == [[1, 2], [1], [4], []]
-  expect menus.needs == [4, 1, 2]
+  expect menus.need_gates == [4, 1, 2]
 }
 
 test "a line has at most one `needs`, which comes last" {

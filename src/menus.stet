@@ -1,5 +1,9 @@
 // The menu definitions: where each question stores its answer, which answers it allows, and when
 // it's available.
+//
+// A *gate* is any condition that can hide a question, and is known by its index in Menus.gates. A
+// *need* is a `needs` condition, and is known by its index in Menus.need_gates. Each need comes
+// after those of the questions that it names.
 import ./checksum { Checksum }
 import ./field { Field }
 import ./rules
@@ -10,8 +14,8 @@ pub data Menus {
   questions: List<Question> = [],
   by_name: Map<Text, Size> = Map(),  // each question's index
   gates: List<Gate> = [],
-  needs: List<Size> = [],      // the `needs` gates, each after those of the questions that it names
-  checksum: Checksum? = none,  // not among `questions`, since nobody can answer it
+  need_gates: List<Size> = [],  // the gate of each need
+  checksum: Checksum? = none,   // not among `questions`, since nobody can answer it
 }
 
 pub data Question {
@@ -19,8 +23,8 @@ pub data Question {
   field: Field,
   allowed: Allowed,
   is_locked: Bool = false,
-  gates: List<Size> = [],  // its own and those of the menus around it, as indexes in Menus.gates
-  needs: List<Size> = [],  // those of them that are `needs`, as indexes in Menus.needs
+  gates: List<Size> = [],  // its own and those of the menus around it
+  needs: List<Size> = [],  // its own and those of the menus around it
 }
 
 pub type Allowed = options(List<Option>) | range(Range)
@@ -134,7 +138,7 @@ pub fn Menus.closed_gates_text(self, question: Question, block: [u8]) -> Text {
 
 // Spells out all of the question's `needs` conditions.
 pub fn Menus.needs_text(self, question: Question) -> Text {
-  question.needs.map(need => @gates[@needs[need]].text).join("; ")
+  question.needs.map(need => @gates[@need_gates[need]].text).join("; ")
 }
 
 // Spells out an answer as a profile would.

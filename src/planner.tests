@@ -97,8 +97,8 @@ fn has_spare_edit(world: World, edits: [Answer]) -> Bool {
   var block = world.start
   for at, change in edits {
     before = replace(edit block, world.settings[change.question].written(block, change.value))
-    needs_reason = block == before or not world.requests.has((change.question, change.value))
-    if needs_reason and works(world, edits[..at] + edits[at + 1..]) { return true }
+    may_be_spare = block == before or not world.requests.has((change.question, change.value))
+    if may_be_spare and works(world, edits[..at] + edits[at + 1..]) { return true }
   }
 
   false

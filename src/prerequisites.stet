@@ -14,7 +14,7 @@ type Visit = enter(Size) | leave(Size)
 pub fn editable_questions(menus: Menus, sharing: Sharing, requests: [Answer]) -> List<Size> {
   var visits = List<Visit>()
   for need in effect.needs_behind(menus, requests) {
-    add_visits(menus, sharing, menus.needs[need], edit visits)
+    add_visits(menus, sharing, menus.need_gates[need], edit visits)
   }
 
   for index in requests.map(request => request.question).sorted() { visits.push(:enter(index)) }

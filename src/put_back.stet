@@ -105,7 +105,7 @@ fn History.ends_well(self, restore: Answer, requests: [Answer], edit obstacles: 
   if @menus.is_under_the_sum(field) { return true }
   lapsed = effect.first_ineffective(@menus, requests, end) else return true
   needs = effect.needs_behind(@menus, requests.filter(request => request.question == lapsed))
-  @add_named(needs.map(need => @menus.needs[need]), edit obstacles)
+  @add_named(needs.map(need => @menus.need_gates[need]), edit obstacles)
   false
 }
 

@@ -7,7 +7,7 @@
 //
 // A choice is *settled* once it's met and no action that still matters could undo that. The state
 // has a bit for this, so that it can forget which way the choice was met.
-import ./cells { Need }
+import ./cells { Formula }
 import ./demands { Terms }
 import ./menus { Answer }
 
@@ -38,7 +38,7 @@ pub data PackedFact {
 
 pub fn PackedFact.admits(self, bits: u64) -> Bool { @low <= bits <= @high }
 
-// What all the makers of a fact, taken together, need open and write to each cell.
+// What all the makers of a fact, taken together, wait for and write to each cell.
 pub data Footprint { gates: Set<Size> = Set(), writes: Map<Size, Span> = Map() }
 
 fn Footprint.add(edit self, action: Action) {
@@ -90,7 +90,7 @@ pub data Puzzle {
   cells: List<Cell>,
   facts: List<PackedFact>,
   footprints: List<Footprint>,  // one for each fact
-  gates: List<Need>,
+  gates: List<Formula>,
   actions: List<Action>,
   goals: List<Size>,  // facts, with each before those of the questions that reveal its question
   terms: Terms,
@@ -217,17 +217,17 @@ pub inline fn Puzzle.holds(self, fact: Size, state: [u64]) -> Bool {
   limits.admits(state[limits.slot.word] & limits.slot.mask)
 }
 
-pub fn Puzzle.is_met(self, need: Need, state: [u64]) -> Bool {
-  need.is_met(fact => @holds(fact, state))
+pub fn Puzzle.is_met(self, formula: Formula, state: [u64]) -> Bool {
+  formula.is_met(fact => @holds(fact, state))
 }
 
-// Adds actions of which at least one has to be taken before an unmet need can be met.
-pub fn Puzzle.add_openers(self, need: Need, state: [u64], edit actions: List<Size>) {
-  match need {
+// Adds actions of which at least one has to be taken before an unmet formula can be met.
+pub fn Puzzle.add_openers(self, formula: Formula, state: [u64], edit actions: List<Size>) {
+  match formula {
     :fact(fact) => actions.extend(@facts[fact].makers)
     :any_of(parts) => for part in parts { @add_openers(part, state, edit actions) }
     :all_of(parts) => {
-      unmet = parts.first_where(part => not @is_met(part, state)) else panic("the need is unmet")
+      unmet = parts.first_where(part => not @is_met(part, state)) else panic("the formula is unmet")
       @add_openers(unmet, state, edit actions)
     }
   }

@@ -1,9 +1,9 @@
 // Finds what can still matter from a state, so that the search can forget the rest. Two routes that
 // met a goal through different prerequisites then arrive at the same state.
 //
-// A fact is *needed* if it's a goal, or a relevant action's gate mentions it. So are a choice's
+// A fact is *watched* if it's a goal, or a relevant action's gate mentions it. So are a choice's
 // facts, if it's unmet or a relevant action could leave it so. An action is relevant if it makes a
-// needed fact that's false now, or that a relevant action could make false. Any plan still works
+// watched fact that's false now, or that a relevant action could make false. Any plan still works
 // without its other actions, and taking a relevant one never makes more things matter.
 import bitset { BitSet }
 import ./puzzle { Choice, Puzzle, Span }
@@ -12,8 +12,8 @@ pub type Relevance {
   puzzle: read Puzzle,
   spans: List<Span>,           // for each cell, what it holds now or a relevant action writes
   safe_choices: List<Choice>,  // the unsettled ones that are met anywhere in those spans
-  needed: BitSet = BitSet.new(),
-  in_doubt: BitSet = BitSet.new(),  // needed facts that are false somewhere in their cell's span
+  watched: BitSet = BitSet.new(),
+  in_doubt: BitSet = BitSet.new(),  // watched facts that are false somewhere in their cell's span
   seen_gates: BitSet = BitSet.new(),
   to_follow: List<Size> = [],  // facts that have just come into doubt
   widened: Set<Size> = Set(),  // cells whose facts have yet to be checked against their spans
@@ -22,7 +22,7 @@ pub type Relevance {
 pub fn Relevance.new(puzzle: Puzzle, state: [u64]) -> Relevance {
   spans = puzzle.cells.map(cell => Span.of(state[cell.slot.word] & cell.slot.mask))
   var relevance = Relevance { puzzle, spans, safe_choices: puzzle.unsettled_choices(state) }
-  for goal in puzzle.goals { relevance.need(goal) }
+  for goal in puzzle.goals { relevance.watch(goal) }
   loop {
     relevance.follow_all()
     relevance.check_choices()
@@ -36,7 +36,7 @@ fn Relevance.follow_all(edit self) {
     while @to_follow.pop() is some(fact) { @follow(fact) }
     for cell in replace(edit @widened, Set()) {
       for fact in puzzle.cells[cell].facts {
-        if @needed.has(fact) { @check(fact) }
+        if @watched.has(fact) { @check(fact) }
       }
     }
   }
@@ -48,7 +48,7 @@ fn Relevance.check_choices(edit self) {
   is_safe = terms.evaluate(fact => @is_safe(fact))
   doubted = @safe_choices.filter(choice => not is_safe[choice.root]).map(choice => choice.root)
   @safe_choices.retain(choice => is_safe[choice.root])
-  for fact in terms.facts_of(doubted) { @need(fact) }
+  for fact in terms.facts_of(doubted) { @watch(fact) }
 }
 
 pub fn Relevance.actions(self) -> BitSet {
@@ -61,11 +61,11 @@ pub fn Relevance.actions(self) -> BitSet {
   actions
 }
 
-// Settles the safe choices, and resets each cell that no needed fact is about.
+// Settles the safe choices, and resets each cell that no watched fact is about.
 pub fn Relevance.forget_the_rest(self, edit state: [u64]) {
   for choice in @safe_choices { state[choice.slot.word] |= choice.slot.mask }
   for cell in @puzzle.cells {
-    if cell.goal is none and not cell.facts.any(fact => @needed.has(fact)) {
+    if cell.goal is none and not cell.facts.any(fact => @watched.has(fact)) {
       state[cell.slot.word] &= ~cell.slot.mask
     }
   }
@@ -76,7 +76,7 @@ fn Relevance.follow(edit self, fact: Size) {
   puzzle = @puzzle
   footprint = puzzle.footprints[fact]
   for gate in footprint.gates {
-    if @seen_gates.add(gate) { puzzle.gates[gate].each_fact(other => @need(other)) }
+    if @seen_gates.add(gate) { puzzle.gates[gate].each_fact(other => @watch(other)) }
   }
 
   for cell, written in footprint.writes {
@@ -87,8 +87,8 @@ fn Relevance.follow(edit self, fact: Size) {
   }
 }
 
-inline fn Relevance.need(edit self, fact: Size) {
-  if @needed.add(fact) { @check(fact) }
+inline fn Relevance.watch(edit self, fact: Size) {
+  if @watched.add(fact) { @check(fact) }
 }
 
 inline fn Relevance.check(edit self, fact: Size) {

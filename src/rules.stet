@@ -37,11 +37,11 @@ pub spec fn is_in_effect(menus: Menus, index: Int, block: [u8]) -> Bool {
   every need in question.needs { meets_need(menus, need, block) }
 }
 
-// `need` is an index in Menus.needs.
+// `need` is an index in Menus.need_gates.
 pub spec fn meets_need(menus: Menus, need: Int, block: [u8]) -> Bool {
   decreases (max(need, 0), 1, 0)
 
-  number = menus.needs.get(need) else return false
+  number = menus.need_gates.get(need) else return false
   gate = menus.gates.get(number) else return false
   is_true_in_effect(menus, gate.condition, need, block)
 }

@@ -9,8 +9,8 @@ pub fn trim(puzzle: Puzzle, take plan: List<Size>) -> List<Size> {
     var at = 0, state = copy puzzle.start
     while at < plan.size {
       action = puzzle.actions[plan[at]]
-      needs_reason = action.is_extra or not puzzle.would_change_block(action, state)
-      if needs_reason and without(puzzle, plan, at) is some(shorter) {
+      may_be_spare = action.is_extra or not puzzle.would_change_block(action, state)
+      if may_be_spare and without(puzzle, plan, at) is some(shorter) {
         plan = shorter
       } else {
         action.apply(edit state)
