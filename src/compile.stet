@@ -61,7 +61,7 @@ pub fn compile(
   turns = turns_by_cell(menus, cells, editable)
   goals.extend(demanded.map(goal => (goal, turns[all_facts[goal].cell])))
   goals.sort_by_int(((_, turn)) => turn)
-  choices = demands.choices.map(root => {
+  forks = demands.forks.map(root => {
     (root, demands.terms.facts_of([root]).map(fact => turns[all_facts[fact].cell]).min() else 0)
   })
 
@@ -80,8 +80,8 @@ pub fn compile(
   for number, fact in all_facts { puzzle.cells[fact.cell].facts.push(number) }
   for (goal, _) in goals { puzzle.cells[all_facts[goal].cell].goal = goal }
   for fact in wanted { puzzle.cells[fact.cell].is_requested = true }
-  for (root, turn) in choices.sorted_by(((_, turn)) => turn) {
-    puzzle.add_choice(root, goals.partition_point(goal => goal.1 <= turn))
+  for (root, turn) in forks.sorted_by(((_, turn)) => turn) {
+    puzzle.add_fork(root, goals.partition_point(goal => goal.1 <= turn))
   }
 
   asked = Map.of(requests + sharers, request => (request.question, request.value))

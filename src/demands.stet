@@ -6,9 +6,10 @@ import bitset { BitSet }
 import ./cells { Cells, Fact, Facts, Formula }
 import ./menus { Answer, Condition, Menus }
 
-// `facts` has at most one for each cell, and none for a requested cell. `choices` are the demands
-// that can be met in several ways, each as the index of an `any_of` among the terms.
-pub data Demands { facts: List<Fact>, choices: List<Size>, terms: Terms }
+// `facts` has at most one for each cell, and none for a requested cell. A *fork* is a demand
+// that can be met in several ways, and `forks` has each as the index of an `any_of` among the
+// terms.
+pub data Demands { facts: List<Fact>, forks: List<Size>, terms: Terms }
 
 pub type Terms { terms: List<Term> = [] }
 type Term = fact(Size) | all_of(List<Size>) | any_of(List<Size>)
@@ -26,7 +27,7 @@ type Builder {
   outcomes: Map<(Size, Bool), Size> = Map(),  // the terms for each need to be true, and false
 }
 
-// `needs` has all those behind the requests, in order. The choices' facts are added to `facts`.
+// `needs` has all those behind the requests, in order. The forks' facts are added to `facts`.
 pub fn Demands.new(
   menus: Menus,
   cells: Cells,
@@ -43,15 +44,15 @@ pub fn Demands.new(
     }
   }
 
-  // The second round starts from what the first has learned. Otherwise each choice in a menu would
+  // The second round starts from what the first has learned. Otherwise each fork in a menu would
   // repeat that menu's needs, and none could be settled before those were.
   requested_count = builder.known.size
   _ = builder.restate(requests, needs)
-  choices = builder.restate(requests, needs)
-  builder.demands(builder.known.values()[requested_count..], choices, edit facts)
+  forks = builder.restate(requests, needs)
+  builder.demands(builder.known.values()[requested_count..], forks, edit facts)
 }
 
-// Adds the facts that there's no way around to those that are known, and returns the choices.
+// Adds the facts that there's no way around to those that are known, and returns the forks.
 fn Builder.restate(edit self, requests: [Answer], needs: [Size]) -> List<Size> {
   for need in needs {
     for outcome in [true, false] {
@@ -61,17 +62,17 @@ fn Builder.restate(edit self, requests: [Answer], needs: [Size]) -> List<Size> {
   }
 
   var pending = requests.flat_map(request => @needs_of(request.question, true)).reversed()
-  var choices = List<Size>(), seen = BitSet.new()
+  var forks = List<Size>(), seen = BitSet.new()
   while pending.pop() is some(term) {
     if not seen.add(term) { continue }
     match @terms.key_at(term) {
       :fact(number) => if not @learn(@facts.get(number)) { return [impossible] }
       :all_of(parts) => pending.extend(parts.reversed())
-      :any_of(_) => choices.push(term)
+      :any_of(_) => forks.push(term)
     }
   }
 
-  choices
+  forks
 }
 
 // Returns false if the fact contradicts what's known.
@@ -145,7 +146,7 @@ fn Builder.demands(self, take required: List<Fact>, roots: [Size], edit facts: F
     })
   }
 
-  Demands { facts: required, choices: roots.map(root => moved_to[root]), terms: Terms { terms } }
+  Demands { facts: required, forks: roots.map(root => moved_to[root]), terms: Terms { terms } }
 }
 
 // Returns whether each term is met.
@@ -180,8 +181,8 @@ pub fn Terms.missing_facts(self, roots: [Size], is_met: [Bool]) -> List<Size> {
 }
 
 // Returns several such lists for an unmet term, going down a chain of needs. Where a term lacks
-// more than one part, it's a *step*: the first part is in one layer, and the last starts the next.
-// This stops where some way down has no more steps, or at terms that an earlier call followed.
+// more than one part, it's a *link*: the first part is in one layer, and the last starts the next.
+// This stops where some way down has no more links, or at terms that an earlier call followed.
 pub fn Terms.missing_layers(
   self,
   root: Size,
@@ -190,7 +191,7 @@ pub fn Terms.missing_layers(
 ) -> List<List<Size>> {
   var layers = List<List<Size>>(), pending: List<Size> = [root], seen = BitSet.new()
   while not pending.is_empty() {
-    var facts = List<Size>(), steps = List<(Size, Size)>()
+    var facts = List<Size>(), links = List<(Size, Size)>()
     while pending.pop() is some(term) {
       if not seen.add(term) { continue }
       match @terms[term] {
@@ -199,18 +200,18 @@ pub fn Terms.missing_layers(
         :all_of(parts) => {
           first = parts.first_where(part => not is_met[part]) else panic("the term is unmet")
           last = parts.last_where(part => not is_met[part]) else panic("the term is unmet")
-          if first == last { pending.push(first) } else { steps.push((first, last)) }
+          if first == last { pending.push(first) } else { links.push((first, last)) }
         }
       }
     }
 
-    // A way down that steps to a term which was already reached still has this layer to cross.
-    steps.retain(((_, last)) => not seen.has(last))
-    if facts.is_empty() and not steps.any(((_, last)) => followed.has(last)) {
-      pending = steps.map(((_, last)) => last)
+    // A way down that leads to a term which was already reached still has this layer to cross.
+    links.retain(((_, last)) => not seen.has(last))
+    if facts.is_empty() and not links.any(((_, last)) => followed.has(last)) {
+      pending = links.map(((_, last)) => last)
     }
 
-    facts.append(@missing_facts(steps.map(((first, _)) => first), is_met))
+    facts.append(@missing_facts(links.map(((first, _)) => first), is_met))
     layers.push(facts)
   }
 

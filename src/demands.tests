@@ -22,7 +22,7 @@ fn demands_for(questions: Str, answers: Str) -> Demands {
 test "what there's no way around becomes one fact for each cell" {
   questions = "toggle C at 2 needs A >= 3 and B != 0\ntoggle D at 3 needs C == on and not A > 5"
   demands = demands_for(questions, "D = on")
-  expect demands.choices == []
+  expect demands.forks == []
     and demands.facts == [
       Fact { cell: 2, low: 1, high: 1 },
       Fact { cell: 0, low: 3, high: 5 },
@@ -30,30 +30,30 @@ test "what there's no way around becomes one fact for each cell" {
     ]
 }
 
-test "a requested answer settles a choice" {
+test "a requested answer settles a fork" {
   questions = "toggle C at 2 needs A == 1 or B == 1"
-  expect demands_for(questions, "C = on").choices.size == 1
+  expect demands_for(questions, "C = on").forks.size == 1
   expect demands_for(questions, "C = on\nA = 1")
-    == Demands { facts: [], choices: [], terms: Terms {} }
+    == Demands { facts: [], forks: [], terms: Terms {} }
   expect demands_for(questions, "C = on\nA = 2").facts == [Fact { cell: 1, low: 1, high: 1 }]
 }
 
-test "a fact that another answer needs settles a choice" {
+test "a fact that another answer needs settles a fork" {
   questions = "toggle C at 2 needs A == 1 or B == 1\ntoggle D at 3 needs A > 1"
   demands = demands_for(questions, "C = on\nD = on")
-  expect demands.choices == []
+  expect demands.forks == []
   expect demands.facts == [Fact { cell: 0, low: 2, high: 255 }, Fact { cell: 1, low: 1, high: 1 }]
 }
 
-test "needs that contradict each other leave a choice of nothing" {
+test "needs that contradict each other leave a fork with no way to meet it" {
   questions = "toggle C at 2 needs A == 1\ntoggle D at 3 needs {each("A == 2", "A != 1")}"
   demands = demands_for(questions, each("C = on\nD = on", "C = on\nA = 2"))
-  expect demands.choices == [0] and demands.terms == Terms { terms: [:any_of([])] }
+  expect demands.forks == [0] and demands.terms == Terms { terms: [:any_of([])] }
 }
 
 test "a need with many ways down to it is stated once" {
-  steps = List.filled_by(99, at => "toggle Q{at + 2} at 2 needs Q{at + 1} == on or Q{at} == off")
-  questions = "{steps.join("\n")}\ntoggle Q1 at 3\ntoggle Q0 at 4\ntoggle Top at 5 needs Q100 == on"
+  links = List.filled_by(99, at => "toggle Q{at + 2} at 2 needs Q{at + 1} == on or Q{at} == off")
+  questions = "{links.join("\n")}\ntoggle Q1 at 3\ntoggle Q0 at 4\ntoggle Top at 5 needs Q100 == on"
   expect demands_for(questions, "Top = on").terms.terms.size < 400
 }
 
@@ -75,7 +75,7 @@ test "a block with the answers meets the demands just when the model has them in
       is_met = terms.evaluate(fact => built.facts[fact].admits(values[built.facts[fact].cell]))
       expect world.are_in_effect(block)
         == (built.demands.facts.all(fact => fact.admits(values[fact.cell]))
-          and built.demands.choices.all(root => is_met[root]))
+          and built.demands.forks.all(root => is_met[root]))
     }
   }
 }

@@ -35,9 +35,9 @@ test "any comparison with a question that isn't in effect is false, and `not` ma
 }
 
 test "a long chain, with many ways down it, takes one pass" {
-  steps =
+  links =
     List.filled_by(50_000, at => "toggle Q{at + 2} at 0 needs Q{at + 1} == on and Q{at} == on")
-  menus = menu_file.parse("size 2\n{steps.reversed().join("\n")}\ntoggle Q1 at 0\ntoggle Q0 at 1")
+  menus = menu_file.parse("size 2\n{links.reversed().join("\n")}\ntoggle Q1 at 0\ntoggle Q0 at 1")
   top = Answer { question: 0, value: 1 }
   expect first_ineffective(menus, [top], [1, 1]) is none
   expect first_ineffective(menus, [top], [1, 0]) == 0

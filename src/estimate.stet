@@ -2,7 +2,7 @@
 //
 // It looks for *landmarks*: groups of actions of which every plan has to take one. If a landmark's
 // actions are all behind the same closed gate, or all undo the same goal, that leads to another. A
-// chain of needs has one for each step down it. Only landmarks with no action in common are added
+// chain of needs has one for each of its links. Only landmarks with no action in common are added
 // up, so the cost is never too high.
 import bitset { BitSet }
 import ./cells { Formula }
@@ -34,15 +34,15 @@ pub fn remaining(puzzle: Puzzle, state: [u64]) -> Estimate? {
   }
 
   is_met = puzzle.terms.evaluate(fact => puzzle.holds(fact, state))
-  var unmet_choices = puzzle.unsettled_choices(state).filter(choice => not is_met[choice.root])
+  var unmet_forks = puzzle.unsettled_forks(state).filter(fork => not is_met[fork.root])
   while not tally.is_dead_end {
     if tally.facts_to_make.pop() is some(fact) {
       tally.add_landmark(puzzle.facts[fact].makers)
     } else if tally.gates_to_open.pop() is some(gate) {
       tally.must_meet(puzzle.gates[gate])
     } else {
-      choice = unmet_choices.pop() else return tally.total
-      layers = puzzle.terms.missing_layers(choice.root, is_met, edit tally.followed_terms)
+      fork = unmet_forks.pop() else return tally.total
+      layers = puzzle.terms.missing_layers(fork.root, is_met, edit tally.followed_terms)
       for facts in layers[1..] { tally.add_landmark(puzzle.makers_of(facts)) }
       tally.must_choose(puzzle.makers_of(layers[0]))
     }
@@ -68,7 +68,7 @@ fn Tally.must_meet(edit self, formula: Formula) {
   }
 }
 
-// If all of a choice's openers are hidden, those that could reveal any of them are a landmark too.
+// If all of a fork's openers are hidden, those that could reveal any of them are a landmark too.
 // Whichever is taken first can't be revealed by another of them, so they're left out of it.
 fn Tally.must_choose(edit self, take openers: List<Size>) {
   puzzle = @puzzle

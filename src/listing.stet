@@ -1,18 +1,18 @@
 // Describes what a plan did to a block.
 import ./effect
 import ./menus { Answer, Menus }
-import ./put_back { Step }
+import ./put_back { Move }
 import ./rules
 import ./sharing { Sharing }
 import ./wording
 
-// `end` is the block that the steps make of `start`, with its checksum stored.
+// `end` is the block that the moves make of `start`, with its checksum stored.
 pub data Run {
   menus: read Menus,
   start: [u8],
   end: [u8],
   requests: [Answer],
-  steps: [Step],
+  moves: [Move],
   is_shortest: Bool,
   puts_back: Bool = false,
 }
@@ -40,16 +40,16 @@ pub data Sum { from: u64, to: u64 }
 pub data Byte { offset: Size, from: u8, to: u8 }
 
 pub fn Run.listing(self) -> Listing {
-  spec edits = @steps.map(step => step.answer)
+  spec edits = @moves.map(move => move.answer)
   claim result.edits.map(row => row.answer) == edits
-  claim rules.planned_answers(result.edits) == rules.planned(@steps)
+  claim rules.planned_answers(result.edits) == rules.planned(@moves)
   claim rules.describes_edits(@menus, @start, @requests, edits, result.edits, @end)
-  claim rules.has_no_spare_edit(@menus, @start, @requests, rules.planned(@steps))
+  claim rules.has_no_spare_edit(@menus, @start, @requests, rules.planned(@moves))
   claim rules.explains_edits(
     @menus,
     @start,
     @requests,
-    rules.planned(@steps),
+    rules.planned(@moves),
     rules.planned_roles(result.edits),
   )
 
@@ -62,8 +62,8 @@ pub fn Run.listing(self) -> Listing {
   }
 
   requested = Set.of(@requests)
-  answers = @steps.map(step => step.answer)
-  planned = @steps.filter(step => not step.is_restored).map(step => step.answer)
+  answers = @moves.map(move => move.answer)
+  planned = @moves.filter(move => not move.is_restored).map(move => move.answer)
   Listing {
     edits: @edit_rows(@roles(planned, requested)),
     others: @other_answers(answers, requested),
@@ -75,33 +75,33 @@ pub fn Run.listing(self) -> Listing {
   }
 }
 
-// `roles` has one for each step that isn't a restore.
+// `roles` has one for each move that isn't a restore.
 fn Run.edit_rows(self, roles: [Role]) -> List<Edit> {
-  proved require roles.size == rules.planned(@steps).size
+  proved require roles.size == rules.planned(@moves).size
   proved require every role in roles { role is not :restored }
 
-  spec edits = @steps.map(step => step.answer)
+  spec edits = @moves.map(move => move.answer)
   claim result.map(row => row.answer) == edits
-  claim rules.planned_answers(result) == rules.planned(@steps)
+  claim rules.planned_answers(result) == rules.planned(@moves)
   claim rules.planned_roles(result) == roles
   claim rules.describes_edits(@menus, @start, @requests, edits, result, @end)
 
   var block = copy @start, rows = List<Edit>(), planned_count = 0
-  for at, step in @steps {
+  for at, move in @moves {
     invariant block == rules.after(@menus, @start, edits[..at]) and rows.size == at
-    invariant planned_count == rules.planned(@steps[..at]).size and planned_count <= roles.size
-    invariant rules.planned_answers(rows) == rules.planned(@steps[..at])
+    invariant planned_count == rules.planned(@moves[..at]).size and planned_count <= roles.size
+    invariant rules.planned_answers(rows) == rules.planned(@moves[..at])
     invariant rules.planned_roles(rows) == roles[..planned_count]
     invariant every done, row in rows {
       rules.describes_edit(@menus, @start, @requests, edits, done, row, @end)
     }
 
-    field = @menus.questions[step.answer.question].field
-    role: Role = if step.is_restored { :restored } else { roles[planned_count] }
-    if step.is_restored and not @is_back(step.answer) { panic("a restore has to stay in place") }
-    if not step.is_restored { planned_count += 1 }
-    rows.push(Edit { answer: step.answer, from: field.load(block), role })
-    field.store(edit block, step.answer.value)
+    field = @menus.questions[move.answer.question].field
+    role: Role = if move.is_restored { :restored } else { roles[planned_count] }
+    if move.is_restored and not @is_back(move.answer) { panic("a restore has to stay in place") }
+    if not move.is_restored { planned_count += 1 }
+    rows.push(Edit { answer: move.answer, from: field.load(block), role })
+    field.store(edit block, move.answer.value)
   }
 
   rows
@@ -245,7 +245,7 @@ fn Run.warnings(self, requested: Set<Answer>) -> List<Text> {
   }
 
   rows.extend(@changes_of_effect())
-  if not @is_shortest and @steps.any(step => not requested.has(step.answer)) {
+  if not @is_shortest and @moves.any(move => not requested.has(move.answer)) {
     rows.push("each extra edit is needed here, but another plan may have fewer")
   }
 

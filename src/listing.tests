@@ -30,8 +30,8 @@ fn listing_for(
   requests = profile.parse(answers, menus)
   plan = planner.plan(menus, start, requests, Budget { extra_edits: 9, states })
   end = editor.apply(menus, start, requests, plan.edits)
-  steps = put_back.unrestored(plan.edits)
-  run = Run { menus, start, end, requests, steps, is_shortest: plan.is_shortest }
+  moves = put_back.unrestored(plan.edits)
+  run = Run { menus, start, end, requests, moves, is_shortest: plan.is_shortest }
   run.listing().text(menus).lines().map(line => "{line}")
 }
 
@@ -58,8 +58,8 @@ test "an extra edit that reveals nothing is needed for the first answer that it 
     """)
   (answers, name) = each(("Wake = on\nPort = on", "Wake"), ("Port = on\nWake = on", "Port"))
   requests = profile.parse("Free = off\n{answers}", menus)
-  steps = [Step { answer: Answer { question: 0, value: 1 } }]
-  run = Run { menus, start: [0, 1, 1, 0], end: [1, 1, 1, 0], requests, steps, is_shortest: true }
+  moves = [Move { answer: Answer { question: 0, value: 1 } }]
+  run = Run { menus, start: [0, 1, 1, 0], end: [1, 1, 1, 0], requests, moves, is_shortest: true }
   expect run.listing().text(menus).starts_with("extra     Power: off -> on (needed for {name})\n")
 }
 
@@ -123,13 +123,13 @@ fn check_listing(world: model.World, states: Size, cutoff: Cutoff, puts_back: Bo
   given = Inputs.of(world)
   plan = given.plan(Budget { extra_edits: 99, states }, cutoff) catch _ { return }
   Inputs { menus, start, requests } = given
-  steps = if puts_back {
+  moves = if puts_back {
     put_back.restore(menus, start, requests, plan.edits)
   } else {
     put_back.unrestored(plan.edits)
   }
 
-  answers = steps.map(step => step.answer)
+  answers = moves.map(move => move.answer)
   edited = editor.apply(menus, start, requests, answers)
   survives = world.end_of(for_model(answers)) is some(block) and world.survives_sealing(block)
   end = seal.finish(menus, start, requests, edited) catch _ {
@@ -141,7 +141,7 @@ fn check_listing(world: model.World, states: Size, cutoff: Cutoff, puts_back: Bo
 
   var now = model.Progress { block: world.start }
   var told = world.settings.map(setting => setting.value_in(world.start))
-  run = Run { menus, start, end, requests, steps, is_shortest: plan.is_shortest, puts_back }
+  run = Run { menus, start, end, requests, moves, is_shortest: plan.is_shortest, puts_back }
   text = run.listing().text(menus)
   var edits = List<(Int, i128, Bool)>()
   for line in text.lines() {

@@ -179,13 +179,13 @@ fn run(options: Options) fails Failure {
   }
 
   puts_back = options.put_back
-  steps = if puts_back {
+  moves = if puts_back {
     put_back.restore(menus, start, requests, plan.edits)
   } else {
     put_back.unrestored(plan.edits)
   }
 
-  edited = editor.apply(menus, start, requests, steps.map(step => step.answer)) catch violation {
+  edited = editor.apply(menus, start, requests, moves.map(move => move.answer)) catch violation {
     panic("the plan breaks a rule: {violation}")
   }
 
@@ -193,7 +193,7 @@ fn run(options: Options) fails Failure {
     fail gave_up(explain_clash(clash, menus))
   }
 
-  made = Run { menus, start, end, requests, steps, is_shortest: plan.is_shortest, puts_back }
+  made = Run { menus, start, end, requests, moves, is_shortest: plan.is_shortest, puts_back }
   text = made.listing().text(menus)
   io.save(options.out.path(), end) catch e { fail Failure { exit: :write_failed, message: "{e}" } }
   io.write_stdout(text) catch e {

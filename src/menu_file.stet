@@ -115,7 +115,7 @@ fn need_gates_in_order(
     gate = first.need_gate else panic("only a `needs` leads anywhere")
     next = Int(cycle.nodes[1 % cycle.nodes.size])
     looped = menus.gates[gate].named.first_where(named => clauses_by_question[named].has(next))
-      else panic("each step of a loop is through a named question")
+      else panic("each link of a loop is through a named question")
     message = "{menus.questions[looped].name} needs itself, directly or through others"
     fail Mistake { line_number: first.line_number, message }
   }

@@ -300,12 +300,12 @@ pub fn World.left_over(self, edits: [(Int, i128)], end: i128) -> List<Int> {
 // Returns the edits with restores added, each with whether it's one. It tries every place for every
 // left-over setting, and starts again after each that works.
 pub fn World.put_back(self, plan: [(Int, i128)]) -> List<(Int, i128, Bool)> {
-  var steps = plan.map(((index, value)) => (index, value, false))
-  while @next_restore(steps.map(step => (step.0, step.1))) is some((at, index)) {
-    steps.insert(at, (index, @settings[index].value_in(@start), true))
+  var moves = plan.map(((index, value)) => (index, value, false))
+  while @next_restore(moves.map(move => (move.0, move.1))) is some((at, index)) {
+    moves.insert(at, (index, @settings[index].value_in(@start), true))
   }
 
-  steps
+  moves
 }
 
 // Returns where it goes, and the question.

@@ -14,8 +14,8 @@ import ./rules
 import ./seal
 import ./sharing { Sharing }
 
-// An edit that the search made, or one that was added here.
-pub data Step { answer: Answer, is_restored: Bool = false }
+// One edit of the finished plan, which is either the search's or a restore that was added here.
+pub data Move { answer: Answer, is_restored: Bool = false }
 
 // `obstacles` has the questions whose bits kept the restore from working. It's only worth trying
 // again once another restore has touched one of them.
@@ -24,18 +24,18 @@ type Candidate { restore: Answer, obstacles: BitSet? = none }
 // A plan as it's being added to.
 type History {
   menus: read Menus,
-  steps: List<Step>,
-  replaced: List<u64>,  // the value that each step replaces
+  moves: List<Move>,
+  replaced: List<u64>,  // the value that each move replaces
   end: List<u8>,
 }
 
 // Returns the plan's edits, with a restore added wherever one works.
-pub fn restore(menus: Menus, start: [u8], requests: [Answer], edits: [Answer]) -> List<Step> {
+pub fn restore(menus: Menus, start: [u8], requests: [Answer], edits: [Answer]) -> List<Move> {
   claim rules.planned(result) == edits
 
   sharing = Sharing.new(menus)
   var candidates = candidates_in_order(menus, start, requests, edits)
-  var history = History { menus, steps: unrestored(edits), replaced: [], end: start }
+  var history = History { menus, moves: unrestored(edits), replaced: [], end: start }
   history.replay_from(0)
   is_sum_shared = menus.checksum is some(sum) and not sharing.questions_on(sum.field).is_empty()
   while candidates.find_where(candidate => candidate.obstacles is none) is some(next) {
@@ -62,14 +62,14 @@ pub fn restore(menus: Menus, start: [u8], requests: [Answer], edits: [Answer]) -
     }
   }
 
-  history.steps
+  history.moves
 }
 
 // Returns the plan's edits as they are.
-pub fn unrestored(edits: [Answer]) -> List<Step> {
+pub fn unrestored(edits: [Answer]) -> List<Move> {
   claim rules.planned(result) == edits
 
-  edits.map(answer => Step { answer })
+  edits.map(answer => Move { answer })
 }
 
 // Returns the old answers of the unrequested questions that are edited, where they're allowed. The
@@ -131,7 +131,7 @@ fn History.suits_the_sum(
   false
 }
 
-// Returns the most steps that can come before the restore.
+// Returns the most moves that can come before the restore.
 fn History.latest_place(
   self,
   restore: Answer,
@@ -143,7 +143,7 @@ fn History.latest_place(
   @add_named(question.gates, edit obstacles)
 
   // A restore that fails does so anywhere back to the last edit on its bits.
-  var block = copy @end, at = @steps.size, has_failed = false
+  var block = copy @end, at = @moves.size, has_failed = false
   loop {
     if not has_failed and @menus.is_available(question, block) {
       if @works_at(at, block, restore, requests, edit obstacles) { return at }
@@ -152,7 +152,7 @@ fn History.latest_place(
 
     // From before the question's own last edit, nothing of the restore would be left.
     at -= 1
-    edited = @steps[at].answer.question
+    edited = @moves[at].answer.question
     if edited == restore.question { return none }
     field = @menus.questions[edited].field
     field.store(edit block, @replaced[at])
@@ -160,7 +160,7 @@ fn History.latest_place(
   }
 }
 
-// Whether the steps from here on can still be made after the restore, and leave it in place.
+// Whether the moves from here on can still be made after the restore, and leave it in place.
 fn History.works_at(
   self,
   at: Size,
@@ -172,14 +172,14 @@ fn History.works_at(
   field = @menus.questions[restore.question].field
   var block = copy before
   field.store(edit block, restore.value)
-  for step in @steps[at..] {
-    question = @menus.questions[step.answer.question]
+  for move in @moves[at..] {
+    question = @menus.questions[move.answer.question]
     if not @menus.is_available(question, block) {
       @add_named(question.gates, edit obstacles)
       return false
     }
 
-    question.field.store(edit block, step.answer.value)
+    question.field.store(edit block, move.answer.value)
   }
 
   if not @menus.is_under_the_sum(field) { return field.load(block) == restore.value }
@@ -189,7 +189,7 @@ fn History.works_at(
 }
 
 fn History.add_edited(self, edit questions: BitSet) {
-  for step in @steps { questions.add(step.answer.question) }
+  for move in @moves { questions.add(move.answer.question) }
 }
 
 fn History.add_named(self, gates: [Size], edit questions: BitSet) {
@@ -199,22 +199,22 @@ fn History.add_named(self, gates: [Size], edit questions: BitSet) {
 }
 
 fn History.insert(edit self, at: Size, restore: Answer) {
-  claim rules.planned(@steps) == rules.planned(old @steps)
+  claim rules.planned(@moves) == rules.planned(old @moves)
 
-  for later in reverse at..@steps.size {
-    @menus.questions[@steps[later].answer.question].field.store(edit @end, @replaced[later])
+  for later in reverse at..@moves.size {
+    @menus.questions[@moves[later].answer.question].field.store(edit @end, @replaced[later])
   }
 
-  @steps.insert(at, Step { answer: restore, is_restored: true })
+  @moves.insert(at, Move { answer: restore, is_restored: true })
   @replay_from(at)
 }
 
-// Makes the steps from here on, given that `end` is the block before them.
+// Makes the moves from here on, given that `end` is the block before them.
 fn History.replay_from(edit self, at: Size) {
   @replaced.truncate(at)
-  for step in @steps[at..] {
-    field = @menus.questions[step.answer.question].field
+  for move in @moves[at..] {
+    field = @menus.questions[move.answer.question].field
     @replaced.push(field.load(@end))
-    field.store(edit @end, step.answer.value)
+    field.store(edit @end, move.answer.value)
   }
 }

@@ -6,7 +6,7 @@ import ./profile
 import ./search { Budget }
 import ./worlds { Family }
 
-// Returns the steps for a plan that's written as `A=1 B=1`, with a * before each restore.
+// Returns the moves for a plan that's written as `A=1 B=1`, with a * before each restore.
 fn restored(questions: Str, answers: Str, plan: Str) -> Text {
   menus = menu_file.parse("size 8\n{questions}")
   edits = plan.words().map(word => {
@@ -15,11 +15,11 @@ fn restored(questions: Str, answers: Str, plan: Str) -> Text {
     Answer { question, value: value.to_u64() else panic("not a value") }
   })
 
-  steps = restore(menus, [0; 8], profile.parse(answers, menus), edits)
-  steps
-    .map(step => {
-      mark = if step.is_restored { "*" } else { "" }
-      "{mark}{menus.questions[step.answer.question].name}={step.answer.value}"
+  moves = restore(menus, [0; 8], profile.parse(answers, menus), edits)
+  moves
+    .map(move => {
+      mark = if move.is_restored { "*" } else { "" }
+      "{mark}{menus.questions[move.answer.question].name}={move.answer.value}"
     })
     .join(" ")
 }
@@ -141,12 +141,12 @@ const roomy = Budget { extra_edits: 99, states: 100_000 }
 // Returns how many restores there were, and how many of those came before one of the plan's edits.
 fn check_against_model(world: World, edits: [Answer]) -> (Int, Int) {
   given = Inputs.of(world)
-  steps = restore(given.menus, given.start, given.requests, edits)
-  expect steps.map(step => (Int(step.answer.question), i128(step.answer.value), step.is_restored))
+  moves = restore(given.menus, given.start, given.requests, edits)
+  expect moves.map(move => (Int(move.answer.question), i128(move.answer.value), move.is_restored))
     == world.put_back(for_model(edits))
 
-  last_planned = steps.find_last_where(step => not step.is_restored) else 0
-  (steps.size - edits.size, steps[..last_planned].count(step => step.is_restored))
+  last_planned = moves.find_last_where(move => not move.is_restored) else 0
+  (moves.size - edits.size, moves[..last_planned].count(move => move.is_restored))
 }
 
 test "the search's plans get the same restores as the model gives them" {

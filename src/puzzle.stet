@@ -5,8 +5,9 @@
 // An answer that an extra edit stores doesn't count until it's entered. So a requested cell that
 // this could happen to has a *mark*: one more cell, of one bit, that takes over its goal.
 //
-// A choice is *settled* once it's met and no action that still matters could undo that. The state
-// has a bit for this, so that it can forget which way the choice was met.
+// A *fork* is something that the answers need, and that can be met in several ways. It's *settled*
+// once it's met and no action that still matters could undo that. The state has a bit for this, so
+// that it can forget which way the fork was met.
 import ./cells { Formula }
 import ./demands { Terms }
 import ./menus { Answer }
@@ -83,7 +84,7 @@ pub fn Cost.plus(self, other: Cost) -> Cost {
 pub fn Action.cost(self) -> Cost { Cost { extra_edits: Int(@is_extra), edits: 1 } }
 
 // One of the roots of Puzzle.terms, the bit that says whether it's settled, and its turn.
-pub data Choice { root: Size, slot: Slot, goals_before: Size }
+pub data Fork { root: Size, slot: Slot, goals_before: Size }
 
 pub data Puzzle {
   start: State,
@@ -94,13 +95,13 @@ pub data Puzzle {
   actions: List<Action>,
   goals: List<Size>,  // facts, with each before those of the questions that reveal its question
   terms: Terms,
-  choices: List<Choice> = [],  // these have to be met too, and are in the same order
-  has_every_value: Bool,       // false if some values of a number were left out
+  forks: List<Fork> = [],  // these have to be met too, and are in the same order
+  has_every_value: Bool,   // false if some values of a number were left out
 }
 
-// Adds a choice that isn't settled yet. This has to come before the actions are added.
-pub fn Puzzle.add_choice(edit self, root: Size, goals_before: Size) {
-  @choices.push(Choice { root, slot: @add_bit(@choices.size), goals_before })
+// Adds a fork that isn't settled yet. This has to come before the actions are added.
+pub fn Puzzle.add_fork(edit self, root: Size, goals_before: Size) {
+  @forks.push(Fork { root, slot: @add_bit(@forks.size), goals_before })
 }
 
 // Makes room in the state for the next in a series of bits.
@@ -238,23 +239,21 @@ pub fn Puzzle.closed_gate(self, action: Action, state: [u64]) -> Size? {
   action.gates.first_where(gate => not @is_met(@gates[gate], state))
 }
 
-// Returns actions of which one has to be taken to meet the first goal or choice that's unmet. It's
+// Returns actions of which one has to be taken to meet the first goal or fork that's unmet. It's
 // none if the state meets them all.
 pub fn Puzzle.first_unmet_goal(self, state: [u64]) -> List<Size>? {
   met_count = @goals.find_where(goal => not @holds(goal, state)) else @goals.size
   is_met = @terms.evaluate(fact => @holds(fact, state))
-  for choice in @unsettled_choices(state) {
-    if choice.goals_before > met_count { break }
-    if not is_met[choice.root] {
-      return @makers_of(@terms.missing_facts([choice.root], is_met))
-    }
+  for fork in @unsettled_forks(state) {
+    if fork.goals_before > met_count { break }
+    if not is_met[fork.root] { return @makers_of(@terms.missing_facts([fork.root], is_met)) }
   }
 
   @facts[try @goals.get(met_count)].makers
 }
 
-pub fn Puzzle.unsettled_choices(self, state: [u64]) -> List<Choice> {
-  @choices.filter(choice => state[choice.slot.word] & choice.slot.mask == 0)
+pub fn Puzzle.unsettled_forks(self, state: [u64]) -> List<Fork> {
+  @forks.filter(fork => state[fork.slot.word] & fork.slot.mask == 0)
 }
 
 pub fn Puzzle.makers_of(self, facts: [Size]) -> List<Size> {

@@ -1,17 +1,17 @@
 // Finds what can still matter from a state, so that the search can forget the rest. Two routes that
 // met a goal through different prerequisites then arrive at the same state.
 //
-// A fact is *watched* if it's a goal, or a relevant action's gate mentions it. So are a choice's
+// A fact is *watched* if it's a goal, or a relevant action's gate mentions it. So are a fork's
 // facts, if it's unmet or a relevant action could leave it so. An action is relevant if it makes a
 // watched fact that's false now, or that a relevant action could make false. Any plan still works
 // without its other actions, and taking a relevant one never makes more things matter.
 import bitset { BitSet }
-import ./puzzle { Choice, Puzzle, Span }
+import ./puzzle { Fork, Puzzle, Span }
 
 pub type Relevance {
   puzzle: read Puzzle,
-  spans: List<Span>,           // for each cell, what it holds now or a relevant action writes
-  safe_choices: List<Choice>,  // the unsettled ones that are met anywhere in those spans
+  spans: List<Span>,       // for each cell, what it holds now or a relevant action writes
+  safe_forks: List<Fork>,  // the unsettled ones that are met anywhere in those spans
   watched: BitSet = BitSet.new(),
   in_doubt: BitSet = BitSet.new(),  // watched facts that are false somewhere in their cell's span
   seen_gates: BitSet = BitSet.new(),
@@ -21,11 +21,11 @@ pub type Relevance {
 
 pub fn Relevance.new(puzzle: Puzzle, state: [u64]) -> Relevance {
   spans = puzzle.cells.map(cell => Span.of(state[cell.slot.word] & cell.slot.mask))
-  var relevance = Relevance { puzzle, spans, safe_choices: puzzle.unsettled_choices(state) }
+  var relevance = Relevance { puzzle, spans, safe_forks: puzzle.unsettled_forks(state) }
   for goal in puzzle.goals { relevance.watch(goal) }
   loop {
     relevance.follow_all()
-    relevance.check_choices()
+    relevance.check_forks()
     if relevance.to_follow.is_empty() { return relevance }
   }
 }
@@ -42,12 +42,12 @@ fn Relevance.follow_all(edit self) {
   }
 }
 
-fn Relevance.check_choices(edit self) {
-  if @safe_choices.is_empty() { return }
+fn Relevance.check_forks(edit self) {
+  if @safe_forks.is_empty() { return }
   terms = @puzzle.terms
   is_safe = terms.evaluate(fact => @is_safe(fact))
-  doubted = @safe_choices.filter(choice => not is_safe[choice.root]).map(choice => choice.root)
-  @safe_choices.retain(choice => is_safe[choice.root])
+  doubted = @safe_forks.filter(fork => not is_safe[fork.root]).map(fork => fork.root)
+  @safe_forks.retain(fork => is_safe[fork.root])
   for fact in terms.facts_of(doubted) { @watch(fact) }
 }
 
@@ -61,9 +61,9 @@ pub fn Relevance.actions(self) -> BitSet {
   actions
 }
 
-// Settles the safe choices, and resets each cell that no watched fact is about.
+// Settles the safe forks, and resets each cell that no watched fact is about.
 pub fn Relevance.forget_the_rest(self, edit state: [u64]) {
-  for choice in @safe_choices { state[choice.slot.word] |= choice.slot.mask }
+  for fork in @safe_forks { state[fork.slot.word] |= fork.slot.mask }
   for cell in @puzzle.cells {
     if cell.goal is none and not cell.facts.any(fact => @watched.has(fact)) {
       state[cell.slot.word] &= ~cell.slot.mask

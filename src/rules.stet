@@ -6,7 +6,7 @@ import ./checksum { Checksum }
 import ./field { Field, bit_at }
 import ./listing { Byte, Edit, Listing, Other, Role, Sum }
 import ./menus { Answer, Condition, Menus, Question, Range }
-import ./put_back { Step }
+import ./put_back { Move }
 
 // Whether `left SYMBOL right` is true, for a symbol as it's written in a menu file.
 pub spec fn compares(left: Int, symbol: Str, right: Int) -> Bool {
@@ -242,8 +242,8 @@ pub spec fn total_before(sum: Checksum, block: [u8], end: Int) -> Int {
 }
 
 // The edits that aren't restores, in their order.
-pub spec fn planned(steps: [Step]) -> [Answer] {
-  steps.filter(step => not step.is_restored).map(step => step.answer)
+pub spec fn planned(moves: [Move]) -> [Answer] {
+  moves.filter(move => not move.is_restored).map(move => move.answer)
 }
 
 // The same, of a listing's rows.

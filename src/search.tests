@@ -158,7 +158,7 @@ test "routes that put an answer in effect in different ways are merged" {
   expect edit_count(plan(questions, repeated(70, "R# = off"))) == 140
 }
 
-test "a choice that's met isn't forgotten while a later edit could still undo it" {
+test "a fork that's met isn't forgotten while a later edit could still undo it" {
   questions = """
     toggle A at 0
     toggle B at 1 when never
@@ -202,7 +202,7 @@ test "routes are merged even while their menu's need has yet to be taken away an
   expect edit_count(plan(questions, "Door = on\n{repeated(40, "R# = off")}")) == 85
 }
 
-test "a choice among hidden questions is made without trying each route" {
+test "a fork among hidden questions is met without trying each route" {
   questions = repeated(40, """
     toggle A# at 1# bit 0
     toggle B# at 1# bit 1
@@ -240,14 +240,14 @@ fn check_chain(seed: u64, when_percent: Int, on_percent: Int) {
   requests = profile.parse("Q{length - 1} = on", menus)
   edits = fewest_edits[length - 1]
 
-  // Each toggle that's on reveals more edits to try at every step. The search gets a tenth of
+  // Each toggle that's on reveals more edits to try at every link. The search gets a tenth of
   // these.
   states = 10 * length * if on_percent == 0 { 10 } else { edits }
   found = planner.plan(menus, start, requests, Budget { ..roomy, states })
   expect found.is_shortest and found.edits.size == edits
 }
 
-test "a long chain of choices is followed without trying each way down" {
+test "a long chain of forks is followed without trying each way down" {
   for seed in 0..100 {
     check_chain(u64(seed), when_percent: 10 * (seed % 6), on_percent: 0)
   }

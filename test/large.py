@@ -194,14 +194,14 @@ def try_chains(length):
     assert "600 requested, 2400 extra and 1200 restored" in last_line
 
 
-def try_choices(length):
+def try_forks(length):
     """One chain of toggles, in which each needs either of the two before."""
 
     def gates_after(earlier):
         return [Need((q, 1, True) for q in earlier[-2:])] if len(earlier) > 1 else []
 
     questions = make_toggles(length, gates_after)
-    last_line = check_applied(f"{length} choices", questions, 0, [(questions[-1], 1)], 0)
+    last_line = check_applied(f"{length} forks", questions, 0, [(questions[-1], 1)], 0)
     assert f"1 requested and {length // 2 - 1} extra" in last_line
 
 
@@ -290,7 +290,7 @@ for widths in [[12], [24], [64], [8, 8, 8], [16, 16, 16], [8, 20, 32]]:
 
 try_chains(5)
 try_chains(3000)
-try_choices(3000)
+try_forks(3000)
 try_pages()
 try_checksum(65536)
 
