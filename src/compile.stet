@@ -1,7 +1,8 @@
 // Turns the menus, a block and the requested answers into a Puzzle.
+import ./agenda { Agenda }
 import ./candidates { Cutoff, Subject }
 import ./cells { Cells, Fact, Facts, Formula }
-import ./demands { Demands }
+import ./demands { Demands, Terms }
 import ./effect
 import ./field { Field }
 import ./layout { Layout }
@@ -30,59 +31,17 @@ pub fn compile(
   need_gates = needs.map(need => menus.need_gates[need])
   cells = Cells.new(relevant_fields(menus, sharing, editable, requests, need_gates))
 
-  var facts = Facts.new(), gates = Map<Size, Formula>()
-  for index in editable {
-    for gate in menus.questions[index].gates {
-      if not gates.has(gate) {
-        gates[gate] = facts.formula(cells, menus.gates[gate].condition, true)
-      }
-    }
-  }
-
+  var facts = Facts.new()
+  gates = gate_formulas(menus, cells, editable, edit facts)
   demands = Demands.new(menus, cells, requests, needs, edit facts)
-  demanded = demands.facts.map(fact => facts.number(fact))
   gate_facts = facts.list()
-  requested = Map.of(requests, request => (request.question, request.value))
-  var goals = List<(Size, Size)>()  // each with its turn
-  locked = requested.keys().filter(index => menus.questions[index].is_locked)
-  for turn, index in editable + locked {
-    value = requested.get(index) else continue
-    for part in cells.parts(menus.questions[index].field) {
-      piece = part.of_value(value)
-      goals.push((facts.number(Fact { cell: part.cell, low: piece, high: piece }), turn))
-    }
-  }
+  agenda = Agenda.new(menus, cells, requests, editable, demands, edit facts)
+  answer_facts = agenda.goals.filter(goal => goal.is_requested).map(goal => facts.get(goal.fact))
+  layout = Layout.new(cells, gate_facts, answer_facts)
 
-  all_facts = facts.list()
-  wanted = goals.map(((goal, _)) => all_facts[goal])
-  layout = Layout.new(cells, gate_facts, wanted)
-
-  // What's needed takes its turn with the answers, or a menu could be closed before it's met.
-  turns = turns_by_cell(menus, cells, editable)
-  goals.extend(demanded.map(goal => (goal, turns[all_facts[goal].cell])))
-  goals.sort_by_int(((_, turn)) => turn)
-  forks = demands.forks.map(root => {
-    (root, demands.terms.facts_of([root]).map(fact => turns[all_facts[fact].cell]).min() else 0)
-  })
-
-  var puzzle = Puzzle {
-    start: layout.pack(cells.fields.map(cell => cell.load(block))),
-    cells: layout.slots.map(slot => Cell { slot }),
-    facts: all_facts.map(fact => layout.fact(fact)),
-    footprints: List.filled(all_facts.size, Footprint {}),
-    gates: gates.values(),
-    actions: [],
-    goals: goals.map(((goal, _)) => goal),
-    terms: demands.terms,
-    has_every_value: true,
-  }
-
-  for number, fact in all_facts { puzzle.cells[fact.cell].facts.push(number) }
-  for (goal, _) in goals { puzzle.cells[all_facts[goal].cell].goal = goal }
-  for fact in wanted { puzzle.cells[fact.cell].is_requested = true }
-  for (root, turn) in forks.sorted_by(((_, turn)) => turn) {
-    puzzle.add_fork(root, goals.partition_point(goal => goal.1 <= turn))
-  }
+  start_values = cells.fields.map(cell => cell.load(block))
+  var puzzle = bare_puzzle(layout, start_values, facts.list(), gates.values(), demands.terms)
+  add_agenda(edit puzzle, agenda)
 
   asked = Map.of(requests + sharers, request => (request.question, request.value))
   all_gates = gates.keys() + need_gates
@@ -121,14 +80,51 @@ pub fn compile(
   puzzle
 }
 
-// Returns the position in `editable` of the first question on each cell, or 0 if there's none.
-fn turns_by_cell(menus: Menus, cells: Cells, editable: [Size]) -> List<Size> {
-  var turns = List.filled(cells.fields.size, Size(0))
-  for turn, index in reverse editable {
-    for part in cells.parts(menus.questions[index].field) { turns[part.cell] = turn }
+// Returns a formula for each gate of the editable questions, by the gate's index in the menus.
+fn gate_formulas(
+  menus: Menus,
+  cells: Cells,
+  editable: [Size],
+  edit facts: Facts,
+) -> Map<Size, Formula> {
+  var formulas = Map<Size, Formula>()
+  for index in editable {
+    for gate in menus.questions[index].gates {
+      if formulas.has(gate) { continue }
+      formulas[gate] = facts.formula(cells, menus.gates[gate].condition, true)
+    }
   }
 
-  turns
+  formulas
+}
+
+// Returns a puzzle with its cells and their facts, but no goals or actions yet.
+fn bare_puzzle(
+  layout: Layout,
+  start_values: [u64],
+  facts: [Fact],
+  take gates: List<Formula>,
+  take terms: Terms,
+) -> Puzzle {
+  var cells = layout.slots.map(slot => Cell { slot })
+  for number, fact in facts { cells[fact.cell].facts.push(number) }
+
+  Puzzle {
+    start: layout.pack(start_values),
+    cells,
+    facts: facts.map(fact => layout.fact(fact)),
+    footprints: List.filled(facts.size, Footprint {}),
+    gates,
+    actions: [],
+    goals: [],
+    terms,
+    has_every_value: true,
+  }
+}
+
+fn add_agenda(edit puzzle: Puzzle, agenda: Agenda) {
+  for goal in agenda.goals { puzzle.add_goal(goal.fact, goal.is_requested) }
+  for fork in agenda.forks { puzzle.add_fork(fork.root, agenda.goals_before(fork)) }
 }
 
 // Of equally good plans, the search tends to keep the one with earlier actions. A question that a

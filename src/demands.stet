@@ -27,7 +27,7 @@ type Builder {
   outcomes: Map<(Size, Bool), Size> = Map(),  // the terms for each need to be true, and false
 }
 
-// `needs` has all those behind the requests, in order. The forks' facts are added to `facts`.
+// `needs` has all those behind the requests, in order. The demands' facts are added to `facts`.
 pub fn Demands.new(
   menus: Menus,
   cells: Cells,
@@ -146,6 +146,7 @@ fn Builder.demands(self, take required: List<Fact>, roots: [Size], edit facts: F
     })
   }
 
+  for fact in required { _ = facts.number(fact) }
   Demands { facts: required, forks: roots.map(root => moved_to[root]), terms: Terms { terms } }
 }
 

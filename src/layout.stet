@@ -9,14 +9,14 @@ pub type Layout {
   word_count: Size,
 }
 
-pub fn Layout.new(cells: Cells, gate_facts: [Fact], goals: [Fact]) -> Layout {
-  var asked = List.filled(cells.fields.size, List<Fact>())
-  for fact in gate_facts { asked[fact.cell].push(fact) }
-  wanted = Map.of(goals, goal => (goal.cell, goal.low))
+pub fn Layout.new(cells: Cells, gate_facts: [Fact], answer_facts: [Fact]) -> Layout {
+  var facts_by_cell = List.filled(cells.fields.size, List<Fact>())
+  for fact in gate_facts { facts_by_cell[fact.cell].push(fact) }
+  answers_by_cell = Map.of(answer_facts, fact => (fact.cell, fact.low))
 
   var layout = Layout { bands: [], slots: [], word_count: 1 }, used_bits = 0
   for cell, field in cells.fields {
-    bands = Bands.new(field.max_value(), wanted.get(cell), asked[cell])
+    bands = Bands.new(field.max_value(), answers_by_cell.get(cell), facts_by_cell[cell])
     width = max(u64(bands.count() - 1).bit_width(), 1)
     if used_bits + width > 64 {
       layout.word_count += 1

@@ -83,7 +83,8 @@ pub fn Cost.plus(self, other: Cost) -> Cost {
 
 pub fn Action.cost(self) -> Cost { Cost { extra_edits: Int(@is_extra), edits: 1 } }
 
-// One of the roots of Puzzle.terms, the bit that says whether it's settled, and its turn.
+// One of the roots of Puzzle.terms, the bit that says whether it's settled, and how many of the
+// goals are worked on before it.
 pub data Fork { root: Size, slot: Slot, goals_before: Size }
 
 pub data Puzzle {
@@ -97,6 +98,14 @@ pub data Puzzle {
   terms: Terms,
   forks: List<Fork> = [],  // these have to be met too, and are in the same order
   has_every_value: Bool,   // false if some values of a number were left out
+}
+
+// Adds a goal, after those that are there. This has to come before the actions are added.
+pub fn Puzzle.add_goal(edit self, fact: Size, is_requested: Bool) {
+  @goals.push(fact)
+  edit cell = @cells[@facts[fact].cell]
+  cell.goal = fact
+  if is_requested { cell.is_requested = true }
 }
 
 // Adds a fork that isn't settled yet. This has to come before the actions are added.
