@@ -1,4 +1,5 @@
 // Turns the menus, a block and the requested answers into a Puzzle.
+import ./actions { ActionSource }
 import ./agenda { Agenda }
 import ./candidates { Cutoff, Subject }
 import ./cells { Cells, Fact, Facts, Formula }
@@ -7,7 +8,7 @@ import ./effect
 import ./field { Field }
 import ./layout { Layout }
 import ./menus { Answer, Menus }
-import ./puzzle { Action, Cell, Footprint, Puzzle }
+import ./puzzle { Cell, Footprint, Puzzle }
 import ./sharing { Sharing }
 
 // `editable` has the questions that may be edited, among them each requested one that isn't locked.
@@ -43,40 +44,10 @@ pub fn compile(
   var puzzle = bare_puzzle(layout, start_values, facts.list(), gates.values(), demands.terms)
   add_agenda(edit puzzle, agenda)
 
-  asked = Map.of(requests + sharers, request => (request.question, request.value))
-  all_gates = gates.keys() + need_gates
-  thresholds = thresholds_by_question(menus, sharing, all_gates)
-  var actions = List<Action>(), seen = Set<(Field, u64, Bool, List<Size>)>()
-  for index in in_order_of_preference(menus, editable, all_gates) {
-    question = menus.questions[index]
-    start = question.field.load(block)
-    subject = Subject {
-      parts: cells.parts(question.field),
-      bands: layout.bands,
-      start,
-      locked_bits: locked_bits(menus, sharing, question.field),
-      cutoff,
-      hints: thresholds[index].map(
-        ((field, value)) => question.field.overwritten(start, field, value)
-      ),
-    }
-
-    found = subject.candidates(question.allowed, asked.get(index))
-    if not found.is_complete { puzzle.has_every_value = false }
-    for value in found.values {
-      // Questions that have the same field and gates would only repeat each other's actions.
-      is_extra = asked.get(index) != value
-      if not seen.add((question.field, value, is_extra, question.gates)) { continue }
-      actions.push(Action {
-        answer: Answer { question: index, value },
-        is_extra,
-        gates: question.gates.map(gate => gates.position(gate) else panic("it was added above")),
-        writes: subject.parts.map(part => layout.write(part.cell, part.of_value(value))),
-      })
-    }
-  }
-
-  puzzle.add_actions(actions)
+  source = ActionSource { menus, sharing, block, cells, layout, cutoff, gates, need_gates }
+  offer = source.offer(editable, requests + sharers)
+  puzzle.has_every_value = offer.has_every_value
+  puzzle.add_actions(offer.actions)
   puzzle
 }
 
@@ -127,37 +98,6 @@ fn add_agenda(edit puzzle: Puzzle, agenda: Agenda) {
   for fork in agenda.forks { puzzle.add_fork(fork.root, agenda.goals_before(fork)) }
 }
 
-// Of equally good plans, the search tends to keep the one with earlier actions. A question that a
-// condition names is the natural way to meet it, and a narrow one disturbs less than a wide one.
-fn in_order_of_preference(menus: Menus, editable: [Size], gates: [Size]) -> List<Size> {
-  named = Set.of(gates.flat_map(gate => menus.gates[gate].named))
-  editable.sorted_by(index => (not named.has(index), menus.questions[index].field.width, index))
-}
-
-// Returns, for each question, the fields on its bits that these gates read, with each value that
-// one is compared with and the values on either side.
-fn thresholds_by_question(
-  menus: Menus,
-  sharing: Sharing,
-  gates: [Size],
-) -> List<List<(Field, u64)>> {
-  var thresholds = Set<(Field, u64)>()
-  for gate in gates {
-    menus.gates[gate].condition.each_comparison((field, value) => {
-      thresholds.add((field, value))
-      if value > 0 { thresholds.add((field, value - 1)) }
-      if value < field.max_value() { thresholds.add((field, value + 1)) }
-    })
-  }
-
-  var by_question = List.filled(menus.questions.size, List<(Field, u64)>())
-  for (field, value) in thresholds {
-    for index in sharing.questions_on(field) { by_question[index].push((field, value)) }
-  }
-
-  by_question
-}
-
 // Returns the fields that a plan can write, has to read, or must not change.
 fn relevant_fields(
   menus: Menus,
@@ -182,14 +122,4 @@ fn relevant_fields(
   }
 
   fields.keys()
-}
-
-// Returns a mask of the bits in the field's value that belong to locked questions.
-fn locked_bits(menus: Menus, sharing: Sharing, field: Field) -> u64 {
-  var mask = u64(0)
-  for other in sharing.questions_on(field) {
-    if menus.questions[other].is_locked { mask |= field.shared_mask(menus.questions[other].field) }
-  }
-
-  mask
 }
