@@ -164,72 +164,79 @@ pub fn Terms.evaluate(self, is_true: fn(Size) -> Bool) -> List<Bool> {
   is_met
 }
 
+// Returns the facts that these terms are made of.
+pub fn Terms.facts_of(self, roots: [Size]) -> List<Size> {
+  var seen = BitSet.new()
+  @walk(roots, edit seen, (parts, edit pending) => pending.extend(parts))
+}
+
 // Returns false facts of which at least one has to be made true before any of these unmet terms
 // can be met.
 pub fn Terms.missing_facts(self, roots: [Size], is_met: [Bool]) -> List<Size> {
-  var facts = List<Size>(), pending = copy roots, seen = BitSet.new()
-  while pending.pop() is some(term) {
-    if not seen.add(term) { continue }
-    match @terms[term] {
-      :fact(fact) => facts.push(fact)
-      :any_of(parts) => pending.extend(parts)
-      :all_of(parts) =>
-        pending.push(parts.first_where(part => not is_met[part]) else panic("the term is unmet"))
-    }
-  }
-
-  facts
+  var seen = BitSet.new()
+  @walk(roots, edit seen, (parts, edit pending) => pending.push(first_unmet(parts, is_met)))
 }
 
-// Returns several such lists for an unmet term, going down a chain of needs. Where a term lacks
-// more than one part, it's a *link*: the first part is in one layer, and the last starts the next.
-// This stops where some way down has no more links, or at terms that an earlier call followed.
+// An `all_of` that lacks more than one part, as each link in a chain of needs does. Its first unmet
+// part is usually a comparison, and its last is what the compared question needs in turn.
+data Link { first: Size, last: Size }
+
+// Returns several lists like `missing_facts`' for an unmet term, going down a chain of needs. A
+// link's first part is in one layer, and its last starts the next. This stops where some way down
+// has no more links, or at terms that an earlier call followed.
 pub fn Terms.missing_layers(
   self,
   root: Size,
   is_met: [Bool],
   edit followed: BitSet,
 ) -> List<List<Size>> {
-  var layers = List<List<Size>>(), pending: List<Size> = [root], seen = BitSet.new()
-  while not pending.is_empty() {
-    var facts = List<Size>(), links = List<(Size, Size)>()
-    while pending.pop() is some(term) {
-      if not seen.add(term) { continue }
-      match @terms[term] {
-        :fact(fact) => facts.push(fact)
-        :any_of(parts) => pending.extend(parts)
-        :all_of(parts) => {
-          first = parts.first_where(part => not is_met[part]) else panic("the term is unmet")
-          last = parts.last_where(part => not is_met[part]) else panic("the term is unmet")
-          if first == last { pending.push(first) } else { links.push((first, last)) }
-        }
-      }
-    }
+  var layers = List<List<Size>>(), roots: List<Size> = [root], seen = BitSet.new()
+  loop {
+    var links = List<Link>()
+    var facts = @walk(roots, edit seen, (parts, edit pending) => {
+      link = Link { first: first_unmet(parts, is_met), last: last_unmet(parts, is_met) }
+      if link.first == link.last { pending.push(link.first) } else { links.push(link) }
+    })
 
     // A way down that leads to a term which was already reached still has this layer to cross.
-    links.retain(((_, last)) => not seen.has(last))
-    if facts.is_empty() and not links.any(((_, last)) => followed.has(last)) {
-      pending = links.map(((_, last)) => last)
-    }
-
-    facts.append(@missing_facts(links.map(((first, _)) => first), is_met))
+    links.retain(link => not seen.has(link.last))
+    is_last = not facts.is_empty() or links.is_empty() or links.any(link => followed.has(link.last))
+    facts.append(@missing_facts(links.map(link => link.first), is_met))
     layers.push(facts)
+    if is_last { break }
+    roots = links.map(link => link.last)
   }
 
   followed.add_all(seen)
   layers
 }
 
-// Returns the facts that these terms are made of.
-pub fn Terms.facts_of(self, roots: [Size]) -> List<Size> {
-  var facts = List<Size>(), pending = copy roots, seen = BitSet.new()
+// Returns the facts that it reaches from these terms, skipping any term that's been seen. It
+// follows every part of an `any_of`, and those of an `all_of` that `follow` adds to the pending
+// terms.
+fn Terms.walk(
+  self,
+  take pending: List<Size>,
+  edit seen: BitSet,
+  follow: fn([Size], edit List<Size>),
+) -> List<Size> {
+  var facts = List<Size>()
   while pending.pop() is some(term) {
     if not seen.add(term) { continue }
     match @terms[term] {
       :fact(fact) => facts.push(fact)
-      :all_of(parts) | :any_of(parts) => pending.extend(parts)
+      :any_of(parts) => pending.extend(parts)
+      :all_of(parts) => follow(parts, edit pending)
     }
   }
 
   facts
+}
+
+fn first_unmet(parts: [Size], is_met: [Bool]) -> Size {
+  parts.first_where(part => not is_met[part]) else panic("the term is unmet")
+}
+
+fn last_unmet(parts: [Size], is_met: [Bool]) -> Size {
+  parts.last_where(part => not is_met[part]) else panic("the term is unmet")
 }

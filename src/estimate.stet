@@ -42,9 +42,7 @@ pub fn remaining(puzzle: Puzzle, state: [u64]) -> Estimate? {
       tally.must_meet(puzzle.gates[gate])
     } else {
       fork = unmet_forks.pop() else return tally.total
-      layers = puzzle.terms.missing_layers(fork.root, is_met, edit tally.followed_terms)
-      for facts in layers[1..] { tally.add_landmark(puzzle.makers_of(facts)) }
-      tally.must_choose(puzzle.makers_of(layers[0]))
+      tally.must_meet_fork(fork.root, is_met)
     }
   }
 
@@ -68,9 +66,19 @@ fn Tally.must_meet(edit self, formula: Formula) {
   }
 }
 
-// If all of a fork's openers are hidden, those that could reveal any of them are a landmark too.
+// The makers of each layer's facts are a landmark, but closed gates are followed only from the
+// first. A need also hides its question, so that already leads down past the deeper layers, and
+// through `when` links too. Each gate is followed once, so starting from those would cut it short.
+fn Tally.must_meet_fork(edit self, root: Size, is_met: [Bool]) {
+  puzzle = @puzzle
+  layers = puzzle.terms.missing_layers(root, is_met, edit @followed_terms)
+  for facts in layers[1..] { @add_landmark(puzzle.makers_of(facts)) }
+  @add_landmark_and_revealers(puzzle.makers_of(layers[0]))
+}
+
+// If all of these openers are hidden, those that could reveal any of them are a landmark too.
 // Whichever is taken first can't be revealed by another of them, so they're left out of it.
-fn Tally.must_choose(edit self, take openers: List<Size>) {
+fn Tally.add_landmark_and_revealers(edit self, take openers: List<Size>) {
   puzzle = @puzzle
   var passed_actions = BitSet.new(), passed_gates = BitSet.new()
   loop {
