@@ -20,21 +20,24 @@ pub data Run {
 // What the user is told, before it's spelled out.
 pub data Listing {
   edits: List<Edit>,
-  others: List<Other>,
-  left: List<Other>,
+  others: List<OtherAnswer>,
+  left: List<LeftOver>,
   sum: Sum?,  // the checksum, if it changed
   bytes: List<Byte>,
   warnings: List<Text>,
-  counts_restored: Bool,
+  puts_back: Bool,
 }
 
 pub data Edit { answer: Answer, from: u64, role: Role }
 pub type Role = requested | extra(needed_for: Size) | restored
 
-// An answer that another question's edit changed or, if it equals `from`, a request that was kept.
-// In `Listing.left`, it's a setting that's left over, and `from` is the answer that it started
-// with.
-pub data Other { answer: Answer, from: u64 }
+// An answer that no edit of its own accounts for.
+pub type OtherAnswer =
+  | shared(answer: Answer, from: u64)  // it changed through shared bits, after any edits of its own
+  | kept(Answer)                       // it's a request that needed no edit
+
+// A setting that's left over.
+pub data LeftOver { answer: Answer, original: u64 }
 
 pub data Sum { from: u64, to: u64 }
 pub data Byte { offset: Size, from: u8, to: u8 }
@@ -71,7 +74,7 @@ pub fn Run.listing(self) -> Listing {
     sum: @changed_sum(),
     bytes: @changed_bytes(),
     warnings: @warnings(requested),
-    counts_restored: @puts_back,
+    puts_back: @puts_back,
   }
 }
 
@@ -160,10 +163,10 @@ fn Run.needed_for(self, before: [u8], edits: [Answer]) -> Size? {
 }
 
 // Lists the answers that another question's edit changed, and the requests that needed no edit.
-fn Run.other_answers(self, edits: [Answer], requested: Set<Answer>) -> List<Other> {
+fn Run.other_answers(self, edits: [Answer], requested: Set<Answer>) -> List<OtherAnswer> {
   claim rules.lists_every_answer(@menus, @start, edits, result, @end)
 
-  var last_entered = Map<Size, u64>(), rows = List<Other>()
+  var last_entered = Map<Size, u64>(), rows = List<OtherAnswer>()
   for at, change in edits {
     invariant every index: Size {
       last_entered.get(index) == rules.last_entered(edits[..at], index)
@@ -175,25 +178,27 @@ fn Run.other_answers(self, edits: [Answer], requested: Set<Answer>) -> List<Othe
   for index, question in @menus.questions {
     listed = last_entered.get(index) else question.field.load(@start)
     answer = Answer { question: index, value: question.field.load(@end) }
-    if answer.value != listed or (not last_entered.has(index) and requested.has(answer)) {
-      rows.push(Other { answer, from: listed })
+    if answer.value != listed {
+      rows.push(:shared(answer, listed))
+    } else if not last_entered.has(index) and requested.has(answer) {
+      rows.push(:kept(answer))
     }
   }
 
   rows
 }
 
-fn Run.left_over(self, edits: [Answer]) -> List<Other> {
+fn Run.left_over(self, edits: [Answer]) -> List<LeftOver> {
   claim rules.lists_what_is_left(@menus, @start, @requests, edits, result, @end)
 
   requested = Set.of(@requests.map(request => request.question))
   edited = Set.of(edits.map(change => change.question))
-  var rows = List<Other>()
+  var rows = List<LeftOver>()
   for index, question in @menus.questions {
     if requested.has(index) or not edited.has(index) { continue }
-    (from, value) = (question.field.load(@start), question.field.load(@end))
-    if value != from {
-      rows.push(Other { answer: Answer { question: index, value }, from })
+    (original, value) = (question.field.load(@start), question.field.load(@end))
+    if value != original {
+      rows.push(LeftOver { answer: Answer { question: index, value }, original })
     }
   }
 
@@ -296,7 +301,7 @@ pub fn Listing.text(self, menus: Menus) -> Text {
         + wording.other_lines(menus, @others)
         + wording.left_lines(menus, @left[..at])
 
-    text.add(row.left_line(menus))
+    text.add(row.line(menus))
   }
 
   if @sum is some(row) { text.add(row.line(menus)) }
@@ -316,18 +321,22 @@ fn Edit.line(self, menus: Menus) -> Text {
   }
 }
 
-fn Other.line(self, menus: Menus) -> Text {
+fn OtherAnswer.line(self, menus: Menus) -> Text {
   claim result == wording.other_line(menus, self)
 
-  if @from != @answer.value { return "shared    {change_text(menus, @answer, @from)}\n" }
-  question = menus.questions[@answer.question]
-  "kept      {question.name}: {question.value_text(@from)}\n"
+  match self {
+    :shared(answer, from) => "shared    {change_text(menus, answer, from)}\n"
+    :kept(answer) => {
+      question = menus.questions[answer.question]
+      "kept      {question.name}: {question.value_text(answer.value)}\n"
+    }
+  }
 }
 
-fn Other.left_line(self, menus: Menus) -> Text {
+fn LeftOver.line(self, menus: Menus) -> Text {
   claim result == wording.left_line(menus, self)
 
-  "left      {change_text(menus, @answer, @from)}\n"
+  "left      {change_text(menus, @answer, @original)}\n"
 }
 
 fn Sum.line(self, menus: Menus) -> Text {
@@ -344,7 +353,7 @@ fn Byte.line(self) -> Text {
 fn Listing.summary(self) -> Text {
   requested = @edits.count(row => row.role is :requested)
   extra = @edits.count(row => row.role is :extra(_))
-  counts = if @counts_restored {
+  counts = if @puts_back {
     "{requested} requested, {extra} extra and {@edits.count(row => row.role is :restored)} restored"
   } else {
     "{requested} requested and {extra} extra"

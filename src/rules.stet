@@ -4,7 +4,7 @@
 // would change both.
 import ./checksum { Checksum }
 import ./field { Field, bit_at }
-import ./listing { Byte, Edit, Listing, Other, Role, Sum }
+import ./listing { Byte, Edit, LeftOver, Listing, OtherAnswer, Role, Sum }
 import ./menus { Answer, Condition, Menus, Question, Range }
 import ./put_back { Move }
 
@@ -376,24 +376,40 @@ pub spec fn apparent_answer(menus: Menus, start: [u8], edits: [Answer], index: I
   if last_entered(edits, index) is some(value) { value } else { question.field.number_in(start) }
 }
 
-// Wherever the edits alone would mislead a reader, another row has the answer. Those rows are true.
+// Wherever the edits alone would mislead a reader, a `shared` row has the answer. The rows are
+// true.
 pub spec fn lists_every_answer(
   menus: Menus,
   start: [u8],
   edits: [Answer],
-  rows: [Other],
+  rows: [OtherAnswer],
   end: [u8],
 ) -> Bool {
   is_complete = every index, question in menus.questions {
     question.field.number_in(end) == apparent_answer(menus, start, edits, index)
-      or any row in rows { row.answer.question == index }
+      or any row in rows { row is :shared(answer, _) and answer.question == index }
   }
 
-  is_complete and every row in rows {
-    row.answer.question < menus.questions.size
-      and row.answer.value == menus.questions[row.answer.question].field.number_in(end)
-      and row.from == apparent_answer(menus, start, edits, row.answer.question)
+  is_complete and every row in rows { describes_answer(menus, start, edits, row, end) }
+}
+
+// The row has the final answer. It's `shared` just when that isn't the apparent one.
+pub spec fn describes_answer(
+  menus: Menus,
+  start: [u8],
+  edits: [Answer],
+  row: OtherAnswer,
+  end: [u8],
+) -> Bool {
+  (answer, from) = match row {
+    :shared(changed, earlier) => (changed, earlier)
+    :kept(same) => (same, same.value)
   }
+
+  answer.question < menus.questions.size
+    and answer.value == menus.questions[answer.question].field.number_in(end)
+    and from == apparent_answer(menus, start, edits, answer.question)
+    and (row is :shared(_, _)) == (from != answer.value)
 }
 
 // It isn't requested, an edit was made at it, and it ends with another answer than it started with.
@@ -417,7 +433,7 @@ pub spec fn lists_what_is_left(
   start: [u8],
   requests: [Answer],
   edits: [Answer],
-  rows: [Other],
+  rows: [LeftOver],
   end: [u8],
 ) -> Bool {
   is_complete = every index in 0..menus.questions.size {
@@ -429,7 +445,7 @@ pub spec fn lists_what_is_left(
   is_in_order = every at in 1..rows.size { rows[at - 1].answer.question < rows[at].answer.question }
   is_complete and is_in_order and every row in rows {
     is_left_over(menus, start, requests, edits, row.answer.question, end)
-      and row.from == menus.questions[row.answer.question].field.number_in(start)
+      and row.original == menus.questions[row.answer.question].field.number_in(start)
       and row.answer.value == menus.questions[row.answer.question].field.number_in(end)
   }
 }

@@ -1,7 +1,7 @@
 // How the listing spells its edits and answers, for claims to use.
 //
 // As in rules.stet, nothing here runs or calls the code that it judges.
-import ./listing { Edit, Listing, Other, Sum }
+import ./listing { Edit, LeftOver, Listing, OtherAnswer, Sum }
 import ./menus { Menus, Question }
 import ./rules
 
@@ -16,11 +16,11 @@ pub spec fn edit_lines(menus: Menus, rows: [Edit]) -> [u8] {
   rows.flat_map(row => edit_line(menus, row))
 }
 
-pub spec fn other_lines(menus: Menus, rows: [Other]) -> [u8] {
+pub spec fn other_lines(menus: Menus, rows: [OtherAnswer]) -> [u8] {
   rows.flat_map(row => other_line(menus, row))
 }
 
-pub spec fn left_lines(menus: Menus, rows: [Other]) -> [u8] {
+pub spec fn left_lines(menus: Menus, rows: [LeftOver]) -> [u8] {
   rows.flat_map(row => left_line(menus, row))
 }
 
@@ -33,18 +33,22 @@ pub spec fn edit_line(menus: Menus, row: Edit) -> [u8] {
   "extra     ".bytes + words + " (needed for " + dependent.name + ")\n"
 }
 
-pub spec fn other_line(menus: Menus, row: Other) -> [u8] {
-  question = menus.questions.get(row.answer.question) else return []
-  if row.from == row.answer.value {
-    "kept      ".bytes + question.name + ": " + word_for(question, row.answer.value) + "\n"
-  } else {
-    "shared    ".bytes + change(question, row.from, row.answer.value) + "\n"
+pub spec fn other_line(menus: Menus, row: OtherAnswer) -> [u8] {
+  match row {
+    :shared(answer, from) => {
+      question = menus.questions.get(answer.question) else return []
+      "shared    ".bytes + change(question, from, answer.value) + "\n"
+    }
+    :kept(answer) => {
+      question = menus.questions.get(answer.question) else return []
+      "kept      ".bytes + question.name + ": " + word_for(question, answer.value) + "\n"
+    }
   }
 }
 
-pub spec fn left_line(menus: Menus, row: Other) -> [u8] {
+pub spec fn left_line(menus: Menus, row: LeftOver) -> [u8] {
   question = menus.questions.get(row.answer.question) else return []
-  "left      ".bytes + change(question, row.from, row.answer.value) + "\n"
+  "left      ".bytes + change(question, row.original, row.answer.value) + "\n"
 }
 
 pub spec fn sum_line(menus: Menus, listed: Sum?) -> [u8] {
