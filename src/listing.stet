@@ -225,14 +225,22 @@ fn Run.changed_bytes(self) -> List<Byte> {
 fn Run.warnings(self, requested: Set<Answer>) -> List<Text> {
   claim wording.warns_of_lost_effect(@menus, @start, result, @end)
 
-  var rows = List<Text>()
-  if @menus.checksum is some(sum) {
-    (stored, right) = (sum.field.load(@start), sum.right_value(@start))
-    if stored != right {
-      rows.push("{sum.name} was wrong in the starting block: {stored}, not {right}")
-    }
-  }
+  @wrong_sum_warnings()
+    + @hidden_answer_warnings()
+    + @stray_value_warnings()
+    + @effect_warnings()
+    + @longer_plan_warnings(requested)
+}
 
+fn Run.wrong_sum_warnings(self) -> List<Text> {
+  sum = @menus.checksum else return []
+  (stored, right) = (sum.field.load(@start), sum.right_value(@start))
+  if stored == right { return [] }
+  ["{sum.name} was wrong in the starting block: {stored}, not {right}"]
+}
+
+fn Run.hidden_answer_warnings(self) -> List<Text> {
+  var rows = List<Text>()
   for request in @requests {
     question = @menus.questions[request.question]
     if not @menus.is_available(question, @end) {
@@ -241,6 +249,12 @@ fn Run.warnings(self, requested: Set<Answer>) -> List<Text> {
     }
   }
 
+  rows
+}
+
+// Warns of each value that a question shows and doesn't allow, unless it did so at the start.
+fn Run.stray_value_warnings(self) -> List<Text> {
+  var rows = List<Text>()
   for question in @menus.questions {
     value = question.field.load(@end)
     is_new = value != question.field.load(@start) or not @menus.is_available(question, @start)
@@ -249,17 +263,12 @@ fn Run.warnings(self, requested: Set<Answer>) -> List<Text> {
     }
   }
 
-  rows.extend(@changes_of_effect())
-  if not @is_shortest and @moves.any(move => not requested.has(move.answer)) {
-    rows.push("each extra edit is needed here, but another plan may have fewer")
-  }
-
   rows
 }
 
 // Warns of the settings that the firmware stops acting on. Of those that it starts to act on, it
 // warns of the unrequested ones that are locked, or may hold another question's answer.
-fn Run.changes_of_effect(self) -> List<Text> {
+fn Run.effect_warnings(self) -> List<Text> {
   claim wording.warns_of_lost_effect(@menus, @start, result, @end)
 
   (before, after) = (effect.by_question(@menus, @start), effect.by_question(@menus, @end))
@@ -276,6 +285,11 @@ fn Run.changes_of_effect(self) -> List<Text> {
   }
 
   rows
+}
+
+fn Run.longer_plan_warnings(self, requested: Set<Answer>) -> List<Text> {
+  if @is_shortest or @moves.all(move => requested.has(move.answer)) { return [] }
+  ["each extra edit is needed here, but another plan may have fewer"]
 }
 
 pub fn Listing.text(self, menus: Menus) -> Text {
