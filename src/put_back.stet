@@ -1,14 +1,8 @@
 // Adds edits to a plan, to give the settings that it leaves over their old answers again.
-//
-// Wherever a restore goes in the plan, if the setting ends with its old answer, the rest of the
-// final block is as it was. Nor can it have the last word on a requested bit that ends up right. It
-// changes one only if a later edit was going to, and then the plan already enters that bit. So all
-// that there is to check is the final block, and that each edit's question is available.
-//
-// A setting on the checksum's bits only needs its old answer once that's stored. Until then, those
-// bits depend on where the restore goes, so what's in effect is checked for each place.
+// `History.place_for` says when a restore is acceptable.
 import bitset { BitSet }
 import ./effect
+import ./field { Field }
 import ./menus { Answer, Menus }
 import ./rules
 import ./seal
@@ -24,6 +18,9 @@ type Candidate { restore: Answer, obstacles: BitSet? = none }
 // A plan as it's being added to.
 type History {
   menus: read Menus,
+  sharing: read Sharing,
+  start: [u8],
+  requests: [Answer],
   moves: List<Move>,
   replaced: List<u64>,  // the value that each move replaces
   end: List<u8>,
@@ -35,9 +32,17 @@ pub fn restore(menus: Menus, start: [u8], requests: [Answer], edits: [Answer]) -
 
   sharing = Sharing.new(menus)
   var candidates = candidates_in_order(menus, start, requests, edits)
-  var history = History { menus, moves: unrestored(edits), replaced: [], end: start }
+  var history = History {
+    menus,
+    sharing,
+    start,
+    requests,
+    moves: unrestored(edits),
+    replaced: [],
+    end: start,
+  }
+
   history.replay_from(0)
-  is_sum_shared = menus.checksum is some(sum) and not sharing.questions_on(sum.field).is_empty()
   while candidates.find_where(candidate => candidate.obstacles is none) is some(next) {
     answer = candidates[next].restore
     field = menus.questions[answer.question].field
@@ -47,9 +52,7 @@ pub fn restore(menus: Menus, start: [u8], requests: [Answer], edits: [Answer]) -
     }
 
     var obstacles = BitSet.new()
-    if history.ends_well(answer, requests, edit obstacles)
-        and (not is_sum_shared or history.suits_the_sum(answer, start, requests, edit obstacles))
-        and history.latest_place(answer, requests, edit obstacles) is some(at) {
+    if history.place_for(answer, edit obstacles) is some(at) {
       history.insert(at, answer)
       touched = sharing.questions_on(field)
       for edit candidate in candidates {
@@ -92,51 +95,75 @@ fn candidates_in_order(
   candidates.reversed()
 }
 
-// Whether the requested answers would still hold and be in effect, with this one restored.
-fn History.ends_well(self, restore: Answer, requests: [Answer], edit obstacles: BitSet) -> Bool {
+// Returns how many moves come before the restore, or none unless it's acceptable. It is if:
+// - the requested answers still hold, and are in effect
+// - storing the checksum leaves the setting with its old answer, and does no new harm
+// - there's a place where it and the later moves can be made, and none of those undoes it
+//
+// Nor can it then have the last word on a requested bit. It changes one only if a later edit was
+// going to, and then the plan already enters that bit.
+fn History.place_for(self, restore: Answer, edit obstacles: BitSet) -> Size? {
   field = @menus.questions[restore.question].field
-  var end = copy @end
-  field.store(edit end, restore.value)
-  for request in requests {
-    other = @menus.questions[request.question].field
-    if other.overlaps(field) and other.load(end) != request.value { return false }
+  var hoped = copy @end
+  field.store(edit hoped, restore.value)
+  if not @keeps_answers(field, hoped) { return none }
+
+  // Wherever the restore goes, if the setting ends with its old answer, the block ends as hoped.
+  if not @menus.is_under_the_sum(field) {
+    if not @keeps_answers_in_effect(hoped, edit obstacles) { return none }
+    if not @suits_the_sum(restore, hoped, edit obstacles) { return none }
+    return @latest_place(restore, edit obstacles, (end, edit _) => field.load(end) == restore.value)
   }
 
-  if @menus.is_under_the_sum(field) { return true }
-  lapsed = effect.first_ineffective(@menus, requests, end) else return true
-  needs = effect.needs_behind(@menus, requests.filter(request => request.question == lapsed))
+  // On the checksum's bits, that's so only once it's stored. Until then, those bits depend on where
+  // the restore goes, so what's in effect is checked for each place.
+  if not @suits_the_sum(restore, hoped, edit obstacles) { return none }
+  @latest_place(restore, edit obstacles, (end, edit in_the_way) => {
+    @add_edited(edit in_the_way)
+    effect.first_ineffective(@menus, @requests, end) is none
+      and field.load(seal.with_sum(@menus, end)) == restore.value
+  })
+}
+
+// Whether the requested answers on this field's bits hold in the block.
+fn History.keeps_answers(self, field: Field, block: [u8]) -> Bool {
+  @requests.all(request => {
+    other = @menus.questions[request.question].field
+    not other.overlaps(field) or other.load(block) == request.value
+  })
+}
+
+fn History.keeps_answers_in_effect(self, block: [u8], edit obstacles: BitSet) -> Bool {
+  lapsed = effect.first_ineffective(@menus, @requests, block) else return true
+  needs = effect.needs_behind(@menus, @requests.filter(request => request.question == lapsed))
   @add_named(needs.map(need => @menus.need_gates[need]), edit obstacles)
   false
 }
 
 // Whether the restore is still called for, and still works, once the checksum is stored. If the
 // checksum already breaks a rule, the restore can do no harm, and may be part of the cure.
-fn History.suits_the_sum(
-  self,
-  restore: Answer,
-  start: [u8],
-  requests: [Answer],
-  edit obstacles: BitSet,
-) -> Bool {
+fn History.suits_the_sum(self, restore: Answer, hoped: [u8], edit obstacles: BitSet) -> Bool {
+  sum = @menus.checksum else return true
+  if @sharing.questions_on(sum.field).is_empty() { return true }  // It can't change any answer.
+
   field = @menus.questions[restore.question].field
-  var restored = copy @end
-  field.store(edit restored, restore.value)
-  (before, after) = (seal.with_sum(@menus, @end), seal.with_sum(@menus, restored))
+  (before, after) = (seal.with_sum(@menus, @end), seal.with_sum(@menus, hoped))
   if field.load(before) != restore.value and field.load(after) == restore.value {
-    if seal.first_clash(@menus, start, requests, after) is none { return true }
-    if seal.first_clash(@menus, start, requests, before) is not none { return true }
+    if seal.first_clash(@menus, @start, @requests, after) is none { return true }
+    if seal.first_clash(@menus, @start, @requests, before) is not none { return true }
   }
 
   @add_edited(edit obstacles)  // Any other restore may change the sum.
   false
 }
 
-// Returns the most moves that can come before the restore.
+// Returns the most moves that can come before the restore, so that it and the rest can be made, and
+// lead to a block that `ends_well`.
 fn History.latest_place(
   self,
   restore: Answer,
-  requests: [Answer],
   edit obstacles: BitSet,
+  ends_well: fn([u8], edit BitSet) -> Bool,
 ) -> Size? {
   question = @menus.questions[restore.question]
   obstacles.add(restore.question)
@@ -146,7 +173,11 @@ fn History.latest_place(
   var block = copy @end, at = @moves.size, has_failed = false
   loop {
     if not has_failed and @menus.is_available(question, block) {
-      if @works_at(at, block, restore, requests, edit obstacles) { return at }
+      if @end_with(restore, at, block, edit obstacles) is some(end)
+          and ends_well(end, edit obstacles) {
+        return at
+      }
+
       has_failed = true
     }
 
@@ -160,15 +191,14 @@ fn History.latest_place(
   }
 }
 
-// Whether the moves from here on can still be made after the restore, and leave it in place.
-fn History.works_at(
+// Returns the block that the restore and the moves from here on make, or none if one is hidden.
+fn History.end_with(
   self,
+  restore: Answer,
   at: Size,
   before: [u8],
-  restore: Answer,
-  requests: [Answer],
   edit obstacles: BitSet,
-) -> Bool {
+) -> List<u8>? {
   field = @menus.questions[restore.question].field
   var block = copy before
   field.store(edit block, restore.value)
@@ -176,16 +206,13 @@ fn History.works_at(
     question = @menus.questions[move.answer.question]
     if not @menus.is_available(question, block) {
       @add_named(question.gates, edit obstacles)
-      return false
+      return none
     }
 
     question.field.store(edit block, move.answer.value)
   }
 
-  if not @menus.is_under_the_sum(field) { return field.load(block) == restore.value }
-  @add_edited(edit obstacles)
-  effect.first_ineffective(@menus, requests, block) is none
-    and field.load(seal.with_sum(@menus, block)) == restore.value
+  block
 }
 
 fn History.add_edited(self, edit questions: BitSet) {
