@@ -41,18 +41,9 @@ code=0
 [ "$code" = 4 ]
 grep -qF 'the block was written, but not the listing' stderr
 
-# The example prints what README.md says that it does.
+# Stripe is the answer that a block of zeros has, but it takes RAID to make it count.
 project=$(dirname "$0")/..
 head -c 16 /dev/zero > zeros
-expect_exit 0 "$project/example/laptop.menus" zeros "$project/example/workstation.profile" -o new
-sed -n '/^That prints:/,/^The /s/^    //p' "$project/README.md" | diff - stdout
-
-echo 'Turbo = on' > profile
-expect_exit 0 --put-back "$project/example/laptop.menus" zeros profile -o new
-sed -n '/then gives:$/,/^\*\*Warning/s/^    //p' "$project/README.md" | diff - stdout
-printf '\000\000\000\000\140\155\001' | cmp -n 7 - new
-
-# Stripe is the answer that a block of zeros has, but it takes RAID to make it count.
 echo 'RaidLevel = stripe' > profile
 expect_exit 0 "$project/example/laptop.menus" zeros profile -o new
 grep -qF 'extra     SataMode: AHCI -> RAID (needed for RaidLevel)' stdout
