@@ -95,13 +95,14 @@ fn candidates_in_order(
   candidates.reversed()
 }
 
-// Returns how many moves come before the restore, or none unless it's acceptable. It is if:
-// - the requested answers still hold, and are in effect
-// - storing the checksum leaves the setting with its old answer, and does no new harm
-// - there's a place where it and the later moves can be made, and none of those undoes it
+// Returns how many moves come before a candidate's restore, or none unless it's acceptable. It is
+// if all of these are true:
+// - The requested answers still hold, and are in effect.
+// - Storing the checksum leaves the setting with its old answer, and does no new harm.
+// - There's a place where the restore and the later moves can be made, and those don't undo it.
 //
-// Nor can it then have the last word on a requested bit. It changes one only if a later edit was
-// going to, and then the plan already enters that bit.
+// Such a restore can't have the last word on a requested bit. It changes one only if a later edit
+// was going to, and then the plan already enters that bit.
 fn History.place_for(self, restore: Answer, edit obstacles: BitSet) -> Size? {
   field = @menus.questions[restore.question].field
   var hoped = copy @end
